@@ -1,0 +1,57 @@
+// The chain's centers, which an admin adds and appoints directors to.
+import calls { Edit }
+import tzdata
+import server/backend { Staff, Tx, User }
+import ./access
+import ./records { Center, Name, Phone }
+import ./roles { Role }
+import ./state { State }
+
+pub data Details { name: Name, phone: Phone, zone: Text, director_id: Text? }
+pub data ListedCenter { key id: Text, details: Details }
+
+fn Details.new(center: Center) -> Details {
+  Center { name, phone, zone, director_id, .. } = center
+  Details { name, phone, zone, director_id }
+}
+
+export query list(staff: Staff, db: State) -> List<ListedCenter> {
+  centers = access.centers(db, User.of_staff(staff))
+  centers.map(((id, center)) => ListedCenter { id, details: Details(center) })
+}
+
+export query zones(_: Staff) -> List<Text> { tzdata.names() }
+
+export mutation add(_: Staff, edit db: State, edit tx: Tx, details: Details) -> Text {
+  check_details(tx, details)
+  Details { name, phone, zone, director_id } = details
+  id = tx.new_id()
+  db.centers.insert(id, Center { name, phone, zone, director_id })
+  id
+}
+
+export mutation update(
+  staff: Staff,
+  edit db: State,
+  edit tx: Tx,
+  id: Text,
+  change: Edit<Details>,
+) -> Details {
+  saved = access.center(db, User.of_staff(staff), id)
+  details = change.over(Details(saved))
+  check_details(tx, details)
+  Details { name, phone, zone, director_id } = details
+  db.centers.put(id, Center { name, phone, zone, director_id })
+  details
+}
+
+fn check_details(tx: Tx, details: Details) {
+  if tzdata.load(details.zone) is none {
+    fail calls.invalid("Choose a time zone from the list.", field: "zone")
+  }
+
+  id = details.director_id else return
+  if (tx.members.get(id)?.role else 0) < Role.director.rank() {
+    fail calls.invalid("Make them a director on the People screen first.", field: "director_id")
+  }
+}
