@@ -12,7 +12,11 @@
 .brand svg { color: var(--sun) }
 .account { flex-wrap: nowrap; justify-content: space-between }
 .account a { display: flex; align-items: center; gap: 0.5rem; min-width: 0; color: inherit; text-decoration: none }
+.center-name { margin: 0; padding-inline: 0.6rem; font-weight: 600; color: var(--muted-foreground) }
+.center-picker { justify-content: space-between; min-width: 0 }
+.center-name, .center-picker span { overflow: hidden; text-overflow: ellipsis; white-space: nowrap }
 
+.side-by-side { display: grid; grid-auto-flow: column; grid-auto-columns: minmax(0, 1fr); gap: 0.75rem }
 .cards {
   display: grid;
   grid-template-columns: repeat(auto-fill, minmax(min(100%, 20rem), 1fr));

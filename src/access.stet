@@ -3,7 +3,7 @@
 // stranger can't tell what exists.
 import calls
 import server/backend { User }
-import ./records { Center }
+import ./records { Center, Room }
 import ./roles { Role }
 import ./state { State }
 
@@ -24,4 +24,16 @@ pub fn centers(db: State, user: User) -> List<(Text, Center)> {
 pub fn center(db: State, user: User, id: Str) -> Center {
   if db.centers.get(id) is some(found) and runs(db, user, id) { return found }
   fail calls.not_found("That center isn't one of yours.")
+}
+
+// A center's rooms with their ids, from the youngest children's to the oldest's.
+pub fn rooms(db: State, user: User, center_id: Str) -> List<(Text, Room)> {
+  _ = center(db, user, center_id)
+  found = db.rooms.all_with_key(it => it.center, center_id).to_list()
+  found.sorted_by(((_, saved)) => saved.details.from_months)
+}
+
+pub fn room(db: State, user: User, id: Str) -> Room {
+  if db.rooms.get(id) is some(found) and runs(db, user, found.center_id) { return found }
+  fail calls.not_found("That room has been removed, or isn't one of yours.")
 }

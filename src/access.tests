@@ -2,8 +2,10 @@ import server/access_test { Customer }
 import server/scenarios { anonymous }
 import server/two_worlds
 import ./account { joined, signed_in }
+import ./fixtures { ducklings, open_site }
 import ./main { play }
 import ./people { invited }
+import ./records { RoomDetails }
 
 // This fails if a user can see or change what's another's, or use what's only for admins. It finds
 // each export by itself, including any that's added later.
@@ -34,10 +36,10 @@ test "only an admin can tell what a member's email address is" with scenarios {
 fn set_up_users(name: Str) -> Customer {
   (parent, signed_out, admin) = (joined(name), joined("old-{name}"), signed_in("admin"))
   expect signed_out.post("/_calls/sign_out", "").status() == 204
-  (director, _) = invited("director-{name}", :director)
+  site = open_site(name, room: RoomDetails { ..ducklings, name: "Room of {name}" })
   (leaver, leaver_id) = invited("left-{name}", :admin)
   Customer {
-    people: [director, parent],
+    people: [site.director, parent],
     staff: [copy admin],  // They may see every user's data.
     staff_only: ["/_calls/people/*", "/_calls/centers/*"],
     refused: [(signed_out, "/_calls/account/me")],

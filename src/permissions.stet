@@ -9,10 +9,22 @@ pub data Author { id: Text, rank: Int }
 
 fn Author.is_admin(self) -> Bool { @rank >= Role.admin.rank() }
 
+fn Author.directs(self, db: State, center_id: Str) -> Bool {
+  @is_admin()
+    or (@rank >= Role.director.rank()
+      and db.centers.get(center_id) is some(center)
+      and center.director_id == @id)
+}
+
 pub fn Author.may_change_accounts(self, before: State, after: State) -> Bool {
   after.accounts.all_changes(before.accounts, (id, _, _) => id == @id or @is_admin())
 }
 
 pub fn Author.may_change_centers(self, before: State, after: State) -> Bool {
   after.centers.all_changes(before.centers, (_, _, _) => @is_admin())
+}
+
+pub fn Author.may_change_rooms(self, before: State, after: State) -> Bool {
+  after.rooms.all_old_rows(before.rooms, room => @directs(before, room.center_id))
+    and after.rooms.all_new_values(before.rooms, room => room.center_id, id => @directs(before, id))
 }

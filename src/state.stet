@@ -2,15 +2,16 @@
 // memory, and each change is synced to a log on disk before the reply is sent.
 import server/members
 import server/saved_state
-import server/store { Table }
+import server/store { InMemory, Table }
 import ./permissions
-import ./records { Account, Center }
+import ./records { Account, Center, Room, RoomIndexes }
 import ./roles { Role }
 
 // A table is keyed by id unless it says otherwise.
 pub type State {
   pub accounts: Table<Text, Account> = Table(),
   pub centers: Table<Text, Center> = Table(),
+  pub rooms: Table<Text, Room, InMemory, RoomIndexes> = Table(),
 }
 
 pub State is store.Tables
@@ -35,7 +36,7 @@ pub State is saved_state.Stored {
   // nothing is saved. Each `proved require` shows that no mutation even tries to break its rule.
   fn rules(before: State, after: State, edit tx: saved_state.Tx) {
     // A new table won't compile until it's listed here, as a reminder to give it a rule.
-    State { accounts: _, centers: _ } = after
+    State { accounts: _, centers: _, rooms: _ } = after
     author = permissions.Author { id: tx.user_id, rank: tx.role }
 
     tx.guard_rule(
@@ -46,5 +47,9 @@ pub State is saved_state.Stored {
     kept_centers =
       tx.keeps_rule("only an admin changes a center", author.may_change_centers(before, after))
     proved require kept_centers
+
+    kept_rooms =
+      tx.keeps_rule("only its director changes a room", author.may_change_rooms(before, after))
+    proved require kept_rooms
   }
 }

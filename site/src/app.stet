@@ -7,6 +7,7 @@ import ./centers_screen
 import ./home_screen { Welcome }
 import ./people_screen
 import ./reset_screens
+import ./rooms_screen
 
 const config = site.Config {}
 

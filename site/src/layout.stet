@@ -1,10 +1,10 @@
 // The frames that go around the screens.
 import avatar { Avatar }
 import icons { Icon }
-import router
 import widgets/dialog
 import widgets/toasts
 import ../../src/account
+import ./navigation { Navigation }
 import ./sign_in { SignInAgain }
 
 // Goes around every screen.
@@ -31,12 +31,7 @@ pub view Shell(children: view()) in Layout {
   <div class="shell side">
     <header>
       <a class="brand" href="/"><Icon name={icons.sun}/>"One Extra Day"</a>
-      <nav>
-        if @me.role is :admin {
-          <NavLink to="/centers"><Icon name={icons.school}/>"Centers"</NavLink>
-          <NavLink to="/people"><Icon name={icons.users}/>"People"</NavLink>
-        }
-      </nav>
+      <Navigation me={@me}/>
       <div class="row account">
         <a href="/account" aria-label="Your account">
           <Avatar name={@me.name}/>
@@ -56,12 +51,4 @@ pub view Shell(children: view()) in Layout {
   </div>
   <dialog.ConfirmDialog/>
   <toasts.ToastList/>
-}
-
-view NavLink(to: Href, children: view()) {
-  live is_current = "/{router.segments().join("/")}" == "{to}"
-
-  <a href={to} aria-current={if @is_current { "page" }}>
-    children()
-  </a>
 }
