@@ -3,7 +3,8 @@
 // stranger can't tell what exists.
 import calls
 import server/backend { User }
-import ./records { Center, Room }
+import server/private_rows { Private }
+import ./records { Center, Child, Profile, Room }
 import ./roles { Role }
 import ./state { State }
 
@@ -14,6 +15,10 @@ fn runs(db: State, user: User, center_id: Str) -> Bool {
   center = db.centers.get(center_id) else return false
   user.role >= Role.admin.rank()
     or (user.role >= Role.director.rank() and center.director_id == user.id)
+}
+
+fn runs_room(db: State, user: User, room_id: Str) -> Bool {
+  db.rooms.get(room_id) is some(found) and runs(db, user, found.center_id)
 }
 
 // The centers that the user runs, with their ids.
@@ -36,4 +41,39 @@ pub fn rooms(db: State, user: User, center_id: Str) -> List<(Text, Room)> {
 pub fn room(db: State, user: User, id: Str) -> Room {
   if db.rooms.get(id) is some(found) and runs(db, user, found.center_id) { return found }
   fail calls.not_found("That room has been removed, or isn't one of yours.")
+}
+
+// The children who are enrolled at a center, with their ids.
+pub fn children(db: State, user: User, center_id: Str) -> List<(Text, Child)> {
+  rooms(db, user, center_id)
+    .flat_map(((id, _)) => db.children.all_with_key(it => it.room, id).to_list())
+}
+
+// A child whose enrollment the user may change.
+pub fn enrolled_child(db: State, user: User, id: Str) -> Child {
+  if db.children.get(id) is some(found) and runs_room(db, user, found.room_id) { return found }
+  fail no_such_child()
+}
+
+// ## Private rows
+
+// This is the only way to look inside a private row, as a claim in main.stet shows.
+pub fn read_private<T>(db: State, user: User, stored: Private<T>) -> read T? {
+  from stored
+
+  if not may_know(db, user, stored.owner) { return none }
+  stored.read(private_rows.read_as(stored.owner))
+}
+
+fn may_know(db: State, user: User, child_id: Str) -> Bool {
+  db.children.get(child_id) is some(found) and runs_room(db, user, found.room_id)
+}
+
+pub fn profile(db: State, user: User, child_id: Str) -> Profile {
+  stored = db.profiles.get(child_id) else fail no_such_child()
+  read_private(db, user, stored) else fail no_such_child()
+}
+
+fn no_such_child() -> calls.CallError {
+  calls.not_found("That child isn't listed under your account.")
 }

@@ -1,9 +1,13 @@
 // The centers, rooms and families that the scenes begin with.
+import email { Email }
 import test_tabs { BrowserTab }
+import time { Date }
 import server/scenarios { TestClient }
+import ../share/days { Weekday }
 import ../share/teachers { Teachers }
-import ./account { signed_in }
+import ./account { joined, signed_in }
 import ./centers
+import ./children { ChildDetails }
 import ./people { invited }
 import ./records { RoomDetails }
 import ./rooms
@@ -30,3 +34,27 @@ pub fn open_site(name: Str, room: RoomDetails = ducklings, zone: Str = "UTC") ->
 
 // Opens one of the center's screens as its director.
 pub fn Site.open(self, screen: Str) -> BrowserTab { @director.open_tab("/centers/{@id}/{screen}") }
+
+// They turn two on March 10. Their parent's address has the child's name in it.
+pub fn toddler(name: Str, room_id: Str, weekdays: List<Weekday>) -> ChildDetails {
+  ChildDetails {
+    name,
+    born: Date { year: 2025, month: 3, day: 10 },
+    room_id,
+    weekdays,
+    parent_email: Email.read("{name}@example.com"),
+    second_email: none,
+  }
+}
+
+// Returns the child's id.
+pub fn Site.enroll(self, name: Str, weekdays: List<Weekday> = []) -> Text {
+  @director.send(Server.children.enroll(toddler(name, @room_id, weekdays)))
+}
+
+// An enrolled child, and their parent's account.
+pub data Family { parent: TestClient, id: Text }
+
+pub fn Site.family(self, name: Str, weekdays: List<Weekday> = []) -> Family {
+  Family { parent: joined(name), id: @enroll(name, weekdays) }
+}

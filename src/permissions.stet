@@ -16,6 +16,10 @@ fn Author.directs(self, db: State, center_id: Str) -> Bool {
       and center.director_id == @id)
 }
 
+fn Author.directs_room(self, db: State, room_id: Str) -> Bool {
+  @is_admin() or (db.rooms.get(room_id) is some(room) and @directs(db, room.center_id))
+}
+
 pub fn Author.may_change_accounts(self, before: State, after: State) -> Bool {
   after.accounts.all_changes(before.accounts, (id, _, _) => id == @id or @is_admin())
 }
@@ -27,4 +31,17 @@ pub fn Author.may_change_centers(self, before: State, after: State) -> Bool {
 pub fn Author.may_change_rooms(self, before: State, after: State) -> Bool {
   after.rooms.all_old_rows(before.rooms, room => @directs(before, room.center_id))
     and after.rooms.all_new_values(before.rooms, room => room.center_id, id => @directs(before, id))
+}
+
+pub fn Author.may_change_children(self, before: State, after: State) -> Bool {
+  after.children.all_old_rows(before.children, child => @directs_room(before, child.room_id))
+    and after.children.all_new_values(
+      before.children,
+      child => child.room_id,
+      id => @directs_room(before, id),
+    )
+    and after.profiles.all_changes(before.profiles, (id, _, _) => {
+      child = after.children.get(id) else before.children.get(id)
+      @directs_room(before, child?.room_id else "")
+    })
 }

@@ -1,7 +1,9 @@
 // The rows that the server saves. A form shows the message that follows each `where`.
-import time
+import email { Email }
+import time { Date }
 import tzdata
 import server/store { Index }
+import ../share/days { Weekday }
 import ../share/occupancy { Ratio, RoomSize }
 import ../share/teachers { Teachers }
 
@@ -15,8 +17,14 @@ pub type Phone = Text where it.char_count() <= 30, "Enter a number of up to 30 c
 // `email` is in lower case, and its owner has shown that it's theirs.
 pub data Account { name: Name, email: Text }
 
-pub fn Account.new(name: Name, email: Str) -> Account {
-  Account { name, email: email.lower_ascii() }
+pub fn Account.new(name: Name, address: Str) -> Account {
+  Account { name, email: address.lower_ascii() }
+}
+
+pub data AccountIndexes { email: Index<Text> }
+
+pub AccountIndexes is store.Indexes<Text, Account> {
+  fn add_keys(edit self, _id: Text, account: Account) { @email.add(account.email) }
 }
 
 // ## Centers
@@ -25,7 +33,7 @@ pub fn Account.new(name: Name, email: Str) -> Account {
 pub data Center { name: Name, phone: Phone, zone: Text, director_id: Text? }
 
 // A day is over when it's over at the center, wherever the server or the parent may be.
-pub fn Center.today(self, now: Moment) -> time.Date {
+pub fn Center.today(self, now: Moment) -> Date {
   tzdata.load(@zone)?.to_local(now).date else panic("a center's zone is checked before it's saved")
 }
 
@@ -49,3 +57,30 @@ pub data RoomIndexes { center: Index<Text> }
 pub RoomIndexes is store.Indexes<Text, Room> {
   fn add_keys(edit self, _id: Text, room: Room) { @center.add(room.center_id) }
 }
+
+// ## Children
+
+// A child's place in a room. Whoever has an account with one of these addresses is their parent.
+pub data Child {
+  room_id: Text,
+  weekdays: List<Weekday>,
+  parent_email: Email?,
+  second_email: Email?,
+}
+
+pub fn Child.emails(self) -> List<Text> {
+  [@parent_email, @second_email].filter_map(it => it.map(address => "{address}"))
+}
+
+pub data ChildIndexes { room: Index<Text>, parent: Index<Text> }
+
+pub ChildIndexes is store.Indexes<Text, Child> {
+  fn add_keys(edit self, _id: Text, child: Child) {
+    @room.add(child.room_id)
+    if child.parent_email is some(address) { @parent.add("{address}") }
+    if child.second_email is some(address) { @parent.add("{address}") }
+  }
+}
+
+// Who a child is. This is kept apart from their place, so that counting a room never reads it.
+pub data Profile { name: Name, born: Date }

@@ -1,14 +1,31 @@
 // A center's rooms, with their sizes, ratios and usual teachers.
 import calls { Edit, Seen }
 import server/backend { Tx, User }
+import ../share/days { Weekday }
+import ../share/occupancy { Occupancy }
 import ./access
 import ./records { Room, RoomDetails }
 import ./state { State }
 
-pub data ListedRoom { key id: Text, details: RoomDetails }
+// `usual_week` goes from Monday to Friday.
+pub data ListedRoom { key id: Text, details: RoomDetails, usual_week: List<Occupancy> }
 
 export query list(user: User, db: State, center_id: Text) -> List<ListedRoom> {
-  access.rooms(db, user, center_id).map(((id, room)) => ListedRoom { id, details: room.details })
+  access.rooms(db, user, center_id).map(((id, room)) => ListedRoom {
+    id,
+    details: room.details,
+    usual_week: usual_week(db, id, room.details),
+  })
+}
+
+fn usual_week(db: State, room_id: Str, details: RoomDetails) -> List<Occupancy> {
+  enrolled = db.children.all_with_key(it => it.room, room_id).values()
+  Weekday.all.map(weekday => Occupancy {
+    children: enrolled.count(child => child.weekdays.has(weekday)),
+    teachers: details.teachers.on(weekday),
+    per_teacher: details.per_teacher,
+    max_size: details.max_size,
+  })
 }
 
 export mutation add(
@@ -40,6 +57,10 @@ export mutation update(
 
 export mutation remove(user: User, edit db: State, id: Text, seen: Seen<RoomDetails>) {
   seen.check_unchanged(access.room(db, user, id).details)
+  if db.children.count_by(it => it.room, id) > 0 {
+    fail calls.invalid("Move this room's children to another room first.")
+  }
+
   db.rooms.remove(id)
 }
 

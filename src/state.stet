@@ -1,20 +1,31 @@
 // What the server saves, and the list of rules that every change has to follow. Rows are held in
 // memory, and each change is synced to a log on disk before the reply is sent.
 import server/members
+import server/private_rows { Private }
 import server/saved_state
 import server/store { InMemory, Table }
 import ./permissions
-import ./records { Account, Center, Room, RoomIndexes }
+import ./records {
+  Account, AccountIndexes, Center, Child, ChildIndexes, Profile, Room, RoomIndexes,
+}
 import ./roles { Role }
 
-// A table is keyed by id unless it says otherwise.
+// A table is keyed by id unless it says otherwise. A private row's owner is the child's id.
 pub type State {
-  pub accounts: Table<Text, Account> = Table(),
+  pub accounts: Table<Text, Account, InMemory, AccountIndexes> = Table(),
   pub centers: Table<Text, Center> = Table(),
   pub rooms: Table<Text, Room, InMemory, RoomIndexes> = Table(),
+  pub children: Table<Text, Child, InMemory, ChildIndexes> = Table(),
+  pub profiles: Table<Text, Private<Profile>> = Table(),
 }
 
 pub State is store.Tables
+
+pub fn State.center_of(self, room: Room) -> Center {
+  @centers.get(room.center_id) else panic("a center outlasts its rooms")
+}
+
+pub fn State.has_account(self, email: Str) -> Bool { @accounts.count_by(it => it.email, email) > 0 }
 
 pub const database = saved_state.Database<State>.new()
 
@@ -36,7 +47,7 @@ pub State is saved_state.Stored {
   // nothing is saved. Each `proved require` shows that no mutation even tries to break its rule.
   fn rules(before: State, after: State, edit tx: saved_state.Tx) {
     // A new table won't compile until it's listed here, as a reminder to give it a rule.
-    State { accounts: _, centers: _, rooms: _ } = after
+    State { accounts: _, centers: _, rooms: _, children: _, profiles: _ } = after
     author = permissions.Author { id: tx.user_id, rank: tx.role }
 
     tx.guard_rule(
@@ -51,5 +62,11 @@ pub State is saved_state.Stored {
     kept_rooms =
       tx.keeps_rule("only its director changes a room", author.may_change_rooms(before, after))
     proved require kept_rooms
+
+    kept_children = tx.keeps_rule(
+      "only a room's director changes who is enrolled in it",
+      author.may_change_children(before, after),
+    )
+    proved require kept_children
   }
 }

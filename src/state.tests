@@ -1,12 +1,29 @@
 // These tests break each rule in `State.rules` on purpose. The mutations never do, so nothing else
 // would notice if a rule were weakened or removed.
 
-// Dee directs Maple.
+import email { Email }
+import ../share/days { Weekday }
+import ./fixtures { ducklings }
+
+// Dee directs Maple. Its one room has two places, which Ann's and Bo's children fill on Tuesdays.
+// Each child's id is their parent's.
 fn small_chain() -> State {
   var db = State {}
-  for name in ["ann", "bo", "dee"] { db.accounts.put(name, Account(name, "{name}@example.com")) }
+  for name in ["ann", "bo", "cy", "di", "dee"] {
+    db.accounts.put(name, Account(name, "{name}@example.com"))
+  }
+
   db.centers.put("maple", Center { name: "Maple", phone: "", zone: "UTC", director_id: "dee" })
+  db.rooms.put("room", Room { center_id: "maple", details: ducklings })
+  for name in ["ann", "bo"] { enroll(edit db, name, [:tuesday]) }
+  for name in ["cy", "di"] { enroll(edit db, name, []) }
   db
+}
+
+fn enroll(edit db: State, id: Str, weekdays: List<Weekday>) {
+  parent_email = Email.read("{id}@example.com")
+  db.children.put(id, Child { room_id: "room", weekdays, parent_email, second_email: none })
+  db.profiles.put(id, Private(id, Profile { name: id, born: days.march(1) }))
 }
 
 // Returns the name of the rule that stops this edit to the small chain, or none if it's allowed.
@@ -32,4 +49,21 @@ test "only an admin changes a center" {
 
 fn rename_maple(edit db: State) {
   _ = db.centers.update("maple", center => { center.name = "Oak" })
+}
+
+test "only its director changes a room" {
+  rule = "only its director changes a room"
+  another = Room { center_id: "maple", details: ducklings }
+  expect broken_rule("dee", :director, db => db.rooms.put("new", another)) is none
+  expect broken_rule("dee", :parent, db => db.rooms.put("new", another)) == rule
+  expect broken_rule("zed", :director, db => db.rooms.put("new", another)) == rule
+  expect broken_rule("zed", :director, db => db.rooms.remove("room")) == rule
+}
+
+test "only a room's director changes who is enrolled in it" {
+  rule = "only a room's director changes who is enrolled in it"
+  expect broken_rule("dee", :director, db => enroll(edit db, "new", [])) is none
+  expect broken_rule("ann", :parent, db => enroll(edit db, each("ann", "new"), [:friday])) == rule
+  expect broken_rule("zed", :director, db => db.children.remove("ann")) == rule
+  expect broken_rule("ann", :parent, db => db.profiles.remove("ann")) == rule
 }

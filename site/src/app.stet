@@ -4,6 +4,7 @@ import site
 import ./layout { Layout }
 import ./account_screen
 import ./centers_screen
+import ./children_screen
 import ./home_screen { Welcome }
 import ./people_screen
 import ./reset_screens

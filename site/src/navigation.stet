@@ -21,6 +21,7 @@ pub view Navigation(me: Me) {
   <nav>
     if @current is some(center) {
       <NavLink to="/centers/{center.id}/rooms"><Icon name={icons.door_open}/>"Rooms"</NavLink>
+      <NavLink to="/centers/{center.id}/children"><Icon name={icons.baby}/>"Children"</NavLink>
     }
     if me.role is :admin {
       <NavLink to="/centers"><Icon name={icons.school}/>"Centers"</NavLink>

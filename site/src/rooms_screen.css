@@ -7,3 +7,4 @@
   border-radius: var(--radius);
   background: var(--muted);
 }
+.usual-day .row { justify-content: space-between }

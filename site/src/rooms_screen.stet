@@ -6,6 +6,7 @@ import ../../share/days { Weekday }
 import ../../src/rooms { ListedRoom }
 import ./layout { Shell }
 import ./room_forms { NewRoom, RoomEditor }
+import ./seats { Headcount, Seats }
 
 view RoomsScreen(center_id: Text) at "/centers/{center_id}/rooms" in Shell {
   live listed = await Server.rooms.list(center_id)
@@ -62,9 +63,11 @@ view RoomCard(room: ListedRoom) {
     </div>
     <div class="usual-week">
       for weekday in Weekday.all key weekday {
+        usual = room.usual_week[Int(weekday)]
         <div class="usual-day">
-          <strong>{weekday.short}</strong>
-          <small>{@details.teachers.on(weekday).with_noun("teacher", "teachers")}</small>
+          <div class="row"><span class="muted">{weekday.short}</span><Headcount room={usual}/></div>
+          <Seats room={usual}/>
+          <small>{usual.teachers.with_noun("teacher", "teachers")}</small>
         </div>
       }
     </div>

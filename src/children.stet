@@ -1,0 +1,78 @@
+// The children who are enrolled at a center. Their usual days make up each room's regular
+// attendance.
+import calls { Edit, Seen }
+import email { Email }
+import time { Date }
+import server/backend { Tx, User }
+import server/private_rows { Private }
+import ../share/days { Weekday }
+import ./access
+import ./records { Child, Name, Profile }
+import ./state { State }
+
+pub data ChildDetails {
+  name: Name,
+  born: Date,
+  room_id: Text,
+  weekdays: List<Weekday>,
+  parent_email: Email?,
+  second_email: Email?,
+}
+
+// `has_account` says whether either parent has joined yet.
+pub data ListedChild { key id: Text, details: ChildDetails, months: Int, has_account: Bool }
+
+export query list(user: User, db: State, now: backend.Now, center_id: Text) -> List<ListedChild> {
+  today = access.center(db, user, center_id).today(now)
+  access.children(db, user, center_id).map(((id, child)) => {
+    details = details_of(db, user, id)
+    ListedChild {
+      id,
+      details,
+      months: details.born.months_until(today),
+      has_account: child.emails().any(address => db.has_account(address)),
+    }
+  })
+}
+
+export mutation enroll(user: User, edit db: State, edit tx: Tx, details: ChildDetails) -> Text {
+  id = tx.new_id()
+  save(user, edit db, tx.now, id, details)
+  id
+}
+
+export mutation update(
+  user: User,
+  edit db: State,
+  edit tx: Tx,
+  id: Text,
+  change: Edit<ChildDetails>,
+) -> ChildDetails {
+  save(user, edit db, tx.now, id, change.over(details_of(db, user, id)))
+  details_of(db, user, id)
+}
+
+export mutation remove(user: User, edit db: State, id: Text, seen: Seen<ChildDetails>) {
+  seen.check_unchanged(details_of(db, user, id))
+  db.children.remove(id)
+  db.profiles.remove(id)
+}
+
+fn details_of(db: State, user: User, id: Str) -> ChildDetails {
+  Child { room_id, weekdays, parent_email, second_email } = access.enrolled_child(db, user, id)
+  Profile { name, born } = access.profile(db, user, id)
+  ChildDetails { name, born, room_id, weekdays, parent_email, second_email }
+}
+
+fn save(user: User, edit db: State, now: Moment, id: Str, details: ChildDetails) {
+  ChildDetails { name, born, room_id, parent_email, second_email, .. } = details
+  room = access.room(db, user, room_id)
+  today = db.center_of(room).today(now)
+  if born > today {
+    fail calls.invalid("That date hasn't come yet.", field: "born")
+  }
+
+  weekdays = Weekday.all.filter(weekday => details.weekdays.has(weekday))
+  db.children.put(id, Child { room_id, weekdays, parent_email, second_email })
+  db.profiles.put(id, Private(id, Profile { name, born }))
+}
