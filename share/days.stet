@@ -22,16 +22,21 @@ pub fn plus(day: Date, count: Int) -> Date {
 
 pub fn last_to_plan(today: Date) -> Date { plus(today, weeks_ahead * 7) }
 
-// The Monday of the week that `wanted` is in, kept to the weeks that can be planned. On a weekend,
-// the first of those is the coming week.
-pub fn week_start(today: Date, wanted: Date? = none) -> Date {
-  first = plus(today, 2).monday()
-  min(max(wanted else first, first), last_to_plan(today)).monday()
-}
+// Some whole weeks, from Monday to Friday. `earlier` and `later` are where the spans on either side
+// begin, if they have days that can be planned.
+pub data Span { dates: List<Date>, earlier: Date?, later: Date? }
 
-// Monday to Friday of each week, in order.
-pub fn weekdays_from(monday: Date, weeks: Int) -> List<Date> {
-  monday.through(plus(monday, weeks * 7 - 1)).filter(day => weekday(day) is not none)
+// Begins with the week that `wanted` is in, or the nearest one that can be planned. On a weekend,
+// the first of those is the coming week.
+pub fn Span.new(today: Date, wanted: Date?, weeks: Int) -> Span {
+  (first, last) = (plus(today, 2).monday(), last_to_plan(today))
+  monday = min(max(wanted else first, first), last).monday()
+  next = plus(monday, weeks * 7)
+  Span {
+    dates: monday.through(plus(next, -1)).filter(day => weekday(day) is not none),
+    earlier: if monday > first { max(first, plus(monday, -weeks * 7)) } else { none },
+    later: if next <= last { next } else { none },
+  }
 }
 
 // Such as "Mar 9".

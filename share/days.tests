@@ -2,13 +2,14 @@
 pub fn march(day: Int) -> Date { Date.of(2027, 3, day) else panic("March has no such day") }
 
 test "a weekend belongs to the coming week" {
-  expect week_start(march(each(1..=5))) == march(1)
-  expect week_start(march(each(6, 7))) == march(8)
-  expect weekdays_from(march(1), 2).map(date => Int(date.day)) == [1, 2, 3, 4, 5, 8, 9, 10, 11, 12]
+  expect Span(march(each(1..=5)), none, 1).dates[0] == march(1)
+  expect Span(march(each(6, 7)), none, 1).dates[0] == march(8)
+  expect Span(march(1), none, 2).dates.map(date => Int(date.day))
+    == [1, 2, 3, 4, 5, 8, 9, 10, 11, 12]
 }
 
 test "any date that's asked for leads to a week that can be planned" (wanted: Date) {
-  monday = week_start(march(3), wanted)
+  monday = Span(march(3), wanted, 4).dates[0]
   expect weekday(monday) == :monday and march(1) <= monday <= last_to_plan(march(3))
 }
 

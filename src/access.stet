@@ -55,6 +55,24 @@ pub fn enrolled_child(db: State, user: User, id: Str) -> Child {
   fail no_such_child()
 }
 
+// ## Parents
+
+fn plans_for(db: State, user: User, child: Child) -> Bool {
+  runs_room(db, user, child.room_id)
+    or (db.accounts.get(user.id) is some(own) and child.has_parent(own))
+}
+
+pub fn own_child_ids(db: State, user: User) -> List<Text> {
+  own = db.accounts.get(user.id) else return []
+  db.children.all_with_key(it => it.parent, own.email).keys()
+}
+
+// A child whose days the user may see, ask for and give up, as their parent or their director.
+pub fn child_to_plan_for(db: State, user: User, id: Str) -> Child {
+  if db.children.get(id) is some(found) and plans_for(db, user, found) { return found }
+  fail no_such_child()
+}
+
 // ## Private rows
 
 // This is the only way to look inside a private row, as a claim in main.stet shows.
@@ -66,7 +84,7 @@ pub fn read_private<T>(db: State, user: User, stored: Private<T>) -> read T? {
 }
 
 fn may_know(db: State, user: User, child_id: Str) -> Bool {
-  db.children.get(child_id) is some(found) and runs_room(db, user, found.room_id)
+  db.children.get(child_id) is some(found) and plans_for(db, user, found)
 }
 
 pub fn profile(db: State, user: User, child_id: Str) -> Profile {

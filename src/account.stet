@@ -13,8 +13,8 @@ pub type UserName = records.Name
 // Something that the page can link to.
 pub data Link { key id: Text, name: Text }
 
-// `centers` are those that the user runs.
-pub data Me { name: Text, email: Text, role: Role, centers: List<Link> }
+// `centers` are those that the user runs, and `children` are their own.
+pub data Me { name: Text, email: Text, role: Role, centers: List<Link>, children: List<Link> }
 
 pub fn name_of(db: State, user_id: Str) -> Text { db.accounts.get(user_id)?.name else "" }
 
@@ -24,6 +24,8 @@ export query me(user: User, db: State) -> Me {
     email: db.accounts.get(user.id)?.email else "",
     role: roles.with_rank(user.role),
     centers: access.centers(db, user).map(((id, center)) => Link { id, name: center.name }),
+    children: access.own_child_ids(db, user)
+      .map(id => Link { id, name: access.profile(db, user, id).name }),
   }
 }
 

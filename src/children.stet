@@ -37,7 +37,8 @@ export query list(user: User, db: State, now: backend.Now, center_id: Text) -> L
 
 export mutation enroll(user: User, edit db: State, edit tx: Tx, details: ChildDetails) -> Text {
   id = tx.new_id()
-  save(user, edit db, tx.now, id, details)
+  db.children.insert(id, enrollment(db, user, tx.now, details))
+  db.profiles.insert(id, profile(id, details))
   id
 }
 
@@ -48,7 +49,11 @@ export mutation update(
   id: Text,
   change: Edit<ChildDetails>,
 ) -> ChildDetails {
-  save(user, edit db, tx.now, id, change.over(details_of(db, user, id)))
+  details = change.over(details_of(db, user, id))
+  child = enrollment(db, user, tx.now, details)
+  db.children.put(id, child)
+  db.profiles.put(id, profile(id, details))
+  drop_stale_absences(edit db, id, child)
   details_of(db, user, id)
 }
 
@@ -56,6 +61,7 @@ export mutation remove(user: User, edit db: State, id: Text, seen: Seen<ChildDet
   seen.check_unchanged(details_of(db, user, id))
   db.children.remove(id)
   db.profiles.remove(id)
+  _ = db.absences.remove_range(:under(id))
 }
 
 fn details_of(db: State, user: User, id: Str) -> ChildDetails {
@@ -64,15 +70,26 @@ fn details_of(db: State, user: User, id: Str) -> ChildDetails {
   ChildDetails { name, born, room_id, weekdays, parent_email, second_email }
 }
 
-fn save(user: User, edit db: State, now: Moment, id: Str, details: ChildDetails) {
-  ChildDetails { name, born, room_id, parent_email, second_email, .. } = details
+fn profile(id: Str, details: ChildDetails) -> Private<Profile> {
+  Private(id, Profile { name: details.name, born: details.born })
+}
+
+// Checks what was entered, and returns the row to save.
+fn enrollment(db: State, user: User, now: Moment, details: ChildDetails) -> Child {
+  ChildDetails { born, room_id, parent_email, second_email, .. } = details
   room = access.room(db, user, room_id)
-  today = db.center_of(room).today(now)
+  today = db.center(room.center_id).today(now)
   if born > today {
     fail calls.invalid("That date hasn't come yet.", field: "born")
   }
 
   weekdays = Weekday.all.filter(weekday => details.weekdays.has(weekday))
-  db.children.put(id, Child { room_id, weekdays, parent_email, second_email })
-  db.profiles.put(id, Private(id, Profile { name, born }))
+  Child { room_id, weekdays, parent_email, second_email }
+}
+
+// If these stayed, they would come back to life when the child next had that weekday.
+fn drop_stale_absences(edit db: State, id: Str, child: Child) {
+  for (_, day) in db.absences.keys_in(:under(id)) {
+    if not child.attends(day) { db.absences.remove((id, day)) }
+  }
 }

@@ -1,9 +1,9 @@
 // The centers, rooms and families that the scenes begin with.
 import email { Email }
-import test_tabs { BrowserTab }
+import test_tabs { BrowserTab, css }
 import time { Date }
 import server/scenarios { TestClient }
-import ../share/days { Weekday }
+import ../share/days { Weekday, march }
 import ../share/teachers { Teachers }
 import ./account { joined, signed_in }
 import ./centers
@@ -11,6 +11,7 @@ import ./children { ChildDetails }
 import ./people { invited }
 import ./records { RoomDetails }
 import ./rooms
+import ./absences
 
 // A center with one room.
 pub data Site { director: TestClient, id: Text, room_id: Text }
@@ -57,4 +58,14 @@ pub data Family { parent: TestClient, id: Text }
 
 pub fn Site.family(self, name: Str, weekdays: List<Weekday> = []) -> Family {
   Family { parent: joined(name), id: @enroll(name, weekdays) }
+}
+
+// These take a day of March.
+pub fn Family.give_up(self, day: Int) { @parent.send(Server.absences.give_up(@id, march(day))) }
+pub fn Family.take_back(self, day: Int) { @parent.send(Server.absences.take_back(@id, march(day))) }
+
+// What a child's calendar says on these days of March.
+pub fn captions(tab: BrowserTab, wanted: [Int]) -> List<Text> {
+  (dates, shown) = (tab.texts(css(".day .date")), tab.texts(css(".day .caption")))
+  wanted.map(day => shown[dates.find("Mar {day}") else panic("that day isn't shown")])
 }

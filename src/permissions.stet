@@ -20,6 +20,11 @@ fn Author.directs_room(self, db: State, room_id: Str) -> Bool {
   @is_admin() or (db.rooms.get(room_id) is some(room) and @directs(db, room.center_id))
 }
 
+fn Author.plans_for(self, db: State, child_id: Str) -> Bool {
+  child = db.children.get(child_id) else return @is_admin()
+  @directs_room(db, child.room_id) or (db.accounts.get(@id) is some(own) and child.has_parent(own))
+}
+
 pub fn Author.may_change_accounts(self, before: State, after: State) -> Bool {
   after.accounts.all_changes(before.accounts, (id, _, _) => id == @id or @is_admin())
 }
@@ -44,4 +49,8 @@ pub fn Author.may_change_children(self, before: State, after: State) -> Bool {
       child = after.children.get(id) else before.children.get(id)
       @directs_room(before, child?.room_id else "")
     })
+}
+
+pub fn Author.may_change_absences(self, before: State, after: State) -> Bool {
+  after.absences.all_changes(before.absences, ((child_id, _), _, _) => @plans_for(before, child_id))
 }

@@ -4,7 +4,7 @@ import time { Date }
 import tzdata
 import server/store { Index }
 import ../share/days { Weekday }
-import ../share/occupancy { Ratio, RoomSize }
+import ../share/occupancy { Ratio, RoomSize, UsualTeachers }
 import ../share/teachers { Teachers }
 
 pub type Name = Text
@@ -52,6 +52,11 @@ pub data RoomDetails {
 }
 
 pub data Room { center_id: Text, details: RoomDetails }
+
+pub fn Room.usual_teachers(self, day: Date) -> UsualTeachers {
+  if days.weekday(day) is some(weekday) { @details.teachers.on(weekday) } else { 0 }
+}
+
 pub data RoomIndexes { center: Index<Text> }
 
 pub RoomIndexes is store.Indexes<Text, Room> {
@@ -67,6 +72,12 @@ pub data Child {
   parent_email: Email?,
   second_email: Email?,
 }
+
+pub fn Child.attends(self, day: Date) -> Bool {
+  days.weekday(day) is some(weekday) and @weekdays.has(weekday)
+}
+
+pub fn Child.has_parent(self, account: Account) -> Bool { @emails().has(account.email) }
 
 pub fn Child.emails(self) -> List<Text> {
   [@parent_email, @second_email].filter_map(it => it.map(address => "{address}"))
@@ -84,3 +95,11 @@ pub ChildIndexes is store.Indexes<Text, Child> {
 
 // Who a child is. This is kept apart from their place, so that counting a room never reads it.
 pub data Profile { name: Name, born: Date }
+
+// ## Days
+
+// A child's id and a date.
+pub type ChildDay = (Text, Date)
+
+// A regular day that has been given up.
+pub data Absence { reported_at: Moment }

@@ -1,8 +1,10 @@
 // The server's routes.
 import server/backend
 import server/http
+import ./absences
 import ./account
 import ./account_mail
+import ./calendar
 import ./centers
 import ./children
 import ./people
@@ -19,7 +21,9 @@ pub fn config() -> http.Config {
 
 // A file's add_routes serves its queries and mutations.
 pub fn add(edit router: backend.Router) {
+  absences.add_routes(edit router)
   account.add_routes(edit router)
+  calendar.add_routes(edit router)
   centers.add_routes(edit router)
   children.add_routes(edit router)
   people.add_routes(edit router)

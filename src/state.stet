@@ -6,9 +6,11 @@ import server/saved_state
 import server/store { InMemory, Table }
 import ./permissions
 import ./records {
-  Account, AccountIndexes, Center, Child, ChildIndexes, Profile, Room, RoomIndexes,
+  Absence, Account, AccountIndexes, Center, Child, ChildDay, ChildIndexes, Profile, Room,
+  RoomIndexes,
 }
 import ./roles { Role }
+import ./safeguards
 
 // A table is keyed by id unless it says otherwise. A private row's owner is the child's id.
 pub type State {
@@ -17,12 +19,18 @@ pub type State {
   pub rooms: Table<Text, Room, InMemory, RoomIndexes> = Table(),
   pub children: Table<Text, Child, InMemory, ChildIndexes> = Table(),
   pub profiles: Table<Text, Private<Profile>> = Table(),
+  pub absences: Table<ChildDay, Absence> = Table(),
 }
 
 pub State is store.Tables
 
-pub fn State.center_of(self, room: Room) -> Center {
-  @centers.get(room.center_id) else panic("a center outlasts its rooms")
+// These two are for an id that's in a saved row. An id from a caller goes through access.stet.
+pub fn State.center(self, id: Str) -> Center {
+  @centers.get(id) else panic("a center outlasts the rows that name it")
+}
+
+pub fn State.room(self, id: Str) -> Room {
+  @rooms.get(id) else panic("a room outlasts the rows that name it")
 }
 
 pub fn State.has_account(self, email: Str) -> Bool { @accounts.count_by(it => it.email, email) > 0 }
@@ -47,7 +55,7 @@ pub State is saved_state.Stored {
   // nothing is saved. Each `proved require` shows that no mutation even tries to break its rule.
   fn rules(before: State, after: State, edit tx: saved_state.Tx) {
     // A new table won't compile until it's listed here, as a reminder to give it a rule.
-    State { accounts: _, centers: _, rooms: _, children: _, profiles: _ } = after
+    State { accounts: _, centers: _, rooms: _, children: _, profiles: _, absences: _ } = after
     author = permissions.Author { id: tx.user_id, rank: tx.role }
 
     tx.guard_rule(
@@ -68,5 +76,17 @@ pub State is saved_state.Stored {
       author.may_change_children(before, after),
     )
     proved require kept_children
+
+    kept_absences = tx.keeps_rule(
+      "only a child's parents and director give up their days",
+      author.may_change_absences(before, after),
+    )
+    proved require kept_absences
+
+    kept_taking_back = tx.keeps_rule(
+      "a day isn't taken back once it's needed for another child",
+      safeguards.days_taken_back_fit(before, after),
+    )
+    proved require kept_taking_back
   }
 }

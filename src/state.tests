@@ -5,8 +5,11 @@ import email { Email }
 import ../share/days { Weekday }
 import ./fixtures { ducklings }
 
-// Dee directs Maple. Its one room has two places, which Ann's and Bo's children fill on Tuesdays.
-// Each child's id is their parent's.
+const tuesday = days.march(2)
+const absence = Absence { reported_at: Moment.epoch() }
+
+// Dee directs Maple. Its one room has two places, and Ann's and Bo's children come on Tuesdays.
+// Ann has given up March 2. Each child's id is their parent's.
 fn small_chain() -> State {
   var db = State {}
   for name in ["ann", "bo", "cy", "di", "dee"] {
@@ -17,6 +20,7 @@ fn small_chain() -> State {
   db.rooms.put("room", Room { center_id: "maple", details: ducklings })
   for name in ["ann", "bo"] { enroll(edit db, name, [:tuesday]) }
   for name in ["cy", "di"] { enroll(edit db, name, []) }
+  db.absences.put(("ann", tuesday), absence)
   db
 }
 
@@ -66,4 +70,22 @@ test "only a room's director changes who is enrolled in it" {
   expect broken_rule("ann", :parent, db => enroll(edit db, each("ann", "new"), [:friday])) == rule
   expect broken_rule("zed", :director, db => db.children.remove("ann")) == rule
   expect broken_rule("ann", :parent, db => db.profiles.remove("ann")) == rule
+}
+
+test "only a child's parents and director give up their days" {
+  rule = "only a child's parents and director give up their days"
+  expect broken_rule("bo", :parent, db => db.absences.put(("bo", tuesday), absence)) is none
+  expect broken_rule("dee", :director, db => db.absences.put(("bo", tuesday), absence)) is none
+  expect broken_rule("cy", :parent, db => db.absences.put(("bo", tuesday), absence)) == rule
+  expect broken_rule("cy", :parent, db => db.absences.remove(("ann", tuesday))) == rule
+}
+
+test "a day isn't taken back once it's needed for another child" {
+  expect broken_rule("ann", :parent, db => db.absences.remove(("ann", tuesday))) is none
+  overfilled = broken_rule("dee", :director, db => {
+    enroll(edit db, "new", [:tuesday])
+    db.absences.remove(("ann", tuesday))
+  })
+
+  expect overfilled == "a day isn't taken back once it's needed for another child"
 }

@@ -61,6 +61,7 @@ view ChildrenScreen(center_id: Text) at "/centers/{center_id}/children" in Shell
       view cell(row, field) {
         child = @enrolled.first_where(it => it.id == row.id) else return
         match field {
+          "name" => <a href="/children/{row.id}">{row.name}</a>
           "months" => "{days.age(row.months)}"
           "parents" => {
             "{row.parents} "

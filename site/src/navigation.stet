@@ -23,6 +23,11 @@ pub view Navigation(me: Me) {
       <NavLink to="/centers/{center.id}/rooms"><Icon name={icons.door_open}/>"Rooms"</NavLink>
       <NavLink to="/centers/{center.id}/children"><Icon name={icons.baby}/>"Children"</NavLink>
     }
+    for child in me.children {
+      <NavLink to="/children/{child.id}">
+        <Icon name={icons.calendar_heart}/>{child.name.trim().cut(' ').0}
+      </NavLink>
+    }
     if me.role is :admin {
       <NavLink to="/centers"><Icon name={icons.school}/>"Centers"</NavLink>
       <NavLink to="/people"><Icon name={icons.users}/>"People"</NavLink>

@@ -1,0 +1,33 @@
+.planner { display: flex; flex-wrap: wrap; align-items: start; gap: 2rem }
+.planner > .stack { flex: 3 1 32rem; min-width: 0 }
+
+.calendar { display: grid; grid-template-columns: repeat(5, minmax(0, 1fr)); gap: 0.5rem }
+.weekday { text-align: center; font-weight: 600; color: var(--muted-foreground) }
+
+.day {
+  display: flex;
+  flex-direction: column;
+  justify-content: space-between;
+  align-items: start;
+  min-height: 5.75rem;
+  padding: 0.6rem 0.7rem;
+  border: 1px solid var(--border);
+  border-radius: var(--radius);
+  background: var(--card);
+  text-align: start;
+}
+.day:enabled:hover { border-color: var(--primary-text) }
+.day[aria-current] .date { text-decoration: underline 3px var(--sun); text-underline-offset: 0.3em }
+.date { font-weight: 600; white-space: nowrap }
+.caption { font-size: 0.85rem; line-height: 1.2; overflow-wrap: anywhere }
+
+.plan-unavailable { border-color: transparent; background: var(--muted); color: var(--muted-foreground) }
+.plan-regular { border-color: transparent; background: color-mix(in oklab, var(--primary) 18%, var(--card)) }
+.plan-given_up, .plan-given_away { border: 1px dashed var(--primary-text) }
+:is(.plan-given_up, .plan-given_away) .date { text-decoration: line-through }
+
+@media (width < 40rem) {
+  .calendar { gap: 0.25rem }
+  .day { min-height: 4.75rem; padding: 0.4rem; font-size: 0.85rem }
+  .caption { font-size: 0.72rem }
+}

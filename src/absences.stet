@@ -1,0 +1,30 @@
+// Giving up a regular day, and taking it back.
+import calls
+import time { Date }
+import server/backend { Tx, User }
+import ./access
+import ./attendance
+import ./opening
+import ./records { Absence }
+import ./state { State }
+
+export mutation give_up(user: User, edit db: State, edit tx: Tx, child_id: Text, day: Date) {
+  child = access.child_to_plan_for(db, user, child_id)
+  opening.check_open(db, db.room(child.room_id).center_id, day, tx.now)
+  if not child.attends(day) { fail calls.invalid("That isn't one of their regular days.") }
+  if not db.absences.has((child_id, day)) {
+    db.absences.insert((child_id, day), Absence { reported_at: tx.now })
+  }
+}
+
+export mutation take_back(user: User, edit db: State, edit tx: Tx, child_id: Text, day: Date) {
+  child = access.child_to_plan_for(db, user, child_id)
+  room = db.room(child.room_id)
+  opening.check_open(db, room.center_id, day, tx.now)
+  if not db.absences.has((child_id, day)) { return }
+  if attendance.of_room(db, child.room_id, room, day).fit() is not :fits {
+    fail calls.invalid("That day is now needed for another child, so it can't be taken back.")
+  }
+
+  db.absences.remove((child_id, day))
+}

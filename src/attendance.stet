@@ -1,0 +1,25 @@
+// Who is in a room on a day. No total is stored, so none can drift from the rows that it counts.
+import time { Date }
+import ../share/occupancy { Occupancy }
+import ./records { Room }
+import ./state { State }
+
+// Whether it's one of the child's regular days, and they haven't given it up.
+pub fn is_expected(db: State, child_id: Str, day: Date) -> Bool {
+  db.children.get(child_id) is some(child)
+    and child.attends(day)
+    and not db.absences.has((child_id, day))
+}
+
+pub fn enrolled_ids(db: State, room_id: Str) -> List<Text> {
+  db.children.all_with_key(it => it.room, room_id).keys()
+}
+
+pub fn of_room(db: State, room_id: Str, room: Room, day: Date) -> Occupancy {
+  Occupancy {
+    children: enrolled_ids(db, room_id).count(id => is_expected(db, id, day)),
+    teachers: room.usual_teachers(day),
+    per_teacher: room.details.per_teacher,
+    max_size: room.details.max_size,
+  }
+}

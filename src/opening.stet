@@ -1,0 +1,21 @@
+// Which days at a center can still be planned.
+import calls
+import time { Date }
+import ../share/days
+import ./state { State }
+
+// Returns why nothing can be planned for this day, or none if it can.
+pub fn refusal(db: State, center_id: Str, day: Date, now: Moment) -> Text? {
+  today = db.center(center_id).today(now)
+  if day < today { return "That day has already passed." }
+  if day > days.last_to_plan(today) {
+    return "Days can be planned up to {days.weeks_ahead} weeks ahead."
+  }
+
+  if days.weekday(day) is none { return "The center is closed on weekends." }
+  none
+}
+
+pub fn check_open(db: State, center_id: Str, day: Date, now: Moment) {
+  if refusal(db, center_id, day, now) is some(reason) { fail calls.invalid(reason) }
+}
