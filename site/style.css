@@ -25,6 +25,7 @@
   list-style: none;
 }
 .cards > li { margin: 0 }
+.note { font-style: italic; color: var(--muted-foreground); overflow-wrap: anywhere }
 .facts { display: grid; grid-template-columns: auto 1fr; gap: 0.3rem 1rem; margin: 0 }
 .facts > * { margin: 0 }
 .facts dt { color: var(--muted-foreground); font-weight: normal }

@@ -2,9 +2,10 @@
 // test the user themselves. A row that isn't the user's is refused just as a missing one is, so a
 // stranger can't tell what exists.
 import calls
+import time { Date }
 import server/backend { User }
 import server/private_rows { Private }
-import ./records { Center, Child, Profile, Room }
+import ./records { Center, Child, Notes, Profile, Room }
 import ./roles { Role }
 import ./state { State }
 
@@ -89,6 +90,11 @@ fn may_know(db: State, user: User, child_id: Str) -> Bool {
 
 pub fn profile(db: State, user: User, child_id: Str) -> Profile {
   stored = db.profiles.get(child_id) else fail no_such_child()
+  read_private(db, user, stored) else fail no_such_child()
+}
+
+pub fn notes(db: State, user: User, child_id: Str, day: Date) -> Notes {
+  stored = db.notes.get((child_id, day)) else return Notes {}
   read_private(db, user, stored) else fail no_such_child()
 }
 

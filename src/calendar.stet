@@ -2,19 +2,24 @@
 import time { Date }
 import server/backend { Now, User }
 import ../share/days { Weekday }
+import ../share/occupancy { Fit }
 import ./access
 import ./attendance
+import ./line
 import ./opening
 import ./records { Child }
+import ./requests { OwnRequest }
 import ./state { State }
 
 const weeks_shown = 4
 
 // A day that's `given_up` can still be taken back, and one that's `given_away` can't.
-pub type Plan = unavailable | at_home | regular | given_up | given_away
+pub type Plan = unavailable | at_home | regular | given_up | given_away | waiting | granted
 
-pub data Day { key date: Date, plan: Plan }
+// `fit` is there for a day that can be asked for, or whose request is waiting.
+pub data Day { key date: Date, plan: Plan, request: OwnRequest?, fit: Fit? }
 
+// `requested` has every coming day that has been asked for, even beyond the weeks that are shown.
 // `earlier` and `later` are what to pass as `from` for the weeks on either side.
 pub data Calendar {
   name: Text,
@@ -24,6 +29,7 @@ pub data Calendar {
   weekdays: List<Weekday>,
   today: Date,
   shown: List<Day>,
+  requested: List<Day>,
   earlier: Date?,
   later: Date?,
 }
@@ -40,15 +46,37 @@ export query of_child(user: User, db: State, now: Now, child_id: Text, from: Dat
     phone: center.phone,
     weekdays: child.weekdays,
     today: center.today(now),
-    shown: span.dates.map(date => Day { date, plan: plan_for(db, now, child_id, child, date) }),
+    shown: span.dates.map(date => describe(db, user, now, child_id, date)),
+    requested: requested_dates(db, child_id, center.today(now))
+      .map(date => describe(db, user, now, child_id, date)),
     earlier: span.earlier,
     later: span.later,
   }
 }
 
+fn requested_dates(db: State, child_id: Str, today: Date) -> List<Date> {
+  coming = db.requests.all().under(child_id).from((child_id, today)).to_list()
+  coming.filter(((_, request)) => request.status is not :withdrawn).map((((_, date), _)) => date)
+}
+
+fn describe(db: State, user: User, now: Moment, child_id: Str, date: Date) -> Day {
+  child = access.child_to_plan_for(db, user, child_id)
+  plan = plan_for(db, now, child_id, child, date)
+  fit: Fit? = match (plan, db.requests.get((child_id, date))) {
+    (:waiting, some(request)) => line.fit(db, request.room_id, date, request.ticket)
+    (:at_home | :given_away, _) => line.fit(db, child.room_id, date, db.next_ticket)
+    else => none
+  }
+
+  Day { date, plan, request: requests.own(db, user, child_id, date), fit }
+}
+
 fn plan_for(db: State, now: Moment, child_id: Str, child: Child, day: Date) -> Plan {
   room = db.room(child.room_id)
   if opening.refusal(db, room.center_id, day, now) is not none { return :unavailable }
+  status = db.requests.get((child_id, day))?.status
+  if status == :waiting { return :waiting }
+  if status == :granted { return :granted }
   if not child.attends(day) { return :at_home }
   if attendance.is_expected(db, child_id, day) { return :regular }
   if attendance.of_room(db, child.room_id, room, day).fit() is :fits {

@@ -62,6 +62,8 @@ export mutation remove(user: User, edit db: State, id: Text, seen: Seen<ChildDet
   db.children.remove(id)
   db.profiles.remove(id)
   _ = db.absences.remove_range(:under(id))
+  _ = db.requests.remove_range(:under(id))
+  _ = db.notes.remove_range(:under(id))
 }
 
 fn details_of(db: State, user: User, id: Str) -> ChildDetails {

@@ -1,4 +1,5 @@
 // The centers, rooms and families that the scenes begin with.
+import calls { Seen }
 import email { Email }
 import test_tabs { BrowserTab, css }
 import time { Date }
@@ -6,10 +7,12 @@ import server/scenarios { TestClient }
 import ../share/days { Weekday, march }
 import ../share/teachers { Teachers }
 import ./account { joined, signed_in }
+import ./calendar
 import ./centers
 import ./children { ChildDetails }
 import ./people { invited }
 import ./records { RoomDetails }
+import ./requests
 import ./rooms
 import ./absences
 
@@ -63,6 +66,23 @@ pub fn Site.family(self, name: Str, weekdays: List<Weekday> = []) -> Family {
 // These take a day of March.
 pub fn Family.give_up(self, day: Int) { @parent.send(Server.absences.give_up(@id, march(day))) }
 pub fn Family.take_back(self, day: Int) { @parent.send(Server.absences.take_back(@id, march(day))) }
+
+pub fn Family.ask(self, day: Int, note: Str = "") {
+  @parent.send(Server.requests.ask(@id, march(day), note))
+}
+
+pub fn Family.withdraw(self, day: Int) {
+  @parent.send(Server.requests.withdraw(@id, march(day), Seen.of(@request(day))))
+}
+
+pub fn Family.day(self, day: Int) -> calendar.Day {
+  shown = @parent.send(Server.calendar.of_child(@id, none)).shown
+  shown.first_where(it => it.date == march(day)) else panic("that day isn't shown")
+}
+
+pub fn Family.request(self, day: Int) -> requests.OwnRequest {
+  @day(day).request else panic("they haven't asked for that day")
+}
 
 // What a child's calendar says on these days of March.
 pub fn captions(tab: BrowserTab, wanted: [Int]) -> List<Text> {

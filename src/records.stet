@@ -5,6 +5,7 @@ import tzdata
 import server/store { Index }
 import ../share/days { Weekday }
 import ../share/occupancy { Ratio, RoomSize, UsualTeachers }
+import ../share/status { Status }
 import ../share/teachers { Teachers }
 
 pub type Name = Text
@@ -98,8 +99,27 @@ pub data Profile { name: Name, born: Date }
 
 // ## Days
 
-// A child's id and a date.
+// A child's id or a room's, and a date.
 pub type ChildDay = (Text, Date)
+pub type RoomDay = (Text, Date)
 
 // A regular day that has been given up.
 pub data Absence { reported_at: Moment }
+
+// A request for an extra day. Tickets go up in the order that requests were made.
+pub data Request { room_id: Text, status: Status, ticket: Int, asked_at: Moment }
+
+pub data RequestIndexes { room: Index<RoomDay>, waiting: Index<RoomDay>, granted: Index<RoomDay> }
+
+pub RequestIndexes is store.Indexes<ChildDay, Request> {
+  fn add_keys(edit self, key: ChildDay, request: Request) {
+    @room.add((request.room_id, key.1))
+    if request.status is :waiting { @waiting.add((request.room_id, key.1)) }
+    if request.status is :granted { @granted.add((request.room_id, key.1)) }
+  }
+}
+
+pub type Note = Text where it.char_count() <= 300, "Keep the note to 300 characters."
+
+// What each side has written about a request.
+pub data Notes { from_parent: Note = "", from_center: Note = "" }

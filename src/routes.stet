@@ -8,6 +8,7 @@ import ./calendar
 import ./centers
 import ./children
 import ./people
+import ./requests
 import ./reset
 import ./rooms
 import ./state { database }
@@ -27,6 +28,7 @@ pub fn add(edit router: backend.Router) {
   centers.add_routes(edit router)
   children.add_routes(edit router)
   people.add_routes(edit router)
+  requests.add_routes(edit router)
   reset.add_routes(edit router)
   rooms.add_routes(edit router)
   backend.add_sign_out(edit router, database)

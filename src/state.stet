@@ -1,13 +1,14 @@
 // What the server saves, and the list of rules that every change has to follow. Rows are held in
 // memory, and each change is synced to a log on disk before the reply is sent.
+import time { Date }
 import server/members
 import server/private_rows { Private }
 import server/saved_state
 import server/store { InMemory, Table }
 import ./permissions
 import ./records {
-  Absence, Account, AccountIndexes, Center, Child, ChildDay, ChildIndexes, Profile, Room,
-  RoomIndexes,
+  Absence, Account, AccountIndexes, Center, Child, ChildDay, ChildIndexes, Notes, Profile, Request,
+  RequestIndexes, Room, RoomIndexes,
 }
 import ./roles { Role }
 import ./safeguards
@@ -20,6 +21,11 @@ pub type State {
   pub children: Table<Text, Child, InMemory, ChildIndexes> = Table(),
   pub profiles: Table<Text, Private<Profile>> = Table(),
   pub absences: Table<ChildDay, Absence> = Table(),
+
+  // A child has one request for a day, so they can never be granted it twice.
+  pub requests: Table<ChildDay, Request, InMemory, RequestIndexes> = Table(),
+  pub notes: Table<ChildDay, Private<Notes>> = Table(),
+  pub next_ticket: Int = 1,
 }
 
 pub State is store.Tables
@@ -34,6 +40,10 @@ pub fn State.room(self, id: Str) -> Room {
 }
 
 pub fn State.has_account(self, email: Str) -> Bool { @accounts.count_by(it => it.email, email) > 0 }
+
+pub fn State.has_active_request(self, child_id: Str, day: Date) -> Bool {
+  @requests.get((child_id, day)) is some(request) and request.status.is_active()
+}
 
 pub const database = saved_state.Database<State>.new()
 
@@ -55,7 +65,18 @@ pub State is saved_state.Stored {
   // nothing is saved. Each `proved require` shows that no mutation even tries to break its rule.
   fn rules(before: State, after: State, edit tx: saved_state.Tx) {
     // A new table won't compile until it's listed here, as a reminder to give it a rule.
-    State { accounts: _, centers: _, rooms: _, children: _, profiles: _, absences: _ } = after
+    State {
+      accounts: _,
+      centers: _,
+      rooms: _,
+      children: _,
+      profiles: _,
+      absences: _,
+      requests: _,
+      notes: _,
+      next_ticket: _,
+    } = after
+
     author = permissions.Author { id: tx.user_id, rank: tx.role }
 
     tx.guard_rule(

@@ -1,5 +1,8 @@
 .planner { display: flex; flex-wrap: wrap; align-items: start; gap: 2rem }
 .planner > .stack { flex: 3 1 32rem; min-width: 0 }
+.planner > aside.stack { flex: 1 1 15rem }
+aside ul { display: grid; gap: 0.5rem; margin: 0; padding: 0 }
+aside li { --gap: 0.35rem; margin: 0; padding: 0.85rem 1rem }
 
 .calendar { display: grid; grid-template-columns: repeat(5, minmax(0, 1fr)); gap: 0.5rem }
 .weekday { text-align: center; font-weight: 600; color: var(--muted-foreground) }
@@ -23,6 +26,10 @@
 
 .plan-unavailable { border-color: transparent; background: var(--muted); color: var(--muted-foreground) }
 .plan-regular { border-color: transparent; background: color-mix(in oklab, var(--primary) 18%, var(--card)) }
+.plan-at_home .caption:not(.success) { color: var(--muted-foreground) }
+.plan-waiting { border: 2px dashed var(--sun) }
+.plan-waiting .caption { color: inherit; font-weight: 600 }
+.plan-granted { border-color: transparent; background: color-mix(in oklab, var(--sun) 42%, var(--card)) }
 .plan-given_up, .plan-given_away { border: 1px dashed var(--primary-text) }
 :is(.plan-given_up, .plan-given_away) .date { text-decoration: line-through }
 

@@ -1,7 +1,9 @@
 // A child's calendar. Their parents plan from it, and so does their director when a parent phones.
 import time { Date }
 import ../../share/days { Weekday }
-import ../../src/calendar { Day }
+import ../../share/occupancy { Fit }
+import ../../src/calendar { Day, Plan }
+import ./badges { FitBadge, StatusBadge }
 import ./day_dialog { DayDialog }
 import ./layout { Shell }
 import ./pager { Pager }
@@ -36,15 +38,10 @@ view CalendarScreen(child_id: Text, edit from: Date? = none) at "/children/{chil
         <p class="muted">"Questions? Call {@child.center} at {@child.phone}."</p>
       }
     </div>
+    <Requested requested={@child.requested} on.choose={@chosen = value}/>
   </div>
-  if @child.shown.first_where(day => @chosen == day.date) is some(day) {
-    <DayDialog
-      key={day.date}
-      child_id={child_id}
-      name={@child.name}
-      day={day}
-      on.close={@chosen = none}
-    />
+  if (@child.shown + @child.requested).first_where(day => @chosen == day.date) is some(day) {
+    <DayDialog key={day.date} child_id={child_id} day={day} on.close={@chosen = none}/>
   }
 }
 
@@ -52,22 +49,57 @@ view DayTile(day: Day, is_today: Bool, ...button) {
   <button
     class="plain day plan-{day.plan.name}"
     aria-label={days.label(day.date)}
-    aria-description={caption(day)}
+    aria-description={caption(day.plan, day.fit)}
     aria-current={if is_today { "date" }}
     disabled={day.plan is :unavailable}
     ...
   >
     <span class="date">{days.month_and_day(day.date)}</span>
-    <span class="caption">{caption(day)}</span>
+    <span class="caption" class.success={day.fit == :fits}>{caption(day.plan, day.fit)}</span>
   </button>
 }
 
-fn caption(day: Day) -> Text {
-  match day.plan {
-    :unavailable => ""
-    :at_home => "At home"
-    :regular => "Regular day"
-    :given_up => "Given up"
-    :given_away => "Passed on"
-  }
+table caption(plan: Plan, fit: Fit?) -> Str {
+  :unavailable | _                    => ""
+  :regular     | _                    => "Regular day"
+  :given_up    | _                    => "Given up"
+  :given_away  | _                    => "Passed on"
+  :waiting     | _                    => "Asked"
+  :granted     | _                    => "Extra day"
+  :at_home     | some(:fits)          => "Has space"
+  :at_home     | some(:needs_teacher) => "Needs a teacher"
+  :at_home     | _                    => "Full"
+}
+
+view Requested(requested: List<Day>, on.choose: Date) {
+  <aside class="stack">
+    <h2>"Extra days"</h2>
+    if requested.is_empty() {
+      <p class="muted">
+        "The days that you ask for will be listed here, with the director's answers."
+      </p>
+    }
+    <ul>
+      for day in requested {
+        request = day.request else continue
+        <li class="card stack">
+          <div class="row">
+            <button
+              class="link"
+              aria-label="Request for {days.label(day.date)}"
+              on.click={on.choose(day.date)}
+            >
+              {days.label(day.date)}
+            </button>
+            <span class="end"><StatusBadge status={request.status}/></span>
+          </div>
+          <small class="muted">"{request.room} at {request.center}"</small>
+          if day.plan is :waiting and day.fit is some(fit) { <p><FitBadge fit={fit}/></p> }
+          if not request.reply.is_blank() {
+            <p class="note">"“{request.reply}”"</p>
+          }
+        </li>
+      }
+    </ul>
+  </aside>
 }

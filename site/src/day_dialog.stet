@@ -1,12 +1,19 @@
-// What a parent can do about one day of their child's calendar.
+// What a parent can do about one day of their child's calendar. Each part sends `on.done` with a
+// sentence that says what has happened.
+import calls
 import icons { Icon }
+import time { Date }
 import widgets/dialog
 import widgets/toasts
 import ../../share/days
+import ../../share/occupancy { Fit }
 import ../../src/absences
 import ../../src/calendar { Day }
+import ../../src/requests { OwnRequest }
+import ./badges { FitBadge, StatusBadge }
+import ./forms { Field }
 
-pub view DayDialog(child_id: Text, name: Text, day: Day, on.close) {
+pub view DayDialog(child_id: Text, day: Day, on.close) {
   fn finish(message: Str) {
     toasts.show(message, kind: :success)
     on.close()
@@ -20,37 +27,92 @@ pub view DayDialog(child_id: Text, name: Text, day: Day, on.close) {
           <Icon name={icons.x}/>
         </button>
       </div>
+      if day.request is some(request) {
+        <RequestPart child_id={child_id} date={day.date} request={request} on.done={finish(value)}/>
+      }
       match day.plan {
         :unavailable => <p>"This day can't be planned any more."</p>
-        :at_home => <p>"This isn't one of {name}'s regular days."</p>
-        :regular => {
-          <p>
-            "If {name} won't be coming, another family can use the place. You can take the day back until it's needed for another child."
-          </p>
-          <button
-            class="primary"
-            on.click={
-              await Server.absences.give_up(child_id, day.date)
-              finish("Thank you. Another family can now use that day.")
-            }
-          >
-            "Give up this day"
-          </button>
-        }
-        :given_up => {
-          <p>"You've given up this day, and there's still a place for {name}."</p>
-          <button
-            class="primary"
-            on.click={
-              await Server.absences.take_back(child_id, day.date)
-              finish("{name} is expected that day again.")
-            }
-          >
-            "Take it back"
-          </button>
-        }
-        :given_away => <p>"You gave up this day, and it's now needed for another child."</p>
+        :regular => <GiveUp child_id={child_id} date={day.date} on.done={finish(value)}/>
+        :given_up => <TakeBack child_id={child_id} date={day.date} on.done={finish(value)}/>
+        :given_away => <p>
+          "You gave up this day, and it's now needed for another child. You can still ask for it as an extra day."
+        </p>
+        :at_home | :waiting | :granted => {}
+      }
+      if day.fit is some(fit) { <p><FitBadge fit={fit}/>" {outlook(fit)}"</p> }
+      if day.plan is :at_home | :given_away {
+        <Ask child_id={child_id} date={day.date} on.done={finish(value)}/>
       }
     </div>
   </dialog.Dialog>
+}
+
+table outlook(fit: Fit) -> Str {
+  :fits          => "The day is yours once the director grants it."
+  :needs_teacher => "The director would have to find one."
+  :no_space      => "A place may open if another family gives up the day."
+}
+
+view GiveUp(child_id: Text, date: Date, on.done: Text) {
+  <p>
+    "If your child won't be coming, another family can use the place. You can take the day back until it's needed for another child."
+  </p>
+  <button
+    class="primary"
+    on.click={
+      await Server.absences.give_up(child_id, date)
+      await on.done("Thank you. Another family can now use that day.")
+    }
+  >
+    "Give up this day"
+  </button>
+}
+
+view TakeBack(child_id: Text, date: Date, on.done: Text) {
+  <p>"You've given up this day, and there's still a place for your child."</p>
+  <button
+    class="primary"
+    on.click={
+      await Server.absences.take_back(child_id, date)
+      await on.done("That day is yours again.")
+    }
+  >
+    "Take it back"
+  </button>
+}
+
+view Ask(child_id: Text, date: Date, on.done: Text) {
+  <form
+    on.submit={
+      await Server.requests.ask(child_id, date, form)
+      await on.done("Your request is with the director.")
+    }
+  >
+    <Field label="Note for the director (optional)" name="note" autocomplete="off"/>
+    <button class="primary">"Ask for this day"</button>
+  </form>
+}
+
+view RequestPart(child_id: Text, date: Date, request: OwnRequest, on.done: Text) {
+  live decision = calls.deciding_on(request)
+
+  <div class="row">
+    <StatusBadge status={request.status}/>
+    <span>"{request.room} at {request.center}"</span>
+    if request.status.is_active() {
+      <button
+        class="small end"
+        on.click={
+          await Server.requests.withdraw(child_id, date, @decision.seen)
+          await on.done("Your request has been withdrawn.")
+        }
+      >
+        if request.status is :granted { "Give the day back" } else { "Withdraw" }
+      </button>
+    }
+  </div>
+  if not request.note.is_blank() { <p class="note">"Your note: “{request.note}”"</p> }
+  if not request.reply.is_blank() {
+    <p class="note">"From the center: “{request.reply}”"</p>
+  }
 }

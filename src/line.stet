@@ -1,0 +1,18 @@
+// The requests that are waiting for one room on one day. They compete for its places, and the one
+// with the lowest ticket is first.
+import time { Date }
+import ../share/occupancy { Fit }
+import ./attendance
+import ./state { State }
+
+pub fn count_ahead(db: State, room_id: Str, day: Date, ticket: Int) -> Int {
+  waiting = db.requests.all_with_key(it => it.waiting, (room_id, day)).values()
+  waiting.count(other => other.ticket < ticket)
+}
+
+// Older requests are counted as if they'll be granted, so one place is never held out to two
+// families. For a request that hasn't been made yet, pass `db.next_ticket`.
+pub fn fit(db: State, room_id: Str, day: Date, ticket: Int) -> Fit {
+  occupancy = attendance.of_room(db, room_id, db.room(room_id), day)
+  occupancy.plus(count_ahead(db, room_id, day, ticket)).fit()
+}

@@ -1,0 +1,84 @@
+// Asking for an extra day, and withdrawing the request.
+import calls { Seen }
+import time { Date }
+import server/backend { Tx, User }
+import server/private_rows { Private }
+import ../share/status { Status }
+import ./access
+import ./attendance
+import ./opening
+import ./records { Note, Notes, Request }
+import ./state { State }
+
+// A request as the family that made it sees it.
+pub data OwnRequest {
+  status: Status,
+  asked_at: Moment,
+  room: Text,
+  center: Text,
+  note: Text,
+  reply: Text,
+}
+
+pub fn own(db: State, user: User, child_id: Str, day: Date) -> OwnRequest? {
+  _ = access.child_to_plan_for(db, user, child_id)
+  request = try db.requests.get((child_id, day))
+  room = db.room(request.room_id)
+  notes = access.notes(db, user, child_id, day)
+  OwnRequest {
+    status: request.status,
+    asked_at: request.asked_at,
+    room: room.details.name,
+    center: db.center(room.center_id).name,
+    note: notes.from_parent,
+    reply: notes.from_center,
+  }
+}
+
+// A family may ask for a day that's full, since someone may yet give it up.
+export mutation ask(
+  user: User,
+  edit db: State,
+  edit tx: Tx,
+  child_id: Text,
+  day: Date,
+  note: Note,
+) {
+  child = access.child_to_plan_for(db, user, child_id)
+  room_id = child.room_id
+  opening.check_open(db, db.room(room_id).center_id, day, tx.now)
+  if attendance.is_expected(db, child_id, day) {
+    fail calls.invalid("That's already one of their days.")
+  }
+
+  if db.has_active_request(child_id, day) {
+    fail calls.invalid("That day has already been asked for.")
+  }
+
+  db.requests.put((child_id, day), Request {
+    room_id,
+    status: :waiting,
+    ticket: db.next_ticket,
+    asked_at: tx.now,
+  })
+
+  db.notes.put((child_id, day), Private(child_id, Notes { from_parent: note }))
+  db.next_ticket += 1
+}
+
+// If the day had been granted, this frees its place.
+export mutation withdraw(
+  user: User,
+  edit db: State,
+  edit tx: Tx,
+  child_id: Text,
+  day: Date,
+  seen: Seen<OwnRequest>,
+) {
+  shown = own(db, user, child_id, day) else fail calls.not_found("That request is gone.")
+  seen.check_unchanged(shown)
+  request = db.requests.get((child_id, day)) else panic("it has just been found")
+  opening.check_open(db, db.room(request.room_id).center_id, day, tx.now)
+  if not request.status.is_active() { fail calls.invalid("That request has already ended.") }
+  db.requests.put((child_id, day), Request { ..request, status: :withdrawn })
+}
