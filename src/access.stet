@@ -5,7 +5,7 @@ import calls
 import time { Date }
 import server/backend { User }
 import server/private_rows { Private }
-import ./records { Center, Child, Notes, Profile, Room }
+import ./records { Center, Child, Notes, Profile, Request, Room }
 import ./roles { Role }
 import ./state { State }
 
@@ -54,6 +54,14 @@ pub fn children(db: State, user: User, center_id: Str) -> List<(Text, Child)> {
 pub fn enrolled_child(db: State, user: User, id: Str) -> Child {
   if db.children.get(id) is some(found) and runs_room(db, user, found.room_id) { return found }
   fail no_such_child()
+}
+
+pub fn request_to_answer(db: State, user: User, child_id: Str, day: Date) -> Request {
+  if db.requests.get((child_id, day)) is some(found) and runs_room(db, user, found.room_id) {
+    return found
+  }
+
+  fail calls.not_found("That request isn't on your desk any more.")
 }
 
 // ## Parents

@@ -1,7 +1,7 @@
 // Who is in a room on a day. No total is stored, so none can drift from the rows that it counts.
 import time { Date }
 import ../share/occupancy { Occupancy }
-import ./records { Room }
+import ./records { ExtraTeachers, Room }
 import ./state { State }
 
 // Whether it's one of the child's regular days, and they haven't given it up.
@@ -15,10 +15,19 @@ pub fn enrolled_ids(db: State, room_id: Str) -> List<Text> {
   db.children.all_with_key(it => it.room, room_id).keys()
 }
 
+pub fn count_extras(db: State, room_id: Str, day: Date) -> Int {
+  db.requests.count_by(it => it.granted, (room_id, day))
+}
+
+pub fn extra_teachers(db: State, room_id: Str, day: Date) -> ExtraTeachers {
+  db.extra_teachers.get((room_id, day)) else 0
+}
+
 pub fn of_room(db: State, room_id: Str, room: Room, day: Date) -> Occupancy {
+  regulars = enrolled_ids(db, room_id).count(id => is_expected(db, id, day))
   Occupancy {
-    children: enrolled_ids(db, room_id).count(id => is_expected(db, id, day)),
-    teachers: room.usual_teachers(day),
+    children: regulars + count_extras(db, room_id, day),
+    teachers: max(0, room.usual_teachers(day) + extra_teachers(db, room_id, day)),
     per_teacher: room.details.per_teacher,
     max_size: room.details.max_size,
   }

@@ -7,6 +7,7 @@ import server/scenarios { TestClient }
 import ../share/days { Weekday, march }
 import ../share/teachers { Teachers }
 import ./account { joined, signed_in }
+import ./answers { Asked }
 import ./calendar
 import ./centers
 import ./children { ChildDetails }
@@ -63,6 +64,14 @@ pub fn Site.family(self, name: Str, weekdays: List<Weekday> = []) -> Family {
   Family { parent: joined(name), id: @enroll(name, weekdays) }
 }
 
+// Ava and Ben take both of the places that Maple's one teacher can cover. Returns Ava's family too.
+pub fn full_on_tuesdays() -> (Site, Family) {
+  maple = open_site("Maple")
+  ava = maple.family("Ava", [:tuesday])
+  _ = maple.enroll("Ben", [:tuesday])
+  (maple, ava)
+}
+
 // These take a day of March.
 pub fn Family.give_up(self, day: Int) { @parent.send(Server.absences.give_up(@id, march(day))) }
 pub fn Family.take_back(self, day: Int) { @parent.send(Server.absences.take_back(@id, march(day))) }
@@ -82,6 +91,19 @@ pub fn Family.day(self, day: Int) -> calendar.Day {
 
 pub fn Family.request(self, day: Int) -> requests.OwnRequest {
   @day(day).request else panic("they haven't asked for that day")
+}
+
+pub fn Site.seen(self, family: Family, day: Int) -> Seen<Asked> {
+  asked_at = family.request(day).asked_at
+  Seen.of(Asked { child_id: family.id, day: march(day), room_id: @room_id, asked_at })
+}
+
+pub fn Site.grant(self, family: Family, day: Int, may_add_teacher: Bool = false) {
+  _ = @director.send(Server.answers.grant(@seen(family, day), may_add_teacher))
+}
+
+pub fn Site.decline(self, family: Family, day: Int, reply: Str = "") {
+  @director.send(Server.answers.decline(@seen(family, day), reply))
 }
 
 // What a child's calendar says on these days of March.

@@ -1,6 +1,7 @@
 // Who may change which rows. `State.rules` applies these to every change, so they stop a mutation
 // that forgets to ask access.stet. They share no code with that file, so that one slip can't
 // undo both.
+import ./records { ChildDay }
 import ./roles { Role }
 import ./state { State }
 
@@ -25,6 +26,11 @@ fn Author.plans_for(self, db: State, child_id: Str) -> Bool {
   @directs_room(db, child.room_id) or (db.accounts.get(@id) is some(own) and child.has_parent(own))
 }
 
+fn Author.is_party_to(self, db: State, key: ChildDay) -> Bool {
+  @plans_for(db, key.0)
+    or (db.requests.get(key) is some(request) and @directs_room(db, request.room_id))
+}
+
 pub fn Author.may_change_accounts(self, before: State, after: State) -> Bool {
   after.accounts.all_changes(before.accounts, (id, _, _) => id == @id or @is_admin())
 }
@@ -36,6 +42,10 @@ pub fn Author.may_change_centers(self, before: State, after: State) -> Bool {
 pub fn Author.may_change_rooms(self, before: State, after: State) -> Bool {
   after.rooms.all_old_rows(before.rooms, room => @directs(before, room.center_id))
     and after.rooms.all_new_values(before.rooms, room => room.center_id, id => @directs(before, id))
+    and after.extra_teachers.all_changes(
+      before.extra_teachers,
+      ((room_id, _), _, _) => @directs_room(before, room_id),
+    )
 }
 
 pub fn Author.may_change_children(self, before: State, after: State) -> Bool {
@@ -53,4 +63,14 @@ pub fn Author.may_change_children(self, before: State, after: State) -> Bool {
 
 pub fn Author.may_change_absences(self, before: State, after: State) -> Bool {
   after.absences.all_changes(before.absences, ((child_id, _), _, _) => @plans_for(before, child_id))
+}
+
+pub fn Author.may_change_requests(self, before: State, after: State) -> Bool {
+  after.requests.all_changes(before.requests, (key, _, changed) => {
+    if changed is some(request) and request.status is :granted | :declined {
+      @directs_room(before, request.room_id)
+    } else {
+      @is_party_to(before, key)
+    }
+  }) and after.notes.all_changes(before.notes, (key, _, _) => @is_party_to(before, key))
 }

@@ -106,6 +106,9 @@ pub type RoomDay = (Text, Date)
 // A regular day that has been given up.
 pub data Absence { reported_at: Moment }
 
+// How many more teachers than usual a room has on one day. It's negative if some are out.
+pub type ExtraTeachers = Int where -60 <= it <= 60
+
 // A request for an extra day. Tickets go up in the order that requests were made.
 pub data Request { room_id: Text, status: Status, ticket: Int, asked_at: Moment }
 

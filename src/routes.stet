@@ -4,6 +4,7 @@ import server/http
 import ./absences
 import ./account
 import ./account_mail
+import ./answers
 import ./calendar
 import ./centers
 import ./children
@@ -24,6 +25,7 @@ pub fn config() -> http.Config {
 pub fn add(edit router: backend.Router) {
   absences.add_routes(edit router)
   account.add_routes(edit router)
+  answers.add_routes(edit router)
   calendar.add_routes(edit router)
   centers.add_routes(edit router)
   children.add_routes(edit router)

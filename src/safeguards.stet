@@ -1,11 +1,30 @@
 // The specification's rules, which `State.rules` applies to every change.
 import time { Date }
 import ./attendance
+import ./line
+import ./records { Request }
 import ./state { State }
 
 fn is_within_limits(db: State, room_id: Str, day: Date) -> Bool {
   db.rooms.get(room_id) is some(room)
     and attendance.of_room(db, room_id, room, day).is_within_limits()
+}
+
+pub fn grants_fit(before: State, after: State) -> Bool {
+  after.requests.all_changes(before.requests, ((_, day), _, changed) => {
+    request = changed else return true
+    request.status is not :granted or is_within_limits(after, request.room_id, day)
+  })
+}
+
+// A new request can't be given an old ticket either, which would let it jump the line.
+pub fn oldest_go_first(before: State, after: State) -> Bool {
+  after.requests.all_changes(before.requests, ((_, day), previous, changed) => {
+    Request { room_id, status, ticket, .. } = changed else return true
+    is_fair_ticket = previous?.ticket == ticket or before.next_ticket <= ticket < after.next_ticket
+    is_answered = status is :granted | :declined and previous?.status != status
+    is_fair_ticket and (not is_answered or line.count_ahead(after, room_id, day, ticket) == 0)
+  })
 }
 
 // An absence also goes when its child leaves or drops that weekday, which brings nobody back.

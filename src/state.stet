@@ -7,8 +7,8 @@ import server/saved_state
 import server/store { InMemory, Table }
 import ./permissions
 import ./records {
-  Absence, Account, AccountIndexes, Center, Child, ChildDay, ChildIndexes, Notes, Profile, Request,
-  RequestIndexes, Room, RoomIndexes,
+  Absence, Account, AccountIndexes, Center, Child, ChildDay, ChildIndexes, ExtraTeachers, Notes,
+  Profile, Request, RequestIndexes, Room, RoomDay, RoomIndexes,
 }
 import ./roles { Role }
 import ./safeguards
@@ -21,6 +21,7 @@ pub type State {
   pub children: Table<Text, Child, InMemory, ChildIndexes> = Table(),
   pub profiles: Table<Text, Private<Profile>> = Table(),
   pub absences: Table<ChildDay, Absence> = Table(),
+  pub extra_teachers: Table<RoomDay, ExtraTeachers> = Table(),
 
   // A child has one request for a day, so they can never be granted it twice.
   pub requests: Table<ChildDay, Request, InMemory, RequestIndexes> = Table(),
@@ -72,6 +73,7 @@ pub State is saved_state.Stored {
       children: _,
       profiles: _,
       absences: _,
+      extra_teachers: _,
       requests: _,
       notes: _,
       next_ticket: _,
@@ -103,6 +105,24 @@ pub State is saved_state.Stored {
       author.may_change_absences(before, after),
     )
     proved require kept_absences
+
+    kept_requests = tx.keeps_rule(
+      "a family asks, and only the room's director answers",
+      author.may_change_requests(before, after),
+    )
+    proved require kept_requests
+
+    kept_limits = tx.keeps_rule(
+      "a grant never takes a room over its size or its limit per teacher",
+      safeguards.grants_fit(before, after),
+    )
+    proved require kept_limits
+
+    kept_order = tx.keeps_rule(
+      "the oldest request is answered first",
+      safeguards.oldest_go_first(before, after),
+    )
+    proved require kept_order
 
     kept_taking_back = tx.keeps_rule(
       "a day isn't taken back once it's needed for another child",

@@ -3,13 +3,15 @@
 
 import email { Email }
 import ../share/days { Weekday }
+import ../share/status { Status }
 import ./fixtures { ducklings }
 
 const tuesday = days.march(2)
 const absence = Absence { reported_at: Moment.epoch() }
 
 // Dee directs Maple. Its one room has two places, and Ann's and Bo's children come on Tuesdays.
-// Ann has given up March 2. Each child's id is their parent's.
+// Ann has given up March 2, and Cy and then Di have asked for it. Each child's id is their
+// parent's.
 fn small_chain() -> State {
   var db = State {}
   for name in ["ann", "bo", "cy", "di", "dee"] {
@@ -21,7 +23,24 @@ fn small_chain() -> State {
   for name in ["ann", "bo"] { enroll(edit db, name, [:tuesday]) }
   for name in ["cy", "di"] { enroll(edit db, name, []) }
   db.absences.put(("ann", tuesday), absence)
+  for name in ["cy", "di"] { ask(edit db, name) }
   db
+}
+
+fn ask(edit db: State, id: Str) {
+  request = Request {
+    room_id: "room",
+    status: :waiting,
+    ticket: db.next_ticket,
+    asked_at: Moment.epoch(),
+  }
+
+  db.requests.put((id, tuesday), request)
+  db.next_ticket += 1
+}
+
+fn set_status(edit db: State, id: Str, status: Status) {
+  _ = db.requests.update((id, tuesday), request => { request.status = status })
 }
 
 fn enroll(edit db: State, id: Str, weekdays: List<Weekday>) {
@@ -30,9 +49,19 @@ fn enroll(edit db: State, id: Str, weekdays: List<Weekday>) {
   db.profiles.put(id, Private(id, Profile { name: id, born: days.march(1) }))
 }
 
+// Cy has been granted the place that Ann gave up.
+fn after_grant() -> State {
+  var db = small_chain()
+  set_status(edit db, "cy", :granted)
+  db
+}
+
 // Returns the name of the rule that stops this edit to the small chain, or none if it's allowed.
 fn broken_rule(user_id: Str, role: Role, make_edit: fn(edit State)) -> Text? {
-  before = small_chain()
+  broken_rule_in(small_chain(), user_id, role, make_edit)
+}
+
+fn broken_rule_in(before: State, user_id: Str, role: Role, make_edit: fn(edit State)) -> Text? {
   var after = copy before, tx = saved_state.fake_tx(user_id, Moment.epoch(), role.rank())
   make_edit(edit after)
   saved_state.run_rules(before, after, edit tx)
@@ -62,6 +91,7 @@ test "only its director changes a room" {
   expect broken_rule("dee", :parent, db => db.rooms.put("new", another)) == rule
   expect broken_rule("zed", :director, db => db.rooms.put("new", another)) == rule
   expect broken_rule("zed", :director, db => db.rooms.remove("room")) == rule
+  expect broken_rule("cy", :parent, db => db.extra_teachers.put(("room", tuesday), 1)) == rule
 }
 
 test "only a room's director changes who is enrolled in it" {
@@ -82,10 +112,48 @@ test "only a child's parents and director give up their days" {
 
 test "a day isn't taken back once it's needed for another child" {
   expect broken_rule("ann", :parent, db => db.absences.remove(("ann", tuesday))) is none
-  overfilled = broken_rule("dee", :director, db => {
-    enroll(edit db, "new", [:tuesday])
-    db.absences.remove(("ann", tuesday))
-  })
+  overfilled =
+    broken_rule_in(after_grant(), "ann", :parent, db => db.absences.remove(("ann", tuesday)))
 
   expect overfilled == "a day isn't taken back once it's needed for another child"
+}
+
+test "a family asks, and only the room's director answers" {
+  rule = "a family asks, and only the room's director answers"
+  expect broken_rule("cy", :parent, db => set_status(edit db, "cy", :withdrawn)) is none
+  expect broken_rule("di", :parent, db => set_status(edit db, "cy", :withdrawn)) == rule
+  expect broken_rule("di", :parent, db => db.notes.put(("cy", tuesday), Private("cy", Notes {})))
+    == rule
+  expect broken_rule("cy", :parent, db => set_status(edit db, "cy", :granted)) == rule
+  expect broken_rule("zed", :director, db => set_status(edit db, "cy", :declined)) == rule
+}
+
+test "a grant never takes a room over its size or its limit per teacher" {
+  rule = "a grant never takes a room over its size or its limit per teacher"
+  expect broken_rule("dee", :director, db => grant_all(edit db, ["cy"], 0)) is none
+  expect broken_rule("dee", :director, db => grant_all(edit db, ["cy", "di"], 0)) == rule
+  expect broken_rule("dee", :director, db => grant_all(edit db, ["cy", "di"], 1)) is none
+  oversized = broken_rule("dee", :director, db => {
+    ask(edit db, "ann")
+    grant_all(edit db, ["cy", "di", "ann"], 5)
+  })
+
+  expect oversized == rule
+}
+
+fn grant_all(edit db: State, ids: [Str], extra_teachers: ExtraTeachers) {
+  db.extra_teachers.put(("room", tuesday), extra_teachers)
+  for id in ids { set_status(edit db, id, :granted) }
+}
+
+test "the oldest request is answered first" {
+  rule = "the oldest request is answered first"
+  answer: Status = each(:granted, :declined)
+  expect broken_rule("dee", :director, db => set_status(edit db, "cy", answer)) is none
+  expect broken_rule("dee", :director, db => set_status(edit db, "di", answer)) == rule
+  jumped = broken_rule("di", :parent, db => {
+    _ = db.requests.update(("di", tuesday), request => { request.ticket = 0 })
+  })
+
+  expect jumped == rule
 }

@@ -1,0 +1,92 @@
+// A director's answers to requests. Changes are saved one at a time, and a grant counts the room
+// inside its own change, so two that are made at once can't both take the last place.
+import calls { Seen }
+import time { Date }
+import server/backend { Tx, User }
+import server/private_rows { Private }
+import ../share/status { Status }
+import ./access
+import ./attendance
+import ./line
+import ./opening
+import ./records { Note, Notes, Request }
+import ./state { State }
+
+// The request that a director was looking at. `asked_at` tells it from a later one for that day.
+pub data Asked { child_id: Text, day: Date, room_id: Text, asked_at: Moment }
+
+pub fn Asked.new(child_id: Str, day: Date, request: Request) -> Asked {
+  Asked { child_id, day, room_id: request.room_id, asked_at: request.asked_at }
+}
+
+// A teacher is only added if the director has agreed to that and the room still needs one. Returns
+// whether one was.
+export mutation grant(
+  user: User,
+  edit db: State,
+  edit tx: Tx,
+  seen: Seen<Asked>,
+  may_add_teacher: Bool,
+) -> Bool {
+  Asked { child_id, day, .. } = seen.value
+  request = first_in_line(db, user, tx.now, seen)
+  room = db.room(request.room_id)
+  occupancy = attendance.of_room(db, request.room_id, room, day)
+  if occupancy.fit() is :no_space {
+    fail calls.invalid("That room can't take another child that day, even with one more teacher.")
+  }
+
+  needs_teacher = occupancy.fit() is :needs_teacher
+  if needs_teacher {
+    if not may_add_teacher {
+      fail calls.invalid("That child now only fits with one more teacher.")
+    }
+
+    db.extra_teachers.put((request.room_id, day), occupancy.teachers + 1 - room.usual_teachers(day))
+  }
+
+  db.requests.put((child_id, day), Request { ..request, status: :granted })
+  needs_teacher
+}
+
+export mutation decline(user: User, edit db: State, edit tx: Tx, seen: Seen<Asked>, reply: Note) {
+  Asked { child_id, day, .. } = seen.value
+  request = first_in_line(db, user, tx.now, seen)
+  save_reply(edit db, user, child_id, day, reply)
+  db.requests.put((child_id, day), Request { ..request, status: :declined })
+}
+
+// Takes back a grant, as when the teacher that it needed falls ill.
+export mutation cancel(user: User, edit db: State, edit tx: Tx, seen: Seen<Asked>, reply: Note) {
+  Asked { child_id, day, .. } = seen.value
+  request = current(db, user, tx.now, seen, :granted)
+  save_reply(edit db, user, child_id, day, reply)
+  db.requests.put((child_id, day), Request { ..request, status: :canceled })
+}
+
+// Returns the saved request, if it's the one that was seen and can still be answered.
+fn current(db: State, user: User, now: Moment, seen: Seen<Asked>, expected: Status) -> Request {
+  Asked { child_id, day, .. } = seen.value
+  request = access.request_to_answer(db, user, child_id, day)
+  seen.check_unchanged(Asked(child_id, day, request))
+  if request.status != expected {
+    fail calls.invalid("Nothing was changed, since that request is now {request.status.name}.")
+  }
+
+  opening.check_open(db, db.room(request.room_id).center_id, day, now)
+  request
+}
+
+fn first_in_line(db: State, user: User, now: Moment, seen: Seen<Asked>) -> Request {
+  request = current(db, user, now, seen, :waiting)
+  if line.count_ahead(db, request.room_id, seen.value.day, request.ticket) > 0 {
+    fail calls.invalid("An older request for that room and day has to be answered first.")
+  }
+
+  request
+}
+
+fn save_reply(edit db: State, user: User, child_id: Str, day: Date, reply: Note) {
+  notes = Notes { ..access.notes(db, user, child_id, day), from_center: reply }
+  db.notes.put((child_id, day), Private(child_id, notes))
+}
