@@ -13,6 +13,9 @@ pub table Weekday | short: Str | long: Str {
 // How far ahead a day can be planned.
 pub const weeks_ahead = 26
 
+// How far back a director's history goes.
+pub const history_days = 90
+
 // Returns none on a weekend.
 pub fn weekday(day: Date) -> Weekday? { Weekday.all.get(day.weekday() - 1) }
 

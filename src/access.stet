@@ -5,7 +5,7 @@ import calls
 import time { Date }
 import server/backend { User }
 import server/private_rows { Private }
-import ./records { Center, Child, Notes, Profile, Request, Room }
+import ./records { Center, Child, ChildDay, Notes, Profile, Request, Room }
 import ./roles { Role }
 import ./state { State }
 
@@ -54,6 +54,12 @@ pub fn children(db: State, user: User, center_id: Str) -> List<(Text, Child)> {
 pub fn enrolled_child(db: State, user: User, id: Str) -> Child {
   if db.children.get(id) is some(found) and runs_room(db, user, found.room_id) { return found }
   fail no_such_child()
+}
+
+// The requests for a center's rooms, on the days from `first` on.
+pub fn requests(db: State, user: User, center_id: Str, first: Date) -> List<(ChildDay, Request)> {
+  rooms(db, user, center_id)
+    .flat_map(((id, _)) => db.requests.all_by(it => it.room).under(id).from((id, first)).to_list())
 }
 
 pub fn request_to_answer(db: State, user: User, child_id: Str, day: Date) -> Request {

@@ -15,6 +15,10 @@ pub fn enrolled_ids(db: State, room_id: Str) -> List<Text> {
   db.children.all_with_key(it => it.room, room_id).keys()
 }
 
+pub fn away_ids(db: State, room_id: Str, day: Date) -> List<Text> {
+  enrolled_ids(db, room_id).filter(id => db.absences.has((id, day)))
+}
+
 pub fn count_extras(db: State, room_id: Str, day: Date) -> Int {
   db.requests.count_by(it => it.granted, (room_id, day))
 }

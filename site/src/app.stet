@@ -6,6 +6,7 @@ import ./account_screen
 import ./calendar_screen
 import ./centers_screen
 import ./children_screen
+import ./desk_screen
 import ./home_screen { Welcome }
 import ./people_screen
 import ./reset_screens

@@ -14,11 +14,12 @@ pub view FitBadge(fit: Fit) {
 }
 
 pub view StatusBadge(status: Status) {
-  match status {
-    :waiting => <span class="badge primary">"Waiting"</span>
-    :granted => <span class="badge success">"Granted"</span>
-    :declined => <span class="badge danger">"Declined"</span>
-    :withdrawn => <span class="badge">"Withdrawn"</span>
-    :canceled => <span class="badge danger">"Canceled"</span>
-  }
+  <span
+    class="badge"
+    class.primary={status is :waiting}
+    class.success={status is :granted}
+    class.danger={status is :declined | :canceled}
+  >
+    {status.title}
+  </span>
 }

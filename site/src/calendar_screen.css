@@ -29,7 +29,7 @@ aside li { --gap: 0.35rem; margin: 0; padding: 0.85rem 1rem }
 .plan-at_home .caption:not(.success) { color: var(--muted-foreground) }
 .plan-waiting { border: 2px dashed var(--sun) }
 .plan-waiting .caption { color: inherit; font-weight: 600 }
-.plan-granted { border-color: transparent; background: color-mix(in oklab, var(--sun) 42%, var(--card)) }
+.plan-granted { border-color: transparent; background: color-mix(in oklab, var(--leaf) 30%, var(--card)) }
 .plan-given_up, .plan-given_away { border: 1px dashed var(--primary-text) }
 :is(.plan-given_up, .plan-given_away) .date { text-decoration: line-through }
 

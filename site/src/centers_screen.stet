@@ -46,7 +46,7 @@ view CenterCard(center: ListedCenter, choices: Choices) {
 
   <li class="card stack">
     <div class="row">
-      <h2><a href="/centers/{center.id}/rooms">{@details.name}</a></h2>
+      <h2><a href="/centers/{center.id}/requests">{@details.name}</a></h2>
       <button
         class="ghost small end"
         aria-label="Edit {@details.name}"

@@ -22,7 +22,7 @@ pub view Welcome() {
 }
 
 fn first_screen(me: Me) -> Href? {
-  if me.centers.first() is some(center) { return "/centers/{center.id}/rooms" }
+  if me.centers.first() is some(center) { return "/centers/{center.id}/requests" }
   if me.role is :admin { return "/centers" }
   if me.children.first() is some(child) { return "/children/{child.id}" }
   none

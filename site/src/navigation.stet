@@ -20,6 +20,7 @@ pub view Navigation(me: Me) {
   if @current is some(center) { <CenterPicker current={center} centers={me.centers}/> }
   <nav>
     if @current is some(center) {
+      <NavLink to="/centers/{center.id}/requests"><Icon name={icons.inbox}/>"Requests"</NavLink>
       <NavLink to="/centers/{center.id}/rooms"><Icon name={icons.door_open}/>"Rooms"</NavLink>
       <NavLink to="/centers/{center.id}/children"><Icon name={icons.baby}/>"Children"</NavLink>
     }
@@ -44,7 +45,7 @@ view CenterPicker(current: Link, centers: List<Link>) {
         <span>{current.name}</span> <Icon name={icons.chevrons_up_down}/>
       }
       for center in centers {
-        <MenuLink href="/centers/{center.id}/rooms">{center.name}</MenuLink>
+        <MenuLink href="/centers/{center.id}/requests">{center.name}</MenuLink>
       }
     </Menu>
   }

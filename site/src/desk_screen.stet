@@ -1,0 +1,57 @@
+// The director's desk, with the requests that are waiting and those that have been dealt with.
+import widgets/tabs
+import ../../src/desk { Waiting }
+import ./history { History }
+import ./layout { Shell }
+import ./request_card { RequestCard }
+import ./seats { Legend }
+
+table Tab | title: Str {
+  waiting | "Waiting"
+  history | "History"
+}
+
+view DeskScreen(
+  center_id: Text,
+  edit tab: Tab = :waiting,
+) at "/centers/{center_id}/requests" in Shell {
+  live waiting = await Server.desk.waiting(center_id)
+
+  <title>"Requests"</title>
+  <header>
+    <hgroup>
+      <h1>"Requests"</h1><p>"The extra days that families have asked for, oldest first."</p>
+    </hgroup>
+    <tabs.Tabs
+      id="desk"
+      aria-label="Which requests"
+      items={Tab.all}
+      selected={@tab}
+      on.select={@tab = value}
+    >
+      view label(item) { {item.title} }
+    </tabs.Tabs>
+  </header>
+  <tabs.Panel id="desk" class="stack">
+    match @tab {
+      :waiting => <WaitingList waiting={@waiting}/>
+      :history => <History center_id={center_id}/>
+    }
+  </tabs.Panel>
+}
+
+view WaitingList(waiting: List<Waiting>) {
+  if waiting.is_empty() {
+    <p class="empty">"Nobody is waiting for an answer."</p>
+  } else {
+    <dl class="stats">
+      <div><dt>"Fit now"</dt><dd>"{waiting.count(it => it.fit is :fits)}"</dd></div>
+      <div><dt>"Need a teacher"</dt><dd>"{waiting.count(it => it.fit is :needs_teacher)}"</dd></div>
+      <div><dt>"Can't fit"</dt><dd>"{waiting.count(it => it.fit is :no_space)}"</dd></div>
+    </dl>
+    <Legend shown={[:regular, :extra, :ahead, :asking, :free, :unstaffed]}/>
+    for request in waiting key "{request.asked.child_id} {request.asked.day}" {
+      <RequestCard request={request}/>
+    }
+  }
+}
