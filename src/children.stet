@@ -7,7 +7,9 @@ import server/backend { Tx, User }
 import server/private_rows { Private }
 import ../share/days { Weekday }
 import ./access
-import ./records { Child, Name, Profile }
+import ./attendance
+import ./grants
+import ./records { Child, Name, Profile, Request }
 import ./state { State }
 
 pub data ChildDetails {
@@ -39,6 +41,7 @@ export mutation enroll(user: User, edit db: State, edit tx: Tx, details: ChildDe
   id = tx.new_id()
   db.children.insert(id, enrollment(db, user, tx.now, details))
   db.profiles.insert(id, profile(id, details))
+  grants.check_still_fit(db, details.room_id, tx.now)
   id
 }
 
@@ -49,16 +52,24 @@ export mutation update(
   id: Text,
   change: Edit<ChildDetails>,
 ) -> ChildDetails {
+  old_room_id = access.enrolled_child(db, user, id).room_id
   details = change.over(details_of(db, user, id))
   child = enrollment(db, user, tx.now, details)
   db.children.put(id, child)
   db.profiles.put(id, profile(id, details))
   drop_stale_absences(edit db, id, child)
+  carry_requests(edit db, tx.now, id, old_room_id, child.room_id)
+  grants.check_still_fit(db, child.room_id, tx.now)
   details_of(db, user, id)
 }
 
 export mutation remove(user: User, edit db: State, id: Text, seen: Seen<ChildDetails>) {
   seen.check_unchanged(details_of(db, user, id))
+  erase(edit db, id)
+}
+
+// Removes a child, and all that's saved about them.
+pub fn erase(edit db: State, id: Str) {
   db.children.remove(id)
   db.profiles.remove(id)
   _ = db.absences.remove_range(:under(id))
@@ -93,5 +104,20 @@ fn enrollment(db: State, user: User, now: Moment, details: ChildDetails) -> Chil
 fn drop_stale_absences(edit db: State, id: Str, child: Child) {
   for (_, day) in db.absences.keys_in(:under(id)) {
     if not child.attends(day) { db.absences.remove((id, day)) }
+  }
+}
+
+// A child's coming requests follow them to a new room. One for a day that has become regular is
+// withdrawn, or the child would be counted twice.
+fn carry_requests(edit db: State, now: Moment, id: Str, old_room_id: Str, room_id: Str) {
+  today = db.center(db.room(room_id).center_id).today(now)
+  for (_, day) in db.requests.keys_in(:under(id)) {
+    request = db.requests.get((id, day)) else continue
+    if day < today or not request.status.is_active() { continue }
+    if attendance.is_expected(db, id, day) {
+      db.requests.put((id, day), Request { ..request, status: :withdrawn })
+    } else if request.room_id == old_room_id {
+      db.requests.put((id, day), Request { ..request, room_id })
+    }
   }
 }

@@ -4,6 +4,7 @@ import server/backend { Tx, User }
 import ../share/days { Weekday }
 import ../share/occupancy { Occupancy }
 import ./access
+import ./grants
 import ./records { Room, RoomDetails }
 import ./state { State }
 
@@ -45,6 +46,7 @@ export mutation add(
 export mutation update(
   user: User,
   edit db: State,
+  edit tx: Tx,
   id: Text,
   change: Edit<RoomDetails>,
 ) -> RoomDetails {
@@ -52,15 +54,34 @@ export mutation update(
   details = change.over(room.details)
   check_ages(details)
   db.rooms.put(id, Room { ..room, details })
+  grants.check_still_fit(db, id, tx.now)
   details
 }
 
-export mutation remove(user: User, edit db: State, id: Text, seen: Seen<RoomDetails>) {
-  seen.check_unchanged(access.room(db, user, id).details)
+export mutation remove(user: User, edit db: State, edit tx: Tx, id: Text, seen: Seen<RoomDetails>) {
+  room = access.room(db, user, id)
+  seen.check_unchanged(room.details)
   if db.children.count_by(it => it.room, id) > 0 {
     fail calls.invalid("Move this room's children to another room first.")
   }
 
+  today = db.center(room.center_id).today(tx.now)
+  coming = db.requests.all_by(it => it.room).under(id).from((id, today)).values()
+  if coming.any(request => request.status.is_active()) {
+    fail calls.invalid("Decline or cancel the requests for this room first.")
+  }
+
+  erase(edit db, id)
+}
+
+// Removes a room that has no children, with its requests.
+pub fn erase(edit db: State, id: Str) {
+  for key in db.requests.all_by(it => it.room).under(id).keys() {
+    db.requests.remove(key)
+    db.notes.remove(key)
+  }
+
+  _ = db.extra_teachers.remove_range(:under(id))
   db.rooms.remove(id)
 }
 

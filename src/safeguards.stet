@@ -1,6 +1,7 @@
 // The specification's rules, which `State.rules` applies to every change.
 import time { Date }
 import ./attendance
+import ./grants
 import ./line
 import ./records { Request }
 import ./state { State }
@@ -15,6 +16,21 @@ pub fn grants_fit(before: State, after: State) -> Bool {
     request = changed else return true
     request.status is not :granted or is_within_limits(after, request.room_id, day)
   })
+}
+
+pub fn earlier_grants_fit(before: State, after: State, now: Moment) -> Bool {
+  after.rooms.all_changes(before.rooms, (id, _, _) => keeps_grants(after, id, now))
+    and after.extra_teachers.all_changes(before.extra_teachers, ((id, day), _, _) => {
+      attendance.count_extras(after, id, day) == 0 or is_within_limits(after, id, day)
+    })
+    and after.children.all_changes(before.children, (_, _, changed) => {
+      child = changed else return true
+      keeps_grants(after, child.room_id, now)
+    })
+}
+
+fn keeps_grants(db: State, room_id: Str, now: Moment) -> Bool {
+  grants.first_overfilled_day(db, room_id, now) is none
 }
 
 // A new request can't be given an old ticket either, which would let it jump the line.

@@ -5,6 +5,7 @@ import server/members
 import server/private_rows { Private }
 import server/saved_state
 import server/store { InMemory, Table }
+import ./integrity
 import ./permissions
 import ./records {
   Absence, Account, AccountIndexes, Center, Child, ChildDay, ChildIndexes, ExtraTeachers, Notes,
@@ -129,5 +130,19 @@ pub State is saved_state.Stored {
       safeguards.days_taken_back_fit(before, after),
     )
     proved require kept_taking_back
+
+    kept_grants = tx.keeps_rule(
+      "no later change leaves a granted day over the limits",
+      safeguards.earlier_grants_fit(before, after, tx.now),
+    )
+    proved require kept_grants
+  }
+
+  fn invariants(before: State, after: State, edit checks: saved_state.Checks) {
+    checks.guard_rule("a row only names rows that exist", integrity.named_rows_exist(before, after))
+    checks.guard_rule(
+      "a row isn't removed while it's in use",
+      integrity.removed_rows_are_unused(before, after),
+    )
   }
 }

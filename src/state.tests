@@ -157,3 +157,33 @@ test "the oldest request is answered first" {
 
   expect jumped == rule
 }
+
+test "no later change leaves a granted day over the limits" {
+  rule = "no later change leaves a granted day over the limits"
+  expect broken_rule("dee", :director, shrink_room) is none
+  expect broken_rule_in(after_grant(), "dee", :director, shrink_room) == rule
+  expect broken_rule_in(after_grant(), "dee", :director, db => enroll(edit db, "new", [:tuesday]))
+    == rule
+  expect broken_rule_in(
+    after_grant(),
+    "dee",
+    :director,
+    db => db.extra_teachers.put(("room", tuesday), -1),
+  ) == rule
+}
+
+fn shrink_room(edit db: State) {
+  _ = db.rooms.update("room", room => { room.details.max_size = 1 })
+}
+
+test "no row is left naming one that's gone" {
+  rule = "a row isn't removed while it's in use"
+  expect broken_rule("zed", :admin, db => db.centers.remove("maple")) == rule
+  expect broken_rule("zed", :admin, db => db.rooms.remove("room")) == rule
+  expect broken_rule("zed", :admin, db => db.children.remove("bo")) == rule
+  misplaced = broken_rule("zed", :admin, db => {
+    _ = db.children.update("bo", child => { child.room_id = "nowhere" })
+  })
+
+  expect misplaced == "a row only names rows that exist"
+}

@@ -51,6 +51,7 @@ view RoomCard(room: ListedRoom) {
         on.click={
           if await dialog.confirm(
             "Remove {@details.name}?",
+            detail: "Its past requests are deleted too.",
             accept: "Remove it",
             is_destructive: true,
           ) {

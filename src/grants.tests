@@ -1,0 +1,97 @@
+import calls { Edit, Seen }
+import server/scenarios { wait }
+import ../share/days { Weekday }
+import ../share/teachers { Teachers }
+import ./fixtures { Family, Site, ducklings, full_on_tuesdays, toddler }
+import ./main { play }
+import ./records { RoomDetails }
+import ./rooms
+import ./children
+import ./answers
+
+// Cal has the place that Ava gave up on March 2. Returns Maple, and Ava's and Cal's families.
+fn with_grant() -> (Site, Family, Family) {
+  (maple, ava) = full_on_tuesdays()
+  cal = maple.family("Cal")
+  ava.give_up(2)
+  cal.ask(2)
+  maple.grant(cal, 2)
+  (maple, ava, cal)
+}
+
+fn change_room(site: Site, details: RoomDetails) {
+  _ = site.director.send(Server.rooms.update(site.room_id, Edit.of(ducklings, details)))
+}
+
+fn change_child(site: Site, family: Family, room_id: Str, weekdays: List<Weekday>) {
+  listed = site.director.send(Server.children.list(site.id))
+  saved = (listed.first_where(child => child.id == family.id) else panic("not enrolled")).details
+  change = Edit.of(saved, toddler(saved.name, room_id, weekdays))
+  _ = site.director.send(Server.children.update(family.id, change))
+}
+
+test "a room can't shrink under a grant until that's canceled" with scenarios {
+  play(() => {
+    (maple, _, cal) = with_grant()
+    smaller = each(
+      RoomDetails { ..ducklings, max_size: 1 },
+      RoomDetails { ..ducklings, per_teacher: 1 },
+      RoomDetails { ..ducklings, teachers: Teachers.every_day(0) },
+    )
+    expect change_room(maple, smaller) fails e
+      and e.message.contains("Ducklings over its limits on Tue, Mar 2")
+    maple.director.send(Server.answers.cancel(maple.seen(cal, 2), ""))
+    change_room(maple, smaller)
+  })
+}
+
+test "a new regular can't take a granted place, until that day is over" with scenarios {
+  play(() => {
+    (maple, _, _) = with_grant()
+    wait(24h)
+    expect maple.enroll("Dot", [:tuesday]) fails e and e.message.contains("over its limits")
+    wait(24h)
+    _ = maple.enroll("Dot", [:tuesday])
+  })
+}
+
+test "dropping a weekday and adding it again doesn't take back a day" with scenarios {
+  play(() => {
+    (maple, ava, _) = with_grant()
+    change_child(maple, ava, maple.room_id, [])
+    expect change_child(maple, ava, maple.room_id, [:tuesday]) fails e
+      and e.message.contains("over its limits")
+  })
+}
+
+test "a child whose extra day becomes a regular one is counted once" with scenarios {
+  play(() => {
+    (maple, ava, cal) = with_grant()
+    change_child(maple, cal, maple.room_id, [:tuesday])
+    expect cal.day(2).plan is :regular and ava.day(2).fit == :needs_teacher
+  })
+}
+
+test "a child who changes rooms takes their grant along, if it fits" with scenarios {
+  play(() => {
+    (maple, ava, cal) = with_grant()
+    unstaffed = RoomDetails { ..ducklings, name: "Attic", teachers: Teachers.every_day(0) }
+    attic = maple.director.send(Server.rooms.add(maple.id, unstaffed))
+    expect change_child(maple, cal, attic, []) fails e
+      and e.message.contains("Attic over its limits")
+
+    owls =
+      maple.director.send(Server.rooms.add(maple.id, RoomDetails { ..ducklings, name: "Owls" }))
+    change_child(maple, cal, owls, [])
+    expect cal.request(2).room == "Owls" and cal.day(2).plan is :granted
+    ava.take_back(2)
+  })
+}
+
+test "a child who leaves frees the place that they were granted" with scenarios {
+  play(() => {
+    (maple, ava, cal) = with_grant()
+    maple.director.send(Server.children.remove(cal.id, Seen.of(toddler("Cal", maple.room_id, []))))
+    ava.take_back(2)
+  })
+}
