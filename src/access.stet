@@ -98,8 +98,10 @@ pub fn read_private<T>(db: State, user: User, stored: Private<T>) -> read T? {
   stored.read(private_rows.read_as(stored.owner))
 }
 
+// A director may also know who a visitor is, once they have asked for a day in one of their rooms.
 fn may_know(db: State, user: User, child_id: Str) -> Bool {
-  db.children.get(child_id) is some(found) and plans_for(db, user, found)
+  (db.children.get(child_id) is some(found) and plans_for(db, user, found))
+    or db.requests.all().under(child_id).values().any(asked => runs_room(db, user, asked.room_id))
 }
 
 pub fn profile(db: State, user: User, child_id: Str) -> Profile {

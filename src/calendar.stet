@@ -9,6 +9,7 @@ import ./line
 import ./opening
 import ./records { Child }
 import ./requests { OwnRequest }
+import ./sisters { Sister }
 import ./state { State }
 
 const weeks_shown = 4
@@ -16,8 +17,9 @@ const weeks_shown = 4
 // A day that's `given_up` can still be taken back, and one that's `given_away` can't.
 pub type Plan = unavailable | at_home | regular | given_up | given_away | waiting | granted
 
-// `fit` is there for a day that can be asked for, or whose request is waiting.
-pub data Day { key date: Date, plan: Plan, request: OwnRequest?, fit: Fit? }
+// `fit` is there for a day that can be asked for, or whose request is waiting. `sisters` are
+// named if it doesn't fit now.
+pub data Day { key date: Date, plan: Plan, request: OwnRequest?, fit: Fit?, sisters: List<Sister> }
 
 // `requested` has every coming day that has been asked for, even beyond the weeks that are shown.
 // `earlier` and `later` are what to pass as `from` for the weeks on either side.
@@ -68,7 +70,13 @@ fn describe(db: State, user: User, now: Moment, child_id: Str, date: Date) -> Da
     else => none
   }
 
-  Day { date, plan, request: requests.own(db, user, child_id, date), fit }
+  elsewhere: List<Sister> = if fit is none | some(:fits) {
+    []
+  } else {
+    sisters.with_space(db, user, now, child_id, date)
+  }
+
+  Day { date, plan, request: requests.own(db, user, child_id, date), fit, sisters: elsewhere }
 }
 
 fn plan_for(db: State, now: Moment, child_id: Str, child: Child, day: Date) -> Plan {

@@ -9,6 +9,7 @@ import ./answers { Asked }
 import ./attendance
 import ./line
 import ./records { ChildDay, Request }
+import ./sisters { Sister }
 import ./state { State }
 
 // `occupancy` is the room as it stands, including `extras` who have been granted the day. `away`
@@ -17,6 +18,7 @@ pub data Waiting {
   asked: Asked,
   name: Text,
   months: Int,
+  visiting_from: Text?,
   note: Text,
   room: Text,
   occupancy: Occupancy,
@@ -24,6 +26,7 @@ pub data Waiting {
   away: List<Text>,
   ahead: Int,
   fit: Fit,
+  sisters: List<Sister>,
 }
 
 // Lists the oldest first.
@@ -32,23 +35,26 @@ export query waiting(user: User, db: State, now: Now, center_id: Text) -> List<W
   var found = access.requests(db, user, center_id, today)
   found.retain(((_, request)) => request.status is :waiting)
   found.sort_by(((_, request)) => request.ticket)
-  found.map(((key, request)) => describe(db, user, key, request))
+  found.map(((key, request)) => describe(db, user, now, key, request))
 }
 
-fn describe(db: State, user: User, key: ChildDay, request: Request) -> Waiting {
+fn describe(db: State, user: User, now: Moment, key: ChildDay, request: Request) -> Waiting {
   ((child_id, day), room_id) = (key, request.room_id)
   (room, profile) = (db.room(room_id), access.profile(db, user, child_id))
+  fit = line.fit(db, room_id, day, request.ticket)
   Waiting {
     asked: Asked(child_id, day, request),
     name: profile.name,
     months: profile.born.months_until(day),
+    visiting_from: sisters.visiting_from(db, child_id, room.center_id),
     note: access.notes(db, user, child_id, day).from_parent,
     room: room.details.name,
     occupancy: attendance.of_room(db, room_id, room, day),
     extras: attendance.count_extras(db, room_id, day),
     away: attendance.away_ids(db, room_id, day).map(id => access.profile(db, user, id).name),
     ahead: line.count_ahead(db, room_id, day, request.ticket),
-    fit: line.fit(db, room_id, day, request.ticket),
+    fit,
+    sisters: if fit is :fits { [] } else { sisters.with_space(db, user, now, child_id, day) },
   }
 }
 

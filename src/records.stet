@@ -54,6 +54,10 @@ pub data RoomDetails {
 
 pub data Room { center_id: Text, details: RoomDetails }
 
+pub fn Room.suits_age(self, months: Int) -> Bool {
+  @details.from_months <= months < @details.until_months
+}
+
 pub fn Room.usual_teachers(self, day: Date) -> UsualTeachers {
   if days.weekday(day) is some(weekday) { @details.teachers.on(weekday) } else { 0 }
 }

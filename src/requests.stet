@@ -8,6 +8,7 @@ import ./access
 import ./attendance
 import ./opening
 import ./records { Note, Notes, Request }
+import ./sisters
 import ./state { State }
 
 // A request as the family that made it sees it.
@@ -35,7 +36,7 @@ pub fn own(db: State, user: User, child_id: Str, day: Date) -> OwnRequest? {
   }
 }
 
-// A family may ask for a day that's full, since someone may yet give it up.
+// A family may ask their own center for a day that's full, since someone may yet give it up.
 export mutation ask(
   user: User,
   edit db: State,
@@ -43,10 +44,10 @@ export mutation ask(
   child_id: Text,
   day: Date,
   note: Note,
+  sister_room_id: Text? = none,
 ) {
   child = access.child_to_plan_for(db, user, child_id)
-  room_id = child.room_id
-  opening.check_open(db, db.room(room_id).center_id, day, tx.now)
+  opening.check_open(db, db.room(child.room_id).center_id, day, tx.now)
   if attendance.is_expected(db, child_id, day) {
     fail calls.invalid("That's already one of their days.")
   }
@@ -55,15 +56,26 @@ export mutation ask(
     fail calls.invalid("That day has already been asked for.")
   }
 
-  db.requests.put((child_id, day), Request {
-    room_id,
-    status: :waiting,
-    ticket: db.next_ticket,
-    asked_at: tx.now,
-  })
-
+  if sister_room_id is some(id) { check_sister(db, user, tx.now, child_id, day, id) }
+  join_line(edit db, tx.now, child_id, day, sister_room_id else child.room_id)
   db.notes.put((child_id, day), Private(child_id, Notes { from_parent: note }))
-  db.next_ticket += 1
+}
+
+// Takes a waiting request to a sister center's desk.
+export mutation move(
+  user: User,
+  edit db: State,
+  edit tx: Tx,
+  child_id: Text,
+  day: Date,
+  sister_room_id: Text,
+) {
+  if own(db, user, child_id, day)?.status != :waiting {
+    fail calls.invalid("That request isn't waiting any more, so it wasn't moved.")
+  }
+
+  check_sister(db, user, tx.now, child_id, day, sister_room_id)
+  join_line(edit db, tx.now, child_id, day, sister_room_id)
 }
 
 // If the day had been granted, this frees its place.
@@ -81,4 +93,16 @@ export mutation withdraw(
   opening.check_open(db, db.room(request.room_id).center_id, day, tx.now)
   if not request.status.is_active() { fail calls.invalid("That request has already ended.") }
   db.requests.put((child_id, day), Request { ..request, status: :withdrawn })
+}
+
+fn check_sister(db: State, user: User, now: Moment, child_id: Str, day: Date, room_id: Str) {
+  if not sisters.with_space(db, user, now, child_id, day).any(it => it.room_id == room_id) {
+    fail calls.invalid("That center no longer has space for their age that day.")
+  }
+}
+
+fn join_line(edit db: State, now: Moment, child_id: Str, day: Date, room_id: Str) {
+  request = Request { room_id, status: :waiting, ticket: db.next_ticket, asked_at: now }
+  db.requests.put((child_id, day), request)
+  db.next_ticket += 1
 }

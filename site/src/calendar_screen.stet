@@ -95,6 +95,9 @@ view Requested(requested: List<Day>, on.choose: Date) {
           </div>
           <small class="muted">"{request.room} at {request.center}"</small>
           if day.plan is :waiting and day.fit is some(fit) { <p><FitBadge fit={fit}/></p> }
+          if day.sisters.first() is some(sister) {
+            <small>"{sister.center} has space that day."</small>
+          }
           if not request.reply.is_blank() {
             <p class="note">"“{request.reply}”"</p>
           }

@@ -10,6 +10,7 @@ import ../../share/occupancy { Fit }
 import ../../src/absences
 import ../../src/calendar { Day }
 import ../../src/requests { OwnRequest }
+import ../../src/sisters { Sister }
 import ./badges { FitBadge, StatusBadge }
 import ./forms { Field }
 
@@ -41,7 +42,10 @@ pub view DayDialog(child_id: Text, day: Day, on.close) {
       }
       if day.fit is some(fit) { <p><FitBadge fit={fit}/>" {outlook(fit)}"</p> }
       if day.plan is :at_home | :given_away {
-        <Ask child_id={child_id} date={day.date} on.done={finish(value)}/>
+        <Ask child_id={child_id} date={day.date} sisters={day.sisters} on.done={finish(value)}/>
+      }
+      if day.plan is :waiting {
+        <Move child_id={child_id} date={day.date} sisters={day.sisters} on.done={finish(value)}/>
       }
     </div>
   </dialog.Dialog>
@@ -81,7 +85,7 @@ view TakeBack(child_id: Text, date: Date, on.done: Text) {
   </button>
 }
 
-view Ask(child_id: Text, date: Date, on.done: Text) {
+view Ask(child_id: Text, date: Date, sisters: List<Sister>, on.done: Text) {
   <form
     on.submit={
       await Server.requests.ask(child_id, date, form)
@@ -90,7 +94,45 @@ view Ask(child_id: Text, date: Date, on.done: Text) {
   >
     <Field label="Note for the director (optional)" name="note" autocomplete="off"/>
     <button class="primary">"Ask for this day"</button>
+    for sister in sisters {
+      <SisterOffer sister={sister}>
+        <button
+          name="sister_room_id"
+          value={sister.room_id}
+          aria-label="Ask {sister.center} instead"
+        >
+          "Ask there"
+        </button>
+      </SisterOffer>
+    }
   </form>
+}
+
+view Move(child_id: Text, date: Date, sisters: List<Sister>, on.done: Text) {
+  for sister in sisters {
+    <SisterOffer sister={sister}>
+      <button
+        aria-label="Move the request to {sister.center}"
+        on.click={
+          await Server.requests.move(child_id, date, sister.room_id)
+          await on.done("Your request has been moved.")
+        }
+      >
+        "Move request"
+      </button>
+    </SisterOffer>
+  }
+}
+
+view SisterOffer(sister: Sister, children: view()) {
+  <div class="row offer">
+    <Icon name={icons.map_pin}/>
+    <div>
+      <strong>"{sister.center} has space"</strong>
+      <small class="muted">"In {sister.room}. {sister.phone}"</small>
+    </div>
+    children()
+  </div>
 }
 
 view RequestPart(child_id: Text, date: Date, request: OwnRequest, on.done: Text) {

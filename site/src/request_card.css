@@ -9,6 +9,7 @@
 .who, .verdict, .answers { display: grid; gap: 0.4rem }
 .verdict { justify-items: start }
 .answers p { text-align: center }
+.phone { white-space: nowrap }
 .hint { display: flex; gap: 0.4rem }
 .hint :global(svg) { flex: none; margin-top: 0.2em; color: var(--leaf) }
 

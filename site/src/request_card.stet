@@ -25,6 +25,7 @@ pub view RequestCard(request: Waiting) {
         "{days.age(request.months)} · {request.room} · asked "
         <RelativeTime at={request.asked.asked_at} is_past={true}/>
       </p>
+      if request.visiting_from is some(center) { <p><span class="badge">"From {center}"</span></p> }
       if not request.note.is_blank() { <p class="note">"“{request.note}”"</p> }
     </div>
     <Verdict request={request}/>
@@ -46,6 +47,15 @@ view Verdict(request: Waiting) {
     if @fit_if_all_came != request.fit {
       <p class="hint away">
         <Icon name={icons.house}/>"{locale.list(request.away)} gave up this day."
+      </p>
+    }
+    for sister in request.sisters {
+      <p class="hint sister">
+        <Icon name={icons.map_pin}/>
+        <span>
+          "{sister.center} has space in {sister.room}. "
+          <span class="muted phone">{sister.phone}</span>
+        </span>
       </p>
     }
   </div>

@@ -1,0 +1,45 @@
+// Finding a place at another of the chain's centers.
+import time { Date }
+import server/backend { User }
+import ./access
+import ./line
+import ./opening
+import ./state { State }
+
+// This is all that one center's people learn about another.
+pub data Sister { key room_id: Text, room: Text, center: Text, phone: Text }
+
+// The other centers that could take the child with the teachers that they have, even after
+// granting all of their own requests. Each is listed once.
+pub fn with_space(db: State, user: User, now: Moment, child_id: Str, day: Date) -> List<Sister> {
+  months = access.profile(db, user, child_id).born.months_until(day)
+  home_id = home_center_id(db, child_id)
+  var found = List<Sister>()
+  for (center_id, center) in db.centers.all().to_list() {
+    if home_id == center_id or opening.refusal(db, center_id, day, now) is not none { continue }
+    rooms = db.rooms.all_with_key(it => it.center, center_id).to_list()
+    (room_id, room) = rooms.first_where(((id, candidate)) => {
+      candidate.suits_age(months) and line.fit(db, id, day, db.next_ticket) is :fits
+    }) else continue
+
+    found.push(Sister {
+      room_id,
+      room: room.details.name,
+      center: center.name,
+      phone: center.phone,
+    })
+  }
+
+  found
+}
+
+// The name of the child's own center, if that isn't this one.
+pub fn visiting_from(db: State, child_id: Str, center_id: Str) -> Text? {
+  home_id = home_center_id(db, child_id)
+  if home_id == center_id { none } else { db.center(home_id).name }
+}
+
+fn home_center_id(db: State, child_id: Str) -> Text {
+  child = db.children.get(child_id) else panic("a child outlasts the rows that name them")
+  db.room(child.room_id).center_id
+}
