@@ -36,3 +36,7 @@ pub fn of_room(db: State, room_id: Str, room: Room, day: Date) -> Occupancy {
     max_size: room.details.max_size,
   }
 }
+
+pub fn is_within_limits(db: State, room_id: Str, day: Date) -> Bool {
+  db.rooms.get(room_id) is some(room) and of_room(db, room_id, room, day).is_within_limits()
+}

@@ -1,25 +1,31 @@
 // A granted day is a promise to a family, so later changes to a room have to leave space for it.
+// A mutation calls these checks after its edits, which a failure undoes.
 import calls
 import time { Date }
 import ../share/days
 import ./attendance
 import ./state { State }
 
-// Returns the first coming day on which the room has a granted child and is over its limits.
-pub fn first_overfilled_day(db: State, room_id: Str, now: Moment) -> Date? {
-  room = try db.rooms.get(room_id)
+// The days from today on which the room has a granted child, in order and with repeats.
+pub fn coming_days(db: State, room_id: Str, now: Moment) -> List<Date> {
+  room = db.rooms.get(room_id) else return []
   today = db.center(room.center_id).today(now)
-  coming = db.requests.all_by(it => it.granted).under(room_id).from((room_id, today)).keys()
-  coming
-    .map(key => key.1)
-    .first_where(day => not attendance.of_room(db, room_id, room, day).is_within_limits())
+  coming = db.requests.all_by(it => it.granted).under(room_id).from((room_id, today))
+  coming.keys().map(key => key.1)
 }
 
-// Call this after changing a room, its teachers or its children. Failing undoes the change.
 pub fn check_still_fit(db: State, room_id: Str, now: Moment) {
-  day = first_overfilled_day(db, room_id, now) else return
+  for day in coming_days(db, room_id, now) { check_day(db, room_id, day) }
+}
+
+pub fn check_day(db: State, room_id: Str, day: Date) {
+  if attendance.count_extras(db, room_id, day) == 0
+      or attendance.is_within_limits(db, room_id, day) {
+    return
+  }
+
   problem = "That would put {db.room(room_id).details.name} over its limits on {days.label(day)}"
   fail calls.invalid(
-    "{problem}, when an extra day has been granted. Make space that day, or cancel the grant first."
+    "{problem}, when an extra day has been granted. Make space, or cancel the grant first."
   )
 }

@@ -12,8 +12,10 @@ import ./desk
 import ./people
 import ./requests
 import ./reset
+import ./roll
 import ./rooms
 import ./state { database }
+import ./week
 
 // To keep one user from filling the server, add `calls_per_tenant` (`stet doc OVERLOAD`).
 pub fn config() -> http.Config {
@@ -34,7 +36,9 @@ pub fn add(edit router: backend.Router) {
   people.add_routes(edit router)
   requests.add_routes(edit router)
   reset.add_routes(edit router)
+  roll.add_routes(edit router)
   rooms.add_routes(edit router)
+  week.add_routes(edit router)
   backend.add_sign_out(edit router, database)
   router.background(() => account_mail.send_codes(database))
   router.background(() => account_mail.send_links(database))

@@ -1,15 +1,10 @@
 // The specification's rules, which `State.rules` applies to every change.
 import time { Date }
-import ./attendance
+import ./attendance { is_within_limits }
 import ./grants
 import ./line
 import ./records { Request }
 import ./state { State }
-
-fn is_within_limits(db: State, room_id: Str, day: Date) -> Bool {
-  db.rooms.get(room_id) is some(room)
-    and attendance.of_room(db, room_id, room, day).is_within_limits()
-}
 
 pub fn grants_fit(before: State, after: State) -> Bool {
   after.requests.all_changes(before.requests, ((_, day), _, changed) => {
@@ -19,9 +14,11 @@ pub fn grants_fit(before: State, after: State) -> Bool {
 }
 
 pub fn earlier_grants_fit(before: State, after: State, now: Moment) -> Bool {
-  after.rooms.all_changes(before.rooms, (id, _, _) => keeps_grants(after, id, now))
+  after.rooms.all_changes(before.rooms, (id, previous, changed) => {
+    previous is none or changed is none or keeps_grants(after, id, now)
+  })
     and after.extra_teachers.all_changes(before.extra_teachers, ((id, day), _, _) => {
-      attendance.count_extras(after, id, day) == 0 or is_within_limits(after, id, day)
+      keeps_day(after, id, day)
     })
     and after.children.all_changes(before.children, (_, _, changed) => {
       child = changed else return true
@@ -30,7 +27,11 @@ pub fn earlier_grants_fit(before: State, after: State, now: Moment) -> Bool {
 }
 
 fn keeps_grants(db: State, room_id: Str, now: Moment) -> Bool {
-  grants.first_overfilled_day(db, room_id, now) is none
+  grants.coming_days(db, room_id, now).all(day => keeps_day(db, room_id, day))
+}
+
+fn keeps_day(db: State, room_id: Str, day: Date) -> Bool {
+  attendance.count_extras(db, room_id, day) == 0 or is_within_limits(db, room_id, day)
 }
 
 // A new request can't be given an old ticket either, which would let it jump the line.

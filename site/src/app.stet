@@ -11,6 +11,7 @@ import ./home_screen { Welcome }
 import ./people_screen
 import ./reset_screens
 import ./rooms_screen
+import ./week_screen
 
 const config = site.Config {}
 

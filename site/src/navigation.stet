@@ -21,6 +21,7 @@ pub view Navigation(me: Me) {
   <nav>
     if @current is some(center) {
       <NavLink to="/centers/{center.id}/requests"><Icon name={icons.inbox}/>"Requests"</NavLink>
+      <NavLink to="/centers/{center.id}/week"><Icon name={icons.calendar_days}/>"Week"</NavLink>
       <NavLink to="/centers/{center.id}/rooms"><Icon name={icons.door_open}/>"Rooms"</NavLink>
       <NavLink to="/centers/{center.id}/children"><Icon name={icons.baby}/>"Children"</NavLink>
     }
