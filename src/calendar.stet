@@ -19,7 +19,14 @@ pub type Plan = unavailable | at_home | regular | given_up | given_away | waitin
 
 // `fit` is there for a day that can be asked for, or whose request is waiting. `sisters` are
 // named if it doesn't fit now.
-pub data Day { key date: Date, plan: Plan, request: OwnRequest?, fit: Fit?, sisters: List<Sister> }
+pub data Day {
+  key date: Date,
+  plan: Plan,
+  closed_for: Text?,
+  request: OwnRequest?,
+  fit: Fit?,
+  sisters: List<Sister>,
+}
 
 // `requested` has every coming day that has been asked for, even beyond the weeks that are shown.
 // `earlier` and `later` are what to pass as `from` for the weeks on either side.
@@ -76,15 +83,28 @@ fn describe(db: State, user: User, now: Moment, child_id: Str, date: Date) -> Da
     sisters.with_space(db, user, now, child_id, date)
   }
 
-  Day { date, plan, request: requests.own(db, user, child_id, date), fit, sisters: elsewhere }
+  closed_for = db.closures.get((db.room(child.room_id).center_id, date))
+  Day {
+    date,
+    plan,
+    closed_for,
+    request: requests.own(db, user, child_id, date),
+    fit,
+    sisters: elsewhere,
+  }
 }
 
 fn plan_for(db: State, now: Moment, child_id: Str, child: Child, day: Date) -> Plan {
   room = db.room(child.room_id)
+
+  // A request may be at a sister center, whose holidays are its own.
+  if db.requests.get((child_id, day)) is some(request)
+      and request.status.is_active()
+      and opening.refusal(db, db.room(request.room_id).center_id, day, now) is none {
+    return if request.status is :granted { :granted } else { :waiting }
+  }
+
   if opening.refusal(db, room.center_id, day, now) is not none { return :unavailable }
-  status = db.requests.get((child_id, day))?.status
-  if status == :waiting { return :waiting }
-  if status == :granted { return :granted }
   if not child.attends(day) { return :at_home }
   if attendance.is_expected(db, child_id, day) { return :regular }
   if attendance.of_room(db, child.room_id, room, day).fit() is :fits {

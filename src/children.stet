@@ -55,6 +55,10 @@ export mutation update(
   old_room_id = access.enrolled_child(db, user, id).room_id
   details = change.over(details_of(db, user, id))
   child = enrollment(db, user, tx.now, details)
+  if db.room(child.room_id).center_id != db.room(old_room_id).center_id {
+    fail calls.invalid("To change centers, unenroll the child and enroll them there.")
+  }
+
   db.children.put(id, child)
   db.profiles.put(id, profile(id, details))
   drop_stale_absences(edit db, id, child)

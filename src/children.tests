@@ -1,5 +1,6 @@
 import test_tabs { css }
 import server/scenarios
+import ./account { signed_in }
 import ./fixtures { open_site, toddler }
 import ./main { play }
 
@@ -70,5 +71,6 @@ test "only a center's director sees or changes who is enrolled there" with scena
     }
 
     expect maple.director.send(moving) fails e and e.kind is :not_found
+    expect signed_in("admin").send(moving) fails e and e.message.contains("To change centers")
   })
 }

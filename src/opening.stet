@@ -13,6 +13,7 @@ pub fn refusal(db: State, center_id: Str, day: Date, now: Moment) -> Text? {
   }
 
   if days.weekday(day) is none { return "The center is closed on weekends." }
+  if db.closures.has((center_id, day)) { return "The center is closed that day." }
   none
 }
 

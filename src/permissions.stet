@@ -39,6 +39,10 @@ pub fn Author.may_change_centers(self, before: State, after: State) -> Bool {
   after.centers.all_changes(before.centers, (_, _, _) => @is_admin())
 }
 
+pub fn Author.may_change_closures(self, before: State, after: State) -> Bool {
+  after.closures.all_changes(before.closures, ((center_id, _), _, _) => @directs(before, center_id))
+}
+
 pub fn Author.may_change_rooms(self, before: State, after: State) -> Bool {
   after.rooms.all_old_rows(before.rooms, room => @directs(before, room.center_id))
     and after.rooms.all_new_values(before.rooms, room => room.center_id, id => @directs(before, id))

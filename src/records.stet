@@ -103,9 +103,13 @@ pub data Profile { name: Name, born: Date }
 
 // ## Days
 
-// A child's id or a room's, and a date.
+// Each of these is an id and a date.
+pub type CenterDay = (Text, Date)
 pub type ChildDay = (Text, Date)
 pub type RoomDay = (Text, Date)
+
+pub type ClosureReason = Text
+  where not it.is_blank() and it.char_count() <= 40, "Enter a reason of up to 40 characters."
 
 // A regular day that has been given up.
 pub data Absence { reported_at: Moment }

@@ -8,6 +8,7 @@ import ./answers
 import ./calendar
 import ./centers
 import ./children
+import ./closures
 import ./desk
 import ./people
 import ./requests
@@ -32,6 +33,7 @@ pub fn add(edit router: backend.Router) {
   calendar.add_routes(edit router)
   centers.add_routes(edit router)
   children.add_routes(edit router)
+  closures.add_routes(edit router)
   desk.add_routes(edit router)
   people.add_routes(edit router)
   requests.add_routes(edit router)

@@ -8,8 +8,8 @@ import server/store { InMemory, Table }
 import ./integrity
 import ./permissions
 import ./records {
-  Absence, Account, AccountIndexes, Center, Child, ChildDay, ChildIndexes, ExtraTeachers, Notes,
-  Profile, Request, RequestIndexes, Room, RoomDay, RoomIndexes,
+  Absence, Account, AccountIndexes, Center, CenterDay, Child, ChildDay, ChildIndexes, ClosureReason,
+  ExtraTeachers, Notes, Profile, Request, RequestIndexes, Room, RoomDay, RoomIndexes,
 }
 import ./roles { Role }
 import ./safeguards
@@ -18,6 +18,7 @@ import ./safeguards
 pub type State {
   pub accounts: Table<Text, Account, InMemory, AccountIndexes> = Table(),
   pub centers: Table<Text, Center> = Table(),
+  pub closures: Table<CenterDay, ClosureReason> = Table(),
   pub rooms: Table<Text, Room, InMemory, RoomIndexes> = Table(),
   pub children: Table<Text, Child, InMemory, ChildIndexes> = Table(),
   pub profiles: Table<Text, Private<Profile>> = Table(),
@@ -70,6 +71,7 @@ pub State is saved_state.Stored {
     State {
       accounts: _,
       centers: _,
+      closures: _,
       rooms: _,
       children: _,
       profiles: _,
@@ -90,6 +92,10 @@ pub State is saved_state.Stored {
     kept_centers =
       tx.keeps_rule("only an admin changes a center", author.may_change_centers(before, after))
     proved require kept_centers
+
+    kept_closures =
+      tx.keeps_rule("only its director closes a center", author.may_change_closures(before, after))
+    proved require kept_closures
 
     kept_rooms =
       tx.keeps_rule("only its director changes a room", author.may_change_rooms(before, after))

@@ -84,6 +84,12 @@ fn rename_maple(edit db: State) {
   _ = db.centers.update("maple", center => { center.name = "Oak" })
 }
 
+test "only its director closes a center" {
+  expect broken_rule("dee", :director, db => db.closures.put(("maple", tuesday), "Snow")) is none
+  expect broken_rule("zed", :director, db => db.closures.put(("maple", tuesday), "Snow"))
+    == "only its director closes a center"
+}
+
 test "only its director changes a room" {
   rule = "only its director changes a room"
   another = Room { center_id: "maple", details: ducklings }

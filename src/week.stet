@@ -21,7 +21,8 @@ pub data Cell {
 }
 
 pub data RoomWeek { key id: Text, name: Text, cells: List<Cell> }
-pub data Week { span: days.Span, rooms: List<RoomWeek> }
+pub data Column { key day: Date, is_open: Bool, closed_for: Text? }
+pub data Week { span: days.Span, columns: List<Column>, rooms: List<RoomWeek> }
 
 export query of_center(user: User, db: State, now: Now, center_id: Text, from: Date?) -> Week {
   span = days.Span(access.center(db, user, center_id).today(now), from, 1)
@@ -31,7 +32,13 @@ export query of_center(user: User, db: State, now: Now, center_id: Text, from: D
     cells: span.dates.map(day => cell(db, now, id, room, day)),
   })
 
-  Week { span, rooms }
+  columns = span.dates.map(day => Column {
+    day,
+    is_open: opening.refusal(db, center_id, day, now) is none,
+    closed_for: db.closures.get((center_id, day)),
+  })
+
+  Week { span, columns, rooms }
 }
 
 pub fn cell(db: State, now: Moment, room_id: Str, room: Room, day: Date) -> Cell {

@@ -46,16 +46,22 @@ view CalendarScreen(child_id: Text, edit from: Date? = none) at "/children/{chil
 }
 
 view DayTile(day: Day, is_today: Bool, ...button) {
+  live words = if day.plan is :unavailable and day.closed_for is some(reason) {
+    "Closed: {reason}"
+  } else {
+    Text(caption(day.plan, day.fit))
+  }
+
   <button
     class="plain day plan-{day.plan.name}"
     aria-label={days.label(day.date)}
-    aria-description={caption(day.plan, day.fit)}
+    aria-description={@words}
     aria-current={if is_today { "date" }}
     disabled={day.plan is :unavailable}
     ...
   >
     <span class="date">{days.month_and_day(day.date)}</span>
-    <span class="caption" class.success={day.fit == :fits}>{caption(day.plan, day.fit)}</span>
+    <span class="caption" class.success={day.fit == :fits}>{@words}</span>
   </button>
 }
 

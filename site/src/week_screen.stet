@@ -2,6 +2,7 @@
 import time { Date }
 import ../../share/days
 import ../../src/week { Cell }
+import ./day_heading { DayHeading }
 import ./layout { Shell }
 import ./pager { Pager }
 import ./roll_sheet { RollSheet }
@@ -23,12 +24,12 @@ view WeekScreen(center_id: Text, edit from: Date? = none) at "/centers/{center_i
     <p class="empty"><a href="/centers/{center_id}/rooms">"Add a room first."</a></p>
   } else {
     <div class="board">
-      for day in @span.dates key day {
-        <div class="heading"><strong>{days.label(day)}</strong></div>
+      for column in @board.columns {
+        <DayHeading class="heading" center_id={center_id} column={column}/>
       }
       for room in @board.rooms {
         <h2>{room.name}</h2>
-        for cell in room.cells {
+        for i, cell in room.cells {
           if cell.is_open {
             <CellTile
               cell={cell}
@@ -36,7 +37,9 @@ view WeekScreen(center_id: Text, edit from: Date? = none) at "/centers/{center_i
               on.click={@opened = (room.id, cell.day)}
             />
           } else {
-            <div class="cell shut"></div>
+            <div class="cell shut">
+              if @board.columns[i].closed_for is some(reason) { "Closed: {reason}" }
+            </div>
           }
         }
       }
