@@ -8,7 +8,7 @@ import ./roles { Role }
 import ./state { State }
 
 pub data Details { name: Name, phone: Phone, zone: Text, director_id: Text? }
-pub data ListedCenter { key id: Text, details: Details }
+pub data ListedCenter { key id: Text, details: Details, is_sample: Bool, room_count: Int }
 
 fn Details.new(center: Center) -> Details {
   Center { name, phone, zone, director_id, .. } = center
@@ -17,7 +17,12 @@ fn Details.new(center: Center) -> Details {
 
 export query list(staff: Staff, db: State) -> List<ListedCenter> {
   centers = access.centers(db, User.of_staff(staff))
-  centers.map(((id, center)) => ListedCenter { id, details: Details(center) })
+  centers.map(((id, center)) => ListedCenter {
+    id,
+    details: Details(center),
+    is_sample: center.is_sample,
+    room_count: db.rooms.count_by(it => it.center, id),
+  })
 }
 
 export query zones(_: Staff) -> List<Text> { tzdata.names() }
@@ -41,15 +46,29 @@ export mutation update(
   details = change.over(Details(saved))
   check_details(tx, details)
   Details { name, phone, zone, director_id } = details
-  db.centers.put(id, Center { name, phone, zone, director_id })
+  db.centers.put(id, Center { ..saved, name, phone, zone, director_id })
   details
 }
 
-fn check_details(tx: Tx, details: Details) {
-  if tzdata.load(details.zone) is none {
+export mutation remove(_: Staff, edit db: State, id: Text) {
+  if db.rooms.count_by(it => it.center, id) > 0 { fail calls.invalid("Remove its rooms first.") }
+  erase(edit db, id)
+}
+
+// Removes a center that has no rooms.
+pub fn erase(edit db: State, id: Str) {
+  _ = db.closures.remove_range(:under(id))
+  db.centers.remove(id)
+}
+
+pub fn check_zone(zone: Str) {
+  if tzdata.load(zone) is none {
     fail calls.invalid("Choose a time zone from the list.", field: "zone")
   }
+}
 
+fn check_details(tx: Tx, details: Details) {
+  check_zone(details.zone)
   id = details.director_id else return
   if (tx.members.get(id)?.role else 0) < Role.director.rank() {
     fail calls.invalid("Make them a director on the People screen first.", field: "director_id")

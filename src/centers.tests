@@ -1,8 +1,10 @@
 import test_tabs { css }
 import server/scenarios
 import ./account { signed_in }
+import ./fixtures { ducklings, open_site }
 import ./main { play }
 import ./people { invited }
+import ./rooms
 
 test "an admin adds a center, and later appoints its director" with scenarios, test_tabs {
   play(() => {
@@ -47,5 +49,16 @@ test "a director who loses the role loses the center" with scenarios {
 
     admin.send(Server.people.set_role(director_id, :parent))
     expect dee.send(Server.account.me()).centers.is_empty()
+  })
+}
+
+test "a center can only be removed once it has no rooms" with scenarios, test_tabs {
+  play(() => {
+    (admin, maple) = (signed_in("admin"), open_site("Maple"))
+    expect admin.send(Server.centers.remove(maple.id)) fails e
+      and e.message == "Remove its rooms first."
+    maple.director.send(Server.rooms.remove(maple.room_id, calls.Seen.of(ducklings)))
+    admin.open_tab("/centers").click("Remove Maple")
+    expect admin.send(Server.centers.list()).is_empty()
   })
 }

@@ -15,6 +15,7 @@ import ./requests
 import ./reset
 import ./roll
 import ./rooms
+import ./sample
 import ./state { database }
 import ./week
 
@@ -40,6 +41,7 @@ pub fn add(edit router: backend.Router) {
   reset.add_routes(edit router)
   roll.add_routes(edit router)
   rooms.add_routes(edit router)
+  sample.add_routes(edit router)
   week.add_routes(edit router)
   backend.add_sign_out(edit router, database)
   router.background(() => account_mail.send_codes(database))

@@ -6,6 +6,7 @@ import ../../src/centers { Details, ListedCenter }
 import ../../src/people { Person }
 import ./forms { Field, FormButtons, FormDialog }
 import ./layout { Shell }
+import ./sample_panel { SamplePanel }
 
 // What the form's two selects offer.
 data Choices { directors: List<Person>, zones: List<Text> }
@@ -30,7 +31,7 @@ view CentersScreen() at "/centers" in Shell {
       <Icon name={icons.plus}/>"Add a center"
     </button>
   </header>
-  if @listed.is_empty() { <p class="empty">"There are no centers yet."</p> }
+  <SamplePanel listed={@listed}/>
   <ul class="cards">
     for center in @listed { <CenterCard center={center} choices={@choices}/> }
   </ul>
@@ -54,6 +55,9 @@ view CenterCard(center: ListedCenter, choices: Choices) {
       >
         "Edit"
       </button>
+      if center.room_count == 0 {
+        <button class="ghost small" aria-label="Remove {@details.name}" on.click={await Server.centers.remove(center.id)}>"Remove"</button>
+      }
     </div>
     <dl class="facts">
       <dt>"Director"</dt>
