@@ -6,6 +6,7 @@ import server/backend { Tx, User }
 import server/private_rows { Private }
 import ../share/status { Status }
 import ./access
+import ./answer_mail
 import ./attendance
 import ./line
 import ./opening
@@ -45,7 +46,7 @@ export mutation grant(
     db.extra_teachers.put((request.room_id, day), occupancy.teachers + 1 - room.usual_teachers(day))
   }
 
-  db.requests.put((child_id, day), Request { ..request, status: :granted })
+  answer(edit db, edit tx, child_id, day, Request { ..request, status: :granted })
   needs_teacher
 }
 
@@ -53,7 +54,7 @@ export mutation decline(user: User, edit db: State, edit tx: Tx, seen: Seen<Aske
   Asked { child_id, day, .. } = seen.value
   request = first_in_line(db, user, tx.now, seen)
   save_reply(edit db, user, child_id, day, reply)
-  db.requests.put((child_id, day), Request { ..request, status: :declined })
+  answer(edit db, edit tx, child_id, day, Request { ..request, status: :declined })
 }
 
 // Takes back a grant, as when the teacher that it needed falls ill.
@@ -61,7 +62,7 @@ export mutation cancel(user: User, edit db: State, edit tx: Tx, seen: Seen<Asked
   Asked { child_id, day, .. } = seen.value
   request = current(db, user, tx.now, seen, :granted)
   save_reply(edit db, user, child_id, day, reply)
-  db.requests.put((child_id, day), Request { ..request, status: :canceled })
+  answer(edit db, edit tx, child_id, day, Request { ..request, status: :canceled })
 }
 
 // Returns the saved request, if it's the one that was seen and can still be answered.
@@ -84,6 +85,11 @@ fn first_in_line(db: State, user: User, now: Moment, seen: Seen<Asked>) -> Reque
   }
 
   request
+}
+
+fn answer(edit db: State, edit tx: Tx, child_id: Str, day: Date, request: Request) {
+  db.requests.put((child_id, day), request)
+  answer_mail.queue(db, edit tx, child_id, day)
 }
 
 fn save_reply(edit db: State, user: User, child_id: Str, day: Date, reply: Note) {

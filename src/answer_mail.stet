@@ -1,0 +1,63 @@
+// Tells a family by email that a request has been answered. The mail leaves out the child's name
+// and the director's note, which are only shown after signing in.
+import error
+import json { Json }
+import smtp
+import time { Date }
+import server/backend { Tx }
+import server/jobs
+import server/mail
+import ../share/days
+import ./mail_settings
+import ./state { database, State }
+
+data Notice { child_id: Text, day: Date, address: Text }
+
+Notice is Json { is_saved = true }
+
+data Notices {}
+
+Notices is jobs.Queue {
+  name = "answers"
+  Value = Notice
+}
+
+// Call this in the change that saves the answer. An address with no account gets no mail, since it
+// may have been mistyped.
+pub fn queue(db: State, edit tx: Tx, child_id: Str, day: Date) {
+  child = db.children.get(child_id) else return
+  for address in Set.of(child.emails()) {
+    if db.has_account(address) {
+      Notices {}.add(edit tx, child_id, Notice { child_id, day, address })
+    }
+  }
+}
+
+// Runs until the server stops.
+pub fn send_queued() {
+  Notices {}.run_calls(database, :one_peer, job => send(job.value))
+}
+
+fn send(notice: Notice) {
+  subject = news(database.state(), notice) else return
+  address = smtp.Address.parse(notice.address) else fail jobs.give_up(error.other("bad address"))
+  mailer = mail_settings.mailer()
+  link: Href = "{mail_settings.site_url()}/children/{notice.child_id}"
+  message = smtp.Mail {
+    sender: smtp.Mailbox { name: "", address: mailer.sender },
+    to: [smtp.Mailbox { name: "", address }],
+    subject,
+    text: "{subject}.\n\nYour calendar has any note from the director:\n{link}\n",
+  }
+
+  with mail.Transport = mailer.relay { jobs.require_sent(mail.try_send("", message)) }
+}
+
+// This reads the request at each try, so a mail that was held up never gives an outdated answer.
+fn news(db: State, notice: Notice) -> Text? {
+  Notice { child_id, day, address } = notice
+  (child, request) = (try db.children.get(child_id), try db.requests.get((child_id, day)))
+  if request.status is :waiting | :withdrawn or not child.emails().has(address) { return none }
+  center = db.center(db.room(request.room_id).center_id)
+  "Your extra day at {center.name} on {days.label(day)} has been {request.status.name}"
+}
