@@ -18,6 +18,7 @@ import ./roll
 import ./rooms
 import ./sample
 import ./state { database }
+import ./warnings
 import ./week
 
 // To keep one user from filling the server, add `calls_per_tenant` (`stet doc OVERLOAD`).
@@ -43,6 +44,7 @@ pub fn add(edit router: backend.Router) {
   roll.add_routes(edit router)
   rooms.add_routes(edit router)
   sample.add_routes(edit router)
+  warnings.add_routes(edit router)
   week.add_routes(edit router)
   backend.add_sign_out(edit router, database)
   router.background(() => account_mail.send_codes(database))

@@ -1,10 +1,12 @@
 // The director's desk, with the requests that are waiting and those that have been dealt with.
 import widgets/tabs
 import ../../src/desk { Waiting }
+import ../../src/warnings
 import ./history { History }
 import ./layout { Shell }
 import ./request_card { RequestCard }
 import ./seats { Legend }
+import ./warning_alert { WarningAlert }
 
 table Tab | title: Str {
   waiting | "Waiting"
@@ -16,6 +18,7 @@ view DeskScreen(
   edit tab: Tab = :waiting,
 ) at "/centers/{center_id}/requests" in Shell {
   live waiting = await Server.desk.waiting(center_id)
+  live problems = await Server.warnings.list(center_id)
 
   <title>"Requests"</title>
   <header>
@@ -32,6 +35,7 @@ view DeskScreen(
       view label(item) { {item.title} }
     </tabs.Tabs>
   </header>
+  for i, warning in @problems key i { <WarningAlert center_id={center_id} warning={warning}/> }
   <tabs.Panel id="desk" class="stack">
     match @tab {
       :waiting => <WaitingList waiting={@waiting}/>

@@ -1,0 +1,38 @@
+// The coming days whose teachers a director should look at.
+import time { Date }
+import server/backend { Now, User }
+import ../share/days
+import ./access
+import ./state { State }
+import ./week { Cell }
+
+const weeks_checked = 4
+
+// A `spare_teacher` was added for a day that no longer needs one, as when a grant is given back.
+pub type Problem = overfilled | spare_teacher
+
+pub data Warning { room: Text, problem: Problem, dates: List<Date> }
+
+export query list(user: User, db: State, now: Now, center_id: Text) -> List<Warning> {
+  span = days.Span(access.center(db, user, center_id).today(now), none, weeks_checked)
+  var found = List<Warning>()
+  for (id, room) in access.rooms(db, user, center_id) {
+    cells = span.dates.map(day => week.cell(db, now, id, room, day))
+    for problem in Problem.all {
+      dates = cells.filter(cell => cell.is_open and has(cell, problem)).map(cell => cell.day)
+      if not dates.is_empty() {
+        found.push(Warning { room: room.details.name, problem, dates })
+      }
+    }
+  }
+
+  found
+}
+
+fn has(cell: Cell, problem: Problem) -> Bool {
+  match problem {
+    :overfilled => not cell.occupancy.is_within_limits()
+    :spare_teacher =>
+      cell.extra_teachers > 0 and cell.occupancy.plus(cell.waiting).can_spare_teacher()
+  }
+}
