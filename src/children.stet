@@ -7,9 +7,9 @@ import server/backend { Tx, User }
 import server/private_rows { Private }
 import ../share/days { Weekday }
 import ./access
-import ./attendance
 import ./grants
-import ./records { Child, Name, Profile, Request }
+import ./records { Child, Name, Profile }
+import ./rescheduling
 import ./state { State }
 
 pub data ChildDetails {
@@ -61,8 +61,8 @@ export mutation update(
 
   db.children.put(id, child)
   db.profiles.put(id, profile(id, details))
-  drop_stale_absences(edit db, id, child)
-  carry_requests(edit db, tx.now, id, old_room_id, child.room_id)
+  rescheduling.drop_stale_absences(edit db, id, child)
+  rescheduling.carry_requests(edit db, tx.now, id, old_room_id, child.room_id)
   grants.check_still_fit(db, child.room_id, tx.now)
   details_of(db, user, id)
 }
@@ -102,26 +102,4 @@ fn enrollment(db: State, user: User, now: Moment, details: ChildDetails) -> Chil
 
   weekdays = Weekday.all.filter(weekday => details.weekdays.has(weekday))
   Child { room_id, weekdays, parent_email, second_email }
-}
-
-// If these stayed, they would come back to life when the child next had that weekday.
-fn drop_stale_absences(edit db: State, id: Str, child: Child) {
-  for (_, day) in db.absences.keys_in(:under(id)) {
-    if not child.attends(day) { db.absences.remove((id, day)) }
-  }
-}
-
-// A child's coming requests follow them to a new room. One for a day that has become regular is
-// withdrawn, or the child would be counted twice.
-fn carry_requests(edit db: State, now: Moment, id: Str, old_room_id: Str, room_id: Str) {
-  today = db.center(db.room(room_id).center_id).today(now)
-  for (_, day) in db.requests.keys_in(:under(id)) {
-    request = db.requests.get((id, day)) else continue
-    if day < today or not request.status.is_active() { continue }
-    if attendance.is_expected(db, id, day) {
-      db.requests.put((id, day), Request { ..request, status: :withdrawn })
-    } else if request.room_id == old_room_id {
-      db.requests.put((id, day), Request { ..request, room_id })
-    }
-  }
 }

@@ -19,10 +19,9 @@ pub fn check_still_fit(db: State, room_id: Str, now: Moment) {
 }
 
 pub fn check_day(db: State, room_id: Str, day: Date) {
-  if attendance.count_extras(db, room_id, day) == 0
-      or attendance.is_within_limits(db, room_id, day) {
-    return
-  }
+  claim succeeds == attendance.is_within_limits(db, room_id, day)
+
+  if attendance.is_within_limits(db, room_id, day) { return }
 
   problem = "That would put {db.room(room_id).details.name} over its limits on {days.label(day)}"
   fail calls.invalid(

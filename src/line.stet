@@ -3,9 +3,19 @@
 import time { Date }
 import ../share/occupancy { Fit }
 import ./attendance
+import ./records { ChildDay }
 import ./state { State }
 
 pub fn count_ahead(db: State, room_id: Str, day: Date, ticket: Int) -> Int {
+  claim result >= 0
+  claim (result > 0) == any key: ChildDay {
+    db.requests.row(key) is some(other)
+      and other.status is :waiting
+      and other.room_id == room_id
+      and key.1 == day
+      and other.ticket < ticket
+  }
+
   waiting = db.requests.all_with_key(it => it.waiting, (room_id, day)).values()
   waiting.count(other => other.ticket < ticket)
 }

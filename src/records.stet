@@ -31,7 +31,13 @@ pub AccountIndexes is store.Indexes<Text, Account> {
 // ## Centers
 
 // `zone` is a time zone's name, such as America/Chicago.
-pub data Center { name: Name, phone: Phone, zone: Text, director_id: Text?, is_sample: Bool = false }
+pub data Center {
+  name: Name,
+  phone: Phone,
+  zone: Text,
+  director_id: Text?,
+  is_sample: Bool = false,
+}
 
 // A day is over when it's over at the center, wherever the server or the parent may be.
 pub fn Center.today(self, now: Moment) -> Date {

@@ -61,5 +61,5 @@ export mutation set_teachers(
   opening.check_open(db, room.center_id, day, tx.now)
   seen.check_unchanged(attendance.of_room(db, room_id, room, day).teachers)
   db.extra_teachers.put((room_id, day), count - room.usual_teachers(day))
-  grants.check_day(db, room_id, day)
+  if attendance.count_extras(db, room_id, day) > 0 { grants.check_day(db, room_id, day) }
 }

@@ -5,7 +5,7 @@ import ../share/days { Weekday }
 import ../share/occupancy { Occupancy }
 import ./access
 import ./grants
-import ./records { Room, RoomDetails }
+import ./records { ChildDay, Room, RoomDetails }
 import ./state { State }
 
 // `usual_week` goes from Monday to Friday.
@@ -76,13 +76,24 @@ export mutation remove(user: User, edit db: State, edit tx: Tx, id: Text, seen: 
 
 // Removes a room that has no children, with its requests.
 pub fn erase(edit db: State, id: Str) {
-  for key in db.requests.all_by(it => it.room).under(id).keys() {
+  erase_requests(edit db, id)
+  _ = db.extra_teachers.remove_range(:under(id))
+  db.rooms.remove(id)
+}
+
+fn erase_requests(edit db: State, room_id: Str) {
+  // Nothing goes but this room's requests and their notes.
+  claim identical(db, State { ..old db, requests: db.requests, notes: db.notes })
+  claim every key: ChildDay {
+    (identical(db.requests.row(key), (old db).requests.row(key))
+        and identical(db.notes.row(key), (old db).notes.row(key)))
+      or (db.requests.row(key) is none and (old db).requests.row(key)?.room_id == room_id)
+  }
+
+  for key in db.requests.all_by(it => it.room).under(room_id).keys() {
     db.requests.remove(key)
     db.notes.remove(key)
   }
-
-  _ = db.extra_teachers.remove_range(:under(id))
-  db.rooms.remove(id)
 }
 
 fn check_ages(details: RoomDetails) {

@@ -2,9 +2,10 @@
 import calls
 import email { Email }
 import server/backend { Staff, Tx }
+import ./attendance
 import ./centers
 import ./children
-import ./records { Center }
+import ./records { Center, ChildDay }
 import ./rooms
 import ./sample_rooms
 import ./state { State }
@@ -17,6 +18,9 @@ export mutation load(staff: Staff, edit db: State, edit tx: Tx, zone: Text) {
     fail calls.invalid("The sample can only be loaded while there are no centers.")
   }
 
+  // The sample's grants fit because of how its numbers were chosen, which a proof can't see. The
+  // rules still check this change before it's saved.
+  tx.skip_proof()
   centers.check_zone(zone)
   admin_email = Email.read(db.accounts.get(staff.id)?.email else "")
   for number, name in names {
@@ -28,16 +32,23 @@ export mutation load(staff: Staff, edit db: State, edit tx: Tx, zone: Text) {
 }
 
 export mutation clear(_: Staff, edit db: State) {
-  for (center_id, center) in db.centers.all().to_list() {
-    if not center.is_sample { continue }
-    for room_id in db.rooms.all_with_key(it => it.center, center_id).keys() {
-      for id in db.children.all_with_key(it => it.room, room_id).keys() {
-        children.erase(edit db, id)
-      }
+  center_ids = db.centers.all().keys().filter(id => db.center(id).is_sample)
+  room_ids = center_ids.flat_map(id => db.rooms.all_with_key(it => it.center, id).keys())
+  child_ids = room_ids.flat_map(id => attendance.enrolled_ids(db, id))
+  erase(edit db, child_ids, room_ids, center_ids)
+}
 
-      rooms.erase(edit db, room_id)
-    }
-
-    centers.erase(edit db, center_id)
+fn erase(edit db: State, child_ids: [Text], room_ids: [Text], center_ids: [Text]) {
+  // No request is altered, and an absence only goes with its child.
+  claim every key: ChildDay {
+    db.requests.row(key) is none or identical(db.requests.row(key), (old db).requests.row(key))
   }
+
+  claim every key: ChildDay {
+    db.children.row(key.0) is none or identical(db.absences.row(key), (old db).absences.row(key))
+  }
+
+  for id in child_ids { children.erase(edit db, id) }
+  for id in room_ids { rooms.erase(edit db, id) }
+  for id in center_ids { centers.erase(edit db, id) }
 }

@@ -10,10 +10,10 @@ import ./attendance
 import ./records { Absence, Child, Notes, Profile, Request, Room, RoomDetails }
 import ./state { State }
 
-table Group | title: Str | from_months: Int | until_months: Int | per_teacher: Int | max_size: Int {
-  infants | "Ducklings" | 3 | 18 | 4 | 8
-  toddlers | "Otters" | 18 | 36 | 5 | 14
-  preschool | "Foxes" | 36 | 66 | 8 | 20
+table Group | title: Str  | from_months: Int | until_months: Int | per_teacher: Int | max_size: Int {
+  infants   | "Ducklings" | 3                | 18                | 4                | 8
+  toddlers  | "Otters"    | 18               | 36                | 5                | 14
+  preschool | "Foxes"     | 36               | 66                | 8                | 20
 }
 
 // The free places on each weekday. Each center's week is this one, shifted by two days.
@@ -24,14 +24,14 @@ const part_timers = 5
 
 // `away` is how many regulars give up the day.
 table Story | group: Group | slot: Int | away: Int | status: Status | note: Str {
-  swap | :toddlers | 1 | 1 | :waiting | "My shift was moved at the last minute."
-  trip | :preschool | 2 | 0 | :waiting | "We're both traveling for work."
-  visit | :infants | 3 | 0 | :waiting | "Grandma is away that day."
-  second | :toddlers | 1 | 0 | :waiting | ""
-  easy | :preschool | 4 | 0 | :waiting | ""
-  settled | :infants | 1 | 1 | :granted | "Jury duty."
-  quiet | :toddlers | 4 | 1 | :granted | ""
-  missed | :preschool | 3 | 0 | :declined | ""
+  swap      | :toddlers    | 1         | 1         | :waiting       | "My shift was moved at the last minute."
+  trip      | :preschool   | 2         | 0         | :waiting       | "We're both traveling for work."
+  visit     | :infants     | 3         | 0         | :waiting       | "Grandma is away that day."
+  second    | :toddlers    | 1         | 0         | :waiting       | ""
+  easy      | :preschool   | 4         | 0         | :waiting       | ""
+  settled   | :infants     | 1         | 1         | :granted       | "Jury duty."
+  quiet     | :toddlers    | 4         | 1         | :granted       | ""
+  missed    | :preschool   | 3         | 0         | :declined      | ""
 }
 
 const first_names = """
@@ -105,11 +105,20 @@ fn pick(names: Str, number: Int) -> Text {
 fn tell(edit db: State, story: Story, room_id: Str, day: Date, asked_at: Moment) -> Text {
   enrolled = attendance.enrolled_ids(db, room_id)
   expected = enrolled.filter(id => attendance.is_expected(db, id, day))
-  for id in expected.reversed()[..story.away] { db.absences.put((id, day), Absence { reported_at: asked_at }) }
+  for id in expected.reversed()[..story.away] {
+    db.absences.put((id, day), Absence { reported_at: asked_at })
+  }
 
-  child_id = enrolled.first_where(id => not expected.has(id) and not db.absences.has((id, day)) and not db.requests.has((id, day)))
-    else panic("at least two part-timers are at home on any day")
-  db.requests.put((child_id, day), Request { room_id, status: story.status, ticket: db.next_ticket, asked_at })
+  child_id = enrolled.first_where(
+    id => not expected.has(id) and not db.absences.has((id, day)) and not db.requests.has((id, day))
+  ) else panic("at least two part-timers are at home on any day")
+  db.requests.put((child_id, day), Request {
+    room_id,
+    status: story.status,
+    ticket: db.next_ticket,
+    asked_at,
+  })
+
   db.notes.put((child_id, day), Private(child_id, Notes { from_parent: story.note }))
   db.next_ticket += 1
   child_id

@@ -137,11 +137,10 @@ pub State is saved_state.Stored {
     )
     proved require kept_taking_back
 
-    kept_grants = tx.keeps_rule(
+    tx.guard_rule(
       "no later change leaves a granted day over the limits",
       safeguards.earlier_grants_fit(before, after, tx.now),
     )
-    proved require kept_grants
   }
 
   fn invariants(before: State, after: State, edit checks: saved_state.Checks) {

@@ -56,7 +56,13 @@ view CenterCard(center: ListedCenter, choices: Choices) {
         "Edit"
       </button>
       if center.room_count == 0 {
-        <button class="ghost small" aria-label="Remove {@details.name}" on.click={await Server.centers.remove(center.id)}>"Remove"</button>
+        <button
+          class="ghost small"
+          aria-label="Remove {@details.name}"
+          on.click={await Server.centers.remove(center.id)}
+        >
+          "Remove"
+        </button>
       }
     </div>
     <dl class="facts">

@@ -88,6 +88,7 @@ view TakeBack(child_id: Text, date: Date, on.done: Text) {
 view Ask(child_id: Text, date: Date, sisters: List<Sister>, on.done: Text) {
   <form
     on.submit={
+      // allow(unchecked-edit): a sister's room is the value of a button, and replaces nothing.
       await Server.requests.ask(child_id, date, form)
       await on.done("Your request is with the director.")
     }

@@ -1,5 +1,5 @@
 // A drawer with the children and teachers in one room on one day.
-import calls { Seen }
+import calls
 import icons { Icon }
 import time { Date }
 import widgets/dialog
@@ -42,10 +42,11 @@ pub view RollSheet(room_id: Text, day: Date, on.close) {
 
 view TeacherStepper(room_id: Text, cell: Cell) {
   live teachers = Int(cell.occupancy.teachers)
+  live decision = calls.deciding_on(@teachers)
 
   fn change(step: Int) {
     count = UsualTeachers.of(@teachers + step) else return
-    await Server.roll.set_teachers(room_id, cell.day, Seen.of(@teachers), count)
+    await Server.roll.set_teachers(room_id, cell.day, @decision.seen, count)
   }
 
   <div class="row stepper">

@@ -9,7 +9,12 @@ pub view SamplePanel(listed: List<ListedCenter>) {
 
   fn clear() {
     detail = "This deletes {locale.list(@names)}, with every room and child in them, including any that you've added."
-    if await dialog.confirm("Remove the sample?", detail: detail, accept: "Remove it", is_destructive: true) {
+    if await dialog.confirm(
+      "Remove the sample?",
+      detail: detail,
+      accept: "Remove it",
+      is_destructive: true,
+    ) {
       await Server.sample.clear()
     }
   }
@@ -17,12 +22,16 @@ pub view SamplePanel(listed: List<ListedCenter>) {
   if listed.is_empty() {
     <div class="empty">
       <p>"There are no centers yet. Add your own, or look around a made-up chain first."</p>
-      <button on.click={await Server.sample.load(locale.zone_name() else "UTC")}>"Load a sample chain"</button>
+      <button on.click={await Server.sample.load(locale.zone_name() else "UTC")}>
+        "Load a sample chain"
+      </button>
     </div>
   } else if not @names.is_empty() {
     <div class="alert">
       <div class="row">
-        <p>"The sample chain is loaded. You're the parent of one child in it, so you can try both sides."</p>
+        <p>
+          "The sample chain is loaded. You're the parent of one child in it, so you can try both sides."
+        </p>
         <button class="small end" on.click={await clear()}>"Remove the sample"</button>
       </div>
     </div>

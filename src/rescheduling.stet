@@ -1,0 +1,70 @@
+// What happens to a child's absences and requests when their room or their regular days change.
+import time { Date }
+import ./attendance
+import ./grants
+import ./records { Child, ChildDay, Request }
+import ./state { State }
+
+// If these stayed, they would come back to life when the child next had that weekday.
+pub fn drop_stale_absences(edit db: State, id: Str, child: Child) {
+  claim identical(db, State { ..old db, absences: db.absences })
+  claim every key: ChildDay {
+    identical(db.absences.row(key), (old db).absences.row(key))
+      or (key.0 == id and not child.attends(key.1))
+  }
+
+  for (_, day) in db.absences.keys_in(:under(id)) {
+    if not child.attends(day) { db.absences.remove((id, day)) }
+  }
+}
+
+// A child's coming requests follow them to a new room, where each grant has to fit. One for a day
+// that has become regular is withdrawn, or the child would be counted twice.
+pub fn carry_requests(edit db: State, now: Moment, id: Str, old_room_id: Str, room_id: Str) {
+  claim identical(db, State { ..old db, requests: db.requests })
+  claim every key: ChildDay { is_carried(old db, db, key, id, room_id) }
+  claim if succeeds {
+    every key: ChildDay {
+      if is_moved_grant(old db, db, key) { attendance.is_within_limits(db, room_id, key.1) }
+    }
+  }
+
+  today = db.center(db.room(room_id).center_id).today(now)
+  var granted_days = List<Date>()
+  for (_, day) in db.requests.keys_in(:under(id)) {
+    invariant every key: ChildDay { is_carried(old db, db, key, id, room_id) }
+    invariant every key: ChildDay {
+      if is_moved_grant(old db, db, key) { granted_days.has(key.1) }
+    }
+
+    request = db.requests.get((id, day)) else continue
+    if day < today or not request.status.is_active() { continue }
+    if attendance.is_expected(db, id, day) {
+      db.requests.put((id, day), Request { ..request, status: :withdrawn })
+    } else if request.room_id == old_room_id {
+      db.requests.put((id, day), Request { ..request, room_id })
+      if request.status is :granted { granted_days.push(day) }
+    }
+  }
+
+  for done, day in granted_days {
+    invariant every i in 0..done { attendance.is_within_limits(db, room_id, granted_days[i]) }
+
+    grants.check_day(db, room_id, day)
+  }
+}
+
+// Whether a request is as it was, or is this child's and has only been withdrawn or moved.
+spec fn is_carried(before: State, after: State, key: ChildDay, id: Str, room_id: Str) -> Bool {
+  match (before.requests.row(key), after.requests.row(key)) {
+    (some(was), some(now)) if key.0 == id => identical(now, was)
+      or (now.ticket == was.ticket and now.status is :withdrawn)
+      or identical(now, Request { ..was, room_id })
+    (was, now) => identical(was, now)
+  }
+}
+
+spec fn is_moved_grant(before: State, after: State, key: ChildDay) -> Bool {
+  after.requests.row(key)?.status == :granted
+    and not identical(before.requests.row(key), after.requests.row(key))
+}
