@@ -72,6 +72,14 @@ pub fn request_to_answer(db: State, user: User, child_id: Str, day: Date) -> Req
 
 // ## Parents
 
+spec fn is_only_a_parent(user: User) -> Bool { user.role < Role.director.rank() }
+
+spec fn is_own_child(db: State, user: User, child_id: Str) -> Bool {
+  db.accounts.row(user.id) is some(own)
+    and db.children.row(child_id) is some(child)
+    and child.emails().has(own.email)
+}
+
 fn plans_for(db: State, user: User, child: Child) -> Bool {
   runs_room(db, user, child.room_id)
     or (db.accounts.get(user.id) is some(own) and child.has_parent(own))
@@ -84,6 +92,8 @@ pub fn own_child_ids(db: State, user: User) -> List<Text> {
 
 // A child whose days the user may see, ask for and give up, as their parent or their director.
 pub fn child_to_plan_for(db: State, user: User, id: Str) -> Child {
+  claim if is_only_a_parent(user) { succeeds == is_own_child(db, user, id) }
+
   if db.children.get(id) is some(found) and plans_for(db, user, found) { return found }
   fail no_such_child()
 }
@@ -93,6 +103,7 @@ pub fn child_to_plan_for(db: State, user: User, id: Str) -> Child {
 // This is the only way to look inside a private row, as a claim in main.stet shows.
 pub fn read_private<T>(db: State, user: User, stored: Private<T>) -> read T? {
   from stored
+  claim if result is not none and is_only_a_parent(user) { is_own_child(db, user, stored.owner) }
 
   if not may_know(db, user, stored.owner) { return none }
   stored.read(private_rows.read_as(stored.owner))

@@ -8,6 +8,7 @@ import ./records { RoomDetails }
 import ./requests
 import ./desk
 import ./rooms
+import ./calendar
 
 fn offered(family: Family, day: Int) -> List<Text> {
   family.day(day).sisters.map(sister => sister.center)
@@ -53,17 +54,25 @@ test "a parent moves a request to a sister center, whose director grants it"
     tab.click("Grant Cal on Tue, Mar 2")
     expect cal.request(2).status is :granted and cal.request(2).center == "River"
 
+    expect river.director.send(Server.calendar.of_child(cal.id, none)) fails e
+      and e.kind is :not_found
+
     home.click("Tue, Mar 9")
     home.click("Ask River instead")
     expect cal.request(9).center == "River"
   })
 }
 
-test "a request that has just been granted isn't moved" with scenarios {
+test "a request isn't moved by a stranger, or once it has been granted" with scenarios {
   play(() => {
     ((maple, _), river) = (full_on_tuesdays(), open_site("River"))
     cal = maple.family("Cal")
     cal.ask(2)
+    for stranger in [maple.family("Dot").parent, copy river.director] {
+      expect stranger.send(Server.requests.move(cal.id, march(2), river.room_id)) fails e
+        and e.kind is :not_found
+    }
+
     maple.grant(cal, 2, may_add_teacher: true)
     expect cal.parent.send(Server.requests.move(cal.id, march(2), river.room_id)) fails e
       and e.message.contains("isn't waiting any more")
