@@ -9,6 +9,7 @@
   --leaf: light-dark(#23895a, #55c28d);
 }
 
+.brand { white-space: nowrap }
 .brand svg { color: var(--sun) }
 .account { flex-wrap: nowrap; justify-content: space-between }
 .account a { display: flex; align-items: center; gap: 0.5rem; min-width: 0; color: inherit; text-decoration: none }
@@ -19,14 +20,15 @@
 .side-by-side { display: grid; grid-auto-flow: column; grid-auto-columns: minmax(0, 1fr); gap: 0.75rem }
 .cards {
   display: grid;
-  grid-template-columns: repeat(auto-fill, minmax(min(100%, 20rem), 1fr));
+  grid-template-columns: repeat(auto-fill, minmax(min(100%, 17rem), 1fr));
   gap: 1rem;
   padding: 0;
   list-style: none;
 }
 .cards > li { margin: 0 }
+td .badge, th .badge { margin-inline-start: 0.35rem }
 .note { font-style: italic; color: var(--muted-foreground); overflow-wrap: anywhere }
-.facts { display: grid; grid-template-columns: auto 1fr; gap: 0.3rem 1rem; margin: 0 }
+.facts { display: grid; grid-template-columns: auto 1fr; align-items: baseline; gap: 0.3rem 1rem; margin: 0 }
 .facts > * { margin: 0 }
 .facts dt { color: var(--muted-foreground); font-weight: normal }
 

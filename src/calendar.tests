@@ -21,6 +21,19 @@ test "a calendar starts this week, and moves four weeks at a time" with scenario
   })
 }
 
+test "a child is listed once, even if both addresses are the same" with scenarios {
+  play(() => {
+    maple = open_site("Maple")
+    once = toddler("Ava", maple.room_id, [])
+    _ = maple.director.send(Server.children.enroll(ChildDetails {
+      ..once,
+      second_email: once.parent_email,
+    }))
+
+    expect joined("Ava").send(Server.account.me()).children.size == 1
+  })
+}
+
 test "a parent sees a child for just as long as their address is listed" with scenarios {
   play(() => {
     (maple, dad) = (open_site("Maple"), joined("Dad"))

@@ -19,6 +19,7 @@ test "the desk lists the oldest first, and says what each request would take"
     expect tab.texts(css(".fit")) == ["Fits now", "Fits with one more teacher", "Can't fit"]
     expect tab.texts(css(".count"))[0] == "1 child, 1 teacher · 2 per teacher, 3 at most"
     expect tab.texts(css(".away")) == ["Ava gave up this day."]
+    expect tab.count(css("p", text: "No sister center has space for that age.")) == 2
     expect tab.texts(css(".note")) == ["“A dentist's visit”"]
     expect tab.texts(css(".who .muted")).map(line => Text(line.cut_text(" ·").0))
       == ["2 yr", "23 mo", "23 mo"]

@@ -2,7 +2,7 @@ import calls { Seen }
 import test_tabs { css }
 import server/scenarios
 import ../share/days { march }
-import ./fixtures { Family, ducklings, full_on_tuesdays, open_site }
+import ./fixtures { Family, captions, ducklings, full_on_tuesdays, open_site }
 import ./main { play }
 import ./records { RoomDetails }
 import ./requests
@@ -59,7 +59,7 @@ test "a parent moves a request to a sister center, whose director grants it"
 
     home.click("Tue, Mar 9")
     home.click("Ask River instead")
-    expect cal.request(9).center == "River"
+    expect captions(home, [2, 9]) == ["Extra day at River", "Asked at River"]
   })
 }
 

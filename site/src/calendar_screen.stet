@@ -31,7 +31,12 @@ view CalendarScreen(child_id: Text, edit from: Date? = none) at "/children/{chil
       <div class="calendar">
         for weekday in Weekday.all key weekday { <span class="weekday">{weekday.short}</span> }
         for day in @child.shown {
-          <DayTile day={day} is_today={day.date == @child.today} on.click={@chosen = day.date}/>
+          <DayTile
+            day={day}
+            home={@child.center}
+            is_today={day.date == @child.today}
+            on.click={@chosen = day.date}
+          />
         }
       </div>
       if not @child.phone.is_blank() {
@@ -45,12 +50,8 @@ view CalendarScreen(child_id: Text, edit from: Date? = none) at "/children/{chil
   }
 }
 
-view DayTile(day: Day, is_today: Bool, ...button) {
-  live words = if day.plan is :unavailable and day.closed_for is some(reason) {
-    "Closed: {reason}"
-  } else {
-    Text(caption(day.plan, day.fit))
-  }
+view DayTile(day: Day, home: Text, is_today: Bool, ...button) {
+  live words = words_for(day, home)
 
   <button
     class="plain day plan-{day.plan.name}"
@@ -63,6 +64,17 @@ view DayTile(day: Day, is_today: Bool, ...button) {
     <span class="date">{days.month_and_day(day.date)}</span>
     <span class="caption" class.success={day.fit == :fits}>{@words}</span>
   </button>
+}
+
+// A day at a sister center says so, or a family might go to the wrong one.
+fn words_for(day: Day, home: Str) -> Text {
+  if day.plan is :unavailable and day.closed_for is some(reason) { return "Closed: {reason}" }
+  words = caption(day.plan, day.fit)
+  if day.plan is :waiting | :granted and day.request is some(request) and request.center != home {
+    return "{words} at {request.center}"
+  }
+
+  words
 }
 
 table caption(plan: Plan, fit: Fit?) -> Str {

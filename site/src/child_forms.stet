@@ -55,7 +55,7 @@ view ChildFields(edit child: Draft<ChildDetails>, all_rooms: List<ListedRoom>) {
   </div>
   <fieldset>
     <legend>"Regular days"</legend>
-    <div class="row">
+    <div class="side-by-side">
       for weekday in Weekday.all key weekday {
         <label>
           <input type="checkbox" value={weekday.name} checked={edit @child.weekdays}/>

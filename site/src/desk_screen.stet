@@ -49,9 +49,14 @@ view WaitingList(waiting: List<Waiting>) {
     <p class="empty">"Nobody is waiting for an answer."</p>
   } else {
     <dl class="stats">
-      <div><dt>"Fit now"</dt><dd>"{waiting.count(it => it.fit is :fits)}"</dd></div>
-      <div><dt>"Need a teacher"</dt><dd>"{waiting.count(it => it.fit is :needs_teacher)}"</dd></div>
-      <div><dt>"Can't fit"</dt><dd>"{waiting.count(it => it.fit is :no_space)}"</dd></div>
+      <div><dt>"Fit now"</dt><dd class="success">"{waiting.count(it => it.fit is :fits)}"</dd></div>
+      <div>
+        <dt>"Need a teacher"</dt>
+        <dd class="warning">"{waiting.count(it => it.fit is :needs_teacher)}"</dd>
+      </div>
+      <div>
+        <dt>"Can't fit"</dt><dd class="danger">"{waiting.count(it => it.fit is :no_space)}"</dd>
+      </div>
     </dl>
     <Legend shown={[:regular, :extra, :ahead, :asking, :free, :unstaffed]}/>
     for request in waiting key "{request.asked.child_id} {request.asked.day}" {

@@ -1,12 +1,12 @@
 .request {
-  --seat: 13px;
+  --seat: 12px;
   display: grid;
-  grid-template-columns: 4.25rem minmax(0, 5fr) minmax(0, 6fr) 11.5rem;
+  grid-template-columns: 4.25rem minmax(0, 3fr) minmax(0, 4fr) 11.5rem;
   align-items: start;
-  gap: 1rem 1.25rem;
+  gap: 0 1.25rem;
 }
 .request p, .request h2 { margin: 0 }
-.who, .verdict, .answers { display: grid; gap: 0.4rem }
+.who, .verdict, .answers { display: grid; gap: 0.4rem; margin: 0 }
 .verdict { justify-items: start }
 .answers p { text-align: center }
 .phone { white-space: nowrap }
@@ -20,6 +20,6 @@
 
 @media (width < 72rem) {
   .request { grid-template-columns: 4.25rem minmax(0, 1fr) }
-  .verdict, .answers { grid-column: 1 / -1 }
+  .verdict, .answers { grid-column: 1 / -1; margin-top: 0.9rem }
   .answers { display: flex }
 }

@@ -49,6 +49,9 @@ view Verdict(request: Waiting) {
         <Icon name={icons.house}/>"{locale.list(request.away)} gave up this day."
       </p>
     }
+    if request.fit is not :fits and request.sisters.is_empty() {
+      <p class="muted">"No sister center has space for that age."</p>
+    }
     for sister in request.sisters {
       <p class="hint sister">
         <Icon name={icons.map_pin}/>
@@ -105,7 +108,11 @@ view Answers(request: Waiting) {
         </button>
         :no_space => {}
       }
-      <button class="ghost" aria-label="Decline {@subject}" on.click={@is_declining = true}>
+      <button
+        class.ghost={request.fit is not :no_space}
+        aria-label="Decline {@subject}"
+        on.click={@is_declining = true}
+      >
         "Decline"
       </button>
     }

@@ -32,7 +32,7 @@ pub view SamplePanel(listed: List<ListedCenter>) {
         <p>
           "The sample chain is loaded. You're the parent of one child in it, so you can try both sides."
         </p>
-        <button class="small end" on.click={await clear()}>"Remove the sample"</button>
+        <button class="link" on.click={await clear()}>"Remove the sample"</button>
       </div>
     </div>
   }

@@ -19,7 +19,7 @@
 .seat-free { background: var(--card); box-shadow: inset 0 0 0 1.5px var(--primary-text) }
 .seat-unstaffed { background: color-mix(in oklab, var(--muted-foreground) 22%, transparent) }
 
-.legend { --seat: 11px; display: flex; flex-wrap: wrap; gap: 0.25rem 1rem; color: var(--muted-foreground); font-size: 0.8rem }
+.legend { --seat: 11px; max-width: none; display: flex; flex-wrap: wrap; gap: 0.25rem 1rem; color: var(--muted-foreground); font-size: 0.8rem }
 .legend > span { display: inline-flex; align-items: center; gap: 0.35rem }
 
 .headcount { white-space: nowrap }

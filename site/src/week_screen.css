@@ -27,3 +27,4 @@ button.cell:hover { border-color: var(--primary-text) }
 .top { display: flex; flex-wrap: wrap; justify-content: space-between; align-items: baseline; column-gap: 0.5rem }
 .outlook { font-weight: 600 }
 .summary { margin-top: auto }
+.summary span { white-space: nowrap }

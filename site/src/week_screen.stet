@@ -71,7 +71,12 @@ view CellTile(cell: Cell, ...button) {
       </small>
     </span>
     <Seats room={@room} extras={cell.extras}/>
-    <small class="muted summary">{summary(cell)}</small>
+    <small class="muted summary">
+      for i, part in summary(cell) key i {
+        if i > 0 { " · " }
+        <span>{part}</span>
+      }
+    </small>
   </button>
 }
 
@@ -85,10 +90,10 @@ fn outlook(cell: Cell) -> Text {
   }
 }
 
-fn summary(cell: Cell) -> Text {
+fn summary(cell: Cell) -> List<Text> {
   var parts: List<Text> = [cell.occupancy.teachers.with_noun("teacher", "teachers")]
   if cell.away > 0 { parts.push("{cell.away} away") }
   if cell.extras > 0 { parts.push("{cell.extras} extra") }
   if cell.waiting > 0 { parts.push("{cell.waiting} waiting") }
-  parts.join(" · ")
+  parts
 }

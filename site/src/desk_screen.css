@@ -1,0 +1,1 @@
+.stats { display: grid; grid-template-columns: repeat(3, minmax(0, 1fr)); column-gap: 1rem }
