@@ -1,7 +1,7 @@
 import test_tabs { css }
 import server/scenarios { wait }
 import ../share/days { march }
-import ./fixtures { captions, open_site }
+import ./fixtures { captions, full_on_tuesdays, open_site }
 import ./main { play }
 
 test "a parent asks for an extra day, and withdraws the request" with scenarios, test_tabs {
@@ -67,5 +67,27 @@ test "nobody asks or withdraws for another family" with scenarios {
     withdrawing = Server.requests.withdraw(cal.id, march(2), Seen.of(cal.request(2)))
     expect stranger.send(withdrawing) fails e and e.kind is :not_found
     expect stranger.send(Server.requests.ask(cal.id, march(3), "")) fails e and e.kind is :not_found
+  })
+}
+
+test "a family's list has each coming request, judged by its own place in line"
+    with scenarios, test_tabs {
+  play(() => {
+    (maple, _) = full_on_tuesdays()
+    (cal, dot) = (maple.family("Cal"), maple.family("Dot"))
+    dot.ask(9)
+    for day in [30, 9, 2, 1] { cal.ask(day) }
+    dot.ask(2)
+    wait(24h)
+
+    tab = cal.parent.open_tab("/")
+    expect tab.texts(css("aside button")) == ["Tue, Mar 2", "Tue, Mar 9", "Tue, Mar 30"]
+    expect tab.texts(css("aside .fit"))
+      == ["Fits with one more teacher", "Can't fit", "Fits with one more teacher"]
+
+    // This day is beyond the weeks that are shown.
+    tab.click("Request for Tue, Mar 30")
+    tab.click("Withdraw")
+    expect tab.count(css("aside li")) == 2
   })
 }
