@@ -19,3 +19,17 @@
 | A parent | Their own children's days and requests, and whether a day has space | Asks for an extra day, withdraws that, gives up a day and takes it back |
 | A director | Their centers' rooms, children and requests, and whether a sister center has space | Keeps those records, grants and declines, and does what a parent can for a child who's enrolled there |
 | An admin | Everything | Adds centers, invites people, gives roles, appoints directors, and does what any director can |
+
+## Other rules
+- Care is by the whole day, Monday to Friday. A day can be planned from 26 weeks ahead until midnight on that day, in the center's time zone.
+- A child's parents are whoever has an account with one of the two addresses that the director listed.
+- Whether a request fits is worked out as if the older ones for its room and day will be granted.
+- A family can ask for a day that's full, or one that they gave up and can't take back. They can't take a day back while they have a request open for it.
+- A child has one request for each day. Asking again, or moving to a sister center, replaces it and goes to the back of the line.
+- A sister center is named when a request doesn't fit now. It has to have a room for the child's age on that day, with a place left after its own requests and no added teacher.
+- A sister center's director sees a visitor's name, age, center and note, but not their calendar or their parents' addresses.
+- A day's teachers are saved as so many more or fewer than usual. One who was added stays if the grant is given back, and the desk then points that out. Its warnings cover four weeks.
+- A director can cancel a grant. A day can't be closed, nor a room removed, while it has a request that's waiting or granted.
+- A change to a child's room or regular days applies at once. Their requests follow them to the new room, and one for a day that has become regular is withdrawn. To change centers, a child is unenrolled and enrolled again.
+- A room's ages are only used to find sister centers, so a director can enroll a child of any age in it.
+- Parents who have an account are mailed when a request is granted, declined or canceled.

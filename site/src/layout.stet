@@ -37,12 +37,7 @@ pub view Shell(children: view()) in Layout {
           <Avatar name={@me.name}/>
           <span class="wide-only">{@me.name}</span>
         </a>
-        <button
-          class="ghost icon"
-          aria-label="Sign out"
-          title="Sign out"
-          on.click={Server.sign_out("/")}
-        >
+        <button class="ghost icon" aria-label="Sign out" on.click={Server.sign_out("/")}>
           <Icon name={icons.log_out}/>
         </button>
       </div>
