@@ -30,5 +30,16 @@ export mutation take_back(user: User, edit db: State, edit tx: Tx, child_id: Tex
     fail calls.invalid("That day is now needed for another child, so it can't be taken back.")
   }
 
+  bring_back(edit db, child_id, day)
+}
+
+fn bring_back(edit db: State, child_id: Str, day: Date) {
+  claim identical(db, State { ..old db, absences: db.absences })
+  claim db.absences.differs_only_at(old db.absences, (child_id, day))
+  claim every room_id: Text {
+    attendance.count_regulars(db, room_id, day)
+      <= attendance.count_regulars(old db, room_id, day) + 1
+  }
+
   db.absences.remove((child_id, day))
 }

@@ -116,12 +116,12 @@ test "only the room's director answers" with scenarios {
 
 test "two grants and a taking back race for one place, and exactly one gets it" with scenarios {
   play(() => {
+    (maple, ava) = full_on_tuesdays()
+    askers = [maple.family("Cal"), maple.family("Dot")]
+    ava.give_up(2)
+    for family in askers { family.ask(2) }
+    grants = askers.map(family => Server.answers.grant(maple.seen(family, 2), false))
     simulate(only: [], () => {
-      (maple, ava) = full_on_tuesdays()
-      askers = [maple.family("Cal"), maple.family("Dot")]
-      ava.give_up(2)
-      for family in askers { family.ask(2) }
-      grants = askers.map(family => Server.answers.grant(maple.seen(family, 2), false))
       replies = tasks.map_index(3, i => match grants.get(i) {
         some(call) => maple.director.post_call(call)
         none => ava.parent.post_call(Server.absences.take_back(ava.id, days.march(2)))

@@ -19,6 +19,10 @@ pub fn away_ids(db: State, room_id: Str, day: Date) -> List<Text> {
   enrolled_ids(db, room_id).filter(id => db.absences.has((id, day)))
 }
 
+pub fn count_regulars(db: State, room_id: Str, day: Date) -> Int {
+  enrolled_ids(db, room_id).count(id => is_expected(db, id, day))
+}
+
 pub fn count_extras(db: State, room_id: Str, day: Date) -> Int {
   db.requests.count_by(it => it.granted, (room_id, day))
 }
@@ -28,9 +32,8 @@ pub fn extra_teachers(db: State, room_id: Str, day: Date) -> ExtraTeachers {
 }
 
 pub fn of_room(db: State, room_id: Str, room: Room, day: Date) -> Occupancy {
-  regulars = enrolled_ids(db, room_id).count(id => is_expected(db, id, day))
   Occupancy {
-    children: regulars + count_extras(db, room_id, day),
+    children: count_regulars(db, room_id, day) + count_extras(db, room_id, day),
     teachers: max(0, room.usual_teachers(day) + extra_teachers(db, room_id, day)),
     per_teacher: room.details.per_teacher,
     max_size: room.details.max_size,
