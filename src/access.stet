@@ -4,8 +4,9 @@
 import calls
 import time { Date }
 import server/backend { User }
-import server/private_rows { Private }
+import server/private_rows
 import ./records { Center, Child, ChildDay, Notes, Profile, Request, Room }
+import ./rights
 import ./roles { Role }
 import ./state { State }
 
@@ -24,10 +25,14 @@ fn runs_room(db: State, user: User, room_id: Str) -> Bool {
 
 // The centers that the user runs, with their ids.
 pub fn centers(db: State, user: User) -> List<(Text, Center)> {
+  claim every (id, _) in result { rights.directs(db, user, id) }
+
   db.centers.all().to_list().filter(((id, _)) => runs(db, user, id))
 }
 
 pub fn center(db: State, user: User, id: Str) -> Center {
+  claim succeeds == rights.directs(db, user, id)
+
   if db.centers.get(id) is some(found) and runs(db, user, id) { return found }
   fail calls.not_found("That center isn't one of yours.")
 }
@@ -40,6 +45,8 @@ pub fn rooms(db: State, user: User, center_id: Str) -> List<(Text, Room)> {
 }
 
 pub fn room(db: State, user: User, id: Str) -> Room {
+  claim succeeds == rights.directs_room(db, user, id)
+
   if db.rooms.get(id) is some(found) and runs(db, user, found.center_id) { return found }
   fail calls.not_found("That room has been removed, or isn't one of yours.")
 }
@@ -52,6 +59,8 @@ pub fn children(db: State, user: User, center_id: Str) -> List<(Text, Child)> {
 
 // A child whose enrollment the user may change.
 pub fn enrolled_child(db: State, user: User, id: Str) -> Child {
+  claim succeeds == rights.directs_child(db, user, id)
+
   if db.children.get(id) is some(found) and runs_room(db, user, found.room_id) { return found }
   fail no_such_child()
 }
@@ -63,6 +72,8 @@ pub fn requests(db: State, user: User, center_id: Str, first: Date) -> List<(Chi
 }
 
 pub fn request_to_answer(db: State, user: User, child_id: Str, day: Date) -> Request {
+  claim succeeds == rights.was_asked(db, user, child_id, day)
+
   if db.requests.get((child_id, day)) is some(found) and runs_room(db, user, found.room_id) {
     return found
   }
@@ -72,57 +83,63 @@ pub fn request_to_answer(db: State, user: User, child_id: Str, day: Date) -> Req
 
 // ## Parents
 
-spec fn is_only_a_parent(user: User) -> Bool { user.role < Role.director.rank() }
-
-spec fn is_own_child(db: State, user: User, child_id: Str) -> Bool {
-  db.accounts.row(user.id) is some(own)
-    and db.children.row(child_id) is some(child)
-    and child.emails().has(own.email)
-}
-
 fn plans_for(db: State, user: User, child: Child) -> Bool {
   runs_room(db, user, child.room_id)
     or (db.accounts.get(user.id) is some(own) and child.has_parent(own))
 }
 
 pub fn own_child_ids(db: State, user: User) -> List<Text> {
+  claim every id: Text { result.has(id) == rights.is_parent(db, user, id) }
+
   own = db.accounts.get(user.id) else return []
   db.children.all_with_key(it => it.parent, own.email).keys()
 }
 
 // A child whose days the user may see, ask for and give up, as their parent or their director.
 pub fn child_to_plan_for(db: State, user: User, id: Str) -> Child {
-  claim if is_only_a_parent(user) { succeeds == is_own_child(db, user, id) }
+  claim succeeds == rights.may_plan_for(db, user, id)
 
   if db.children.get(id) is some(found) and plans_for(db, user, found) { return found }
   fail no_such_child()
 }
 
 // ## Private rows
-
-// This is the only way to look inside a private row, as a claim in main.stet shows.
-pub fn read_private<T>(db: State, user: User, stored: Private<T>) -> read T? {
-  from stored
-  claim if result is not none and is_only_a_parent(user) { is_own_child(db, user, stored.owner) }
-
-  if not may_know(db, user, stored.owner) { return none }
-  stored.read(private_rows.read_as(stored.owner))
-}
+// These two are the only ways to look inside one, as a claim in main.stet shows.
 
 // A director may also know who a visitor is, once they have asked for a day in one of their rooms.
-fn may_know(db: State, user: User, child_id: Str) -> Bool {
-  (db.children.get(child_id) is some(found) and plans_for(db, user, found))
-    or db.requests.all().under(child_id).values().any(asked => runs_room(db, user, asked.room_id))
-}
-
 pub fn profile(db: State, user: User, child_id: Str) -> Profile {
+  claim succeeds
+    == (rights.may_see_profile(db, user, child_id) and db.profiles.row(child_id)?.owner == child_id)
+  claim if succeeds {
+    db.profiles.row(child_id) is some(row) and row.read(private_rows.read_as(child_id)) == result
+  }
+
+  may_know = plans_for_id(db, user, child_id)
+    or db.requests.all().under(child_id).values().any(asked => runs_room(db, user, asked.room_id))
+  if not may_know { fail no_such_child() }
   stored = db.profiles.get(child_id) else fail no_such_child()
-  read_private(db, user, stored) else fail no_such_child()
+  stored.read(private_rows.read_as(child_id)) else fail no_such_child()
 }
 
+// A sister center's director gets only the notes on a request for one of their own rooms.
 pub fn notes(db: State, user: User, child_id: Str, day: Date) -> Notes {
+  claim if succeeds { rights.may_see_notes(db, user, child_id, day) }
+  claim if succeeds {
+    match db.notes.row((child_id, day)) {
+      some(row) => row.read(private_rows.read_as(child_id)) == result
+      none => result == Notes {}
+    }
+  }
+
+  may_read = plans_for_id(db, user, child_id)
+    or (db.requests.get((child_id, day)) is some(asked) and runs_room(db, user, asked.room_id))
+  if not may_read { fail no_such_child() }
   stored = db.notes.get((child_id, day)) else return Notes {}
-  read_private(db, user, stored) else fail no_such_child()
+  stored.read(private_rows.read_as(child_id)) else fail no_such_child()
+}
+
+fn plans_for_id(db: State, user: User, child_id: Str) -> Bool {
+  db.children.get(child_id) is some(found) and plans_for(db, user, found)
 }
 
 fn no_such_child() -> calls.CallError {

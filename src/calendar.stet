@@ -9,6 +9,7 @@ import ./line
 import ./opening
 import ./records { Child }
 import ./requests { OwnRequest }
+import ./rights
 import ./sisters { Sister }
 import ./state { State }
 
@@ -44,6 +45,8 @@ pub data Calendar {
 }
 
 export query of_child(user: User, db: State, now: Now, child_id: Text, from: Date?) -> Calendar {
+  claim if succeeds { rights.may_plan_for(db, user, child_id) }
+
   child = access.child_to_plan_for(db, user, child_id)
   room = db.room(child.room_id)
   center = db.center(room.center_id)

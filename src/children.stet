@@ -10,6 +10,7 @@ import ./access
 import ./grants
 import ./records { Child, Name, Profile }
 import ./rescheduling
+import ./rights
 import ./state { State }
 
 pub data ChildDetails {
@@ -25,6 +26,8 @@ pub data ChildDetails {
 pub data ListedChild { key id: Text, details: ChildDetails, months: Int, has_account: Bool }
 
 export query list(user: User, db: State, now: backend.Now, center_id: Text) -> List<ListedChild> {
+  claim if succeeds { rights.directs(db, user, center_id) }
+
   today = access.center(db, user, center_id).today(now)
   access.children(db, user, center_id).map(((id, child)) => {
     details = details_of(db, user, id)

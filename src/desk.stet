@@ -9,6 +9,7 @@ import ./answers { Asked }
 import ./attendance
 import ./line
 import ./records { ChildDay, Request }
+import ./rights
 import ./sisters { Sister }
 import ./state { State }
 
@@ -31,6 +32,8 @@ pub data Waiting {
 
 // Lists the oldest first.
 export query waiting(user: User, db: State, now: Now, center_id: Text) -> List<Waiting> {
+  claim if succeeds { rights.directs(db, user, center_id) }
+
   today = access.center(db, user, center_id).today(now)
   var found = access.requests(db, user, center_id, today)
   found.retain(((_, request)) => request.status is :waiting)
@@ -62,6 +65,8 @@ fn describe(db: State, user: User, now: Moment, key: ChildDay, request: Request)
 pub data Finished { child_id: Text, day: Date, name: Text, room: Text, status: Status, reply: Text }
 
 export query history(user: User, db: State, now: Now, center_id: Text) -> List<Finished> {
+  claim if succeeds { rights.directs(db, user, center_id) }
+
   today = access.center(db, user, center_id).today(now)
   var found = access.requests(db, user, center_id, days.plus(today, -days.history_days))
   found.retain((((_, day), request)) => request.status is not :waiting or day < today)

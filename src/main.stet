@@ -17,8 +17,8 @@ import ./people
 import ./routes
 import ./state { database }
 
-// Only access.read_private can look inside a private row. This doesn't cover a copy of one.
-claim never uses private_rows.read_as except [access.read_private]
+// Only these two functions can look inside a private row. This doesn't cover a copy of one.
+claim never uses private_rows.read_as except [access.profile, access.notes]
 
 fn main() {
   system.private_file_modes()  // so that this machine's other users can't read what it saves

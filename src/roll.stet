@@ -9,6 +9,7 @@ import ./answers { Asked }
 import ./attendance
 import ./grants
 import ./opening
+import ./rights
 import ./sisters
 import ./state { State }
 import ./week { Cell }
@@ -25,6 +26,8 @@ pub data Roll {
 }
 
 export query of_room(user: User, db: State, now: Now, room_id: Text, day: Date) -> Roll {
+  claim if succeeds { rights.directs_room(db, user, room_id) }
+
   room = access.room(db, user, room_id)
   expected = attendance.enrolled_ids(db, room_id).filter(id => attendance.is_expected(db, id, day))
   granted = db.requests.all_with_key(it => it.granted, (room_id, day)).to_list()

@@ -6,12 +6,15 @@ import ../share/occupancy { Occupancy }
 import ./access
 import ./grants
 import ./records { ChildDay, Room, RoomDetails }
+import ./rights
 import ./state { State }
 
 // `usual_week` goes from Monday to Friday.
 pub data ListedRoom { key id: Text, details: RoomDetails, usual_week: List<Occupancy> }
 
 export query list(user: User, db: State, center_id: Text) -> List<ListedRoom> {
+  claim if succeeds { rights.directs(db, user, center_id) }
+
   access.rooms(db, user, center_id).map(((id, room)) => ListedRoom {
     id,
     details: room.details,

@@ -9,6 +9,7 @@ import ./requests
 import ./desk
 import ./rooms
 import ./calendar
+import ./answers
 
 fn offered(family: Family, day: Int) -> List<Text> {
   family.day(day).sisters.map(sister => sister.center)
@@ -88,5 +89,19 @@ test "a room isn't removed from under a visitor" with scenarios {
     river.decline(cal, 2)
     river.director.send(removing)
     expect cal.day(2).request is none
+  })
+}
+
+test "a director who is a parent at another center is only a parent there" with scenarios {
+  play(() => {
+    (maple, river) = (open_site("Maple"), open_site("River"))
+    own = Family { parent: river.director, id: maple.enroll("river-director") }
+    other = Family { parent: river.director, id: maple.enroll("Cal") }
+    own.ask(2, note: "A conference")
+    expect own.request(2).note == "A conference"
+    expect other.day(2) fails e and e.kind is :not_found
+    expect river.director.send(Server.desk.waiting(maple.id)) fails e and e.kind is :not_found
+    expect river.director.send(Server.answers.grant(maple.seen(own, 2), true)) fails e
+      and e.kind is :not_found
   })
 }

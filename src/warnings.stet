@@ -3,6 +3,7 @@ import time { Date }
 import server/backend { Now, User }
 import ../share/days
 import ./access
+import ./rights
 import ./state { State }
 import ./week { Cell }
 
@@ -14,6 +15,8 @@ pub type Problem = overfilled | spare_teacher
 pub data Warning { room: Text, problem: Problem, dates: List<Date> }
 
 export query list(user: User, db: State, now: Now, center_id: Text) -> List<Warning> {
+  claim if succeeds { rights.directs(db, user, center_id) }
+
   span = days.Span(access.center(db, user, center_id).today(now), none, weeks_checked)
   var found = List<Warning>()
   for (id, room) in access.rooms(db, user, center_id) {

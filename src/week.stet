@@ -7,6 +7,7 @@ import ./access
 import ./attendance
 import ./opening
 import ./records { Room }
+import ./rights
 import ./state { State }
 
 // One room on one day. `extras`, `away` and `waiting` count children.
@@ -25,6 +26,8 @@ pub data Column { key day: Date, is_open: Bool, closed_for: Text? }
 pub data Week { span: days.Span, columns: List<Column>, rooms: List<RoomWeek> }
 
 export query of_center(user: User, db: State, now: Now, center_id: Text, from: Date?) -> Week {
+  claim if succeeds { rights.directs(db, user, center_id) }
+
   span = days.Span(access.center(db, user, center_id).today(now), from, 1)
   rooms = access.rooms(db, user, center_id).map(((id, room)) => RoomWeek {
     id,
