@@ -22,7 +22,7 @@ pub fn drop_stale_absences(edit db: State, id: Str, child: Child) {
 // that has become regular is withdrawn, or the child would be counted twice.
 pub fn carry_requests(edit db: State, now: Moment, id: Str, old_room_id: Str, room_id: Str) {
   claim identical(db, State { ..old db, requests: db.requests })
-  claim every key: ChildDay { is_carried(old db, db, key, id, room_id) }
+  claim every key: ChildDay { is_carried(old db, db, key, id, old_room_id, room_id) }
   claim if succeeds {
     every key: ChildDay {
       if is_moved_grant(old db, db, key) { attendance.is_within_limits(db, room_id, key.1) }
@@ -32,7 +32,7 @@ pub fn carry_requests(edit db: State, now: Moment, id: Str, old_room_id: Str, ro
   today = db.center(db.room(room_id).center_id).today(now)
   var granted_days = List<Date>()
   for (_, day) in db.requests.keys_in(:under(id)) {
-    invariant every key: ChildDay { is_carried(old db, db, key, id, room_id) }
+    invariant every key: ChildDay { is_carried(old db, db, key, id, old_room_id, room_id) }
     invariant every key: ChildDay {
       if is_moved_grant(old db, db, key) { granted_days.has(key.1) }
     }
@@ -55,11 +55,14 @@ pub fn carry_requests(edit db: State, now: Moment, id: Str, old_room_id: Str, ro
 }
 
 // Whether a request is as it was, or is this child's and has only been withdrawn or moved.
-spec fn is_carried(before: State, after: State, key: ChildDay, id: Str, room_id: Str) -> Bool {
+spec fn is_carried(before: State, after: State, key: ChildDay, id: Str, from: Str, to: Str) -> Bool {
   match (before.requests.row(key), after.requests.row(key)) {
     (some(was), some(now)) if key.0 == id => identical(now, was)
-      or (now.ticket == was.ticket and now.status is :withdrawn)
-      or identical(now, Request { ..was, room_id })
+      or if attendance.is_expected(before, id, key.1) {
+        identical(now, Request { ..was, status: :withdrawn })
+      } else {
+        was.room_id == from and identical(now, Request { ..was, room_id: to })
+      }
     (was, now) => identical(was, now)
   }
 }

@@ -34,14 +34,36 @@ fn keeps_day(db: State, room_id: Str, day: Date) -> Bool {
   attendance.count_extras(db, room_id, day) == 0 or is_within_limits(db, room_id, day)
 }
 
-// A new request can't be given an old ticket either, which would let it jump the line.
 pub fn oldest_go_first(before: State, after: State) -> Bool {
   after.requests.all_changes(before.requests, ((_, day), previous, changed) => {
     Request { room_id, status, ticket, .. } = changed else return true
-    is_fair_ticket = previous?.ticket == ticket or before.next_ticket <= ticket < after.next_ticket
     is_answered = status is :granted | :declined and previous?.status != status
-    is_fair_ticket and (not is_answered or line.count_ahead(after, room_id, day, ticket) == 0)
+    not is_answered or line.count_ahead(after, room_id, day, ticket) == 0
   })
+}
+
+// The counter never goes back, so a ticket that this change took is above all the earlier ones.
+pub fn nobody_jumps_the_line(before: State, after: State) -> Bool {
+  before.next_ticket <= after.next_ticket
+    and after.requests.all_changes(before.requests, ((child_id, _), previous, changed) => {
+      request = changed else return true
+      if before.next_ticket <= request.ticket < after.next_ticket { return true }
+
+      was = previous else return false
+      is_asked_again =
+        request.status.is_active() and was.status is not :waiting and was.status != request.status
+      request.ticket == was.ticket
+        and not is_asked_again
+        and (request.room_id == was.room_id
+          or has_changed_rooms(before, after, child_id, was.room_id, request.room_id))
+    })
+}
+
+// Whether the child's enrollment has moved between these rooms of one center.
+fn has_changed_rooms(before: State, after: State, child_id: Str, from: Str, to: Str) -> Bool {
+  before.children.get(child_id)?.room_id == from
+    and after.children.get(child_id)?.room_id == to
+    and before.rooms.get(from)?.center_id == after.rooms.get(to)?.center_id
 }
 
 // An absence also goes when its child leaves or drops that weekday, which brings nobody back.

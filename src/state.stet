@@ -131,6 +131,12 @@ pub State is saved_state.Stored {
     )
     proved require kept_order
 
+    kept_line = tx.keeps_rule(
+      "a request that's new, asked again or moved goes to the back of the line",
+      safeguards.nobody_jumps_the_line(before, after),
+    )
+    proved require kept_line
+
     kept_taking_back = tx.keeps_rule(
       "a day isn't taken back once it's needed for another child",
       safeguards.days_taken_back_fit(before, after),

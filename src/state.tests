@@ -11,7 +11,7 @@ const absence = Absence { reported_at: Moment.epoch() }
 
 // Dee directs Maple. Its one room has two places, and Ann's and Bo's children come on Tuesdays.
 // Ann has given up March 2, and Cy and then Di have asked for it. Each child's id is their
-// parent's.
+// parent's. Rae directs River, whose room is empty.
 fn small_chain() -> State {
   var db = State {}
   for name in ["ann", "bo", "cy", "di", "dee"] {
@@ -20,6 +20,8 @@ fn small_chain() -> State {
 
   db.centers.put("maple", Center { name: "Maple", phone: "", zone: "UTC", director_id: "dee" })
   db.rooms.put("room", Room { center_id: "maple", details: ducklings })
+  db.centers.put("river", Center { name: "River", phone: "", zone: "UTC", director_id: "rae" })
+  db.rooms.put("sister", Room { center_id: "river", details: ducklings })
   for name in ["ann", "bo"] { enroll(edit db, name, [:tuesday]) }
   for name in ["cy", "di"] { enroll(edit db, name, []) }
   db.absences.put(("ann", tuesday), absence)
@@ -41,6 +43,10 @@ fn ask(edit db: State, id: Str) {
 
 fn set_status(edit db: State, id: Str, status: Status) {
   _ = db.requests.update((id, tuesday), request => { request.status = status })
+}
+
+fn set_room(edit db: State, id: Str, room_id: Str) {
+  _ = db.requests.update((id, tuesday), request => { request.room_id = room_id })
 }
 
 fn enroll(edit db: State, id: Str, weekdays: List<Weekday>) {
@@ -157,11 +163,49 @@ test "the oldest request is answered first" {
   answer: Status = each(:granted, :declined)
   expect broken_rule("dee", :director, db => set_status(edit db, "cy", answer)) is none
   expect broken_rule("dee", :director, db => set_status(edit db, "di", answer)) == rule
+}
+
+const line_rule = "a request that's new, asked again or moved goes to the back of the line"
+
+test "a request can't be given an earlier ticket" {
   jumped = broken_rule("di", :parent, db => {
     _ = db.requests.update(("di", tuesday), request => { request.ticket = 0 })
   })
 
-  expect jumped == rule
+  expect jumped == line_rule
+  expect broken_rule("di", :parent, db => { db.next_ticket = 1 }) == line_rule
+}
+
+test "a request that's asked again can't keep its place" {
+  var ended = small_chain()
+  set_status(edit ended, "cy", each(:granted, :declined, :withdrawn, :canceled))
+  expect broken_rule_in(ended, "cy", :parent, db => ask(edit db, "cy")) is none
+  expect broken_rule_in(ended, "cy", :parent, db => set_status(edit db, "cy", :waiting))
+    == line_rule
+}
+
+test "a request that's moved to a sister center can't keep its place" {
+  expect broken_rule("cy", :parent, db => set_room(edit db, "cy", "sister")) == line_rule
+  expect broken_rule("cy", :parent, db => visit(edit db, "cy")) is none
+}
+
+fn visit(edit db: State, id: Str) {
+  ask(edit db, id)
+  set_room(edit db, id, "sister")
+}
+
+test "a request keeps its place when it follows its child to another of the center's rooms" {
+  var before = small_chain()
+  before.rooms.put("attic", Room { center_id: "maple", details: ducklings })
+  expect broken_rule_in(before, "dee", :director, db => move_cy(edit db, "attic")) is none
+  expect broken_rule_in(before, "zed", :admin, db => move_cy(edit db, "sister")) == line_rule
+  expect broken_rule_in(before, "dee", :director, db => set_room(edit db, "cy", "attic"))
+    == line_rule
+}
+
+fn move_cy(edit db: State, room_id: Str) {
+  _ = db.children.update("cy", child => { child.room_id = room_id })
+  set_room(edit db, "cy", room_id)
 }
 
 test "no later change leaves a granted day over the limits" {
