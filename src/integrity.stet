@@ -3,10 +3,12 @@
 import ./state { State }
 
 pub fn named_rows_exist(before: State, after: State) -> Bool {
-  State { centers, rooms, children, requests, .. } = after
+  State { centers, rooms, children, absences, requests, .. } = after
   rooms.all_new_values(before.rooms, room => room.center_id, id => centers.has(id))
     and children.all_new_values(before.children, child => child.room_id, id => rooms.has(id))
     and requests.all_new_values(before.requests, request => request.room_id, id => rooms.has(id))
+    and requests.all_changes(before.requests, ((id, _), _, row) => row is none or children.has(id))
+    and absences.all_changes(before.absences, ((id, _), _, row) => row is none or children.has(id))
 }
 
 pub fn removed_rows_are_unused(before: State, after: State) -> Bool {

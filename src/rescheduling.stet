@@ -29,9 +29,15 @@ pub fn carry_requests(edit db: State, now: Moment, id: Str, old_room_id: Str, ro
     }
   }
 
+  claim every day: Date {
+    if db.today_in(room_id, now) is some(first) and day >= first { is_settled(db, id, day) }
+  }
+
   today = db.center(db.room(room_id).center_id).today(now)
+  keys = db.requests.keys_in(:under(id))
   var granted_days = List<Date>()
-  for (_, day) in db.requests.keys_in(:under(id)) {
+  for done, (_, day) in keys {
+    invariant every i in 0..done { keys[i].1 < today or is_settled(db, id, keys[i].1) }
     invariant every key: ChildDay { is_carried(old db, db, key, id, old_room_id, room_id) }
     invariant every key: ChildDay {
       if is_moved_grant(old db, db, key) { granted_days.has(key.1) }
@@ -65,6 +71,10 @@ spec fn is_carried(before: State, after: State, key: ChildDay, id: Str, from: St
       }
     (was, now) => identical(was, now)
   }
+}
+
+spec fn is_settled(db: State, id: Str, day: Date) -> Bool {
+  not (attendance.is_expected(db, id, day) and db.has_active_request(id, day))
 }
 
 spec fn is_moved_grant(before: State, after: State, key: ChildDay) -> Bool {

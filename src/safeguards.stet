@@ -3,7 +3,7 @@ import time { Date }
 import ./attendance { is_within_limits }
 import ./grants
 import ./line
-import ./records { Request }
+import ./records { ChildDay, Request }
 import ./state { State }
 
 pub fn grants_fit(before: State, after: State) -> Bool {
@@ -72,4 +72,27 @@ pub fn days_taken_back_fit(before: State, after: State) -> Bool {
     child = after.children.get(child_id) else return true
     absence is not none or not child.attends(day) or is_within_limits(after, child.room_id, day)
   })
+}
+
+// A child has one request for a day, so their second place could only be a regular one. A request
+// that's waiting counts too, since it may yet be granted.
+pub fn children_have_one_place(before: State, after: State, now: Moment) -> Bool {
+  after.requests.all_changes(before.requests, (key, _, _) => gains_no_place(before, after, key))
+    and after.absences.all_changes(before.absences, (key, _, _) => gains_no_place(before, after, key))
+    and after.children.all_changes(before.children, (id, previous, changed) => {
+      child = changed else return true
+      if previous is none { return true }  // A new child's requests are new too.
+
+      // New regular days aren't dated, so they may match a request whose day is over.
+      today = after.today_in(child.room_id, now) else return true
+      after.requests.keys_in(:under(id)).all(key => key.1 < today or not has_two_places(after, key))
+    })
+}
+
+fn gains_no_place(before: State, after: State, key: ChildDay) -> Bool {
+  has_two_places(before, key) or not has_two_places(after, key)
+}
+
+fn has_two_places(db: State, key: ChildDay) -> Bool {
+  attendance.is_expected(db, key.0, key.1) and db.has_active_request(key.0, key.1)
 }

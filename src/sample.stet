@@ -39,7 +39,11 @@ export mutation clear(_: Staff, edit db: State) {
 }
 
 fn erase(edit db: State, child_ids: [Text], room_ids: [Text], center_ids: [Text]) {
-  // No request is altered, and an absence only goes with its child.
+  // No child or request is altered, and an absence only goes with its child.
+  claim every id: Text {
+    db.children.row(id) is none or identical(db.children.row(id), (old db).children.row(id))
+  }
+
   claim every key: ChildDay {
     db.requests.row(key) is none or identical(db.requests.row(key), (old db).requests.row(key))
   }

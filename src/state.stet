@@ -42,6 +42,12 @@ pub fn State.room(self, id: Str) -> Room {
   @rooms.get(id) else panic("a room outlasts the rows that name it")
 }
 
+// The date at a room's center, or none if there's no such room.
+pub fn State.today_in(self, room_id: Str, now: Moment) -> Date? {
+  room = try @rooms.get(room_id)
+  @centers.get(room.center_id)?.today(now)
+}
+
 pub fn State.has_account(self, email: Str) -> Bool { @accounts.count_by(it => it.email, email) > 0 }
 
 pub fn State.has_active_request(self, child_id: Str, day: Date) -> Bool {
@@ -142,6 +148,12 @@ pub State is saved_state.Stored {
       safeguards.days_taken_back_fit(before, after),
     )
     proved require kept_taking_back
+
+    kept_one_place = tx.keeps_rule(
+      "a child has only one place on a day",
+      safeguards.children_have_one_place(before, after, tx.now),
+    )
+    proved require kept_one_place
 
     tx.guard_rule(
       "no later change leaves a granted day over the limits",

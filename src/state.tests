@@ -226,6 +226,23 @@ fn shrink_room(edit db: State) {
   _ = db.rooms.update("room", room => { room.details.max_size = 1 })
 }
 
+test "a child has only one place on a day" {
+  rule = "a child has only one place on a day"
+  expect broken_rule("bo", :parent, db => ask(edit db, "bo")) == rule
+  expect broken_rule("bo", :parent, db => visit(edit db, "bo")) == rule
+
+  var away = small_chain()
+  status: Status = each(:waiting, :granted)
+  for id in ["ann", "cy"] {
+    visit(edit away, id)
+    set_status(edit away, id, status)
+  }
+
+  expect broken_rule_in(away, "ann", :parent, db => db.absences.remove(("ann", tuesday))) == rule
+  expect broken_rule_in(away, "dee", :director, db => enroll(edit db, "cy", [:tuesday])) == rule
+  expect broken_rule_in(away, "dee", :director, db => enroll(edit db, "cy", [:friday])) is none
+}
+
 test "no row is left naming one that's gone" {
   rule = "a row isn't removed while it's in use"
   expect broken_rule("zed", :admin, db => db.centers.remove("maple")) == rule
@@ -236,4 +253,10 @@ test "no row is left naming one that's gone" {
   })
 
   expect misplaced == "a row only names rows that exist"
+}
+
+test "no day is saved for a child who isn't enrolled" {
+  rule = "a row only names rows that exist"
+  expect broken_rule("zed", :admin, db => ask(edit db, "nobody")) == rule
+  expect broken_rule("zed", :admin, db => db.absences.put(("nobody", tuesday), absence)) == rule
 }
