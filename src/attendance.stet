@@ -1,4 +1,6 @@
 // Who is in a room on a day. No total is stored, so none can drift from the rows that it counts.
+part headcount
+
 import time { Date }
 import ../share/occupancy { Occupancy }
 import ./records { ExtraTeachers, Room }

@@ -61,7 +61,14 @@ pub fn carry_requests(edit db: State, now: Moment, id: Str, old_room_id: Str, ro
 }
 
 // Whether a request is as it was, or is this child's and has only been withdrawn or moved.
-spec fn is_carried(before: State, after: State, key: ChildDay, id: Str, from: Str, to: Str) -> Bool {
+spec fn is_carried(
+  before: State,
+  after: State,
+  key: ChildDay,
+  id: Str,
+  from: Str,
+  to: Str,
+) -> Bool {
   match (before.requests.row(key), after.requests.row(key)) {
     (some(was), some(now)) if key.0 == id => identical(now, was)
       or if attendance.is_expected(before, id, key.1) {

@@ -78,7 +78,10 @@ pub fn days_taken_back_fit(before: State, after: State) -> Bool {
 // that's waiting counts too, since it may yet be granted.
 pub fn children_have_one_place(before: State, after: State, now: Moment) -> Bool {
   after.requests.all_changes(before.requests, (key, _, _) => gains_no_place(before, after, key))
-    and after.absences.all_changes(before.absences, (key, _, _) => gains_no_place(before, after, key))
+    and after.absences.all_changes(
+      before.absences,
+      (key, _, _) => gains_no_place(before, after, key),
+    )
     and after.children.all_changes(before.children, (id, previous, changed) => {
       child = changed else return true
       if previous is none { return true }  // A new child's requests are new too.
