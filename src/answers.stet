@@ -31,6 +31,34 @@ export mutation grant(
 ) -> Bool {
   Asked { child_id, day, .. } = seen.value
   request = first_in_line(db, user, tx.now, seen)
+  needs_teacher = give_place(edit db, child_id, day, request, may_add_teacher)
+  answer_mail.queue(db, edit tx, child_id, day)
+  needs_teacher
+}
+
+fn give_place(
+  edit db: State,
+  child_id: Str,
+  day: Date,
+  request: Request,
+  may_add_teacher: Bool,
+) -> Bool {
+  claim identical(db, State { ..old db, requests: db.requests, extra_teachers: db.extra_teachers })
+  claim db.requests.differs_only_at(old db.requests, (child_id, day))
+  claim db.extra_teachers.differs_only_at(old db.extra_teachers, (request.room_id, day))
+  claim if succeeds {
+    identical(db.requests.row((child_id, day)), some(Request { ..request, status: :granted }))
+  }
+
+  claim if succeeds {
+    if attendance.is_within_limits(db, request.room_id, day) returns is_within { is_within }
+  }
+
+  // A child who fits is never refused, and no teacher is added needlessly.
+  spec fit = attendance.of_room(old db, request.room_id, (old db).room(request.room_id), day).fit()
+  claim succeeds == (fit is :fits or (fit is :needs_teacher and may_add_teacher))
+  claim if fit is :fits { identical(db.extra_teachers, old db.extra_teachers) }
+
   room = db.room(request.room_id)
   occupancy = attendance.of_room(db, request.room_id, room, day)
   if occupancy.fit() is :no_space {
@@ -46,7 +74,7 @@ export mutation grant(
     db.extra_teachers.put((request.room_id, day), occupancy.teachers + 1 - room.usual_teachers(day))
   }
 
-  answer(edit db, edit tx, child_id, day, Request { ..request, status: :granted })
+  db.requests.put((child_id, day), Request { ..request, status: :granted })
   needs_teacher
 }
 

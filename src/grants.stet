@@ -4,17 +4,47 @@ import calls
 import time { Date }
 import ../share/days
 import ./attendance
+import ./records { ChildDay }
 import ./state { State }
 
 // The days from today on which the room has a granted child, in order and with repeats.
 pub fn coming_days(db: State, room_id: Str, now: Moment) -> List<Date> {
-  room = db.rooms.get(room_id) else return []
-  today = db.center(room.center_id).today(now)
-  coming = db.requests.all_by(it => it.granted).under(room_id).from((room_id, today))
-  coming.keys().map(key => key.1)
+  // The rule and the mutations both call this, so only this claim would notice a missed day.
+  claim if db.today_in(room_id, now) is some(first) {
+    every key: ChildDay {
+      if is_granted(db, key, room_id) and key.1 >= first { result.has(key.1) }
+    }
+  }
+
+  today = db.today_in(room_id, now) else return []
+
+  // A proof can't tell which dates a walk's `from` would keep, so this filters them instead.
+  granted_days(db, room_id).filter(day => day >= today)
+}
+
+fn granted_days(db: State, room_id: Str) -> List<Date> {
+  claim every key: ChildDay {
+    if is_granted(db, key, room_id) { result.has(key.1) }
+  }
+
+  keys = db.requests.all_by(it => it.granted).under(room_id).keys()
+  prove every key: ChildDay {
+    if is_granted(db, key, room_id) { keys.has(key) }
+  }
+
+  keys.map(key => key.1)
+}
+
+pub spec fn is_granted(db: State, key: ChildDay, room_id: Str) -> Bool {
+  db.requests.row(key) is some(request)
+    and request.status is :granted
+    and request.room_id == room_id
 }
 
 pub fn check_still_fit(db: State, room_id: Str, now: Moment) {
+  claim succeeds
+    == coming_days(db, room_id, now).all(day => attendance.is_within_limits(db, room_id, day))
+
   for day in coming_days(db, room_id, now) { check_day(db, room_id, day) }
 }
 

@@ -18,7 +18,8 @@ pub fn earlier_grants_fit(before: State, after: State, now: Moment) -> Bool {
     previous is none or changed is none or keeps_grants(after, id, now)
   })
     and after.extra_teachers.all_changes(before.extra_teachers, ((id, day), _, _) => {
-      keeps_day(after, id, day)
+      // A room that's removed has no requests left, as integrity.stet checks.
+      not after.rooms.has(id) or keeps_day(after, id, day)
     })
     and after.children.all_changes(before.children, (_, _, changed) => {
       child = changed else return true
@@ -27,7 +28,7 @@ pub fn earlier_grants_fit(before: State, after: State, now: Moment) -> Bool {
 }
 
 fn keeps_grants(db: State, room_id: Str, now: Moment) -> Bool {
-  grants.coming_days(db, room_id, now).all(day => keeps_day(db, room_id, day))
+  grants.coming_days(db, room_id, now).all(day => is_within_limits(db, room_id, day))
 }
 
 fn keeps_day(db: State, room_id: Str, day: Date) -> Bool {

@@ -5,7 +5,7 @@ import server/backend { Staff, Tx }
 import ./attendance
 import ./centers
 import ./children
-import ./records { Center, ChildDay }
+import ./records { Center, ChildDay, RoomDay }
 import ./rooms
 import ./sample_rooms
 import ./state { State }
@@ -39,7 +39,17 @@ export mutation clear(_: Staff, edit db: State) {
 }
 
 fn erase(edit db: State, child_ids: [Text], room_ids: [Text], center_ids: [Text]) {
-  // No child or request is altered, and an absence only goes with its child.
+  // No room, child or request is altered. Teachers only go with their room, and an absence with its
+  // child.
+  claim every id: Text {
+    db.rooms.row(id) is none or identical(db.rooms.row(id), (old db).rooms.row(id))
+  }
+
+  claim every key: RoomDay {
+    db.rooms.row(key.0) is none
+      or identical(db.extra_teachers.row(key), (old db).extra_teachers.row(key))
+  }
+
   claim every id: Text {
     db.children.row(id) is none or identical(db.children.row(id), (old db).children.row(id))
   }

@@ -155,10 +155,11 @@ pub State is saved_state.Stored {
     )
     proved require kept_one_place
 
-    tx.guard_rule(
+    kept_grants = tx.keeps_rule(
       "no later change leaves a granted day over the limits",
       safeguards.earlier_grants_fit(before, after, tx.now),
     )
+    proved require kept_grants
   }
 
   fn invariants(before: State, after: State, edit checks: saved_state.Checks) {
