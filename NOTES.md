@@ -22,6 +22,7 @@
 
 ## Other rules
 - Care is by the whole day, Monday to Friday. A day can be planned from 26 weeks ahead until midnight on that day, in the center's time zone.
+- A center's time zone can't be changed at an hour when that would bring back a past day that has a waiting or granted request.
 - A child's parents are whoever has an account with one of the two addresses that the director listed.
 - Whether a request fits is worked out as if the older ones for its room and day will be granted.
 - A family can ask for a day that's full, or one that they gave up and can't take back. They can't take a day back while they have a request open for it.

@@ -2,7 +2,9 @@
 import calls { Edit }
 import tzdata
 import server/backend { Staff, Tx, User }
+import ../share/days
 import ./access
+import ./line
 import ./records { Center, Name, Phone }
 import ./roles { Role }
 import ./state { State }
@@ -46,7 +48,17 @@ export mutation update(
   details = change.over(Details(saved))
   check_details(tx, details)
   Details { name, phone, zone, director_id } = details
-  db.centers.put(id, Center { ..saved, name, phone, zone, director_id })
+  center = Center { ..saved, name, phone, zone, director_id }
+
+  // A day that's over isn't kept within its limits, so it can't come back with its requests.
+  today = center.today(tx.now)
+  if today < saved.today(tx.now) and line.has_requests(db, id, today, saved.today(tx.now)) {
+    problem =
+      "It's still {days.label(today)} there, which would reopen this center's past requests."
+    fail calls.invalid("{problem} Change the zone later in the day.", field: "zone")
+  }
+
+  db.centers.put(id, center)
   details
 }
 

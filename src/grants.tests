@@ -2,6 +2,8 @@ import calls { Edit, Seen }
 import server/scenarios { wait }
 import ../share/days { Weekday }
 import ../share/teachers { Teachers }
+import ./account { signed_in }
+import ./centers
 import ./fixtures { Family, Site, ducklings, full_on_tuesdays, toddler }
 import ./main { play }
 import ./records { RoomDetails }
@@ -94,4 +96,24 @@ test "a child who leaves frees the place that they were granted" with scenarios 
     maple.director.send(Server.children.remove(cal.id, Seen.of(toddler("Cal", maple.room_id, []))))
     ava.take_back(2)
   })
+}
+
+test "a new time zone can't bring back a granted day that has since been overfilled"
+    with scenarios {
+  play(() => {
+    (maple, _, _) = with_grant()
+    wait(40h)  // It's 01:00 on Wednesday at Maple, and still Tuesday in Chicago.
+    _ = maple.enroll("Dot", [:tuesday])
+    expect change_zone(maple, "America/Chicago") fails e and e.message.contains("still Tue, Mar 2")
+    change_zone(maple, "Europe/Berlin")
+
+    wait(24h)  // Nobody asked for Wednesday, so that may come back.
+    change_zone(maple, "America/Chicago")
+  })
+}
+
+fn change_zone(site: Site, zone: Str) {
+  admin = signed_in("admin")
+  saved = admin.send(Server.centers.list())[0].details
+  _ = admin.send(Server.centers.update(site.id, Edit.of(saved, centers.Details { ..saved, zone })))
 }

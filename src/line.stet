@@ -26,3 +26,18 @@ pub fn fit(db: State, room_id: Str, day: Date, ticket: Int) -> Fit {
   occupancy = attendance.of_room(db, room_id, db.room(room_id), day)
   occupancy.plus(count_ahead(db, room_id, day, ticket)).fit()
 }
+
+// Whether a center's rooms or its children have a waiting or granted request, from `first` to before
+// `end`. This goes through the whole chain's requests, so it's only for a rare change.
+pub fn has_requests(db: State, center_id: Str, first: Date, end: Date) -> Bool {
+  claim result == any key: ChildDay { first <= key.1 < end and concerns(db, key, center_id) }
+
+  db.requests.all().keys().any(key => first <= key.1 < end and concerns(db, key, center_id))
+}
+
+fn concerns(db: State, key: ChildDay, center_id: Str) -> Bool {
+  request = db.requests.get(key) else return false
+  is_from_center =
+    db.children.get(key.0) is some(child) and db.rooms.get(child.room_id)?.center_id == center_id
+  request.status.is_active() and (is_from_center or db.rooms.get(request.room_id)?.center_id == center_id)
+}

@@ -27,6 +27,15 @@ pub fn earlier_grants_fit(before: State, after: State, now: Moment) -> Bool {
     })
 }
 
+// The rules here leave out days that are over, so a new time zone mustn't bring one back.
+pub fn past_requests_stay_past(before: State, after: State, now: Moment) -> Bool {
+  after.centers.all_changes(before.centers, (id, previous, changed) => {
+    (some(was), some(center)) = (previous, changed) else return true
+    center.today(now) >= was.today(now)
+      or not line.has_requests(before, id, center.today(now), was.today(now))
+  })
+}
+
 fn keeps_grants(db: State, room_id: Str, now: Moment) -> Bool {
   grants.coming_days(db, room_id, now).all(day => is_within_limits(db, room_id, day))
 }

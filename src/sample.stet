@@ -39,8 +39,12 @@ export mutation clear(_: Staff, edit db: State) {
 }
 
 fn erase(edit db: State, child_ids: [Text], room_ids: [Text], center_ids: [Text]) {
-  // No room, child or request is altered. Teachers only go with their room, and an absence with its
-  // child.
+  // No center, room, child or request is altered. Teachers only go with their room, and an absence
+  // with its child.
+  claim every id: Text {
+    db.centers.row(id) is none or identical(db.centers.row(id), (old db).centers.row(id))
+  }
+
   claim every id: Text {
     db.rooms.row(id) is none or identical(db.rooms.row(id), (old db).rooms.row(id))
   }

@@ -160,6 +160,12 @@ pub State is saved_state.Stored {
       safeguards.earlier_grants_fit(before, after, tx.now),
     )
     proved require kept_grants
+
+    kept_past = tx.keeps_rule(
+      "a new time zone doesn't reopen a past request",
+      safeguards.past_requests_stay_past(before, after, tx.now),
+    )
+    proved require kept_past
   }
 
   fn invariants(before: State, after: State, edit checks: saved_state.Checks) {

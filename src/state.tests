@@ -67,8 +67,14 @@ fn broken_rule(user_id: Str, role: Role, make_edit: fn(edit State)) -> Text? {
   broken_rule_in(small_chain(), user_id, role, make_edit)
 }
 
-fn broken_rule_in(before: State, user_id: Str, role: Role, make_edit: fn(edit State)) -> Text? {
-  var after = copy before, tx = saved_state.fake_tx(user_id, Moment.epoch(), role.rank())
+fn broken_rule_in(
+  before: State,
+  user_id: Str,
+  role: Role,
+  make_edit: fn(edit State),
+  now: Moment = Moment.epoch(),
+) -> Text? {
+  var after = copy before, tx = saved_state.fake_tx(user_id, now, role.rank())
   make_edit(edit after)
   saved_state.run_rules(before, after, edit tx)
   tx.broken_rule.map(rule => "{rule.text()}")
@@ -224,6 +230,21 @@ test "no later change leaves a granted day over the limits" {
 
 fn shrink_room(edit db: State) {
   _ = db.rooms.update("room", room => { room.details.max_size = 1 })
+}
+
+test "a new time zone doesn't reopen a past request" {
+  now = time.parse("2027-03-03T01:00:00Z") else panic("that's a time")
+  var before = small_chain()
+  for id in ["cy", "di"] { visit(edit before, id) }
+  center_id = each("maple", "river")
+  expect broken_rule_in(before, "zed", :admin, db => move_west(edit db, center_id), now: now + 24h)
+    is none
+  expect broken_rule_in(before, "zed", :admin, db => move_west(edit db, center_id), now: now)
+    == "a new time zone doesn't reopen a past request"
+}
+
+fn move_west(edit db: State, center_id: Str) {
+  _ = db.centers.update(center_id, center => { center.zone = "America/Chicago" })
 }
 
 test "a child has only one place on a day" {
