@@ -70,11 +70,14 @@ pub fn Author.may_change_absences(self, before: State, after: State) -> Bool {
 }
 
 pub fn Author.may_change_requests(self, before: State, after: State) -> Bool {
-  after.requests.all_changes(before.requests, (key, _, changed) => {
-    if changed is some(request) and request.status is :granted | :declined {
-      @directs_room(before, request.room_id)
-    } else {
-      @is_party_to(before, key)
+  after.requests.all_changes(before.requests, (key, previous, changed) => {
+    request = changed else return @is_party_to(before, key)
+    match request.status {
+      :waiting | :withdrawn => @plans_for(before, key.0)
+
+      // A director can't make up a request to answer, which would show them who the child is.
+      :granted | :declined | :canceled =>
+        @directs_room(before, request.room_id) and @directs_room(before, previous?.room_id else "")
     }
   }) and after.notes.all_changes(before.notes, (key, _, _) => @is_party_to(before, key))
 }

@@ -144,6 +144,26 @@ test "a family asks, and only the room's director answers" {
     == rule
   expect broken_rule("cy", :parent, db => set_status(edit db, "cy", :granted)) == rule
   expect broken_rule("zed", :director, db => set_status(edit db, "cy", :declined)) == rule
+  expect broken_rule_in(after_grant(), "cy", :parent, db => set_status(edit db, "cy", :canceled))
+    == rule
+}
+
+test "a sister center's director answers a visitor, but doesn't act for their family" {
+  rule = "a family asks, and only the room's director answers"
+  var before = small_chain()
+  visit(edit before, "cy")
+  expect broken_rule_in(before, "rae", :director, db => set_status(edit db, "cy", :granted)) is none
+  expect broken_rule_in(before, "dee", :director, db => set_status(edit db, "cy", :canceled))
+    == rule
+  expect broken_rule_in(before, "rae", :director, db => set_status(edit db, "cy", :withdrawn))
+    == rule
+  expect broken_rule_in(before, "rae", :director, db => ask(edit db, "cy")) == rule
+  poached = broken_rule("rae", :director, db => {
+    visit(edit db, "cy")
+    set_status(edit db, "cy", :granted)
+  })
+
+  expect poached == rule
 }
 
 test "a grant never takes a room over its size or its limit per teacher" {
@@ -151,10 +171,15 @@ test "a grant never takes a room over its size or its limit per teacher" {
   expect broken_rule("dee", :director, db => grant_all(edit db, ["cy"], 0)) is none
   expect broken_rule("dee", :director, db => grant_all(edit db, ["cy", "di"], 0)) == rule
   expect broken_rule("dee", :director, db => grant_all(edit db, ["cy", "di"], 1)) is none
-  oversized = broken_rule("dee", :director, db => {
-    ask(edit db, "ann")
-    grant_all(edit db, ["cy", "di", "ann"], 5)
-  })
+
+  var three_waiting = small_chain()
+  ask(edit three_waiting, "ann")
+  oversized = broken_rule_in(
+    three_waiting,
+    "dee",
+    :director,
+    db => grant_all(edit db, ["cy", "di", "ann"], 5),
+  )
 
   expect oversized == rule
 }
