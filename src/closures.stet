@@ -3,6 +3,7 @@ import calls
 import time { Date }
 import server/backend { Tx, User }
 import ./access
+import ./line
 import ./opening
 import ./records { ClosureReason }
 import ./state { State }
@@ -16,9 +17,9 @@ export mutation close(
   day: Date,
   reason: ClosureReason,
 ) {
-  coming = access.requests(db, user, center_id, day)
+  _ = access.center(db, user, center_id)
   opening.check_open(db, center_id, day, tx.now)
-  if coming.any(((key, request)) => key.1 == day and request.status.is_active()) {
+  if line.is_asked_for(db, center_id, day) {
     fail calls.invalid("Decline or cancel that day's requests first.")
   }
 

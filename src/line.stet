@@ -27,6 +27,31 @@ pub fn fit(db: State, room_id: Str, day: Date, ticket: Int) -> Fit {
   occupancy.plus(count_ahead(db, room_id, day, ticket)).fit()
 }
 
+// Whether any of a center's rooms has a waiting or granted request for the day.
+pub fn is_asked_for(db: State, center_id: Str, day: Date) -> Bool {
+  claim result == any key: ChildDay {
+    db.requests.row(key) is some(request)
+      and request.status is :waiting | :granted
+      and db.rooms.row(request.room_id)?.center_id == center_id
+      and key.1 == day
+  }
+
+  room_ids = db.rooms.all_with_key(it => it.center, center_id).keys()
+  prove every id: Text { room_ids.has(id) == (db.rooms.row(id)?.center_id == center_id) }
+  room_ids.any(id => is_room_asked_for(db, id, day))
+}
+
+fn is_room_asked_for(db: State, room_id: Str, day: Date) -> Bool {
+  claim result == any key: ChildDay {
+    db.requests.row(key) is some(request)
+      and request.status is :waiting | :granted
+      and request.room_id == room_id
+      and key.1 == day
+  }
+
+  db.requests.all_with_key(it => it.room, (room_id, day)).values().any(it => it.status.is_active())
+}
+
 // Whether a center's rooms or its children have a waiting or granted request, from `first` to before
 // `end`. This goes through the whole chain's requests, so it's only for a rare change.
 pub fn has_requests(db: State, center_id: Str, first: Date, end: Date) -> Bool {

@@ -109,3 +109,19 @@ fn gains_no_place(before: State, after: State, key: ChildDay) -> Bool {
 fn has_two_places(db: State, key: ChildDay) -> Bool {
   attendance.is_expected(db, key.0, key.1) and db.has_active_request(key.0, key.1)
 }
+
+pub fn closed_days_have_no_requests(before: State, after: State) -> Bool {
+  after.closures.all_changes(before.closures, ((center_id, day), _, closure) => {
+    closure is none or not line.is_asked_for(after, center_id, day)
+  })
+    and after.requests.all_changes(before.requests, (key, _, _) => {
+      is_shut_out(before, key) or not is_shut_out(after, key)
+    })
+}
+
+fn is_shut_out(db: State, key: ChildDay) -> Bool {
+  db.requests.get(key) is some(request)
+    and request.status is :waiting | :granted
+    and db.rooms.get(request.room_id) is some(room)
+    and db.closures.has((room.center_id, key.1))
+}

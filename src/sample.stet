@@ -5,7 +5,7 @@ import server/backend { Staff, Tx }
 import ./attendance
 import ./centers
 import ./children
-import ./records { Center, ChildDay, RoomDay }
+import ./records { Center, CenterDay, ChildDay, RoomDay }
 import ./rooms
 import ./sample_rooms
 import ./state { State }
@@ -39,8 +39,12 @@ export mutation clear(_: Staff, edit db: State) {
 }
 
 fn erase(edit db: State, child_ids: [Text], room_ids: [Text], center_ids: [Text]) {
-  // No center, room, child or request is altered. Teachers only go with their room, and an absence
-  // with its child.
+  // Rows are removed and never altered. Teachers only go with their room, and an absence with its
+  // child.
+  claim every key: CenterDay {
+    db.closures.row(key) is none or identical(db.closures.row(key), (old db).closures.row(key))
+  }
+
   claim every id: Text {
     db.centers.row(id) is none or identical(db.centers.row(id), (old db).centers.row(id))
   }

@@ -12,10 +12,14 @@ pub data Sister { key room_id: Text, room: Text, center: Text, phone: Text }
 // The other centers that could take the child with the teachers that they have, even after
 // granting all of their own requests. Each is listed once.
 pub fn with_space(db: State, user: User, now: Moment, child_id: Str, day: Date) -> List<Sister> {
+  claim if succeeds { every sister in result { is_open(db, sister.room_id, day) } }
+
   months = access.profile(db, user, child_id).born.months_until(day)
   home_id = home_center_id(db, child_id)
   var found = List<Sister>()
   for (center_id, center) in db.centers.all().to_list() {
+    invariant every sister in found { is_open(db, sister.room_id, day) }
+
     if home_id == center_id or opening.refusal(db, center_id, day, now) is not none { continue }
     rooms = db.rooms.all_with_key(it => it.center, center_id).to_list()
     (room_id, room) = rooms.first_where(((id, candidate)) => {
@@ -31,6 +35,10 @@ pub fn with_space(db: State, user: User, now: Moment, child_id: Str, day: Date) 
   }
 
   found
+}
+
+spec fn is_open(db: State, room_id: Str, day: Date) -> Bool {
+  db.rooms.row(room_id) is some(room) and db.closures.row((room.center_id, day)) is none
 }
 
 // The name of the child's own center, if that isn't this one.

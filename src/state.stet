@@ -166,6 +166,12 @@ pub State is saved_state.Stored {
       safeguards.past_requests_stay_past(before, after, tx.now),
     )
     proved require kept_past
+
+    kept_closed_days = tx.keeps_rule(
+      "a closed day has no request that's waiting or granted",
+      safeguards.closed_days_have_no_requests(before, after),
+    )
+    proved require kept_closed_days
   }
 
   fn invariants(before: State, after: State, edit checks: saved_state.Checks) {

@@ -7,6 +7,7 @@ import ../share/status { Status }
 import ./fixtures { ducklings }
 
 const tuesday = days.march(2)
+const wednesday = days.march(3)
 const absence = Absence { reported_at: Moment.epoch() }
 
 // Dee directs Maple. Its one room has two places, and Ann's and Bo's children come on Tuesdays.
@@ -97,8 +98,8 @@ fn rename_maple(edit db: State) {
 }
 
 test "only its director closes a center" {
-  expect broken_rule("dee", :director, db => db.closures.put(("maple", tuesday), "Snow")) is none
-  expect broken_rule("zed", :director, db => db.closures.put(("maple", tuesday), "Snow"))
+  expect broken_rule("dee", :director, db => db.closures.put(("maple", wednesday), "Snow")) is none
+  expect broken_rule("zed", :director, db => db.closures.put(("maple", wednesday), "Snow"))
     == "only its director closes a center"
 }
 
@@ -287,6 +288,16 @@ test "a child has only one place on a day" {
   expect broken_rule_in(away, "ann", :parent, db => db.absences.remove(("ann", tuesday))) == rule
   expect broken_rule_in(away, "dee", :director, db => enroll(edit db, "cy", [:tuesday])) == rule
   expect broken_rule_in(away, "dee", :director, db => enroll(edit db, "cy", [:friday])) is none
+}
+
+test "a closed day has no request that's waiting or granted" {
+  rule = "a closed day has no request that's waiting or granted"
+  expect broken_rule("dee", :director, db => db.closures.put(("maple", tuesday), "Snow")) == rule
+  expect broken_rule("rae", :director, db => db.closures.put(("river", tuesday), "Snow")) is none
+
+  var closed = small_chain()
+  closed.closures.put(("river", tuesday), "Snow")
+  expect broken_rule_in(closed, "cy", :parent, db => visit(edit db, "cy")) == rule
 }
 
 test "no row is left naming one that's gone" {
