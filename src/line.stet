@@ -37,7 +37,10 @@ pub fn is_asked_for(db: State, center_id: Str, day: Date) -> Bool {
   }
 
   room_ids = db.rooms.all_with_key(it => it.center, center_id).keys()
-  prove every id: Text { room_ids.has(id) == (db.rooms.row(id)?.center_id == center_id) }
+  prove every id: Text {
+    room_ids.has(id) == (db.rooms.row(id)?.center_id == center_id)
+  }
+
   room_ids.any(id => is_room_asked_for(db, id, day))
 }
 
@@ -52,8 +55,8 @@ fn is_room_asked_for(db: State, room_id: Str, day: Date) -> Bool {
   db.requests.all_with_key(it => it.room, (room_id, day)).values().any(it => it.status.is_active())
 }
 
-// Whether a center's rooms or its children have a waiting or granted request, from `first` to before
-// `end`. This goes through the whole chain's requests, so it's only for a rare change.
+// Whether a center's rooms or its children have a waiting or granted request, from `first` to
+// before `end`. This goes through the whole chain's requests, so it's only for a rare change.
 pub fn has_requests(db: State, center_id: Str, first: Date, end: Date) -> Bool {
   claim result == any key: ChildDay { first <= key.1 < end and concerns(db, key, center_id) }
 
@@ -64,5 +67,6 @@ fn concerns(db: State, key: ChildDay, center_id: Str) -> Bool {
   request = db.requests.get(key) else return false
   is_from_center =
     db.children.get(key.0) is some(child) and db.rooms.get(child.room_id)?.center_id == center_id
-  request.status.is_active() and (is_from_center or db.rooms.get(request.room_id)?.center_id == center_id)
+  request.status.is_active()
+    and (is_from_center or db.rooms.get(request.room_id)?.center_id == center_id)
 }

@@ -12,7 +12,9 @@ pub data Sister { key room_id: Text, room: Text, center: Text, phone: Text }
 // The other centers that could take the child with the teachers that they have, even after
 // granting all of their own requests. Each is listed once.
 pub fn with_space(db: State, user: User, now: Moment, child_id: Str, day: Date) -> List<Sister> {
-  claim if succeeds { every sister in result { is_open(db, sister.room_id, day) } }
+  claim if succeeds {
+    every sister in result { is_open(db, sister.room_id, day) }
+  }
 
   months = access.profile(db, user, child_id).born.months_until(day)
   home_id = home_center_id(db, child_id)
