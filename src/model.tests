@@ -1,104 +1,126 @@
-// Plays generated steps against the server and against a plain model of one room on two Tuesdays.
-// The proofs trust attendance.stet to count a room, and would hold if every call were refused.
-// This checks both of those, so it mustn't share any of the server's arithmetic.
-import calls { Seen }
-import server/scenarios
+// Plays generated steps against the server and against the model in plain_chain.tests. The rules
+// would hold if every call were refused, and can't see a reply. This checks both of those.
+import calls { Edit, Seen }
+import server/scenarios { wait }
 import ../share/days { Weekday, march }
-import ../share/occupancy { Fit }
+import ../share/teachers { Teachers }
 import ./answers
+import ./children
+import ./closures
 import ./desk
-import ./fixtures { Family, Site, open_site }
+import ./fixtures { Family, Site, open_site, toddler }
 import ./main { play }
+import ./plain_chain { Chain, Change, Kid, Move, Place, dates }
+import ./records { RoomDetails }
+import ./requests
 import ./roll
+import ./rooms
 
-const tuesdays = [2, 9]
+const center_names: List<Text> = ["Maple", "River"]
 
-// The first two children are regulars. The room takes two for each teacher, and three in all.
-const names: List<Text> = ["Ava", "Ben", "Cal", "Dot"]
+type Duckling = Int where 0 <= it < 4
+type Tuesday = Int where 0 <= it < 2
+type AnyDay = Int where 0 <= it < 3
 
-type Kid = Int where 0 <= it < 4
-type FewTeachers = Int where 0 <= it <= 2
-
-type Move =
-  | ask
-  | withdraw
-  | give_up
-  | take_back
-  | grant(may_add_teacher: Bool)
-  | ask_and_grant
-  | decline
-  | cancel
-  | set_teachers(FewTeachers)
-
-data Step { move: Move, kid: Kid, is_second_day: Bool }
-
-data Model {
-  regulars: List<Int> = [0, 1],
-  extras: List<Int> = [],
-  line: List<Int> = [],
-  teachers: Int = 1,
+test "in one busy room, the server allows, counts and predicts as a plain model does" (
+  steps: [(Move, Duckling, Tuesday); 24],
+) with scenarios {
+  set_time_limit(5m)
+  play(() => {
+    var game = Game()
+    for (move, kid, day) in steps { game.move(move, Kid.all[kid], dates[day]) }
+  })
 }
 
-fn holds(children: Int, teachers: Int) -> Bool { children <= 3 and children <= 2 * teachers }
+// A round stays on one day, so that its change meets what its moves have left.
+data Round { day: AnyDay, moves: [(Move, Kid); 2], change: Change, kid: Kid }
 
-fn Model.children(self) -> Int { @regulars.size + @extras.size }
-
-fn Model.fit(self, ahead: Int) -> Fit {
-  wanted = @children() + ahead + 1
-  if holds(wanted, @teachers) { return :fits }
-  if holds(wanted, @teachers + 1) { :needs_teacher } else { :no_space }
+test "across two centers, the server allows, counts and predicts as a plain model does" (
+  rounds: [Round; 16],
+) with scenarios {
+  set_time_limit(10m)
+  play(() => {
+    var game = Game()
+    for number, round in rounds {
+      if number == 12 { game.end_first_day() }
+      for (move, kid) in round.moves { game.move(move, kid, dates[round.day]) }
+      game.change(round.change, round.kid, dates[round.day])
+    }
+  })
 }
 
-// Returns whether the move is allowed.
-fn Model.apply(edit self, move: Move, kid: Int) -> Bool {
-  has_request = @line.has(kid) or @extras.has(kid)
-  match move {
-    :ask => {
-      if has_request or @regulars.has(kid) { return false }
-      @line.push(kid)
-    }
-    :withdraw => {
-      if not has_request { return false }
-      @line.retain(other => other != kid)
-      @extras.retain(other => other != kid)
-    }
-    :give_up => {
-      if kid >= 2 { return false }
-      @regulars.retain(other => other != kid)
-    }
-    :take_back => {
-      if kid >= 2 or @regulars.has(kid) { return true }
-      if has_request or @fit(0) is not :fits { return false }
-      @regulars.push(kid)
-    }
-    :grant(may_add_teacher) => {
-      if @line.first() != kid { return false }
-      if may_add_teacher and @fit(0) is :needs_teacher { @teachers += 1 }
-      if @fit(0) is not :fits { return false }
-      @extras.push(@line.remove(0))
-    }
-    :ask_and_grant => return @apply(:ask, kid) and @apply(:grant(true), kid)
-    :decline => {
-      if @line.first() != kid { return false }
-      _ = @line.remove(0)
-    }
-    :cancel => {
-      if not @extras.has(kid) { return false }
-      @extras.retain(other => other != kid)
-    }
-    :set_teachers(count) => {
-      if not @extras.is_empty() and not holds(@children(), count) { return false }
-      @teachers = count
-    }
+// The model, and the server's ids for its Places and Kids.
+type Game { model: Chain, sites: List<Site>, child_ids: List<Text> }
+
+fn Game.new() -> Game {
+  model = Chain {}
+  details = Place.all.map(place => room_details(place, model.sizes[Int(place)]))
+  maple = open_site("Maple", room: details[0])
+  owls = Site { ..maple, room_id: maple.director.send(Server.rooms.add(maple.id, details[1])) }
+  sites: List<Site> = [maple, owls, open_site("River", room: details[2])]
+  child_ids =
+    Kid.all.map(kid => sites[Int(model.home(kid))].enroll(kid.title, model.weekdays[Int(kid)]))
+  Game { model, sites, child_ids }
+}
+
+fn room_details(place: Place, max_size: Int) -> RoomDetails {
+  RoomDetails {
+    name: place.name,
+    from_months: place.from_months,
+    until_months: 36,
+    per_teacher: place.per_teacher,
+    max_size,
+    teachers: Teachers { ..Teachers.every_day(1), wednesday: place.on_wednesdays },
+  }
+}
+
+fn Game.move(edit self, move: Move, kid: Kid, day: Int) {
+  is_accepted = accepts(() => @send_move(move, kid, day))
+  expect is_accepted == @model.apply(move, kid, day)
+  @compare(kid, [day])
+}
+
+fn Game.change(edit self, change: Change, kid: Kid, day: Int) {
+  is_accepted = accepts(() => @send_change(change, kid, day))
+  expect is_accepted == @model.change(change, kid, day)
+  @compare(kid, dates)
+}
+
+fn Game.end_first_day(edit self) {
+  wait(48h)
+  @model.end_first_day()
+}
+
+// ## Sending steps
+
+fn accepts(send: fn() fails calls.CallError) -> Bool {
+  send() catch refusal {
+    expect refusal.kind is :invalid
+    return false
   }
 
   true
 }
 
-// Returns whether the server accepts the move.
-fn send(site: Site, family: Family, day: Int, move: Move, teachers: Int) -> Bool {
-  if move is :withdraw | :grant(_) | :decline | :cancel and family.day(day).request is none {
-    return false
+fn Game.home(self, kid: Kid) -> Site { @sites[Int(@model.home(kid))] }
+
+// The director acts for each family, which saves creating their accounts.
+fn Game.family(self, kid: Kid) -> Family {
+  Family { parent: @home(kid).director, id: @child_ids[Int(kid)] }
+}
+
+// Where the server has their request, even if it has ended.
+fn Game.asked_site(self, family: Family, day: Int) -> Site {
+  request = family.day(day).request else fail calls.invalid("They have never asked.")
+  @sites[Int(Place.from_name(request.room) else panic("each room is named after its Place"))]
+}
+
+fn Game.send_move(self, move: Move, kid: Kid, day: Int) fails calls.CallError {
+  (home, family) = (@home(kid), @family(kid))
+  site = if move is :withdraw | :grant(_) | :decline | :cancel {
+    @asked_site(family, day)
+  } else {
+    home
   }
 
   match move {
@@ -113,46 +135,96 @@ fn send(site: Site, family: Family, day: Int, move: Move, teachers: Int) -> Bool
     }
     :decline => site.decline(family, day)
     :cancel => site.director.send(Server.answers.cancel(site.seen(family, day), ""))
-    :set_teachers(count) => site.director.send(
-      Server.roll.set_teachers(site.room_id, march(day), Seen.of(teachers), count)
-    )
-  } catch refusal {
-    expect refusal.kind is :invalid
-    return false
-  }
-
-  true
-}
-
-test "the server allows, counts and predicts as a plain model does" (steps: [Step; 24])
-    with scenarios {
-  set_time_limit(5m)
-  play(() => {
-    maple = open_site("Maple")
-
-    // The director acts for each family, which saves creating their accounts.
-    families = List.filled_by(names.size, kid => {
-      weekdays: List<Weekday> = if kid < 2 { [:tuesday] } else { [] }
-      Family { parent: maple.director, id: maple.enroll(names[kid], weekdays) }
-    })
-
-    var models = [Model {}, Model {}]
-    for Step { move, kid, is_second_day } in steps {
-      which = if is_second_day { 1 } else { 0 }
-      edit model = models[which]
-      expect send(maple, families[kid], tuesdays[which], move, model.teachers)
-        == model.apply(move, kid)
-      compare(maple, tuesdays[which], model)
+    :set_teachers(count) => {
+      seen = Seen.of(@model.teachers(@model.home(kid), day))
+      site.director.send(Server.roll.set_teachers(site.room_id, march(day), seen, count))
     }
-  })
+  }
 }
 
-fn compare(site: Site, day: Int, model: Model) {
-  room = site.director.send(Server.roll.of_room(site.room_id, march(day))).cell.occupancy
-  expect room.children == model.children() and room.teachers == model.teachers
+fn Game.send_change(edit self, change: Change, kid: Kid, day: Int) fails calls.CallError {
+  (home, family, place) = (@home(kid), @family(kid), @model.home(kid))
+  abroad = @sites[Int(@model.abroad(kid))]
 
-  waiting =
-    site.director.send(Server.desk.waiting(site.id)).filter(it => it.asked.day == march(day))
-  expect waiting.map(it => it.name) == model.line.map(kid => names[kid])
-  for ahead, request in waiting { expect request.fit == model.fit(ahead) }
+  // If no sister center has space, this tries one that should refuse.
+  sister_id = @sites[Int(@model.sister(kid, day) else @model.abroad(kid))].room_id
+  match change {
+    :ask_sister | :visit_and_grant => {
+      family.parent.send(Server.requests.ask(family.id, march(day), "", sister_id))
+      if change is :visit_and_grant { @send_move(:grant(true), kid, day) }
+    }
+    :ask_and_move | :move_request => {
+      if change is :ask_and_move { family.ask(day) }
+      family.parent.send(Server.requests.move(family.id, march(day), sister_id))
+    }
+    :change_room => @send_enrollment(kid, @model.next_door(kid), @model.weekdays[Int(kid)])
+    :toggle_weekday => @send_enrollment(kid, place, @model.toggled(kid, day))
+    :enroll_at_sister => {
+      saved = toddler(kid.title, home.room_id, @model.weekdays[Int(kid)])
+      home.director.send(Server.children.remove(family.id, Seen.of(saved)))
+      @child_ids[Int(kid)] = abroad.enroll(kid.title)
+    }
+    :resize(size) => {
+      resizing = Edit.of(room_details(place, @model.sizes[Int(place)]), room_details(place, size))
+      _ = home.director.send(Server.rooms.update(home.room_id, resizing))
+    }
+    :toggle_closure => if @model.closed.has((place.center, day)) {
+      home.director.send(Server.closures.reopen(home.id, march(day)))
+    } else {
+      home.director.send(Server.closures.close(home.id, march(day), "Snow"))
+    }
+  }
 }
+
+fn Game.send_enrollment(self, kid: Kid, place: Place, weekdays: List<Weekday>) {
+  saved = toddler(kid.title, @home(kid).room_id, @model.weekdays[Int(kid)])
+  change = Edit.of(saved, toddler(kid.title, @sites[Int(place)].room_id, weekdays))
+  _ = @home(kid).director.send(Server.children.update(@child_ids[Int(kid)], change))
+}
+
+// ## Comparing what's shown
+
+fn Game.compare(self, kid: Kid, wanted: [Int]) {
+  for place in [Place.ducklings, :otters] { @compare_desk(place) }
+  for day in wanted {
+    @compare_calendar(kid, day)
+    if day < @model.today { continue }
+    for place in Place.all { @compare_roll(place, day) }
+  }
+}
+
+fn Game.compare_desk(self, place: Place) {
+  site = @sites[Int(place)]
+  shown = site.director.send(Server.desk.waiting(site.id))
+  waiting = @model.requests.filter(it => it.place.center == place.center and not it.is_granted)
+  expect shown.map(it => "{it.name} {it.asked.day.day} {it.room}")
+    == waiting.map(it => "{it.kid.title} {it.day} {it.place.name}")
+  for i, asking in waiting {
+    expect shown[i].fit == @model.outlook(asking.kid, asking.day)
+    expect shown[i].sisters.map(it => "{it.center} {it.room}") == @offered(asking.kid, asking.day)
+    expect (shown[i].visiting_from is none) == (@model.home(asking.kid).center == place.center)
+  }
+}
+
+fn Game.compare_calendar(self, kid: Kid, day: Int) {
+  shown = @family(kid).day(day)
+  expect (shown.plan, shown.fit) == (@model.plan(kid, day), @model.outlook(kid, day))
+  expect shown.sisters.map(it => "{it.center} {it.room}") == @offered(kid, day)
+}
+
+fn Game.offered(self, kid: Kid, day: Int) -> List<Text> {
+  if @model.outlook(kid, day) is none | some(:fits) { return [] }
+  place = @model.sister(kid, day) else return []
+  ["{center_names[place.center]} {place.name}"]
+}
+
+fn Game.compare_roll(self, place: Place, day: Int) {
+  site = @sites[Int(place)]
+  shown = site.director.send(Server.roll.of_room(site.room_id, march(day)))
+  expect shown.cell.occupancy.children == @model.children(place, day)
+  expect shown.cell.occupancy.teachers == @model.teachers(place, day)
+  expect shown.regulars.map(it => it.name) == titles(@model.regulars(place, day))
+  expect shown.extras.map(it => it.name).sorted() == titles(@model.extras(place, day))
+}
+
+fn titles(kids: [Kid]) -> List<Text> { kids.map(kid => Text(kid.title)) }

@@ -1,0 +1,285 @@
+// A plain model of two centers on three days, which model.tests compares with the server. It's
+// written from NOTES.md, and mustn't share any of the server's code.
+import ../share/days { Weekday }
+import ../share/occupancy { Fit }
+import ./calendar { Plan }
+
+// Two Tuesdays in March, and the Wednesday on which every child turns two.
+pub const dates = [2, 9, 10]
+
+pub table Kid | title: Str {
+  ava         | "Ava"
+  ben         | "Ben"
+  cal         | "Cal"
+  dot         | "Dot"
+  eli         | "Eli"
+}
+
+// Center 0 is Maple, and 1 is River. Each room has one teacher on Tuesdays.
+pub table Place | center: Int | from_months: Int | per_teacher: Int | on_wednesdays: Int {
+  ducklings     | 0           | 12               | 2                | 1
+  owls          | 0           | 24               | 1                | 2
+  otters        | 1           | 12               | 3                | 0
+}
+
+pub type FewTeachers = Int where 0 <= it <= 2
+pub type SmallSize = Int where 1 <= it <= 3
+
+// Each step is about one child on one day, or else about their room or center.
+pub type Move =
+  | ask
+  | withdraw
+  | give_up
+  | take_back
+  | grant(may_add_teacher: Bool)
+  | ask_and_grant
+  | decline
+  | cancel
+  | set_teachers(FewTeachers)
+
+// These reach beyond one room's day.
+pub type Change =
+  | ask_sister
+  | visit_and_grant
+  | ask_and_move
+  | move_request
+  | change_room
+  | toggle_weekday
+  | enroll_at_sister
+  | resize(SmallSize)
+  | toggle_closure
+
+// A request that's waiting or granted.
+pub data Asking { kid: Kid, day: Int, place: Place, is_granted: Bool = false }
+
+// `homes` and `weekdays` go by Kid, and `sizes` by Place. The oldest request is first.
+pub data Chain {
+  today: Int = 1,
+  homes: List<Place> = [:ducklings, :ducklings, :ducklings, :ducklings, :otters],
+  weekdays: List<List<Weekday>> = [[:tuesday], [:tuesday, :wednesday], [], [], [:tuesday]],
+  sizes: List<Int> = [3, 2, 2],
+  staffed: Map<(Place, Int), Int> = Map(),
+  closed: List<(Int, Int)> = [],
+  away: List<(Kid, Int)> = [],
+  requests: List<Asking> = [],
+}
+
+fn weekday_of(day: Int) -> Weekday {
+  if day == 10 { :wednesday } else { :tuesday }
+}
+
+// ## What people are shown
+
+pub fn Chain.home(self, kid: Kid) -> Place { @homes[Int(kid)] }
+
+fn Chain.is_regular(self, kid: Kid, day: Int) -> Bool { @weekdays[Int(kid)].has(weekday_of(day)) }
+
+fn Chain.is_coming(self, kid: Kid, day: Int) -> Bool {
+  @is_regular(kid, day) and not @away.has((kid, day))
+}
+
+fn Chain.is_open(self, place: Place, day: Int) -> Bool {
+  day >= @today and not @closed.has((place.center, day))
+}
+
+fn Chain.request(self, kid: Kid, day: Int) -> Asking? {
+  @requests.first_where(it => it.kid == kid and it.day == day)
+}
+
+pub fn Chain.regulars(self, place: Place, day: Int) -> List<Kid> {
+  Kid.all.filter(kid => @home(kid) == place and @is_coming(kid, day))
+}
+
+pub fn Chain.extras(self, place: Place, day: Int) -> List<Kid> {
+  Kid.all.filter(kid => @requests.has(Asking { kid, day, place, is_granted: true }))
+}
+
+fn Chain.line(self, place: Place, day: Int) -> List<Kid> {
+  @requests
+    .filter(it => it.place == place and it.day == day and not it.is_granted)
+    .map(it => it.kid)
+}
+
+pub fn Chain.children(self, place: Place, day: Int) -> Int {
+  @regulars(place, day).size + @extras(place, day).size
+}
+
+pub fn Chain.teachers(self, place: Place, day: Int) -> Int {
+  @staffed.get((place, day)) else (if day == 10 { place.on_wednesdays } else { 1 })
+}
+
+// What it would take to hold so many more children.
+fn Chain.fit(self, place: Place, day: Int, more: Int) -> Fit {
+  wanted = @children(place, day) + more
+  short_by = wanted.ceil_div(place.per_teacher) - @teachers(place, day)
+  if wanted > @sizes[Int(place)] or short_by > 1 { return :no_space }
+  if short_by == 1 { :needs_teacher } else { :fits }
+}
+
+pub fn Chain.plan(self, kid: Kid, day: Int) -> Plan {
+  if @request(kid, day) is some(asking) {
+    return if asking.is_granted { :granted } else { :waiting }
+  }
+
+  if not @is_open(@home(kid), day) { return :unavailable }
+  if not @is_regular(kid, day) { return :at_home }
+  if @is_coming(kid, day) { return :regular }
+  if @fit(@home(kid), day, 1) is :fits { :given_up } else { :given_away }
+}
+
+// How a waiting request stands, or how a new one would.
+pub fn Chain.outlook(self, kid: Kid, day: Int) -> Fit? {
+  if @plan(kid, day) is not :waiting | :at_home | :given_away { return none }
+  place = @request(kid, day)?.place else @home(kid)
+  line = @line(place, day)
+  @fit(place, day, (line.find(kid) else line.size) + 1)
+}
+
+pub fn Chain.sister(self, kid: Kid, day: Int) -> Place? {
+  months = if day == 10 { 24 } else { 23 }
+  Place.all.first_where(place => {
+    place.center != @home(kid).center
+      and months >= place.from_months
+      and @is_open(place, day)
+      and @fit(place, day, @line(place, day).size + 1) is :fits
+  })
+}
+
+// ## What a step asks for
+
+// A room at the center where the child isn't enrolled.
+pub fn Chain.abroad(self, kid: Kid) -> Place {
+  if @home(kid) is :otters { :ducklings } else { :otters }
+}
+
+// River has only one room, so there this is the child's own.
+pub fn Chain.next_door(self, kid: Kid) -> Place {
+  match @home(kid) {
+    :ducklings => :owls
+    :owls => :ducklings
+    :otters => :otters
+  }
+}
+
+pub fn Chain.toggled(self, kid: Kid, day: Int) -> List<Weekday> {
+  Weekday.all.filter(weekday => @weekdays[Int(kid)].has(weekday) != (weekday == weekday_of(day)))
+}
+
+// ## Steps
+// Each returns whether it's allowed.
+
+pub fn Chain.apply(edit self, move: Move, kid: Kid, day: Int) -> Bool {
+  (home, plan) = (@home(kid), @plan(kid, day))
+  place = @request(kid, day)?.place else home
+  match move {
+    :ask => {
+      if plan is not :at_home | :given_up | :given_away { return false }
+      @requests.push(Asking { kid, day, place })
+    }
+    :withdraw => {
+      if plan is not :waiting | :granted { return false }
+      @end_request(kid, day)
+    }
+    :give_up => {
+      if not @is_open(home, day) or not @is_regular(kid, day) { return false }
+      @away.push((kid, day))
+    }
+    :take_back => {
+      if not @away.has((kid, day)) { return @is_open(home, day) }
+      if plan is not :given_up { return false }
+      @away.retain(it => it != (kid, day))
+    }
+    :grant(may_add_teacher) => {
+      if @line(place, day).first() != kid { return false }
+      if may_add_teacher and @fit(place, day, 1) is :needs_teacher {
+        @staffed[(place, day)] = @teachers(place, day) + 1
+      }
+
+      if @fit(place, day, 1) is not :fits { return false }
+      @end_request(kid, day)
+      @requests.push(Asking { kid, day, place, is_granted: true })
+    }
+    :ask_and_grant => return @apply(:ask, kid, day) and @apply(:grant(true), kid, day)
+    :decline => {
+      if @line(place, day).first() != kid { return false }
+      @end_request(kid, day)
+    }
+    :cancel => {
+      if plan is not :granted { return false }
+      @end_request(kid, day)
+    }
+    :set_teachers(count) => {
+      var next = copy self
+      next.staffed[(home, day)] = count
+      return @is_open(home, day) and @adopt(next)
+    }
+  }
+
+  true
+}
+
+pub fn Chain.change(edit self, change: Change, kid: Kid, day: Int) -> Bool {
+  home = @home(kid)
+  var next = copy self
+  match change {
+    :ask_sister => if not (next.apply(:ask, kid, day) and next.change(:move_request, kid, day)) {
+      return false
+    }
+    :visit_and_grant => return @change(:ask_sister, kid, day) and @apply(:grant(true), kid, day)
+    :ask_and_move => return @apply(:ask, kid, day) and @change(:move_request, kid, day)
+    :move_request => {
+      if @plan(kid, day) is not :waiting { return false }
+      place = @sister(kid, day) else return false
+      next.end_request(kid, day)
+      next.requests.push(Asking { kid, day, place })
+    }
+    :change_room => {
+      next.homes[Int(kid)] = @next_door(kid)
+      for edit asking in next.requests {
+        if asking.kid == kid and asking.place == home { asking.place = @next_door(kid) }
+      }
+    }
+    :toggle_weekday => {
+      next.weekdays[Int(kid)] = @toggled(kid, day)
+      for date in dates.filter(it => weekday_of(it) == weekday_of(day)) {
+        next.away.retain(it => it != (kid, date))
+        if next.is_regular(kid, date) { next.end_request(kid, date) }
+      }
+    }
+    :enroll_at_sister => {
+      next.homes[Int(kid)] = @abroad(kid)
+      next.weekdays[Int(kid)] = []
+      next.away.retain(it => it.0 != kid)
+      next.requests.retain(it => it.kid != kid)
+    }
+    :resize(size) => next.sizes[Int(home)] = size
+    :toggle_closure => if @closed.has((home.center, day)) {
+      next.closed.retain(it => it != (home.center, day))
+    } else {
+      if day < @today { return false }
+      next.closed.push((home.center, day))
+    }
+  }
+
+  @adopt(next)
+}
+
+// Nothing more can be done about a day that's over.
+pub fn Chain.end_first_day(edit self) {
+  @today = dates[0] + 1
+  @requests.retain(it => it.day != dates[0])
+}
+
+// A change is refused if any family, in any room, would lose what they're counting on.
+fn Chain.adopt(edit self, take next: Chain) -> Bool {
+  is_harmless = next.requests.all(it => {
+    next.is_open(it.place, it.day) and (not it.is_granted or next.fit(it.place, it.day, 0) is :fits)
+  })
+
+  if is_harmless { self = next }
+  is_harmless
+}
+
+fn Chain.end_request(edit self, kid: Kid, day: Int) {
+  @requests.retain(it => it.kid != kid or it.day != day)
+}
