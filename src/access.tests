@@ -1,9 +1,11 @@
 import calls { Edit, Seen }
+import time { Date }
 import server/access_test { Customer }
 import server/scenarios { Reply, anonymous }
 import server/two_worlds
-import ../share/days { march }
+import ../share/days { Weekday, march }
 import ./account { joined, signed_in }
+import ./centers
 import ./children { ChildDetails }
 import ./fixtures { Family, Site, ducklings, open_site, toddler }
 import ./main { play }
@@ -23,8 +25,6 @@ test "each route keeps users apart" with scenarios {
   access_test.run(play, set_up_center, [
     :shared("/_calls/account/join"),
     :shared("/_calls/reset/*"),
-    // This only works between centers, so sisters.tests tries it instead.
-    :untested("/_calls/requests/move"),
   ])
 }
 
@@ -34,17 +34,26 @@ const not_for_parents = """
   /_calls/calendar/* /_calls/absences/* /_calls/requests/*
   """
 
-// This is called for each of two centers, on one server.
+// This is called for each of two directors, on one server.
 fn set_up_center(name: Str) -> Customer {
   (signed_out, admin) = (joined("old-{name}"), signed_in("admin"))
   expect signed_out.post("/_calls/sign_out", "").status() == 204
   (leaver, leaver_id) = invited("left-{name}", :admin)
 
-  // The children are too old for this room, so neither center is offered as the other's sister.
-  room = RoomDetails { ..ducklings, name: "Room of {name}", from_months: 0, until_months: 1 }
+  // The two customers' ages don't overlap, so neither is offered as the other's sister center.
+  years = if name == access_test.names[0] { 2 } else { 5 }
+  (from_months, until_months) = (years * 12 - 6, years * 12 + 6)
+  room = RoomDetails { ..ducklings, name: "Room of {name}", from_months, until_months }
   site = open_site(name, room: room)
-  family = site.family("child-{name}", [:monday])
-  use_records(site, name, room)
+  born = Date { year: 2027 - years, month: 3, day: 10 }
+  child = ChildDetails { ..toddler("child-{name}", site.room_id, [:monday]), born }
+  family = Family {
+    parent: joined(child.name),
+    id: site.director.send(Server.children.enroll(child)),
+  }
+
+  use_records(site, room, ChildDetails { ..toddler("other-{name}", site.room_id, [:friday]), born })
+  use_sister(site, family, name, room)
   use_requests(site, family, name)
   Customer {
     people: [site.director, family.parent],
@@ -55,27 +64,42 @@ fn set_up_center(name: Str) -> Customer {
   }
 }
 
-// These two send the calls whose arguments the test couldn't make up.
-fn use_records(site: Site, name: Str, room: RoomDetails) {
+// These three send the calls whose arguments the test couldn't make up.
+fn use_records(site: Site, room: RoomDetails, details: ChildDetails) {
   director = site.director
   spare_id = director.send(Server.rooms.add(site.id, room))
   _ = director.send(Server.rooms.update(site.room_id, Edit.of(room, room)))
   director.send(Server.rooms.remove(spare_id, Seen.of(room)))
 
-  details = toddler("other-{name}", site.room_id, [:friday])
-  (staying_id, leaving_id) =
-    (site.enroll(details.name, [:friday]), site.enroll(details.name, [:friday]))
-  _ = director.send(Server.children.update(staying_id, Edit.of(details, details)))
+  staying_id = director.send(Server.children.enroll(details))
+  leaving_id = director.send(Server.children.enroll(details))
+  full_time = ChildDetails { ..details, weekdays: Weekday.all, second_email: details.parent_email }
+  _ = director.send(Server.children.update(staying_id, Edit.of(details, full_time)))
   director.send(Server.children.remove(leaving_id, Seen.of(details)))
   director.send(Server.roll.set_teachers(site.room_id, march(12), Seen.of(1), 0))
+}
+
+fn use_sister(site: Site, family: Family, name: Str, room: RoomDetails) {
+  admin = signed_in("admin")
+  listed =
+    admin.send(Server.centers.list()).first_where(it => it.id == site.id) else panic("not listed")
+  annex_id =
+    admin.send(Server.centers.add(centers.Details { ..listed.details, name: "Annex of {name}" }))
+  room_id = site.director.send(Server.rooms.add(annex_id, room))
+  family.parent.send(Server.requests.ask(family.id, march(9), "A note from {name}", room_id))
+  for day in [10, 11] { family.ask(day) }
+  family.parent.send(Server.requests.move(family.id, march(10), room_id))
 }
 
 fn use_requests(site: Site, family: Family, name: Str) {
   family.give_up(8)
   for day in [2, 3, 4, 5] { family.ask(day, note: "A note from {name}") }
-  for day in [2, 3] { site.grant(family, day) }
-  site.director.send(Server.answers.cancel(site.seen(family, 3), "A reply to {name}"))
-  site.decline(family, 4, reply: "A reply to {name}")
+
+  // The parent is only made to try a call that works once if they send nothing after it.
+  on_desk = Family { ..family, parent: site.director }
+  for day in [2, 3] { site.grant(on_desk, day) }
+  site.director.send(Server.answers.cancel(site.seen(on_desk, 3), "A reply to {name}"))
+  site.decline(on_desk, 4, reply: "A reply to {name}")
 }
 
 // ## Secrets
