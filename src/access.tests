@@ -1,7 +1,8 @@
 import calls { Edit, Seen }
+import email { Email }
 import time { Date }
 import server/access_test { Customer }
-import server/scenarios { Reply, anonymous }
+import server/scenarios { Reply, TestClient, anonymous }
 import server/two_worlds
 import ../share/days { Weekday, march }
 import ./account { joined, signed_in }
@@ -93,7 +94,8 @@ fn use_sister(site: Site, family: Family, name: Str, room: RoomDetails) {
 
 fn use_requests(site: Site, family: Family, name: Str) {
   family.give_up(8)
-  for day in [2, 3, 4, 5] { family.ask(day, note: "A note from {name}") }
+  for day in [2, 3, 4, 5, 16] { family.ask(day, note: "A note from {name}") }
+  family.withdraw(16)
 
   // The parent is only made to try a call that works once if they send nothing after it.
   on_desk = Family { ..family, parent: site.director }
@@ -125,12 +127,14 @@ test "a parent can't tell who else is in their child's room" with scenarios {
     maple = open_site("Maple")
     ben = toddler("Ben", maple.room_id, [:tuesday])
     bea = ChildDetails { ..toddler("Bea", maple.room_id, [:tuesday]), born: march(1) }
-    _ = worlds.secretly_either(
+    cal = maple.family("Cal")
+    enrolled = worlds.secretly_either(
       owner: maple.director,
-      outsiders: [maple.family("Cal").parent],
+      outsiders: [cal.parent],
       () => maple.director.post_call(Server.children.enroll(ben)),
       () => maple.director.post_call(Server.children.enroll(bea)),
     )
+    pry(cal.parent, enrolled.text_at(""), ben, maple.room_id)
   })
 }
 
@@ -147,10 +151,112 @@ test "a parent can't tell which family gave up a day or asked for one, or why" w
       () => swap_days(maple, ben_id, "Funeral"),
     )
     for day in [2, 3] { cal.ask(day) }
+    pry(cal.parent, ava_id, toddler("Ava", maple.room_id, [:tuesday]), maple.room_id)
   })
 }
 
 fn swap_days(site: Site, child_id: Str, note: Str) -> Reply {
   site.director.send(Server.absences.give_up(child_id, march(2)))
   site.director.post_call(Server.requests.ask(child_id, march(3), note))
+}
+
+test "a parent can't tell which family was granted or declined, or what the director replied"
+    with scenarios {
+  set_time_limit(10m)
+  two_worlds.run(play, worlds => {
+    (maple, river) = (open_site("Maple"), open_site("River"))
+    (ava, ben) = (maple.family("Ava"), maple.family("Ben"))
+
+    // River's director is a parent at Maple.
+    neighbors = [
+      maple.family("Cal"),
+      Family { parent: river.director, id: maple.enroll("river-director") },
+    ]
+    for family in [ava, ben, neighbors[0], neighbors[1]] { family.ask(2) }
+    _ = worlds.secretly_either(
+      owner: maple.director,
+      outsiders: neighbors.map(family => copy family.parent),
+      () => answer_both(
+        maple,
+        ava,
+        ben,
+        "Ask again once the fees are paid",
+        is_first_granted: true,
+      ),
+      () => answer_both(maple, ava, ben, "Not while they have a fever", is_first_granted: false),
+    )
+    for family in neighbors {
+      family.ask(3)
+      family.parent.send(Server.requests.move(family.id, march(3), river.room_id))
+      pry(family.parent, ava.id, toddler("Ava", maple.room_id, []), river.room_id)
+    }
+  })
+}
+
+// One family is granted March 2. The other is declined, and has March 3 granted and then canceled.
+fn answer_both(
+  site: Site,
+  first: Family,
+  second: Family,
+  reply: Str,
+  is_first_granted: Bool,
+) -> Reply {
+  if is_first_granted { site.grant(first, 2) } else { site.decline(first, 2, reply: reply) }
+  if is_first_granted { site.decline(second, 2, reply: reply) } else { site.grant(second, 2) }
+  unlucky = if is_first_granted { second } else { first }
+  unlucky.ask(3)
+  site.grant(unlucky, 3)
+  site.director.post_call(Server.answers.cancel(site.seen(unlucky, 3), reply))
+}
+
+// Sends the calls whose arguments two_worlds couldn't make up, so that their refusals are
+// compared.
+fn pry(outsider: TestClient, child_id: Str, guess: ChildDetails, sister_room_id: Str) {
+  replies = [
+    outsider.post_call(Server.children.enroll(guess)),
+    outsider.post_call(Server.children.update(child_id, Edit.of(guess, guess))),
+    outsider.post_call(Server.children.remove(child_id, Seen.of(guess))),
+    outsider.post_call(Server.absences.give_up(child_id, march(2))),
+    outsider.post_call(Server.roll.of_room(guess.room_id, march(2))),
+    outsider.post_call(Server.requests.move(child_id, march(3), sister_room_id)),
+  ]
+  expect replies.all(reply => reply.status() == 404)
+}
+
+test "a sister center's director can't tell a visitor's calendar, other notes or parents"
+    with scenarios {
+  set_time_limit(10m)
+  two_worlds.run(play, worlds => {
+    (maple, river) = (open_site("Maple"), open_site("River"))
+    cal = maple.family("Cal")
+    for day in [9, 10, 11] {
+      cal.parent.send(Server.requests.ask(cal.id, march(day), "For River", river.room_id))
+    }
+
+    river.grant(cal, 10)
+    cal.withdraw(11)
+    _ = worlds.secretly_either(
+      owner: maple.director,
+      outsiders: [river.director],
+      () => plan_at_home(maple, cal, :monday, "surgery"),
+      () => plan_at_home(maple, cal, :friday, "funeral"),
+    )
+    pry(river.director, cal.id, cal_at_home(maple, :monday, "surgery"), river.room_id)
+  })
+}
+
+fn cal_at_home(site: Site, weekday: Weekday, secret: Str) -> ChildDetails {
+  ChildDetails {
+    ..toddler("Cal", site.room_id, [weekday]),
+    second_email: Email.read("{secret}@example.com"),
+  }
+}
+
+fn plan_at_home(site: Site, cal: Family, weekday: Weekday, secret: Str) -> Reply {
+  change = Edit.of(toddler("Cal", site.room_id, []), cal_at_home(site, weekday, secret))
+  _ = site.director.send(Server.children.update(cal.id, change))
+  cal.give_up(8 + Int(weekday))
+  day = if weekday is :monday { 3 } else { 4 }
+  cal.ask(day, note: secret)
+  site.director.post_call(Server.answers.decline(site.seen(cal, day), "Sorry about the {secret}"))
 }
