@@ -317,3 +317,78 @@ test "no day is saved for a child who isn't enrolled" {
   expect broken_rule("zed", :admin, db => ask(edit db, "nobody")) == rule
   expect broken_rule("zed", :admin, db => db.absences.put(("nobody", tuesday), absence)) == rule
 }
+
+// ## Edits that no mutation makes
+// Each rule only looks at the rows that changed, so this searches for a way between them.
+
+type Kid = ann | bo | cy | di
+type Place = room | sister
+type Few = Int where 1 <= it <= 3
+
+type RawEdit =
+  | place_child(Kid, Place, is_regular: Bool)
+  | set_absence(Kid, is_away: Bool)
+  | grant(Kid, Place)
+  | resize(Place, Few)
+  | set_teachers(Place, Few)
+  | reset_teachers(Place)
+  | close(is_maple: Bool)
+
+fn make_raw_edit(edit db: State, raw: RawEdit) {
+  match raw {
+    :place_child(kid, place, is_regular) => _ = db.children.update(kid.name, child => {
+      child.room_id = place.name
+      child.weekdays = if is_regular { [:tuesday] } else { [] }
+    })
+    :set_absence(kid, true) => db.absences.put((kid.name, tuesday), absence)
+    :set_absence(kid, false) => db.absences.remove((kid.name, tuesday))
+    :grant(kid, place) => {
+      ask(edit db, kid.name)
+      set_room(edit db, kid.name, place.name)
+      set_status(edit db, kid.name, :granted)
+    }
+    :resize(place, size) =>
+      _ = db.rooms.update(place.name, room => { room.details.max_size = size })
+    :set_teachers(place, level) => db.extra_teachers.put((place.name, tuesday), level - 2)
+    :reset_teachers(place) => db.extra_teachers.remove((place.name, tuesday))
+    :close(is_maple) => db.closures.put((if is_maple { "maple" } else { "river" }, tuesday), "Snow")
+  }
+}
+
+test "whatever the rules let through, a granted child has one place, in an open room that holds them" (
+  changes: [(RawEdit, RawEdit?); 20],
+) {
+  var db = small_chain()
+  for id in ["cy", "di"] { set_status(edit db, id, :withdrawn) }
+  for (first, second) in changes {
+    var after = copy db, tx = saved_state.fake_tx("zed", Moment.epoch(), Role.admin.rank())
+    make_raw_edit(edit after, first)
+    if second is some(raw) { make_raw_edit(edit after, raw) }
+    saved_state.run_rules(db, after, edit tx)
+    if tx.broken_rule is not none { continue }
+
+    db = after
+    for place in Place.all { expect_grants_are_good(db, place.name) }
+  }
+}
+
+fn expect_grants_are_good(db: State, room_id: Str) {
+  granted = Kid.all.filter(kid => {
+    db.requests.get((kid.name, tuesday)) is some(it)
+      and it.status is :granted
+      and it.room_id == room_id
+  })
+
+  if granted.is_empty() { return }
+
+  coming = Kid.all.filter(kid => {
+    db.children.get(kid.name)?.weekdays.has(:tuesday) == true
+      and not db.absences.has((kid.name, tuesday))
+  })
+
+  count = granted.size + coming.count(kid => db.children.get(kid.name)?.room_id == room_id)
+  teachers = 1 + (db.extra_teachers.get((room_id, tuesday)) else 0)
+  expect count <= db.room(room_id).details.max_size and count <= 2 * teachers
+  expect not granted.any(kid => coming.has(kid))
+  expect not db.closures.has((db.room(room_id).center_id, tuesday))
+}
