@@ -44,6 +44,10 @@ pub fn State.room(self, id: Str) -> Room {
 
 // The date at a room's center, or none if there's no such room.
 pub fn State.today_in(self, room_id: Str, now: Moment) -> Date? {
+  claim if @rooms.row(room_id) is some(found) and @centers.row(found.center_id) is some(center) {
+    result == center.today(now)
+  }
+
   room = try @rooms.get(room_id)
   @centers.get(room.center_id)?.today(now)
 }
@@ -51,6 +55,8 @@ pub fn State.today_in(self, room_id: Str, now: Moment) -> Date? {
 pub fn State.has_account(self, email: Str) -> Bool { @accounts.count_by(it => it.email, email) > 0 }
 
 pub fn State.has_active_request(self, child_id: Str, day: Date) -> Bool {
+  claim result == (@requests.row((child_id, day))?.status is some(:waiting | :granted))
+
   @requests.get((child_id, day)) is some(request) and request.status.is_active()
 }
 
