@@ -93,14 +93,6 @@ fn regulars_are_counted_right(db: State, room_id: Str, day: Date) -> Int {
     is_expected(db, id, day) == is_regular_in(db, room_id, day, id)
   }
 
-  prove every id in regulars(db, room_id, day) { is_regular_in(db, room_id, day, id) }
-  prove every id in regulars(db, room_id, day) { enrolled.has(id) }
-
-  proof count_same(
-    enrolled,
-    id => is_expected(db, id, day),
-    id => is_regular_in(db, room_id, day, id),
-  )
   proof same_size(
     enrolled.filter(id => is_regular_in(db, room_id, day, id)),
     regulars(db, room_id, day),
