@@ -4,14 +4,17 @@
 - **How strict is "oldest first"?** The desk lists every request oldest first, but the order is only enforced among requests for the same room and day, since only those compete for a place. Otherwise one request that waits for a substitute would hold up the whole center.
 - **When is a day "needed for another child"?** We take it to mean that the room has no free place left that day. A request that's only waiting doesn't stop a family from taking their day back.
 - **What if the director's own records put a room over its limits,** as when a teacher is ill? If an extra day has been granted there, the change is refused until that grant is canceled. Otherwise it's saved, since it's a fact, and the day is flagged.
+- **How long may a sister center know a visitor?** Its history lists requests that were withdrawn or declined, so its director keeps the child's name and that one request's notes. That ends if the family moves the request or asks again elsewhere.
 
 ## Rules that always hold
 1. A grant never takes a room over its size or its limit per teacher, even when two are made at once.
 2. A day that was given up can't be taken back once it's needed for another child.
-3. No later change to a room, its teachers or its children leaves a granted day over the limits.
-4. Of the requests for one room and day, the oldest is granted or declined first.
+3. No later change to a room, its teachers or its children leaves a coming granted day over the limits.
+4. Of the requests for one room and day, the oldest is granted or declined first. One that's asked again, or moved to a sister center, goes to the back of the line.
 5. Parents never see other families: no names, addresses, notes, absences or requests.
-6. Each person can do only what this table says.
+6. A child has only one place on a day. They're never both expected in their own room and waiting for or granted that day anywhere.
+7. A closed day has no request that's waiting or granted.
+8. Each person can do only what this table says.
 
 | Who | Sees | Does |
 |-|-|-|
@@ -26,11 +29,11 @@
 - A child's parents are whoever has an account with one of the two addresses that the director listed.
 - Whether a request fits is worked out as if the older ones for its room and day will be granted.
 - A family can ask for a day that's full, or one that they gave up and can't take back. They can't take a day back while they have a request open for it.
-- A child has one request for each day. Asking again, or moving to a sister center, replaces it and goes to the back of the line.
+- A child has one request for each day. Asking again, or moving to a sister center, replaces it.
 - A sister center is named when a request doesn't fit now. It has to have a room for the child's age on that day, with a place left after its own requests and no added teacher.
-- A sister center's director sees a visitor's name, age, center and note, but not their calendar or their parents' addresses.
+- A sister center's director sees a visitor's name, age, center and the note that was sent to them, but not their calendar, their other notes or their parents' addresses.
 - A day's teachers are saved as so many more or fewer than usual. One who was added stays if the grant is given back, and the desk then points that out. Its warnings cover four weeks.
-- A director can cancel a grant. A day can't be closed, nor a room removed, while it has a request that's waiting or granted.
-- A change to a child's room or regular days applies at once. Their requests follow them to the new room, and one for a day that has become regular is withdrawn. To change centers, a child is unenrolled and enrolled again.
+- A director can cancel a grant. A room can't be removed while it has a request that's waiting or granted.
+- A change to a child's room or regular days applies at once. Their requests follow them to the new room and keep their age in line, and one for a day that has become regular is withdrawn. To change centers, a child is unenrolled and enrolled again.
 - A room's ages are only used to find sister centers, so a director can enroll a child of any age in it.
 - Parents who have an account are mailed when a request is granted, declined or canceled.

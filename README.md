@@ -14,24 +14,38 @@ That needs Node 22.15 or later. Open http://127.0.0.1:8081, sign in, and press *
 `stet prove --thorough` and `stet test --thorough --scripts` run all the checks. Run `stet accept` after changing a saved type.
 
 ## What's proved, and what's only tested
-NOTES.md has the rules. These four are checked before any change is saved. It's also proved that no mutation tries to break them, apart from loading the sample, which is only checked.
-- A grant leaves its room within its size and its limit per teacher. When a child changes rooms, that holds because each of their grants is checked again.
+NOTES.md has the rules. The proofs trust Stet's store and sign-in, and say nothing of a call that panics, which saves nothing.
+
+These are checked before any change is saved. It's also proved that no mutation breaks them, apart from loading the fixed sample, which calls `skip_proof` and is only checked.
+- A grant leaves its room within its size and its limit per teacher.
 - A day is only taken back if the room is then within those limits.
-- A request isn't granted or declined while an older one waits for the same room and day.
-- Only an admin changes a center. Only they or its director change its rooms, teachers, holidays and enrollment, or grant and decline. A parent changes only their own children's days.
+- No later change to a room, its teachers or its children leaves a coming granted day over the limits. Those mutations test their own result on every call, and refuse if it's over.
+- No change leaves a child both expected in their own room and waiting for or granted that day, there or at a sister center.
+- A request isn't granted or declined while an older one waits for the same room and day. One that's new, asked again or moved to a sister center goes to the back of the line.
+- A day isn't closed while it has a waiting or granted request, and a closed day gets none.
+- Only an admin changes a center. Only they or its director change its rooms, teachers, holidays and enrollment, or grant, decline and cancel. Only they or a child's parents ask, withdraw, give up or take back that child's days.
+
+Those are rules about changes, so they don't vouch for rows that were already saved. A day that's over isn't protected from later changes. It's proved that a new time zone is refused if it would reopen a request, but which requests count for that, and a center's date itself, are only tested.
 
 These are proved too:
-- Given a room's numbers, "fits now", "fits with one more teacher" and "can't fit" are each said exactly when they're true.
-- Children's names, birth dates and notes can only be read through one function, and it gives a parent only their own children's.
+- A room's count is exactly its regulars for that weekday who haven't given up the day, and the children granted it, visitors included. Its teachers are that weekday's usual number, with the day's adjustment.
+- Given a room's numbers, "fits now", "fits with one more teacher" and "can't fit" are each said exactly when they're true. A grant isn't refused for lack of space if the child fits, and no teacher is added needlessly.
+- A child's calendar is refused to all but their parents, their own director and admins. A center's desk, history, week, rolls, rooms, children and warnings are refused to all but its director and admins. A parent is an account with one of the child's two addresses, whatever its role.
+- Saved names, birth dates and notes can only be read through two functions. They give them to a child's parents, their own director and admins. A sister center's director gets the name and birth date only while the child has a request on their desk or in their records, and only that request's notes. That trusts each caller to pass the real user.
+
+These are checked before any change is saved, and aren't proved:
+- Only an admin changes someone else's account.
+- A room's center, a child's room, an absence's child, and a request's room and child all exist.
 
 The rest is only tested:
-- Counting a room's children and teachers, which the proofs above rely on, and that the server accepts what it should. Generated steps are compared with a plain model.
-- That no later change leaves a granted day over the limits. This is also checked before any change is saved.
-- Matching a parent to a child by address, and that no other reply tells a parent about another family. A parent can tell that a day has gained or lost space, but not through whom.
-- Sister centers, dates, mail, races, lost replies, restarts, and all that the screens show.
+- That the server accepts what it should, and that the desk, the calendar and the rolls show the right children, fits and sister centers. Generated steps are compared with a plain model of two centers, with visitors, changes of room and regular days, and closures.
+- That the rules above leave no gap between them. Generated edits that no mutation makes are put through them.
+- That a reply which someone may have doesn't give away another family, or show a sister center a visitor's calendar, other notes or parents. Scenes are played twice with a different secret: who is enrolled, away, asking, granted or declined, and each note and reply. A parent can tell that a day has gained or lost space, but not through whom.
+- That a room isn't removed from under a request.
+- Dates, mail, races, lost replies, restarts, and all that the screens show.
 
 ## The code
-Start with src/records.stet and src/state.stet, which have the data and the list of rules, and share/occupancy.stet, which has the arithmetic. src/access.stet says who may see what. The other files in src/ serve the screens in site/src/, and the .tests files beside them play those screens against the server.
+Start with src/records.stet and src/state.stet, which have the data and the list of rules, and share/occupancy.stet, which has the arithmetic. src/access.stet says who may see what. src/rights.stet and src/headcount.stet restate that and the counting for the proofs, and never run. The other files in src/ serve the screens in site/src/, and the .tests files beside them play those screens against the server.
 
 The page uses Stet's look, data tables, dialogs, menus, tabs and toasts. The calendar and the boards of days aren't data tables, since there's nothing in them to sort or filter. The time zone is a plain select and not a combobox, since it starts at the device's own and seldom needs changing. The dots have a legend in place of tooltips, so that they can be read on a phone.
 
