@@ -1,7 +1,12 @@
+import calls { Seen }
 import test_tabs { css }
 import server/scenarios { becomes_true, wait }
-import ./fixtures { captions, full_on_tuesdays, open_site }
+import ../share/days { march }
+import ./account { signed_in }
+import ./fixtures { captions, ducklings, full_on_tuesdays, open_site }
 import ./main { play }
+import ./records { RoomDetails }
+import ./roll
 
 test "the desk lists the oldest first, and says what each request would take"
     with scenarios, test_tabs {
@@ -96,5 +101,33 @@ test "a parent whose day is granted away as they take it back is told so"
     wait(10s)
     expect tab.screen().contains("so it can't be taken back")
       and captions(tab, [2]) == ["Passed on"]
+  })
+}
+
+test "a grant doesn't count a teacher whom the director never confirmed" with scenarios, test_tabs {
+  play(() => {
+    maple = open_site("Maple", room: RoomDetails { ..ducklings, max_size: 8 })
+    for name in ["Dot", "Eli"] { _ = maple.enroll(name, [:tuesday]) }
+    away = [maple.family("Ava", [:tuesday]), maple.family("Ben", [:tuesday])]
+    for family in away { family.give_up(2) }
+    cal = maple.family("Cal")
+    cal.ask(2)
+    tab = maple.open("requests")
+    tab.click("Add a teacher and grant Cal on Tue, Mar 2")
+    expect tab.is_visible("Ducklings will be counted as having 2 that day.")
+
+    // The office records that substitute first, and both families take their day back.
+    signed_in("admin").send(Server.roll.set_teachers(maple.room_id, march(2), Seen.of(1), 2))
+    for family in away { family.take_back(2) }
+    wait(10s)
+    tab.click("Yes, grant the day")
+    expect maple.director.send(Server.roll.of_room(maple.room_id, march(2))).cell.occupancy.teachers
+      == 2
+    expect cal.day(2).plan is :waiting and tab.screen().contains("teachers have changed")
+
+    tab.click("Add a teacher and grant Cal on Tue, Mar 2")
+    expect tab.is_visible("Ducklings will be counted as having 3 that day.")
+    tab.click("Yes, grant the day")
+    expect cal.day(2).plan is :granted
   })
 }
