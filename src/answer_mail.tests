@@ -28,7 +28,7 @@ test "an address that has no account isn't mailed" with scenarios {
     maple = open_site("Maple")
     maple.director.send(Server.requests.ask(maple.enroll("Kit"), days.march(2), "They phoned"))
     (waiting, since) = (maple.director.send(Server.desk.waiting(maple.id)), checkpoint())
-    _ = maple.director.send(Server.answers.grant(calls.Seen.of(waiting[0].asked), false))
+    _ = maple.director.send(Server.answers.grant(calls.Seen.of(waiting[0].asked), none))
     wait(1m)
     expect since.outgoing_calls("MAIL kit@example.com").is_empty()
   })

@@ -20,18 +20,19 @@ pub fn Asked.new(child_id: Str, day: Date, request: Request) -> Asked {
   Asked { child_id, day, room_id: request.room_id, asked_at: request.asked_at }
 }
 
-// A teacher is only added if the director has agreed to that and the room still needs one. Returns
-// whether one was.
+// If the director has found one more teacher, `confirmed_teachers` is how many they agreed that the
+// room would then have. The teacher is only added if the room still needs one. Returns whether one
+// was.
 export mutation grant(
   user: User,
   edit db: State,
   edit tx: Tx,
   seen: Seen<Asked>,
-  may_add_teacher: Bool,
+  confirmed_teachers: Int?,
 ) -> Bool {
   Asked { child_id, day, .. } = seen.value
   request = first_in_line(db, user, tx.now, seen)
-  needs_teacher = give_place(edit db, child_id, day, request, may_add_teacher)
+  needs_teacher = give_place(edit db, child_id, day, request, confirmed_teachers)
   answer_mail.queue(db, edit tx, child_id, day)
   needs_teacher
 }
@@ -41,7 +42,7 @@ fn give_place(
   child_id: Str,
   day: Date,
   request: Request,
-  may_add_teacher: Bool,
+  confirmed_teachers: Int?,
 ) -> Bool {
   claim identical(db, State { ..old db, requests: db.requests, extra_teachers: db.extra_teachers })
   claim db.requests.differs_only_at(old db.requests, (child_id, day))
@@ -54,9 +55,14 @@ fn give_place(
     if attendance.is_within_limits(db, request.room_id, day) returns is_within { is_within }
   }
 
+  // No teacher is counted whom the director didn't confirm.
+  claim identical(db.extra_teachers, old db.extra_teachers)
+    or confirmed_teachers
+      == Int(attendance.of_room(db, request.room_id, db.room(request.room_id), day).teachers)
+
   // A child who fits is never refused, and no teacher is added needlessly.
   spec fit = attendance.of_room(old db, request.room_id, (old db).room(request.room_id), day).fit()
-  claim succeeds == (fit is :fits or (fit is :needs_teacher and may_add_teacher))
+  claim succeeds == (fit is :fits or (fit is :needs_teacher and confirmed_teachers is not none))
   claim if fit is :fits { identical(db.extra_teachers, old db.extra_teachers) }
 
   room = db.room(request.room_id)
@@ -67,7 +73,7 @@ fn give_place(
 
   needs_teacher = occupancy.fit() is :needs_teacher
   if needs_teacher {
-    if not may_add_teacher {
+    if confirmed_teachers is none {
       fail calls.invalid("That child now only fits with one more teacher.")
     }
 

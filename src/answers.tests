@@ -12,7 +12,7 @@ test "a grant needs a free place or one more teacher, and never passes the size"
     cal.ask(2)
     dot.ask(2)
     expect maple.grant(cal, 2) fails e and e.message.contains("only fits with one more teacher")
-    expect maple.director.send(Server.answers.grant(maple.seen(cal, 2), true))
+    expect maple.director.send(Server.answers.grant(maple.seen(cal, 2), 2))
     expect maple.grant(dot, 2, may_add_teacher: true) fails e
       and e.message.contains("can't take another child")
     expect (cal.day(2).plan, dot.day(2).plan) == (:granted, :waiting)
@@ -25,7 +25,7 @@ test "no teacher is added if a place has opened since the director looked" with 
     cal = maple.family("Cal")
     cal.ask(2)
     ava.give_up(2)
-    expect not maple.director.send(Server.answers.grant(maple.seen(cal, 2), true))
+    expect not maple.director.send(Server.answers.grant(maple.seen(cal, 2), 2))
     expect ava.day(2).fit == :needs_teacher
   })
 }
@@ -87,13 +87,13 @@ test "an answer from a screen that's out of date changes nothing" with scenarios
     maple = open_site("Maple")
     cal = maple.family("Cal")
     cal.ask(2)
-    granting = Server.answers.grant(maple.seen(cal, 2), false)
+    granting = Server.answers.grant(maple.seen(cal, 2), none)
     cal.withdraw(2)
     expect maple.director.send(granting) fails e and e.message.contains("is now withdrawn")
     cal.ask(2)
     expect maple.director.send(granting) fails e and e.code == "changed_elsewhere"
 
-    too_late = Server.answers.grant(maple.seen(cal, 2), false)
+    too_late = Server.answers.grant(maple.seen(cal, 2), none)
     wait(48h)
     expect maple.director.send(too_late) fails e and e.message == "That day has already passed."
   })
@@ -107,7 +107,7 @@ test "only the room's director answers" with scenarios {
     maple.grant(cal, 3)
     (waiting, granted) = (maple.seen(cal, 2), maple.seen(cal, 3))
     for other in [copy cal.parent, open_site("River").director] {
-      expect other.send(Server.answers.grant(waiting, true)) fails e and e.kind is :not_found
+      expect other.send(Server.answers.grant(waiting, 2)) fails e and e.kind is :not_found
       expect other.send(Server.answers.decline(waiting, "")) fails e and e.kind is :not_found
       expect other.send(Server.answers.cancel(granted, "")) fails e and e.kind is :not_found
     }
@@ -120,7 +120,7 @@ test "two grants and a taking back race for one place, and exactly one gets it" 
     askers = [maple.family("Cal"), maple.family("Dot")]
     ava.give_up(2)
     for family in askers { family.ask(2) }
-    grants = askers.map(family => Server.answers.grant(maple.seen(family, 2), false))
+    grants = askers.map(family => Server.answers.grant(maple.seen(family, 2), none))
     simulate(only: [], () => {
       replies = tasks.map_index(3, i => match grants.get(i) {
         some(call) => maple.director.post_call(call)
@@ -137,7 +137,7 @@ test "a grant and its teacher are saved together and once, whatever fails" with 
     (maple, ava) = full_on_tuesdays()
     cal = maple.family("Cal")
     cal.ask(2)
-    granting = Server.answers.grant(maple.seen(cal, 2), true)
+    granting = Server.answers.grant(maple.seen(cal, 2), 2)
     same_call = maple.director.with_header("idempotency-key", "the-grant")
     _ = simulate(() => same_call.post_call(granting))
     expect same_call.send(granting) and cal.day(2).plan is :granted

@@ -121,8 +121,7 @@ test "a grant doesn't count a teacher whom the director never confirmed" with sc
     for family in away { family.take_back(2) }
     wait(10s)
     tab.click("Yes, grant the day")
-    expect maple.director.send(Server.roll.of_room(maple.room_id, march(2))).cell.occupancy.teachers
-      == 2
+    expect maple.teachers(2) == 2
     expect cal.day(2).plan is :waiting and tab.screen().contains("teachers have changed")
 
     tab.click("Add a teacher and grant Cal on Tue, Mar 2")

@@ -14,6 +14,7 @@ import ./children { ChildDetails }
 import ./people { invited }
 import ./records { RoomDetails }
 import ./requests
+import ./roll
 import ./rooms
 import ./absences
 
@@ -99,7 +100,12 @@ pub fn Site.seen(self, family: Family, day: Int) -> Seen<Asked> {
 }
 
 pub fn Site.grant(self, family: Family, day: Int, may_add_teacher: Bool = false) {
-  _ = @director.send(Server.answers.grant(@seen(family, day), may_add_teacher))
+  teachers: Int? = if may_add_teacher { @teachers(day) + 1 } else { none }
+  _ = @director.send(Server.answers.grant(@seen(family, day), teachers))
+}
+
+pub fn Site.teachers(self, day: Int) -> Int {
+  @director.send(Server.roll.of_room(@room_id, march(day))).cell.occupancy.teachers
 }
 
 pub fn Site.decline(self, family: Family, day: Int, reply: Str = "") {

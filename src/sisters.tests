@@ -101,7 +101,7 @@ test "a director who is a parent at another center is only a parent there" with 
     expect own.request(2).note == "A conference"
     expect other.day(2) fails e and e.kind is :not_found
     expect river.director.send(Server.desk.waiting(maple.id)) fails e and e.kind is :not_found
-    expect river.director.send(Server.answers.grant(maple.seen(own, 2), true)) fails e
+    expect river.director.send(Server.answers.grant(maple.seen(own, 2), 2)) fails e
       and e.kind is :not_found
   })
 }

@@ -69,21 +69,20 @@ view Answers(request: Waiting) {
   live subject = "{request.name} on {days.label(request.asked.day)}"
   var is_declining = false
 
-  action grant(may_add_teacher: Bool) {
+  action grant(teachers: Int?) {
     skip if running
 
-    detail = "{request.room} will be counted as having {request.occupancy.teachers + 1} that day."
-    if may_add_teacher
+    if teachers is some(count)
         and not await dialog.confirm(
           "Have you found one more teacher?",
-          detail: detail,
+          detail: "{request.room} will be counted as having {count} that day.",
           accept: "Yes, grant the day",
         ) {
       return
     }
 
     message = "Granted: {@subject}"
-    was_added = await Server.answers.grant(@decision.seen, may_add_teacher)
+    was_added = await Server.answers.grant(@decision.seen, teachers)
     toasts.show(
       if was_added { "{message}, with one more teacher" } else { message },
       kind: :success,
@@ -97,12 +96,12 @@ view Answers(request: Waiting) {
       </p>
     } else {
       match request.fit {
-        :fits => <button class="primary" aria-label="Grant {@subject}" on.click={grant(false)}>
+        :fits => <button class="primary" aria-label="Grant {@subject}" on.click={grant(none)}>
           "Grant"
         </button>
         :needs_teacher => <button
           aria-label="Add a teacher and grant {@subject}"
-          on.click={grant(true)}
+          on.click={grant(request.occupancy.teachers + 1)}
         >
           "Add a teacher and grant"
         </button>
