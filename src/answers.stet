@@ -56,14 +56,18 @@ fn give_place(
   }
 
   // No teacher is counted whom the director didn't confirm.
-  claim identical(db.extra_teachers, old db.extra_teachers)
-    or confirmed_teachers
-      == Int(attendance.of_room(db, request.room_id, db.room(request.room_id), day).teachers)
+  claim if not identical(db.extra_teachers, old db.extra_teachers) {
+    if attendance.of_room(db, request.room_id, db.room(request.room_id), day) returns saved {
+      confirmed_teachers == Int(saved.teachers)
+    }
+  }
 
   // A child who fits is never refused, and no teacher is added needlessly.
-  spec fit = attendance.of_room(old db, request.room_id, (old db).room(request.room_id), day).fit()
-  claim succeeds == (fit is :fits or (fit is :needs_teacher and confirmed_teachers is not none))
-  claim if fit is :fits { identical(db.extra_teachers, old db.extra_teachers) }
+  spec was = attendance.of_room(old db, request.room_id, (old db).room(request.room_id), day)
+  claim succeeds
+    == (was.fit() is :fits
+      or (was.fit() is :needs_teacher and confirmed_teachers == was.teachers + 1))
+  claim if was.fit() is :fits { identical(db.extra_teachers, old db.extra_teachers) }
 
   room = db.room(request.room_id)
   occupancy = attendance.of_room(db, request.room_id, room, day)
@@ -73,11 +77,13 @@ fn give_place(
 
   needs_teacher = occupancy.fit() is :needs_teacher
   if needs_teacher {
-    if confirmed_teachers is none {
-      fail calls.invalid("That child now only fits with one more teacher.")
+    teachers =
+      confirmed_teachers else fail calls.invalid("That child now only fits with one more teacher.")
+    if teachers != occupancy.teachers + 1 {
+      fail calls.invalid("That day's teachers have changed, and the child still needs one more.")
     }
 
-    db.extra_teachers.put((request.room_id, day), occupancy.teachers + 1 - room.usual_teachers(day))
+    db.extra_teachers.put((request.room_id, day), teachers - room.usual_teachers(day))
   }
 
   db.requests.put((child_id, day), Request { ..request, status: :granted })
