@@ -1,10 +1,11 @@
-import calls
-import server/scenarios { checkpoint, last_as_reply, wait }
+import calls { Seen }
+import server/scenarios { Checkpoint, checkpoint, last_as_reply, set_peer, wait }
 import ./answers
 import ./desk
-import ./fixtures { open_site }
+import ./fixtures { ducklings, open_site }
 import ./main { play }
 import ./requests
+import ./rooms
 
 test "a family is mailed each answer, with no name or note in it" with scenarios {
   play(() => {
@@ -28,8 +29,30 @@ test "an address that has no account isn't mailed" with scenarios {
     maple = open_site("Maple")
     maple.director.send(Server.requests.ask(maple.enroll("Kit"), days.march(2), "They phoned"))
     (waiting, since) = (maple.director.send(Server.desk.waiting(maple.id)), checkpoint())
-    _ = maple.director.send(Server.answers.grant(calls.Seen.of(waiting[0].asked), none))
+    _ = maple.director.send(Server.answers.grant(Seen.of(waiting[0].asked), none))
     wait(1m)
     expect since.outgoing_calls("MAIL kit@example.com").is_empty()
   })
+}
+
+test "a family hears of a canceled day, even if its room is removed before the mail goes"
+    with scenarios {
+  play(() => {
+    (kit, river) = (open_site("Maple").family("Kit"), open_site("River"))
+    kit.parent.send(Server.requests.ask(kit.id, days.march(9), "", river.room_id))
+    river.grant(kit, 9)
+    wait(1m)
+    set_peer("smtp", :down)
+    since = checkpoint()
+    river.director.send(Server.answers.cancel(river.seen(kit, 9), "The room is flooded"))
+    river.director.send(Server.rooms.remove(river.room_id, Seen.of(ducklings)))
+    wait(1m)
+    set_peer("smtp", :ok)
+    wait(1h)
+    expect subjects(since) == ["Your extra day at River on Tue, Mar 9 has been canceled"]
+  })
+}
+
+fn subjects(since: Checkpoint) -> List<Text> {
+  since.outgoing_calls("MAIL kit@example.com").map(mail => mail.header("Subject"))
 }
