@@ -1,8 +1,13 @@
 import calls { Seen }
-import server/scenarios { Checkpoint, checkpoint, last_as_reply, set_peer, wait }
+import server/scenarios {
+  Checkpoint, TestClient, checkpoint, kill, last_as_reply, set_peer, start, wait,
+}
+import ./account { signed_in }
 import ./answers
+import ./centers
+import ./closures
 import ./desk
-import ./fixtures { ducklings, open_site }
+import ./fixtures { Site, ducklings, open_site }
 import ./main { play }
 import ./requests
 import ./rooms
@@ -51,6 +56,50 @@ test "a family hears of a canceled day, even if its room is removed before the m
     wait(1h)
     expect subjects(since) == ["Your extra day at River on Tue, Mar 9 has been canceled"]
   })
+}
+
+type Answer = granted | declined | canceled
+type Aftermath = nothing | restart | close_day | remove_room | remove_center
+
+test "whatever the center does while mail is held up, a family gets its last answer and no other"
+    with scenarios {
+  set_time_limit(3m)
+  play(() => {
+    (kit, river) = (open_site("Maple").family("Kit"), open_site("River"))
+    kit.parent.send(Server.requests.ask(kit.id, days.march(9), "", river.room_id))
+    (answer, admin) = (Answer.all[each(0..3)], signed_in("admin"))
+    set_peer("smtp", :down)
+    since = checkpoint()
+    if answer is :declined { river.decline(kit, 9) } else { river.grant(kit, 9) }
+    if answer is :canceled {
+      river.director.send(Server.answers.cancel(river.seen(kit, 9), ""))
+    }
+
+    follow_with(Aftermath.all[each(0..5)], river, admin) catch refusal {
+      expect answer is :granted and refusal.kind is :invalid
+    }
+
+    wait(1m)
+    set_peer("smtp", :ok)
+    wait(1h)
+    expect Set.of(subjects(since))
+      == Set.of(["Your extra day at River on Tue, Mar 9 has been {answer.name}"])
+  })
+}
+
+fn follow_with(aftermath: Aftermath, site: Site, admin: TestClient) {
+  match aftermath {
+    :nothing => {}
+    :restart => {
+      kill()
+      start([])
+    }
+    :close_day => admin.send(Server.closures.close(site.id, days.march(9), "Repairs"))
+    :remove_room | :remove_center => {
+      admin.send(Server.rooms.remove(site.room_id, Seen.of(ducklings)))
+      if aftermath is :remove_center { admin.send(Server.centers.remove(site.id)) }
+    }
+  }
 }
 
 fn subjects(since: Checkpoint) -> List<Text> {
