@@ -37,4 +37,4 @@
 - A director can cancel a grant. A room can't be removed while it has a request that's waiting or granted.
 - A change to a child's room or regular days applies at once. Their requests follow them to the new room and keep their age in line, and one for a day that has become regular is withdrawn. To change centers, a child is unenrolled and enrolled again.
 - A room's ages are only used to find sister centers, so a director can enroll a child of any age in it.
-- Parents who have an account are mailed when a request is granted, declined or canceled.
+- Parents who have an account are mailed when a request is granted, declined or canceled. A mail that's held up gives the latest answer, even if the room has been removed since.

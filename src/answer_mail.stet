@@ -9,9 +9,12 @@ import server/jobs
 import server/mail
 import ../share/days
 import ./mail_settings
+import ./records { Request }
 import ./state { database, State }
 
-data Notice { child_id: Text, day: Date, address: Text }
+// A request is deleted with its room once it's declined or canceled. `if_deleted` is the subject to
+// send if that happens before the mail has gone.
+data Notice { child_id: Text, day: Date, address: Text, if_deleted: Text? = none }
 
 Notice is Json { is_saved = true }
 
@@ -25,10 +28,12 @@ Notices is jobs.Queue {
 // Call this in the change that saves the answer. An address with no account gets no mail, since it
 // may have been mistyped.
 pub fn queue(db: State, edit tx: Tx, child_id: Str, day: Date) {
-  child = db.children.get(child_id) else return
+  (some(child), some(request)) =
+    (db.children.get(child_id), db.requests.get((child_id, day))) else return
+  if_deleted: Text? = if request.status.is_active() { none } else { describe(db, day, request) }
   for address in Set.of(child.emails()) {
     if db.has_account(address) {
-      Notices {}.add(edit tx, child_id, Notice { child_id, day, address })
+      Notices {}.add(edit tx, child_id, Notice { child_id, day, address, if_deleted })
     }
   }
 }
@@ -55,9 +60,13 @@ fn send(notice: Notice) {
 
 // This reads the request at each try, so a mail that was held up never gives an outdated answer.
 fn news(db: State, notice: Notice) -> Text? {
-  Notice { child_id, day, address } = notice
-  (child, request) = (try db.children.get(child_id), try db.requests.get((child_id, day)))
-  if request.status is :waiting | :withdrawn or not child.emails().has(address) { return none }
+  Notice { child_id, day, address, if_deleted } = notice
+  if not (try db.children.get(child_id)).emails().has(address) { return none }
+  request = db.requests.get((child_id, day)) else return if_deleted
+  if request.status is :waiting | :withdrawn { none } else { describe(db, day, request) }
+}
+
+fn describe(db: State, day: Date, request: Request) -> Text {
   center = db.center(db.room(request.room_id).center_id)
   "Your extra day at {center.name} on {days.label(day)} has been {request.status.name}"
 }
