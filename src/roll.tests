@@ -40,3 +40,21 @@ test "teachers aren't set from a screen that's behind, or by a parent" with scen
     expect maple.director.send(adding) fails e and e.code == "changed_elsewhere"
   })
 }
+
+test "a child who is granted a day that they gave up is no longer listed as away"
+    with scenarios, test_tabs {
+  play(() => {
+    (maple, ava) = full_on_tuesdays()
+    cal = maple.family("Cal")
+    ava.give_up(2)
+    for family in [cal, ava] {
+      family.ask(2)
+      maple.grant(family, 2, may_add_teacher: true)
+    }
+
+    tab = maple.open("week")
+    expect tab.texts(css(".summary"))[1] == "2 teachers · 2 extra"
+    tab.click("Ducklings on Tue, Mar 2")
+    expect tab.is_visible("Cancel Ava's day") and tab.texts(css(".names li")) == ["Ben"]
+  })
+}
