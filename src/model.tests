@@ -200,6 +200,7 @@ fn Game.compare_desk(self, place: Place) {
   expect shown.map(it => "{it.name} {it.asked.day.day} {it.room}")
     == waiting.map(it => "{it.kid.title} {it.day} {it.place.name}")
   for i, asking in waiting {
+    expect shown[i].away.sorted() == titles(@model.missing(asking.place, asking.day))
     expect shown[i].fit == @model.outlook(asking.kid, asking.day)
     expect shown[i].sisters.map(it => "{it.center} {it.room}") == @offered(asking.kid, asking.day)
     expect (shown[i].visiting_from is none) == (@model.home(asking.kid).center == place.center)
@@ -225,6 +226,8 @@ fn Game.compare_roll(self, place: Place, day: Int) {
   expect shown.cell.occupancy.teachers == @model.teachers(place, day)
   expect shown.regulars.map(it => it.name) == titles(@model.regulars(place, day))
   expect shown.extras.map(it => it.name).sorted() == titles(@model.extras(place, day))
+  expect shown.away.map(it => it.name) == titles(@model.missing(place, day))
+  expect shown.cell.away == shown.away.size
 }
 
 fn titles(kids: [Kid]) -> List<Text> { kids.map(kid => Text(kid.title)) }

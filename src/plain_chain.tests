@@ -94,6 +94,12 @@ pub fn Chain.extras(self, place: Place, day: Int) -> List<Kid> {
   Kid.all.filter(kid => @requests.has(Asking { kid, day, place, is_granted: true }))
 }
 
+// Those who would be in the room in a usual week, and won't be on this day.
+pub fn Chain.missing(self, place: Place, day: Int) -> List<Kid> {
+  present = @regulars(place, day) + @extras(place, day)
+  Kid.all.filter(kid => @home(kid) == place and @is_regular(kid, day) and not present.has(kid))
+}
+
 fn Chain.line(self, place: Place, day: Int) -> List<Kid> {
   @requests
     .filter(it => it.place == place and it.day == day and not it.is_granted)
