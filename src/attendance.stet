@@ -17,8 +17,10 @@ pub fn enrolled_ids(db: State, room_id: Str) -> List<Text> {
   db.children.all_with_key(it => it.room, room_id).keys()
 }
 
+// The regulars who have given up the day, unless they've since been granted it in this room.
 pub fn away_ids(db: State, room_id: Str, day: Date) -> List<Text> {
-  enrolled_ids(db, room_id).filter(id => db.absences.has((id, day)))
+  extras = db.requests.all_with_key(it => it.granted, (room_id, day)).keys()
+  enrolled_ids(db, room_id).filter(id => db.absences.has((id, day)) and not extras.has((id, day)))
 }
 
 pub fn count_regulars(db: State, room_id: Str, day: Date) -> Int {
