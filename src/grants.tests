@@ -1,15 +1,18 @@
 import calls { Edit, Seen }
 import server/scenarios { wait }
-import ../share/days { Weekday }
+import ../share/days { Weekday, march }
 import ../share/teachers { Teachers }
 import ./account { signed_in }
 import ./centers
-import ./fixtures { Family, Site, ducklings, full_on_tuesdays, toddler }
+import ./fixtures { Family, Site, ducklings, full_on_tuesdays, open_site, toddler }
 import ./main { play }
 import ./records { RoomDetails }
 import ./rooms
 import ./children
 import ./answers
+import ./closures
+import ./requests
+import ./roll
 
 // Cal has the place that Ava gave up on March 2. Returns Maple, and Ava's and Cal's families.
 fn with_grant() -> (Site, Family, Family) {
@@ -71,6 +74,27 @@ test "a child whose extra day becomes a regular one is counted once" with scenar
     (maple, ava, cal) = with_grant()
     change_child(maple, cal, maple.room_id, [:tuesday])
     expect cal.day(2).plan is :regular and ava.day(2).fit == :needs_teacher
+  })
+}
+
+test "a new regular day doesn't end a visit on a date when the child's own center is closed"
+    with scenarios {
+  play(() => {
+    (maple, river) = (open_site("Maple"), open_site("River"))
+    cal = maple.family("Cal")
+    for day in [9, 16] {
+      cal.parent.send(Server.requests.ask(cal.id, march(day), "", river.room_id))
+      river.grant(cal, day)
+    }
+
+    maple.director.send(Server.closures.close(maple.id, march(9), "Staff training"))
+    change_child(maple, cal, maple.room_id, [:tuesday])
+    expect (cal.day(9).plan, cal.day(16).plan) == (:granted, :regular)
+
+    // If Maple opens after all, they're still only expected at River.
+    maple.director.send(Server.closures.reopen(maple.id, march(9)))
+    expect cal.day(9).plan is :granted
+    expect maple.director.send(Server.roll.of_room(maple.room_id, march(9))).regulars.is_empty()
   })
 }
 
