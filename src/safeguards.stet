@@ -3,7 +3,7 @@ import time { Date }
 import ./attendance { is_within_limits }
 import ./grants
 import ./line
-import ./records { ChildDay, Request }
+import ./records { Child, ChildDay, Request }
 import ./state { State }
 
 pub fn grants_fit(before: State, after: State) -> Bool {
@@ -108,6 +108,21 @@ fn gains_no_place(before: State, after: State, key: ChildDay) -> Bool {
 
 fn has_two_places(db: State, key: ChildDay) -> Bool {
   attendance.is_expected(db, key.0, key.1) and db.has_active_request(key.0, key.1)
+}
+
+// A family may withdraw a request for any reason, but a change of enrollment has to replace it.
+pub fn enrollment_takes_no_day(before: State, after: State) -> Bool {
+  after.requests.all_changes(before.requests, ((child_id, day), _, changed) => {
+    (some(was), some(child)) = (before.children.get(child_id), after.children.get(child_id)) else return true
+    is_ended = before.has_active_request(child_id, day) and changed?.status is not some(:waiting | :granted)
+    not is_ended or child == was or has_place_at_home(after, child_id, child, day)
+  })
+}
+
+fn has_place_at_home(db: State, child_id: Str, child: Child, day: Date) -> Bool {
+  attendance.is_expected(db, child_id, day)
+    and db.rooms.get(child.room_id) is some(room)
+    and not db.closures.has((room.center_id, day))
 }
 
 pub fn closed_days_have_no_requests(before: State, after: State) -> Bool {

@@ -161,6 +161,12 @@ pub State is saved_state.Stored {
     )
     proved require kept_one_place
 
+    kept_days = tx.keeps_rule(
+      "a change of enrollment only ends a request if the child then has that day at home",
+      safeguards.enrollment_takes_no_day(before, after),
+    )
+    proved require kept_days
+
     kept_grants = tx.keeps_rule(
       "no later change leaves a granted day over the limits",
       safeguards.earlier_grants_fit(before, after, tx.now),

@@ -290,6 +290,23 @@ test "a child has only one place on a day" {
   expect broken_rule_in(away, "dee", :director, db => enroll(edit db, "cy", [:friday])) is none
 }
 
+test "a change of enrollment only ends a request if the child then has that day at home" {
+  rule = "a change of enrollment only ends a request if the child then has that day at home"
+  var before = small_chain()
+  for id in ["cy", "di"] { visit(edit before, id) }
+  set_status(edit before, "cy", each(:waiting, :granted))
+  expect broken_rule_in(before, "dee", :director, db => reschedule_cy(edit db, :tuesday)) is none
+  expect broken_rule_in(before, "dee", :director, db => reschedule_cy(edit db, :friday)) == rule
+
+  before.closures.put(("maple", tuesday), "Snow")
+  expect broken_rule_in(before, "dee", :director, db => reschedule_cy(edit db, :tuesday)) == rule
+}
+
+fn reschedule_cy(edit db: State, weekday: Weekday) {
+  enroll(edit db, "cy", [weekday])
+  set_status(edit db, "cy", :withdrawn)
+}
+
 test "a closed day has no request that's waiting or granted" {
   rule = "a closed day has no request that's waiting or granted"
   expect broken_rule("dee", :director, db => db.closures.put(("maple", tuesday), "Snow")) == rule
