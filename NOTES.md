@@ -14,7 +14,8 @@
 5. Parents never see other families: no names, addresses, notes, absences or requests.
 6. A child has only one place on a day. They're never both expected in their own room and waiting for or granted that day anywhere.
 7. A closed day has no request that's waiting or granted.
-8. Each person can do only what this table says.
+8. A change to a child's room or regular days only ends a request if they then have that day at their own center.
+9. Each person can do only what this table says.
 
 | Who | Sees | Does |
 |-|-|-|
@@ -35,6 +36,6 @@
 - A day's teachers are saved as so many more or fewer than usual. One who was added stays if the grant is given back, and the desk then points that out. Its warnings cover four weeks.
 - A grant only adds a teacher if that brings the room to the number that the director confirmed. If the day's teachers have changed since, and one more is still needed, they're asked again.
 - A director can cancel a grant. A room can't be removed while it has a request that's waiting or granted.
-- A change to a child's room or regular days applies at once. Their requests follow them to the new room and keep their age in line, and one for a day that has become regular is withdrawn. To change centers, a child is unenrolled and enrolled again.
+- A change to a child's room or regular days applies at once. Their requests follow them to the new room and keep their age in line, and one for a day that has become regular is withdrawn. If their own center is closed on that date, the request stays, and the date counts as given up. To change centers, a child is unenrolled and enrolled again.
 - A room's ages are only used to find sister centers, so a director can enroll a child of any age in it.
 - Parents who have an account are mailed when a request is granted, declined or canceled. A mail that's held up gives the latest answer, even if the room has been removed since.

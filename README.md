@@ -21,6 +21,7 @@ These are checked before any change is saved. It's also proved that no mutation 
 - A day is only taken back if the room is then within those limits.
 - No later change to a room, its teachers or its children leaves a coming granted day over the limits. Those mutations test their own result on every call, and refuse if it's over.
 - No change leaves a child both expected in their own room and waiting for or granted that day, there or at a sister center.
+- A change to a child's room or regular days only ends a request if they're then expected at their own center that day, and it's open.
 - A request isn't granted or declined while an older one waits for the same room and day. One that's new, asked again or moved to a sister center goes to the back of the line.
 - A day isn't closed while it has a waiting or granted request, and a closed day gets none.
 - Only an admin changes a center. Only they or its director change its rooms, teachers, holidays and enrollment, or grant, decline and cancel. Only they or a child's parents ask, withdraw, give up or take back that child's days.

@@ -58,13 +58,15 @@ export mutation update(
   old_room_id = access.enrolled_child(db, user, id).room_id
   details = change.over(details_of(db, user, id))
   child = enrollment(db, user, tx.now, details)
-  if db.room(child.room_id).center_id != db.room(old_room_id).center_id {
+  center_id = db.room(child.room_id).center_id
+  if center_id != db.room(old_room_id).center_id {
     fail calls.invalid("To change centers, unenroll the child and enroll them there.")
   }
 
   db.children.put(id, child)
   db.profiles.put(id, profile(id, details))
   rescheduling.drop_stale_absences(edit db, id, child)
+  rescheduling.keep_holiday_visits(edit db, tx.now, id, center_id)
   rescheduling.carry_requests(edit db, tx.now, id, old_room_id, child.room_id)
   grants.check_still_fit(db, child.room_id, tx.now)
   details_of(db, user, id)

@@ -249,7 +249,8 @@ pub fn Chain.change(edit self, change: Change, kid: Kid, day: Int) -> Bool {
       next.weekdays[Int(kid)] = @toggled(kid, day)
       for date in dates.filter(it => weekday_of(it) == weekday_of(day)) {
         next.away.retain(it => it != (kid, date))
-        if next.is_regular(kid, date) { next.end_request(kid, date) }
+        if not next.is_regular(kid, date) or next.request(kid, date) is none { continue }
+        if @is_open(home, date) { next.end_request(kid, date) } else { next.away.push((kid, date)) }
       }
     }
     :enroll_at_sister => {

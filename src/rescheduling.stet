@@ -2,7 +2,7 @@
 import time { Date }
 import ./attendance
 import ./grants
-import ./records { Child, ChildDay, Request }
+import ./records { Absence, Child, ChildDay, Request }
 import ./state { State }
 
 // If these stayed, they would come back to life when the child next had that weekday.
@@ -15,6 +15,33 @@ pub fn drop_stale_absences(edit db: State, id: Str, child: Child) {
 
   for (_, day) in db.absences.keys_in(:under(id)) {
     if not child.attends(day) { db.absences.remove((id, day)) }
+  }
+}
+
+// A new regular day is no use on a date when the center is closed, so it mustn't end a request at a
+// sister center. That date counts as given up, in case the center opens after all.
+pub fn keep_holiday_visits(edit db: State, now: Moment, id: Str, center_id: Str) {
+  claim identical(db, State { ..old db, absences: db.absences })
+  claim every key: ChildDay {
+    identical(db.absences.row(key), (old db).absences.row(key))
+      or (key.0 == id and db.absences.row(key) is not none)
+  }
+
+  claim every day: Date {
+    if db.closures.has((center_id, day)) { is_settled(db, id, day) }
+  }
+
+  keys = db.requests.keys_in(:under(id))
+  for done, (_, day) in keys {
+    invariant every i in 0..done {
+      if db.closures.has((center_id, keys[i].1)) { is_settled(db, id, keys[i].1) }
+    }
+
+    if db.closures.has((center_id, day))
+        and db.has_active_request(id, day)
+        and attendance.is_expected(db, id, day) {
+      db.absences.put((id, day), Absence { reported_at: now })
+    }
   }
 }
 
