@@ -1,8 +1,12 @@
 import test_tabs { css }
 import server/scenarios { wait }
+import ../share/days { march }
 import ./account { signed_in }
-import ./fixtures { open_site }
+import ./desk
+import ./fixtures { full_on_tuesdays, open_site }
 import ./main { play }
+import ./requests
+import ./rooms
 
 test "the sample has each kind of answer, whichever day it's loaded on" with scenarios, test_tabs {
   play(() => {
@@ -25,5 +29,26 @@ test "removing the sample leaves a real center alone" with scenarios {
     expect admin.send(Server.centers.list()).map(center => center.details.name) == ["Oak"]
     expect cal.day(2).plan is :waiting
     expect admin.send(Server.sample.load("UTC")) fails e and e.message.contains("no centers")
+  })
+}
+
+test "the sample's centers and real ones aren't each other's sisters" with scenarios {
+  play(() => {
+    admin = signed_in("admin")
+    admin.send(Server.sample.load("UTC"))
+    made_up = admin.send(Server.centers.list())
+    (cal, _) = (full_on_tuesdays().0.family("Cal"), open_site("River"))
+    expect cal.day(2).sisters.map(sister => sister.center) == ["River"]
+
+    for center in made_up {
+      for room in admin.send(Server.rooms.list(center.id)) {
+        expect cal.parent.send(Server.requests.ask(cal.id, march(2), "", room.id)) fails e
+          and e.kind is :invalid
+      }
+
+      for request in admin.send(Server.desk.waiting(center.id)) {
+        expect not request.sisters.any(sister => sister.center is "Maple" | "River")
+      }
+    }
   })
 }
