@@ -125,6 +125,14 @@ fn has_place_at_home(db: State, child_id: Str, child: Child, day: Date) -> Bool 
     and not db.closures.has((room.center_id, day))
 }
 
+pub fn coming_requests_stay(before: State, after: State, now: Moment) -> Bool {
+  after.requests.all_changes(before.requests, ((child_id, day), previous, changed) => {
+    (some(was), none) = (previous, changed) else return true
+    today = before.today_in(was.room_id, now) else return true
+    was.status is not :waiting | :granted or day < today or not after.children.has(child_id)
+  })
+}
+
 pub fn closed_days_have_no_requests(before: State, after: State) -> Bool {
   after.closures.all_changes(before.closures, ((center_id, day), _, closure) => {
     closure is none or not line.is_asked_for(after, center_id, day)

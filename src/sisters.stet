@@ -16,6 +16,11 @@ pub fn with_space(db: State, user: User, now: Moment, child_id: Str, day: Date) 
     every sister in result { is_open(db, sister.room_id, day) }
   }
 
+  // A real family is never sent to a made-up center, nor a made-up child to a real one.
+  claim if succeeds {
+    every sister in result { is_same_chain(db, child_id, sister.room_id) }
+  }
+
   months = access.profile(db, user, child_id).born.months_until(day)
   home_id = home_center_id(db, child_id)
   var found = List<Sister>()
@@ -41,6 +46,14 @@ pub fn with_space(db: State, user: User, now: Moment, child_id: Str, day: Date) 
 
 spec fn is_open(db: State, room_id: Str, day: Date) -> Bool {
   db.rooms.row(room_id) is some(room) and db.closures.row((room.center_id, day)) is none
+}
+
+spec fn is_same_chain(db: State, child_id: Str, room_id: Str) -> Bool {
+  db.children.row(child_id) is some(child) and is_in_sample(db, child.room_id) == is_in_sample(db, room_id)
+}
+
+spec fn is_in_sample(db: State, room_id: Str) -> Bool {
+  db.rooms.row(room_id) is some(room) and db.centers.row(room.center_id)?.is_sample == true
 }
 
 // The name of the child's own center, if that isn't this one.

@@ -167,6 +167,12 @@ pub State is saved_state.Stored {
     )
     proved require kept_days
 
+    kept_coming = tx.keeps_rule(
+      "a coming request that's waiting or granted is only deleted with its child",
+      safeguards.coming_requests_stay(before, after, tx.now),
+    )
+    proved require kept_coming
+
     kept_grants = tx.keeps_rule(
       "no later change leaves a granted day over the limits",
       safeguards.earlier_grants_fit(before, after, tx.now),

@@ -4,6 +4,7 @@
 import email { Email }
 import ../share/days { Weekday }
 import ../share/status { Status }
+import ./children
 import ./fixtures { ducklings }
 
 const tuesday = days.march(2)
@@ -306,6 +307,21 @@ fn reschedule_cy(edit db: State, weekday: Weekday) {
   enroll(edit db, "cy", [weekday])
   set_status(edit db, "cy", :withdrawn)
 }
+
+test "a coming request that's waiting or granted is only deleted with its child" {
+  var before = small_chain()
+  set_status(edit before, "cy", each(:waiting, :granted))
+  last_second = time.parse("2027-03-02T23:59:59Z") else panic("that's a time")
+  expect broken_rule_in(before, "zed", :admin, delete_request, now: last_second)
+    == "a coming request that's waiting or granted is only deleted with its child"
+  expect broken_rule_in(before, "zed", :admin, delete_request, now: last_second + 1s) is none
+  expect broken_rule_in(before, "zed", :admin, db => children.erase(edit db, "cy")) is none
+
+  set_status(edit before, "cy", :canceled)
+  expect broken_rule_in(before, "zed", :admin, delete_request) is none
+}
+
+fn delete_request(edit db: State) { db.requests.remove(("cy", tuesday)) }
 
 test "a closed day has no request that's waiting or granted" {
   rule = "a closed day has no request that's waiting or granted"
