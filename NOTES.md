@@ -15,7 +15,8 @@
 6. A child has only one place on a day. They're never both expected in their own room and waiting for or granted that day anywhere.
 7. A closed day has no request that's waiting or granted.
 8. A change to a child's room or regular days only ends a request if they then have that day at their own center.
-9. Each person can do only what this table says.
+9. A coming request that's waiting or granted is only deleted if its child is unenrolled.
+10. Each person can do only what this table says.
 
 | Who | Sees | Does |
 |-|-|-|
@@ -31,7 +32,7 @@
 - Whether a request fits is worked out as if the older ones for its room and day will be granted.
 - A family can ask for a day that's full, or one that they gave up and can't take back. They can't take a day back while they have a request open for it.
 - A child has one request for each day. Asking again, or moving to a sister center, replaces it.
-- A sister center is named when a request doesn't fit now. It has to have a room for the child's age on that day, with a place left after its own requests and no added teacher.
+- A sister center is named when a request doesn't fit now. It has to have a room for the child's age on that day, with a place left after its own requests and no added teacher. The sample's centers and real ones aren't each other's sisters.
 - A sister center's director sees a visitor's name, age, center and the note that was sent to them, but not their calendar, their other notes or their parents' addresses.
 - A day's teachers are saved as so many more or fewer than usual. One who was added stays if the grant is given back, and the desk then points that out. Its warnings cover four weeks.
 - A grant only adds a teacher if that brings the room to the number that the director confirmed. If the day's teachers have changed since, and one more is still needed, they're asked again.

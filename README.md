@@ -23,6 +23,7 @@ These are checked before any change is saved. It's also proved that no mutation 
 - No change leaves a child both expected in their own room and waiting for or granted that day, there or at a sister center.
 - A change to a child's room or regular days only ends a request if they're then expected at their own center that day, and it's open.
 - A request isn't granted or declined while an older one waits for the same room and day. One that's new, asked again or moved to a sister center goes to the back of the line.
+- A coming request that's waiting or granted is only deleted with its child, so no room is removed from under one.
 - A day isn't closed while it has a waiting or granted request, and a closed day gets none.
 - Only an admin changes a center. Only they or its director change its rooms, teachers, holidays and enrollment, or grant, decline and cancel. Only they or a child's parents ask, withdraw, give up or take back that child's days.
 
@@ -31,6 +32,7 @@ Those are rules about changes, so they don't vouch for rows that were already sa
 These are proved too:
 - A room's count is exactly its regulars for that weekday who haven't given up the day, and the children granted it, visitors included. Its teachers are that weekday's usual number, with the day's adjustment.
 - Given a room's numbers, "fits now", "fits with one more teacher" and "can't fit" are each said exactly when they're true. A grant isn't refused for lack of space if the child fits, and no teacher is added needlessly, or beyond the number that the director confirmed.
+- A real child is never offered one of the sample's centers, nor a sample child a real one.
 - A child's calendar is refused to all but their parents, their own director and admins. A center's desk, history, week, rolls, rooms, children and warnings are refused to all but its director and admins. A parent is an account with one of the child's two addresses, whatever its role.
 - Saved names, birth dates and notes can only be read through two functions. They give them to a child's parents, their own director and admins. A sister center's director gets the name and birth date only while the child has a request on their desk or in their records, and only that request's notes. That trusts each caller to pass the real user.
 
@@ -42,7 +44,6 @@ The rest is only tested:
 - That the server accepts what it should, and that the desk, the calendar and the rolls show the right children, fits and sister centers. Generated steps are compared with a plain model of two centers, with visitors, changes of room and regular days, and closures.
 - That the rules above leave no gap between them. Generated edits that no mutation makes are put through them.
 - That a reply which someone may have doesn't give away another family, or show a sister center a visitor's calendar, other notes or parents. Scenes are played twice with a different secret: who is enrolled, away, asking, granted or declined, and each note and reply. A parent can tell that a day has gained or lost space, but not through whom.
-- That a room isn't removed from under a request.
 - Dates, mail, races, lost replies, restarts, and all that the screens show.
 
 ## The code

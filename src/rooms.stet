@@ -68,23 +68,17 @@ export mutation remove(user: User, edit db: State, edit tx: Tx, id: Text, seen: 
     fail calls.invalid("Move this room's children to another room first.")
   }
 
-  today = db.center(room.center_id).today(tx.now)
-  coming = db.requests.all_by(it => it.room).under(id).from((id, today)).values()
-  if coming.any(request => request.status.is_active()) {
-    fail calls.invalid("Decline or cancel the requests for this room first.")
-  }
-
-  erase(edit db, id)
+  erase(edit db, tx.now, id)
 }
 
-// Removes a room that has no children, with its requests.
-pub fn erase(edit db: State, id: Str) {
-  erase_requests(edit db, id)
+// Removes a room that has no children, with its requests. Fails if a family is counting on one.
+pub fn erase(edit db: State, now: Moment, id: Str) {
+  erase_requests(edit db, now, id)
   _ = db.extra_teachers.remove_range(:under(id))
   db.rooms.remove(id)
 }
 
-fn erase_requests(edit db: State, room_id: Str) {
+fn erase_requests(edit db: State, now: Moment, room_id: Str) {
   // Nothing goes but this room's requests and their notes.
   claim identical(db, State { ..old db, requests: db.requests, notes: db.notes })
   claim every key: ChildDay {
@@ -93,10 +87,31 @@ fn erase_requests(edit db: State, room_id: Str) {
       or (db.requests.row(key) is none and (old db).requests.row(key)?.room_id == room_id)
   }
 
-  for key in db.requests.all_by(it => it.room).under(room_id).keys() {
+  claim every key: ChildDay {
+    if is_counted_on(old db, key, now) { db.requests.row(key) is not none }
+  }
+
+  room = db.room(room_id)
+  center = db.center(room.center_id)
+  (today, keys) = (center.today(now), db.requests.all_by(it => it.room).under(room_id).keys())
+  if keys.any(key => key.1 >= today and db.has_active_request(key.0, key.1)) {
+    fail calls.invalid(
+      "Decline or cancel the requests for {room.details.name} at {center.name} first."
+    )
+  }
+
+  for key in keys {
     db.requests.remove(key)
     db.notes.remove(key)
   }
+}
+
+pub spec fn is_counted_on(db: State, key: ChildDay, now: Moment) -> Bool {
+  db.requests.row(key) is some(request)
+    and request.status is :waiting | :granted
+    and db.rooms.row(request.room_id) is some(room)
+    and db.centers.row(room.center_id) is some(center)
+    and key.1 >= center.today(now)
 }
 
 fn check_ages(details: RoomDetails) {

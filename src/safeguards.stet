@@ -113,8 +113,10 @@ fn has_two_places(db: State, key: ChildDay) -> Bool {
 // A family may withdraw a request for any reason, but a change of enrollment has to replace it.
 pub fn enrollment_takes_no_day(before: State, after: State) -> Bool {
   after.requests.all_changes(before.requests, ((child_id, day), _, changed) => {
-    (some(was), some(child)) = (before.children.get(child_id), after.children.get(child_id)) else return true
-    is_ended = before.has_active_request(child_id, day) and changed?.status is not some(:waiting | :granted)
+    (some(was), some(child)) =
+      (before.children.get(child_id), after.children.get(child_id)) else return true
+    is_ended =
+      before.has_active_request(child_id, day) and changed?.status is not some(:waiting | :granted)
     not is_ended or child == was or has_place_at_home(after, child_id, child, day)
   })
 }

@@ -31,14 +31,14 @@ export mutation load(staff: Staff, edit db: State, edit tx: Tx, zone: Text) {
   }
 }
 
-export mutation clear(_: Staff, edit db: State) {
+export mutation clear(_: Staff, edit db: State, edit tx: Tx) {
   center_ids = db.centers.all().keys().filter(id => db.center(id).is_sample)
   room_ids = center_ids.flat_map(id => db.rooms.all_with_key(it => it.center, id).keys())
   child_ids = room_ids.flat_map(id => attendance.enrolled_ids(db, id))
-  erase(edit db, child_ids, room_ids, center_ids)
+  erase(edit db, tx.now, child_ids, room_ids, center_ids)
 }
 
-fn erase(edit db: State, child_ids: [Text], room_ids: [Text], center_ids: [Text]) {
+fn erase(edit db: State, now: Moment, child_ids: [Text], room_ids: [Text], center_ids: [Text]) {
   // Rows are removed and never altered. Teachers only go with their room, and an absence with its
   // child.
   claim every key: CenterDay {
@@ -70,7 +70,13 @@ fn erase(edit db: State, child_ids: [Text], room_ids: [Text], center_ids: [Text]
     db.children.row(key.0) is none or identical(db.absences.row(key), (old db).absences.row(key))
   }
 
+  claim every key: ChildDay {
+    if rooms.is_counted_on(old db, key, now) and db.children.row(key.0) is not none {
+      db.requests.row(key) is not none
+    }
+  }
+
   for id in child_ids { children.erase(edit db, id) }
-  for id in room_ids { rooms.erase(edit db, id) }
+  for id in room_ids { rooms.erase(edit db, now, id) }
   for id in center_ids { centers.erase(edit db, id) }
 }

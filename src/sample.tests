@@ -3,8 +3,9 @@ import server/scenarios { wait }
 import ../share/days { march }
 import ./account { signed_in }
 import ./desk
-import ./fixtures { full_on_tuesdays, open_site }
+import ./fixtures { ducklings, full_on_tuesdays, open_site }
 import ./main { play }
+import ./records { Child, Request, Room }
 import ./requests
 import ./rooms
 
@@ -51,4 +52,31 @@ test "the sample's centers and real ones aren't each other's sisters" with scena
       }
     }
   })
+}
+
+// No mutation makes such a request, but one may have been saved by an earlier release.
+test "the sample isn't removed from under a real child's request" {
+  var db = State {}
+  for (id, is_sample) in [("real", false), ("made-up", true)] {
+    db.centers.put(id, Center { name: id, phone: "", zone: "UTC", director_id: none, is_sample })
+    db.rooms.put(id, Room { center_id: id, details: ducklings })
+  }
+
+  now = Moment.epoch()
+  db.children.put("cal", Child {
+    room_id: "real",
+    weekdays: [],
+    parent_email: none,
+    second_email: none,
+  })
+
+  db.requests.put(("cal", march(2)), Request {
+    room_id: "made-up",
+    status: :granted,
+    ticket: 0,
+    asked_at: now,
+  })
+
+  expect erase(edit db, now, [], ["made-up"], ["made-up"]) fails e
+    and e.message == "Decline or cancel the requests for Ducklings at made-up first."
 }

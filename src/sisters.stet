@@ -10,7 +10,7 @@ import ./state { State }
 pub data Sister { key room_id: Text, room: Text, center: Text, phone: Text }
 
 // The other centers that could take the child with the teachers that they have, even after
-// granting all of their own requests. Each is listed once.
+// granting all of their own requests. Each is listed once. The sample is a chain of its own.
 pub fn with_space(db: State, user: User, now: Moment, child_id: Str, day: Date) -> List<Sister> {
   claim if succeeds {
     every sister in result { is_open(db, sister.room_id, day) }
@@ -23,11 +23,14 @@ pub fn with_space(db: State, user: User, now: Moment, child_id: Str, day: Date) 
 
   months = access.profile(db, user, child_id).born.months_until(day)
   home_id = home_center_id(db, child_id)
+  is_sample = db.center(home_id).is_sample
   var found = List<Sister>()
   for (center_id, center) in db.centers.all().to_list() {
     invariant every sister in found { is_open(db, sister.room_id, day) }
+    invariant every sister in found { is_same_chain(db, child_id, sister.room_id) }
 
-    if home_id == center_id or opening.refusal(db, center_id, day, now) is not none { continue }
+    if center_id == home_id or center.is_sample != is_sample { continue }
+    if opening.refusal(db, center_id, day, now) is not none { continue }
     rooms = db.rooms.all_with_key(it => it.center, center_id).to_list()
     (room_id, room) = rooms.first_where(((id, candidate)) => {
       candidate.suits_age(months) and line.fit(db, id, day, db.next_ticket) is :fits
@@ -49,7 +52,8 @@ spec fn is_open(db: State, room_id: Str, day: Date) -> Bool {
 }
 
 spec fn is_same_chain(db: State, child_id: Str, room_id: Str) -> Bool {
-  db.children.row(child_id) is some(child) and is_in_sample(db, child.room_id) == is_in_sample(db, room_id)
+  db.children.row(child_id) is some(child)
+    and is_in_sample(db, child.room_id) == is_in_sample(db, room_id)
 }
 
 spec fn is_in_sample(db: State, room_id: Str) -> Bool {
