@@ -5,6 +5,12 @@
 - **When is a day "needed for another child"?** We take it to mean that the room has no free place left that day. A request that's only waiting doesn't stop a family from taking their day back.
 - **What if the director's own records put a room over its limits,** as when a teacher is ill? If an extra day has been granted there, the change is refused until that grant is canceled. Otherwise it's saved, since it's a fact, and the day is flagged.
 - **How long may a sister center know a visitor?** Its history lists requests that were withdrawn or declined, so its director keeps the child's name and that one request's notes. That ends if the family moves the request or asks again elsewhere.
+- **Should a family be told when a new regular day ends their grant?** They aren't, since they still have the day. But if the director ticked that weekday by mistake and clears it, the grant doesn't come back, and nobody is told. Likewise, clearing a weekday and ticking it again forgets the days that were given up. A mail, or a question to the director, would guard against both.
+- **Does a substitute stay counted when the usual teachers go up?** They do. If one was added for March 9 and is then hired for every Tuesday, March 9 counts them twice until the director corrects it, and grants can rely on that. Saving a day's whole number instead would miss a teacher who has left.
+- **Should a visitor's own center be named as a sister?** It isn't. If their request can't fit at River and a place has opened at home, River's desk says that no sister center has space, and the family only finds the place by withdrawing.
+- **May a grant that follows a child to a new room take the place that an older request there is waiting for?** It may, since it's a promise. The other choice is to refuse the move until that request is answered.
+- **Does a demoted director lose their centers for good?** Only while they're a parent. The center reads "Not appointed" meanwhile, but making them a director again, even for another center, gives it back.
+- **Should a family be asked before their note goes with a moved request?** They aren't, so a sister center reads what was written for their own director.
 
 ## Rules that always hold
 1. A grant never takes a room over its size or its limit per teacher, even when two are made at once.
@@ -28,7 +34,7 @@
 ## Other rules
 - Care is by the whole day, Monday to Friday. A day can be planned from 26 weeks ahead until midnight on that day, in the center's time zone.
 - A center's time zone can't be changed at an hour when that would bring back a past day that has a waiting or granted request.
-- A child's parents are whoever has an account with one of the two addresses that the director listed.
+- A child's parents are whoever has an account with one of the two addresses that the director listed. An address with accented letters can't be listed. The director is shown whether a listed address has an account.
 - Whether a request fits is worked out as if the older ones for its room and day will be granted.
 - A family can ask for a day that's full, or one that they gave up and can't take back. They can't take a day back while they have a request open for it.
 - A child has one request for each day. Asking again, or moving to a sister center, replaces it.

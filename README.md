@@ -22,7 +22,7 @@ These are checked before any change is saved. It's also proved that no mutation 
 - No later change to a room, its teachers or its children leaves a coming granted day over the limits. Those mutations test their own result on every call, and refuse if it's over.
 - No change leaves a child both expected in their own room and waiting for or granted that day, there or at a sister center.
 - A change to a child's room or regular days only ends a request if they're then expected at their own center that day, and it's open.
-- A request isn't granted or declined while an older one waits for the same room and day. One that's new, asked again or moved to a sister center goes to the back of the line.
+- A request isn't granted or declined while an older one waits for the same room and day. One that's new, asked again or moved to a sister center goes to the back of the line. A grant that follows its child to another room doesn't wait in that room's line.
 - A coming request that's waiting or granted is only deleted with its child, so no room is removed from under one.
 - A day isn't closed while it has a waiting or granted request, and a closed day gets none.
 - Only an admin changes a center. Only they or its director change its rooms, teachers, holidays and enrollment, or grant, decline and cancel. Only they or a child's parents ask, withdraw, give up or take back that child's days.
@@ -37,11 +37,12 @@ These are proved too:
 - Saved names, birth dates and notes can only be read through two functions. They give them to a child's parents, their own director and admins. A sister center's director gets the name and birth date only while the child has a request on their desk or in their records, and only that request's notes. That trusts each caller to pass the real user.
 
 These are checked before any change is saved, and aren't proved:
-- Only an admin changes someone else's account.
+- Only an admin changes the name or address that's saved for someone else.
 - A room's center, a child's room, an absence's child, and a request's room and child all exist.
 
 The rest is only tested:
 - That the server accepts what it should, and that the desk, the calendar and the rolls show the right children, fits and sister centers. Generated steps are compared with a plain model of two centers, with visitors, changes of room and regular days, and closures.
+- That only an admin gives roles, invites people and disables them.
 - That the rules above leave no gap between them. Generated edits that no mutation makes are put through them.
 - That a reply which someone may have doesn't give away another family, or show a sister center a visitor's calendar, other notes or parents. Scenes are played twice with a different secret: who is enrolled, away, asking, granted or declined, and each note and reply. A parent can tell that a day has gained or lost space, but not through whom.
 - Dates, mail, races, lost replies, restarts, and all that the screens show.
