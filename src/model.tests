@@ -10,7 +10,7 @@ import ./closures
 import ./desk
 import ./fixtures { Family, Site, open_site, toddler }
 import ./main { play }
-import ./plain_chain { Chain, Change, Kid, Move, Place, dates }
+import ./plain_chain { Chain, Change, Kid, Move, Place, dates, weekday_of }
 import ./records { RoomDetails }
 import ./requests
 import ./roll
@@ -54,7 +54,7 @@ type Game { model: Chain, sites: List<Site>, child_ids: List<Text> }
 
 fn Game.new() -> Game {
   model = Chain {}
-  details = Place.all.map(place => room_details(place, model.sizes[Int(place)]))
+  details = Place.all.map(place => room_details(model, place))
   maple = open_site("Maple", room: details[0])
   owls = Site { ..maple, room_id: maple.director.send(Server.rooms.add(maple.id, details[1])) }
   sites: List<Site> = [maple, owls, open_site("River", room: details[2])]
@@ -63,14 +63,16 @@ fn Game.new() -> Game {
   Game { model, sites, child_ids }
 }
 
-fn room_details(place: Place, max_size: Int) -> RoomDetails {
+fn room_details(model: Chain, place: Place) -> RoomDetails {
+  tuesday = model.usual_teachers(place, :tuesday)
+  wednesday = model.usual_teachers(place, :wednesday)
   RoomDetails {
     name: place.name,
     from_months: place.from_months,
     until_months: 36,
     per_teacher: place.per_teacher,
-    max_size,
-    teachers: Teachers { ..Teachers.every_day(1), wednesday: place.on_wednesdays },
+    max_size: model.sizes[Int(place)],
+    teachers: Teachers { ..Teachers.every_day(1), tuesday, wednesday },
   }
 }
 
@@ -164,9 +166,13 @@ fn Game.send_change(edit self, change: Change, kid: Kid, day: Int) fails calls.C
       home.director.send(Server.children.remove(family.id, Seen.of(saved)))
       @child_ids[Int(kid)] = abroad.enroll(kid.title)
     }
-    :resize(size) => {
-      resizing = Edit.of(room_details(place, @model.sizes[Int(place)]), room_details(place, size))
-      _ = home.director.send(Server.rooms.update(home.room_id, resizing))
+    :resize(size) => @send_room(place, room => { room.max_size = size })
+    :set_usual(count) | :add_teacher_and_set_usual(count) => {
+      if change is not :set_usual(_) { @send_move(:set_teachers(2), kid, day) }
+      @send_room(place, room => match weekday_of(day) {
+        :tuesday => room.teachers.tuesday = count
+        else => room.teachers.wednesday = count
+      })
     }
     :toggle_closure => if @model.closed.has((place.center, day)) {
       home.director.send(Server.closures.reopen(home.id, march(day)))
@@ -174,6 +180,13 @@ fn Game.send_change(edit self, change: Change, kid: Kid, day: Int) fails calls.C
       home.director.send(Server.closures.close(home.id, march(day), "Snow"))
     }
   }
+}
+
+fn Game.send_room(self, place: Place, make_edit: fn(edit RoomDetails)) {
+  (site, saved) = (@sites[Int(place)], room_details(@model, place))
+  var changed = copy saved
+  make_edit(edit changed)
+  _ = site.director.send(Server.rooms.update(site.room_id, Edit.of(saved, changed)))
 }
 
 fn Game.send_enrollment(self, kid: Kid, place: Place, weekdays: List<Weekday>) {

@@ -15,7 +15,7 @@ pub table Kid | title: Str {
   eli         | "Eli"
 }
 
-// Center 0 is Maple, and 1 is River. Each room has one teacher on Tuesdays.
+// Center 0 is Maple, and 1 is River. Each room starts with one teacher on Tuesdays.
 pub table Place | center: Int | from_months: Int | per_teacher: Int | on_wednesdays: Int {
   ducklings     | 0           | 12               | 2                | 1
   owls          | 0           | 24               | 1                | 2
@@ -47,6 +47,8 @@ pub type Change =
   | toggle_weekday
   | enroll_at_sister
   | resize(SmallSize)
+  | set_usual(FewTeachers)
+  | add_teacher_and_set_usual(FewTeachers)
   | toggle_closure
 
 // A request that's waiting or granted.
@@ -58,13 +60,14 @@ pub data Chain {
   homes: List<Place> = [:ducklings, :ducklings, :ducklings, :ducklings, :otters],
   weekdays: List<List<Weekday>> = [[:tuesday], [:tuesday, :wednesday], [], [], [:tuesday]],
   sizes: List<Int> = [3, 2, 2],
+  usual: Map<(Place, Weekday), Int> = Map(),
   staffed: Map<(Place, Int), Int> = Map(),
   closed: List<(Int, Int)> = [],
   away: List<(Kid, Int)> = [],
   requests: List<Asking> = [],
 }
 
-fn weekday_of(day: Int) -> Weekday {
+pub fn weekday_of(day: Int) -> Weekday {
   if day == 10 { :wednesday } else { :tuesday }
 }
 
@@ -110,8 +113,13 @@ pub fn Chain.children(self, place: Place, day: Int) -> Int {
   @regulars(place, day).size + @extras(place, day).size
 }
 
+pub fn Chain.usual_teachers(self, place: Place, weekday: Weekday) -> Int {
+  @usual.get((place, weekday)) else (if weekday is :wednesday { place.on_wednesdays } else { 1 })
+}
+
+// A day can be more teachers short than a lowered usual number has.
 pub fn Chain.teachers(self, place: Place, day: Int) -> Int {
-  @staffed.get((place, day)) else (if day == 10 { place.on_wednesdays } else { 1 })
+  max(0, @staffed.get((place, day)) else @usual_teachers(place, weekday_of(day)))
 }
 
 // What it would take to hold so many more children.
@@ -260,6 +268,17 @@ pub fn Chain.change(edit self, change: Change, kid: Kid, day: Int) -> Bool {
       next.requests.retain(it => it.kid != kid)
     }
     :resize(size) => next.sizes[Int(home)] = size
+    :set_usual(count) => {
+      was = @usual_teachers(home, weekday_of(day))
+      next.usual[(home, weekday_of(day))] = count
+      for date in dates.filter(it => weekday_of(it) == weekday_of(day)) {
+        had = @staffed.get((home, date)) else continue
+        next.staffed[(home, date)] =
+          if count > was and had > was { max(had, count) } else { had + count - was }
+      }
+    }
+    :add_teacher_and_set_usual(count) =>
+      return @apply(:set_teachers(2), kid, day) and @change(:set_usual(count), kid, day)
     :toggle_closure => if @closed.has((home.center, day)) {
       next.closed.retain(it => it != (home.center, day))
     } else {

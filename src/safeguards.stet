@@ -3,7 +3,7 @@ import time { Date }
 import ./attendance { is_within_limits }
 import ./grants
 import ./line
-import ./records { Child, ChildDay, Request }
+import ./records { Child, ChildDay, Request, Room, RoomDay }
 import ./state { State }
 
 pub fn grants_fit(before: State, after: State) -> Bool {
@@ -25,6 +25,25 @@ pub fn earlier_grants_fit(before: State, after: State, now: Moment) -> Bool {
       child = changed else return true
       keeps_grants(after, child.room_id, now)
     })
+}
+
+// Someone who was added for a day may be the one who has since been hired. So a change that raises
+// the usual teachers takes no coming day above both what it had and the new usual number.
+pub fn teachers_count_once(before: State, after: State, now: Moment) -> Bool {
+  after.rooms.all_changes(before.rooms, (id, previous, changed) => {
+    (some(was), some(room)) = (previous, changed) else return true
+    today = after.today_in(id, now) else return true
+    after.extra_teachers.keys_in(:under(id)).all(key => {
+      usual = room.usual_teachers(key.1)
+      key.1 < today
+        or usual <= was.usual_teachers(key.1)
+        or teachers_on(after, room, key) <= max(teachers_on(before, was, key), usual)
+    })
+  })
+}
+
+fn teachers_on(db: State, room: Room, key: RoomDay) -> Int {
+  room.usual_teachers(key.1) + (db.extra_teachers.get(key) else 0)
 }
 
 // The rules here leave out days that are over, so a new time zone mustn't bring one back.

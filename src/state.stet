@@ -179,6 +179,12 @@ pub State is saved_state.Stored {
     )
     proved require kept_grants
 
+    kept_teachers = tx.keeps_rule(
+      "a rise in the usual teachers never counts an added teacher on top of a new one",
+      safeguards.teachers_count_once(before, after, tx.now),
+    )
+    proved require kept_teachers
+
     kept_past = tx.keeps_rule(
       "a new time zone doesn't reopen a past request",
       safeguards.past_requests_stay_past(before, after, tx.now),

@@ -259,6 +259,25 @@ fn shrink_room(edit db: State) {
   _ = db.rooms.update("room", room => { room.details.max_size = 1 })
 }
 
+test "a rise in the usual teachers never counts an added teacher on top of a new one" {
+  rule = "a rise in the usual teachers never counts an added teacher on top of a new one"
+  var before = small_chain()
+  before.extra_teachers.put(("room", tuesday), 2)
+  last_second = time.parse("2027-03-02T23:59:59Z") else panic("that's a time")
+  expect broken_rule_in(before, "dee", :director, hire, now: last_second) == rule
+  expect broken_rule_in(before, "dee", :director, hire, now: last_second + 1s) is none
+  counted_once = broken_rule_in(before, "dee", :director, db => {
+    hire(edit db)
+    db.extra_teachers.put(("room", tuesday), 1)
+  })
+
+  expect counted_once is none
+}
+
+fn hire(edit db: State) {
+  _ = db.rooms.update("room", room => { room.details.teachers.tuesday = 2 })
+}
+
 test "a new time zone doesn't reopen a past request" {
   now = time.parse("2027-03-03T01:00:00Z") else panic("that's a time")
   var before = small_chain()
