@@ -6,7 +6,6 @@
 - **What if the director's own records put a room over its limits,** as when a teacher is ill? If an extra day has been granted there, the change is refused until that grant is canceled. Otherwise it's saved, since it's a fact, and the day is flagged.
 - **How long may a sister center know a visitor?** Its history lists requests that were withdrawn or declined, so its director keeps the child's name and that one request's notes. That ends if the family moves the request or asks again elsewhere.
 - **Should a family be told when a new regular day ends their grant?** They aren't, since they still have the day. But if the director ticked that weekday by mistake and clears it, the grant doesn't come back, and nobody is told. Likewise, clearing a weekday and ticking it again forgets the days that were given up. A mail, or a question to the director, would guard against both.
-- **Does a substitute stay counted when the usual teachers go up?** They do. If one was added for March 9 and is then hired for every Tuesday, March 9 counts them twice until the director corrects it, and grants can rely on that. Saving a day's whole number instead would miss a teacher who has left.
 - **Should a visitor's own center be named as a sister?** It isn't. If their request can't fit at River and a place has opened at home, River's desk says that no sister center has space, and the family only finds the place by withdrawing.
 - **May a grant that follows a child to a new room take the place that an older request there is waiting for?** It may, since it's a promise. The other choice is to refuse the move until that request is answered.
 - **Does a demoted director lose their centers for good?** Only while they're a parent. The center reads "Not appointed" meanwhile, but making them a director again, even for another center, gives it back.
@@ -22,7 +21,8 @@
 7. A closed day has no request that's waiting or granted.
 8. A change to a child's room or regular days only ends a request if they then have that day at their own center.
 9. A coming request that's waiting or granted is only deleted if its child is unenrolled.
-10. Each person can do only what this table says.
+10. A rise in the usual teachers never counts an added teacher on top of a new one.
+11. Each person can do only what this table says.
 
 | Who | Sees | Does |
 |-|-|-|
@@ -41,6 +41,7 @@
 - A sister center is named when a request doesn't fit now. It has to have a room for the child's age on that day, with a place left after its own requests and no added teacher. The sample's centers and real ones aren't each other's sisters.
 - A sister center's director sees a visitor's name, age, center and the note that was sent to them, but not their calendar, their other notes or their parents' addresses.
 - A day's teachers are saved as so many more or fewer than usual. One who was added stays if the grant is given back, and the desk then points that out. Its warnings cover four weeks.
+- When a weekday's usual teachers go up, each coming day with added teachers, closed or not, counts the greater of what it had and the new usual number. A day with teachers out stays that many short of the usual number. Lowering the usual number lowers each day by as many.
 - A grant only adds a teacher if that brings the room to the number that the director confirmed. If the day's teachers have changed since, and one more is still needed, they're asked again.
 - A director can cancel a grant. A room can't be removed while it has a request that's waiting or granted.
 - A change to a child's room or regular days applies at once. Their requests follow them to the new room and keep their age in line, and one for a day that has become regular is withdrawn. If their own center is closed on that date, the request stays, and the date counts as given up. To change centers, a child is unenrolled and enrolled again.

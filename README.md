@@ -20,6 +20,7 @@ These are checked before any change is saved. It's also proved that no mutation 
 - A grant leaves its room within its size and its limit per teacher.
 - A day is only taken back if the room is then within those limits.
 - No later change to a room, its teachers or its children leaves a coming granted day over the limits. Those mutations test their own result on every call, and refuse if it's over.
+- A rise in a room's usual teachers takes no coming day above both what it had and the new usual number.
 - No change leaves a child both expected in their own room and waiting for or granted that day, there or at a sister center.
 - A change to a child's room or regular days only ends a request if they're then expected at their own center that day, and it's open.
 - A request isn't granted or declined while an older one waits for the same room and day. One that's new, asked again or moved to a sister center goes to the back of the line. A grant that follows its child to another room doesn't wait in that room's line.
@@ -41,7 +42,7 @@ These are checked before any change is saved, and aren't proved:
 - A room's center, a child's room, an absence's child, and a request's room and child all exist.
 
 The rest is only tested:
-- That the server accepts what it should, and that the desk, the calendar and the rolls show the right children, fits and sister centers. Generated steps are compared with a plain model of two centers, with visitors, changes of room and regular days, and closures.
+- That the server accepts what it should, and that the desk, the calendar and the rolls show the right children, fits and sister centers. Generated steps are compared with a plain model of two centers, with visitors, changes of room, regular days and usual teachers, and closures.
 - That only an admin gives roles, invites people and disables them.
 - That the rules above leave no gap between them. Generated edits that no mutation makes are put through them.
 - That a reply which someone may have doesn't give away another family, or show a sister center a visitor's calendar, other notes or parents. Scenes are played twice with a different secret: who is enrolled, away, asking, granted or declined, and each note and reply. A parent can tell that a day has gained or lost space, but not through whom.

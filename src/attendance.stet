@@ -28,6 +28,10 @@ pub fn count_regulars(db: State, room_id: Str, day: Date) -> Int {
 }
 
 pub fn count_extras(db: State, room_id: Str, day: Date) -> Int {
+  claim if result > 0 {
+    any key: ChildDay { is_extra_in(db, room_id, day, key) }
+  }
+
   db.requests.count_by(it => it.granted, (room_id, day))
 }
 

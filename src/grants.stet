@@ -44,6 +44,13 @@ pub spec fn is_granted(db: State, key: ChildDay, room_id: Str) -> Bool {
 pub fn check_still_fit(db: State, room_id: Str, now: Moment) {
   claim succeeds
     == coming_days(db, room_id, now).all(day => attendance.is_within_limits(db, room_id, day))
+  claim if succeeds and db.today_in(room_id, now) is some(first) {
+    every day: Date {
+      if day >= first and attendance.count_extras(db, room_id, day) > 0 {
+        attendance.is_within_limits(db, room_id, day)
+      }
+    }
+  }
 
   for day in coming_days(db, room_id, now) { check_day(db, room_id, day) }
 }

@@ -273,8 +273,11 @@ pub fn Chain.change(edit self, change: Change, kid: Kid, day: Int) -> Bool {
       next.usual[(home, weekday_of(day))] = count
       for date in dates.filter(it => weekday_of(it) == weekday_of(day)) {
         had = @staffed.get((home, date)) else continue
-        next.staffed[(home, date)] =
-          if count > was and had > was { max(had, count) } else { had + count - was }
+        next.staffed[(home, date)] = if count > was and had > was {
+          max(had, count)
+        } else {
+          had + count - was
+        }
       }
     }
     :add_teacher_and_set_usual(count) =>

@@ -1,11 +1,13 @@
 // A center's rooms, with their sizes, ratios and usual teachers.
 import calls { Edit, Seen }
+import time { Date }
 import server/backend { Tx, User }
 import ../share/days { Weekday }
 import ../share/occupancy { Occupancy }
 import ./access
+import ./attendance
 import ./grants
-import ./records { ChildDay, Room, RoomDetails }
+import ./records { ChildDay, Room, RoomDay, RoomDetails }
 import ./rights
 import ./state { State }
 
@@ -56,9 +58,50 @@ export mutation update(
   room = access.room(db, user, id)
   details = change.over(room.details)
   check_ages(details)
-  db.rooms.put(id, Room { ..room, details })
+  changed = Room { ..room, details }
+  db.rooms.put(id, changed)
+  absorb_added_teachers(edit db, db.center(room.center_id).today(tx.now), id, room, changed)
   grants.check_still_fit(db, id, tx.now)
   details
+}
+
+// Someone who was added for a day may be the one who has now been hired. So when the usual teachers
+// go up, such a day counts the greater of what it had and the new usual number.
+fn absorb_added_teachers(edit db: State, today: Date, id: Str, was: Room, room: Room) {
+  claim identical(db, State { ..old db, extra_teachers: db.extra_teachers })
+  claim every key: RoomDay {
+    if key.0 == id and key.1 >= today {
+      is_absorbed(old db, db, key, was, room)
+    } else {
+      identical(db.extra_teachers.row(key), (old db).extra_teachers.row(key))
+    }
+  }
+
+  keys = db.extra_teachers.keys_in(:under(id))
+  for done, key in keys {
+    invariant every other: RoomDay {
+      if keys[..done].has(other) and other.1 >= today {
+        is_absorbed(old db, db, other, was, room)
+      } else {
+        identical(db.extra_teachers.row(other), (old db).extra_teachers.row(other))
+      }
+    }
+
+    added = attendance.extra_teachers(db, id, key.1)
+    hired = room.usual_teachers(key.1) - was.usual_teachers(key.1)
+    if key.1 >= today and added > 0 and hired > 0 {
+      db.extra_teachers.put(key, max(0, added - hired))
+    }
+  }
+}
+
+spec fn is_absorbed(before: State, after: State, key: RoomDay, was: Room, room: Room) -> Bool {
+  (old_usual, usual) = (Int(was.usual_teachers(key.1)), Int(room.usual_teachers(key.1)))
+  match (before.extra_teachers.row(key), after.extra_teachers.row(key)) {
+    (some(added), some(left)) if added > 0 and usual > old_usual =>
+      usual + left == max(old_usual + added, usual)
+    (previous, current) => identical(previous, current)
+  }
 }
 
 export mutation remove(user: User, edit db: State, edit tx: Tx, id: Text, seen: Seen<RoomDetails>) {

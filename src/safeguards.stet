@@ -3,7 +3,7 @@ import time { Date }
 import ./attendance { is_within_limits }
 import ./grants
 import ./line
-import ./records { Child, ChildDay, Request, Room, RoomDay }
+import ./records { Child, ChildDay, Request }
 import ./state { State }
 
 pub fn grants_fit(before: State, after: State) -> Bool {
@@ -34,16 +34,12 @@ pub fn teachers_count_once(before: State, after: State, now: Moment) -> Bool {
     (some(was), some(room)) = (previous, changed) else return true
     today = after.today_in(id, now) else return true
     after.extra_teachers.keys_in(:under(id)).all(key => {
-      usual = room.usual_teachers(key.1)
-      key.1 < today
-        or usual <= was.usual_teachers(key.1)
-        or teachers_on(after, room, key) <= max(teachers_on(before, was, key), usual)
+      (old_usual, usual) = (was.usual_teachers(key.1), room.usual_teachers(key.1))
+      had: Int = old_usual + (before.extra_teachers.get(key) else 0)
+      has: Int = usual + (after.extra_teachers.get(key) else 0)
+      key.1 < today or usual <= old_usual or has <= max(had, usual)
     })
   })
-}
-
-fn teachers_on(db: State, room: Room, key: RoomDay) -> Int {
-  room.usual_teachers(key.1) + (db.extra_teachers.get(key) else 0)
 }
 
 // The rules here leave out days that are over, so a new time zone mustn't bring one back.
