@@ -1,0 +1,79 @@
+import test_tabs { BrowserTab, css }
+import server/scenarios { Checkpoint, checkpoint, wait }
+import ./fixtures { open_site }
+import ./main { play }
+
+// Ticks or clears one of the child's regular days, and presses Save.
+fn toggle(tab: BrowserTab, name: Str, weekday: Str) {
+  tab.click("Change {name}")
+  tab.click("Edit")
+  tab.click(weekday)
+  tab.click("Save")
+}
+
+// The text of each mail that has gone to this parent, once there has been time to send it.
+fn mails(since: Checkpoint, name: Str) -> List<Text> {
+  wait(1m)
+  since.outgoing_calls("MAIL {name}@example.com").map(mail => mail.body)
+}
+
+fn question(tab: BrowserTab) -> Text { tab.texts(css("[role=alertdialog]")).join("") }
+
+test "a new regular day only ends requests once the director says yes, and the family is mailed"
+    with scenarios, test_tabs {
+  play(() => {
+    maple = open_site("Maple")
+    cal = maple.family("Cal", [:monday])
+    for day in [9, 16] { cal.ask(day) }
+    maple.grant(cal, 9)
+    wait(1m)
+    (tab, since) = (maple.open("children"), checkpoint())
+    toggle(tab, "Cal", "Tue")
+    expect (cal.day(9).plan, cal.day(16).plan) == (:granted, :waiting)
+    expect question(tab).contains("ends their requests for Tue, Mar 9; Tue, Mar 16.")
+    tab.click("Go back")
+    expect (cal.day(9).plan, cal.day(16).plan, cal.day(23).plan) == (:granted, :waiting, :at_home)
+    expect mails(since, "cal").is_empty()
+
+    tab.click("Save")
+    tab.click("Yes, change their days")
+    expect tab.is_visible("Mon, Tue")
+    expect (cal.request(9).status, cal.request(16).status) == (:withdrawn, :withdrawn)
+    [first] = mails(since, "cal") else panic("one mail should have gone")
+    expect first.contains("regular days at Maple were changed to: Monday, Tuesday.")
+    expect first.contains("Tue, Mar 9; Tue, Mar 16") and not first.contains("Cal")
+
+    toggle(tab, "Cal", "Tue")
+    expect question(tab) == "" and cal.day(9).plan is :at_home
+    [_, second] = mails(since, "cal") else panic("one more mail should have gone")
+    expect second.contains("regular days at Maple were changed to: Monday.")
+    expect not second.contains("Tue")
+  })
+}
+
+test "a director is asked again if another day is given up before they say yes"
+    with scenarios, test_tabs {
+  play(() => {
+    maple = open_site("Maple")
+    ava = maple.family("Ava", [:monday, :tuesday])
+    ava.give_up(15)
+    (tab, since) = (maple.open("children"), checkpoint())
+    toggle(tab, "Ava", "Mon")
+    expect ava.day(15).plan is :given_up
+    expect question(tab).contains("forgets that they gave up Mon, Mar 15.")
+    ava.give_up(22)
+    tab.click("Yes, change their days")
+    expect (ava.day(15).plan, ava.day(22).plan) == (:given_up, :given_up)
+    expect question(tab).contains("forgets that they gave up Mon, Mar 15; Mon, Mar 22.")
+    tab.click("Yes, change their days")
+    expect (ava.day(15).plan, ava.day(22).plan) == (:at_home, :at_home)
+    [mail] = mails(since, "ava") else panic("one mail should have gone")
+    expect mail.contains("changed to: Tuesday.") and mail.contains("Mon, Mar 15; Mon, Mar 22")
+
+    tab.click("Change Ava")
+    tab.click("Edit")
+    tab.type("Name", "Avah")
+    tab.click("Save")
+    expect tab.is_visible("Avah") and question(tab) == "" and mails(since, "ava").size == 1
+  })
+}
