@@ -8,7 +8,7 @@ import server/private_rows { Private }
 import ../share/days { Weekday }
 import ./access
 import ./grants
-import ./records { Child, Name, Profile }
+import ./records { Child, ChildDay, Name, Profile }
 import ./rescheduling
 import ./rights
 import ./state { State }
@@ -48,13 +48,22 @@ export mutation enroll(user: User, edit db: State, edit tx: Tx, details: ChildDe
   id
 }
 
+// `confirmed` has the dates on which the director has agreed to undo what the family had planned.
 export mutation update(
   user: User,
   edit db: State,
   edit tx: Tx,
   id: Text,
   change: Edit<ChildDetails>,
+  confirmed: List<Date> = [],
 ) -> ChildDetails {
+  // No request ends, and no coming day that was given up is forgotten, on any other date.
+  claim if succeeds {
+    every key: ChildDay {
+      if is_lost(old db, db, key, tx.now) { key.0 == id and confirmed.has(key.1) }
+    }
+  }
+
   old_room_id = access.enrolled_child(db, user, id).room_id
   details = change.over(details_of(db, user, id))
   child = enrollment(db, user, tx.now, details)
@@ -70,6 +79,17 @@ export mutation update(
   rescheduling.carry_requests(edit db, tx.now, id, old_room_id, child.room_id)
   grants.check_still_fit(db, child.room_id, tx.now)
   details_of(db, user, id)
+}
+
+spec fn is_lost(before: State, after: State, key: ChildDay, now: Moment) -> Bool {
+  is_ended = before.requests.row(key)?.status is some(:waiting | :granted)
+    and after.requests.row(key)?.status != before.requests.row(key)?.status
+  is_forgotten = before.absences.row(key) is not none and after.absences.row(key) is none
+  is_over = before.children.row(key.0) is some(child)
+    and before.rooms.row(child.room_id) is some(room)
+    and before.centers.row(room.center_id) is some(center)
+    and key.1 < center.today(now)
+  is_ended or (is_forgotten and not is_over)
 }
 
 export mutation remove(user: User, edit db: State, id: Text, seen: Seen<ChildDetails>) {

@@ -159,8 +159,11 @@ fn Game.send_change(edit self, change: Change, kid: Kid, day: Int) fails calls.C
       if change is :ask_and_move { family.ask(day) }
       family.parent.send(Server.requests.move(family.id, march(day), sister_id))
     }
-    :change_room => @send_enrollment(kid, @model.next_door(kid), @model.weekdays[Int(kid)])
-    :toggle_weekday => @send_enrollment(kid, place, @model.toggled(kid, day))
+    :change_room => @send_enrollment(kid, @model.next_door(kid), @model.weekdays[Int(kid)], [])
+    :toggle_weekday =>
+      @send_enrollment(kid, place, @model.toggled(kid, day), @model.at_stake(kid, day))
+    :toggle_weekday_unconfirmed =>
+      @send_enrollment(kid, place, @model.toggled(kid, day), dates.filter(it => it != day))
     :enroll_at_sister => {
       saved = toddler(kid.title, home.room_id, @model.weekdays[Int(kid)])
       home.director.send(Server.children.remove(family.id, Seen.of(saved)))
@@ -189,10 +192,11 @@ fn Game.send_room(self, place: Place, make_edit: fn(edit RoomDetails)) {
   _ = site.director.send(Server.rooms.update(site.room_id, Edit.of(saved, changed)))
 }
 
-fn Game.send_enrollment(self, kid: Kid, place: Place, weekdays: List<Weekday>) {
+fn Game.send_enrollment(self, kid: Kid, place: Place, weekdays: List<Weekday>, confirmed: [Int]) {
   saved = toddler(kid.title, @home(kid).room_id, @model.weekdays[Int(kid)])
   change = Edit.of(saved, toddler(kid.title, @sites[Int(place)].room_id, weekdays))
-  _ = @home(kid).director.send(Server.children.update(@child_ids[Int(kid)], change))
+  _ = @home(kid).director
+    .send(Server.children.update(@child_ids[Int(kid)], change, confirmed.map(march)))
 }
 
 // ## Comparing what's shown

@@ -45,6 +45,7 @@ pub type Change =
   | move_request
   | change_room
   | toggle_weekday
+  | toggle_weekday_unconfirmed
   | enroll_at_sister
   | resize(SmallSize)
   | set_usual(FewTeachers)
@@ -179,6 +180,15 @@ pub fn Chain.toggled(self, kid: Kid, day: Int) -> List<Weekday> {
   Weekday.all.filter(weekday => @weekdays[Int(kid)].has(weekday) != (weekday == weekday_of(day)))
 }
 
+// The coming dates on which toggling that weekday would end a request or forget a day given up.
+pub fn Chain.at_stake(self, kid: Kid, day: Int) -> List<Int> {
+  dates.filter(date => {
+    is_ended = @request(kid, date) is not none and @is_open(@home(kid), date)
+    is_undone = if @is_regular(kid, date) { @away.has((kid, date)) } else { is_ended }
+    date >= @today and weekday_of(date) == weekday_of(day) and is_undone
+  })
+}
+
 // ## Steps
 // Each returns whether it's allowed.
 
@@ -261,6 +271,9 @@ pub fn Chain.change(edit self, change: Change, kid: Kid, day: Int) -> Bool {
         if @is_open(home, date) { next.end_request(kid, date) } else { next.away.push((kid, date)) }
       }
     }
+    // The director has confirmed every date but this one.
+    :toggle_weekday_unconfirmed =>
+      return not @at_stake(kid, day).has(day) and @change(:toggle_weekday, kid, day)
     :enroll_at_sister => {
       next.homes[Int(kid)] = @abroad(kid)
       next.weekdays[Int(kid)] = []
