@@ -5,7 +5,6 @@
 - **When is a day "needed for another child"?** We take it to mean that the room has no free place left that day. A request that's only waiting doesn't stop a family from taking their day back.
 - **What if the director's own records put a room over its limits,** as when a teacher is ill? If an extra day has been granted there, the change is refused until that grant is canceled. Otherwise it's saved, since it's a fact, and the day is flagged.
 - **How long may a sister center know a visitor?** Its history lists requests that were withdrawn or declined, so its director keeps the child's name and that one request's notes. That ends if the family moves the request or asks again elsewhere.
-- **Should a family be told when a new regular day ends their grant?** They aren't, since they still have the day. But if the director ticked that weekday by mistake and clears it, the grant doesn't come back, and nobody is told. Likewise, clearing a weekday and ticking it again forgets the days that were given up. A mail, or a question to the director, would guard against both.
 - **Should a visitor's own center be named as a sister?** It isn't. If their request can't fit at River and a place has opened at home, River's desk says that no sister center has space, and the family only finds the place by withdrawing.
 - **May a grant that follows a child to a new room take the place that an older request there is waiting for?** It may, since it's a promise. The other choice is to refuse the move until that request is answered.
 - **Does a demoted director lose their centers for good?** Only while they're a parent. The center reads "Not appointed" meanwhile, but making them a director again, even for another center, gives it back.
@@ -22,7 +21,8 @@
 8. A change to a child's room or regular days only ends a request if they then have that day at their own center.
 9. A coming request that's waiting or granted is only deleted if its child is unenrolled.
 10. A rise in the usual teachers never counts an added teacher on top of a new one.
-11. Each person can do only what this table says.
+11. No change of regular days ends a coming request, or forgets a coming day that was given up, unless the director confirmed that date.
+12. Each person can do only what this table says.
 
 | Who | Sees | Does |
 |-|-|-|
@@ -45,5 +45,6 @@
 - A grant only adds a teacher if that brings the room to the number that the director confirmed. If the day's teachers have changed since, and one more is still needed, they're asked again.
 - A director can cancel a grant. A room can't be removed while it has a request that's waiting or granted.
 - A change to a child's room or regular days applies at once. Their requests follow them to the new room and keep their age in line, and one for a day that has become regular is withdrawn. If their own center is closed on that date, the request stays, and the date counts as given up. To change centers, a child is unenrolled and enrolled again.
+- Before a change of regular days ends a coming request, at any center, or forgets a coming day that was given up, the director is shown those dates and asked. Saying no saves nothing. If another such date has appeared by the time they say yes, they're asked again. Other changes need no question.
 - A room's ages are only used to find sister centers, so a director can enroll a child of any age in it.
 - Parents who have an account are mailed when a request is granted, declined or canceled. A mail that's held up gives the latest answer, even if the room has been removed since.

@@ -33,6 +33,7 @@ Those are rules about changes, so they don't vouch for rows that were already sa
 These are proved too:
 - A room's count is exactly its regulars for that weekday who haven't given up the day, and the children granted it, visitors included. Its teachers are that weekday's usual number, with the day's adjustment.
 - Given a room's numbers, "fits now", "fits with one more teacher" and "can't fit" are each said exactly when they're true. A grant isn't refused for lack of space if the child fits, and no teacher is added needlessly, or beyond the number that the director confirmed.
+- Editing a child's enrollment ends no request, and forgets no coming day that was given up, unless the call lists that date as confirmed. That the page only lists dates which the director said yes to, and asks about no others, is only tested.
 - A real child is never offered one of the sample's centers, nor a sample child a real one.
 - A child's calendar is refused to all but their parents, their own director and admins. A center's desk, history, week, rolls, rooms, children and warnings are refused to all but its director and admins. A parent is an account with one of the child's two addresses, whatever its role.
 - Saved names, birth dates and notes can only be read through two functions. They give them to a child's parents, their own director and admins. A sister center's director gets the name and birth date only while the child has a request on their desk or in their records, and only that request's notes. That trusts each caller to pass the real user.

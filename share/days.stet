@@ -53,6 +53,9 @@ pub fn label(day: Date) -> Text {
   "{name.short}, {month_and_day(day)}"
 }
 
+// Such as "Tue, Mar 9; Tue, Mar 16".
+pub fn labels(dates: [Date]) -> Text { dates.map(label).join("; ") }
+
 // Such as "18 mo", "2 yr" or "2 yr 6 mo".
 pub fn age(months: Int) -> Text {
   if months < 24 { return "{months} mo" }

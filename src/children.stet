@@ -9,7 +9,7 @@ import ../share/days { Weekday }
 import ./access
 import ./grants
 import ./records { Child, ChildDay, Name, Profile }
-import ./rescheduling
+import ./rescheduling { AtStake }
 import ./rights
 import ./state { State }
 
@@ -48,6 +48,19 @@ export mutation enroll(user: User, edit db: State, edit tx: Tx, details: ChildDe
   id
 }
 
+// What the director has to confirm before the child can have these regular days.
+export query at_stake(
+  user: User,
+  db: State,
+  now: backend.Now,
+  id: Text,
+  weekdays: List<Weekday>,
+) -> AtStake {
+  claim if succeeds { rights.directs_child(db, user, id) }
+
+  rescheduling.at_stake(db, now, id, Child { ..access.enrolled_child(db, user, id), weekdays })
+}
+
 // `confirmed` has the dates on which the director has agreed to undo what the family had planned.
 export mutation update(
   user: User,
@@ -72,13 +85,27 @@ export mutation update(
     fail calls.invalid("To change centers, unenroll the child and enroll them there.")
   }
 
+  undone = rescheduling.at_stake(db, tx.now, id, child)
   db.children.put(id, child)
   db.profiles.put(id, profile(id, details))
   rescheduling.drop_stale_absences(edit db, id, child)
   rescheduling.keep_holiday_visits(edit db, tx.now, id, center_id)
   rescheduling.carry_requests(edit db, tx.now, id, old_room_id, child.room_id)
   grants.check_still_fit(db, child.room_id, tx.now)
+
+  // This comes last, so that nobody is asked about a change that would be refused anyway.
+  check_confirmed(undone.dates(), confirmed)
   details_of(db, user, id)
+}
+
+fn check_confirmed(dates: [Date], confirmed: [Date]) {
+  claim succeeds == every day in dates { confirmed.has(day) }
+
+  if dates.all(day => confirmed.has(day)) { return }
+
+  problem =
+    "That would undo the family's plans for {days.labels(dates)}, so it has to be confirmed."
+  fail calls.invalid(problem).with_code("unconfirmed")
 }
 
 spec fn is_lost(before: State, after: State, key: ChildDay, now: Moment) -> Bool {

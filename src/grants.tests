@@ -28,11 +28,13 @@ fn change_room(site: Site, details: RoomDetails) {
   _ = site.director.send(Server.rooms.update(site.room_id, Edit.of(ducklings, details)))
 }
 
+// The director says yes to whatever they're asked.
 fn change_child(site: Site, family: Family, room_id: Str, weekdays: List<Weekday>) {
   listed = site.director.send(Server.children.list(site.id))
   saved = (listed.first_where(child => child.id == family.id) else panic("not enrolled")).details
   change = Edit.of(saved, toddler(saved.name, room_id, weekdays))
-  _ = site.director.send(Server.children.update(family.id, change))
+  confirmed = site.director.send(Server.children.at_stake(family.id, weekdays)).dates()
+  _ = site.director.send(Server.children.update(family.id, change, confirmed))
 }
 
 test "a room can't shrink under a grant until that's canceled" with scenarios {

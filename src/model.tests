@@ -86,6 +86,7 @@ fn Game.change(edit self, change: Change, kid: Kid, day: Int) {
   is_accepted = accepts(() => @send_change(change, kid, day))
   expect is_accepted == @model.change(change, kid, day)
   @compare(kid, dates)
+  @compare_question(kid, day)
 }
 
 fn Game.end_first_day(edit self) {
@@ -228,6 +229,11 @@ fn Game.compare_calendar(self, kid: Kid, day: Int) {
   shown = @family(kid).day(day)
   expect (shown.plan, shown.fit) == (@model.plan(kid, day), @model.outlook(kid, day))
   expect shown.sisters.map(it => "{it.center} {it.room}") == @offered(kid, day)
+}
+
+fn Game.compare_question(self, kid: Kid, day: Int) {
+  asking = Server.children.at_stake(@child_ids[Int(kid)], @model.toggled(kid, day))
+  expect @home(kid).director.send(asking).dates() == @model.at_stake(kid, day).map(march)
 }
 
 fn Game.offered(self, kid: Kid, day: Int) -> List<Text> {

@@ -5,6 +5,60 @@ import ./grants
 import ./records { Absence, Child, ChildDay, Request }
 import ./state { State }
 
+// The coming dates on which a change would end a request, or forget that the day was given up.
+pub data AtStake { requested: List<Date>, given_up: List<Date> }
+
+pub fn AtStake.dates(self) -> List<Date> { @requested + @given_up }
+
+// Call this before `changed` is saved as the child's enrollment.
+pub fn at_stake(db: State, now: Moment, id: Str, changed: Child) -> AtStake {
+  claim if db.today_in(changed.room_id, now) is some(first) {
+    every day: Date {
+      if day >= first and is_replaced(db, id, changed, day) { result.requested.has(day) }
+    }
+  }
+
+  claim if db.today_in(changed.room_id, now) is some(first) {
+    every day: Date {
+      if day >= first and is_dropped(db, id, changed, day) { result.given_up.has(day) }
+    }
+  }
+
+  today = db.center(db.room(changed.room_id).center_id).today(now)
+  requested = days_in(db.requests.keys_in(:under(id)))
+  given_up = days_in(db.absences.keys_in(:under(id)))
+  prove every day: Date {
+    if db.requests.row((id, day)) is not none { requested.has(day) }
+  }
+
+  prove every day: Date {
+    if db.absences.row((id, day)) is not none { given_up.has(day) }
+  }
+
+  AtStake {
+    requested: requested.filter(day => day >= today and is_replaced(db, id, changed, day)),
+    given_up: given_up.filter(day => day >= today and is_dropped(db, id, changed, day)),
+  }
+}
+
+fn days_in(keys: [ChildDay]) -> List<Date> {
+  claim every key in keys { result.has(key.1) }
+
+  keys.map(key => key.1)
+}
+
+// Whether a regular day would take the place of a request.
+fn is_replaced(db: State, id: Str, changed: Child, day: Date) -> Bool {
+  db.has_active_request(id, day)
+    and changed.attends(day)
+    and not db.absences.has((id, day))
+    and not db.closures.has((db.room(changed.room_id).center_id, day))
+}
+
+fn is_dropped(db: State, id: Str, changed: Child, day: Date) -> Bool {
+  db.absences.has((id, day)) and not changed.attends(day)
+}
+
 // If these stayed, they would come back to life when the child next had that weekday.
 pub fn drop_stale_absences(edit db: State, id: Str, child: Child) {
   claim identical(db, State { ..old db, absences: db.absences })
@@ -50,6 +104,12 @@ pub fn keep_holiday_visits(edit db: State, now: Moment, id: Str, center_id: Str)
 pub fn carry_requests(edit db: State, now: Moment, id: Str, old_room_id: Str, room_id: Str) {
   claim identical(db, State { ..old db, requests: db.requests })
   claim every key: ChildDay { is_carried(old db, db, key, id, old_room_id, room_id) }
+  claim if db.today_in(room_id, now) is some(first) {
+    every key: ChildDay {
+      identical(db.requests.row(key), (old db).requests.row(key)) or key.1 >= first
+    }
+  }
+
   claim if succeeds {
     every key: ChildDay {
       if is_moved_grant(old db, db, key) { attendance.is_within_limits(db, room_id, key.1) }

@@ -1,6 +1,12 @@
+import calls { Edit }
+import tasks
 import test_tabs { BrowserTab, css }
 import server/scenarios { Checkpoint, checkpoint, wait }
-import ./fixtures { open_site }
+import ../share/days { march }
+import ./absences
+import ./children
+import ./fixtures { open_site, toddler }
+import ./requests
 import ./main { play }
 
 // Ticks or clears one of the child's regular days, and presses Save.
@@ -75,5 +81,25 @@ test "a director is asked again if another day is given up before they say yes"
     tab.type("Name", "Avah")
     tab.click("Save")
     expect tab.is_visible("Avah") and question(tab) == "" and mails(since, "ava").size == 1
+  })
+}
+
+test "a change races a family's own plan for another date, and exactly one is saved"
+    with scenarios {
+  play(() => {
+    maple = open_site("Maple")
+    (ava, is_asking) = (maple.family("Ava", [:monday]), each(true, false))
+    ava.give_up(15)
+    change =
+      Edit.of(toddler("Ava", maple.room_id, [:monday]), toddler("Ava", maple.room_id, [:tuesday]))
+    simulate(only: [], () => {
+      replies = tasks.map_index(2, i => match (i, is_asking) {
+        (0, _) => maple.director.post_call(Server.children.update(ava.id, change, [march(15)]))
+        (_, true) => ava.parent.post_call(Server.requests.ask(ava.id, march(23), ""))
+        (_, false) => ava.parent.post_call(Server.absences.give_up(ava.id, march(22)))
+      })
+
+      expect replies.count(reply => reply.status() == 200) == 1
+    })
   })
 }

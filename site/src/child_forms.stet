@@ -1,7 +1,11 @@
 // The forms that enroll a child and edit one.
+import calls { Edit }
 import editing { Draft }
+import time { Date }
+import widgets/dialog
 import ../../share/days { Weekday }
 import ../../src/children { ChildDetails, ListedChild }
+import ../../src/rescheduling { AtStake }
 import ../../src/rooms { ListedRoom }
 import ./forms { Field, FormButtons, FormDialog }
 
@@ -27,19 +31,51 @@ pub view NewChild(all_rooms: List<ListedRoom>, on.close) {
 pub view ChildEditor(child: ListedChild, all_rooms: List<ListedRoom>, on.close) {
   var draft = Draft.of(child.details)
 
-  <FormDialog title="Edit enrollment" on.close={on.close()}>
-    <form
-      edits={edit @draft}
-      key={child.id}
-      on.submit={
-        await Server.children.update(child.id, form)
-        on.close()
+  // The server refuses the change for as long as it would undo a date that isn't confirmed.
+  fn save(change: Edit<ChildDetails>) {
+    (id, weekdays) = (child.id, @draft.weekdays.value() else [])
+    var confirmed = List<Date>()
+    loop {
+      await Server.children.update(id, change, confirmed) catch refusal {
+        if refusal.code != "unconfirmed" { fail refusal }
+        at_stake = await Server.children.at_stake(id, weekdays)
+        if not await confirm(child.details.name, at_stake) { return }
+        confirmed = at_stake.requested + at_stake.given_up
+        continue
       }
-    >
+
+      return on.close()
+    }
+  }
+
+  <FormDialog title="Edit enrollment" on.close={on.close()}>
+    <form edits={edit @draft} key={child.id} on.submit={await save(form)}>
       <ChildFields child={edit @draft} all_rooms={all_rooms}/>
       <FormButtons on.cancel={on.close()}/>
     </form>
   </FormDialog>
+}
+
+fn confirm(name: Str, at_stake: AtStake) -> Bool {
+  AtStake { requested, given_up } = at_stake
+  var effects = List<Text>()
+  if not requested.is_empty() {
+    effects.push("ends their requests for {days.labels(requested)}")
+  }
+
+  if not given_up.is_empty() {
+    effects.push("forgets that they gave up {days.labels(given_up)}")
+  }
+
+  if effects.is_empty() { return true }
+
+  await dialog.confirm(
+    "Change {name}'s regular days?",
+    detail: "This {effects.join(", and ")}. Changing the days back won't undo that.",
+    accept: "Yes, change their days",
+    decline: "Go back",
+    is_destructive: true,
+  )
 }
 
 view ChildFields(edit child: Draft<ChildDetails>, all_rooms: List<ListedRoom>) {
