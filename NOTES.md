@@ -48,3 +48,4 @@
 - Before a change of regular days ends a coming request, at any center, or forgets a coming day that was given up, the director is shown those dates and asked. Saying no saves nothing. If another such date has appeared by the time they say yes, they're asked again. Other changes need no question.
 - A room's ages are only used to find sister centers, so a director can enroll a child of any age in it.
 - Parents who have an account are mailed when a request is granted, declined or canceled. A mail that's held up gives the latest answer, even if the room has been removed since.
+- Whenever a child's regular days change, the parents who have an account are mailed those days, and any dates that the director had to confirm, without the child's name. A mail that's held up past another change gives the latest days too. It isn't sent to an address that's no longer listed.

@@ -1,14 +1,11 @@
 // Tells a family by email that a request has been answered. The mail leaves out the child's name
 // and the director's note, which are only shown after signing in.
-import error
 import json { Json }
-import smtp
 import time { Date }
 import server/backend { Tx }
 import server/jobs
-import server/mail
 import ../share/days
-import ./mail_settings
+import ./family_mail
 import ./records { Request }
 import ./state { database, State }
 
@@ -25,16 +22,13 @@ Notices is jobs.Queue {
   Value = Notice
 }
 
-// Call this in the change that saves the answer. An address with no account gets no mail, since it
-// may have been mistyped.
+// Call this in the change that saves the answer.
 pub fn queue(db: State, edit tx: Tx, child_id: Str, day: Date) {
   (some(child), some(request)) =
     (db.children.get(child_id), db.requests.get((child_id, day))) else return
   if_deleted: Text? = if request.status.is_active() { none } else { describe(db, day, request) }
-  for address in Set.of(child.emails()) {
-    if db.has_account(address) {
-      Notices {}.add(edit tx, child_id, Notice { child_id, day, address, if_deleted })
-    }
+  for address in family_mail.addresses(db, child) {
+    Notices {}.add(edit tx, child_id, Notice { child_id, day, address, if_deleted })
   }
 }
 
@@ -45,17 +39,8 @@ pub fn send_queued() {
 
 fn send(notice: Notice) {
   subject = news(database.state(), notice) else return
-  address = smtp.Address.parse(notice.address) else fail jobs.give_up(error.other("bad address"))
-  mailer = mail_settings.mailer()
-  link: Href = "{mail_settings.site_url()}/children/{notice.child_id}"
-  message = smtp.Mail {
-    sender: smtp.Mailbox { name: "", address: mailer.sender },
-    to: [smtp.Mailbox { name: "", address }],
-    subject,
-    text: "{subject}.\n\nYour calendar has any note from the director:\n{link}\n",
-  }
-
-  with mail.Transport = mailer.relay { jobs.require_sent(mail.try_send("", message)) }
+  text = "{subject}.\n\nYour calendar has any note from the director:"
+  family_mail.send(notice.child_id, notice.address, subject, text)
 }
 
 // This reads the request at each try, so a mail that was held up never gives an outdated answer.

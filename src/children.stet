@@ -11,6 +11,7 @@ import ./grants
 import ./records { Child, ChildDay, Name, Profile }
 import ./rescheduling { AtStake }
 import ./rights
+import ./schedule_mail
 import ./state { State }
 
 pub data ChildDetails {
@@ -77,7 +78,7 @@ export mutation update(
     }
   }
 
-  old_room_id = access.enrolled_child(db, user, id).room_id
+  Child { room_id: old_room_id, weekdays: old_weekdays, .. } = access.enrolled_child(db, user, id)
   details = change.over(details_of(db, user, id))
   child = enrollment(db, user, tx.now, details)
   center_id = db.room(child.room_id).center_id
@@ -95,6 +96,7 @@ export mutation update(
 
   // This comes last, so that nobody is asked about a change that would be refused anyway.
   check_confirmed(undone.dates(), confirmed)
+  if child.weekdays != old_weekdays { schedule_mail.queue(db, edit tx, id, child, undone) }
   details_of(db, user, id)
 }
 

@@ -1,13 +1,14 @@
 import calls { Edit }
 import tasks
 import test_tabs { BrowserTab, css }
-import server/scenarios { Checkpoint, checkpoint, wait }
+import server/scenarios { checkpoint, wait }
 import ../share/days { march }
 import ./absences
 import ./children
 import ./fixtures { open_site, toddler }
 import ./requests
 import ./main { play }
+import ./schedule_mail { mails }
 
 // Ticks or clears one of the child's regular days, and presses Save.
 fn toggle(tab: BrowserTab, name: Str, weekday: Str) {
@@ -15,12 +16,6 @@ fn toggle(tab: BrowserTab, name: Str, weekday: Str) {
   tab.click("Edit")
   tab.click(weekday)
   tab.click("Save")
-}
-
-// The text of each mail that has gone to this parent, once there has been time to send it.
-fn mails(since: Checkpoint, name: Str) -> List<Text> {
-  wait(1m)
-  since.outgoing_calls("MAIL {name}@example.com").map(mail => mail.body)
 }
 
 fn question(tab: BrowserTab) -> Text { tab.texts(css("[role=alertdialog]")).join("") }

@@ -17,6 +17,7 @@ import ./reset
 import ./roll
 import ./rooms
 import ./sample
+import ./schedule_mail
 import ./state { database }
 import ./warnings
 import ./week
@@ -50,6 +51,7 @@ pub fn add(edit router: backend.Router) {
   router.background(() => account_mail.send_codes(database))
   router.background(() => account_mail.send_links(database))
   router.background(() => answer_mail.send_queued())
+  router.background(() => schedule_mail.send_queued())
 }
 
 // Says who sent each request.
