@@ -3,17 +3,17 @@ import test_tabs { css }
 import server/members
 import server/rules
 import server/saved_state
-import server/scenarios { kill, main_host, start }
+import server/scenarios { TestClient, kill, main_host, start }
 import ./account { signed_in }
 import ./centers { Details }
 import ./children
 import ./main { play }
-import ./people { invited }
+import ./people { Person, invited }
 import ./roles { Role }
 import ./state { database }
 
-fn add_elm(director_id: Text?) -> Text {
-  details = Details { name: "Elm", phone: "", zone: "UTC", director_id }
+fn add_center(name: Str, director_id: Text?) -> Text {
+  details = Details { name, phone: "", zone: "UTC", director_id }
   signed_in("admin").send(Server.centers.add(details))
 }
 
@@ -37,7 +37,7 @@ test "a director who was demoted or disabled only gets a center back by being ap
     with scenarios, test_tabs {
   play(() => {
     (_, dee_id) = invited("dee", :director)
-    (elm_id, office) = (add_elm(dee_id), signed_in("admin").open_tab("/people"))
+    (elm_id, office) = (add_center("Elm", dee_id), signed_in("admin").open_tab("/people"))
     for item in each(["Make parent", "Make director"], ["Disable", "Enable"]) {
       office.click("Change dee@example.com")
       office.click(item)
@@ -58,7 +58,7 @@ test "a director who was demoted or disabled only gets a center back by being ap
 test "nor does one whom an earlier release demoted or disabled" with scenarios {
   play(() => {
     ((_, dee_id), admin) = (invited("dee", :director), signed_in("admin"))
-    (elm_id, is_disabled) = (add_elm(dee_id), each(true, false))
+    (elm_id, is_disabled) = (add_center("Elm", dee_id), each(true, false))
     dismiss_the_old_way(dee_id, is_disabled)
     expect admin.send(Server.centers.list())[0].details.director_id == dee_id
     if is_disabled {
@@ -69,4 +69,84 @@ test "nor does one whom an earlier release demoted or disabled" with scenarios {
 
     expect signed_in("dee").send(Server.children.list(elm_id)) fails e and e.kind is :not_found
   })
+}
+
+// ## Whatever an admin does
+
+// Dee has accepted her invitation, and Ivy hasn't.
+type Who = dee | ivy
+type CenterNumber = Int where 0 <= it < 3
+
+type Step =
+  | appoint(CenterNumber)
+  | make(Role)
+  | set_disabled(Bool)
+  | invite(Role)
+  | withdraw
+  | dismissed_earlier(is_disabled: Bool)
+
+test "a center has a director from their appointment until they can't direct, and never otherwise" (
+  steps: [(Step, Who); 20],
+) with scenarios {
+  set_time_limit(5m)
+  play(() => {
+    (admin, _) = (signed_in("admin"), invited("dee", :director))
+    admin.send(Server.people.invite("ivy", "ivy@example.com", :director))
+    var appointed: List<Who?> = [:dee, :dee, :ivy]
+    for number, who in [Who.dee, :dee, :ivy] { _ = add_center("{number}", find(admin, who)?.id) }
+
+    for (step, who) in steps {
+      is_accepted = take_step(admin, step, who)
+      if step is :appoint(number) {
+        expect is_accepted == may_direct(find(admin, who))
+        if is_accepted { appointed[number] = who }
+      }
+
+      if not may_direct(find(admin, who)) {
+        for edit director in appointed {
+          if director == who { director = none }
+        }
+      }
+
+      expect directors_shown(admin) == appointed
+    }
+  })
+}
+
+fn find(admin: TestClient, who: Who) -> Person? {
+  admin.send(Server.people.list()).first_where(person => person.name == who.name)
+}
+
+fn may_direct(person: Person?) -> Bool {
+  person is some(found) and found.role is not :parent and not found.is_disabled
+}
+
+// None is a center that reads "Not appointed".
+fn directors_shown(admin: TestClient) -> List<Who?> {
+  choices = admin.send(Server.people.list()).filter(person => may_direct(person))
+  admin.send(Server.centers.list()).map(center => {
+    Who.from_name((try choices.first_where(it => center.details.director_id == it.id)).name)
+  })
+}
+
+fn take_step(admin: TestClient, step: Step, who: Who) -> Bool {
+  id = find(admin, who)?.id else "withdrawn"
+  reply = match step {
+    :appoint(number) => {
+      center = admin.send(Server.centers.list())[number]
+      change = Edit.of(center.details, Details { ..center.details, director_id: id })
+      admin.post_call(Server.centers.update(center.id, change))
+    }
+    :make(role) => admin.post_call(Server.people.set_role(id, role))
+    :set_disabled(is_disabled) => admin.post_call(Server.people.set_disabled(id, is_disabled))
+    :invite(role) => admin.post_call(Server.people.invite(who.name, "{who.name}@example.com", role))
+    :withdraw => admin.post_call(Server.people.withdraw(id))
+    :dismissed_earlier(is_disabled) => {
+      if id != "withdrawn" { dismiss_the_old_way(id, is_disabled) }
+      return true
+    }
+  }
+
+  expect reply.status() < 500
+  reply.status() == 200
 }
