@@ -7,7 +7,6 @@
 - **How long may a sister center know a visitor?** Its history lists requests that were withdrawn or declined, so its director keeps the child's name and that one request's notes. That ends if the family moves the request or asks again elsewhere.
 - **Should a visitor's own center be named as a sister?** It isn't. If their request can't fit at River and a place has opened at home, River's desk says that no sister center has space, and the family only finds the place by withdrawing.
 - **May a grant that follows a child to a new room take the place that an older request there is waiting for?** It may, since it's a promise. The other choice is to refuse the move until that request is answered.
-- **Does a demoted director lose their centers for good?** Only while they're a parent. The center reads "Not appointed" meanwhile, but making them a director again, even for another center, gives it back.
 - **Should a family be asked before their note goes with a moved request?** They aren't, so a sister center reads what was written for their own director.
 
 ## Rules that always hold
@@ -22,7 +21,8 @@
 9. A coming request that's waiting or granted is only deleted if its child is unenrolled.
 10. A rise in the usual teachers never counts an added teacher on top of a new one.
 11. No change of regular days ends a coming request, or forgets a coming day that was given up, unless the director confirmed that date.
-12. Each person can do only what this table says.
+12. A center that reads "Not appointed" gets a director only by an appointment.
+13. Each person can do only what this table says.
 
 | Who | Sees | Does |
 |-|-|-|
@@ -34,6 +34,7 @@
 ## Other rules
 - Care is by the whole day, Monday to Friday. A day can be planned from 26 weeks ahead until midnight on that day, in the center's time zone.
 - A center's time zone can't be changed at an hour when that would bring back a past day that has a waiting or granted request.
+- Making someone a parent, or disabling them, ends their appointments. Only appointing them again gives a center back, also if an earlier release demoted or disabled them. An admin who is made a director keeps their appointments. Someone who is disabled can't be appointed.
 - A child's parents are whoever has an account with one of the two addresses that the director listed. An address with accented letters can't be listed. The director is shown whether a listed address has an account.
 - Whether a request fits is worked out as if the older ones for its room and day will be granted.
 - A family can ask for a day that's full, or one that they gave up and can't take back. They can't take a day back while they have a request open for it.

@@ -44,7 +44,7 @@ These are checked before any change is saved, and aren't proved:
 
 The rest is only tested:
 - That the server accepts what it should, and that the desk, the calendar and the rolls show the right children, fits and sister centers. Generated steps are compared with a plain model of two centers, with visitors, changes of room, regular days and usual teachers, and closures.
-- That only an admin gives roles, invites people and disables them.
+- That only an admin gives roles, invites people and disables them, and that a center only gets a director by an appointment. Generated steps try each way of demoting and restoring someone, with what earlier releases saved.
 - That the rules above leave no gap between them. Generated edits that no mutation makes are put through them.
 - That a reply which someone may have doesn't give away another family, or show a sister center a visitor's calendar, other notes or parents. Scenes are played twice with a different secret: who is enrolled, away, asking, granted or declined, and each note and reply. A parent can tell that a day has gained or lost space, but not through whom.
 - Dates, mail, races, lost replies, restarts, and all that the screens show.

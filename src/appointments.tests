@@ -3,7 +3,7 @@ import test_tabs { css }
 import server/members
 import server/rules
 import server/saved_state
-import server/scenarios { TestClient, kill, main_host, start }
+import server/scenarios { TestClient, kill, main_host, start, stored_rows }
 import ./account { signed_in }
 import ./centers { Details }
 import ./children
@@ -60,7 +60,7 @@ test "nor does one whom an earlier release demoted or disabled" with scenarios {
     ((_, dee_id), admin) = (invited("dee", :director), signed_in("admin"))
     (elm_id, is_disabled) = (add_center("Elm", dee_id), each(true, false))
     dismiss_the_old_way(dee_id, is_disabled)
-    expect admin.send(Server.centers.list())[0].details.director_id == dee_id
+    expect stored_rows("centers")[0].value.contains(dee_id)
     if is_disabled {
       admin.send(Server.people.set_disabled(dee_id, false))
     } else {
@@ -68,6 +68,19 @@ test "nor does one whom an earlier release demoted or disabled" with scenarios {
     }
 
     expect signed_in("dee").send(Server.children.list(elm_id)) fails e and e.kind is :not_found
+  })
+}
+
+test "a center that still has such a director's name can be edited" with scenarios, test_tabs {
+  play(() => {
+    (_, dee_id) = invited("dee", :director)
+    _ = add_center("Elm", dee_id)
+    dismiss_the_old_way(dee_id, each(true, false))
+    tab = signed_in("admin").open_tab("/centers")
+    tab.click("Edit Elm")
+    tab.type("Phone for parents", "555-0100")
+    tab.click("Save")
+    expect tab.texts(css("dd")) == ["Not appointed", "555-0100", "UTC"]
   })
 }
 
@@ -98,11 +111,11 @@ test "a center has a director from their appointment until they can't direct, an
     for (step, who) in steps {
       is_accepted = take_step(admin, step, who)
       if step is :appoint(number) {
-        expect is_accepted == may_direct(find(admin, who))
+        expect is_accepted == is_eligible(find(admin, who))
         if is_accepted { appointed[number] = who }
       }
 
-      if not may_direct(find(admin, who)) {
+      if not is_eligible(find(admin, who)) {
         for edit director in appointed {
           if director == who { director = none }
         }
@@ -117,13 +130,13 @@ fn find(admin: TestClient, who: Who) -> Person? {
   admin.send(Server.people.list()).first_where(person => person.name == who.name)
 }
 
-fn may_direct(person: Person?) -> Bool {
+fn is_eligible(person: Person?) -> Bool {
   person is some(found) and found.role is not :parent and not found.is_disabled
 }
 
 // None is a center that reads "Not appointed".
 fn directors_shown(admin: TestClient) -> List<Who?> {
-  choices = admin.send(Server.people.list()).filter(person => may_direct(person))
+  choices = admin.send(Server.people.list()).filter(person => is_eligible(person))
   admin.send(Server.centers.list()).map(center => {
     Who.from_name((try choices.first_where(it => center.details.director_id == it.id)).name)
   })

@@ -2,26 +2,30 @@
 import calls { Edit }
 import tzdata
 import server/backend { Staff, Tx, User }
+import server/members { Members }
 import ../share/days
 import ./access
+import ./appointments
 import ./line
 import ./records { Center, Name, Phone }
-import ./roles { Role }
-import ./state { State }
+import ./state { database, State }
 
 pub data Details { name: Name, phone: Phone, zone: Text, director_id: Text? }
 pub data ListedCenter { key id: Text, details: Details, is_sample: Bool, room_count: Int }
 
-fn Details.new(center: Center) -> Details {
+// Earlier releases left the name of a director who was demoted or disabled, which counts as nobody.
+fn Details.new(center: Center, everyone: Members) -> Details {
   Center { name, phone, zone, director_id, .. } = center
-  Details { name, phone, zone, director_id }
+  is_appointed = director_id is some(id) and appointments.may_direct(everyone, id)
+  Details { name, phone, zone, director_id: if is_appointed { director_id } else { none } }
 }
 
-export query list(staff: Staff, db: State) -> List<ListedCenter> {
+export query list(staff: Staff) -> List<ListedCenter> {
+  (db, everyone) = (database.state(), database.members())
   centers = access.centers(db, User.of_staff(staff))
   centers.map(((id, center)) => ListedCenter {
     id,
-    details: Details(center),
+    details: Details(center, everyone),
     is_sample: center.is_sample,
     room_count: db.rooms.count_by(it => it.center, id),
   })
@@ -45,7 +49,7 @@ export mutation update(
   change: Edit<Details>,
 ) -> Details {
   saved = access.center(db, User.of_staff(staff), id)
-  details = change.over(Details(saved))
+  details = change.over(Details(saved, tx.members))
   check_details(tx, details)
   Details { name, phone, zone, director_id } = details
   center = Center { ..saved, name, phone, zone, director_id }
@@ -82,7 +86,8 @@ pub fn check_zone(zone: Str) {
 fn check_details(tx: Tx, details: Details) {
   check_zone(details.zone)
   id = details.director_id else return
-  if (tx.members.get(id)?.role else 0) < Role.director.rank() {
-    fail calls.invalid("Make them a director on the People screen first.", field: "director_id")
+  if not appointments.may_direct(tx.members, id) {
+    step = if tx.members.get(id)?.disabled == true { "Enable them" } else { "Make them a director" }
+    fail calls.invalid("{step} on the People screen first.", field: "director_id")
   }
 }

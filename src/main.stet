@@ -10,6 +10,7 @@ import server/compression
 import server/config
 import server/earlier_pages
 import server/http
+import server/members
 import server/private_rows
 import server/saved_state
 import ./access
@@ -19,6 +20,11 @@ import ./state { database }
 
 // Only these two functions can look inside a private row. This doesn't cover a copy of one.
 claim never uses private_rows.read_as except [access.profile, access.notes]
+
+// Only this function changes whether someone can direct, and it ends their appointments to match.
+claim never uses members.set_role except [people.set_standing]
+claim never uses members.disable except [people.set_standing]
+claim never uses members.enable except [people.set_standing]
 
 fn main() {
   system.private_file_modes()  // so that this machine's other users can't read what it saves

@@ -10,6 +10,7 @@ import server/password_reset
 import ./account
 import ./account { UserName }
 import ./account_mail
+import ./appointments
 import ./records { Account }
 import ./roles { Role }
 import ./state { database, State }
@@ -65,32 +66,45 @@ data Invitation { name: UserName, email: Text, role: Role }
 Invitation is backend.Change {
   fn save(self, staff: Staff, edit db: State, edit tx: Tx) {
     member = password_reset.invite(edit tx, @email, members.as_staff(staff), database)
-    members.set_role(edit tx, member.id, @role.rank(), members.as_staff(staff), database)
+    set_standing(staff, edit db, edit tx, member.id, :role(@role))
     db.accounts.put(member.id, Account(@name, member.name))
   }
 }
 
 // Removes someone who hasn't accepted, which ends their link and frees their address.
 export mutation withdraw(staff: Staff, edit db: State, edit tx: Tx, id: Text) {
-  members.withdraw_invitation(edit tx, id, members.as_staff(staff), database)
+  set_standing(staff, edit db, edit tx, id, :withdrawn)
   db.accounts.remove(id)
 }
 
-export mutation set_role(staff: Staff, edit _db: State, edit tx: Tx, id: Text, role: Role) {
-  members.set_role(edit tx, id, role.rank(), members.as_staff(staff), database)
+export mutation set_role(staff: Staff, edit db: State, edit tx: Tx, id: Text, role: Role) {
+  set_standing(staff, edit db, edit tx, id, :role(role))
 }
 
 // For someone who has left. They're signed out and can't sign in, and their rows stay.
 export mutation set_disabled(
   staff: Staff,
-  edit _db: State,
+  edit db: State,
   edit tx: Tx,
   id: Text,
   is_disabled: Bool,
 ) {
-  if is_disabled {
-    members.disable(edit tx, id, members.as_staff(staff), database)
-  } else {
-    members.enable(edit tx, id, members.as_staff(staff), database)
+  set_standing(staff, edit db, edit tx, id, if is_disabled { :disabled } else { :enabled })
+}
+
+pub type Standing = role(Role) | disabled | enabled | withdrawn
+
+// Someone only keeps their centers if they can direct both before this and after it. Earlier
+// releases left the names of those who couldn't, which mustn't come back to life.
+pub fn set_standing(staff: Staff, edit db: State, edit tx: Tx, id: Str, standing: Standing) {
+  permission = members.as_staff(staff)
+  appointments.end_if_lapsed(edit db, tx.members, id)
+  match standing {
+    :role(role) => members.set_role(edit tx, id, role.rank(), permission, database)
+    :disabled => members.disable(edit tx, id, permission, database)
+    :enabled => members.enable(edit tx, id, permission, database)
+    :withdrawn => members.withdraw_invitation(edit tx, id, permission, database)
   }
+
+  appointments.end_if_lapsed(edit db, tx.members, id)
 }
