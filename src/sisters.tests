@@ -1,8 +1,8 @@
 import calls { Seen }
 import test_tabs { css }
 import server/scenarios
-import ../share/days { march }
-import ./fixtures { Family, captions, ducklings, full_on_tuesdays, open_site }
+import ../share/days { Weekday, march }
+import ./fixtures { Family, Site, captions, ducklings, full_on_tuesdays, open_site }
 import ./main { play }
 import ./records { RoomDetails }
 import ./requests
@@ -10,6 +10,7 @@ import ./desk
 import ./rooms
 import ./calendar
 import ./answers
+import ./closures
 
 fn offered(family: Family, day: Int) -> List<Text> {
   family.day(day).sisters.map(sister => sister.center)
@@ -103,5 +104,63 @@ test "a director who is a parent at another center is only a parent there" with 
     expect river.director.send(Server.desk.waiting(maple.id)) fails e and e.kind is :not_found
     expect river.director.send(Server.answers.grant(maple.seen(own, 2), 2)) fails e
       and e.kind is :not_found
+  })
+}
+
+// Ava and Ben fill Cal's own room, which he has outgrown. He has asked River for March 9, and its
+// room has since filled. Returns the two centers, and Ava's and Cal's families.
+fn stranded_visitor() -> (Site, Site, Family, Family) {
+  maple = open_site("Maple", room: RoomDetails { ..ducklings, until_months: 18, max_size: 2 })
+  (river, ava, cal) = (open_site("River"), maple.family("Ava", Weekday.all), maple.family("Cal"))
+  _ = maple.enroll("Ben", Weekday.all)
+  cal.parent.send(Server.requests.ask(cal.id, march(9), "", river.room_id))
+  for name in ["Eli", "Fay"] { _ = river.enroll(name, Weekday.all) }
+  (maple, river, ava, cal)
+}
+
+test "a visitor whose request doesn't fit is told of a place at home, and moves there"
+    with scenarios, test_tabs {
+  play(() => {
+    (maple, river, ava, cal) = stranded_visitor()
+    expect river.open("requests").is_visible("No sister center has space for that age.")
+    expect offered(cal, 9).is_empty()
+
+    ava.give_up(9)
+    expect river.open("requests").texts(css(".sister"))
+      == ["Maple has space in Ducklings. 555-0100"]
+    home = cal.parent.open_tab("/")
+    expect home.is_visible("Maple has space that day.")
+    home.click("Tue, Mar 9")
+    home.click("Move the request to Maple")
+    expect river.director.send(Server.desk.waiting(river.id)).is_empty()
+    expect maple.director.send(Server.desk.waiting(maple.id)).map(it => (it.name, it.fit))
+      == [("Cal", :fits)]
+  })
+}
+
+test "a visitor's own center is named before the others" with scenarios {
+  play(() => {
+    _ = open_site("Hill")
+    (_, _, ava, cal) = stranded_visitor()
+    _ = open_site("Vale")
+    ava.give_up(9)
+    expect offered(cal, 9) == ["Maple", "Hill", "Vale"]
+  })
+}
+
+test "a visitor isn't offered a place at home that's asked for, or on a day when it's closed"
+    with scenarios {
+  play(() => {
+    (maple, _, ava, cal) = stranded_visitor()
+    is_closed = each(false, true)
+    if not is_closed { maple.family("Dot").ask(9) }
+    ava.give_up(9)
+    if is_closed {
+      maple.director.send(Server.closures.close(maple.id, march(9), "Snow"))
+    }
+
+    expect offered(cal, 9).is_empty()
+    expect cal.parent.send(Server.requests.move(cal.id, march(9), maple.room_id)) fails e
+      and e.message.contains("no longer has space")
   })
 }
