@@ -10,7 +10,7 @@ import ./closures
 import ./desk
 import ./fixtures { Family, Site, open_site, toddler }
 import ./main { play }
-import ./plain_chain { Chain, Change, Kid, Move, Place, dates, weekday_of }
+import ./plain_chain { Chain, Change, FewTeachers, Kid, Move, Place, dates, weekday_of }
 import ./records { RoomDetails }
 import ./requests
 import ./roll
@@ -138,11 +138,13 @@ fn Game.send_move(self, move: Move, kid: Kid, day: Int) fails calls.CallError {
     }
     :decline => site.decline(family, day)
     :cancel => site.director.send(Server.answers.cancel(site.seen(family, day), ""))
-    :set_teachers(count) => {
-      seen = Seen.of(@model.teachers(@model.home(kid), day))
-      site.director.send(Server.roll.set_teachers(site.room_id, march(day), seen, count))
-    }
+    :set_teachers(count) => @send_teachers(@model.home(kid), day, count)
   }
+}
+
+fn Game.send_teachers(self, place: Place, day: Int, count: FewTeachers) {
+  (site, seen) = (@sites[Int(place)], Seen.of(@model.teachers(place, day)))
+  site.director.send(Server.roll.set_teachers(site.room_id, march(day), seen, count))
 }
 
 fn Game.send_change(edit self, change: Change, kid: Kid, day: Int) fails calls.CallError {
@@ -150,7 +152,8 @@ fn Game.send_change(edit self, change: Change, kid: Kid, day: Int) fails calls.C
   abroad = @sites[Int(@model.abroad(kid))]
 
   // If no sister center has space, this tries one that should refuse.
-  sister_id = @sites[Int(@model.sister(kid, day) else @model.abroad(kid))].room_id
+  sister = @model.sister(kid, day) else @model.abroad(kid)
+  sister_id = @sites[Int(sister)].room_id
   match change {
     :ask_sister | :visit_and_grant => {
       family.parent.send(Server.requests.ask(family.id, march(day), "", sister_id))
@@ -159,6 +162,14 @@ fn Game.send_change(edit self, change: Change, kid: Kid, day: Int) fails calls.C
     :ask_and_move | :move_request => {
       if change is :ask_and_move { family.ask(day) }
       family.parent.send(Server.requests.move(family.id, march(day), sister_id))
+    }
+    :visit_and_lose_teachers => {
+      @send_change(:ask_sister, kid, day)
+      @send_teachers(sister, day, 0)
+    }
+    :move_home | :visit_and_move_home => {
+      if change is :visit_and_move_home { @send_change(:ask_sister, kid, day) }
+      family.parent.send(Server.requests.move(family.id, march(day), home.room_id))
     }
     :change_room => @send_enrollment(kid, @model.next_door(kid), @model.weekdays[Int(kid)], [])
     :toggle_weekday =>
@@ -238,8 +249,10 @@ fn Game.compare_question(self, kid: Kid, day: Int) {
 
 fn Game.offered(self, kid: Kid, day: Int) -> List<Text> {
   if @model.outlook(kid, day) is none | some(:fits) { return [] }
-  place = @model.sister(kid, day) else return []
-  ["{center_names[place.center]} {place.name}"]
+  home: Place? = if @model.may_move_home(kid, day) { @model.home(kid) } else { none }
+  [home, @model.sister(kid, day)].filter_map(
+    found => found.map(place => "{center_names[place.center]} {place.name}")
+  )
 }
 
 fn Game.compare_roll(self, place: Place, day: Int) {

@@ -43,6 +43,9 @@ pub type Change =
   | visit_and_grant
   | ask_and_move
   | move_request
+  | visit_and_lose_teachers
+  | move_home
+  | visit_and_move_home
   | change_room
   | toggle_weekday
   | toggle_weekday_unconfirmed
@@ -160,6 +163,16 @@ pub fn Chain.sister(self, kid: Kid, day: Int) -> Place? {
   })
 }
 
+// Whether a visitor who is waiting could have the day in their own room, whatever its ages.
+pub fn Chain.may_move_home(self, kid: Kid, day: Int) -> Bool {
+  home = @home(kid)
+  @request(kid, day) is some(asking)
+    and not asking.is_granted
+    and asking.place.center != home.center
+    and @is_open(home, day)
+    and @fit(home, day, @line(home, day).size + 1) is :fits
+}
+
 // ## What a step asks for
 
 // A room at the center where the child isn't enrolled.
@@ -257,6 +270,18 @@ pub fn Chain.change(edit self, change: Change, kid: Kid, day: Int) -> Bool {
       next.end_request(kid, day)
       next.requests.push(Asking { kid, day, place })
     }
+    :visit_and_lose_teachers => {
+      place = @sister(kid, day) else return false
+      if not @change(:ask_sister, kid, day) { return false }
+      next = copy self
+      next.staffed[(place, day)] = 0
+    }
+    :move_home => {
+      if not @may_move_home(kid, day) { return false }
+      next.end_request(kid, day)
+      next.requests.push(Asking { kid, day, place: home })
+    }
+    :visit_and_move_home => return @change(:ask_sister, kid, day) and @change(:move_home, kid, day)
     :change_room => {
       next.homes[Int(kid)] = @next_door(kid)
       for edit asking in next.requests {
