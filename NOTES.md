@@ -5,7 +5,6 @@
 - **When is a day "needed for another child"?** We take it to mean that the room has no free place left that day. A request that's only waiting doesn't stop a family from taking their day back.
 - **What if the director's own records put a room over its limits,** as when a teacher is ill? If an extra day has been granted there, the change is refused until that grant is canceled. Otherwise it's saved, since it's a fact, and the day is flagged.
 - **How long may a sister center know a visitor?** Its history lists requests that were withdrawn or declined, so its director keeps the child's name and that one request's notes. That ends if the family moves the request or asks again elsewhere.
-- **Should a visitor's own center be named as a sister?** It isn't. If their request can't fit at River and a place has opened at home, River's desk says that no sister center has space, and the family only finds the place by withdrawing.
 - **May a grant that follows a child to a new room take the place that an older request there is waiting for?** It may, since it's a promise. The other choice is to refuse the move until that request is answered.
 - **Should a family be asked before their note goes with a moved request?** They aren't, so a sister center reads what was written for their own director.
 
@@ -13,7 +12,7 @@
 1. A grant never takes a room over its size or its limit per teacher, even when two are made at once.
 2. A day that was given up can't be taken back once it's needed for another child.
 3. No later change to a room, its teachers or its children leaves a coming granted day over the limits.
-4. Of the requests for one room and day, the oldest is granted or declined first. One that's asked again, or moved to a sister center, goes to the back of the line.
+4. Of the requests for one room and day, the oldest is granted or declined first. One that's asked again, or moved to a sister center or back home, goes to the back of the line.
 5. Parents never see other families: no names, addresses, notes, absences or requests.
 6. A child has only one place on a day. They're never both expected in their own room and waiting for or granted that day anywhere.
 7. A closed day has no request that's waiting or granted.
@@ -38,8 +37,9 @@
 - A child's parents are whoever has an account with one of the two addresses that the director listed. An address with accented letters can't be listed. The director is shown whether a listed address has an account.
 - Whether a request fits is worked out as if the older ones for its room and day will be granted.
 - A family can ask for a day that's full, or one that they gave up and can't take back. They can't take a day back while they have a request open for it.
-- A child has one request for each day. Asking again, or moving to a sister center, replaces it.
+- A child has one request for each day. Asking again, or moving it to another center, replaces it.
 - A sister center is named when a request doesn't fit now. It has to have a room for the child's age on that day, with a place left after its own requests and no added teacher. The sample's centers and real ones aren't each other's sisters.
+- When a visitor's waiting request doesn't fit now, that desk and the family's calendar name the child's own center and room first, if it's open that day and the room has a place after its own requests, with no added teacher. That room's ages don't matter. The family can move the request home.
 - A sister center's director sees a visitor's name, age, center and the note that was sent to them, but not their calendar, their other notes or their parents' addresses.
 - A day's teachers are saved as so many more or fewer than usual. One who was added stays if the grant is given back, and the desk then points that out. Its warnings cover four weeks.
 - When a weekday's usual teachers go up, each coming day with added teachers, closed or not, counts the greater of what it had and the new usual number. A day with teachers out stays that many short of the usual number. Lowering the usual number lowers each day by as many.

@@ -2,7 +2,7 @@
 
 A daycare chain's desk for extra-day requests, written in Stet. It finds room in other families' absences, and shows when one more child would need another teacher.
 
-- **Parents** have a calendar for each child. They ask for an extra day, give up one that they won't use, or move a request to a sister center that has space.
+- **Parents** have a calendar for each child. They ask for an extra day, give up one that they won't use, or move a request to a sister center that has space, or back home.
 - **Directors** answer requests oldest first, each with a drawing of its room. They also have a board of the week, and keep the center's rooms, children, teachers and holidays.
 - **Admins** add centers, and invite and appoint directors. Any admin can demote or disable another.
 
@@ -23,7 +23,7 @@ These are checked before any change is saved. It's also proved that no mutation 
 - A rise in a room's usual teachers takes no coming day above both what it had and the new usual number.
 - No change leaves a child both expected in their own room and waiting for or granted that day, there or at a sister center.
 - A change to a child's room or regular days only ends a request if they're then expected at their own center that day, and it's open.
-- A request isn't granted or declined while an older one waits for the same room and day. One that's new, asked again or moved to a sister center goes to the back of the line. A grant that follows its child to another room doesn't wait in that room's line.
+- A request isn't granted or declined while an older one waits for the same room and day. One that's new, asked again or moved to another center goes to the back of the line. A grant that follows its child to another room doesn't wait in that room's line.
 - A coming request that's waiting or granted is only deleted with its child, so no room is removed from under one.
 - A day isn't closed while it has a waiting or granted request, and a closed day gets none.
 - Only an admin changes a center. Only they or its director change its rooms, teachers, holidays and enrollment, or grant, decline and cancel. Only they or a child's parents ask, withdraw, give up or take back that child's days.

@@ -61,7 +61,7 @@ export mutation ask(
   db.notes.put((child_id, day), Private(child_id, Notes { from_parent: note }))
 }
 
-// Takes a waiting request to a sister center's desk.
+// Takes a waiting request to a sister center's desk, or a visitor's back to their own.
 export mutation move(
   user: User,
   edit db: State,

@@ -4,13 +4,19 @@ import server/backend { User }
 import ./access
 import ./line
 import ./opening
+import ./records { Center, Room }
 import ./state { State }
 
 // This is all that one center's people learn about another.
 pub data Sister { key room_id: Text, room: Text, center: Text, phone: Text }
 
+fn Sister.new(room_id: Str, room: Room, center: Center) -> Sister {
+  Sister { room_id, room: room.details.name, center: center.name, phone: center.phone }
+}
+
 // The other centers that could take the child with the teachers that they have, even after
-// granting all of their own requests. Each is listed once. The sample is a chain of its own.
+// granting all of their own requests. Each is listed once, and a waiting visitor's own is first.
+// The sample is a chain of its own.
 pub fn with_space(db: State, user: User, now: Moment, child_id: Str, day: Date) -> List<Sister> {
   claim if succeeds {
     every sister in result { is_open(db, sister.room_id, day) }
@@ -25,6 +31,7 @@ pub fn with_space(db: State, user: User, now: Moment, child_id: Str, day: Date) 
   home_id = home_center_id(db, child_id)
   is_sample = db.center(home_id).is_sample
   var found = List<Sister>()
+  if place_at_home(db, now, child_id, day) is some(home) { found.push(home) }
   for (center_id, center) in db.centers.all().to_list() {
     invariant every sister in found { is_open(db, sister.room_id, day) }
     invariant every sister in found { is_same_chain(db, child_id, sister.room_id) }
@@ -33,18 +40,32 @@ pub fn with_space(db: State, user: User, now: Moment, child_id: Str, day: Date) 
     if opening.refusal(db, center_id, day, now) is not none { continue }
     rooms = db.rooms.all_with_key(it => it.center, center_id).to_list()
     (room_id, room) = rooms.first_where(((id, candidate)) => {
-      candidate.suits_age(months) and line.fit(db, id, day, db.next_ticket) is :fits
+      candidate.suits_age(months) and has_place(db, id, day)
     }) else continue
 
-    found.push(Sister {
-      room_id,
-      room: room.details.name,
-      center: center.name,
-      phone: center.phone,
-    })
+    found.push(Sister(room_id, room, center))
   }
 
   found
+}
+
+// The child's own room, whatever its ages, if they're waiting at another center and could move
+// back.
+fn place_at_home(db: State, now: Moment, child_id: Str, day: Date) -> Sister? {
+  claim if result is some(home) {
+    db.children.row(child_id)?.room_id == home.room_id and is_open(db, home.room_id, day)
+  }
+
+  (request, child) = (try db.requests.get((child_id, day)), try db.children.get(child_id))
+  room = db.room(child.room_id)
+  is_visiting = request.status is :waiting and db.room(request.room_id).center_id != room.center_id
+  if not is_visiting or opening.refusal(db, room.center_id, day, now) is not none { return none }
+  if not has_place(db, child.room_id, day) { return none }
+  Sister(child.room_id, room, db.center(room.center_id))
+}
+
+fn has_place(db: State, room_id: Str, day: Date) -> Bool {
+  line.fit(db, room_id, day, db.next_ticket) is :fits
 }
 
 spec fn is_open(db: State, room_id: Str, day: Date) -> Bool {
