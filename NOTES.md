@@ -6,7 +6,6 @@
 - **What if the director's own records put a room over its limits,** as when a teacher is ill? If an extra day has been granted there, the change is refused until that grant is canceled. Otherwise it's saved, since it's a fact, and the day is flagged.
 - **How long may a sister center know a visitor?** Its history lists requests that were withdrawn or declined, so its director keeps the child's name and that one request's notes. That ends if the family moves the request or asks again elsewhere.
 - **May a grant that follows a child to a new room take the place that an older request there is waiting for?** It may, since it's a promise. The other choice is to refuse the move until that request is answered.
-- **Should a family be asked before their note goes with a moved request?** They aren't, so a sister center reads what was written for their own director.
 
 ## Rules that always hold
 1. A grant never takes a room over its size or its limit per teacher, even when two are made at once.
@@ -38,6 +37,7 @@
 - Whether a request fits is worked out as if the older ones for its room and day will be granted.
 - A family can ask for a day that's full, or one that they gave up and can't take back. They can't take a day back while they have a request open for it.
 - A child has one request for each day. Asking again, or moving it to another center, replaces it.
+- A note goes with a moved request. When there's a note, the offer to move says so.
 - A sister center is named when a request doesn't fit now. It has to have a room for the child's age on that day, with a place left after its own requests and no added teacher. The sample's centers and real ones aren't each other's sisters.
 - When a visitor's waiting request doesn't fit now, that desk and the family's calendar name the child's own center and room first, if it's open that day and the room has a place after its own requests, with no added teacher. That room's ages don't matter. The family can move the request home.
 - A sister center's director sees a visitor's name, age, center and the note that was sent to them, but not their calendar, their other notes or their parents' addresses.

@@ -48,6 +48,7 @@ test "a parent moves a request to a sister center, whose director grants it"
 
     home = cal.parent.open_tab("/")
     home.click("Tue, Mar 2")
+    expect home.has_text(css(".offer"), "Your note goes with the request.")
     home.click("Move the request to River")
     expect maple.director.send(Server.desk.waiting(maple.id)).is_empty()
 
@@ -131,6 +132,7 @@ test "a visitor whose request doesn't fit is told of a place at home, and moves 
     home = cal.parent.open_tab("/")
     expect home.is_visible("Maple has space that day.")
     home.click("Tue, Mar 9")
+    expect not home.screen().contains("Your note")
     home.click("Move the request to Maple")
     expect river.director.send(Server.desk.waiting(river.id)).is_empty()
     expect maple.director.send(Server.desk.waiting(maple.id)).map(it => (it.name, it.fit))

@@ -45,7 +45,7 @@ pub view DayDialog(child_id: Text, day: Day, on.close) {
         <Ask child_id={child_id} date={day.date} sisters={day.sisters} on.done={finish(value)}/>
       }
       if day.plan is :waiting {
-        <Move child_id={child_id} date={day.date} sisters={day.sisters} on.done={finish(value)}/>
+        <Move child_id={child_id} day={day} on.done={finish(value)}/>
       }
     </div>
   </dialog.Dialog>
@@ -109,13 +109,15 @@ view Ask(child_id: Text, date: Date, sisters: List<Sister>, on.done: Text) {
   </form>
 }
 
-view Move(child_id: Text, date: Date, sisters: List<Sister>, on.done: Text) {
-  for sister in sisters {
-    <SisterOffer sister={sister}>
+view Move(child_id: Text, day: Day, on.done: Text) {
+  live has_note = day.request is some(request) and not request.note.is_blank()
+
+  for sister in day.sisters {
+    <SisterOffer sister={sister} takes_note={@has_note}>
       <button
         aria-label="Move the request to {sister.center}"
         on.click={
-          await Server.requests.move(child_id, date, sister.room_id)
+          await Server.requests.move(child_id, day.date, sister.room_id)
           await on.done("Your request has been moved.")
         }
       >
@@ -125,12 +127,13 @@ view Move(child_id: Text, date: Date, sisters: List<Sister>, on.done: Text) {
   }
 }
 
-view SisterOffer(sister: Sister, children: view()) {
+view SisterOffer(sister: Sister, takes_note: Bool = false, children: view()) {
   <div class="row offer">
     <Icon name={icons.map_pin}/>
     <div>
       <strong>"{sister.center} has space"</strong>
       <small class="muted">"In {sister.room}. {sister.phone}"</small>
+      if takes_note { <small>"Your note goes with the request."</small> }
     </div>
     children()
   </div>
