@@ -1,11 +1,8 @@
 # Notes
 
 ## Open questions
-- **How strict is "oldest first"?** The desk lists every request oldest first, but the order is only enforced among requests for the same room and day, since only those compete for a place. Otherwise one request that waits for a substitute would hold up the whole center.
-- **When is a day "needed for another child"?** We take it to mean that the room has no free place left that day. A request that's only waiting doesn't stop a family from taking their day back.
-- **What if the director's own records put a room over its limits,** as when a teacher is ill? If an extra day has been granted there, the change is refused until that grant is canceled. Otherwise it's saved, since it's a fact, and the day is flagged.
-- **How long may a sister center know a visitor?** Its history lists requests that were withdrawn or declined, so its director keeps the child's name and that one request's notes. That ends if the family moves the request or asks again elsewhere.
-- **May a grant that follows a child to a new room take the place that an older request there is waiting for?** It may, since it's a promise. The other choice is to refuse the move until that request is answered.
+- **Should a substitute who covers for an absent teacher be remembered as added?** They aren't, since a day is saved as one number. With one teacher out and one added it reads "As usual", so if that substitute is then hired, the day rises with the usual number and is one too high until the director lowers it. Telling the two apart would mean asking the director which it is.
+- **Should days that an earlier release counted twice be corrected?** They aren't, since such a day looks just like one with a real substitute. A director who has raised a room's usual teachers should look over its coming days.
 
 ## Rules that always hold
 1. A grant never takes a room over its size or its limit per teacher, even when two are made at once.
@@ -34,6 +31,9 @@
 - A center's time zone can't be changed at an hour when that would bring back a past day that has a waiting or granted request.
 - Making someone a parent, or disabling them, ends their appointments. Only appointing them again gives a center back, also if an earlier release demoted or disabled them. An admin who is made a director keeps their appointments. Someone who is disabled can't be appointed.
 - A child's parents are whoever has an account with one of the two addresses that the director listed. An address with accented letters can't be listed. The director is shown whether a listed address has an account.
+- Oldest first is for each room and day, though the desk lists all of a center's requests in that order.
+- A day that was given up is needed for another child once its room has no free place left. A request that only waits doesn't stop it from being taken back.
+- A director's record that overfills a day is refused if that day has a grant, and otherwise saved and flagged.
 - Whether a request fits is worked out as if the older ones for its room and day will be granted.
 - A family can ask for a day that's full, or one that they gave up and can't take back. They can't take a day back while they have a request open for it.
 - A child has one request for each day. Asking again, or moving it to another center, replaces it.
@@ -41,11 +41,13 @@
 - A sister center is named when a request doesn't fit now. It has to have a room for the child's age on that day, with a place left after its own requests and no added teacher. The sample's centers and real ones aren't each other's sisters.
 - When a visitor's waiting request doesn't fit now, that desk and the family's calendar name the child's own center and room first, if it's open that day and the room has a place after its own requests, with no added teacher. That room's ages don't matter. The family can move the request home.
 - A sister center's director sees a visitor's name, age, center and the note that was sent to them, but not their calendar, their other notes or their parents' addresses.
+- A sister center keeps a visitor's name and that one request's notes for its history, even if it was withdrawn or declined. That ends if the family moves the request or asks again elsewhere.
 - A day's teachers are saved as so many more or fewer than usual. One who was added stays if the grant is given back, and the desk then points that out. Its warnings cover four weeks.
 - When a weekday's usual teachers go up, each coming day with added teachers, closed or not, counts the greater of what it had and the new usual number. A day with teachers out stays that many short of the usual number. Lowering the usual number lowers each day by as many.
 - A grant only adds a teacher if that brings the room to the number that the director confirmed. If the day's teachers have changed since, and one more is still needed, they're asked again.
 - A director can cancel a grant. A room can't be removed while it has a request that's waiting or granted.
 - A change to a child's room or regular days applies at once. Their requests follow them to the new room and keep their age in line, and one for a day that has become regular is withdrawn. If their own center is closed on that date, the request stays, and the date counts as given up. To change centers, a child is unenrolled and enrolled again.
+- A grant that follows its child to a new room may take the place that an older request there waits for.
 - Before a change of regular days ends a coming request, at any center, or forgets a coming day that was given up, the director is shown those dates and asked. Saying no saves nothing. If another such date has appeared by the time they say yes, they're asked again. Other changes need no question.
 - A room's ages are only used to find sister centers, so a director can enroll a child of any age in it.
 - Parents who have an account are mailed when a request is granted, declined or canceled. A mail that's held up gives the latest answer, even if the room has been removed since.
