@@ -5,7 +5,9 @@ import ./roles { Role }
 import ./state { State }
 
 pub fn may_direct(everyone: Members, user_id: Str) -> Bool {
-  everyone.get(user_id) is some(member) and member.role >= Role.director.rank() and not member.disabled
+  everyone.get(user_id) is some(member)
+    and member.role >= Role.director.rank()
+    and not member.disabled
 }
 
 pub fn end_if_lapsed(edit db: State, everyone: Members, user_id: Str) {
