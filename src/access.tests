@@ -49,7 +49,7 @@ fn set_up_center(name: Str) -> Customer {
   born = Date { year: 2027 - years, month: 3, day: 10 }
   child = ChildDetails { ..toddler("child-{name}", site.room_id, [:monday]), born }
   family = Family {
-    parent: joined(child.name),
+    parent: with_changed_password(joined(child.name)),
     id: site.director.send(Server.children.enroll(child)),
   }
 
@@ -65,7 +65,11 @@ fn set_up_center(name: Str) -> Customer {
   }
 }
 
-// These three send the calls whose arguments the test couldn't make up.
+// These four send the calls whose arguments the test couldn't make up.
+fn with_changed_password(client: TestClient) -> TestClient {
+  client.with_login(client.post_call(Server.account.change_password("a-password", "a-password")))
+}
+
 fn use_records(site: Site, room: RoomDetails, details: ChildDetails) {
   director = site.director
   spare_id = director.send(Server.rooms.add(site.id, room))
@@ -75,7 +79,9 @@ fn use_records(site: Site, room: RoomDetails, details: ChildDetails) {
   staying_id = director.send(Server.children.enroll(details))
   leaving_id = director.send(Server.children.enroll(details))
   full_time = ChildDetails { ..details, weekdays: Weekday.all, second_email: details.parent_email }
-  _ = director.send(Server.children.update(staying_id, Edit.of(details, full_time)))
+  _ = director.send(Server.children.update(staying_id, Edit.of(details, full_time), [
+    march(5), march(12),
+  ]))
   director.send(Server.children.remove(leaving_id, Seen.of(details)))
   director.send(Server.roll.set_teachers(site.room_id, march(12), Seen.of(1), 0))
 }
