@@ -1,8 +1,8 @@
 # Notes
 
 ## Open questions
-- **Should a substitute who covers for an absent teacher be remembered as added?** They aren't, since a day is saved as one number. With one teacher out and one added it reads "As usual", so if that substitute is then hired, the day rises with the usual number and is one too high until the director lowers it. Telling the two apart would mean asking the director which it is.
-- **Should days that an earlier release counted twice be corrected?** They aren't, since such a day looks just like one with a real substitute. A director who has raised a room's usual teachers should look over its coming days.
+- **May a sister center's desk still name a visitor's own room?** It does, when it offers the way home, and that's the room that the child has on the requested date. It never shows a first day, a last day or a planned change, but two requests on either side of a move can name two rooms. The other choice is to name only the center there.
+- **Should a child who has left stop their last room from being removed?** They do, until they're moved to another room or unenrolled. Their record belongs to the center through that room, and removing it deletes the past requests that are their history.
 
 ## Rules that always hold
 1. A grant never takes a room over its size or its limit per teacher, even when two are made at once.
@@ -12,12 +12,14 @@
 5. Parents never see other families: no names, addresses, notes, absences or requests.
 6. A child has only one place on a day. They're never both expected in their own room and waiting for or granted that day anywhere.
 7. A closed day has no request that's waiting or granted.
-8. A change to a child's room or regular days only ends a request if they then have that day at their own center.
+8. A change to a child's enrollment only ends a request if they then have that day at their own center, or it's outside their first and last days.
 9. A coming request that's waiting or granted is only deleted if its child is unenrolled.
 10. A rise in the usual teachers never counts an added teacher on top of a new one.
-11. No change of regular days ends a coming request, or forgets a coming day that was given up, unless the director confirmed that date.
+11. No change of enrollment ends a coming request, or forgets a coming day that was given up, unless the director confirmed that date.
 12. A center that reads "Not appointed" gets a director only by an appointment.
-13. Each person can do only what this table says.
+13. On each coming date, a child is a regular only in that date's room. They have no place or open request anywhere outside their first and last days.
+14. A planned date's arrival changes no coming day's count or requests.
+15. Each person can do only what this table says.
 
 | Who | Sees | Does |
 |-|-|-|
@@ -39,16 +41,24 @@
 - A child has one request for each day. Asking again, or moving it to another center, replaces it.
 - A note goes with a moved request. When there's a note, the offer to move says so.
 - A sister center is named when a request doesn't fit now. It has to have a room for the child's age on that day, with a place left after its own requests and no added teacher. The sample's centers and real ones aren't each other's sisters.
-- When a visitor's waiting request doesn't fit now, that desk and the family's calendar name the child's own center and room first, if it's open that day and the room has a place after its own requests, with no added teacher. That room's ages don't matter. The family can move the request home.
-- A sister center's director sees a visitor's name, age, center and the note that was sent to them, but not their calendar, their other notes or their parents' addresses.
+- When a visitor's waiting request doesn't fit now, that desk and the family's calendar name the child's own center and that date's room first, if it's open that day and the room has a place after its own requests, with no added teacher. That room's ages don't matter. The family can move the request home.
+- A sister center's director sees a visitor's name, age, center and the note that was sent to them, but not their calendar, their enrollment's dates, their other notes or their parents' addresses.
 - A sister center keeps a visitor's name and that one request's notes for its history, even if it was withdrawn or declined. That ends if the family moves the request or asks again elsewhere.
 - A day's teachers are saved as so many more or fewer than usual. One who was added stays if the grant is given back, and the desk then points that out. Its warnings cover four weeks.
 - When a weekday's usual teachers go up, each coming day with added teachers, closed or not, counts the greater of what it had and the new usual number. A day with teachers out stays that many short of the usual number. Lowering the usual number lowers each day by as many.
 - A grant only adds a teacher if that brings the room to the number that the director confirmed. If the day's teachers have changed since, and one more is still needed, they're asked again.
-- A director can cancel a grant. A room can't be removed while it has a request that's waiting or granted.
-- A change to a child's room or regular days applies at once. Their requests follow them to the new room and keep their age in line, and one for a day that has become regular is withdrawn. If their own center is closed on that date, the request stays, and the date counts as given up. To change centers, a child is unenrolled and enrolled again.
+- A director can cancel a grant. A room can't be removed while it has a request that's waiting or granted, is a child's present room, or is named by a planned change. Having moved out of it doesn't stop that.
+- A child may have a first day and a last day, both included, and either may be past. Outside them the child counts nowhere, and nothing can be asked for, moved or given up. Their calendar reads "Not enrolled" there, even on a holiday. After the last day they're marked "Left", and keep their history until they're unenrolled.
+- A child may have any number of planned changes. Each has a date after today, a room at their center and regular days, and holds until the next. When its date comes at the center, it's the present enrollment, and no mail goes.
+- These dates may be beyond 26 weeks, or on a day when the center is closed. A save is refused if it leaves the last day before the first, a planned change outside them, or two changes on one date.
+- Every count, fit, roll, warning and offer uses the room and regular days that each child has on that date. A room's usual week has no date, so it counts the children who are enrolled in it today.
+- The list of children and the family's calendar show the first day if it's still to come, the last day, and each planned change.
+- A change to a child's present room or regular days applies at once, up to the next planned change. To change centers, a child is unenrolled and enrolled again.
+- A save of an enrollment acts only on coming dates. Requests at home follow the child to that date's room and keep their age in line, and one for a day that has become regular is withdrawn. If their own center is closed on that date, the request stays, and the date counts as given up. A day that was given up stays so in a new room, and is forgotten if it's no longer regular.
+- A save withdraws the requests outside the first and last days, at any center. That includes a day that's over at the child's own center, and not yet at the one that was asked.
+- After any save of an enrollment, the director is told the first open date within 26 weeks, if any, on which that child is expected in a room that's over its limits, and which room.
 - A grant that follows its child to a new room may take the place that an older request there waits for.
-- Before a change of regular days ends a coming request, at any center, or forgets a coming day that was given up, the director is shown those dates and asked. Saying no saves nothing. If another such date has appeared by the time they say yes, they're asked again. Other changes need no question.
+- Before a save of an enrollment ends a coming request, at any center, or forgets a coming day that was given up, the director is shown those dates and asked. Saying no saves nothing. If another such date has appeared by the time they say yes, they're asked again. Other changes need no question.
 - A room's ages are only used to find sister centers, so a director can enroll a child of any age in it.
 - Parents who have an account are mailed when a request is granted, declined or canceled. A mail that's held up gives the latest answer, even if the room has been removed since.
-- Whenever a child's regular days change, the parents who have an account are mailed those days, and any dates that the director had to confirm, without the child's name. A mail that's held up past another change gives the latest days too. It isn't sent to an address that's no longer listed.
+- Whenever an enrolled child's regular days, first day, last day or planned changes are edited, the parents who have an account get one mail. It gives the regular days, all of those dates and changes, and any dates that the director had to confirm, without the child's name. A mail that's held up past another change gives the latest too. It isn't sent to an address that's no longer listed.

@@ -6,6 +6,10 @@ A daycare chain's desk for extra-day requests, written in Stet. It finds room in
 - **Directors** answer requests oldest first, each with a drawing of its room. They also have a board of the week, and keep the center's rooms, children, teachers and holidays.
 - **Admins** add centers, and invite and appoint directors. Any admin can demote or disable another.
 
+## Two limits on substitutes
+- A day's teachers are saved as one number, so a day with one teacher out and one substitute added reads "As usual". If that substitute is then hired, the day rises with the usual number, and is one too high until the director lowers it.
+- Days on which an earlier release counted a hired substitute twice aren't corrected, since they look just like days with a real one. A director who raised a room's usual teachers in that release should look over its coming days.
+
 ## Starting it
     ADMIN_EMAIL=you@example.com ADMIN_PASSWORD=choose-a-password stet run --watch
 
