@@ -11,6 +11,7 @@ import ./state { State }
 export mutation give_up(user: User, edit db: State, edit tx: Tx, child_id: Text, day: Date) {
   child = access.child_to_plan_for(db, user, child_id)
   opening.check_open(db, db.room(child.room_id).center_id, day, tx.now)
+  opening.check_enrolled(child, day)
   if not child.attends(day) { fail calls.invalid("That isn't one of their regular days.") }
   if not db.absences.has((child_id, day)) {
     db.absences.insert((child_id, day), Absence { reported_at: tx.now })

@@ -221,8 +221,8 @@ fn pry(outsider: TestClient, child_id: Str, guess: ChildDetails, sister_room_id:
   replies = [
     outsider.post_call(Server.children.enroll(guess)),
     outsider.post_call(Server.children.update(child_id, Edit.of(guess, guess))),
-    outsider.post_call(Server.children.at_stake(child_id, [])),
-    outsider.post_call(Server.children.at_stake(child_id, Weekday.all)),
+    outsider.post_call(Server.children.at_stake(child_id, ChildDetails { ..guess, weekdays: [] })),
+    outsider.post_call(Server.children.at_stake(child_id, ChildDetails { ..guess, weekdays: Weekday.all })),
     outsider.post_call(Server.children.remove(child_id, Seen.of(guess))),
     outsider.post_call(Server.absences.give_up(child_id, march(2))),
     outsider.post_call(Server.roll.of_room(guess.room_id, march(2))),

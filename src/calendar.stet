@@ -16,7 +16,15 @@ import ./state { State }
 const weeks_shown = 4
 
 // A day that's `given_up` can still be taken back, and one that's `given_away` can't.
-pub type Plan = unavailable | at_home | regular | given_up | given_away | waiting | granted
+pub type Plan =
+  | not_enrolled
+  | unavailable
+  | at_home
+  | regular
+  | given_up
+  | given_away
+  | waiting
+  | granted
 
 // `fit` is there for a day that can be asked for, or whose request is waiting. `sisters` are
 // named if it doesn't fit now.
@@ -98,6 +106,8 @@ fn describe(db: State, user: User, now: Moment, child_id: Str, date: Date) -> Da
 }
 
 fn plan_for(db: State, now: Moment, child_id: Str, child: Child, day: Date) -> Plan {
+  if not child.is_enrolled_on(day) { return :not_enrolled }
+
   room = db.room(child.room_id)
 
   // A request may be at a sister center, whose holidays are its own.

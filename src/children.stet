@@ -21,6 +21,8 @@ pub data ChildDetails {
   weekdays: List<Weekday>,
   parent_email: Email?,
   second_email: Email?,
+  first_day: Date? = none,
+  last_day: Date? = none,
 }
 
 // `has_account` says whether either parent has joined yet.
@@ -49,17 +51,18 @@ export mutation enroll(user: User, edit db: State, edit tx: Tx, details: ChildDe
   id
 }
 
-// What the director has to confirm before the child can have these regular days.
+// What the director has to confirm before the child can have this enrollment.
 export query at_stake(
   user: User,
   db: State,
   now: backend.Now,
   id: Text,
-  weekdays: List<Weekday>,
+  details: ChildDetails,
 ) -> AtStake {
   claim if succeeds { rights.directs_child(db, user, id) }
 
-  rescheduling.at_stake(db, now, id, Child { ..access.enrolled_child(db, user, id), weekdays })
+  _ = access.enrolled_child(db, user, id)
+  rescheduling.at_stake(db, now, id, enrollment(db, user, now, details))
 }
 
 // `confirmed` has the dates on which the director has agreed to undo what the family had planned.
@@ -89,7 +92,8 @@ export mutation update(
   undone = rescheduling.at_stake(db, tx.now, id, child)
   db.children.put(id, child)
   db.profiles.put(id, profile(id, details))
-  rescheduling.drop_stale_absences(edit db, id, child)
+  rescheduling.drop_stale_absences(edit db, db.center(center_id).today(tx.now), id, child)
+  rescheduling.withdraw_stranded(edit db, tx.now, id, child)
   rescheduling.keep_holiday_visits(edit db, tx.now, id, center_id)
   rescheduling.carry_requests(edit db, tx.now, id, old_room_id, child.room_id)
   grants.check_still_fit(db, child.room_id, tx.now)
@@ -136,9 +140,10 @@ pub fn erase(edit db: State, id: Str) {
 }
 
 fn details_of(db: State, user: User, id: Str) -> ChildDetails {
-  Child { room_id, weekdays, parent_email, second_email } = access.enrolled_child(db, user, id)
+  Child { room_id, weekdays, parent_email, second_email, first_day, last_day } =
+    access.enrolled_child(db, user, id)
   Profile { name, born } = access.profile(db, user, id)
-  ChildDetails { name, born, room_id, weekdays, parent_email, second_email }
+  ChildDetails { name, born, room_id, weekdays, parent_email, second_email, first_day, last_day }
 }
 
 fn profile(id: Str, details: ChildDetails) -> Private<Profile> {
@@ -147,13 +152,17 @@ fn profile(id: Str, details: ChildDetails) -> Private<Profile> {
 
 // Checks what was entered, and returns the row to save.
 fn enrollment(db: State, user: User, now: Moment, details: ChildDetails) -> Child {
-  ChildDetails { born, room_id, parent_email, second_email, .. } = details
+  ChildDetails { born, room_id, parent_email, second_email, first_day, last_day, .. } = details
   room = access.room(db, user, room_id)
   today = db.center(room.center_id).today(now)
   if born > today {
     fail calls.invalid("That date hasn't come yet.", field: "born")
   }
 
+  if first_day is some(first) and last_day is some(last) and last < first {
+    fail calls.invalid("The last day can't be before the first.", field: "last_day")
+  }
+
   weekdays = Weekday.all.filter(weekday => details.weekdays.has(weekday))
-  Child { room_id, weekdays, parent_email, second_email }
+  Child { room_id, weekdays, parent_email, second_email, first_day, last_day }
 }

@@ -1,5 +1,5 @@
 // The centers, rooms and families that the scenes begin with.
-import calls { Seen }
+import calls { Edit, Seen }
 import email { Email }
 import test_tabs { BrowserTab, css }
 import time { Date }
@@ -10,7 +10,7 @@ import ./account { joined, signed_in }
 import ./answers { Asked }
 import ./calendar
 import ./centers
-import ./children { ChildDetails }
+import ./children { ChildDetails, ListedChild }
 import ./people { invited }
 import ./records { RoomDetails }
 import ./requests
@@ -73,7 +73,41 @@ pub fn full_on_tuesdays() -> (Site, Family) {
   (maple, ava)
 }
 
+// The center that the tests of enrollment dates begin with, and its sister. Every room has a size of
+// two and enough teachers. Ava is in Twos every day, and Cal is in Twos with no regular days.
+pub data Maple { ones: Site, twos: Site, river: Site, ava: Family, cal: Family }
+
+pub fn room_for_two(name: Str) -> RoomDetails { RoomDetails { ..ducklings, name, max_size: 2 } }
+
+pub fn Maple.new() -> Maple {
+  ones = open_site("Maple", room: room_for_two("Ones"))
+  twos = Site { ..ones, room_id: ones.director.send(Server.rooms.add(ones.id, room_for_two("Twos"))) }
+  river = open_site("River", room: room_for_two("Otters"))
+  Maple { ones, twos, river, ava: twos.family("Ava", Weekday.all), cal: twos.family("Cal") }
+}
+
+pub fn Site.listed(self, family: Family) -> ListedChild {
+  all_children = @director.send(Server.children.list(@id))
+  all_children.first_where(child => child.id == family.id) else panic("they aren't enrolled there")
+}
+
+// Saves an edit of the child's enrollment. `confirmed` has days of March.
+pub fn Site.change(self, family: Family, make_edit: fn(edit ChildDetails), confirmed: [Int] = []) {
+  saved = @listed(family).details
+  var changed = copy saved
+  make_edit(edit changed)
+  _ = @director.send(Server.children.update(family.id, Edit.of(saved, changed), confirmed.map(march)))
+}
+
 // These take a day of March.
+pub fn Site.count(self, day: Int) -> Int {
+  @director.send(Server.roll.of_room(@room_id, march(day))).cell.occupancy.children
+}
+
+pub fn Family.ask_at(self, site: Site, day: Int) {
+  @parent.send(Server.requests.ask(@id, march(day), "", site.room_id))
+}
+
 pub fn Family.give_up(self, day: Int) { @parent.send(Server.absences.give_up(@id, march(day))) }
 pub fn Family.take_back(self, day: Int) { @parent.send(Server.absences.take_back(@id, march(day))) }
 

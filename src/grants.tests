@@ -32,9 +32,9 @@ fn change_room(site: Site, details: RoomDetails) {
 fn change_child(site: Site, family: Family, room_id: Str, weekdays: List<Weekday>) {
   listed = site.director.send(Server.children.list(site.id))
   saved = (listed.first_where(child => child.id == family.id) else panic("not enrolled")).details
-  change = Edit.of(saved, toddler(saved.name, room_id, weekdays))
-  confirmed = site.director.send(Server.children.at_stake(family.id, weekdays)).dates()
-  _ = site.director.send(Server.children.update(family.id, change, confirmed))
+  changed = toddler(saved.name, room_id, weekdays)
+  confirmed = site.director.send(Server.children.at_stake(family.id, changed)).dates()
+  _ = site.director.send(Server.children.update(family.id, Edit.of(saved, changed), confirmed))
 }
 
 test "a room can't shrink under a grant until that's canceled" with scenarios {

@@ -19,6 +19,8 @@ spec fn is_regular_day(child: Child, day: Date) -> Bool {
 spec fn is_regular_in(db: State, room_id: Str, day: Date, id: Str) -> Bool {
   db.children.row(id) is some(child)
     and child.room_id == room_id
+    and not (child.first_day is some(first) and day < first)
+    and not (child.last_day is some(last) and day > last)
     and is_regular_day(child, day)
     and db.absences.row((id, day)) is none
 }

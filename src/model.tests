@@ -243,7 +243,8 @@ fn Game.compare_calendar(self, kid: Kid, day: Int) {
 }
 
 fn Game.compare_question(self, kid: Kid, day: Int) {
-  asking = Server.children.at_stake(@child_ids[Int(kid)], @model.toggled(kid, day))
+  toggled = toddler(kid.title, @home(kid).room_id, @model.toggled(kid, day))
+  asking = Server.children.at_stake(@child_ids[Int(kid)], toggled)
   expect @home(kid).director.send(asking).dates() == @model.at_stake(kid, day).map(march)
 }
 

@@ -2,6 +2,7 @@
 import calls
 import time { Date }
 import ../share/days
+import ./records { Child }
 import ./state { State }
 
 // Returns why nothing can be planned for this day, or none if it can.
@@ -19,4 +20,8 @@ pub fn refusal(db: State, center_id: Str, day: Date, now: Moment) -> Text? {
 
 pub fn check_open(db: State, center_id: Str, day: Date, now: Moment) {
   if refusal(db, center_id, day, now) is some(reason) { fail calls.invalid(reason) }
+}
+
+pub fn check_enrolled(child: Child, day: Date) {
+  if not child.is_enrolled_on(day) { fail calls.invalid("They aren't enrolled on that day.") }
 }

@@ -77,15 +77,22 @@ pub RoomIndexes is store.Indexes<Text, Room> {
 // ## Children
 
 // A child's place in a room. Whoever has an account with one of these addresses is their parent.
+// The first and last days are both included.
 pub data Child {
   room_id: Text,
   weekdays: List<Weekday>,
   parent_email: Email?,
   second_email: Email?,
+  first_day: Date? = none,
+  last_day: Date? = none,
+}
+
+pub fn Child.is_enrolled_on(self, day: Date) -> Bool {
+  (@first_day else day) <= day <= (@last_day else day)
 }
 
 pub fn Child.attends(self, day: Date) -> Bool {
-  days.weekday(day) is some(weekday) and @weekdays.has(weekday)
+  @is_enrolled_on(day) and days.weekday(day) is some(weekday) and @weekdays.has(weekday)
 }
 
 pub fn Child.has_parent(self, account: Account) -> Bool { @emails().has(account.email) }

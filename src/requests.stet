@@ -48,6 +48,7 @@ export mutation ask(
 ) {
   child = access.child_to_plan_for(db, user, child_id)
   opening.check_open(db, db.room(child.room_id).center_id, day, tx.now)
+  opening.check_enrolled(child, day)
   if attendance.is_expected(db, child_id, day) {
     fail calls.invalid("That's already one of their days.")
   }
@@ -74,6 +75,7 @@ export mutation move(
     fail calls.invalid("That request isn't waiting any more, so it wasn't moved.")
   }
 
+  opening.check_enrolled(access.child_to_plan_for(db, user, child_id), day)
   check_sister(db, user, tx.now, child_id, day, sister_room_id)
   join_line(edit db, tx.now, child_id, day, sister_room_id)
 }

@@ -1,4 +1,4 @@
-// What happens to a child's absences and requests when their room or their regular days change.
+// What happens to a child's absences and requests when their enrollment is edited.
 import time { Date }
 import ./attendance
 import ./grants
@@ -8,7 +8,10 @@ import ./state { State }
 // The coming dates on which a change would end a request, or forget that the day was given up.
 pub data AtStake { requested: List<Date>, given_up: List<Date> }
 
-pub fn AtStake.dates(self) -> List<Date> { @requested + @given_up }
+// A day that was given up may have been asked for again, and is only listed once.
+pub fn AtStake.dates(self) -> List<Date> {
+  @requested + @given_up.filter(day => not @requested.has(day))
+}
 
 // Call this before `changed` is saved as the child's enrollment.
 pub fn at_stake(db: State, now: Moment, id: Str, changed: Child) -> AtStake {
@@ -24,6 +27,10 @@ pub fn at_stake(db: State, now: Moment, id: Str, changed: Child) -> AtStake {
     }
   }
 
+  claim every day: Date {
+    if is_stranded(db, now, id, changed, day) { result.requested.has(day) }
+  }
+
   today = db.center(db.room(changed.room_id).center_id).today(now)
   requested = days_in(db.requests.keys_in(:under(id)))
   given_up = days_in(db.absences.keys_in(:under(id)))
@@ -36,7 +43,9 @@ pub fn at_stake(db: State, now: Moment, id: Str, changed: Child) -> AtStake {
   }
 
   AtStake {
-    requested: requested.filter(day => day >= today and is_replaced(db, id, changed, day)),
+    requested: requested.filter(day => {
+      (day >= today and is_replaced(db, id, changed, day)) or is_stranded(db, now, id, changed, day)
+    }),
     given_up: given_up.filter(day => day >= today and is_dropped(db, id, changed, day)),
   }
 }
@@ -55,20 +64,38 @@ fn is_replaced(db: State, id: Str, changed: Child, day: Date) -> Bool {
     and not db.closures.has((db.room(changed.room_id).center_id, day))
 }
 
+// Whether a coming request is outside the first and last days. It goes by the date at the center
+// that was asked, where the day may last longer than at home.
+fn is_stranded(db: State, now: Moment, id: Str, changed: Child, day: Date) -> Bool {
+  db.requests.get((id, day)) is some(request)
+    and request.status.is_active()
+    and not changed.is_enrolled_on(day)
+    and db.today_in(request.room_id, now) is some(today)
+    and day >= today
+}
+
 fn is_dropped(db: State, id: Str, changed: Child, day: Date) -> Bool {
   db.absences.has((id, day)) and not changed.attends(day)
 }
 
 // If these stayed, they would come back to life when the child next had that weekday.
-pub fn drop_stale_absences(edit db: State, id: Str, child: Child) {
+pub fn drop_stale_absences(edit db: State, today: Date, id: Str, child: Child) {
   claim identical(db, State { ..old db, absences: db.absences })
   claim every key: ChildDay {
     identical(db.absences.row(key), (old db).absences.row(key))
-      or (key.0 == id and not child.attends(key.1))
+      or (key.0 == id and key.1 >= today and not child.attends(key.1))
   }
 
   for (_, day) in db.absences.keys_in(:under(id)) {
-    if not child.attends(day) { db.absences.remove((id, day)) }
+    if day >= today and not child.attends(day) { db.absences.remove((id, day)) }
+  }
+}
+
+pub fn withdraw_stranded(edit db: State, now: Moment, id: Str, child: Child) {
+  for (_, day) in db.requests.keys_in(:under(id)) {
+    if is_stranded(db, now, id, child, day) {
+      _ = db.requests.update((id, day), request => { request.status = :withdrawn })
+    }
   }
 }
 

@@ -1,7 +1,7 @@
 // A center's rooms, with their sizes, ratios and usual teachers.
 import calls { Edit, Seen }
 import time { Date }
-import server/backend { Tx, User }
+import server/backend { Now, Tx, User }
 import ../share/days { Weekday }
 import ../share/occupancy { Occupancy }
 import ./access
@@ -11,21 +11,25 @@ import ./records { ChildDay, Room, RoomDay, RoomDetails }
 import ./rights
 import ./state { State }
 
-// `usual_week` goes from Monday to Friday.
+// `usual_week` goes from Monday to Friday, and counts the children who are enrolled today.
 pub data ListedRoom { key id: Text, details: RoomDetails, usual_week: List<Occupancy> }
 
-export query list(user: User, db: State, center_id: Text) -> List<ListedRoom> {
+export query list(user: User, db: State, now: Now, center_id: Text) -> List<ListedRoom> {
   claim if succeeds { rights.directs(db, user, center_id) }
 
+  today = access.center(db, user, center_id).today(now)
   access.rooms(db, user, center_id).map(((id, room)) => ListedRoom {
     id,
     details: room.details,
-    usual_week: usual_week(db, id, room.details),
+    usual_week: usual_week(db, today, id, room.details),
   })
 }
 
-fn usual_week(db: State, room_id: Str, details: RoomDetails) -> List<Occupancy> {
-  enrolled = db.children.all_with_key(it => it.room, room_id).values()
+fn usual_week(db: State, today: Date, room_id: Str, details: RoomDetails) -> List<Occupancy> {
+  enrolled = db.children
+    .all_with_key(it => it.room, room_id)
+    .values()
+    .filter(child => child.is_enrolled_on(today))
   Weekday.all.map(weekday => Occupancy {
     children: enrolled.count(child => child.weekdays.has(weekday)),
     teachers: details.teachers.on(weekday),

@@ -125,14 +125,44 @@ fn has_two_places(db: State, key: ChildDay) -> Bool {
   attendance.is_expected(db, key.0, key.1) and db.has_active_request(key.0, key.1)
 }
 
-// A family may withdraw a request for any reason, but a change of enrollment has to replace it.
+// Nobody is counted as a regular outside their first and last days, so this is about requests.
+pub fn requests_are_within_enrollment(before: State, after: State, now: Moment) -> Bool {
+  after.requests.all_changes(before.requests, (key, previous, changed) => {
+    // A grant only answers a request, which was tested when it was made.
+    is_answer = previous?.status == :waiting and changed?.status == :granted
+    is_answer or not is_outside_enrollment(after, key)
+  })
+    and after.children.all_changes(before.children, (id, previous, changed) => {
+      previous is none
+        or changed is none
+        or after.requests.keys_in(:under(id)).all(key => {
+          not is_outside_enrollment(after, key) or is_over(after, key, now)
+        })
+    })
+}
+
+fn is_outside_enrollment(db: State, key: ChildDay) -> Bool {
+  db.has_active_request(key.0, key.1)
+    and db.children.get(key.0) is some(child)
+    and not child.is_enrolled_on(key.1)
+}
+
+// Whether a request's day has passed at the center that was asked.
+fn is_over(db: State, key: ChildDay, now: Moment) -> Bool {
+  request = db.requests.get(key) else return true
+  today = db.today_in(request.room_id, now) else return true
+  key.1 < today
+}
+
+// A family may withdraw a request for any reason, but a change of enrollment has to replace it, or
+// leave its day out altogether.
 pub fn enrollment_takes_no_day(before: State, after: State) -> Bool {
   after.requests.all_changes(before.requests, ((child_id, day), _, changed) => {
     (some(was), some(child)) =
       (before.children.get(child_id), after.children.get(child_id)) else return true
     is_ended =
       before.has_active_request(child_id, day) and changed?.status is not some(:waiting | :granted)
-    not is_ended or child == was or has_place_at_home(after, child_id, child, day)
+    not is_ended or child == was or not child.is_enrolled_on(day) or has_place_at_home(after, child_id, child, day)
   })
 }
 

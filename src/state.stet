@@ -161,8 +161,14 @@ pub State is saved_state.Stored {
     )
     proved require kept_one_place
 
+    kept_enrollment = tx.keeps_rule(
+      "a child has no open request outside their first and last days",
+      safeguards.requests_are_within_enrollment(before, after, tx.now),
+    )
+    proved require kept_enrollment
+
     kept_days = tx.keeps_rule(
-      "a change of enrollment only ends a request if the child then has that day at home",
+      "a change of enrollment only ends a request if the child is then at home or not enrolled",
       safeguards.enrollment_takes_no_day(before, after),
     )
     proved require kept_days

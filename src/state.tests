@@ -310,8 +310,8 @@ test "a child has only one place on a day" {
   expect broken_rule_in(away, "dee", :director, db => enroll(edit db, "cy", [:friday])) is none
 }
 
-test "a change of enrollment only ends a request if the child then has that day at home" {
-  rule = "a change of enrollment only ends a request if the child then has that day at home"
+test "a change of enrollment only ends a request if the child is then at home or not enrolled" {
+  rule = "a change of enrollment only ends a request if the child is then at home or not enrolled"
   var before = small_chain()
   for id in ["cy", "di"] { visit(edit before, id) }
   set_status(edit before, "cy", each(:waiting, :granted))
@@ -325,6 +325,40 @@ test "a change of enrollment only ends a request if the child then has that day 
 fn reschedule_cy(edit db: State, weekday: Weekday) {
   enroll(edit db, "cy", [weekday])
   set_status(edit db, "cy", :withdrawn)
+}
+
+test "a child has no open request outside their first and last days" {
+  rule = "a child has no open request outside their first and last days"
+  var before = small_chain()
+  visit(edit before, "cy")
+  set_status(edit before, "cy", each(:waiting, :granted))
+  (first, last): (Date?, Date?) = each((some(wednesday), none), (none, some(days.march(1))))
+  last_second = time.parse("2027-03-02T23:59:59Z") else panic("that's a time")
+  expect broken_rule_in(before, "dee", :director, db => date_cy(edit db, tuesday, tuesday)) is none
+  expect broken_rule_in(
+    before,
+    "dee",
+    :director,
+    db => date_cy(edit db, first, last),
+    now: last_second,
+  ) == rule
+  expect broken_rule_in(
+    before,
+    "dee",
+    :director,
+    db => date_cy(edit db, first, last),
+    now: last_second + 1s,
+  ) is none
+
+  var after = copy before
+  date_cy(edit after, first, last)
+  set_status(edit after, "cy", :withdrawn)
+  expect broken_rule_in(before, "dee", :director, db => { db = copy after }) is none
+  expect broken_rule_in(after, "cy", :parent, db => visit(edit db, "cy")) == rule
+}
+
+fn date_cy(edit db: State, first_day: Date?, last_day: Date?) {
+  _ = db.children.update("cy", child => { child = Child { ..child, first_day, last_day } })
 }
 
 test "a coming request that's waiting or granted is only deleted with its child" {

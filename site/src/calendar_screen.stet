@@ -58,7 +58,7 @@ view DayTile(day: Day, home: Text, is_today: Bool, ...button) {
     aria-label={days.label(day.date)}
     aria-description={@words}
     aria-current={if is_today { "date" }}
-    disabled={day.plan is :unavailable}
+    disabled={day.plan is :not_enrolled | :unavailable}
     ...
   >
     <span class="date">{days.month_and_day(day.date)}</span>
@@ -78,6 +78,7 @@ fn words_for(day: Day, home: Str) -> Text {
 }
 
 table caption(plan: Plan, fit: Fit?) -> Str {
+  :not_enrolled | _ => "Not enrolled"
   :unavailable | _                    => ""
   :regular     | _                    => "Regular day"
   :given_up    | _                    => "Given up"

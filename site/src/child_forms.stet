@@ -33,12 +33,12 @@ pub view ChildEditor(child: ListedChild, all_rooms: List<ListedRoom>, on.close) 
 
   // The server refuses the change for as long as it would undo a date that isn't confirmed.
   fn save(change: Edit<ChildDetails>) {
-    (id, weekdays) = (child.id, @draft.weekdays.value() else [])
+    (id, details) = (child.id, @draft.value() else return)
     var confirmed = List<Date>()
     loop {
       await Server.children.update(id, change, confirmed) catch refusal {
         if refusal.code != "unconfirmed" { fail refusal }
-        at_stake = await Server.children.at_stake(id, weekdays)
+        at_stake = await Server.children.at_stake(id, details)
         if not await confirm(child.details.name, at_stake) { return }
         confirmed = at_stake.requested + at_stake.given_up
         continue

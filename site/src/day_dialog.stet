@@ -32,6 +32,7 @@ pub view DayDialog(child_id: Text, day: Day, on.close) {
         <RequestPart child_id={child_id} date={day.date} request={request} on.done={finish(value)}/>
       }
       match day.plan {
+        :not_enrolled => <p>"Your child isn't enrolled on this day."</p>
         :unavailable => <p>"This day can't be planned any more."</p>
         :regular => <GiveUp child_id={child_id} date={day.date} on.done={finish(value)}/>
         :given_up => <TakeBack child_id={child_id} date={day.date} on.done={finish(value)}/>
