@@ -53,6 +53,9 @@ pub fn label(day: Date) -> Text {
   "{name.short}, {month_and_day(day)}"
 }
 
+// Such as "Tue, Mar 9, 2027", for a date that may be years away.
+pub fn full_label(day: Date) -> Text { "{label(day)}, {day.year}" }
+
 // Such as "Tue, Mar 9; Tue, Mar 16".
 pub fn labels(dates: [Date]) -> Text { dates.map(label).join("; ") }
 

@@ -15,6 +15,7 @@ test "any date that's asked for leads to a week that can be planned" (wanted: Da
 
 test "dates, ages and schedules read as a person would write them" {
   expect label(march(9)) == "Tue, Mar 9"
+  expect full_label(march(9)) == "Tue, Mar 9, 2027"
   expect [age(23), age(24), age(30)] == ["23 mo", "2 yr", "2 yr 6 mo"]
   expect schedule([:friday, :monday, :friday]) == "Mon, Fri"
 }

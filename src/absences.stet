@@ -20,14 +20,15 @@ export mutation give_up(user: User, edit db: State, edit tx: Tx, child_id: Text,
 
 export mutation take_back(user: User, edit db: State, edit tx: Tx, child_id: Text, day: Date) {
   child = access.child_to_plan_for(db, user, child_id)
-  room = db.room(child.room_id)
+  room_id = child.room_on(day)
+  room = db.room(room_id)
   opening.check_open(db, room.center_id, day, tx.now)
   if not db.absences.has((child_id, day)) { return }
   if db.has_active_request(child_id, day) {
     fail calls.invalid("You've asked for that day as an extra one. Withdraw the request first.")
   }
 
-  if attendance.of_room(db, child.room_id, room, day).fit() is not :fits {
+  if attendance.of_room(db, room_id, room, day).fit() is not :fits {
     fail calls.invalid("That day is now needed for another child, so it can't be taken back.")
   }
 

@@ -13,18 +13,30 @@ pub fn is_expected(db: State, child_id: Str, day: Date) -> Bool {
     and not db.absences.has((child_id, day))
 }
 
+// The children whose enrollment names the room, for any date.
 pub fn enrolled_ids(db: State, room_id: Str) -> List<Text> {
-  db.children.all_with_key(it => it.room, room_id).keys()
+  db.children.all_with_key(it => it.any_room, room_id).keys()
+}
+
+// Whether it's one of the child's regular days, and this is their room that day.
+fn belongs_in(db: State, child_id: Str, room_id: Str, day: Date) -> Bool {
+  db.children.get(child_id) is some(child) and child.attends(day) and child.room_on(day) == room_id
+}
+
+pub fn is_expected_in(db: State, child_id: Str, room_id: Str, day: Date) -> Bool {
+  belongs_in(db, child_id, room_id, day) and not db.absences.has((child_id, day))
 }
 
 // The regulars who have given up the day, unless they've since been granted it in this room.
 pub fn away_ids(db: State, room_id: Str, day: Date) -> List<Text> {
   extras = db.requests.all_with_key(it => it.granted, (room_id, day)).keys()
-  enrolled_ids(db, room_id).filter(id => db.absences.has((id, day)) and not extras.has((id, day)))
+  enrolled_ids(db, room_id).filter(id => {
+    db.absences.has((id, day)) and belongs_in(db, id, room_id, day) and not extras.has((id, day))
+  })
 }
 
 pub fn count_regulars(db: State, room_id: Str, day: Date) -> Int {
-  enrolled_ids(db, room_id).count(id => is_expected(db, id, day))
+  enrolled_ids(db, room_id).count(id => is_expected_in(db, id, room_id, day))
 }
 
 pub fn count_extras(db: State, room_id: Str, day: Date) -> Int {

@@ -55,13 +55,13 @@ pub data Calendar {
 export query of_child(user: User, db: State, now: Now, child_id: Text, from: Date?) -> Calendar {
   claim if succeeds { rights.may_plan_for(db, user, child_id) }
 
-  child = access.child_to_plan_for(db, user, child_id)
-  room = db.room(child.room_id)
-  center = db.center(room.center_id)
+  saved = access.child_to_plan_for(db, user, child_id)
+  center = db.center(db.room(saved.room_id).center_id)
+  child = saved.as_of(center.today(now))
   span = days.Span(center.today(now), from, weeks_shown)
   Calendar {
     name: access.profile(db, user, child_id).name,
-    room: room.details.name,
+    room: db.room(child.room_id).details.name,
     center: center.name,
     phone: center.phone,
     weekdays: child.weekdays,
@@ -84,7 +84,7 @@ fn describe(db: State, user: User, now: Moment, child_id: Str, date: Date) -> Da
   plan = plan_for(db, now, child_id, child, date)
   fit: Fit? = match (plan, db.requests.get((child_id, date))) {
     (:waiting, some(request)) => line.fit(db, request.room_id, date, request.ticket)
-    (:at_home | :given_away, _) => line.fit(db, child.room_id, date, db.next_ticket)
+    (:at_home | :given_away, _) => line.fit(db, child.room_on(date), date, db.next_ticket)
     else => none
   }
 
@@ -108,7 +108,8 @@ fn describe(db: State, user: User, now: Moment, child_id: Str, date: Date) -> Da
 fn plan_for(db: State, now: Moment, child_id: Str, child: Child, day: Date) -> Plan {
   if not child.is_enrolled_on(day) { return :not_enrolled }
 
-  room = db.room(child.room_id)
+  room_id = child.room_on(day)
+  room = db.room(room_id)
 
   // A request may be at a sister center, whose holidays are its own.
   if db.requests.get((child_id, day)) is some(request)
@@ -120,7 +121,7 @@ fn plan_for(db: State, now: Moment, child_id: Str, child: Child, day: Date) -> P
   if opening.refusal(db, room.center_id, day, now) is not none { return :unavailable }
   if not child.attends(day) { return :at_home }
   if attendance.is_expected(db, child_id, day) { return :regular }
-  if attendance.of_room(db, child.room_id, room, day).fit() is :fits {
+  if attendance.of_room(db, room_id, room, day).fit() is :fits {
     :given_up
   } else {
     :given_away

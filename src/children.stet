@@ -8,12 +8,16 @@ import server/private_rows { Private }
 import ../share/days { Weekday }
 import ./access
 import ./grants
-import ./records { Child, ChildDay, Name, Profile }
+import ./records { Changes, Child, ChildDay, Name, PlannedChange, Profile }
 import ./rescheduling { AtStake }
 import ./rights
 import ./schedule_mail
 import ./state { State }
 
+// `id` only tells a form's rows apart, and isn't saved.
+pub data ChangeDetails { key id: Int, from: Date, room_id: Text, weekdays: List<Weekday> }
+
+// `room_id` and `weekdays` are today's, and `changes` are those that are still to come.
 pub data ChildDetails {
   name: Name,
   born: Date,
@@ -23,6 +27,7 @@ pub data ChildDetails {
   second_email: Email?,
   first_day: Date? = none,
   last_day: Date? = none,
+  changes: List<ChangeDetails> = [],
 }
 
 // `has_account` says whether either parent has joined yet.
@@ -33,7 +38,7 @@ export query list(user: User, db: State, now: backend.Now, center_id: Text) -> L
 
   today = access.center(db, user, center_id).today(now)
   access.children(db, user, center_id).map(((id, child)) => {
-    details = details_of(db, user, id)
+    details = details_of(db, user, now, id)
     ListedChild {
       id,
       details,
@@ -45,9 +50,10 @@ export query list(user: User, db: State, now: backend.Now, center_id: Text) -> L
 
 export mutation enroll(user: User, edit db: State, edit tx: Tx, details: ChildDetails) -> Text {
   id = tx.new_id()
-  db.children.insert(id, enrollment(db, user, tx.now, details))
+  child = enrollment(db, user, tx.now, details)
+  db.children.insert(id, child)
   db.profiles.insert(id, profile(id, details))
-  grants.check_still_fit(db, details.room_id, tx.now)
+  grants.check_rooms_of(db, child, tx.now)
   id
 }
 
@@ -81,27 +87,29 @@ export mutation update(
     }
   }
 
-  Child { room_id: old_room_id, weekdays: old_weekdays, .. } = access.enrolled_child(db, user, id)
-  details = change.over(details_of(db, user, id))
+  was = access.enrolled_child(db, user, id)
+  details = change.over(details_of(db, user, tx.now, id))
   child = enrollment(db, user, tx.now, details)
   center_id = db.room(child.room_id).center_id
-  if center_id != db.room(old_room_id).center_id {
-    fail calls.invalid("To change centers, unenroll the child and enroll them there.")
-  }
+  today = db.center(center_id).today(tx.now)
+  check_center(db, was, center_id)
 
   undone = rescheduling.at_stake(db, tx.now, id, child)
   db.children.put(id, child)
   db.profiles.put(id, profile(id, details))
-  rescheduling.drop_stale_absences(edit db, db.center(center_id).today(tx.now), id, child)
+  rescheduling.drop_stale_absences(edit db, today, id, child)
   rescheduling.withdraw_stranded(edit db, tx.now, id, child)
   rescheduling.keep_holiday_visits(edit db, tx.now, id, center_id)
-  rescheduling.carry_requests(edit db, tx.now, id, old_room_id, child.room_id)
-  grants.check_still_fit(db, child.room_id, tx.now)
+  rescheduling.carry_requests(edit db, tx.now, id, was, child)
+  grants.check_rooms_of(db, child, tx.now)
 
   // This comes last, so that nobody is asked about a change that would be refused anyway.
   check_confirmed(undone.dates(), confirmed)
-  if child.weekdays != old_weekdays { schedule_mail.queue(db, edit tx, id, child, undone) }
-  details_of(db, user, id)
+  if child.weekdays != was.as_of(today).weekdays {
+    schedule_mail.queue(db, edit tx, id, child, undone)
+  }
+
+  details_of(db, user, tx.now, id)
 }
 
 fn check_confirmed(dates: [Date], confirmed: [Date]) {
@@ -125,8 +133,14 @@ spec fn is_lost(before: State, after: State, key: ChildDay, now: Moment) -> Bool
   is_ended or (is_forgotten and not is_over)
 }
 
-export mutation remove(user: User, edit db: State, id: Text, seen: Seen<ChildDetails>) {
-  seen.check_unchanged(details_of(db, user, id))
+export mutation remove(
+  user: User,
+  edit db: State,
+  edit tx: Tx,
+  id: Text,
+  seen: Seen<ChildDetails>,
+) {
+  seen.check_unchanged(details_of(db, user, tx.now, id))
   erase(edit db, id)
 }
 
@@ -139,11 +153,27 @@ pub fn erase(edit db: State, id: Str) {
   _ = db.notes.remove_range(:under(id))
 }
 
-fn details_of(db: State, user: User, id: Str) -> ChildDetails {
-  Child { room_id, weekdays, parent_email, second_email, first_day, last_day } =
-    access.enrolled_child(db, user, id)
+fn details_of(db: State, user: User, now: Moment, id: Str) -> ChildDetails {
+  saved = access.enrolled_child(db, user, id)
+  Child { room_id, weekdays, parent_email, second_email, first_day, last_day, changes } =
+    saved.as_of(db.center(db.room(saved.room_id).center_id).today(now))
   Profile { name, born } = access.profile(db, user, id)
-  ChildDetails { name, born, room_id, weekdays, parent_email, second_email, first_day, last_day }
+  ChildDetails {
+    name,
+    born,
+    room_id,
+    weekdays,
+    parent_email,
+    second_email,
+    first_day,
+    last_day,
+    changes: changes.map(change => ChangeDetails(change)),
+  }
+}
+
+fn ChangeDetails.new(change: PlannedChange) -> ChangeDetails {
+  PlannedChange { from, room_id, weekdays } = change
+  ChangeDetails { id: from.day_number(), from, room_id, weekdays }
 }
 
 fn profile(id: Str, details: ChildDetails) -> Private<Profile> {
@@ -163,6 +193,42 @@ fn enrollment(db: State, user: User, now: Moment, details: ChildDetails) -> Chil
     fail calls.invalid("The last day can't be before the first.", field: "last_day")
   }
 
-  weekdays = Weekday.all.filter(weekday => details.weekdays.has(weekday))
-  Child { room_id, weekdays, parent_email, second_email, first_day, last_day }
+  (weekdays, changes) = (in_order(details.weekdays), planned(db, user, today, details.changes))
+  child = Child { room_id, weekdays, parent_email, second_email, first_day, last_day, changes }
+  if changes.first_where(change => not child.is_enrolled_on(change.from)) is some(outside) {
+    fail calls.invalid(
+      "The change on {days.full_label(outside.from)} is outside their first and last days."
+    )
+  }
+
+  check_center(db, child, room.center_id)
+  child
+}
+
+fn planned(db: State, user: User, today: Date, entered: [ChangeDetails]) -> Changes {
+  for change in entered {
+    _ = access.room(db, user, change.room_id)
+    if change.from <= today {
+      fail calls.invalid(
+        "A planned change needs a date after today, and {days.full_label(change.from)} isn't."
+      )
+    }
+  }
+
+  changes = entered.map(it => PlannedChange {
+    from: it.from,
+    room_id: it.room_id,
+    weekdays: in_order(it.weekdays),
+  })
+
+  Changes.of(changes.sorted_by(change => change.from))
+    else fail calls.invalid("Two planned changes can't be on the same date.")
+}
+
+fn in_order(weekdays: [Weekday]) -> List<Weekday> { Weekday.all.filter(day => weekdays.has(day)) }
+
+fn check_center(db: State, child: Child, center_id: Str) {
+  if child.room_ids().any(id => db.room(id).center_id != center_id) {
+    fail calls.invalid("To change centers, unenroll the child and enroll them there.")
+  }
 }

@@ -10,7 +10,7 @@ import ./account { joined, signed_in }
 import ./answers { Asked }
 import ./calendar
 import ./centers
-import ./children { ChildDetails, ListedChild }
+import ./children { ChangeDetails, ChildDetails, ListedChild }
 import ./people { invited }
 import ./records { RoomDetails }
 import ./requests
@@ -97,6 +97,16 @@ pub fn Site.change(self, family: Family, make_edit: fn(edit ChildDetails), confi
   var changed = copy saved
   make_edit(edit changed)
   _ = @director.send(Server.children.update(family.id, Edit.of(saved, changed), confirmed.map(march)))
+}
+
+// A change to this room, on a day of March.
+pub fn Site.from(self, day: Int, weekdays: List<Weekday>) -> ChangeDetails {
+  ChangeDetails { id: march(day).day_number(), from: march(day), room_id: @room_id, weekdays }
+}
+
+// Replaces all of the child's planned changes.
+pub fn Site.plan(self, family: Family, changes: List<ChangeDetails>, confirmed: [Int] = []) {
+  @change(family, child => { child.changes = changes }, confirmed: confirmed)
 }
 
 // These take a day of March.

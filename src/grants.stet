@@ -4,7 +4,7 @@ import calls
 import time { Date }
 import ../share/days
 import ./attendance
-import ./records { ChildDay }
+import ./records { Child, ChildDay }
 import ./state { State }
 
 // The days from today on which the room has a granted child, in order and with repeats.
@@ -53,6 +53,11 @@ pub fn check_still_fit(db: State, room_id: Str, now: Moment) {
   }
 
   for day in coming_days(db, room_id, now) { check_day(db, room_id, day) }
+}
+
+// Checks each room that the child is in, or is planned for.
+pub fn check_rooms_of(db: State, child: Child, now: Moment) {
+  for room_id in child.room_ids() { check_still_fit(db, room_id, now) }
 }
 
 pub fn check_day(db: State, room_id: Str, day: Date) {

@@ -11,6 +11,15 @@ pub fn named_rows_exist(before: State, after: State) -> Bool {
     and absences.all_changes(before.absences, ((id, _), _, row) => row is none or children.has(id))
 }
 
+// A room that doesn't exist is at no center, so this covers that too.
+pub fn children_have_one_center(before: State, after: State) -> Bool {
+  after.children.all_changes(before.children, (_, _, changed) => {
+    child = changed else return true
+    center_id = after.rooms.get(child.room_id)?.center_id
+    child.changes.all(change => after.rooms.get(change.room_id)?.center_id == center_id)
+  })
+}
+
 pub fn removed_rows_are_unused(before: State, after: State) -> Bool {
   State { centers, rooms, children, profiles, absences, requests, notes, .. } = after
   centers.all_changes(
@@ -19,7 +28,7 @@ pub fn removed_rows_are_unused(before: State, after: State) -> Bool {
   )
     and rooms.all_changes(before.rooms, (id, _, _) => {
       rooms.has(id)
-        or children.count_by(it => it.room, id) + requests.all_by(it => it.room).under(id).count()
+        or children.count_by(it => it.any_room, id) + requests.all_by(it => it.room).under(id).count()
           == 0
     })
     and children.all_changes(before.children, (id, _, _) => {

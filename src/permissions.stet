@@ -59,6 +59,11 @@ pub fn Author.may_change_children(self, before: State, after: State) -> Bool {
       child => child.room_id,
       id => @directs_room(before, id),
     )
+    and after.children.all_new_values(
+      before.children,
+      child => child.changes,
+      changes => changes.all(change => @directs_room(before, change.room_id)),
+    )
     and after.profiles.all_changes(before.profiles, (id, _, _) => {
       child = after.children.get(id) else before.children.get(id)
       @directs_room(before, child?.room_id else "")

@@ -76,8 +76,21 @@ pub RoomIndexes is store.Indexes<Text, Room> {
 
 // ## Children
 
-// A child's place in a room. Whoever has an account with one of these addresses is their parent.
+// A room and regular days, which hold from a date until the next change.
+pub data PlannedChange { from: Date, room_id: Text, weekdays: List<Weekday> }
+
+pub type Changes = List<PlannedChange> where is_in_order(it)
+
+fn is_in_order(changes: [PlannedChange]) -> Bool {
+  every i in 1..changes.size { changes[i - 1].from < changes[i].from }
+}
+
+// A child's place at a center. Whoever has an account with one of these addresses is their parent.
 // The first and last days are both included.
+//
+// Nothing is saved when a change's date comes, so `room_id` and `weekdays` may be out of date. Read
+// them through `room_on`, `attends` or `as_of`. All of a child's rooms are at one center, so
+// `room_id` is enough to find that.
 pub data Child {
   room_id: Text,
   weekdays: List<Weekday>,
@@ -85,14 +98,47 @@ pub data Child {
   second_email: Email?,
   first_day: Date? = none,
   last_day: Date? = none,
+  changes: Changes = [],
 }
 
 pub fn Child.is_enrolled_on(self, day: Date) -> Bool {
   (@first_day else day) <= day <= (@last_day else day)
 }
 
+fn Child.change_on(self, day: Date) -> read PlannedChange? {
+  @changes.last_where(change => change.from <= day)
+}
+
+pub fn Child.room_on(self, day: Date) -> Str {
+  if @change_on(day) is some(change) { change.room_id } else { @room_id }
+}
+
+fn Child.weekdays_on(self, day: Date) -> [Weekday] {
+  if @change_on(day) is some(change) { change.weekdays } else { @weekdays }
+}
+
 pub fn Child.attends(self, day: Date) -> Bool {
-  @is_enrolled_on(day) and days.weekday(day) is some(weekday) and @weekdays.has(weekday)
+  @is_enrolled_on(day) and days.weekday(day) is some(weekday) and @weekdays_on(day).has(weekday)
+}
+
+// The same enrollment, with today's room and days as the present ones, and only later changes.
+pub fn Child.as_of(self, today: Date) -> Child {
+  Child {
+    ..self,
+    room_id: @room_on(today),
+    weekdays: @weekdays_on(today),
+    changes: @changes.filter(change => change.from > today),
+  }
+}
+
+// Each room that the row names, once.
+pub fn Child.room_ids(self) -> List<Text> {
+  var found: List<Text> = [@room_id]
+  for change in @changes {
+    if not found.has(change.room_id) { found.push(change.room_id) }
+  }
+
+  found
 }
 
 pub fn Child.has_parent(self, account: Account) -> Bool { @emails().has(account.email) }
@@ -101,11 +147,13 @@ pub fn Child.emails(self) -> List<Text> {
   [@parent_email, @second_email].filter_map(it => it.map(address => "{address}"))
 }
 
-pub data ChildIndexes { room: Index<Text>, parent: Index<Text> }
+// `room` finds each child once, and `any_room` finds them by every room that they may be in.
+pub data ChildIndexes { room: Index<Text>, any_room: Index<Text>, parent: Index<Text> }
 
 pub ChildIndexes is store.Indexes<Text, Child> {
   fn add_keys(edit self, _id: Text, child: Child) {
     @room.add(child.room_id)
+    for id in child.room_ids() { @any_room.add(id) }
     if child.parent_email is some(address) { @parent.add("{address}") }
     if child.second_email is some(address) { @parent.add("{address}") }
   }

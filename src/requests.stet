@@ -58,7 +58,7 @@ export mutation ask(
   }
 
   if sister_room_id is some(id) { check_sister(db, user, tx.now, child_id, day, id) }
-  join_line(edit db, tx.now, child_id, day, sister_room_id else child.room_id)
+  join_line(edit db, tx.now, child_id, day, sister_room_id else child.room_on(day))
   db.notes.put((child_id, day), Private(child_id, Notes { from_parent: note }))
 }
 

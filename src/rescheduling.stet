@@ -126,12 +126,12 @@ pub fn keep_holiday_visits(edit db: State, now: Moment, id: Str, center_id: Str)
   }
 }
 
-// A child's coming requests follow them to a new room, where each grant has to fit. One for a day
-// that has become regular is withdrawn, or the child would be counted twice.
-pub fn carry_requests(edit db: State, now: Moment, id: Str, old_room_id: Str, room_id: Str) {
+// A child's coming requests at home follow them to each day's room, where each grant has to fit.
+// One for a day that has become regular is withdrawn, or the child would be counted twice.
+pub fn carry_requests(edit db: State, now: Moment, id: Str, was: Child, child: Child) {
   claim identical(db, State { ..old db, requests: db.requests })
-  claim every key: ChildDay { is_carried(old db, db, key, id, old_room_id, room_id) }
-  claim if db.today_in(room_id, now) is some(first) {
+  claim every key: ChildDay { is_carried(old db, db, key, id, was, child) }
+  claim if db.today_in(child.room_id, now) is some(first) {
     every key: ChildDay {
       identical(db.requests.row(key), (old db).requests.row(key)) or key.1 >= first
     }
@@ -139,20 +139,22 @@ pub fn carry_requests(edit db: State, now: Moment, id: Str, old_room_id: Str, ro
 
   claim if succeeds {
     every key: ChildDay {
-      if is_moved_grant(old db, db, key) { attendance.is_within_limits(db, room_id, key.1) }
+      if is_moved_grant(old db, db, key) {
+        attendance.is_within_limits(db, child.room_on(key.1), key.1)
+      }
     }
   }
 
   claim every day: Date {
-    if db.today_in(room_id, now) is some(first) and day >= first { is_settled(db, id, day) }
+    if db.today_in(child.room_id, now) is some(first) and day >= first { is_settled(db, id, day) }
   }
 
-  today = db.center(db.room(room_id).center_id).today(now)
+  today = db.center(db.room(child.room_id).center_id).today(now)
   keys = db.requests.keys_in(:under(id))
   var granted_days = List<Date>()
   for done, (_, day) in keys {
     invariant every i in 0..done { keys[i].1 < today or is_settled(db, id, keys[i].1) }
-    invariant every key: ChildDay { is_carried(old db, db, key, id, old_room_id, room_id) }
+    invariant every key: ChildDay { is_carried(old db, db, key, id, was, child) }
     invariant every key: ChildDay {
       if is_moved_grant(old db, db, key) { granted_days.has(key.1) }
     }
@@ -161,16 +163,18 @@ pub fn carry_requests(edit db: State, now: Moment, id: Str, old_room_id: Str, ro
     if day < today or not request.status.is_active() { continue }
     if attendance.is_expected(db, id, day) {
       db.requests.put((id, day), Request { ..request, status: :withdrawn })
-    } else if request.room_id == old_room_id {
-      db.requests.put((id, day), Request { ..request, room_id })
+    } else if request.room_id == was.room_on(day) {
+      db.requests.put((id, day), Request { ..request, room_id: child.room_on(day) })
       if request.status is :granted { granted_days.push(day) }
     }
   }
 
   for done, day in granted_days {
-    invariant every i in 0..done { attendance.is_within_limits(db, room_id, granted_days[i]) }
+    invariant every i in 0..done {
+      attendance.is_within_limits(db, child.room_on(granted_days[i]), granted_days[i])
+    }
 
-    grants.check_day(db, room_id, day)
+    grants.check_day(db, child.room_on(day), day)
   }
 }
 
@@ -180,15 +184,16 @@ spec fn is_carried(
   after: State,
   key: ChildDay,
   id: Str,
-  from: Str,
-  to: Str,
+  from: Child,
+  to: Child,
 ) -> Bool {
   match (before.requests.row(key), after.requests.row(key)) {
     (some(was), some(now)) if key.0 == id => identical(now, was)
       or if attendance.is_expected(before, id, key.1) {
         identical(now, Request { ..was, status: :withdrawn })
       } else {
-        was.room_id == from and identical(now, Request { ..was, room_id: to })
+        was.room_id == from.room_on(key.1)
+          and identical(now, Request { ..was, room_id: to.room_on(key.1) })
       }
     (was, now) => identical(was, now)
   }

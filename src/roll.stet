@@ -29,7 +29,7 @@ export query of_room(user: User, db: State, now: Now, room_id: Text, day: Date) 
   claim if succeeds { rights.directs_room(db, user, room_id) }
 
   room = access.room(db, user, room_id)
-  expected = attendance.enrolled_ids(db, room_id).filter(id => attendance.is_expected(db, id, day))
+  expected = attendance.enrolled_ids(db, room_id).filter(id => attendance.is_expected_in(db, id, room_id, day))
   granted = db.requests.all_with_key(it => it.granted, (room_id, day)).to_list()
   Roll {
     room: room.details.name,

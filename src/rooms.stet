@@ -26,10 +26,10 @@ export query list(user: User, db: State, now: Now, center_id: Text) -> List<List
 }
 
 fn usual_week(db: State, today: Date, room_id: Str, details: RoomDetails) -> List<Occupancy> {
-  enrolled = db.children
-    .all_with_key(it => it.room, room_id)
-    .values()
-    .filter(child => child.is_enrolled_on(today))
+  named = db.children.all_with_key(it => it.any_room, room_id).values()
+  enrolled = named
+    .map(child => child.as_of(today))
+    .filter(child => child.room_id == room_id and child.is_enrolled_on(today))
   Weekday.all.map(weekday => Occupancy {
     children: enrolled.count(child => child.weekdays.has(weekday)),
     teachers: details.teachers.on(weekday),
@@ -111,7 +111,7 @@ spec fn is_absorbed(before: State, after: State, key: RoomDay, was: Room, room: 
 export mutation remove(user: User, edit db: State, edit tx: Tx, id: Text, seen: Seen<RoomDetails>) {
   room = access.room(db, user, id)
   seen.check_unchanged(room.details)
-  if db.children.count_by(it => it.room, id) > 0 {
+  if db.children.count_by(it => it.any_room, id) > 0 {
     fail calls.invalid("Move this room's children to another room first.")
   }
 

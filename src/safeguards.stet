@@ -23,7 +23,7 @@ pub fn earlier_grants_fit(before: State, after: State, now: Moment) -> Bool {
     })
     and after.children.all_changes(before.children, (_, _, changed) => {
       child = changed else return true
-      keeps_grants(after, child.room_id, now)
+      child.room_ids().all(id => keeps_grants(after, id, now))
     })
 }
 
@@ -70,7 +70,7 @@ pub fn oldest_go_first(before: State, after: State) -> Bool {
 // The counter never goes back, so a ticket that this change took is above all the earlier ones.
 pub fn nobody_jumps_the_line(before: State, after: State) -> Bool {
   before.next_ticket <= after.next_ticket
-    and after.requests.all_changes(before.requests, ((child_id, _), previous, changed) => {
+    and after.requests.all_changes(before.requests, (key, previous, changed) => {
       request = changed else return true
       if before.next_ticket <= request.ticket < after.next_ticket { return true }
 
@@ -80,14 +80,15 @@ pub fn nobody_jumps_the_line(before: State, after: State) -> Bool {
       request.ticket == was.ticket
         and not is_asked_again
         and (request.room_id == was.room_id
-          or has_changed_rooms(before, after, child_id, was.room_id, request.room_id))
+          or has_changed_rooms(before, after, key, was.room_id, request.room_id))
     })
 }
 
-// Whether the child's enrollment has moved between these rooms of one center.
-fn has_changed_rooms(before: State, after: State, child_id: Str, from: Str, to: Str) -> Bool {
-  before.children.get(child_id)?.room_id == from
-    and after.children.get(child_id)?.room_id == to
+// Whether the child's room for that day has moved between these rooms of one center.
+fn has_changed_rooms(before: State, after: State, key: ChildDay, from: Str, to: Str) -> Bool {
+  (some(was), some(child)) = (before.children.get(key.0), after.children.get(key.0)) else return false
+  was.room_on(key.1) == from
+    and child.room_on(key.1) == to
     and before.rooms.get(from)?.center_id == after.rooms.get(to)?.center_id
 }
 
@@ -95,7 +96,7 @@ fn has_changed_rooms(before: State, after: State, child_id: Str, from: Str, to: 
 pub fn days_taken_back_fit(before: State, after: State) -> Bool {
   after.absences.all_changes(before.absences, ((child_id, day), _, absence) => {
     child = after.children.get(child_id) else return true
-    absence is not none or not child.attends(day) or is_within_limits(after, child.room_id, day)
+    absence is not none or not child.attends(day) or is_within_limits(after, child.room_on(day), day)
   })
 }
 
@@ -111,7 +112,7 @@ pub fn children_have_one_place(before: State, after: State, now: Moment) -> Bool
       child = changed else return true
       if previous is none { return true }  // A new child's requests are new too.
 
-      // New regular days aren't dated, so they may match a request whose day is over.
+      // The present regular days aren't dated, so they may match a request whose day is over.
       today = after.today_in(child.room_id, now) else return true
       after.requests.keys_in(:under(id)).all(key => key.1 < today or not has_two_places(after, key))
     })

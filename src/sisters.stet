@@ -49,19 +49,22 @@ pub fn with_space(db: State, user: User, now: Moment, child_id: Str, day: Date) 
   found
 }
 
-// The child's own room, whatever its ages, if they're waiting at another center and could move
-// back.
+// The child's own room on that day, whatever its ages, if they're waiting at another center and
+// could move back.
 fn place_at_home(db: State, now: Moment, child_id: Str, day: Date) -> Sister? {
   claim if result is some(home) {
-    db.children.row(child_id)?.room_id == home.room_id and is_open(db, home.room_id, day)
+    db.children.row(child_id) is some(own)
+      and own.room_on(day) == home.room_id
+      and is_open(db, home.room_id, day)
   }
 
   (request, child) = (try db.requests.get((child_id, day)), try db.children.get(child_id))
-  room = db.room(child.room_id)
+  room_id = child.room_on(day)
+  room = db.room(room_id)
   is_visiting = request.status is :waiting and db.room(request.room_id).center_id != room.center_id
   if not is_visiting or opening.refusal(db, room.center_id, day, now) is not none { return none }
-  if not has_place(db, child.room_id, day) { return none }
-  Sister(child.room_id, room, db.center(room.center_id))
+  if not has_place(db, room_id, day) { return none }
+  Sister(room_id, room, db.center(room.center_id))
 }
 
 fn has_place(db: State, room_id: Str, day: Date) -> Bool {

@@ -207,6 +207,10 @@ pub State is saved_state.Stored {
   fn invariants(before: State, after: State, edit checks: saved_state.Checks) {
     checks.guard_rule("a row only names rows that exist", integrity.named_rows_exist(before, after))
     checks.guard_rule(
+      "a planned change names a room at the child's own center",
+      integrity.children_have_one_center(before, after),
+    )
+    checks.guard_rule(
       "a row isn't removed while it's in use",
       integrity.removed_rows_are_unused(before, after),
     )

@@ -241,6 +241,55 @@ fn move_cy(edit db: State, room_id: Str) {
   set_room(edit db, "cy", room_id)
 }
 
+test "a request only follows a planned change that has come by its day" {
+  var before = small_chain()
+  before.rooms.put("attic", Room { center_id: "maple", details: ducklings })
+  from = each(tuesday, wednesday)
+  moved = broken_rule_in(before, "dee", :director, db => {
+    plan(edit db, "cy", from, "attic", [])
+    set_room(edit db, "cy", "attic")
+  })
+
+  expect moved == if from == tuesday { none } else { some(Text(line_rule)) }
+}
+
+fn plan(edit db: State, id: Str, from: Date, room_id: Str, weekdays: List<Weekday>) {
+  _ = db.children.update(id, child => {
+    child.changes = [records.PlannedChange { from, room_id, weekdays }]
+  })
+}
+
+test "a planned change names a room at the child's own center" {
+  expect broken_rule("dee", :director, db => plan(edit db, "bo", wednesday, "room", [])) is none
+  expect broken_rule("dee", :director, db => plan(edit db, "bo", wednesday, "sister", []))
+    == "only a room's director changes who is enrolled in it"
+  expect broken_rule(
+    "zed",
+    :admin,
+    db => plan(edit db, "bo", wednesday, each("sister", "nowhere"), []),
+  ) == "a planned change names a room at the child's own center"
+}
+
+test "the rules cover a room that a child is only planned for" {
+  var before = after_grant()
+  before.rooms.put("attic", Room { center_id: "maple", details: ducklings })
+  enroll(edit before, "new", [])
+  _ = before.children.update("new", child => { child.room_id = "attic" })
+  expect broken_rule_in(before, "dee", :director, db => plan(edit db, "new", tuesday, "room", [
+    :tuesday,
+  ])) == "no later change leaves a granted day over the limits"
+
+  before.absences.put(("new", tuesday), absence)
+  plan(edit before, "new", tuesday, "room", [:tuesday])
+  expect broken_rule_in(before, "dee", :director, db => db.absences.remove(("new", tuesday)))
+    == "a day isn't taken back once it's needed for another child"
+
+  before.rooms.put("shed", Room { center_id: "maple", details: ducklings })
+  plan(edit before, "new", tuesday, "shed", [])
+  expect broken_rule_in(before, "dee", :director, db => db.rooms.remove("shed"))
+    == "a row isn't removed while it's in use"
+}
+
 test "no later change leaves a granted day over the limits" {
   rule = "no later change leaves a granted day over the limits"
   expect broken_rule("dee", :director, shrink_room) is none
