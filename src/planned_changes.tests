@@ -1,14 +1,19 @@
 // Changes of room and regular days that are entered ahead of their dates.
-import calls { Edit }
+import calls { Edit, Seen }
+import tasks
 import time { Date }
-import server/scenarios
+import server/scenarios { checkpoint, kill, start, wait }
 import ../share/days { Weekday, march }
 import ./account { signed_in }
+import ./answers
+import ./calendar
 import ./children { ChangeDetails, ChildDetails }
-import ./fixtures { Maple }
+import ./fixtures { Maple, Site, open_site, room_for_two }
 import ./main { play }
 import ./requests
 import ./roll
+import ./rooms
+import ./schedule_mail { mails }
 
 test "a request at home goes to that date's room, and keeps its age in line" with scenarios {
   play(() => {
@@ -136,5 +141,101 @@ test "dates that make no sense, or come from the wrong person, are refused and s
 
     expect twos.listed(ava).details == saved
     expect twos.director.send(Server.children.list(twos.id)).size == 2
+  })
+}
+
+test "a change's date comes while the server is stopped, and it's simply the present enrollment"
+    with scenarios {
+  play(() => {
+    Maple { ones, twos, .. } = Maple()
+    dot = ones.family("Dot", [:monday])
+    ones.plan(dot, [twos.from(15, [:monday, :tuesday]), twos.from(29, [:tuesday])])
+    ones.change(dot, child => { child.weekdays = [:wednesday] })
+    dot.ask(18)
+    weekdays = march(1).through(march(31)).filter(day => day.weekday() <= 5).map(it => Int(it.day))
+    expect weekdays.filter(day => ones.count(day) == 1) == [3, 10]
+    expect weekdays.filter(day => twos.count(day) == 2) == [15, 16, 22, 23, 30]
+
+    coming = weekdays.filter(day => day >= 16)
+    (counts, request) = (coming.map(day => (ones.count(day), twos.count(day))), dot.request(18))
+    wait(11 * 24h)
+    since = checkpoint()
+    kill()
+    wait(4 * 24h)
+    start([])
+    listed = ones.listed(dot).details
+    expect (listed.room_id, listed.weekdays) == (twos.room_id, [:monday, :tuesday])
+    expect listed.changes == [twos.from(29, [:tuesday])]
+    expect coming.map(day => (ones.count(day), twos.count(day))) == counts
+
+    remove_room(ones)
+    expect ones.listed(dot).details == listed and dot.request(18) == request
+    expect coming.map(day => twos.count(day)) == counts.map(it => it.1)
+    ones.change(dot, child => { child.name = "Dotty" })
+    expect mails(since, "dot").is_empty()
+  })
+}
+
+fn remove_room(site: Site) {
+  listed = site.director.send(Server.rooms.list(site.id))
+  room = listed.first_where(it => it.id == site.room_id) else panic("it's still there")
+  site.director.send(Server.rooms.remove(room.id, Seen.of(room.details)))
+}
+
+test "a room can't be removed while a planned change names it" with scenarios {
+  play(() => {
+    Maple { ones, twos, cal, .. } = Maple()
+    twos.plan(cal, [ones.from(2, []), twos.from(3, [])])
+    expect remove_room(ones) fails e and e.message.contains("planned for this room from Tue, Mar 2")
+    wait(24h)
+    expect remove_room(ones) fails e and e.message.contains("Move this room's children")
+    wait(24h)
+    remove_room(ones)
+  })
+}
+
+test "a change comes at midnight at the center, and a form from before then can't undo it"
+    with scenarios {
+  play(() => {
+    ones = open_site("Maple", zone: "America/Chicago")
+    twos = Site {
+      ..ones,
+      room_id: ones.director.send(Server.rooms.add(ones.id, room_for_two("Twos"))),
+    }
+
+    dot = ones.family("Dot", [:monday])
+    ones.plan(dot, [twos.from(2, [:friday])])
+    wait(20h)  // It's 05:00 on March 2 in UTC, and 23:00 the day before in Chicago.
+    seen = ones.listed(dot).details
+    expect seen.room_id == ones.room_id and usual_children(ones) == [1, 0, 0, 0, 0]
+    wait(1h)
+    expect usual_children(ones) == [0, 0, 0, 0, 0] and usual_children(twos) == [0, 0, 0, 0, 1]
+    stale = Edit.of(seen, ChildDetails { ..seen, changes: [] })
+    expect ones.director.send(Server.children.update(dot.id, stale)) fails _
+    expect dot.parent.send(Server.calendar.of_child(dot.id, none)).room == "Twos"
+  })
+}
+
+fn usual_children(site: Site) -> List<Int> {
+  listed = site.director.send(Server.rooms.list(site.id)).filter(it => it.id == site.room_id)
+  listed.flat_map(room => room.usual_week.map(day => day.children))
+}
+
+test "a plan races a grant for the last place in its room, and exactly one is saved"
+    with scenarios {
+  play(() => {
+    Maple { ones, twos, cal, .. } = Maple()
+    dot = ones.family("Dot", [:tuesday])
+    cal.ask(16)
+    (saved, seen) = (ones.listed(dot).details, twos.seen(cal, 16))
+    change = Edit.of(saved, ChildDetails { ..saved, changes: [twos.from(15, [:tuesday])] })
+    simulate(only: [], () => {
+      replies = tasks.map_index(2, i => match i {
+        0 => ones.director.post_call(Server.children.update(dot.id, change))
+        else => twos.director.post_call(Server.answers.grant(seen, none))
+      })
+
+      expect replies.count(reply => reply.status() == 200) == 1 and twos.count(16) == 2
+    })
   })
 }

@@ -7,7 +7,7 @@ import ../share/occupancy { Occupancy }
 import ./access
 import ./attendance
 import ./grants
-import ./records { ChildDay, Room, RoomDay, RoomDetails }
+import ./records { Child, ChildDay, Room, RoomDay, RoomDetails }
 import ./rights
 import ./state { State }
 
@@ -111,11 +111,29 @@ spec fn is_absorbed(before: State, after: State, key: RoomDay, was: Room, room: 
 export mutation remove(user: User, edit db: State, edit tx: Tx, id: Text, seen: Seen<RoomDetails>) {
   room = access.room(db, user, id)
   seen.check_unchanged(room.details)
-  if db.children.count_by(it => it.any_room, id) > 0 {
-    fail calls.invalid("Move this room's children to another room first.")
+  today = db.center(room.center_id).today(tx.now)
+  for child_id in attendance.enrolled_ids(db, id) {
+    // A child who has moved out still names the room, until their row is brought up to date.
+    child = access.enrolled_child(db, user, child_id).as_of(today)
+    check_unused(child, id)
+    db.children.put(child_id, child)
   }
 
   erase(edit db, tx.now, id)
+}
+
+fn check_unused(child: Child, room_id: Str) {
+  if child.room_id == room_id {
+    fail calls.invalid(
+      "Move this room's children to another room first. That includes any who have left or haven't started."
+    )
+  }
+
+  if child.changes.first_where(change => change.room_id == room_id) is some(change) {
+    fail calls.invalid(
+      "A child is planned for this room from {days.full_label(change.from)}. Change that first."
+    )
+  }
 }
 
 // Removes a room that has no children, with its requests. Fails if a family is counting on one.
