@@ -7,6 +7,7 @@ import ./access
 import ./attendance
 import ./line
 import ./opening
+import ./plans { Plans }
 import ./records { Child }
 import ./requests { OwnRequest }
 import ./rights
@@ -45,6 +46,7 @@ pub data Calendar {
   center: Text,
   phone: Text,
   weekdays: List<Weekday>,
+  plans: Plans,
   today: Date,
   shown: List<Day>,
   requested: List<Day>,
@@ -65,6 +67,7 @@ export query of_child(user: User, db: State, now: Now, child_id: Text, from: Dat
     center: center.name,
     phone: center.phone,
     weekdays: child.weekdays,
+    plans: Plans(db, child, center.today(now)),
     today: center.today(now),
     shown: span.dates.map(date => describe(db, user, now, child_id, date)),
     requested: requested_dates(db, child_id, center.today(now))
@@ -121,9 +124,5 @@ fn plan_for(db: State, now: Moment, child_id: Str, child: Child, day: Date) -> P
   if opening.refusal(db, room.center_id, day, now) is not none { return :unavailable }
   if not child.attends(day) { return :at_home }
   if attendance.is_expected(db, child_id, day) { return :regular }
-  if attendance.of_room(db, room_id, room, day).fit() is :fits {
-    :given_up
-  } else {
-    :given_away
-  }
+  if attendance.of_room(db, room_id, room, day).fit() is :fits { :given_up } else { :given_away }
 }

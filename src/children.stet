@@ -8,6 +8,7 @@ import server/private_rows { Private }
 import ../share/days { Weekday }
 import ./access
 import ./grants
+import ./plans { Plans }
 import ./records { Changes, Child, ChildDay, Name, PlannedChange, Profile }
 import ./rescheduling { AtStake }
 import ./rights
@@ -31,7 +32,13 @@ pub data ChildDetails {
 }
 
 // `has_account` says whether either parent has joined yet.
-pub data ListedChild { key id: Text, details: ChildDetails, months: Int, has_account: Bool }
+pub data ListedChild {
+  key id: Text,
+  details: ChildDetails,
+  plans: Plans,
+  months: Int,
+  has_account: Bool,
+}
 
 export query list(user: User, db: State, now: backend.Now, center_id: Text) -> List<ListedChild> {
   claim if succeeds { rights.directs(db, user, center_id) }
@@ -42,6 +49,7 @@ export query list(user: User, db: State, now: backend.Now, center_id: Text) -> L
     ListedChild {
       id,
       details,
+      plans: Plans(db, child, today),
       months: details.born.months_until(today),
       has_account: child.emails().any(address => db.has_account(address)),
     }

@@ -25,6 +25,7 @@ aside li { --gap: 0.35rem; margin: 0; padding: 0.85rem 1rem }
 .caption { font-size: 0.85rem; line-height: 1.2; overflow-wrap: anywhere }
 
 .plan-not_enrolled, .plan-unavailable { border-color: transparent; background: var(--muted); color: var(--muted-foreground) }
+.plan-not_enrolled:disabled { opacity: 1 }
 .plan-regular { border-color: transparent; background: color-mix(in oklab, var(--primary) 18%, var(--card)) }
 .plan-at_home .caption:not(.success) { color: var(--muted-foreground) }
 .plan-waiting { border: 2px dashed var(--sun) }

@@ -7,6 +7,7 @@ import ./badges { FitBadge, StatusBadge }
 import ./day_dialog { DayDialog }
 import ./layout { Shell }
 import ./pager { Pager }
+import ./plan_list { LeftBadge, PlanList }
 
 view CalendarScreen(child_id: Text, edit from: Date? = none) at "/children/{child_id}" in Shell {
   live child = await Server.calendar.of_child(child_id, @from)
@@ -14,8 +15,9 @@ view CalendarScreen(child_id: Text, edit from: Date? = none) at "/children/{chil
 
   <title>{@child.name}</title>
   <hgroup>
-    <h1>{@child.name}</h1>
+    <h1>{@child.name}<LeftBadge plans={@child.plans}/></h1>
     <p>"{@child.room} at {@child.center} · {days.schedule(@child.weekdays)}"</p>
+    <PlanList plans={@child.plans}/>
   </hgroup>
   <div class="planner">
     <div class="stack">

@@ -1,10 +1,11 @@
 // The forms that enroll a child and edit one.
 import calls { Edit }
 import editing { Draft }
+import icons { Icon }
 import time { Date }
 import widgets/dialog
 import ../../share/days { Weekday }
-import ../../src/children { ChildDetails, ListedChild }
+import ../../src/children { ChangeDetails, ChildDetails, ListedChild }
 import ../../src/rescheduling { AtStake }
 import ../../src/rooms { ListedRoom }
 import ./forms { Field, FormButtons, FormDialog }
@@ -70,7 +71,7 @@ fn confirm(name: Str, at_stake: AtStake) -> Bool {
   if effects.is_empty() { return true }
 
   await dialog.confirm(
-    "Change {name}'s regular days?",
+    "Change {name}'s days?",
     detail: "This {effects.join(", and ")}. Changing the days back won't undo that.",
     accept: "Yes, change their days",
     decline: "Go back",
@@ -79,27 +80,30 @@ fn confirm(name: Str, at_stake: AtStake) -> Bool {
 }
 
 view ChildFields(edit child: Draft<ChildDetails>, all_rooms: List<ListedRoom>) {
+  // A new change starts from the room and days above it, since it often alters only one of them.
+  fn add_change() {
+    room_id = @child.changes.last()?.room_id.value() else @child.room_id.value() else ""
+    weekdays = @child.changes.last()?.weekdays.value() else @child.weekdays.value() else []
+    edit change = @child.changes.add()
+    change.id.set(Random.below(1 << 50))
+    change.room_id.set(room_id)
+    change.weekdays.set(weekdays)
+  }
+
   <Field label="Name" value={edit @child.name} required autofocus autocomplete="off"/>
   <div class="side-by-side">
     <Field label="Date of birth" type="date" value={edit @child.born} required/>
-    <label>
-      "Their room"
-      <select value={edit @child.room_id}>
-        for room in all_rooms { <option value={room.id}>{room.details.name}</option> }
-      </select>
-    </label>
+    <RoomField label="Their room" room_id={edit @child.room_id} all_rooms={all_rooms}/>
   </div>
-  <fieldset>
-    <legend>"Regular days"</legend>
-    <div class="side-by-side">
-      for weekday in Weekday.all key weekday {
-        <label>
-          <input type="checkbox" value={weekday.name} checked={edit @child.weekdays}/>
-          {weekday.short}
-        </label>
-      }
-    </div>
-  </fieldset>
+  <WeekdayFields legend="Regular days" chosen={edit @child.weekdays}/>
+  <div class="side-by-side">
+    <Field label="First day (optional)" type="date" value={edit @child.first_day}/>
+    <Field label="Last day (optional)" type="date" value={edit @child.last_day}/>
+  </div>
+  for i, change in @child.changes {
+    <ChangeFields change={edit @child.changes[i]} number={i + 1} all_rooms={all_rooms} on.remove={_ = @child.changes.remove(i)}/>
+  }
+  <div><button type="button" class="small" on.click={add_change()}><Icon name={icons.plus}/>"Plan a change"</button></div>
   <Field label="Parent's email" type="email" value={edit @child.parent_email} autocomplete="off"/>
   <Field
     label="Second parent's email"
@@ -107,4 +111,41 @@ view ChildFields(edit child: Draft<ChildDetails>, all_rooms: List<ListedRoom>) {
     value={edit @child.second_email}
     autocomplete="off"
   />
+}
+
+view ChangeFields(edit change: Draft<ChangeDetails>, number: Int, all_rooms: List<ListedRoom>, on.remove) {
+  <div class="stack planned-change" role="group" aria-label="Planned change {number}">
+    <div class="row">
+      <strong>"Planned change {number}"</strong>
+      <button type="button" class="ghost small end" aria-label="Remove change {number}" on.click={on.remove()}>"Remove"</button>
+    </div>
+    <div class="side-by-side">
+      <Field label="From" type="date" value={edit @change.from} required/>
+      <RoomField label="Room" room_id={edit @change.room_id} all_rooms={all_rooms}/>
+    </div>
+    <WeekdayFields legend="Regular days from then" chosen={edit @change.weekdays}/>
+  </div>
+}
+
+view RoomField(label: Str, edit room_id: Draft<Text>, all_rooms: List<ListedRoom>) {
+  <label>
+    {label}
+    <select value={edit @room_id}>
+      for room in all_rooms { <option value={room.id}>{room.details.name}</option> }
+    </select>
+  </label>
+}
+
+view WeekdayFields(legend: Str, edit chosen: Draft<List<Weekday>>) {
+  <fieldset>
+    <legend>{legend}</legend>
+    <div class="side-by-side">
+      for weekday in Weekday.all key weekday {
+        <label>
+          <input type="checkbox" value={weekday.name} checked={edit @chosen}/>
+          {weekday.short}
+        </label>
+      }
+    </div>
+  </fieldset>
 }

@@ -10,8 +10,9 @@ import ../../src/children { ListedChild }
 import ../../src/rooms { ListedRoom }
 import ./child_forms { ChildEditor, NewChild }
 import ./layout { Shell }
+import ./plan_list { LeftBadge, PlanList }
 
-data ChildRow { id: Text, name: Text, months: Int, room: Text, schedule: Text, parents: Text }
+data ChildRow { id: Text, name: Text, months: Int, room: Text, schedule: Text, parents: Text, dates: Text }
 
 ChildRow is fields.Fields
 
@@ -25,6 +26,7 @@ fn ChildRow.new(child: ListedChild, all_rooms: [ListedRoom]) -> ChildRow {
     room: all_rooms.first_where(room => room.id == details.room_id)?.details.name else "",
     schedule: days.schedule(details.weekdays),
     parents: emails.join(", "),
+    dates: child.plans.lines.join("; "),
   }
 }
 
@@ -38,6 +40,7 @@ view ChildrenScreen(center_id: Text) at "/centers/{center_id}/children" in Shell
     data_table.column("room", "Room", filter: true),
     data_table.column("schedule", "Regular days"),
     data_table.column("parents", "Parents"),
+    data_table.column("dates", "Dates"),
     data_table.actions_column("Changes"),
   ]
   live table = data_table.table(@rows, row => row.id, @columns, default_sort: "name")
@@ -61,12 +64,16 @@ view ChildrenScreen(center_id: Text) at "/centers/{center_id}/children" in Shell
       view cell(row, field) {
         child = @enrolled.first_where(it => it.id == row.id) else return
         match field {
-          "name" => <a href="/children/{row.id}">{row.name}</a>
+          "name" => {
+            <a href="/children/{row.id}">{row.name}</a>
+            <LeftBadge plans={child.plans}/>
+          }
           "months" => "{days.age(row.months)}"
           "parents" => {
             "{row.parents} "
             if not child.has_account { <span class="badge">"Not joined"</span> }
           }
+          "dates" => <PlanList plans={child.plans}/>
           "actions" => <ChildMenu child={child} on.open={@editing_id = row.id}/>
           else => "{@table.cell_text(row, field)}"
         }

@@ -1,0 +1,88 @@
+import test_tabs { BrowserTab, css }
+import server/scenarios { wait }
+import ../share/days { Weekday, march }
+import ./fixtures { Maple, captions }
+import ./main { play }
+
+pub fn open_editor(tab: BrowserTab, name: Str) {
+  tab.click("Change {name}")
+  tab.click("Edit")
+}
+
+// Adds a planned change to the form, and toggles these weekdays in it.
+pub fn add_change(tab: BrowserTab, date: Str, room: Str, toggled: [Weekday]) {
+  tab.click("Plan a change")
+  row = "[aria-label='Planned change {tab.count(css(".planned-change"))}']"
+  tab.type(css("{row} [type=date]"), date)
+  tab.type(css("{row} select"), room)
+  for weekday in toggled { tab.click(css("{row} [value={weekday.name}]")) }
+}
+
+fn shown(tab: BrowserTab) -> List<Text> { tab.texts(css(".plans li")) }
+
+test "a director enters dates while enrolling, and then alters and removes them"
+    with scenarios, test_tabs {
+  play(() => {
+    tab = Maple().ones.open("children")
+    tab.click("Enroll a child")
+    tab.type("Name", "Dot")
+    tab.type("Date of birth", "2025-03-02")
+    tab.click("Mon")
+    tab.type("First day (optional)", "2027-03-08")
+    tab.type("Last day (optional)", "2027-03-05")
+    add_change(tab, "2028-01-03", "Twos", [:tuesday])
+    add_change(tab, "2027-03-15", "Ones", [:monday])
+    tab.click("Save")
+    expect tab.is_visible("The last day can't be before the first.")
+    tab.type("Last day (optional)", "2027-12-31")
+    tab.click("Save")
+    expect tab.is_visible("The change on Mon, Jan 3, 2028 is outside their first and last days.")
+    tab.type("Last day (optional)", "2028-06-30")
+    tab.click("Save")
+    expect shown(tab) == [
+      "First day: Mon, Mar 8, 2027",
+      "From Mon, Mar 15, 2027: Ones (Tue)",
+      "From Mon, Jan 3, 2028: Twos (Mon, Tue)",
+      "Last day: Fri, Jun 30, 2028",
+    ]
+
+    open_editor(tab, "Dot")
+    tab.click("Remove change 1")
+    tab.type("From", "2027-09-06")
+    for label in ["First day (optional)", "Last day (optional)"] { tab.type(label, "") }
+    tab.click("Save")
+    expect shown(tab) == ["From Mon, Sep 6, 2027: Twos (Mon, Tue)"]
+  })
+}
+
+test "the list and the calendar show what's still to come, and mark a child who has left"
+    with scenarios, test_tabs {
+  play(() => {
+    Maple { ones, twos, .. } = Maple()
+    ben = twos.family("Ben", Weekday.all)
+    twos.change(ben, child => {
+      (child.first_day, child.last_day) = (march(2), march(15))
+      child.changes = [ones.from(15, [:monday])]
+    })
+
+    lines: List<Text> = [
+      "First day: Tue, Mar 2, 2027",
+      "From Mon, Mar 15, 2027: Ones (Mon)",
+      "Last day: Mon, Mar 15, 2027",
+    ]
+
+    // These are March 1, 2, 15 and 16.
+    for (days_later, passed, has_left) in [
+      (0, 0, false), (1, 1, false), (13, 2, false), (1, 2, true),
+    ] {
+      wait(days_later * 24h)
+      for tab in [twos.open("children"), ben.parent.open_tab("/children/{ben.id}")] {
+        expect shown(tab) == lines[passed..] and tab.is_visible("Left") == has_left
+        tab.close()
+      }
+    }
+
+    tab = ben.parent.open_tab("/children/{ben.id}")
+    expect tab.is_visible("Ones at Maple · Mon") and captions(tab, [16]) == ["Not enrolled"]
+  })
+}
