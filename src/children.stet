@@ -113,10 +113,7 @@ export mutation update(
 
   // This comes last, so that nobody is asked about a change that would be refused anyway.
   check_confirmed(undone.dates(), confirmed)
-  if child.weekdays != was.as_of(today).weekdays {
-    schedule_mail.queue(db, edit tx, id, child, undone)
-  }
-
+  schedule_mail.queue(db, edit tx, id, was, child, undone)
   details_of(db, user, tx.now, id)
 }
 

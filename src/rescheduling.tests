@@ -5,15 +5,15 @@ import server/scenarios { checkpoint, wait }
 import ../share/days { march }
 import ./absences
 import ./children
-import ./fixtures { open_site, toddler }
+import ./fixtures { Maple, open_site, toddler }
+import ./plans { add_change, open_editor }
 import ./requests
 import ./main { play }
 import ./schedule_mail { mails }
 
 // Ticks or clears one of the child's regular days, and presses Save.
 fn toggle(tab: BrowserTab, name: Str, weekday: Str) {
-  tab.click("Change {name}")
-  tab.click("Edit")
+  open_editor(tab, name)
   tab.click(weekday)
   tab.click("Save")
 }
@@ -96,5 +96,62 @@ test "a change races a family's own plan for another date, and exactly one is sa
 
       expect replies.count(reply => reply.status() == 200) == 1
     })
+  })
+}
+
+test "a last day only undoes later dates once the director says yes, and clearing it restores none"
+    with scenarios, test_tabs {
+  play(() => {
+    Maple { ones, river, .. } = Maple()
+    dot = ones.family("Dot", [:monday])
+    for day in [8, 22] { dot.give_up(day) }
+    dot.ask(9)
+    ones.grant(dot, 9)
+    dot.ask_at(river, 16)
+    river.grant(dot, 16)
+    wait(1m)
+    (tab, since, before) =
+      (ones.open("children"), checkpoint(), [8, 9, 16, 22].map(day => dot.day(day)))
+    open_editor(tab, "Dot")
+    tab.type("Last day (optional)", "2027-03-12")
+    tab.click("Save")
+    expect question(tab)
+      .contains("ends their requests for Tue, Mar 16, and forgets that they gave up Mon, Mar 22.")
+    tab.click("Go back")
+    expect [8, 9, 16, 22].map(day => dot.day(day)) == before and river.count(16) == 1
+    expect ones.listed(dot).details.last_day is none and mails(since, "dot").is_empty()
+
+    tab.click("Save")
+    tab.click("Yes, change their days")
+    expect river.count(16) == 0 and [8, 9].map(day => dot.day(day)) == before[..2]
+    [mail] = mails(since, "dot") else panic("one mail should have gone")
+    expect mail.contains("Last day: Fri, Mar 12, 2027") and not mail.contains("Dot")
+    expect mail.contains("extra days: Tue, Mar 16.") and mail.contains("given up: Mon, Mar 22.")
+
+    open_editor(tab, "Dot")
+    tab.type("Last day (optional)", "")
+    tab.click("Save")
+    expect question(tab) == "" and (dot.day(22).plan, dot.day(16).plan) == (:regular, :at_home)
+  })
+}
+
+test "the director is asked about a planned change that ends a request, and not one that moves it"
+    with scenarios, test_tabs {
+  play(() => {
+    Maple { ones, .. } = Maple()
+    dot = ones.family("Dot", [:monday])
+    for day in [9, 16, 23] { dot.ask(day) }
+    tab = ones.open("children")
+    open_editor(tab, "Dot")
+    add_change(tab, "2027-03-15", "Twos", [])
+    tab.click("Save")
+    expect question(tab) == "" and dot.request(16).room == "Twos"
+
+    open_editor(tab, "Dot")
+    add_change(tab, "2027-03-22", "Twos", [:tuesday])
+    tab.click("Save")
+    expect question(tab).contains("ends their requests for Tue, Mar 23.")
+    tab.click("Yes, change their days")
+    expect [9, 16, 23].map(day => dot.day(day).plan) == [:waiting, :waiting, :regular]
   })
 }

@@ -1,21 +1,25 @@
-// Tells a family by email that their child's regular days have changed.
+// Tells a family by email that their child's regular days or dates have been edited.
 import json { Json }
 import time { Date }
 import server/backend { Tx }
 import server/jobs
 import ../share/days { Weekday }
 import ./family_mail
+import ./plans
 import ./records { Child }
 import ./rescheduling { AtStake }
 import ./state { database, State }
 
 // `ended` has the dates of the requests that the change ended, and `forgotten` those given up.
+// `planned` is kept in words, since a room that it names may be removed before the mail has gone.
 data Notice {
   child_id: Text,
   address: Text,
   weekdays: List<Weekday>,
   ended: List<Date>,
   forgotten: List<Date>,
+  planned: List<Text> = [],
+  are_days_new: Bool = true,
 }
 
 Notice is Json { is_saved = true }
@@ -27,9 +31,16 @@ Notices is jobs.Queue {
   Value = Notice
 }
 
-// Call this in the change that saves the days.
-pub fn queue(db: State, edit tx: Tx, child_id: Str, child: Child, undone: AtStake) {
+// Call this in the change that replaces `was` with `child`. A new present room alone isn't mailed.
+pub fn queue(db: State, edit tx: Tx, child_id: Str, was: Child, child: Child, undone: AtStake) {
   claim tx.now == (old tx).now  // The rules read the time after this.
+
+  today = db.center(db.room(child.room_id).center_id).today(tx.now)
+  Child { weekdays, first_day, last_day, changes, .. } = was.as_of(today)
+  are_days_new = child.weekdays != weekdays
+  are_dates_new =
+    child.first_day != first_day or child.last_day != last_day or child.changes != changes
+  if not are_days_new and not are_dates_new { return }
 
   for address in family_mail.addresses(db, child) {
     Notices {}.add(edit tx, child_id, Notice {
@@ -38,6 +49,8 @@ pub fn queue(db: State, edit tx: Tx, child_id: Str, child: Child, undone: AtStak
       weekdays: copy child.weekdays,
       ended: copy undone.requested,
       forgotten: copy undone.given_up,
+      planned: plans.lines(db, child, today),
+      are_days_new,
     })
   }
 }
@@ -48,12 +61,19 @@ pub fn send_queued() {
 }
 
 fn send(db: State, notice: Notice) {
-  Notice { child_id, address, weekdays, ended, forgotten } = notice
+  Notice { child_id, address, weekdays, ended, forgotten, planned, are_days_new } = notice
   child = db.children.get(child_id) else return
   if not child.emails().has(address) { return }
 
-  subject = "Your child's regular days at {db.center(db.room(child.room_id).center_id).name}"
-  var parts: List<Text> = ["{subject} were changed to: {names(weekdays)}."]
+  center = db.center(db.room(child.room_id).center_id)
+  subject = "Your child's {if are_days_new { "regular days" } else { "dates" }} at {center.name}"
+  var parts: List<Text> = if are_days_new {
+    ["{subject} were changed to: {names(weekdays)}."]
+  } else {
+    ["{subject} were changed. Their regular days were left as: {names(weekdays)}."]
+  }
+
+  parts.push(describe(planned))
   if not ended.is_empty() {
     parts.push("That ended your requests for these extra days: {days.labels(ended)}.")
   }
@@ -63,12 +83,23 @@ fn send(db: State, notice: Notice) {
   }
 
   // Mails that were held up go in any order, so an older one mustn't be taken for the last word.
-  if child.weekdays != weekdays {
-    parts.push("The regular days have changed again since, and are now: {names(child.weekdays)}.")
+  today = center.today(Clock.now())
+  (latest_days, latest_plans) = (child.as_of(today).weekdays, plans.lines(db, child, today))
+  if latest_days != weekdays {
+    parts.push("The regular days have changed again since, and are now: {names(latest_days)}.")
+  }
+
+  if latest_plans != planned {
+    parts.push("The dates have changed since. {describe(latest_plans)}")
   }
 
   parts.push("Your calendar has each coming day:")
   family_mail.send(child_id, address, "{subject} have changed", parts.join("\n\n"))
+}
+
+fn describe(planned: [Text]) -> Text {
+  if planned.is_empty() { return "There's no first day, last day or planned change." }
+  "This is all that's planned:\n{planned.join("\n")}"
 }
 
 fn names(weekdays: [Weekday]) -> Text {

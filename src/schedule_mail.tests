@@ -1,10 +1,10 @@
-import calls { Edit }
+import calls { Edit, Seen }
 import email { Email }
 import server/scenarios { Checkpoint, checkpoint, kill, set_peer, start, wait }
 import ../share/days { march }
 import ./account { joined }
 import ./children { ChildDetails }
-import ./fixtures { Family, Site, ducklings, open_site }
+import ./fixtures { Family, Maple, Site, ducklings, open_site, room_for_two, toddler }
 import ./main { play }
 import ./rooms
 
@@ -78,5 +78,63 @@ test "a mail that's held up keeps its dates, gives the latest days, and skips a 
     expect sent.size == 2 and sent.all(mail => mail.contains(": Monday."))
     expect sent.count(mail => mail.contains("these extra days: Tue, Mar 9.")) == 1
     expect mails(since, "lee").is_empty()
+  })
+}
+
+test "each edit of a child's dates sends one mail, with all that's planned" with scenarios {
+  play(() => {
+    Maple { ones, twos, .. } = Maple()
+    (parent, since) = (joined("Kit"), checkpoint())
+    details = ChildDetails { ..toddler("Kit", ones.room_id, [:monday]), last_day: march(31) }
+    kit = Family { parent, id: ones.director.send(Server.children.enroll(details)) }
+    expect mails(since, "kit").is_empty()
+
+    ones.change(kit, child => {
+      child.first_day = march(2)
+      child.changes = [twos.from(15, [:friday]), ones.from(22, [])]
+    })
+
+    [first] = mails(since, "kit") else panic("one mail should have gone")
+    expect first.lines()[..7] == [
+      "Your child's dates at Maple were changed. Their regular days were left as: Monday.",
+      "",
+      "This is all that's planned:",
+      "First day: Tue, Mar 2, 2027",
+      "From Mon, Mar 15, 2027: Twos (Fri)",
+      "From Mon, Mar 22, 2027: Ones (No regular days)",
+      "Last day: Wed, Mar 31, 2027",
+    ]
+    expect not first.contains("Kit") and not first.contains("since")
+
+    ones.plan(kit, [ones.from(22, []), twos.from(15, [:friday, :friday])])
+    expect mails(since, "kit").size == 1
+
+    ones.change(kit, child => match each(0..4) {
+      0 => child.first_day = none
+      1 => child.last_day = march(30)
+      2 => child.changes[0].room_id = ones.room_id
+      else => child.weekdays = []
+    })
+
+    [_, second] = mails(since, "kit") else panic("one more mail should have gone")
+    expect second.contains("From Mon, Mar 22, 2027: Ones")
+  })
+}
+
+test "a mail that's held up gives the latest dates, even if its room has gone" with scenarios {
+  play(() => {
+    Maple { ones, twos, cal, .. } = Maple()
+    set_peer("smtp", :down)
+    twos.plan(cal, [ones.from(15, [:monday])])
+    twos.plan(cal, [])
+    ones.director.send(Server.rooms.remove(ones.room_id, Seen.of(room_for_two("Ones"))))
+    wait(1m)
+    since = checkpoint()
+    set_peer("smtp", :ok)
+    wait(1h)
+
+    sent = mails(since, "cal")
+    expect sent.size == 2 and sent.all(mail => mail.contains("no first day, last day or planned"))
+    expect sent.count(mail => mail.contains("Ones (Mon)") and mail.contains("changed since")) == 1
   })
 }
