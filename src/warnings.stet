@@ -3,6 +3,8 @@ import time { Date }
 import server/backend { Now, User }
 import ../share/days
 import ./access
+import ./attendance
+import ./opening
 import ./rights
 import ./state { State }
 import ./week { Cell }
@@ -38,4 +40,24 @@ fn has(cell: Cell, problem: Problem) -> Bool {
     :spare_teacher =>
       cell.extra_teachers > 0 and cell.occupancy.plus(cell.waiting).can_spare_teacher()
   }
+}
+
+pub data Overfilled { room: Text, day: Date }
+
+// The first day that can be planned on which the child is expected in a room that's over its
+// limits. A day that they've been granted is never over, so this only looks at their regular ones.
+export query first_overfilled(user: User, db: State, now: Now, child_id: Text) -> Overfilled? {
+  claim if succeeds { rights.directs_child(db, user, child_id) }
+
+  child = access.enrolled_child(db, user, child_id)
+  center_id = db.room(child.room_id).center_id
+  today = db.center(center_id).today(now)
+  coming = today.through(days.last_to_plan(today))
+  day = try coming.first_where(date => {
+    attendance.is_expected(db, child_id, date)
+      and opening.refusal(db, center_id, date, now) is none
+      and not attendance.is_within_limits(db, child.room_on(date), date)
+  })
+
+  Overfilled { room: db.room(child.room_on(day)).details.name, day }
 }

@@ -4,10 +4,12 @@ import editing { Draft }
 import icons { Icon }
 import time { Date }
 import widgets/dialog
+import widgets/toasts
 import ../../share/days { Weekday }
 import ../../src/children { ChangeDetails, ChildDetails, ListedChild }
 import ../../src/rescheduling { AtStake }
 import ../../src/rooms { ListedRoom }
+import ../../src/warnings
 import ./forms { Field, FormButtons, FormDialog }
 
 pub view NewChild(all_rooms: List<ListedRoom>, on.close) {
@@ -19,7 +21,7 @@ pub view NewChild(all_rooms: List<ListedRoom>, on.close) {
       edits={edit @draft}
       key="new"
       on.submit={
-        _ = await Server.children.enroll(form)
+        warn_if_overfilled(await Server.children.enroll(form))
         on.close()
       }
     >
@@ -45,6 +47,7 @@ pub view ChildEditor(child: ListedChild, all_rooms: List<ListedRoom>, on.close) 
         continue
       }
 
+      warn_if_overfilled(id)
       return on.close()
     }
   }
@@ -55,6 +58,15 @@ pub view ChildEditor(child: ListedChild, all_rooms: List<ListedRoom>, on.close) 
       <FormButtons on.cancel={on.close()}/>
     </form>
   </FormDialog>
+}
+
+// The desk's warnings only cover four weeks, so this stays until it's dismissed.
+action warn_if_overfilled(child_id: Text) {
+  overlap if running
+
+  found = await Server.warnings.first_overfilled(child_id) else return
+  message = "Saved, but {found.room} is over its limits on {days.label(found.day)}."
+  toasts.show(message, kind: :warning, duration: 0s)
 }
 
 fn confirm(name: Str, at_stake: AtStake) -> Bool {
