@@ -5,12 +5,14 @@ import server/scenarios { wait }
 import ../share/days { Weekday, march }
 import ../share/teachers { Teachers }
 import ./answers
-import ./children
+import ./children { ChildDetails }
 import ./closures
 import ./desk
 import ./fixtures { Family, Site, open_site, toddler }
 import ./main { play }
-import ./plain_chain { Chain, Change, FewTeachers, Kid, Move, Place, dates, weekday_of }
+import ./plain_chain {
+  Chain, Change, Dating, Enrollment, FewTeachers, Kid, Move, Place, dates, weekday_of,
+}
 import ./records { RoomDetails }
 import ./requests
 import ./roll
@@ -49,6 +51,35 @@ test "across two centers, the server allows, counts and predicts as a plain mode
   })
 }
 
+// Each edit is of the child who has just moved, so that it meets their requests. If it isn't
+// confirmed, the director has said yes to every date but the round's.
+data DatedRound {
+  day: AnyDay,
+  kid: Kid,
+  move: Move,
+  dating: Dating,
+  is_confirmed: Bool,
+  change: Change?,
+  other: (Move, Kid),
+}
+
+test "with starters, leavers and planned changes, the server does as a plain model does" (
+  rounds: [DatedRound; 16],
+) with scenarios {
+  set_time_limit(10m)
+  play(() => {
+    var game = Game()
+    for number, round in rounds {
+      if number == 10 { game.end_first_day() }
+      day = dates[round.day]
+      game.move(round.other.0, round.other.1, day)
+      game.move(round.move, round.kid, day)
+      if round.change is some(change) { game.change(change, round.kid, day) }
+      game.date(round.dating, round.kid, day, dates.filter(it => round.is_confirmed or it != day))
+    }
+  })
+}
+
 // The model, and the server's ids for its Places and Kids.
 type Game { model: Chain, sites: List<Site>, child_ids: List<Text> }
 
@@ -58,8 +89,9 @@ fn Game.new() -> Game {
   maple = open_site("Maple", room: details[0])
   owls = Site { ..maple, room_id: maple.director.send(Server.rooms.add(maple.id, details[1])) }
   sites: List<Site> = [maple, owls, open_site("River", room: details[2])]
-  child_ids =
-    Kid.all.map(kid => sites[Int(model.home(kid))].enroll(kid.title, model.weekdays[Int(kid)]))
+  child_ids = Kid.all.map(
+    kid => sites[Int(model.home(kid))].enroll(kid.title, model.enrollment(kid).present.weekdays)
+  )
   Game { model, sites, child_ids }
 }
 
@@ -86,12 +118,21 @@ fn Game.change(edit self, change: Change, kid: Kid, day: Int) {
   is_accepted = accepts(() => @send_change(change, kid, day))
   expect is_accepted == @model.change(change, kid, day)
   @compare(kid, dates)
-  @compare_question(kid, day)
+  @compare_question(kid, @model.toggled(kid, day))
+}
+
+fn Game.date(edit self, dating: Dating, kid: Kid, day: Int, confirmed: [Int]) {
+  proposed = @model.dated(dating, kid, day)
+  if proposed.makes_sense(@model.today) { @compare_question(kid, proposed) }
+  is_accepted = accepts(() => @send_enrollment(kid, proposed, confirmed))
+  expect is_accepted == @model.save(kid, proposed, confirmed)
+  @compare(kid, dates)
 }
 
 fn Game.end_first_day(edit self) {
   wait(48h)
   @model.end_first_day()
+  for kid in Kid.all { @compare(kid, dates) }
 }
 
 // ## Sending steps
@@ -119,7 +160,7 @@ fn Game.asked_site(self, family: Family, day: Int) -> Site {
 }
 
 fn Game.send_move(self, move: Move, kid: Kid, day: Int) fails calls.CallError {
-  (home, family) = (@home(kid), @family(kid))
+  (home, family) = (@sites[Int(@model.room(kid, day))], @family(kid))
   site = if move is :withdraw | :grant(_) | :decline | :cancel {
     @asked_site(family, day)
   } else {
@@ -138,7 +179,7 @@ fn Game.send_move(self, move: Move, kid: Kid, day: Int) fails calls.CallError {
     }
     :decline => site.decline(family, day)
     :cancel => site.director.send(Server.answers.cancel(site.seen(family, day), ""))
-    :set_teachers(count) => @send_teachers(@model.home(kid), day, count)
+    :set_teachers(count) => @send_teachers(@model.room(kid, day), day, count)
   }
 }
 
@@ -148,7 +189,8 @@ fn Game.send_teachers(self, place: Place, day: Int, count: FewTeachers) {
 }
 
 fn Game.send_change(edit self, change: Change, kid: Kid, day: Int) fails calls.CallError {
-  (home, family, place) = (@home(kid), @family(kid), @model.home(kid))
+  (place, family) = (@model.room(kid, day), @family(kid))
+  home = @sites[Int(place)]
   abroad = @sites[Int(@model.abroad(kid))]
 
   // If no sister center has space, this tries one that should refuse.
@@ -171,13 +213,15 @@ fn Game.send_change(edit self, change: Change, kid: Kid, day: Int) fails calls.C
       if change is :visit_and_move_home { @send_change(:ask_sister, kid, day) }
       family.parent.send(Server.requests.move(family.id, march(day), home.room_id))
     }
-    :change_room => @send_enrollment(kid, @model.next_door(kid), @model.weekdays[Int(kid)], [])
-    :toggle_weekday =>
-      @send_enrollment(kid, place, @model.toggled(kid, day), @model.at_stake(kid, day))
+    :change_room => @send_enrollment(kid, @model.moved(kid), [])
+    :toggle_weekday => {
+      toggled = @model.toggled(kid, day)
+      @send_enrollment(kid, toggled, @model.at_stake(kid, toggled))
+    }
     :toggle_weekday_unconfirmed =>
-      @send_enrollment(kid, place, @model.toggled(kid, day), dates.filter(it => it != day))
+      @send_enrollment(kid, @model.toggled(kid, day), dates.filter(it => it != day))
     :enroll_at_sister => {
-      saved = toddler(kid.title, home.room_id, @model.weekdays[Int(kid)])
+      saved = @details(kid, @model.enrollment(kid))
       home.director.send(Server.children.remove(family.id, Seen.of(saved)))
       @child_ids[Int(kid)] = abroad.enroll(kid.title)
     }
@@ -204,9 +248,21 @@ fn Game.send_room(self, place: Place, make_edit: fn(edit RoomDetails)) {
   _ = site.director.send(Server.rooms.update(site.room_id, Edit.of(saved, changed)))
 }
 
-fn Game.send_enrollment(self, kid: Kid, place: Place, weekdays: List<Weekday>, confirmed: [Int]) {
-  saved = toddler(kid.title, @home(kid).room_id, @model.weekdays[Int(kid)])
-  change = Edit.of(saved, toddler(kid.title, @sites[Int(place)].room_id, weekdays))
+fn Game.details(self, kid: Kid, enrollment: Enrollment) -> ChildDetails {
+  Enrollment { present, first, last, planned } = enrollment
+  ChildDetails {
+    ..toddler(kid.title, @sites[Int(present.place)].room_id, present.weekdays),
+    first_day: first.map(march),
+    last_day: last.map(march),
+    changes: planned
+      .sorted_by(it => it.0)
+      .map(((from, slot)) => @sites[Int(slot.place)].from(from, slot.weekdays)),
+  }
+}
+
+// This is refused unless the server has just the enrollment that the model has.
+fn Game.send_enrollment(self, kid: Kid, proposed: Enrollment, confirmed: [Int]) {
+  change = Edit.of(@details(kid, @model.enrollment(kid)), @details(kid, proposed))
   _ = @home(kid).director
     .send(Server.children.update(@child_ids[Int(kid)], change, confirmed.map(march)))
 }
@@ -242,15 +298,15 @@ fn Game.compare_calendar(self, kid: Kid, day: Int) {
   expect shown.sisters.map(it => "{it.center} {it.room}") == @offered(kid, day)
 }
 
-fn Game.compare_question(self, kid: Kid, day: Int) {
-  toggled = toddler(kid.title, @home(kid).room_id, @model.toggled(kid, day))
-  asking = Server.children.at_stake(@child_ids[Int(kid)], toggled)
-  expect @home(kid).director.send(asking).dates() == @model.at_stake(kid, day).map(march)
+fn Game.compare_question(self, kid: Kid, proposed: Enrollment) {
+  asking = Server.children.at_stake(@child_ids[Int(kid)], @details(kid, proposed))
+  expect @home(kid).director.send(asking).dates().sorted()
+    == @model.at_stake(kid, proposed).map(march)
 }
 
 fn Game.offered(self, kid: Kid, day: Int) -> List<Text> {
   if @model.outlook(kid, day) is none | some(:fits) { return [] }
-  home: Place? = if @model.may_move_home(kid, day) { @model.home(kid) } else { none }
+  home: Place? = if @model.may_move_home(kid, day) { @model.room(kid, day) } else { none }
   [home, @model.sister(kid, day)].filter_map(
     found => found.map(place => "{center_names[place.center]} {place.name}")
   )

@@ -55,14 +55,64 @@ pub type Change =
   | add_teacher_and_set_usual(FewTeachers)
   | toggle_closure
 
+// Edits of a child's dates. `lead` is how many days before the step's day the date is.
+pub type Dating =
+  | start(lead: Lead)
+  | leave(lead: Lead)
+  | clear_first_and_last
+  | plan(lead: Lead, is_moving: Bool, is_toggling: Bool)
+  | drop_next_plan
+
+pub type Lead = Int where -1 <= it <= 1
+
+// A room and regular days.
+pub data Slot { place: Place, weekdays: List<Weekday> }
+
+// `planned` has the day of March from which each slot holds, in any order.
+pub data Enrollment { present: Slot, first: Int? = none, last: Int? = none, planned: List<(Int, Slot)> = [] }
+
+fn enrolled_in(place: Place, weekdays: List<Weekday>) -> Enrollment {
+  Enrollment { present: Slot { place, weekdays } }
+}
+
+// Walks through March, a day at a time.
+fn Enrollment.slot(self, day: Int) -> Slot {
+  var current = copy @present
+  for date in 1..=day {
+    for (from, slot) in @planned {
+      if from == date { current = slot }
+    }
+  }
+
+  current
+}
+
+fn Enrollment.covers(self, day: Int) -> Bool { day >= (@first else 0) and day <= (@last else 99) }
+
+fn Enrollment.is_regular(self, day: Int) -> Bool {
+  @covers(day) and @slot(day).weekdays.has(weekday_of(day))
+}
+
+pub fn Enrollment.makes_sense(self, today: Int) -> Bool {
+  (@first else 0) <= (@last else 99)
+    and @planned.all(((from, _)) => {
+      from > today and @covers(from) and @planned.count(other => other.0 == from) == 1
+    })
+}
+
 // A request that's waiting or granted.
 pub data Asking { kid: Kid, day: Int, place: Place, is_granted: Bool = false }
 
-// `homes` and `weekdays` go by Kid, and `sizes` by Place. The oldest request is first.
+// `enrollments` go by Kid, and `sizes` by Place. The oldest request is first.
 pub data Chain {
   today: Int = 1,
-  homes: List<Place> = [:ducklings, :ducklings, :ducklings, :ducklings, :otters],
-  weekdays: List<List<Weekday>> = [[:tuesday], [:tuesday, :wednesday], [], [], [:tuesday]],
+  enrollments: List<Enrollment> = [
+    enrolled_in(:ducklings, [:tuesday]),
+    enrolled_in(:ducklings, [:tuesday, :wednesday]),
+    enrolled_in(:ducklings, []),
+    enrolled_in(:ducklings, []),
+    enrolled_in(:otters, [:tuesday]),
+  ],
   sizes: List<Int> = [3, 2, 2],
   usual: Map<(Place, Weekday), Int> = Map(),
   staffed: Map<(Place, Int), Int> = Map(),
@@ -77,9 +127,13 @@ pub fn weekday_of(day: Int) -> Weekday {
 
 // ## What people are shown
 
-pub fn Chain.home(self, kid: Kid) -> Place { @homes[Int(kid)] }
+pub fn Chain.enrollment(self, kid: Kid) -> Enrollment { @enrollments[Int(kid)] }
 
-fn Chain.is_regular(self, kid: Kid, day: Int) -> Bool { @weekdays[Int(kid)].has(weekday_of(day)) }
+pub fn Chain.home(self, kid: Kid) -> Place { @enrollment(kid).present.place }
+
+pub fn Chain.room(self, kid: Kid, day: Int) -> Place { @enrollment(kid).slot(day).place }
+
+fn Chain.is_regular(self, kid: Kid, day: Int) -> Bool { @enrollment(kid).is_regular(day) }
 
 fn Chain.is_coming(self, kid: Kid, day: Int) -> Bool {
   @is_regular(kid, day) and not @away.has((kid, day))
@@ -94,7 +148,7 @@ fn Chain.request(self, kid: Kid, day: Int) -> Asking? {
 }
 
 pub fn Chain.regulars(self, place: Place, day: Int) -> List<Kid> {
-  Kid.all.filter(kid => @home(kid) == place and @is_coming(kid, day))
+  Kid.all.filter(kid => @room(kid, day) == place and @is_coming(kid, day))
 }
 
 pub fn Chain.extras(self, place: Place, day: Int) -> List<Kid> {
@@ -104,7 +158,7 @@ pub fn Chain.extras(self, place: Place, day: Int) -> List<Kid> {
 // Those who would be in the room in a usual week, and won't be on this day.
 pub fn Chain.missing(self, place: Place, day: Int) -> List<Kid> {
   present = @regulars(place, day) + @extras(place, day)
-  Kid.all.filter(kid => @home(kid) == place and @is_regular(kid, day) and not present.has(kid))
+  Kid.all.filter(kid => @room(kid, day) == place and @is_regular(kid, day) and not present.has(kid))
 }
 
 fn Chain.line(self, place: Place, day: Int) -> List<Kid> {
@@ -139,16 +193,17 @@ pub fn Chain.plan(self, kid: Kid, day: Int) -> Plan {
     return if asking.is_granted { :granted } else { :waiting }
   }
 
+  if not @enrollment(kid).covers(day) { return :not_enrolled }
   if not @is_open(@home(kid), day) { return :unavailable }
   if not @is_regular(kid, day) { return :at_home }
   if @is_coming(kid, day) { return :regular }
-  if @fit(@home(kid), day, 1) is :fits { :given_up } else { :given_away }
+  if @fit(@room(kid, day), day, 1) is :fits { :given_up } else { :given_away }
 }
 
 // How a waiting request stands, or how a new one would.
 pub fn Chain.outlook(self, kid: Kid, day: Int) -> Fit? {
   if @plan(kid, day) is not :waiting | :at_home | :given_away { return none }
-  place = @request(kid, day)?.place else @home(kid)
+  place = @request(kid, day)?.place else @room(kid, day)
   line = @line(place, day)
   @fit(place, day, (line.find(kid) else line.size) + 1)
 }
@@ -165,7 +220,7 @@ pub fn Chain.sister(self, kid: Kid, day: Int) -> Place? {
 
 // Whether a visitor who is waiting could have the day in their own room, whatever its ages.
 pub fn Chain.may_move_home(self, kid: Kid, day: Int) -> Bool {
-  home = @home(kid)
+  home = @room(kid, day)
   @request(kid, day) is some(asking)
     and not asking.is_granted
     and asking.place.center != home.center
@@ -180,33 +235,84 @@ pub fn Chain.abroad(self, kid: Kid) -> Place {
   if @home(kid) is :otters { :ducklings } else { :otters }
 }
 
-// River has only one room, so there this is the child's own.
-pub fn Chain.next_door(self, kid: Kid) -> Place {
-  match @home(kid) {
-    :ducklings => :owls
-    :owls => :ducklings
-    :otters => :otters
+// River has only one room, so there this is the same one.
+table next_door(place: Place) -> Place {
+  :ducklings => :owls
+  :owls => :ducklings
+  :otters => :otters
+}
+
+fn toggle(weekdays: [Weekday], day: Int) -> List<Weekday> {
+  Weekday.all.filter(weekday => weekdays.has(weekday) != (weekday == weekday_of(day)))
+}
+
+pub fn Chain.moved(self, kid: Kid) -> Enrollment {
+  var next = @enrollment(kid)
+  next.present.place = next_door(next.present.place)
+  next
+}
+
+pub fn Chain.toggled(self, kid: Kid, day: Int) -> Enrollment {
+  var next = @enrollment(kid)
+  next.present.weekdays = toggle(next.present.weekdays, day)
+  next
+}
+
+pub fn Chain.dated(self, dating: Dating, kid: Kid, day: Int) -> Enrollment {
+  var next = @enrollment(kid)
+  match dating {
+    :start(lead) => next.first = day - lead
+    :leave(lead) => next.last = day - lead
+    :clear_first_and_last => (next.first, next.last) = (none, none)
+    :plan(lead, is_moving, is_toggling) => {
+      var slot = next.slot(day - lead)
+      if is_moving { slot.place = next_door(slot.place) }
+      if is_toggling { slot.weekdays = toggle(slot.weekdays, day) }
+      next.planned.push((day - lead, slot))
+    }
+    :drop_next_plan => {
+      soonest = next.planned.map(it => it.0).min()
+      next.planned.retain(it => soonest != it.0)
+    }
   }
+
+  next
 }
 
-pub fn Chain.toggled(self, kid: Kid, day: Int) -> List<Weekday> {
-  Weekday.all.filter(weekday => @weekdays[Int(kid)].has(weekday) != (weekday == weekday_of(day)))
-}
-
-// The coming dates on which toggling that weekday would end a request or forget a day given up.
-pub fn Chain.at_stake(self, kid: Kid, day: Int) -> List<Int> {
+// The coming dates on which saving this would end a request or forget a day given up.
+pub fn Chain.at_stake(self, kid: Kid, proposed: Enrollment) -> List<Int> {
+  next = @with_enrollment(kid, proposed)
   dates.filter(date => {
-    is_ended = @request(kid, date) is not none and @is_open(@home(kid), date)
-    is_undone = if @is_regular(kid, date) { @away.has((kid, date)) } else { is_ended }
-    date >= @today and weekday_of(date) == weekday_of(day) and is_undone
+    (@request(kid, date) is not none and next.request(kid, date) is none)
+      or (@away.has((kid, date)) and not next.away.has((kid, date)))
   })
+}
+
+fn Chain.with_enrollment(self, kid: Kid, proposed: Enrollment) -> Chain {
+  var next = copy self
+  next.enrollments[Int(kid)] = proposed
+  for date in dates.filter(it => it >= @today) {
+    if not next.is_regular(kid, date) { next.away.retain(it => it != (kid, date)) }
+    if not proposed.covers(date) { next.end_request(kid, date) }
+    if next.is_coming(kid, date) and next.request(kid, date) is not none {
+      if @is_open(@home(kid), date) { next.end_request(kid, date) } else { next.away.push((kid, date)) }
+    }
+  }
+
+  for edit asking in next.requests {
+    if asking.kid == kid and asking.place.center == @home(kid).center {
+      asking.place = proposed.slot(asking.day).place
+    }
+  }
+
+  next
 }
 
 // ## Steps
 // Each returns whether it's allowed.
 
 pub fn Chain.apply(edit self, move: Move, kid: Kid, day: Int) -> Bool {
-  (home, plan) = (@home(kid), @plan(kid, day))
+  (home, plan) = (@room(kid, day), @plan(kid, day))
   place = @request(kid, day)?.place else home
   match move {
     :ask => {
@@ -256,7 +362,7 @@ pub fn Chain.apply(edit self, move: Move, kid: Kid, day: Int) -> Bool {
 }
 
 pub fn Chain.change(edit self, change: Change, kid: Kid, day: Int) -> Bool {
-  home = @home(kid)
+  home = @room(kid, day)
   var next = copy self
   match change {
     :ask_sister => if not (next.apply(:ask, kid, day) and next.change(:move_request, kid, day)) {
@@ -282,26 +388,12 @@ pub fn Chain.change(edit self, change: Change, kid: Kid, day: Int) -> Bool {
       next.requests.push(Asking { kid, day, place: home })
     }
     :visit_and_move_home => return @change(:ask_sister, kid, day) and @change(:move_home, kid, day)
-    :change_room => {
-      next.homes[Int(kid)] = @next_door(kid)
-      for edit asking in next.requests {
-        if asking.kid == kid and asking.place == home { asking.place = @next_door(kid) }
-      }
-    }
-    :toggle_weekday => {
-      next.weekdays[Int(kid)] = @toggled(kid, day)
-      for date in dates.filter(it => weekday_of(it) == weekday_of(day)) {
-        next.away.retain(it => it != (kid, date))
-        if not next.is_regular(kid, date) or next.request(kid, date) is none { continue }
-        if @is_open(home, date) { next.end_request(kid, date) } else { next.away.push((kid, date)) }
-      }
-    }
+    :change_room => return @save(kid, @moved(kid), [])
+    :toggle_weekday => return @save(kid, @toggled(kid, day), dates)
     // The director has confirmed every date but this one.
-    :toggle_weekday_unconfirmed =>
-      return not @at_stake(kid, day).has(day) and @change(:toggle_weekday, kid, day)
+    :toggle_weekday_unconfirmed => return @save(kid, @toggled(kid, day), dates.filter(it => it != day))
     :enroll_at_sister => {
-      next.homes[Int(kid)] = @abroad(kid)
-      next.weekdays[Int(kid)] = []
+      next.enrollments[Int(kid)] = enrolled_in(@abroad(kid), [])
       next.away.retain(it => it.0 != kid)
       next.requests.retain(it => it.kid != kid)
     }
@@ -331,10 +423,20 @@ pub fn Chain.change(edit self, change: Change, kid: Kid, day: Int) -> Bool {
   @adopt(next)
 }
 
+pub fn Chain.save(edit self, kid: Kid, proposed: Enrollment, confirmed: [Int]) -> Bool {
+  proposed.makes_sense(@today)
+    and @at_stake(kid, proposed).all(date => confirmed.has(date))
+    and @adopt(@with_enrollment(kid, proposed))
+}
+
 // Nothing more can be done about a day that's over.
 pub fn Chain.end_first_day(edit self) {
   @today = dates[0] + 1
   @requests.retain(it => it.day != dates[0])
+  for edit enrollment in @enrollments {
+    enrollment.present = enrollment.slot(dates[0] + 1)
+    enrollment.planned.retain(((from, _)) => from > dates[0] + 1)
+  }
 }
 
 // A change is refused if any family, in any room, would lose what they're counting on.
