@@ -17,6 +17,7 @@ import ./roll
 import ./answers
 import ./absences
 import ./requests
+import ./warnings
 
 // This fails if one center's people can see or change what's another's, if a parent can use what's
 // for directors, or if either can use what's for admins. It finds each export by itself, including
@@ -78,7 +79,17 @@ fn use_records(site: Site, room: RoomDetails, details: ChildDetails) {
 
   staying_id = director.send(Server.children.enroll(details))
   leaving_id = director.send(Server.children.enroll(details))
-  full_time = ChildDetails { ..details, weekdays: Weekday.all, second_email: details.parent_email }
+  full_time = ChildDetails {
+    ..details,
+    weekdays: Weekday.all,
+    second_email: details.parent_email,
+    first_day: march(1),
+    last_day: march(31),
+    changes: [site.from(29, Weekday.all), site.from(30, [])],
+  }
+
+  _ = director.send(Server.children.at_stake(staying_id, full_time))
+  _ = director.send(Server.children.enroll(ChildDetails { ..full_time, first_day: march(29) }))
   _ = director.send(Server.children.update(staying_id, Edit.of(details, full_time), [
     march(5), march(12),
   ]))
@@ -222,7 +233,11 @@ fn pry(outsider: TestClient, child_id: Str, guess: ChildDetails, sister_room_id:
     outsider.post_call(Server.children.enroll(guess)),
     outsider.post_call(Server.children.update(child_id, Edit.of(guess, guess))),
     outsider.post_call(Server.children.at_stake(child_id, ChildDetails { ..guess, weekdays: [] })),
-    outsider.post_call(Server.children.at_stake(child_id, ChildDetails { ..guess, weekdays: Weekday.all })),
+    outsider.post_call(Server.children.at_stake(child_id, ChildDetails {
+      ..guess,
+      weekdays: Weekday.all,
+    })),
+    outsider.post_call(Server.warnings.first_overfilled(child_id)),
     outsider.post_call(Server.children.remove(child_id, Seen.of(guess))),
     outsider.post_call(Server.absences.give_up(child_id, march(2))),
     outsider.post_call(Server.roll.of_room(guess.room_id, march(2))),
@@ -231,7 +246,7 @@ fn pry(outsider: TestClient, child_id: Str, guess: ChildDetails, sister_room_id:
   expect replies.all(reply => reply.status() == 404)
 }
 
-test "a sister center's director can't tell a visitor's calendar, other notes or parents"
+test "a sister center's director can't tell a visitor's calendar, dates, other notes or parents"
     with scenarios {
   set_time_limit(10m)
   two_worlds.run(play, worlds => {
@@ -257,6 +272,9 @@ fn cal_at_home(site: Site, weekday: Weekday, secret: Str) -> ChildDetails {
   ChildDetails {
     ..toddler("Cal", site.room_id, [weekday]),
     second_email: Email.read("{secret}@example.com"),
+    first_day: march(if weekday is :monday { 2 } else { 3 }),
+    last_day: march(22 + Int(weekday)),
+    changes: [site.from(15 + Int(weekday), [weekday, :thursday])],
   }
 }
 

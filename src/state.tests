@@ -462,6 +462,8 @@ type Few = Int where 1 <= it <= 3
 
 type RawEdit =
   | place_child(Kid, Place, is_regular: Bool)
+  | plan_child(Kid, is_regular: Bool, is_in_time: Bool)
+  | set_enrolled(Kid, is_enrolled: Bool)
   | set_absence(Kid, is_away: Bool)
   | grant(Kid, Place)
   | resize(Place, Few)
@@ -474,6 +476,17 @@ fn make_raw_edit(edit db: State, raw: RawEdit) {
     :place_child(kid, place, is_regular) => _ = db.children.update(kid.name, child => {
       child.room_id = place.name
       child.weekdays = if is_regular { [:tuesday] } else { [] }
+      child.changes = []
+    })
+    :plan_child(kid, is_regular, is_in_time) => plan(
+      edit db,
+      kid.name,
+      if is_in_time { tuesday } else { wednesday },
+      db.children.get(kid.name)?.room_id else "",
+      if is_regular { [:tuesday] } else { [] },
+    )
+    :set_enrolled(kid, is_enrolled) => _ = db.children.update(kid.name, child => {
+      child.first_day = if is_enrolled { tuesday } else { wednesday }
     })
     :set_absence(kid, true) => db.absences.put((kid.name, tuesday), absence)
     :set_absence(kid, false) => db.absences.remove((kid.name, tuesday))
@@ -517,7 +530,10 @@ fn expect_grants_are_good(db: State, room_id: Str) {
   if granted.is_empty() { return }
 
   coming = Kid.all.filter(kid => {
-    db.children.get(kid.name)?.weekdays.has(:tuesday) == true
+    child = db.children.get(kid.name) else panic("nobody is unenrolled")
+    weekdays = child.changes.first_where(it => it.from == tuesday)?.weekdays else child.weekdays
+    weekdays.has(:tuesday)
+      and child.first_day != wednesday
       and not db.absences.has((kid.name, tuesday))
   })
 
@@ -525,5 +541,6 @@ fn expect_grants_are_good(db: State, room_id: Str) {
   teachers = 1 + (db.extra_teachers.get((room_id, tuesday)) else 0)
   expect count <= db.room(room_id).details.max_size and count <= 2 * teachers
   expect not granted.any(kid => coming.has(kid))
+  expect not granted.any(kid => db.children.get(kid.name)?.first_day == wednesday)
   expect not db.closures.has((db.room(room_id).center_id, tuesday))
 }
