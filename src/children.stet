@@ -45,7 +45,7 @@ export query list(user: User, db: State, now: backend.Now, center_id: Text) -> L
 
   today = access.center(db, user, center_id).today(now)
   access.children(db, user, center_id).map(((id, child)) => {
-    details = details_of(db, user, now, id)
+    details = details_of(db, user, today, id)
     ListedChild {
       id,
       details,
@@ -96,10 +96,10 @@ export mutation update(
   }
 
   was = access.enrolled_child(db, user, id)
-  details = change.over(details_of(db, user, tx.now, id))
+  today = db.today_for(was, tx.now)
+  details = change.over(details_of(db, user, today, id))
   child = enrollment(db, user, tx.now, details)
   center_id = db.room(child.room_id).center_id
-  today = db.center(center_id).today(tx.now)
   check_center(db, was, center_id)
 
   undone = rescheduling.at_stake(db, tx.now, id, child)
@@ -114,7 +114,7 @@ export mutation update(
   // This comes last, so that nobody is asked about a change that would be refused anyway.
   check_confirmed(undone.dates(), confirmed)
   schedule_mail.queue(db, edit tx, id, was, child, undone)
-  details_of(db, user, tx.now, id)
+  details_of(db, user, today, id)
 }
 
 fn check_confirmed(dates: [Date], confirmed: [Date]) {
@@ -145,7 +145,8 @@ export mutation remove(
   id: Text,
   seen: Seen<ChildDetails>,
 ) {
-  seen.check_unchanged(details_of(db, user, tx.now, id))
+  today = db.today_for(access.enrolled_child(db, user, id), tx.now)
+  seen.check_unchanged(details_of(db, user, today, id))
   erase(edit db, id)
 }
 
@@ -158,10 +159,9 @@ pub fn erase(edit db: State, id: Str) {
   _ = db.notes.remove_range(:under(id))
 }
 
-fn details_of(db: State, user: User, now: Moment, id: Str) -> ChildDetails {
-  saved = access.enrolled_child(db, user, id)
+fn details_of(db: State, user: User, today: Date, id: Str) -> ChildDetails {
   Child { room_id, weekdays, parent_email, second_email, first_day, last_day, changes } =
-    saved.as_of(db.center(db.room(saved.room_id).center_id).today(now))
+    access.enrolled_child(db, user, id).as_of(today)
   Profile { name, born } = access.profile(db, user, id)
   ChildDetails {
     name,

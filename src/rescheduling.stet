@@ -31,7 +31,7 @@ pub fn at_stake(db: State, now: Moment, id: Str, changed: Child) -> AtStake {
     if is_stranded(db, now, id, changed, day) { result.requested.has(day) }
   }
 
-  today = db.center(db.room(changed.room_id).center_id).today(now)
+  today = db.today_for(changed, now)
   requested = days_in(db.requests.keys_in(:under(id)))
   given_up = days_in(db.absences.keys_in(:under(id)))
   prove every day: Date {
@@ -149,7 +149,7 @@ pub fn carry_requests(edit db: State, now: Moment, id: Str, was: Child, child: C
     if db.today_in(child.room_id, now) is some(first) and day >= first { is_settled(db, id, day) }
   }
 
-  today = db.center(db.room(child.room_id).center_id).today(now)
+  today = db.today_for(child, now)
   keys = db.requests.keys_in(:under(id))
   var granted_days = List<Date>()
   for done, (_, day) in keys {

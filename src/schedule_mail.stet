@@ -35,7 +35,7 @@ Notices is jobs.Queue {
 pub fn queue(db: State, edit tx: Tx, child_id: Str, was: Child, child: Child, undone: AtStake) {
   claim tx.now == (old tx).now  // The rules read the time after this.
 
-  today = db.center(db.room(child.room_id).center_id).today(tx.now)
+  today = db.today_for(child, tx.now)
   Child { weekdays, first_day, last_day, changes, .. } = was.as_of(today)
   are_days_new = child.weekdays != weekdays
   are_dates_new =

@@ -52,6 +52,11 @@ pub fn State.today_in(self, room_id: Str, now: Moment) -> Date? {
   @centers.get(room.center_id)?.today(now)
 }
 
+// The date at the child's own center.
+pub fn State.today_for(self, child: Child, now: Moment) -> Date {
+  @center(@room(child.room_id).center_id).today(now)
+}
+
 pub fn State.has_account(self, email: Str) -> Bool { @accounts.count_by(it => it.email, email) > 0 }
 
 pub fn State.has_active_request(self, child_id: Str, day: Date) -> Bool {
