@@ -73,15 +73,19 @@ pub fn full_on_tuesdays() -> (Site, Family) {
   (maple, ava)
 }
 
-// The center that the tests of enrollment dates begin with, and its sister. Every room has a size of
-// two and enough teachers. Ava is in Twos every day, and Cal is in Twos with no regular days.
+// The center that the tests of enrollment dates begin with, and its sister. Every room has a size
+// of two and enough teachers. Ava is in Twos every day, and Cal is in Twos with no regular days.
 pub data Maple { ones: Site, twos: Site, river: Site, ava: Family, cal: Family }
 
 pub fn room_for_two(name: Str) -> RoomDetails { RoomDetails { ..ducklings, name, max_size: 2 } }
 
 pub fn Maple.new() -> Maple {
   ones = open_site("Maple", room: room_for_two("Ones"))
-  twos = Site { ..ones, room_id: ones.director.send(Server.rooms.add(ones.id, room_for_two("Twos"))) }
+  twos = Site {
+    ..ones,
+    room_id: ones.director.send(Server.rooms.add(ones.id, room_for_two("Twos"))),
+  }
+
   river = open_site("River", room: room_for_two("Otters"))
   Maple { ones, twos, river, ava: twos.family("Ava", Weekday.all), cal: twos.family("Cal") }
 }
@@ -96,7 +100,9 @@ pub fn Site.change(self, family: Family, make_edit: fn(edit ChildDetails), confi
   saved = @listed(family).details
   var changed = copy saved
   make_edit(edit changed)
-  _ = @director.send(Server.children.update(family.id, Edit.of(saved, changed), confirmed.map(march)))
+  _ = @director.send(
+    Server.children.update(family.id, Edit.of(saved, changed), confirmed.map(march))
+  )
 }
 
 // A change to this room, on a day of March.

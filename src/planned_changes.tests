@@ -239,3 +239,17 @@ test "a plan races a grant for the last place in its room, and exactly one is sa
     })
   })
 }
+
+test "a room can be removed once a child has moved out, though they had extra days in it"
+    with scenarios {
+  play(() => {
+    Maple { ones, twos, .. } = Maple()
+    dot = ones.family("Dot")
+    for day in [2, 3, 5] { dot.ask(day) }
+    ones.grant(dot, 2)
+    ones.plan(dot, [twos.from(4, [])])
+    wait(72h)
+    remove_room(ones)
+    expect dot.day(2).request is none and dot.day(5).plan is :waiting
+  })
+}

@@ -21,10 +21,19 @@ pub fn earlier_grants_fit(before: State, after: State, now: Moment) -> Bool {
       // A room that's removed has no requests left, as integrity.stet checks.
       not after.rooms.has(id) or keeps_day(after, id, day)
     })
-    and after.children.all_changes(before.children, (_, _, changed) => {
+    and after.children.all_changes(before.children, (_, previous, changed) => {
       child = changed else return true
-      child.room_ids().all(id => keeps_grants(after, id, now))
+      is_caught_up(before, previous, child, now)
+        or child.room_ids().all(id => keeps_grants(after, id, now))
     })
+}
+
+// Whether a child's row has only taken in the changes whose dates have come. That leaves each
+// coming day as it was, as `as_of` claims.
+fn is_caught_up(before: State, previous: Child?, child: Child, now: Moment) -> Bool {
+  previous is some(was)
+    and before.today_in(was.room_id, now) is some(today)
+    and child == was.as_of(today)
 }
 
 // Someone who was added for a day may be the one who has since been hired. So a change that raises
@@ -86,7 +95,8 @@ pub fn nobody_jumps_the_line(before: State, after: State) -> Bool {
 
 // Whether the child's room for that day has moved between these rooms of one center.
 fn has_changed_rooms(before: State, after: State, key: ChildDay, from: Str, to: Str) -> Bool {
-  (some(was), some(child)) = (before.children.get(key.0), after.children.get(key.0)) else return false
+  (some(was), some(child)) =
+    (before.children.get(key.0), after.children.get(key.0)) else return false
   was.room_on(key.1) == from
     and child.room_on(key.1) == to
     and before.rooms.get(from)?.center_id == after.rooms.get(to)?.center_id
@@ -96,7 +106,9 @@ fn has_changed_rooms(before: State, after: State, key: ChildDay, from: Str, to: 
 pub fn days_taken_back_fit(before: State, after: State) -> Bool {
   after.absences.all_changes(before.absences, ((child_id, day), _, absence) => {
     child = after.children.get(child_id) else return true
-    absence is not none or not child.attends(day) or is_within_limits(after, child.room_on(day), day)
+    absence is not none
+      or not child.attends(day)
+      or is_within_limits(after, child.room_on(day), day)
   })
 }
 
@@ -111,6 +123,7 @@ pub fn children_have_one_place(before: State, after: State, now: Moment) -> Bool
     and after.children.all_changes(before.children, (id, previous, changed) => {
       child = changed else return true
       if previous is none { return true }  // A new child's requests are new too.
+      if is_caught_up(before, previous, child, now) { return true }
 
       // The present regular days aren't dated, so they may match a request whose day is over.
       today = after.today_in(child.room_id, now) else return true
@@ -134,8 +147,9 @@ pub fn requests_are_within_enrollment(before: State, after: State, now: Moment) 
     is_answer or not is_outside_enrollment(after, key)
   })
     and after.children.all_changes(before.children, (id, previous, changed) => {
+      child = changed else return true
       previous is none
-        or changed is none
+        or is_caught_up(before, previous, child, now)
         or after.requests.keys_in(:under(id)).all(key => {
           not is_outside_enrollment(after, key) or is_over(after, key, now)
         })
@@ -157,13 +171,17 @@ fn is_over(db: State, key: ChildDay, now: Moment) -> Bool {
 
 // A family may withdraw a request for any reason, but a change of enrollment has to replace it, or
 // leave its day out altogether.
-pub fn enrollment_takes_no_day(before: State, after: State) -> Bool {
+pub fn enrollment_takes_no_day(before: State, after: State, now: Moment) -> Bool {
   after.requests.all_changes(before.requests, ((child_id, day), _, changed) => {
     (some(was), some(child)) =
       (before.children.get(child_id), after.children.get(child_id)) else return true
     is_ended =
       before.has_active_request(child_id, day) and changed?.status is not some(:waiting | :granted)
-    not is_ended or child == was or not child.is_enrolled_on(day) or has_place_at_home(after, child_id, child, day)
+    not is_ended
+      or child == was
+      or is_caught_up(before, was, child, now)
+      or not child.is_enrolled_on(day)
+      or has_place_at_home(after, child_id, child, day)
   })
 }
 

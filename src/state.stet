@@ -174,7 +174,7 @@ pub State is saved_state.Stored {
 
     kept_days = tx.keeps_rule(
       "a change of enrollment only ends a request if the child is then at home or not enrolled",
-      safeguards.enrollment_takes_no_day(before, after),
+      safeguards.enrollment_takes_no_day(before, after, tx.now),
     )
     proved require kept_days
 

@@ -290,6 +290,20 @@ test "the rules cover a room that a child is only planned for" {
     == "a row isn't removed while it's in use"
 }
 
+test "a row can take in a change whose date has come, but not a day early" {
+  var before = after_grant()
+  enroll(edit before, "new", [])
+  plan(edit before, "new", wednesday, "room", [:tuesday])
+  last_second = time.parse("2027-03-02T23:59:59Z") else panic("that's a time")
+  expect broken_rule_in(before, "dee", :director, take_in_change, now: last_second + 1s) is none
+  expect broken_rule_in(before, "dee", :director, take_in_change, now: last_second)
+    == "no later change leaves a granted day over the limits"
+}
+
+fn take_in_change(edit db: State) {
+  _ = db.children.update("new", child => { child = child.as_of(wednesday) })
+}
+
 test "no later change leaves a granted day over the limits" {
   rule = "no later change leaves a granted day over the limits"
   expect broken_rule("dee", :director, shrink_room) is none

@@ -80,16 +80,16 @@ fn words_for(day: Day, home: Str) -> Text {
 }
 
 table caption(plan: Plan, fit: Fit?) -> Str {
-  :not_enrolled | _ => "Not enrolled"
-  :unavailable | _                    => ""
-  :regular     | _                    => "Regular day"
-  :given_up    | _                    => "Given up"
-  :given_away  | _                    => "Passed on"
-  :waiting     | _                    => "Asked"
-  :granted     | _                    => "Extra day"
-  :at_home     | some(:fits)          => "Has space"
-  :at_home     | some(:needs_teacher) => "Needs a teacher"
-  :at_home     | _                    => "Full"
+  :not_enrolled | _                    => "Not enrolled"
+  :unavailable  | _                    => ""
+  :regular      | _                    => "Regular day"
+  :given_up     | _                    => "Given up"
+  :given_away   | _                    => "Passed on"
+  :waiting      | _                    => "Asked"
+  :granted      | _                    => "Extra day"
+  :at_home      | some(:fits)          => "Has space"
+  :at_home      | some(:needs_teacher) => "Needs a teacher"
+  :at_home      | _                    => "Full"
 }
 
 view Requested(requested: List<Day>, on.choose: Date) {

@@ -113,9 +113,18 @@ view ChildFields(edit child: Draft<ChildDetails>, all_rooms: List<ListedRoom>) {
     <Field label="Last day (optional)" type="date" value={edit @child.last_day}/>
   </div>
   for i, change in @child.changes {
-    <ChangeFields change={edit @child.changes[i]} number={i + 1} all_rooms={all_rooms} on.remove={_ = @child.changes.remove(i)}/>
+    <ChangeFields
+      change={edit @child.changes[i]}
+      number={i + 1}
+      all_rooms={all_rooms}
+      on.remove={_ = @child.changes.remove(i)}
+    />
   }
-  <div><button type="button" class="small" on.click={add_change()}><Icon name={icons.plus}/>"Plan a change"</button></div>
+  <div>
+    <button type="button" class="small" on.click={add_change()}>
+      <Icon name={icons.plus}/>"Plan a change"
+    </button>
+  </div>
   <Field label="Parent's email" type="email" value={edit @child.parent_email} autocomplete="off"/>
   <Field
     label="Second parent's email"
@@ -125,11 +134,23 @@ view ChildFields(edit child: Draft<ChildDetails>, all_rooms: List<ListedRoom>) {
   />
 }
 
-view ChangeFields(edit change: Draft<ChangeDetails>, number: Int, all_rooms: List<ListedRoom>, on.remove) {
+view ChangeFields(
+  edit change: Draft<ChangeDetails>,
+  number: Int,
+  all_rooms: List<ListedRoom>,
+  on.remove,
+) {
   <div class="stack planned-change" role="group" aria-label="Planned change {number}">
     <div class="row">
       <strong>"Planned change {number}"</strong>
-      <button type="button" class="ghost small end" aria-label="Remove change {number}" on.click={on.remove()}>"Remove"</button>
+      <button
+        type="button"
+        class="ghost small end"
+        aria-label="Remove change {number}"
+        on.click={on.remove()}
+      >
+        "Remove"
+      </button>
     </div>
     <div class="side-by-side">
       <Field label="From" type="date" value={edit @change.from} required/>

@@ -12,7 +12,15 @@ import ./child_forms { ChildEditor, NewChild }
 import ./layout { Shell }
 import ./plan_list { LeftBadge, PlanList }
 
-data ChildRow { id: Text, name: Text, months: Int, room: Text, schedule: Text, parents: Text, dates: Text }
+data ChildRow {
+  id: Text,
+  name: Text,
+  months: Int,
+  room: Text,
+  schedule: Text,
+  parents: Text,
+  dates: Text,
+}
 
 ChildRow is fields.Fields
 

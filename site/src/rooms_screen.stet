@@ -14,7 +14,9 @@ view RoomsScreen(center_id: Text) at "/centers/{center_id}/rooms" in Shell {
 
   <title>"Rooms"</title>
   <header>
-    <hgroup><h1>"Rooms"</h1><p>"A usual week for today's children, before absences and extra days."</p></hgroup>
+    <hgroup>
+      <h1>"Rooms"</h1><p>"A usual week for today's children, before absences and extra days."</p>
+    </hgroup>
     <button class="primary" on.click={@is_adding = true}>
       <Icon name={icons.plus}/>"Add a room"
     </button>
