@@ -51,6 +51,14 @@ pub fn room(db: State, user: User, id: Str) -> Room {
   fail calls.not_found("That room has been removed, or isn't one of yours.")
 }
 
+// Call this before a child's row is saved.
+pub fn check_rooms_of(db: State, user: User, child: Child) {
+  claim succeeds == rights.directs_rooms_of(db, user, child)
+
+  _ = room(db, user, child.room_id)
+  for change in child.changes { _ = room(db, user, change.room_id) }
+}
+
 // The children who are enrolled at a center, with their ids.
 pub fn children(db: State, user: User, center_id: Str) -> List<(Text, Child)> {
   rooms(db, user, center_id)

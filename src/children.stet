@@ -88,10 +88,10 @@ export mutation update(
   change: Edit<ChildDetails>,
   confirmed: List<Date> = [],
 ) -> ChildDetails {
-  // No request ends, and no coming day that was given up is forgotten, on any other date.
+  // No request ends, and no day that was given up is forgotten, on any other date.
   claim if succeeds {
     every key: ChildDay {
-      if is_lost(old db, db, key, tx.now) { key.0 == id and confirmed.has(key.1) }
+      if rescheduling.is_lost(old db, db, key) { key.0 == id and confirmed.has(key.1) }
     }
   }
 
@@ -99,16 +99,11 @@ export mutation update(
   today = db.today_for(was, tx.now)
   details = change.over(details_of(db, user, today, id))
   child = enrollment(db, user, tx.now, details)
-  center_id = db.room(child.room_id).center_id
-  check_center(db, was, center_id)
+  check_center(db, was, db.room(child.room_id).center_id)
 
-  undone = rescheduling.at_stake(db, tx.now, id, child)
-  db.children.put(id, child)
   db.profiles.put(id, profile(id, details))
-  rescheduling.drop_stale_absences(edit db, today, id, child)
-  rescheduling.withdraw_stranded(edit db, tx.now, id, child)
-  rescheduling.keep_holiday_visits(edit db, tx.now, id, center_id)
-  rescheduling.carry_requests(edit db, tx.now, id, was, child)
+  undone = rescheduling.save(edit db, tx.now, id, was, child)
+  proof rescheduling.keeps_rules(old db, db, tx.now, id, was, child)
   grants.check_rooms_of(db, child, tx.now)
 
   // This comes last, so that nobody is asked about a change that would be refused anyway.
@@ -125,17 +120,6 @@ fn check_confirmed(dates: [Date], confirmed: [Date]) {
   problem =
     "That would undo the family's plans for {days.labels(dates)}, so it has to be confirmed."
   fail calls.invalid(problem).with_code("unconfirmed")
-}
-
-spec fn is_lost(before: State, after: State, key: ChildDay, now: Moment) -> Bool {
-  is_ended = before.requests.row(key)?.status is some(:waiting | :granted)
-    and after.requests.row(key)?.status != before.requests.row(key)?.status
-  is_forgotten = before.absences.row(key) is not none and after.absences.row(key) is none
-  is_over = before.children.row(key.0) is some(child)
-    and before.rooms.row(child.room_id) is some(room)
-    and before.centers.row(room.center_id) is some(center)
-    and key.1 < center.today(now)
-  is_ended or (is_forgotten and not is_over)
 }
 
 export mutation remove(
@@ -187,6 +171,11 @@ fn profile(id: Str, details: ChildDetails) -> Private<Profile> {
 
 // Checks what was entered, and returns the row to save.
 fn enrollment(db: State, user: User, now: Moment, details: ChildDetails) -> Child {
+  claim if succeeds { rights.directs_rooms_of(db, user, result) }
+  claim if succeeds {
+    rescheduling.is_at_center(db, result, db.rooms.row(result.room_id)?.center_id)
+  }
+
   ChildDetails { born, room_id, parent_email, second_email, first_day, last_day, .. } = details
   room = access.room(db, user, room_id)
   today = db.center(room.center_id).today(now)
@@ -198,7 +187,7 @@ fn enrollment(db: State, user: User, now: Moment, details: ChildDetails) -> Chil
     fail calls.invalid("The last day can't be before the first.", field: "last_day")
   }
 
-  (weekdays, changes) = (in_order(details.weekdays), planned(db, user, today, details.changes))
+  (weekdays, changes) = (in_order(details.weekdays), planned(today, details.changes))
   child = Child { room_id, weekdays, parent_email, second_email, first_day, last_day, changes }
   if changes.first_where(change => not child.is_enrolled_on(change.from)) is some(outside) {
     fail calls.invalid(
@@ -206,13 +195,17 @@ fn enrollment(db: State, user: User, now: Moment, details: ChildDetails) -> Chil
     )
   }
 
+  access.check_rooms_of(db, user, child)
   check_center(db, child, room.center_id)
   child
 }
 
-fn planned(db: State, user: User, today: Date, entered: [ChangeDetails]) -> Changes {
+fn planned(today: Date, entered: [ChangeDetails]) -> Changes {
+  claim if succeeds {
+    every change in result { change.from > today }
+  }
+
   for change in entered {
-    _ = access.room(db, user, change.room_id)
     if change.from <= today {
       fail calls.invalid(
         "A planned change needs a date after today, and {days.full_label(change.from)} isn't."
@@ -233,6 +226,9 @@ fn planned(db: State, user: User, today: Date, entered: [ChangeDetails]) -> Chan
 fn in_order(weekdays: [Weekday]) -> List<Weekday> { Weekday.all.filter(day => weekdays.has(day)) }
 
 fn check_center(db: State, child: Child, center_id: Str) {
+  claim if succeeds { rescheduling.is_at_center(db, child, center_id) }
+
+  prove every day: Date { child.names_room(child.room_on(day)) }
   if child.room_ids().any(id => db.room(id).center_id != center_id) {
     fail calls.invalid("To change centers, unenroll the child and enroll them there.")
   }

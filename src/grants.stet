@@ -57,6 +57,12 @@ pub fn check_still_fit(db: State, room_id: Str, now: Moment) {
 
 // Checks each room that the child is in, or is planned for.
 pub fn check_rooms_of(db: State, child: Child, now: Moment) {
+  claim if succeeds {
+    every room_id in child.room_ids() {
+      coming_days(db, room_id, now).all(day => attendance.is_within_limits(db, room_id, day))
+    }
+  }
+
   for room_id in child.room_ids() { check_still_fit(db, room_id, now) }
 }
 

@@ -3,25 +3,42 @@
 // through every row, and use none of its code, indexes or helpers.
 part of attendance
 
-import ./records { Child, ChildDay }
+import ../share/days { Weekday }
+import ./records { Child, ChildDay, PlannedChange }
 
-spec fn is_regular_day(child: Child, day: Date) -> Bool {
+spec fn is_regular_day(weekdays: [Weekday], day: Date) -> Bool {
   match day.weekday() {
-    1 => child.weekdays.has(:monday)
-    2 => child.weekdays.has(:tuesday)
-    3 => child.weekdays.has(:wednesday)
-    4 => child.weekdays.has(:thursday)
-    5 => child.weekdays.has(:friday)
+    1 => weekdays.has(:monday)
+    2 => weekdays.has(:tuesday)
+    3 => weekdays.has(:wednesday)
+    4 => weekdays.has(:thursday)
+    5 => weekdays.has(:friday)
     else => false
+  }
+}
+
+// A change holds from its date until the next one.
+spec fn holds_on(child: Child, change: PlannedChange, day: Date) -> Bool {
+  change.from <= day and not any next in child.changes { change.from < next.from <= day }
+}
+
+spec fn is_placed(child: Child, room_id: Str, day: Date) -> Bool {
+  if every change in child.changes { day < change.from } {
+    child.room_id == room_id and is_regular_day(child.weekdays, day)
+  } else {
+    any change in child.changes {
+      holds_on(child, change, day)
+        and change.room_id == room_id
+        and is_regular_day(change.weekdays, day)
+    }
   }
 }
 
 spec fn is_regular_in(db: State, room_id: Str, day: Date, id: Str) -> Bool {
   db.children.row(id) is some(child)
-    and child.room_id == room_id
     and not (child.first_day is some(first) and day < first)
     and not (child.last_day is some(last) and day > last)
-    and is_regular_day(child, day)
+    and is_placed(child, room_id, day)
     and db.absences.row((id, day)) is none
 }
 
@@ -83,16 +100,34 @@ pub fn limits_are_tested_right(db: State, room_id: Str, day: Date) -> Bool {
   is_within_limits(db, room_id, day)
 }
 
+proof fn placed_right(child: Child, room_id: Str, day: Date) {
+  claim (child.attends(day) and child.room_on(day) == room_id)
+    == (child.is_enrolled_on(day) and is_placed(child, room_id, day))
+}
+
+// No child is a regular in two rooms on one day.
+pub proof fn has_one_room(db: State, id: Str, day: Date, room_id: Str, other_id: Str) {
+  require is_regular_in(db, room_id, day, id) and is_regular_in(db, other_id, day, id)
+  claim room_id == other_id
+
+  if db.children.row(id) is some(child) {
+    placed_right(child, room_id, day)
+    placed_right(child, other_id, day)
+  }
+}
+
 fn regulars_are_counted_right(db: State, room_id: Str, day: Date) -> Int {
   claim result == regulars(db, room_id, day).size and result == count_regulars(db, room_id, day)
 
   enrolled = enrolled_ids(db, room_id)
   prove every id: Text {
-    enrolled.has(id) == (db.children.row(id)?.room_id == room_id)
+    is_expected_in(db, id, room_id, day) == is_regular_in(db, room_id, day, id)
+  } by {
+    if db.children.row(id) is some(child) { placed_right(child, room_id, day) }
   }
 
-  prove every id in enrolled {
-    is_expected(db, id, day) == is_regular_in(db, room_id, day, id)
+  prove every id: Text {
+    if is_regular_in(db, room_id, day, id) { enrolled.has(id) }
   }
 
   proof same_size(

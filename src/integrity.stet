@@ -28,7 +28,8 @@ pub fn removed_rows_are_unused(before: State, after: State) -> Bool {
   )
     and rooms.all_changes(before.rooms, (id, _, _) => {
       rooms.has(id)
-        or children.count_by(it => it.any_room, id) + requests.all_by(it => it.room).under(id).count()
+        or children.count_by(it => it.any_room, id)
+            + requests.all_by(it => it.room).under(id).count()
           == 0
     })
     and children.all_changes(before.children, (id, _, _) => {

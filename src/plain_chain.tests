@@ -69,7 +69,12 @@ pub type Lead = Int where -1 <= it <= 1
 pub data Slot { place: Place, weekdays: List<Weekday> }
 
 // `planned` has the day of March from which each slot holds, in any order.
-pub data Enrollment { present: Slot, first: Int? = none, last: Int? = none, planned: List<(Int, Slot)> = [] }
+pub data Enrollment {
+  present: Slot,
+  first: Int? = none,
+  last: Int? = none,
+  planned: List<(Int, Slot)> = [],
+}
 
 fn enrolled_in(place: Place, weekdays: List<Weekday>) -> Enrollment {
   Enrollment { present: Slot { place, weekdays } }
@@ -94,10 +99,9 @@ fn Enrollment.is_regular(self, day: Int) -> Bool {
 }
 
 pub fn Enrollment.makes_sense(self, today: Int) -> Bool {
-  (@first else 0) <= (@last else 99)
-    and @planned.all(((from, _)) => {
-      from > today and @covers(from) and @planned.count(other => other.0 == from) == 1
-    })
+  (@first else 0) <= (@last else 99) and @planned.all(((from, _)) => {
+    from > today and @covers(from) and @planned.count(other => other.0 == from) == 1
+  })
 }
 
 // A request that's waiting or granted.
@@ -238,8 +242,8 @@ pub fn Chain.abroad(self, kid: Kid) -> Place {
 // River has only one room, so there this is the same one.
 table next_door(place: Place) -> Place {
   :ducklings => :owls
-  :owls => :ducklings
-  :otters => :otters
+  :owls      => :ducklings
+  :otters    => :otters
 }
 
 fn toggle(weekdays: [Weekday], day: Int) -> List<Weekday> {
@@ -295,7 +299,11 @@ fn Chain.with_enrollment(self, kid: Kid, proposed: Enrollment) -> Chain {
     if not next.is_regular(kid, date) { next.away.retain(it => it != (kid, date)) }
     if not proposed.covers(date) { next.end_request(kid, date) }
     if next.is_coming(kid, date) and next.request(kid, date) is not none {
-      if @is_open(@home(kid), date) { next.end_request(kid, date) } else { next.away.push((kid, date)) }
+      if @is_open(@home(kid), date) {
+        next.end_request(kid, date)
+      } else {
+        next.away.push((kid, date))
+      }
     }
   }
 
@@ -391,7 +399,8 @@ pub fn Chain.change(edit self, change: Change, kid: Kid, day: Int) -> Bool {
     :change_room => return @save(kid, @moved(kid), [])
     :toggle_weekday => return @save(kid, @toggled(kid, day), dates)
     // The director has confirmed every date but this one.
-    :toggle_weekday_unconfirmed => return @save(kid, @toggled(kid, day), dates.filter(it => it != day))
+    :toggle_weekday_unconfirmed =>
+      return @save(kid, @toggled(kid, day), dates.filter(it => it != day))
     :enroll_at_sister => {
       next.enrollments[Int(kid)] = enrolled_in(@abroad(kid), [])
       next.away.retain(it => it.0 != kid)

@@ -131,8 +131,35 @@ pub fn Child.as_of(self, today: Date) -> Child {
   }
 }
 
+pub proof fn arrival_changes_no_coming_day(child: Child, today: Date, day: Date) {
+  require day >= today
+  claim if child.as_of(today) returns present {
+    present.room_on(day) == child.room_on(day) and present.attends(day) == child.attends(day)
+  }
+
+  // The day's change is either still to come, or is the one that has become the present.
+  spec later = child.changes.filter(change => change.from > today)
+  prove every i in 0..child.changes.size {
+    every j in 0..i { child.changes[j].from < child.changes[i].from }
+  }
+
+  prove every change in child.changes { later.has(change) == (change.from > today) }
+  prove if child.change_on(day) is some(change) and change.from > today {
+    later.last_where(it => it.from <= day) == change
+  } else {
+    later.last_where(it => it.from <= day) is none
+      and child.change_on(day) == child.change_on(today)
+  }
+}
+
+pub spec fn Child.names_room(self, id: Str) -> Bool {
+  @room_id == id or any change in @changes { change.room_id == id }
+}
+
 // Each room that the row names, once.
 pub fn Child.room_ids(self) -> List<Text> {
+  claim every id: Text { result.has(id) == @names_room(id) }
+
   var found: List<Text> = [@room_id]
   for change in @changes {
     if not found.has(change.room_id) { found.push(change.room_id) }
@@ -152,6 +179,18 @@ pub data ChildIndexes { room: Index<Text>, any_room: Index<Text>, parent: Index<
 
 pub ChildIndexes is store.Indexes<Text, Child> {
   fn add_keys(edit self, _id: Text, child: Child) {
+    claim every id: Text {
+      @room.has(id) == ((old @room).has(id) or id == child.room_id)
+    }
+
+    claim every id: Text {
+      @any_room.has(id) == ((old @any_room).has(id) or child.names_room(id))
+    }
+
+    claim every address: Text {
+      @parent.has(address) == ((old @parent).has(address) or child.emails().has(address))
+    }
+
     @room.add(child.room_id)
     for id in child.room_ids() { @any_room.add(id) }
     if child.parent_email is some(address) { @parent.add("{address}") }

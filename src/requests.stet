@@ -47,7 +47,7 @@ export mutation ask(
   sister_room_id: Text? = none,
 ) {
   child = access.child_to_plan_for(db, user, child_id)
-  opening.check_open(db, db.room(child.room_id).center_id, day, tx.now)
+  opening.check_open(db, db.room(child.room_on(day)).center_id, day, tx.now)
   opening.check_enrolled(child, day)
   if attendance.is_expected(db, child_id, day) {
     fail calls.invalid("That's already one of their days.")

@@ -1,4 +1,6 @@
 // What happens to a child's absences and requests when their enrollment is edited.
+part rescheduling_proofs
+
 import time { Date }
 import ./attendance
 import ./grants
@@ -10,7 +12,37 @@ pub data AtStake { requested: List<Date>, given_up: List<Date> }
 
 // A day that was given up may have been asked for again, and is only listed once.
 pub fn AtStake.dates(self) -> List<Date> {
+  claim every day: Date {
+    result.has(day) == (@requested.has(day) or @given_up.has(day))
+  }
+
   @requested + @given_up.filter(day => not @requested.has(day))
+}
+
+// Saves `child` in place of `was`, and brings their coming days into line. Returns what that undid.
+pub fn save(edit db: State, now: Moment, id: Str, was: Child, child: Child) -> AtStake {
+  claim identical(db, State {
+    ..old db,
+    children: db.children,
+    absences: db.absences,
+    requests: db.requests,
+  })
+
+  claim if succeeds { is_saved(old db, db, now, id, was, child) }
+  claim if succeeds {
+    every key: ChildDay {
+      if is_lost(old db, db, key) {
+        key.0 == id and (result.requested.has(key.1) or result.given_up.has(key.1))
+      }
+    }
+  }
+
+  undone = at_stake(db, now, id, child)
+  db.children.put(id, child)
+  drop_stale_absences(edit db, db.today_for(child, now), id, child)
+  keep_holiday_visits(edit db, now, id, db.room(child.room_id).center_id)
+  carry_requests(edit db, now, id, was, child)
+  undone
 }
 
 // Call this before `changed` is saved as the child's enrollment.
@@ -79,7 +111,7 @@ fn is_dropped(db: State, id: Str, changed: Child, day: Date) -> Bool {
 }
 
 // If these stayed, they would come back to life when the child next had that weekday.
-pub fn drop_stale_absences(edit db: State, today: Date, id: Str, child: Child) {
+fn drop_stale_absences(edit db: State, today: Date, id: Str, child: Child) {
   claim identical(db, State { ..old db, absences: db.absences })
   claim every key: ChildDay {
     identical(db.absences.row(key), (old db).absences.row(key))
@@ -91,17 +123,9 @@ pub fn drop_stale_absences(edit db: State, today: Date, id: Str, child: Child) {
   }
 }
 
-pub fn withdraw_stranded(edit db: State, now: Moment, id: Str, child: Child) {
-  for (_, day) in db.requests.keys_in(:under(id)) {
-    if is_stranded(db, now, id, child, day) {
-      _ = db.requests.update((id, day), request => { request.status = :withdrawn })
-    }
-  }
-}
-
 // A new regular day is no use on a date when the center is closed, so it mustn't end a request at a
 // sister center. That date counts as given up, in case the center opens after all.
-pub fn keep_holiday_visits(edit db: State, now: Moment, id: Str, center_id: Str) {
+fn keep_holiday_visits(edit db: State, now: Moment, id: Str, center_id: Str) {
   claim identical(db, State { ..old db, absences: db.absences })
   claim every key: ChildDay {
     identical(db.absences.row(key), (old db).absences.row(key))
@@ -127,16 +151,20 @@ pub fn keep_holiday_visits(edit db: State, now: Moment, id: Str, center_id: Str)
 }
 
 // A child's coming requests at home follow them to each day's room, where each grant has to fit.
-// One for a day that has become regular is withdrawn, or the child would be counted twice.
-pub fn carry_requests(edit db: State, now: Moment, id: Str, was: Child, child: Child) {
+// One for a day that has become regular is withdrawn, or the child would be counted twice. So is
+// one that's outside their first and last days.
+fn carry_requests(edit db: State, now: Moment, id: Str, was: Child, child: Child) {
   claim identical(db, State { ..old db, requests: db.requests })
-  claim every key: ChildDay { is_carried(old db, db, key, id, was, child) }
+  claim every key: ChildDay { is_carried(old db, db, now, key, id, was, child) }
   claim if db.today_in(child.room_id, now) is some(first) {
     every key: ChildDay {
-      identical(db.requests.row(key), (old db).requests.row(key)) or key.1 >= first
+      identical(db.requests.row(key), (old db).requests.row(key))
+        or key.1 >= first
+        or is_stranded(old db, now, id, child, key.1)
     }
   }
 
+  claim every day: Date { not is_stranded(db, now, id, child, day) }
   claim if succeeds {
     every key: ChildDay {
       if is_moved_grant(old db, db, key) {
@@ -154,16 +182,22 @@ pub fn carry_requests(edit db: State, now: Moment, id: Str, was: Child, child: C
   var granted_days = List<Date>()
   for done, (_, day) in keys {
     invariant every i in 0..done { keys[i].1 < today or is_settled(db, id, keys[i].1) }
-    invariant every key: ChildDay { is_carried(old db, db, key, id, was, child) }
+    invariant every i in 0..done { not is_stranded(db, now, id, child, keys[i].1) }
+    invariant every i in done..keys.size {
+      identical(db.requests.row(keys[i]), (old db).requests.row(keys[i]))
+    }
+
+    invariant every key: ChildDay { is_carried(old db, db, now, key, id, was, child) }
     invariant every key: ChildDay {
       if is_moved_grant(old db, db, key) { granted_days.has(key.1) }
     }
 
     request = db.requests.get((id, day)) else continue
-    if day < today or not request.status.is_active() { continue }
-    if attendance.is_expected(db, id, day) {
+    if not request.status.is_active() { continue }
+    if is_stranded(db, now, id, child, day)
+        or (day >= today and attendance.is_expected(db, id, day)) {
       db.requests.put((id, day), Request { ..request, status: :withdrawn })
-    } else if request.room_id == was.room_on(day) {
+    } else if day >= today and child.is_enrolled_on(day) and request.room_id == was.room_on(day) {
       db.requests.put((id, day), Request { ..request, room_id: child.room_on(day) })
       if request.status is :granted { granted_days.push(day) }
     }
@@ -182,6 +216,7 @@ pub fn carry_requests(edit db: State, now: Moment, id: Str, was: Child, child: C
 spec fn is_carried(
   before: State,
   after: State,
+  time: Moment,
   key: ChildDay,
   id: Str,
   from: Child,
@@ -189,12 +224,15 @@ spec fn is_carried(
 ) -> Bool {
   match (before.requests.row(key), after.requests.row(key)) {
     (some(was), some(now)) if key.0 == id => identical(now, was)
-      or if attendance.is_expected(before, id, key.1) {
-        identical(now, Request { ..was, status: :withdrawn })
-      } else {
-        was.room_id == from.room_on(key.1)
-          and identical(now, Request { ..was, room_id: to.room_on(key.1) })
-      }
+      or was.status.is_active()
+        and if attendance.is_expected(before, id, key.1)
+            or is_stranded(before, time, id, to, key.1) {
+              identical(now, Request { ..was, status: :withdrawn })
+            } else {
+              to.is_enrolled_on(key.1)
+                and was.room_id == from.room_on(key.1)
+                and identical(now, Request { ..was, room_id: to.room_on(key.1) })
+            }
     (was, now) => identical(was, now)
   }
 }

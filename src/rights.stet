@@ -3,6 +3,7 @@
 import email { Email }
 import time { Date }
 import server/backend { User }
+import ./records { Child }
 import ./roles { Role }
 import ./state { State }
 
@@ -18,6 +19,11 @@ pub spec fn directs_room(db: State, user: User, room_id: Str) -> Bool {
 
 pub spec fn directs_child(db: State, user: User, child_id: Str) -> Bool {
   db.children.row(child_id) is some(child) and directs_room(db, user, child.room_id)
+}
+
+pub spec fn directs_rooms_of(db: State, user: User, child: Child) -> Bool {
+  directs_room(db, user, child.room_id)
+    and every change in child.changes { directs_room(db, user, change.room_id) }
 }
 
 // Whether the child's request for that day is on the user's desk, or in its history.

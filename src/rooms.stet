@@ -111,15 +111,45 @@ spec fn is_absorbed(before: State, after: State, key: RoomDay, was: Room, room: 
 export mutation remove(user: User, edit db: State, edit tx: Tx, id: Text, seen: Seen<RoomDetails>) {
   room = access.room(db, user, id)
   seen.check_unchanged(room.details)
-  today = db.center(room.center_id).today(tx.now)
-  for child_id in attendance.enrolled_ids(db, id) {
-    // A child who has moved out still names the room, until their row is brought up to date.
-    child = access.enrolled_child(db, user, child_id).as_of(today)
-    check_unused(child, id)
-    db.children.put(child_id, child)
+  release_children(edit db, user, tx.now, id)
+  erase(edit db, tx.now, id)
+}
+
+// A child who has moved out still names the room, so this brings their row up to date. Fails if a
+// child is in the room, or is planned for it.
+fn release_children(edit db: State, user: User, now: Moment, room_id: Str) {
+  claim identical(db, State { ..old db, children: db.children })
+  claim every id: Text { is_released(old db, db, user, now, id) }
+
+  var released = List<(Text, Child)>()
+  for id in attendance.enrolled_ids(db, room_id) {
+    invariant every (other, child) in released { may_release(db, user, now, other, child) }
+
+    saved = access.enrolled_child(db, user, id)
+    child = saved.as_of(db.today_for(saved, now))
+    check_unused(child, room_id)
+    access.check_rooms_of(db, user, child)
+    released.push((id, child))
   }
 
-  erase(edit db, tx.now, id)
+  for (id, child) in released {
+    invariant every other: Text { is_released(old db, db, user, now, other) }
+
+    db.children.put(id, child)
+  }
+}
+
+spec fn is_released(before: State, after: State, user: User, now: Moment, id: Str) -> Bool {
+  identical(after.children.row(id), before.children.row(id))
+    or (after.children.row(id) is some(child) and may_release(before, user, now, id, child))
+}
+
+spec fn may_release(db: State, user: User, now: Moment, id: Str, child: Child) -> Bool {
+  db.children.row(id) is some(was)
+    and db.today_in(was.room_id, now) is some(today)
+    and child == was.as_of(today)
+    and rights.directs_child(db, user, id)
+    and rights.directs_rooms_of(db, user, child)
 }
 
 fn check_unused(child: Child, room_id: Str) {

@@ -23,13 +23,13 @@ pub fn earlier_grants_fit(before: State, after: State, now: Moment) -> Bool {
     })
     and after.children.all_changes(before.children, (_, previous, changed) => {
       child = changed else return true
-      is_caught_up(before, previous, child, now)
-        or child.room_ids().all(id => keeps_grants(after, id, now))
+      child.room_ids().all(id => keeps_grants(after, id, now))
+        or is_caught_up(before, previous, child, now)
     })
 }
 
 // Whether a child's row has only taken in the changes whose dates have come. That leaves each
-// coming day as it was, as `as_of` claims.
+// coming day as it was, as records.stet proves.
 fn is_caught_up(before: State, previous: Child?, child: Child, now: Moment) -> Bool {
   previous is some(was)
     and before.today_in(was.room_id, now) is some(today)
@@ -123,11 +123,11 @@ pub fn children_have_one_place(before: State, after: State, now: Moment) -> Bool
     and after.children.all_changes(before.children, (id, previous, changed) => {
       child = changed else return true
       if previous is none { return true }  // A new child's requests are new too.
-      if is_caught_up(before, previous, child, now) { return true }
 
       // The present regular days aren't dated, so they may match a request whose day is over.
       today = after.today_in(child.room_id, now) else return true
       after.requests.keys_in(:under(id)).all(key => key.1 < today or not has_two_places(after, key))
+        or is_caught_up(before, previous, child, now)
     })
 }
 
@@ -149,10 +149,10 @@ pub fn requests_are_within_enrollment(before: State, after: State, now: Moment) 
     and after.children.all_changes(before.children, (id, previous, changed) => {
       child = changed else return true
       previous is none
-        or is_caught_up(before, previous, child, now)
         or after.requests.keys_in(:under(id)).all(key => {
           not is_outside_enrollment(after, key) or is_over(after, key, now)
         })
+        or is_caught_up(before, previous, child, now)
     })
 }
 
@@ -179,9 +179,9 @@ pub fn enrollment_takes_no_day(before: State, after: State, now: Moment) -> Bool
       before.has_active_request(child_id, day) and changed?.status is not some(:waiting | :granted)
     not is_ended
       or child == was
-      or is_caught_up(before, was, child, now)
       or not child.is_enrolled_on(day)
       or has_place_at_home(after, child_id, child, day)
+      or is_caught_up(before, was, child, now)
   })
 }
 

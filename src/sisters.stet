@@ -24,17 +24,17 @@ pub fn with_space(db: State, user: User, now: Moment, child_id: Str, day: Date) 
 
   // A real family is never sent to a made-up center, nor a made-up child to a real one.
   claim if succeeds {
-    every sister in result { is_same_chain(db, child_id, sister.room_id) }
+    every sister in result { is_same_chain(db, child_id, day, sister.room_id) }
   }
 
   months = access.profile(db, user, child_id).born.months_until(day)
-  home_id = home_center_id(db, child_id)
+  home_id = home_center_id(db, child_id, day)
   is_sample = db.center(home_id).is_sample
   var found = List<Sister>()
   if place_at_home(db, now, child_id, day) is some(home) { found.push(home) }
   for (center_id, center) in db.centers.all().to_list() {
     invariant every sister in found { is_open(db, sister.room_id, day) }
-    invariant every sister in found { is_same_chain(db, child_id, sister.room_id) }
+    invariant every sister in found { is_same_chain(db, child_id, day, sister.room_id) }
 
     if center_id == home_id or center.is_sample != is_sample { continue }
     if opening.refusal(db, center_id, day, now) is not none { continue }
@@ -75,9 +75,9 @@ spec fn is_open(db: State, room_id: Str, day: Date) -> Bool {
   db.rooms.row(room_id) is some(room) and db.closures.row((room.center_id, day)) is none
 }
 
-spec fn is_same_chain(db: State, child_id: Str, room_id: Str) -> Bool {
+spec fn is_same_chain(db: State, child_id: Str, day: Date, room_id: Str) -> Bool {
   db.children.row(child_id) is some(child)
-    and is_in_sample(db, child.room_id) == is_in_sample(db, room_id)
+    and is_in_sample(db, child.room_on(day)) == is_in_sample(db, room_id)
 }
 
 spec fn is_in_sample(db: State, room_id: Str) -> Bool {
@@ -85,12 +85,12 @@ spec fn is_in_sample(db: State, room_id: Str) -> Bool {
 }
 
 // The name of the child's own center, if that isn't this one.
-pub fn visiting_from(db: State, child_id: Str, center_id: Str) -> Text? {
-  home_id = home_center_id(db, child_id)
+pub fn visiting_from(db: State, child_id: Str, day: Date, center_id: Str) -> Text? {
+  home_id = home_center_id(db, child_id, day)
   if home_id == center_id { none } else { db.center(home_id).name }
 }
 
-fn home_center_id(db: State, child_id: Str) -> Text {
+fn home_center_id(db: State, child_id: Str, day: Date) -> Text {
   child = db.children.get(child_id) else panic("a child outlasts the rows that name them")
-  db.room(child.room_id).center_id
+  db.room(child.room_on(day)).center_id
 }
