@@ -28,8 +28,9 @@
 .cards > li { margin: 0 }
 td .badge, th .badge { margin-inline-start: 0.35rem }
 .planned-change { --gap: 0.6rem; padding-top: 0.75rem; border-top: 1px solid var(--border) }
-.plans { margin: 0; padding: 0; list-style: none }
-.plans li { margin: 0 }
+.plans { margin: 0; padding: 0; list-style: none; white-space: normal }
+.plans li { margin: 0; padding-inline-start: 1em; text-indent: -1em }
+td .plans { min-width: 10rem }
 h1 .badge { margin-inline-start: 0.6rem; vertical-align: middle }
 .note { font-style: italic; color: var(--muted-foreground); overflow-wrap: anywhere }
 .facts { display: grid; grid-template-columns: auto 1fr; align-items: baseline; gap: 0.3rem 1rem; margin: 0 }
