@@ -3,7 +3,7 @@
 A daycare chain's desk for extra-day requests, written in Stet. It finds room in other families' absences, and shows when one more child would need another teacher.
 
 - **Parents** have a calendar for each child. They ask for an extra day, give up one that they won't use, or move a request to a sister center that has space, or back home.
-- **Directors** answer requests oldest first, each with a drawing of its room. They also have a board of the week, and keep the center's rooms, children, teachers and holidays.
+- **Directors** answer requests oldest first, each with a drawing of its room. They also have a board of the week, and keep the center's rooms, children, teachers and holidays. They can give a child a first day, a last day, and planned changes of room and regular days.
 - **Admins** add centers, and invite and appoint directors. Any admin can demote or disable another.
 
 ## Two limits on substitutes
@@ -26,7 +26,8 @@ These are checked before any change is saved. It's also proved that no mutation 
 - No later change to a room, its teachers or its children leaves a coming granted day over the limits. Those mutations test their own result on every call, and refuse if it's over.
 - A rise in a room's usual teachers takes no coming day above both what it had and the new usual number.
 - No change leaves a child both expected in their own room and waiting for or granted that day, there or at a sister center.
-- A change to a child's room or regular days only ends a request if they're then expected at their own center that day, and it's open.
+- An edit of a child's enrollment only ends a request if they're then expected at their own center that day, and it's open, or if the day is outside their first and last days.
+- No change leaves a child with a coming request that's waiting or granted outside their first and last days, at any center.
 - A request isn't granted or declined while an older one waits for the same room and day. One that's new, asked again or moved to another center goes to the back of the line. A grant that follows its child to another room doesn't wait in that room's line.
 - A coming request that's waiting or granted is only deleted with its child, so no room is removed from under one.
 - A day isn't closed while it has a waiting or granted request, and a closed day gets none.
@@ -35,9 +36,10 @@ These are checked before any change is saved. It's also proved that no mutation 
 Those are rules about changes, so they don't vouch for rows that were already saved. A day that's over isn't protected from later changes. It's proved that a new time zone is refused if it would reopen a request, but which requests count for that, and a center's date itself, are only tested.
 
 These are proved too:
-- A room's count is exactly its regulars for that weekday who haven't given up the day, and the children granted it, visitors included. Its teachers are that weekday's usual number, with the day's adjustment.
+- A room's count is exactly its regulars on that date who haven't given it up, and the children granted it, visitors included. A regular is between their first and last days, and has that room and weekday by their latest change up to that date, or else by their present enrollment. Nobody is a regular in two rooms on one day. Its teachers are that weekday's usual number, with the day's adjustment.
+- A planned date's arrival changes no child's room or regular days on any coming date. Nothing is saved then, so it changes no request either. That the screens then show it as the present enrollment is only tested.
 - Given a room's numbers, "fits now", "fits with one more teacher" and "can't fit" are each said exactly when they're true. A grant isn't refused for lack of space if the child fits, and no teacher is added needlessly, or beyond the number that the director confirmed.
-- Editing a child's enrollment ends no request, and forgets no coming day that was given up, unless the call lists that date as confirmed. That the page only lists dates which the director said yes to, and asks about no others, is only tested.
+- Editing a child's enrollment ends no request, and forgets no day that was given up, unless the call lists that date as confirmed. That the page only lists dates which the director said yes to, and asks about no others, is only tested.
 - A real child is never offered one of the sample's centers, nor a sample child a real one.
 - A child's calendar is refused to all but their parents, their own director and admins. A center's desk, history, week, rolls, rooms, children and warnings are refused to all but its director and admins. A parent is an account with one of the child's two addresses, whatever its role.
 - Saved names, birth dates and notes can only be read through two functions. They give them to a child's parents, their own director and admins. A sister center's director gets the name and birth date only while the child has a request on their desk or in their records, and only that request's notes. That trusts each caller to pass the real user.
@@ -45,16 +47,18 @@ These are proved too:
 These are checked before any change is saved, and aren't proved:
 - Only an admin changes the name or address that's saved for someone else.
 - A room's center, a child's room, an absence's child, and a request's room and child all exist.
+- A planned change names a room at the child's own center.
 
 The rest is only tested:
-- That the server accepts what it should, and that the desk, the calendar and the rolls show the right children, fits and sister centers. Generated steps are compared with a plain model of two centers, with visitors, changes of room, regular days and usual teachers, and closures.
+- That the server accepts what it should, and that the desk, the calendar and the rolls show the right children, fits and sister centers. Generated steps are compared with a plain model of two centers, with visitors, starters, leavers, planned changes, changes of room, regular days and usual teachers, and closures.
+- That a request at home goes to that date's room and follows the child, which dates a save refuses, and the day over the limits that the director is told of afterward.
 - That only an admin gives roles, invites people and disables them, and that a center only gets a director by an appointment. Generated steps try each way of demoting and restoring someone, with what earlier releases saved.
 - That the rules above leave no gap between them. Generated edits that no mutation makes are put through them.
-- That a reply which someone may have doesn't give away another family, or show a sister center a visitor's calendar, other notes or parents. Scenes are played twice with a different secret: who is enrolled, away, asking, granted or declined, and each note and reply. A parent can tell that a day has gained or lost space, but not through whom.
+- That a reply which someone may have doesn't give away another family, or show a sister center a visitor's calendar, dates, other notes or parents. Scenes are played twice with a different secret: who is enrolled, away, asking, granted or declined, and each note and reply. A parent can tell that a day has gained or lost space, but not through whom. A sister center that offers a visitor the way home sees their room for that date.
 - Dates, mail, races, lost replies, restarts, and all that the screens show.
 
 ## The code
-Start with src/records.stet and src/state.stet, which have the data and the list of rules, and share/occupancy.stet, which has the arithmetic. src/access.stet says who may see what. src/rights.stet and src/headcount.stet restate that and the counting for the proofs, and never run. The other files in src/ serve the screens in site/src/, and the .tests files beside them play those screens against the server.
+Start with src/records.stet and src/state.stet, which have the data and the list of rules, and share/occupancy.stet, which has the arithmetic. src/access.stet says who may see what. src/rights.stet and src/headcount.stet restate that and the counting for the proofs, and never run, and nor does src/rescheduling_proofs.stet. The other files in src/ serve the screens in site/src/, and the .tests files beside them play those screens against the server.
 
 The page uses Stet's look, data tables, dialogs, menus, tabs and toasts. The calendar and the boards of days aren't data tables, since there's nothing in them to sort or filter. The time zone is a plain select and not a combobox, since it starts at the device's own and seldom needs changing. The dots have a legend in place of tooltips, so that they can be read on a phone.
 
