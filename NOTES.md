@@ -1,8 +1,7 @@
 # Notes
 
 ## Open questions
-- **May a sister center's desk still name a visitor's own room?** It does, when it offers the way home, and that's the room that the child has on the requested date. It never shows a first day, a last day or a planned change, but two requests on either side of a move can name two rooms. The other choice is to name only the center there.
-- **Should a child who has left stop their last room from being removed?** They do, until they're moved to another room or unenrolled. Their record belongs to the center through that room, and removing it deletes the past requests that are their history.
+- **Should a range be taken back in part?** It is. The ticket makes every given-up day in the range theirs again, but rule 2 keeps a day that's needed for another child, and rule 6 one that the family has a request open for. Those days stay given up, the page names them and says why, and the rest are taken back. The other choice is to refuse the whole range.
 
 ## Rules that always hold
 1. A grant never takes a room over its size or its limit per teacher, even when two are made at once.
@@ -19,12 +18,14 @@
 12. A center that reads "Not appointed" gets a director only by an appointment.
 13. On each coming date, a child is a regular only in that date's room. They have no place or open request anywhere outside their first and last days.
 14. A planned date's arrival changes no coming day's count or requests.
-15. Each person can do only what this table says.
+15. A range changes only that child's days, and only from its first date through its last.
+16. The dates that the page lists as changed by a range are exactly those that changed.
+17. Each person can do only what this table says.
 
 | Who | Sees | Does |
 |-|-|-|
 | A visitor | The sign-in form | Creates an account, with a code that's mailed to them |
-| A parent | Their own children's days and requests, and whether a day has space | Asks for an extra day, withdraws that, gives up a day and takes it back |
+| A parent | Their own children's days and requests, and whether a day has space | Asks for an extra day, withdraws that, gives up a day or several, and takes them back |
 | A director | Their centers' rooms, children and requests, and whether a sister center has space | Keeps those records, grants and declines, and does what a parent can for a child who's enrolled there |
 | An admin | Everything | Adds centers, invites people, gives roles, appoints directors, and does what any director can |
 
@@ -38,21 +39,23 @@
 - A director's record that overfills a day is refused if that day has a grant, and otherwise saved and flagged.
 - Whether a request fits is worked out as if the older ones for its room and day will be granted.
 - A family can ask for a day that's full, or one that they gave up and can't take back. They can't take a day back while they have a request open for it.
+- "Several days" on a child's calendar gives up their regular days from a first date through a last, by their enrollment on each date, or takes back the given-up days there, however they were given up. It passes over weekends, closed days, dates outside the enrollment and days that are already as asked. It changes no request and sends no mail. The page then lists the dates that changed, or says that nothing did.
+- A range is refused, and saves nothing, if it ends before it begins, begins before today at the child's center, or ends more than 26 weeks ahead. The message says which. A range isn't remembered: each of its days is an ordinary given-up day.
 - A child has one request for each day. Asking again, or moving it to another center, replaces it.
 - A note goes with a moved request. When there's a note, the offer to move says so.
 - A sister center is named when a request doesn't fit now. It has to have a room for the child's age on that day, with a place left after its own requests and no added teacher. The sample's centers and real ones aren't each other's sisters.
 - When a visitor's waiting request doesn't fit now, that desk and the family's calendar name the child's own center and that date's room first, if it's open that day and the room has a place after its own requests, with no added teacher. That room's ages don't matter. The family can move the request home.
-- A sister center's director sees a visitor's name, age, center and the note that was sent to them, but not their calendar, their enrollment's dates, their other notes or their parents' addresses.
+- A sister center's director sees a visitor's name, age, center and the note that was sent to them, but not their calendar, their enrollment's dates, their other notes or their parents' addresses. The offer of the way home does name the visitor's own room on that date.
 - A sister center keeps a visitor's name and that one request's notes for its history, even if it was withdrawn or declined. That ends if the family moves the request or asks again elsewhere.
 - A day's teachers are saved as so many more or fewer than usual. One who was added stays if the grant is given back, and the desk then points that out. Its warnings cover four weeks.
 - When a weekday's usual teachers go up, each coming day with added teachers, closed or not, counts the greater of what it had and the new usual number. A day with teachers out stays that many short of the usual number. Lowering the usual number lowers each day by as many.
 - A grant only adds a teacher if that brings the room to the number that the director confirmed. If the day's teachers have changed since, and one more is still needed, they're asked again.
-- A director can cancel a grant. A room can't be removed while it has a request that's waiting or granted, is a child's present room, or is named by a planned change. Having moved out of it doesn't stop that.
+- A director can cancel a grant. A room can't be removed while it has a request that's waiting or granted, is a child's present room, or is named by a planned change. Having moved out of it doesn't stop that, but a child who has left does, until they're moved or unenrolled.
 - A child may have a first day and a last day, both included, and either may be past. Outside them the child counts nowhere, and nothing can be asked for, moved or given up. Their calendar reads "Not enrolled" there, even on a holiday. After the last day they're marked "Left", and keep their history until they're unenrolled.
 - A child may have any number of planned changes. Each has a date after today, a room at their center and regular days, and holds until the next. When its date comes at the center, it's the present enrollment, and no mail goes.
 - These dates may be beyond 26 weeks, or on a day when the center is closed. A save is refused if it leaves the last day before the first, a planned change outside them, or two changes on one date.
 - Every count, fit, roll, warning and offer uses the room and regular days that each child has on that date. A room's usual week has no date, so it counts the children who are enrolled in it today.
-- The list of children and the family's calendar show the first day if it's still to come, the last day, and each planned change.
+- The list of children and the family's calendar show the first day if it's still to come, the last day, and each planned change. The list fits a window 1200 pixels wide, with no sideways scrolling.
 - A change to a child's present room or regular days applies at once, up to the next planned change. To change centers, a child is unenrolled and enrolled again.
 - A save of an enrollment acts only on coming dates. Requests at home follow the child to that date's room and keep their age in line, and one for a day that has become regular is withdrawn. If their own center is closed on that date, the request stays, and the date counts as given up. A day that was given up stays so in a new room, and is forgotten if it's no longer regular.
 - A save withdraws the requests outside the first and last days, at any center. That includes a day that's over at the child's own center, and not yet at the one that was asked.
