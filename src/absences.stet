@@ -1,4 +1,4 @@
-// Giving up a regular day, and taking it back.
+// Giving up regular days and taking them back, one at a time or as a range of dates.
 import calls
 import time { Date }
 import server/backend { Tx, User }
@@ -44,4 +44,23 @@ fn bring_back(edit db: State, child_id: Str, day: Date) {
   }
 
   db.absences.remove((child_id, day))
+}
+
+// ## Ranges
+// A range isn't saved. Each of its days is an ordinary absence.
+
+// Returns the dates that it gave up, in order.
+export mutation give_up_range(
+  user: User,
+  edit db: State,
+  edit tx: Tx,
+  child_id: Text,
+  first: Date,
+  last: Date,
+) -> List<Date> {
+  child = access.child_to_plan_for(db, user, child_id)
+  open = opening.open_days(db, db.room(child.room_id).center_id, first, last, tx.now)
+  expected = open.filter(day => child.attends(day) and not db.absences.has((child_id, day)))
+  for day in expected { db.absences.insert((child_id, day), Absence { reported_at: tx.now }) }
+  expected
 }

@@ -127,6 +127,10 @@ pub fn Family.ask_at(self, site: Site, day: Int) {
 pub fn Family.give_up(self, day: Int) { @parent.send(Server.absences.give_up(@id, march(day))) }
 pub fn Family.take_back(self, day: Int) { @parent.send(Server.absences.take_back(@id, march(day))) }
 
+pub fn Family.give_up_range(self, first: Int, last: Int) -> List<Date> {
+  @parent.send(Server.absences.give_up_range(@id, march(first), march(last)))
+}
+
 pub fn Family.ask(self, day: Int, note: Str = "") {
   @parent.send(Server.requests.ask(@id, march(day), note))
 }

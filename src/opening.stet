@@ -22,6 +22,18 @@ pub fn check_open(db: State, center_id: Str, day: Date, now: Moment) {
   if refusal(db, center_id, day, now) is some(reason) { fail calls.invalid(reason) }
 }
 
+// The open days from `first` through `last`. Refuses a range that can't be planned.
+pub fn open_days(db: State, center_id: Str, first: Date, last: Date, now: Moment) -> List<Date> {
+  today = db.center(center_id).today(now)
+  if last < first { fail calls.invalid("The last date can't be before the first.") }
+  if first < today { fail calls.invalid("The first date has already passed.") }
+  if last > days.last_to_plan(today) {
+    fail calls.invalid("The last date can't be more than {days.weeks_ahead} weeks ahead.")
+  }
+
+  first.through(last).filter(day => refusal(db, center_id, day, now) is none)
+}
+
 pub fn check_enrolled(child: Child, day: Date) {
   if not child.is_enrolled_on(day) { fail calls.invalid("They aren't enrolled on that day.") }
 }

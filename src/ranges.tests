@@ -1,0 +1,122 @@
+// Giving up several days at once, and taking them back.
+import calls
+import time { Date }
+import server/scenarios { checkpoint, wait }
+import ../share/days { Weekday, march }
+import ./absences
+import ./calendar
+import ./closures
+import ./fixtures { Family, Maple, open_site }
+import ./main { play }
+import ./schedule_mail { mails }
+
+// Ava and Ben fill Twos every day. Returns Ben's family too.
+pub fn with_full_twos() -> (Maple, Family) {
+  maple = Maple()
+  ben = maple.twos.family("Ben", Weekday.all)
+  (maple, ben)
+}
+
+pub const two_weeks: List<Int> = [8, 9, 10, 11, 12, 15, 16, 17, 18, 19]
+
+fn date(month: Int, day: Int) -> Date { Date.of(2027, month, day) else panic("no such date") }
+
+test "a vacation frees a place on each of its days, and sends no mail" with scenarios {
+  play(() => {
+    (Maple { twos, ava, cal, .. }, _) = with_full_twos()
+    cal.ask(9)
+    expect cal.day(9).fit == :no_space
+    since = checkpoint()
+    expect ava.give_up_range(8, 19) == two_weeks.map(march)
+    expect two_weeks.all(day => twos.count(day) == 1) and [5, 22].all(day => twos.count(day) == 2)
+    expect cal.day(9).plan is :waiting and cal.day(9).fit == :fits
+    expect ["ava", "ben", "cal", "maple-director"].all(name => mails(since, name).is_empty())
+  })
+}
+
+test "giving up passes over weekends, closed days and days that are already given up"
+    with scenarios {
+  play(() => {
+    (Maple { twos, ava, .. }, _) = with_full_twos()
+    ava.give_up(10)
+    twos.director.send(Server.closures.close(twos.id, march(12), "Training"))
+    expect ava.give_up_range(6, 14) == [8, 9, 11].map(march)
+    expect ava.give_up_range(6, 14).is_empty()
+    twos.director.send(Server.closures.reopen(twos.id, march(12)))
+    expect ava.day(12).plan is :regular
+  })
+}
+
+test "a range goes by the enrollment on each date" with scenarios {
+  play(() => {
+    ones = Maple().ones
+    dot = ones.family("Dot", [:monday])
+    ones.change(dot, child => {
+      child.changes = [ones.from(15, [:tuesday])]
+      child.last_day = march(23)
+    })
+
+    expect dot.give_up_range(1, 31) == [1, 8, 16, 23].map(march)
+  })
+}
+
+test "a range leaves extra-day requests as they are" with scenarios {
+  play(() => {
+    ones = Maple().ones
+    dot = ones.family("Dot", [:monday])
+    for day in [9, 10] { dot.ask(day) }
+    ones.grant(dot, 9)
+    before = [9, 10].map(day => dot.request(day))
+    expect dot.give_up_range(8, 12) == [march(8)]
+    expect [9, 10].map(day => dot.request(day)) == before
+    expect before.map(it => it.status) == [:granted, :waiting]
+  })
+}
+
+test "a director can give up the last day that can be planned" with scenarios {
+  play(() => {
+    Maple { twos, ava, .. } = Maple()
+    last = date(8, 30)
+    expect twos.director.send(Server.absences.give_up_range(ava.id, last, last)) == [last]
+  })
+}
+
+// What the family's calendar says of every day that can be planned.
+fn whole_calendar(family: Family) -> List<calendar.Day> {
+  [0, 4, 8, 12, 16, 20, 24].flat_map(weeks => {
+    from = days.plus(march(1), weeks * 7)
+    family.parent.send(Server.calendar.of_child(family.id, from)).shown
+  })
+}
+
+test "a range that's refused says why, and saves nothing" with scenarios {
+  play(() => {
+    (Maple { river, ava, .. }, ben) = with_full_twos()
+    for day in [march(2), march(9), date(8, 24)] {
+      ava.parent.send(Server.absences.give_up(ava.id, day))
+    }
+
+    before = whole_calendar(ava)
+    for (sender, first, last, reason) in [
+      (ava.parent, march(12), march(8), "The last date can't be before the first."),
+      (ava.parent, date(2, 26), march(5), "The first date has already passed."),
+      (ava.parent, date(8, 23), date(8, 31), "The last date can't be more than 26 weeks ahead."),
+      (ben.parent, march(8), march(12), "That child isn't listed under your account."),
+      (river.director, march(8), march(12), "That child isn't listed under your account."),
+    ] {
+      expect sender.send(Server.absences.give_up_range(ava.id, first, last)) fails e
+        and e.message == reason
+      expect whole_calendar(ava) == before
+    }
+  })
+}
+
+test "a range can begin today until midnight at the center" with scenarios {
+  play(() => {
+    ava = open_site("Maple", zone: "America/Los_Angeles").family("Ava", [:monday])
+    wait(22h)  // It's Tuesday in UTC, but 11 on Monday night in Los Angeles.
+    expect ava.give_up_range(1, 5) == [march(1)]
+    wait(1h)
+    expect ava.give_up_range(1, 5) fails e and e.message == "The first date has already passed."
+  })
+}
