@@ -64,3 +64,33 @@ export mutation give_up_range(
   for day in expected { db.absences.insert((child_id, day), Absence { reported_at: tx.now }) }
   expected
 }
+
+// `changed` are theirs again. The others stay given up, as they would if they were tried alone:
+// `needed` for another child, or `requested` as an extra day.
+pub data TakenBack { changed: List<Date>, needed: List<Date>, requested: List<Date> }
+
+export mutation take_back_range(
+  user: User,
+  edit db: State,
+  edit tx: Tx,
+  child_id: Text,
+  first: Date,
+  last: Date,
+) -> TakenBack {
+  child = access.child_to_plan_for(db, user, child_id)
+  open = opening.open_days(db, db.room(child.room_id).center_id, first, last, tx.now)
+  var outcome = TakenBack { changed: [], needed: [], requested: [] }
+  for day in open.filter(it => child.attends(it) and db.absences.has((child_id, it))) {
+    room_id = child.room_on(day)
+    if db.has_active_request(child_id, day) {
+      outcome.requested.push(day)
+    } else if attendance.of_room(db, room_id, db.room(room_id), day).fit() is not :fits {
+      outcome.needed.push(day)
+    } else {
+      bring_back(edit db, child_id, day)
+      outcome.changed.push(day)
+    }
+  }
+
+  outcome
+}

@@ -112,6 +112,7 @@ fn use_sister(site: Site, family: Family, name: Str, room: RoomDetails) {
 fn use_requests(site: Site, family: Family, name: Str) {
   family.give_up(8)
   _ = family.give_up_range(15, 26)
+  _ = family.take_back_range(19, 26)
   for day in [2, 3, 4, 5, 16] { family.ask(day, note: "A note from {name}") }
   family.withdraw(16)
 
@@ -242,6 +243,7 @@ fn pry(outsider: TestClient, child_id: Str, guess: ChildDetails, sister_room_id:
     outsider.post_call(Server.children.remove(child_id, Seen.of(guess))),
     outsider.post_call(Server.absences.give_up(child_id, march(2))),
     outsider.post_call(Server.absences.give_up_range(child_id, march(1), march(31))),
+    outsider.post_call(Server.absences.take_back_range(child_id, march(1), march(31))),
     outsider.post_call(Server.roll.of_room(guess.room_id, march(2))),
     outsider.post_call(Server.requests.move(child_id, march(3), sister_room_id)),
   ]

@@ -131,6 +131,10 @@ pub fn Family.give_up_range(self, first: Int, last: Int) -> List<Date> {
   @parent.send(Server.absences.give_up_range(@id, march(first), march(last)))
 }
 
+pub fn Family.take_back_range(self, first: Int, last: Int) -> absences.TakenBack {
+  @parent.send(Server.absences.take_back_range(@id, march(first), march(last)))
+}
+
 pub fn Family.ask(self, day: Int, note: Str = "") {
   @parent.send(Server.requests.ask(@id, march(day), note))
 }

@@ -1,9 +1,10 @@
 // Giving up several days at once, and taking them back.
-import calls
+import tasks
 import time { Date }
 import server/scenarios { checkpoint, wait }
 import ../share/days { Weekday, march }
-import ./absences
+import ./absences { TakenBack }
+import ./answers
 import ./calendar
 import ./closures
 import ./fixtures { Family, Maple, open_site }
@@ -20,6 +21,14 @@ pub fn with_full_twos() -> (Maple, Family) {
 pub const two_weeks: List<Int> = [8, 9, 10, 11, 12, 15, 16, 17, 18, 19]
 
 fn date(month: Int, day: Int) -> Date { Date.of(2027, month, day) else panic("no such date") }
+
+fn taken_back(changed: [Int], needed: [Int] = [], requested: [Int] = []) -> TakenBack {
+  TakenBack {
+    changed: changed.map(march),
+    needed: needed.map(march),
+    requested: requested.map(march),
+  }
+}
 
 test "a vacation frees a place on each of its days, and sends no mail" with scenarios {
   play(() => {
@@ -57,6 +66,7 @@ test "a range goes by the enrollment on each date" with scenarios {
     })
 
     expect dot.give_up_range(1, 31) == [1, 8, 16, 23].map(march)
+    expect dot.take_back_range(1, 31) == taken_back([1, 8, 16, 23])
   })
 }
 
@@ -68,6 +78,8 @@ test "a range leaves extra-day requests as they are" with scenarios {
     ones.grant(dot, 9)
     before = [9, 10].map(day => dot.request(day))
     expect dot.give_up_range(8, 12) == [march(8)]
+    expect [9, 10].map(day => dot.request(day)) == before
+    expect dot.take_back_range(8, 12) == taken_back([8])
     expect [9, 10].map(day => dot.request(day)) == before
     expect before.map(it => it.status) == [:granted, :waiting]
   })
@@ -106,6 +118,8 @@ test "a range that's refused says why, and saves nothing" with scenarios {
     ] {
       expect sender.send(Server.absences.give_up_range(ava.id, first, last)) fails e
         and e.message == reason
+      expect sender.send(Server.absences.take_back_range(ava.id, first, last)) fails e
+        and e.message == reason
       expect whole_calendar(ava) == before
     }
   })
@@ -118,5 +132,107 @@ test "a range can begin today until midnight at the center" with scenarios {
     expect ava.give_up_range(1, 5) == [march(1)]
     wait(1h)
     expect ava.give_up_range(1, 5) fails e and e.message == "The first date has already passed."
+  })
+}
+
+test "days are taken back however they were given up, and send no mail" with scenarios {
+  play(() => {
+    (Maple { twos, ava, .. }, _) = with_full_twos()
+    _ = ava.give_up_range(8, 19)
+    ava.give_up(22)
+    since = checkpoint()
+    expect ava.take_back_range(17, 26) == taken_back([17, 18, 19, 22])
+    expect (twos.count(16), twos.count(17)) == (1, 2) and mails(since, "ava").is_empty()
+    expect ava.take_back_range(17, 26) == taken_back([])
+    ava.take_back(16)
+    expect (twos.count(15), twos.count(16)) == (1, 2)
+  })
+}
+
+test "taking back passes over a day that has since been closed" with scenarios {
+  play(() => {
+    Maple { twos, ava, .. } = Maple()
+    _ = ava.give_up_range(11, 12)
+    twos.director.send(Server.closures.close(twos.id, march(12), "Training"))
+    expect ava.take_back_range(8, 14) == taken_back([11])
+    twos.director.send(Server.closures.reopen(twos.id, march(12)))
+    expect ava.day(12).plan is :given_up
+  })
+}
+
+test "a day that's needed for another child stays given up, and one that's only asked for doesn't"
+    with scenarios {
+  play(() => {
+    (Maple { twos, ava, cal, .. }, _) = with_full_twos()
+    _ = ava.give_up_range(8, 12)
+    for day in [9, 10] { cal.ask(day) }
+    twos.grant(cal, 9)
+    expect ava.take_back_range(8, 12) == taken_back([8, 10, 11, 12], needed: [9])
+    expect (ava.day(9).plan, cal.day(9).plan, cal.day(10).plan) == (:given_away, :granted, :waiting)
+    expect twos.count(9) == 2
+  })
+}
+
+test "a day stays given up while the family has a request open for it" with scenarios {
+  play(() => {
+    Maple { river, ava, .. } = Maple()
+    _ = ava.give_up_range(8, 12)
+    for day in [9, 10] { ava.ask_at(river, day) }
+    river.grant(ava, 10)
+    for day in [11, 12] { ava.ask(day) }
+    ava.withdraw(12)
+    expect ava.take_back_range(8, 12) == taken_back([8, 12], requested: [9, 10, 11])
+    expect [9, 10, 11].map(day => ava.day(day).plan) == [:waiting, :granted, :waiting]
+  })
+}
+
+test "a day is taken back into the room that the child has on that date" with scenarios {
+  play(() => {
+    (Maple { ones, twos, .. }, _) = with_full_twos()
+    dot = ones.family("Dot", [:monday])
+    _ = dot.give_up_range(8, 22)
+    ones.plan(dot, [twos.from(15, [:monday]), ones.from(22, [:monday])])
+    expect dot.take_back_range(8, 22) == taken_back([8, 22], needed: [15])
+  })
+}
+
+test "a range that's taken back races a grant, and only one of them gets the place" with scenarios {
+  play(() => {
+    (Maple { twos, ava, cal, .. }, _) = with_full_twos()
+    _ = ava.give_up_range(8, 10)
+    cal.ask(9)
+    granting = Server.answers.grant(twos.seen(cal, 9), none)
+    simulate(only: [], () => {
+      (granted, outcome) = tasks.all(
+        () => twos.director.post_call(granting).status() == 200,
+        () => ava.take_back_range(8, 10),
+      )
+
+      expect outcome
+        == if granted { taken_back([8, 10], needed: [9]) } else { taken_back([8, 9, 10]) }
+      expect twos.count(9) == 2
+    })
+  })
+}
+
+test "two people give up ranges that overlap, and each date is listed to just one" with scenarios {
+  play(() => {
+    Maple { twos, ava, .. } = Maple()
+    at_desk = Family { ..ava, parent: twos.director }
+    simulate(only: [], () => {
+      (early, late) = tasks.all(() => ava.give_up_range(8, 16), () => at_desk.give_up_range(11, 19))
+      expect (early + late).sorted() == two_weeks.map(march)
+    })
+  })
+}
+
+test "a range is saved whole and once, and lists its dates, whatever fails" with scenarios {
+  play(() => {
+    Maple { twos, ava, .. } = Maple()
+    giving_up = Server.absences.give_up_range(ava.id, march(8), march(19))
+    same_call = ava.parent.with_header("idempotency-key", "the-vacation")
+    _ = simulate(() => same_call.post_call(giving_up))
+    expect same_call.send(giving_up) == two_weeks.map(march)
+    expect two_weeks.all(day => twos.count(day) == 0)
   })
 }
