@@ -1,6 +1,7 @@
 // Plays generated steps against the server and against the model in plain_chain.tests. The rules
 // would hold if every call were refused, and can't see a reply. This checks both of those.
 import calls { Edit, Seen }
+import time { Date }
 import server/scenarios { wait }
 import ../share/days { Weekday, march }
 import ../share/teachers { Teachers }
@@ -80,6 +81,46 @@ test "with starters, leavers and planned changes, the server does as a plain mod
   })
 }
 
+// A range begins and ends on, beside or between the model's days, and may end before it begins.
+data Range { first: FirstDay, days_more: DaysMore }
+type FirstDay = Int where 2 <= it <= 10
+type DaysMore = Int where -1 <= it <= 10
+
+data RangeRound {
+  day: AnyDay,
+  moves: [(Move, Kid); 2],
+  change: Change?,
+  dating: Dating?,
+  kid: Kid,
+  given_up: Range,
+  taken_back: Range,
+}
+
+test "ranges are given up and taken back as a plain model does" (rounds: [RangeRound; 12])
+    with scenarios {
+  set_time_limit(10m)
+  play(() => {
+    var game = Game()
+
+    // These are the other Tuesdays and Wednesdays that a range can reach, which the model lacks.
+    for site in [game.home(:ava), game.home(:eli)] {
+      for day in [3, 16, 17] {
+        site.director.send(Server.closures.close(site.id, march(day), "Snow"))
+      }
+    }
+
+    for number, round in rounds {
+      if number == 8 { game.end_first_day() }
+      day = dates[round.day]
+      game.range(:give_up, round.kid, round.given_up)
+      for (move, kid) in round.moves { game.move(move, kid, day) }
+      if round.change is some(change) { game.change(change, round.kid, day) }
+      if round.dating is some(dating) { game.date(dating, round.kid, day, dates) }
+      game.range(:take_back, round.kid, round.taken_back)
+    }
+  })
+}
+
 // The model, and the server's ids for its Places and Kids.
 type Game { model: Chain, sites: List<Site>, child_ids: List<Text> }
 
@@ -126,6 +167,14 @@ fn Game.date(edit self, dating: Dating, kid: Kid, day: Int, confirmed: [Int]) {
   if proposed.makes_sense(@model.today) { @compare_question(kid, proposed) }
   is_accepted = accepts(() => @send_enrollment(kid, proposed, confirmed))
   expect is_accepted == @model.save(kid, proposed, confirmed)
+  @compare(kid, dates)
+}
+
+fn Game.range(edit self, move: Move, kid: Kid, range: Range) {
+  (first, last) = (range.first, range.first + range.days_more)
+  var listed: List<Date>? = none
+  _ = accepts(() => { listed = @send_range(move, kid, first, last) })
+  expect listed == @model.range(move, kid, first, last).map(changed => changed.map(march))
   @compare(kid, dates)
 }
 
@@ -181,6 +230,12 @@ fn Game.send_move(self, move: Move, kid: Kid, day: Int) fails calls.CallError {
     :cancel => site.director.send(Server.answers.cancel(site.seen(family, day), ""))
     :set_teachers(count) => @send_teachers(@model.room(kid, day), day, count)
   }
+}
+
+fn Game.send_range(self, move: Move, kid: Kid, first: Int, last: Int) -> List<Date> {
+  family = @family(kid)
+  if move is :give_up { return family.give_up_range(first, last) }
+  family.take_back_range(first, last).changed
 }
 
 fn Game.send_teachers(self, place: Place, day: Int, count: FewTeachers) {

@@ -432,6 +432,15 @@ pub fn Chain.change(edit self, change: Change, kid: Kid, day: Int) -> Bool {
   @adopt(next)
 }
 
+// Gives up or takes back a range, as if each of its days were tried alone. Returns the days that
+// changed, or none if it's refused.
+pub fn Chain.range(edit self, move: Move, kid: Kid, first: Int, last: Int) -> List<Int>? {
+  if last < first or first < @today { return none }
+  was = copy @away
+  for day in dates.filter(it => first <= it <= last) { _ = @apply(move, kid, day) }
+  dates.filter(day => was.has((kid, day)) != @away.has((kid, day)))
+}
+
 pub fn Chain.save(edit self, kid: Kid, proposed: Enrollment, confirmed: [Int]) -> Bool {
   proposed.makes_sense(@today)
     and @at_stake(kid, proposed).all(date => confirmed.has(date))
