@@ -61,7 +61,10 @@ export mutation give_up_range(
   child = access.child_to_plan_for(db, user, child_id)
   open = opening.open_days(db, db.room(child.room_id).center_id, first, last, tx.now)
   expected = open.filter(day => child.attends(day) and not db.absences.has((child_id, day)))
-  for day in expected { db.absences.insert((child_id, day), Absence { reported_at: tx.now }) }
+  for day in expected {
+    db.absences.insert((child_id, day), Absence { reported_at: tx.now })
+  }
+
   expected
 }
 

@@ -3,6 +3,7 @@
 .planner > aside.stack { flex: 1 1 15rem }
 aside ul { display: grid; gap: 0.5rem; margin: 0; padding: 0 }
 aside li { --gap: 0.35rem; margin: 0; padding: 0.85rem 1rem }
+.announced { display: contents }
 
 .calendar { display: grid; grid-template-columns: repeat(5, minmax(0, 1fr)); gap: 0.5rem }
 .weekday { text-align: center; font-weight: 600; color: var(--muted-foreground) }

@@ -1,4 +1,5 @@
 // A child's calendar. Their parents plan from it, and so does their director when a parent phones.
+import icons { Icon }
 import time { Date }
 import ../../share/days { Weekday }
 import ../../share/occupancy { Fit }
@@ -8,10 +9,17 @@ import ./day_dialog { DayDialog }
 import ./layout { Shell }
 import ./pager { Pager }
 import ./plan_list { LeftBadge, PlanList }
+import ./several_days { Outcome, OutcomeCard, SeveralDaysDialog }
 
 view CalendarScreen(child_id: Text, edit from: Date? = none) at "/children/{child_id}" in Shell {
   live child = await Server.calendar.of_child(child_id, @from)
   var chosen: Date? = none
+  var is_choosing_range = false
+  var outcome: Outcome? = none
+
+  // What the last range did is put away, since the next change may make it untrue.
+  fn choose(date: Date) { (@chosen, @outcome) = (date, none) }
+  fn choose_range() { (@is_choosing_range, @outcome) = (true, none) }
 
   <title>{@child.name}</title>
   <hgroup>
@@ -23,12 +31,18 @@ view CalendarScreen(child_id: Text, edit from: Date? = none) at "/children/{chil
     <div class="stack">
       <div class="row">
         <p class="muted">"Choose a day to ask for it, or to give it up."</p>
+        <button on.click={choose_range()}><Icon name={icons.calendar_range}/>"Several days"</button>
         <Pager
           dates={@child.shown.map(day => day.date)}
           earlier={@child.earlier}
           later={@child.later}
           on.go={@from = value}
         />
+      </div>
+      <div class="announced" role="status">
+        if @outcome is some(outcome) {
+          <OutcomeCard outcome={outcome} on.dismiss={@outcome = none}/>
+        }
       </div>
       <div class="calendar">
         for weekday in Weekday.all key weekday { <span class="weekday">{weekday.short}</span> }
@@ -37,7 +51,7 @@ view CalendarScreen(child_id: Text, edit from: Date? = none) at "/children/{chil
             day={day}
             home={@child.center}
             is_today={day.date == @child.today}
-            on.click={@chosen = day.date}
+            on.click={choose(day.date)}
           />
         }
       </div>
@@ -45,10 +59,17 @@ view CalendarScreen(child_id: Text, edit from: Date? = none) at "/children/{chil
         <p class="muted">"Questions? Call {@child.center} at {@child.phone}."</p>
       }
     </div>
-    <Requested requested={@child.requested} on.choose={@chosen = value}/>
+    <Requested requested={@child.requested} on.choose={choose(value)}/>
   </div>
   if (@child.shown + @child.requested).first_where(day => @chosen == day.date) is some(day) {
     <DayDialog key={day.date} child_id={child_id} day={day} on.close={@chosen = none}/>
+  }
+  if @is_choosing_range {
+    <SeveralDaysDialog
+      child_id={child_id}
+      on.done={(@is_choosing_range, @outcome) = (false, value)}
+      on.close={@is_choosing_range = false}
+    />
   }
 }
 

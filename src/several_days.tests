@@ -1,0 +1,144 @@
+// The calendar's "Several days", and what it lists afterward.
+import test_tabs { BrowserTab, css }
+import server/scenarios { wait }
+import ../share/days { Weekday }
+import ./fixtures { Maple, captions }
+import ./main { play }
+import ./ranges { with_full_twos }
+
+const give_up = "Give up these days"
+const take_back = "Take these days back"
+
+// The dates are like "03-08".
+fn fill_in(tab: BrowserTab, first: Str, last: Str) {
+  tab.click("Several days")
+  tab.type("First date", "2027-{first}")
+  tab.type("Last date", "2027-{last}")
+}
+
+fn send(tab: BrowserTab, button: Str, first: Str, last: Str) {
+  fill_in(tab, first, last)
+  tab.click(button)
+}
+
+fn listed(tab: BrowserTab) -> List<Text> { tab.texts(css(".changed li")) }
+
+test "a parent or their director gives up several days and takes some back"
+    with scenarios, test_tabs {
+  play(() => {
+    Maple { twos, ava, .. } = Maple()
+    tab = (if each(true, false) { ava.parent } else { twos.director }).open_tab(
+      "/children/{ava.id}"
+    )
+    ava.give_up(10)
+    send(tab, give_up, "03-06", "03-11")
+    expect tab.is_visible("Gave up 3 days:") and tab.count(css("dialog")) == 0
+    expect listed(tab) == ["Mon, Mar 8", "Tue, Mar 9", "Thu, Mar 11"]
+    expect captions(tab, [5, 8, 11, 12]) == ["Regular day", "Given up", "Given up", "Regular day"]
+
+    send(tab, give_up, "03-06", "03-11")
+    expect tab.is_visible("Nothing changed.") and listed(tab).is_empty()
+
+    send(tab, take_back, "03-11", "03-11")
+    expect tab.is_visible("Took back 1 day:") and listed(tab) == ["Thu, Mar 11"]
+    expect captions(tab, [10, 11]) == ["Given up", "Regular day"] and tab.count(css(".alert")) == 0
+
+    tab.click("Wed, Mar 10")
+    tab.click("Take it back")
+    expect captions(tab, [10]) == ["Regular day"] and tab.count(css(".outcome")) == 0
+  })
+}
+
+test "the days that couldn't be taken back are named apart, with the reason"
+    with scenarios, test_tabs {
+  play(() => {
+    (Maple { twos, ava, cal, .. }, _) = with_full_twos()
+    _ = ava.give_up_range(8, 11)
+    cal.ask(9)
+    twos.grant(cal, 9)
+    ava.ask(10)
+    tab = ava.parent.open_tab("/")
+    reasons: List<Text> = [
+      "Not taken back (now needed for another child): Tue, Mar 9.",
+      "Not taken back (already asked for as an extra day): Wed, Mar 10.",
+    ]
+
+    send(tab, take_back, "03-08", "03-12")
+    expect listed(tab) == ["Mon, Mar 8", "Thu, Mar 11"] and tab.texts(css(".alert")) == reasons
+    send(tab, take_back, "03-08", "03-12")
+    expect tab.is_visible("Nothing changed.") and tab.texts(css(".alert")) == reasons
+    tab.click("Dismiss these dates")
+    expect tab.count(css(".outcome")) == 0
+  })
+}
+
+test "a range that's refused stays in its form, with the reason and no earlier list"
+    with scenarios, test_tabs {
+  play(() => {
+    tab = Maple().ava.parent.open_tab("/")
+    send(tab, give_up, "03-02", "03-02")
+    (first, last, reason) = each(
+      ("03-12", "03-08", "The last date can't be before the first."),
+      ("02-26", "03-05", "The first date has already passed."),
+      ("08-23", "08-31", "The last date can't be more than 26 weeks ahead."),
+    )
+
+    send(tab, each(give_up, take_back), first, last)
+    expect tab.is_visible(reason) and tab.value("Last date") == "2027-{last}"
+    expect tab.count(css(".outcome")) == 0
+  })
+}
+
+test "Enter doesn't choose between giving up and taking back" with scenarios, test_tabs {
+  play(() => {
+    ava = Maple().ava
+    tab = ava.parent.open_tab("/")
+    fill_in(tab, "03-08", "03-12")
+    tab.press_in("Last date", "enter")
+    expect tab.is_visible(give_up) and ava.day(8).plan is :regular
+  })
+}
+
+test "the longest range is listed in full, even if its reply is lost" with scenarios, test_tabs {
+  play(() => {
+    tab = Maple().ava.parent.open_tab("/")
+    for button in [give_up, take_back] {
+      fill_in(tab, "03-01", "08-30")
+      tab.set_network(:lost_reply(1))
+      tab.click(button)
+      wait(1m)
+      tab.set_network(:ok)
+      dates = listed(tab)
+      expect dates.size == 131 and (dates[0], dates[130]) == ("Mon, Mar 1", "Mon, Aug 30")
+    }
+  })
+}
+
+test "Escape during a slow save doesn't lose the list of dates" with scenarios, test_tabs {
+  play(() => {
+    tab = Maple().ava.parent.open_tab("/")
+    fill_in(tab, "03-08", "03-09")
+    tab.set_network(:late_request(5s))
+    tab.click(give_up)
+    tab.press("escape")
+    expect tab.count(css("dialog")) == 1 and listed(tab).is_empty()
+    wait(1m)
+    expect listed(tab) == ["Mon, Mar 8", "Tue, Mar 9"]
+  })
+}
+
+test "on a phone, the form fits the screen and its buttons fit a thumb" with scenarios, test_tabs {
+  play(() => {
+    tab = Maple().ava.parent.open_tab("/")
+    tab.resize(360, 640)
+    fill_in(tab, "03-01", "08-30")
+    for button in [give_up, take_back] {
+      box = tab.bounding_box(button)
+      expect box.height >= 44.0 and box.x + box.width <= 360.0 and box.y + box.height <= 640.0
+    }
+
+    tab.click(give_up)
+    expect tab.bounding_box(css("strong", text: "Gave up 131 days:")).y < 320.0
+    expect not tab.overflows_horizontally(css("html, .outcome, .changed li"))
+  })
+}
