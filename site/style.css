@@ -30,7 +30,12 @@ td .badge, th .badge { margin-inline-start: 0.35rem }
 .planned-change { --gap: 0.6rem; padding-top: 0.75rem; border-top: 1px solid var(--border) }
 .plans { margin: 0; padding: 0; list-style: none; white-space: normal }
 .plans li { margin: 0; padding-inline-start: 1em; text-indent: -1em }
-td .plans { min-width: 10rem }
+td .plans { min-width: 8rem; overflow-wrap: anywhere }
+/* A data table's cells otherwise stay on one line, and push its last columns out of view. */
+@media (width >= 48rem) {
+  tbody .wraps { max-width: 9rem; white-space: normal; overflow-wrap: break-word }
+  tbody .addresses { min-width: 11rem; white-space: normal; overflow-wrap: anywhere }
+}
 h1 .badge { margin-inline-start: 0.6rem; vertical-align: middle }
 .note { font-style: italic; color: var(--muted-foreground); overflow-wrap: anywhere }
 .facts { display: grid; grid-template-columns: auto 1fr; align-items: baseline; gap: 0.3rem 1rem; margin: 0 }

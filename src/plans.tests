@@ -1,7 +1,9 @@
+import email { Email }
 import test_tabs { BrowserTab, css }
 import server/scenarios { wait }
 import ../share/days { Weekday, march }
-import ./fixtures { Maple, captions }
+import ./account { signed_in }
+import ./fixtures { Maple, captions, open_site, room_for_two }
 import ./main { play }
 
 pub fn open_editor(tab: BrowserTab, name: Str) {
@@ -84,5 +86,47 @@ test "the list and the calendar show what's still to come, and mark a child who 
 
     tab = ben.parent.open_tab("/children/{ben.id}")
     expect tab.is_visible("Ones at Maple · Mon") and captions(tab, [16]) == ["Not enrolled"]
+  })
+}
+
+// Nothing in the list scrolls sideways or spills out of its cell, and the child's menu is in view.
+fn expect_list_to_fit(tab: BrowserTab, name: Str) {
+  expect not tab.overflows_horizontally(css("html, main, :has(> table), tbody tr > *"))
+  menu = tab.bounding_box("Change {name}")
+  expect menu.x + menu.width <= 1200.0
+}
+
+test "the sample's list of children fits a window 1200 pixels wide, with a child's dates"
+    with scenarios, test_tabs {
+  play(() => {
+    tab = signed_in("admin").open_tab("/")
+    tab.resize(1200, 800)
+    tab.click("Load a sample chain")
+    tab.click("Children")
+    open_editor(tab, "Chloe Patel")
+    tab.type("Last day (optional)", "2027-03-24")
+    add_change(tab, "2027-03-08", "Otters", [:monday])
+    tab.click("Save")
+    expect shown(tab)
+      == ["From Mon, Mar 8, 2027: Otters (Mon, Wed, Fri)", "Last day: Wed, Mar 24, 2027"]
+    expect tab.is_visible("Chloe Patel")
+    expect_list_to_fit(tab, "Chloe Patel")
+  })
+}
+
+test "the list still fits with the longest names and two long addresses" with scenarios, test_tabs {
+  play(() => {
+    name = "W".repeat(100)
+    maple = open_site("Maple", room: room_for_two(name))
+    maple.change(maple.family("Ava", [:monday, :tuesday, :wednesday, :thursday]), child => {
+      child.name = name
+      child.parent_email = Email.read("{"w".repeat(60)}@example.com")
+      child.second_email = Email.read("{"m".repeat(60)}@example.com")
+      child.changes = [maple.from(8, [:friday])]
+    })
+
+    tab = maple.open("children")
+    tab.resize(1200, 800)
+    expect_list_to_fit(tab, name)
   })
 }

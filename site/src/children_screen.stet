@@ -43,11 +43,11 @@ view ChildrenScreen(center_id: Text) at "/centers/{center_id}/children" in Shell
   live all_rooms = await Server.rooms.list(center_id)
   live rows = @enrolled.map(child => ChildRow(child, @all_rooms))
   live columns = [
-    data_table.column("name", "Child"),
+    data_table.column("name", "Child", cell_class: "wraps"),
     data_table.column("months", "Age", searchable: false),
-    data_table.column("room", "Room", filter: true),
-    data_table.column("schedule", "Regular days"),
-    data_table.column("parents", "Parents"),
+    data_table.column("room", "Room", filter: true, cell_class: "wraps"),
+    data_table.column("schedule", "Regular days", cell_class: "wraps"),
+    data_table.column("parents", "Parents", cell_class: "addresses"),
     data_table.column("dates", "Dates"),
     data_table.actions_column("Changes"),
   ]
