@@ -1,11 +1,13 @@
 // Giving up regular days and taking them back, one at a time or as a range of dates.
+part range_rules
+
 import calls
 import time { Date }
 import server/backend { Tx, User }
 import ./access
 import ./attendance
 import ./opening
-import ./records { Absence }
+import ./records { Absence, Child, ChildDay }
 import ./state { State }
 
 export mutation give_up(user: User, edit db: State, edit tx: Tx, child_id: Text, day: Date) {
@@ -21,18 +23,21 @@ export mutation give_up(user: User, edit db: State, edit tx: Tx, child_id: Text,
 export mutation take_back(user: User, edit db: State, edit tx: Tx, child_id: Text, day: Date) {
   child = access.child_to_plan_for(db, user, child_id)
   room_id = child.room_on(day)
-  room = db.room(room_id)
-  opening.check_open(db, room.center_id, day, tx.now)
+  opening.check_open(db, db.room(room_id).center_id, day, tx.now)
   if not db.absences.has((child_id, day)) { return }
   if db.has_active_request(child_id, day) {
     fail calls.invalid("You've asked for that day as an extra one. Withdraw the request first.")
   }
 
-  if attendance.of_room(db, room_id, room, day).fit() is not :fits {
+  if not has_space(db, room_id, day) {
     fail calls.invalid("That day is now needed for another child, so it can't be taken back.")
   }
 
   bring_back(edit db, child_id, day)
+}
+
+fn has_space(db: State, room_id: Str, day: Date) -> Bool {
+  attendance.of_room(db, room_id, db.room(room_id), day).fit() is :fits
 }
 
 fn bring_back(edit db: State, child_id: Str, day: Date) {
@@ -58,6 +63,23 @@ export mutation give_up_range(
   first: Date,
   last: Date,
 ) -> List<Date> {
+  claim succeeds == is_accepted(old db, user, child_id, first, last, old tx.now)
+  claim if succeeds { changes_just(old db, db, child_id, result) }
+  claim if succeeds {
+    every day in result {
+      first <= day <= last and db.absences.row((child_id, day)) is not none
+    }
+  }
+
+  claim if succeeds {
+    every day: Date {
+      result.has(day)
+        == (first <= day <= last
+          and is_usual_day(old db, child_id, day)
+          and (old db).absences.row((child_id, day)) is none)
+    }
+  }
+
   child = access.child_to_plan_for(db, user, child_id)
   open = opening.open_days(db, db.room(child.room_id).center_id, first, last, tx.now)
   expected = open.filter(day => child.attends(day) and not db.absences.has((child_id, day)))
@@ -80,20 +102,101 @@ export mutation take_back_range(
   first: Date,
   last: Date,
 ) -> TakenBack {
-  child = access.child_to_plan_for(db, user, child_id)
-  open = opening.open_days(db, db.room(child.room_id).center_id, first, last, tx.now)
-  var outcome = TakenBack { changed: [], needed: [], requested: [] }
-  for day in open.filter(it => child.attends(it) and db.absences.has((child_id, it))) {
-    room_id = child.room_on(day)
-    if db.has_active_request(child_id, day) {
-      outcome.requested.push(day)
-    } else if attendance.of_room(db, room_id, db.room(room_id), day).fit() is not :fits {
-      outcome.needed.push(day)
-    } else {
-      bring_back(edit db, child_id, day)
-      outcome.changed.push(day)
+  claim succeeds == is_accepted(old db, user, child_id, first, last, old tx.now)
+  claim if succeeds { changes_just(old db, db, child_id, result.changed) }
+  claim if succeeds {
+    every day in result.changed {
+      first <= day <= last and db.absences.row((child_id, day)) is none
     }
   }
 
+  claim if succeeds {
+    every day: Date {
+      (result.changed.has(day) or result.needed.has(day) or result.requested.has(day))
+        == (first <= day <= last
+          and is_usual_day(old db, child_id, day)
+          and (old db).absences.row((child_id, day)) is not none)
+    }
+  }
+
+  // A day only stays given up for the reason that's given, and none that comes back overfills a
+  // room.
+  claim if succeeds {
+    every day in result.requested { db.has_active_request(child_id, day) }
+  }
+
+  claim if succeeds and db.children.row(child_id) is some(own) {
+    every day in result.needed { not has_space(old db, own.room_on(day), day) }
+  }
+
+  claim if succeeds and db.children.row(child_id) is some(own) {
+    every day in result.changed { attendance.is_within_limits(db, own.room_on(day), day) }
+  }
+
+  child = access.child_to_plan_for(db, user, child_id)
+  open = opening.open_days(db, db.room(child.room_id).center_id, first, last, tx.now)
+  given_up = open.filter(day => child.attends(day) and db.absences.has((child_id, day)))
+  prove every day: Date {
+    given_up.has(day)
+      == (first <= day <= last
+        and is_usual_day(db, child_id, day)
+        and db.absences.row((child_id, day)) is not none)
+  }
+
+  outcome = sort_out(db, child_id, child, given_up)
+  bring_back_on(edit db, child_id, child, outcome.changed)
   outcome
+}
+
+// Each day has its own places, so taking one back makes no difference to the others.
+fn sort_out(db: State, child_id: Str, child: Child, given_up: [Date]) -> TakenBack {
+  claim if given_up.all_distinct(day => day) { result.changed.all_distinct(day => day) }
+  claim every day: Date {
+    result.requested.has(day) == (given_up.has(day) and db.has_active_request(child_id, day))
+  }
+
+  claim every day: Date {
+    result.changed.has(day)
+      == (given_up.has(day)
+        and not db.has_active_request(child_id, day)
+        and has_space(db, child.room_on(day), day))
+  }
+
+  claim every day: Date {
+    result.needed.has(day)
+      == (given_up.has(day) and not result.requested.has(day) and not result.changed.has(day))
+  }
+
+  requested = given_up.filter(day => db.has_active_request(child_id, day))
+  changed =
+    given_up.filter(day => not requested.has(day) and has_space(db, child.room_on(day), day))
+  needed = given_up.filter(day => not requested.has(day) and not changed.has(day))
+  TakenBack { changed, needed, requested }
+}
+
+fn bring_back_on(edit db: State, child_id: Str, child: Child, dates: [Date]) {
+  proved require dates.all_distinct(day => day)
+  claim identical(db, State { ..old db, absences: db.absences })
+  claim every key: ChildDay {
+    if key.0 == child_id and dates.has(key.1) {
+      db.absences.row(key) is none
+    } else {
+      identical(db.absences.row(key), (old db).absences.row(key))
+    }
+  }
+
+  claim every day in dates {
+    attendance.count_regulars(db, child.room_on(day), day)
+      <= attendance.count_regulars(old db, child.room_on(day), day) + 1
+  }
+
+  for done, day in dates {
+    invariant every i, date in dates {
+      attendance.count_regulars(db, child.room_on(date), date)
+        <= attendance.count_regulars(old db, child.room_on(date), date)
+          + (if i < done { 1 } else { 0 })
+    }
+
+    bring_back(edit db, child_id, day)
+  }
 }

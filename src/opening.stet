@@ -24,8 +24,27 @@ pub fn check_open(db: State, center_id: Str, day: Date, now: Moment) {
 
 // The open days from `first` through `last`. Refuses a range that can't be planned.
 pub fn open_days(db: State, center_id: Str, first: Date, last: Date, now: Moment) -> List<Date> {
+  claim if succeeds { result.all_distinct(day => day) }
+  claim if db.centers.row(center_id) is some(center) {
+    succeeds
+      == (center.today(now) <= first <= last
+        and last.day_number() - center.today(now).day_number() <= 26 * 7)
+  }
+
+  claim if succeeds {
+    every day: Date {
+      result.has(day)
+        == (first <= day <= last
+          and days.weekday(day) is not none
+          and db.closures.row((center_id, day)) is none)
+    }
+  }
+
   today = db.center(center_id).today(now)
-  if last < first { fail calls.invalid("The last date can't be before the first.") }
+  if last < first {
+    fail calls.invalid("The last date can't be before the first.")
+  }
+
   if first < today { fail calls.invalid("The first date has already passed.") }
   if last > days.last_to_plan(today) {
     fail calls.invalid("The last date can't be more than {days.weeks_ahead} weeks ahead.")

@@ -1,7 +1,6 @@
 // The calendar's "Several days", and what it lists afterward.
 import test_tabs { BrowserTab, css }
 import server/scenarios { wait }
-import ../share/days { Weekday }
 import ./fixtures { Maple, captions }
 import ./main { play }
 import ./ranges { with_full_twos }
