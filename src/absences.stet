@@ -119,10 +119,9 @@ export mutation take_back_range(
     }
   }
 
-  // A day only stays given up for the reason that's given, and none that comes back overfills a
-  // room.
+  // A day only stays given up for the reason that's given, and no room is overfilled.
   claim if succeeds {
-    every day in result.requested { db.has_active_request(child_id, day) }
+    every day in result.requested { (old db).has_active_request(child_id, day) }
   }
 
   claim if succeeds and db.children.row(child_id) is some(own) {
@@ -190,6 +189,7 @@ fn bring_back_on(edit db: State, child_id: Str, child: Child, dates: [Date]) {
       <= attendance.count_regulars(old db, child.room_on(day), day) + 1
   }
 
+  // Each date comes once, so its room gains one child at most.
   for done, day in dates {
     invariant every i, date in dates {
       attendance.count_regulars(db, child.room_on(date), date)
