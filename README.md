@@ -2,7 +2,7 @@
 
 A daycare chain's desk for extra-day requests, written in Stet. It finds room in other families' absences, and shows when one more child would need another teacher.
 
-- **Parents** have a calendar for each child. They ask for an extra day, give up one that they won't use, or move a request to a sister center that has space, or back home.
+- **Parents** have a calendar for each child. They ask for an extra day, give up one that they won't use, or move a request to a sister center that has space, or back home. With **Several days** they give up a whole vacation, or take it back.
 - **Directors** answer requests oldest first, each with a drawing of its room. They also have a board of the week, and keep the center's rooms, children, teachers and holidays. They can give a child a first day, a last day, and planned changes of room and regular days.
 - **Admins** add centers, and invite and appoint directors. Any admin can demote or disable another.
 
@@ -15,7 +15,7 @@ A daycare chain's desk for extra-day requests, written in Stet. It finds room in
 
 That needs Node 22.15 or later. Open http://127.0.0.1:8081, sign in, and press **Load a sample chain**. It makes you the director of three centers and the parent of one child. With no mail settings, mail is printed in the terminal, including the code that a parent needs to join.
 
-`stet prove --thorough` and `stet test --thorough --scripts` run all the checks. Run `stet accept` after changing a saved type.
+`stet prove --thorough` and `stet test --thorough --scripts` run all the checks, and the tests of layout need Chromium. Run `stet accept` after changing a saved type.
 
 ## What's proved, and what's only tested
 NOTES.md has the rules. The proofs trust Stet's store and sign-in, and say nothing of a call that panics, which saves nothing.
@@ -40,6 +40,9 @@ These are proved too:
 - A planned date's arrival changes no child's room or regular days on any coming date. Nothing is saved then, so it changes no request either. That the screens then show it as the present enrollment is only tested.
 - Given a room's numbers, "fits now", "fits with one more teacher" and "can't fit" are each said exactly when they're true. A grant isn't refused for lack of space if the child fits, and no teacher is added needlessly, or beyond the number that the director confirmed.
 - Editing a child's enrollment ends no request, and forgets no day that was given up, unless the call lists that date as confirmed. That the page only lists dates which the director said yes to, and asks about no others, is only tested.
+- A range changes nothing but that child's given-up days, from its first date through its last, and the dates that the server returns as changed are exactly those that changed. That the page lists just those, and that no mail goes, is only tested.
+- A range is accepted exactly when it's from the child's parents, their director or an admin, and runs forward from today or later to at most 26 weeks ahead. Which message a refusal has is only tested.
+- Giving up a range gives up each of the child's regular days in it on which their center is open. Taking one back returns each such day that was given up, unless its room has no free place or the family has a request open for it, and the reply names those.
 - A real child is never offered one of the sample's centers, nor a sample child a real one.
 - A child's calendar is refused to all but their parents, their own director and admins. A center's desk, history, week, rolls, rooms, children and warnings are refused to all but its director and admins. A parent is an account with one of the child's two addresses, whatever its role.
 - Saved names, birth dates and notes can only be read through two functions. They give them to a child's parents, their own director and admins. A sister center's director gets the name and birth date only while the child has a request on their desk or in their records, and only that request's notes. That trusts each caller to pass the real user.
@@ -50,7 +53,7 @@ These are checked before any change is saved, and aren't proved:
 - A planned change names a room at the child's own center.
 
 The rest is only tested:
-- That the server accepts what it should, and that the desk, the calendar and the rolls show the right children, fits and sister centers. Generated steps are compared with a plain model of two centers, with visitors, starters, leavers, planned changes, changes of room, regular days and usual teachers, and closures.
+- That the server accepts what it should, and that the desk, the calendar and the rolls show the right children, fits and sister centers. Generated steps are compared with a plain model of two centers, with visitors, starters, leavers, planned changes, changes of room, regular days and usual teachers, closures and ranges.
 - That a request at home goes to that date's room and follows the child, which dates a save refuses, and the day over the limits that the director is told of afterward.
 - That only an admin gives roles, invites people and disables them, and that a center only gets a director by an appointment. Generated steps try each way of demoting and restoring someone, with what earlier releases saved.
 - That the rules above leave no gap between them. Generated edits that no mutation makes are put through them.
@@ -58,7 +61,7 @@ The rest is only tested:
 - Dates, mail, races, lost replies, restarts, and all that the screens show.
 
 ## The code
-Start with src/records.stet and src/state.stet, which have the data and the list of rules, and share/occupancy.stet, which has the arithmetic. src/access.stet says who may see what. src/rights.stet and src/headcount.stet restate that and the counting for the proofs, and never run, and nor does src/rescheduling_proofs.stet. The other files in src/ serve the screens in site/src/, and the .tests files beside them play those screens against the server.
+Start with src/records.stet and src/state.stet, which have the data and the list of rules, and share/occupancy.stet, which has the arithmetic. src/access.stet says who may see what. src/rights.stet and src/headcount.stet restate that and the counting for the proofs, and never run, and nor do src/rescheduling_proofs.stet and src/range_rules.stet. The other files in src/ serve the screens in site/src/, and the .tests files beside them play those screens against the server.
 
 The page uses Stet's look, data tables, dialogs, menus, tabs and toasts. The calendar and the boards of days aren't data tables, since there's nothing in them to sort or filter. The time zone is a plain select and not a combobox, since it starts at the device's own and seldom needs changing. The dots have a legend in place of tooltips, so that they can be read on a phone.
 
