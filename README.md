@@ -18,47 +18,66 @@ That needs Node 22.15 or later. Open http://127.0.0.1:8081, sign in, and press *
 `stet prove --thorough` and `stet test --thorough --scripts` run all the checks, and the tests of layout need Chromium. Run `stet accept` after changing a saved type.
 
 ## What's proved, and what's only tested
-NOTES.md has the rules. The proofs trust Stet's store and sign-in, and say nothing of a call that panics, which saves nothing.
+NOTES.md has the rules. The proofs are all about the server, and share these gaps:
+- They trust Stet's store and sign-in, and say nothing of a call that panics, which saves nothing.
+- A parent is any account that has one of the child's two addresses, whatever its role. That an account's saved address is the one that its owner confirmed is only tested.
+- A coming day is today or later at the center. Working out the center's date is only tested, and a day that's over isn't protected from later changes.
+- The limits go by the teachers who are recorded, which can be too many (see "Two limits on substitutes").
 
-These are checked before any change is saved. It's also proved that no mutation breaks them, apart from loading the fixed sample, which calls `skip_proof` and is only checked.
+### Proved, and also checked before each change is saved
+These are rules about changes, so they don't vouch for what was already saved. Loading the sample is only checked, since it calls `skip_proof`.
 - A grant leaves its room within its size and its limit per teacher.
 - A day is only taken back if the room is then within those limits.
-- No later change to a room, its teachers or its children leaves a coming granted day over the limits. Those mutations test their own result on every call, and refuse if it's over.
-- A rise in a room's usual teachers takes no coming day above both what it had and the new usual number.
-- No change leaves a child both expected in their own room and waiting for or granted that day, there or at a sister center.
-- An edit of a child's enrollment only ends a request if they're then expected at their own center that day, and it's open, or if the day is outside their first and last days.
-- No change leaves a child with a coming request that's waiting or granted outside their first and last days, at any center.
+- No later change to a room, its teachers or its children leaves a coming granted day over the limits. Each such change tests its own result on every call, and is refused if it's over.
+- When a room's usual teachers go up, a coming day counts no more than it did before or the new usual number, whichever is greater.
+- A child is never both expected in their own room and waiting for or granted that day, there or at a sister center.
+- A child has no coming request that's waiting or granted outside their first and last days, at any center.
+- Editing an enrollment only ends a request if the day is now outside the child's first and last days, or their own center is open and now expects them that day.
 - A request isn't granted or declined while an older one waits for the same room and day. One that's new, asked again or moved to another center goes to the back of the line. A grant that follows its child to another room doesn't wait in that room's line.
-- A coming request that's waiting or granted is only deleted with its child, so no room is removed from under one.
-- A day isn't closed while it has a waiting or granted request, and a closed day gets none.
-- Only an admin changes a center. Only they or its director change its rooms, teachers, holidays and enrollment, or grant, decline and cancel. Only they or a child's parents ask, withdraw, give up or take back that child's days.
+- A coming request that's waiting or granted is only deleted when its child is unenrolled, and never with a room.
+- A center can't close on a day for which it has a waiting or granted request, and takes none for a closed day.
+- A new time zone is refused if it would bring back a past day that has a waiting or granted request. Finding those requests is only tested.
+- Only an admin changes a center's details.
+- Only a center's director or an admin changes its rooms, teachers, holidays and enrollment, or grants, declines and cancels its requests.
+- Only a child's parents, their own director or an admin asks for, withdraws, gives up or takes back that child's days.
 
-Those are rules about changes, so they don't vouch for rows that were already saved. A day that's over isn't protected from later changes. It's proved that a new time zone is refused if it would reopen a request, but which requests count for that, and a center's date itself, are only tested.
-
-These are proved too:
-- A room's count is exactly its regulars on that date who haven't given it up, and the children granted it, visitors included. A regular is between their first and last days, and has that room and weekday by their latest change up to that date, or else by their present enrollment. Nobody is a regular in two rooms on one day. Its teachers are that weekday's usual number, with the day's adjustment.
-- A planned date's arrival changes no child's room or regular days on any coming date. Nothing is saved then, so it changes no request either. That the screens then show it as the present enrollment is only tested.
-- Given a room's numbers, "fits now", "fits with one more teacher" and "can't fit" are each said exactly when they're true. A grant isn't refused for lack of space if the child fits, and no teacher is added needlessly, or beyond the number that the director confirmed.
-- Editing a child's enrollment ends no request, and forgets no day that was given up, unless the call lists that date as confirmed. That the page only lists dates which the director said yes to, and asks about no others, is only tested.
-- A range changes nothing but that child's given-up days, from its first date through its last, and the dates that the server returns as changed are exactly those that changed. That the page lists just those, and that no mail goes, is only tested.
-- A range is accepted exactly when it's from the child's parents, their director or an admin, and runs forward from today or later to at most 26 weeks ahead. Which message a refusal has is only tested.
-- Giving up a range gives up each of the child's regular days in it on which their center is open. Taking one back returns each such day that was given up, unless its room has no free place or the family has a request open for it, and the reply names those.
+### Proved
+**Counts and fits**
+- A room's count is exactly its regulars on that date who haven't given it up, and the children granted it, visitors included. Its teachers are that weekday's usual number, with any who were added or are out that day.
+- A regular is a child who is between their first and last days, and has that room and weekday once the changes planned up to that date are applied. Nobody is a regular in two rooms on one day.
+- When a planned change's date comes, no child's room or regular days change on any coming date. Nothing is saved then, so no request changes either.
+- Given a room's numbers, "fits now", "fits with one more teacher" and "can't fit" are each said exactly when they're true. The desk and the calendar first add the older requests to those numbers, and that step is only tested.
+- A grant isn't refused for lack of space if the child fits. No teacher is added needlessly, or beyond the number that the director confirmed.
 - A real child is never offered one of the sample's centers, nor a sample child a real one.
-- A child's calendar is refused to all but their parents, their own director and admins. A center's desk, history, week, rolls, rooms, children and warnings are refused to all but its director and admins. A parent is an account with one of the child's two addresses, whatever its role.
-- Saved names, birth dates and notes can only be read through two functions. They give them to a child's parents, their own director and admins. A sister center's director gets the name and birth date only while the child has a request on their desk or in their records, and only that request's notes. That trusts each caller to pass the real user.
 
-These are checked before any change is saved, and aren't proved:
+**Editing an enrollment**
+- An edit ends no request, and forgets no day that was given up, unless the page sent that date as confirmed. That the page asks the director about just those dates, and waits for a yes, is only tested.
+
+**Several days**
+- A range is accepted exactly when it's from the child's parents, their director or an admin, and runs forward from today or later to at most 26 weeks ahead.
+- It changes nothing but that child's given-up days, from its first date through its last. The dates that the server reports as changed are exactly those that changed.
+- Giving up a range gives up each of the child's regular days in it on which their center is open.
+- Taking one back returns each regular day in it that was given up, with three exceptions: the room has no free place, the family has a request open for it, or the center is closed. The server reports the days that it kept for the first two reasons, but not the closed ones.
+
+**Who sees what**
+- A child's calendar is refused to all but their parents, their own director and admins.
+- A center's desk, history, week, rolls, rooms, children and warnings are refused to all but its director and admins.
+- A child's name, birth date and notes are only read for their parents, their own director and admins. A sister center's director also gets the name and birth date while the child has a request in that center's records, and only that request's notes. This trusts the server's code to say truly who is asking.
+- "Parents never see other families" is proved only that far. That nothing else on a parent's screens gives another family away is only tested.
+
+### Checked before each change is saved, but not proved
 - Only an admin changes the name or address that's saved for someone else.
 - A room's center, a child's room, an absence's child, and a request's room and child all exist.
 - A planned change names a room at the child's own center.
 
-The rest is only tested:
+### Only tested
 - That the server accepts what it should, and that the desk, the calendar and the rolls show the right children, fits and sister centers. Generated steps are compared with a plain model of two centers, with visitors, starters, leavers, planned changes, changes of room, regular days and usual teachers, closures and ranges.
 - That a request at home goes to that date's room and follows the child, which dates a save refuses, and the day over the limits that the director is told of afterward.
 - That only an admin gives roles, invites people and disables them, and that a center only gets a director by an appointment. Generated steps try each way of demoting and restoring someone, with what earlier releases saved.
-- That the rules above leave no gap between them. Generated edits that no mutation makes are put through them.
-- That a reply which someone may have doesn't give away another family, or show a sister center a visitor's calendar, dates, other notes or parents. Scenes are played twice with a different secret: who is enrolled, away, asking, granted or declined, and each note and reply. A parent can tell that a day has gained or lost space, but not through whom. A sister center that offers a visitor the way home sees their room for that date.
-- Dates, mail, races, lost replies, restarts, and all that the screens show.
+- That the rules above leave no gap between them. They're tried on generated edits that the app itself never makes.
+- That what someone is allowed to see doesn't give away another family, or show a sister center a visitor's calendar, dates, other notes or parents. Each test is played twice with a different secret: who is enrolled, away, asking, granted or declined, and each note and reply. A parent can tell that a day has gained or lost space, but not through whom. A sister center that offers a visitor the way home sees their room for that date.
+- Dates, mail (including that a range sends none), the wording of refusals, races, lost replies and restarts.
+- All that the screens show and send, such as the dates listed after a range, and which button was pressed. Most of those tests use a simulated browser, which can differ from a real one.
 
 ## The code
 Start with src/records.stet and src/state.stet, which have the data and the list of rules, and share/occupancy.stet, which has the arithmetic. src/access.stet says who may see what. src/rights.stet and src/headcount.stet restate that and the counting for the proofs, and never run, and nor do src/rescheduling_proofs.stet and src/range_rules.stet. The other files in src/ serve the screens in site/src/, and the .tests files beside them play those screens against the server.
