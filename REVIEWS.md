@@ -37,3 +37,28 @@ Each of these was seen, and follows the ticket, NOTES.md or README.md, but could
 - **At size:** with 40 full centers of 240 children, half of whom have left, a desk or a calendar with 130 waiting requests takes about a second. With 150 centers it takes 3 to 4 seconds, and a desk of 520 takes 13.
 - **In Chromium:** asking, moving, granting, declining, canceling, enrolling and ranges; half-typed dates; Escape during a slow save; and the main screens at 360, 768, 1024 and 1200 pixels. The list of children fits at 1200.
 - **Not tried:** other browsers, a real phone, and data saved by an earlier release.
+
+## 2027-01-08, second review, of 747223c
+No new bug was found. This review looked where the one above didn't. The code is the same, so that one's three bugs are still open, and its second was seen again.
+
+### For the owner to decide
+Each of these was seen on the built server, and follows NOTES.md, but could hurt someone.
+- **A last day with the wrong year frees a child's place at once, with no question.** On January 8, 2027, Ava's director types June 30, 2026 for 2027. Ava has no requests and has given up no days, so it's saved, and she's marked "Left". Her place on January 20 is then granted to another child, and correcting the year is refused until a grant is canceled. Should a last day that's already past be confirmed?
+- **A disabled account is still mailed about the child.** An admin disables Cal's parent, who is signed out. That address is then mailed the center and date of a granted day, and Cal's new regular days, until the director takes it off the list. An address that was invited and never accepted is mailed too. Should disabling someone stop their mail?
+- **A change to a room can overfill coming days with no warning.** Threes has two children on Mondays, and a third starts on February 1. On Friday, January 8, its director lowers Monday's teachers from two to one, at two children each. Rooms reads "2 of 2" and the desk doesn't mention February 1, though it has three children for one teacher. The desk's four weeks begin on Monday, so on a Friday they reach 21 days ahead. Should saving a room name the first day that's over, as saving an enrollment does?
+- **Undoing a slip in the usual teachers forgets a substitute.** A room has one teacher, and a substitute on Tuesday, January 19. Its Tuesdays are raised to two by mistake, and put back to one. January 19 now counts one teacher, and nobody is told.
+- **Open desks keep the server busy while nobody does anything.** With 40 full centers and each desk open, it uses about 2 cores if each has 40 waiting requests, and 5 if each has 130. Held to one core, 6 and 21 of the 40 desks said "This page couldn't be brought up to date". Parents' calendars and saves stayed quick. README.md doesn't say what size of machine a chain needs.
+
+### Blemishes that lose nothing
+- Mary Ann and Mary Jane both read "Mary" in their parent's links.
+- "Closed: Holiday" is so faint on a family's calendar that it's hard to read, in light and dark.
+- A parent has a request open from "Extra days", for a date beyond the weeks shown, and someone else withdraws it. The dialog closes, and then opens by itself when they page to that date.
+
+### What was tried
+- **Upgrades:** data saved by a711f4b and by a50cead, each killed and then started as this release. The week, the desk, the history and a calendar were unchanged, and sessions lasted. An old tab's edit is refused, and doesn't wipe a last day. Going back to either release is refused once a last day is saved.
+- **Mail, through a real relay:** one that hangs, with a kill and an upgrade before it answers, after which each mail came once; and a mail that lists over 120 dates.
+- **Accounts:** an invitation through to a changed password; Back after signing out; a session that ends under an open form; signing in there as someone else; one address's code used for another; and addresses that only look like a parent's, which got no child.
+- **Two people at once, in Chromium:** editing one room; a room removed under an open form and roll; rows that shift under "Unenroll"; a grant while the family has that day open; and teachers changed under "Have you found one more teacher?".
+- **Also in Chromium:** double clicks on days and quick presses on a day's teachers; adding, removing and reordering planned changes; two-digit years; a kill between a question and its yes; 35 seconds offline; switching children after a range; bad addresses; searching the history; every time zone that the browser knows; and a phone with five children, long notes and a question about over 120 dates.
+- **The rest:** ages of children born on a month's last day; removing the sample after a planned change; README.md's command for starting; and `stet release`, whose 183 tests passed.
+- **Not tried:** other browsers and a real phone. Nor were `stet deploy docker`, out/backup and the check that `--verify` adds, which need Stet's extra tools.
