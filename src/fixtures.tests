@@ -175,3 +175,9 @@ pub fn captions(tab: BrowserTab, wanted: [Int]) -> List<Text> {
   (dates, shown) = (tab.texts(css(".day .date")), tab.texts(css(".day .caption")))
   wanted.map(day => shown[dates.find("Mar {day}") else panic("that day isn't shown")])
 }
+
+// Has the test run in Chromium, by asking something that the simulated browser can't answer.
+pub fn in_chromium(take tab: BrowserTab) -> BrowserTab {
+  _ = tab.bounding_box(css("main"))
+  tab
+}

@@ -1,7 +1,7 @@
 // The calendar's "Several days", and what it lists afterward.
 import test_tabs { BrowserTab, css }
 import server/scenarios { wait }
-import ./fixtures { Maple, captions }
+import ./fixtures { Maple, captions, in_chromium }
 import ./main { play }
 import ./ranges { with_full_twos }
 
@@ -95,6 +95,25 @@ test "Enter doesn't choose between giving up and taking back" with scenarios, te
     fill_in(tab, "03-08", "03-12")
     tab.press_in("Last date", "enter")
     expect tab.is_visible(give_up) and ava.day(8).plan is :regular
+  })
+}
+
+test "Enter in a date saves nothing in Chromium, and Enter on a button presses it"
+    with scenarios, test_tabs {
+  play(() => {
+    ava = Maple().ava
+    for day in [8, 9, 11, 12] { ava.give_up(day) }
+    tab = in_chromium(ava.parent.open_tab("/"))
+    fill_in(tab, "03-08", "03-12")
+    for field in ["Last date", "First date"] {
+      tab.press_in(field, "enter")
+      expect ava.day(10).plan is :regular
+      expect (tab.value("First date"), tab.value("Last date")) == ("2027-03-08", "2027-03-12")
+    }
+
+    tab.press_in(take_back, "enter")
+    expect tab.is_visible("Took back 4 days:")
+    expect listed(tab) == ["Mon, Mar 8", "Tue, Mar 9", "Thu, Mar 11", "Fri, Mar 12"]
   })
 }
 
