@@ -117,6 +117,39 @@ test "Enter in a date saves nothing in Chromium, and Enter on a button presses i
   })
 }
 
+type Press = click | enter | space
+
+// Either button would change a day here, so a choice that's made for the user always shows.
+test "nothing changes until a button is pressed, and then just what it says"
+    with scenarios, test_tabs {
+  set_time_limit(3m)
+  play(() => {
+    ava = Maple().ava
+    ava.give_up(8)
+    tab = in_chromium(ava.parent.open_tab("/"))
+    fill_in(tab, "03-08", "03-09")
+    for field in ["First date", "Last date"] {
+      for held in ["", "shift+", "ctrl+", "alt+", "meta+"] {
+        tab.press_in(field, "{held}enter")
+        expect (ava.day(8).plan, ava.day(9).plan) == (:given_up, :regular)
+        expect (tab.value("First date"), tab.value("Last date")) == ("2027-03-08", "2027-03-09")
+        expect tab.count(css(".field-error, .form-error")) == 0
+      }
+    }
+
+    button = each(give_up, take_back)
+    match each(Press.all) {
+      :click => tab.click(button)
+      :enter => tab.press_in(button, "enter")
+      :space => tab.press_in(button, "space")
+    }
+
+    expect [8, 9].all(
+      day => ava.day(day).plan == if button == give_up { :given_up } else { :regular }
+    )
+  })
+}
+
 test "the longest range is listed in full, even if its reply is lost" with scenarios, test_tabs {
   play(() => {
     tab = Maple().ava.parent.open_tab("/")
