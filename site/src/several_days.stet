@@ -19,17 +19,17 @@ pub view SeveralDaysDialog(child_id: Text, on.done: Outcome, on.close) {
   }
 
   <FormDialog title="Several days" on.close={on.close()}>
-    <form class="range" on.submit={await send(form)}>
+    // Enter in a date mustn't choose for the user, so there's no submit button for it to press.
+    <form class="range" on.submit={}>
       <p class="muted">
         "Both dates are included. You can take a day back until it's needed for another child."
       </p>
       <Field label="First date" name="first" type="date" required/>
       <Field label="Last date" name="last" type="date" required/>
-
-      // Enter presses a form's first button, and mustn't give up days that were to be taken back.
-      <button hidden disabled>"Choose a button"</button>
-      <button class="primary" name="wish" value={Wish.give_up.name}>"Give up these days"</button>
-      <button name="wish" value={Wish.take_back.name}>"Take these days back"</button>
+      <button type="button" class="primary" on.click={await send(:give_up, form)}>
+        "Give up these days"
+      </button>
+      <button type="button" on.click={await send(:take_back, form)}>"Take these days back"</button>
       <button type="button" class="ghost" on.click={on.close()}>"Cancel"</button>
     </form>
   </FormDialog>
