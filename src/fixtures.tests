@@ -11,6 +11,7 @@ import ./answers { Asked }
 import ./calendar
 import ./centers
 import ./children { ChangeDetails, ChildDetails, ListedChild }
+import ./closures
 import ./people { invited }
 import ./records { RoomDetails }
 import ./requests
@@ -119,6 +120,12 @@ pub fn Site.plan(self, family: Family, changes: List<ChangeDetails>, confirmed: 
 pub fn Site.count(self, day: Int) -> Int {
   @director.send(Server.roll.of_room(@room_id, march(day))).cell.occupancy.children
 }
+
+pub fn Site.close(self, day: Int) {
+  @director.send(Server.closures.close(@id, march(day), "Training"))
+}
+
+pub fn Site.reopen(self, day: Int) { @director.send(Server.closures.reopen(@id, march(day))) }
 
 pub fn Family.ask_at(self, site: Site, day: Int) {
   @parent.send(Server.requests.ask(@id, march(day), "", site.room_id))

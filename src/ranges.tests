@@ -6,9 +6,10 @@ import ../share/days { Weekday, march }
 import ./absences { TakenBack }
 import ./answers
 import ./calendar
-import ./closures
-import ./fixtures { Family, Maple, open_site }
+import ./children { ChildDetails }
+import ./fixtures { Family, Maple, open_site, toddler }
 import ./main { play }
+import ./roll
 import ./schedule_mail { mails }
 
 // Ava and Ben fill Twos every day. Returns Ben's family too.
@@ -48,10 +49,10 @@ test "giving up passes over weekends, closed days and days that are already give
   play(() => {
     (Maple { twos, ava, .. }, _) = with_full_twos()
     ava.give_up(10)
-    twos.director.send(Server.closures.close(twos.id, march(12), "Training"))
+    twos.close(12)
     expect ava.give_up_range(6, 14) == [8, 9, 11].map(march)
     expect ava.give_up_range(6, 14).is_empty()
-    twos.director.send(Server.closures.reopen(twos.id, march(12)))
+    twos.reopen(12)
     expect ava.day(12).plan is :regular
   })
 }
@@ -149,14 +150,60 @@ test "days are taken back however they were given up, and send no mail" with sce
   })
 }
 
-test "taking back passes over a day that has since been closed" with scenarios {
+test "a day that has since been closed is taken back with its range, though not alone"
+    with scenarios {
   play(() => {
-    Maple { twos, ava, .. } = Maple()
+    (Maple { twos, ava, cal, .. }, _) = with_full_twos()
+    _ = ava.give_up_range(8, 12)
+    twos.close(12)
+    expect ava.take_back(12) fails e and e.message == "The center is closed that day."
+    expect ava.take_back_range(8, 12) == taken_back([8, 9, 10, 11, 12])
+    expect ava.day(12).plan is :unavailable and ava.day(12).closed_for == "Training"
+    twos.reopen(12)
+    cal.ask(12)
+    expect (ava.day(12).plan, twos.count(12), cal.day(12).fit) == (:regular, 2, :no_space)
+  })
+}
+
+test "a closed day with no free place stays given up, and is named" with scenarios {
+  play(() => {
+    (Maple { twos, ava, .. }, _) = with_full_twos()
+    _ = ava.give_up_range(8, 12)
+    eli = toddler("Eli", twos.room_id, [:friday])
+    _ = twos.director.send(Server.children.enroll(ChildDetails {
+      ..eli,
+      first_day: march(12),
+      last_day: march(12),
+    }))
+
+    twos.close(12)
+    expect ava.take_back_range(8, 12) == taken_back([8, 9, 10, 11], needed: [12])
+    twos.reopen(12)
+    roll = twos.director.send(Server.roll.of_room(twos.room_id, march(12)))
+    expect twos.count(12) == 2 and roll.regulars.map(it => it.name) == ["Ben", "Eli"]
+  })
+}
+
+test "a closed day that's asked for at a sister center stays given up, and is named"
+    with scenarios {
+  play(() => {
+    Maple { twos, river, ava, .. } = Maple()
     _ = ava.give_up_range(11, 12)
-    twos.director.send(Server.closures.close(twos.id, march(12), "Training"))
-    expect ava.take_back_range(8, 14) == taken_back([11])
-    twos.director.send(Server.closures.reopen(twos.id, march(12)))
-    expect ava.day(12).plan is :given_up
+    ava.ask_at(river, 12)
+    twos.close(12)
+    expect ava.take_back_range(8, 14) == taken_back([11], requested: [12])
+    expect ava.day(12).plan is :waiting
+  })
+}
+
+test "closing a day and reopening it neither takes it back nor gives it up" with scenarios {
+  play(() => {
+    (Maple { twos, ava, .. }, ben) = with_full_twos()
+    ava.give_up(12)
+    twos.close(12)
+    expect ben.give_up_range(11, 12) == [march(11)]
+    twos.reopen(12)
+    expect (ava.day(12).plan, ben.day(12).plan) == (:given_up, :regular)
   })
 }
 
