@@ -113,9 +113,16 @@ export mutation take_back_range(
   claim if succeeds {
     every day: Date {
       (result.changed.has(day) or result.needed.has(day) or result.requested.has(day))
-        == (first <= day <= last
-          and is_usual_day(old db, child_id, day)
-          and (old db).absences.row((child_id, day)) is not none)
+        == (first <= day <= last and is_given_up(old db, child_id, day))
+    }
+  }
+
+  // No day in the range is left given up without the family being told.
+  claim if succeeds {
+    every day: Date {
+      if first <= day <= last and is_given_up(db, child_id, day) {
+        result.needed.has(day) or result.requested.has(day)
+      }
     }
   }
 

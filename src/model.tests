@@ -12,7 +12,7 @@ import ./desk
 import ./fixtures { Family, Site, open_site, toddler }
 import ./main { play }
 import ./plain_chain {
-  Chain, Change, Dating, Enrollment, FewTeachers, Kid, Move, Place, dates, weekday_of,
+  Chain, Change, Dating, Enrollment, FewTeachers, Kid, Listed, Move, Place, dates, weekday_of,
 }
 import ./records { RoomDetails }
 import ./requests
@@ -91,6 +91,7 @@ data RangeRound {
   moves: [(Move, Kid); 2],
   change: Change?,
   dating: Dating?,
+  toggles_closure: Bool,
   kid: Kid,
   given_up: Range,
   taken_back: Range,
@@ -116,6 +117,7 @@ test "ranges are given up and taken back as a plain model does" (rounds: [RangeR
       for (move, kid) in round.moves { game.move(move, kid, day) }
       if round.change is some(change) { game.change(change, round.kid, day) }
       if round.dating is some(dating) { game.date(dating, round.kid, day, dates) }
+      if round.toggles_closure { game.change(:toggle_closure, round.kid, day) }
       game.range(:take_back, round.kid, round.taken_back)
     }
   })
@@ -172,9 +174,9 @@ fn Game.date(edit self, dating: Dating, kid: Kid, day: Int, confirmed: [Int]) {
 
 fn Game.range(edit self, move: Move, kid: Kid, range: Range) {
   (first, last) = (range.first, range.first + range.days_more)
-  var listed: List<Date>? = none
+  var listed: Listed? = none
   _ = accepts(() => { listed = @send_range(move, kid, first, last) })
-  expect listed == @model.range(move, kid, first, last).map(changed => changed.map(march))
+  expect listed == @model.range(move, kid, first, last)
   @compare(kid, dates)
 }
 
@@ -232,10 +234,23 @@ fn Game.send_move(self, move: Move, kid: Kid, day: Int) fails calls.CallError {
   }
 }
 
-fn Game.send_range(self, move: Move, kid: Kid, first: Int, last: Int) -> List<Date> {
+fn Game.send_range(self, move: Move, kid: Kid, first: Int, last: Int) -> Listed {
   family = @family(kid)
-  if move is :give_up { return family.give_up_range(first, last) }
-  family.take_back_range(first, last).changed
+  if move is :give_up {
+    return Listed { changed: in_march(family.give_up_range(first, last)) }
+  }
+
+  outcome = family.take_back_range(first, last)
+  Listed {
+    changed: in_march(outcome.changed),
+    no_place: in_march(outcome.needed),
+    requested: in_march(outcome.requested),
+  }
+}
+
+fn in_march(listed: [Date]) -> List<Int> {
+  expect listed.all(date => date == march(date.day))
+  listed.map(date => Int(date.day))
 }
 
 fn Game.send_teachers(self, place: Place, day: Int, count: FewTeachers) {

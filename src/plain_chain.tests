@@ -432,13 +432,25 @@ pub fn Chain.change(edit self, change: Change, kid: Kid, day: Int) -> Bool {
   @adopt(next)
 }
 
-// Gives up or takes back a range, as if each of its days were tried alone. Returns the days that
-// changed, or none if it's refused.
-pub fn Chain.range(edit self, move: Move, kid: Kid, first: Int, last: Int) -> List<Int>? {
+// The days that a range changed, and those that it couldn't take back, by their reason.
+pub data Listed { changed: List<Int>, no_place: List<Int> = [], requested: List<Int> = [] }
+
+// Gives up or takes back a range, as if each of its days were tried alone. To take one back, that's
+// as if the center were open. Returns none if it's refused.
+pub fn Chain.range(edit self, move: Move, kid: Kid, first: Int, last: Int) -> Listed? {
   if last < first or first < @today { return none }
-  was = copy @away
-  for day in dates.filter(it => first <= it <= last) { _ = @apply(move, kid, day) }
-  dates.filter(day => was.has((kid, day)) != @away.has((kid, day)))
+  within = dates.filter(it => first <= it <= last)
+  var next = copy self
+  if move is :take_back { next.closed.clear() }
+  for day in within { _ = next.apply(move, kid, day) }
+  changed = within.filter(day => @away.has((kid, day)) != next.away.has((kid, day)))
+  @away = next.away
+  kept = within.filter(day => move is :take_back and @away.has((kid, day)))
+  Listed {
+    changed,
+    no_place: kept.filter(day => @request(kid, day) is none),
+    requested: kept.filter(day => @request(kid, day) is not none),
+  }
 }
 
 pub fn Chain.save(edit self, kid: Kid, proposed: Enrollment, confirmed: [Int]) -> Bool {

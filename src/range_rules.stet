@@ -34,3 +34,10 @@ spec fn is_usual_day(db: State, child_id: Str, day: Date) -> Bool {
     and db.rooms.row(child.room_id) is some(room)
     and db.closures.row((room.center_id, day)) is none
 }
+
+// Whether it's a regular day that has been given up, whether or not their center is open.
+spec fn is_given_up(db: State, child_id: Str, day: Date) -> Bool {
+  db.children.row(child_id) is some(child)
+    and child.attends(day)
+    and db.absences.row((child_id, day)) is not none
+}
