@@ -1,7 +1,7 @@
 # Notes
 
 ## Open questions
-- **Should a range be taken back in part?** It is. The ticket makes every given-up day in the range theirs again, but rule 2 keeps a day that's needed for another child, and rule 6 one that the family has a request open for. Those days stay given up, the page names them and says why, and the rest are taken back. The other choice is to refuse the whole range.
+None.
 
 ## Rules that always hold
 1. A grant never takes a room over its size or its limit per teacher, even when two are made at once.
@@ -21,7 +21,8 @@
 15. A range changes only that child's days, and only from its first date through its last.
 16. The dates that the page lists as changed by a range are exactly those that changed.
 17. "Several days" changes nothing until the user chooses between giving up and taking back.
-18. Each person can do only what this table says.
+18. After a range is taken back, each coming day in it that was given up is either the child's again or named as not taken back.
+19. Each person can do only what this table says.
 
 | Who | Sees | Does |
 |-|-|-|
@@ -40,8 +41,9 @@
 - A director's record that overfills a day is refused if that day has a grant, and otherwise saved and flagged.
 - Whether a request fits is worked out as if the older ones for its room and day will be granted.
 - A family can ask for a day that's full, or one that they gave up and can't take back. They can't take a day back while they have a request open for it.
-- "Several days" on a child's calendar gives up their regular days from a first date through a last, by their enrollment on each date, or takes back the given-up days there, however they were given up. It passes over weekends, closed days, dates outside the enrollment and days that are already as asked. It changes no request and sends no mail. The page then lists the dates that changed, or says that nothing did.
-- Taking back a range leaves a day given up if it couldn't be taken back alone, and the page names it apart from those that changed, with the reason. The list stays above the calendar until it's dismissed, or a day or another range is opened. Enter in a date field does nothing, and Enter on a button presses it.
+- "Several days" on a child's calendar gives up their regular days from a first date through a last, by their enrollment on each date, or takes back the given-up days there, however they were given up. It passes over weekends, dates outside the enrollment and days that are already as asked. Giving up passes over closed days too. It changes no request and sends no mail. The page then lists the dates that changed, or says that nothing did.
+- Taking back a range treats a closed day as if the center were open, though that day can't be taken back alone. Closing or reopening a day takes nothing back.
+- A range is taken back in part. A day stays given up if its room has no free place or the family has a request open for it, and the page names it apart from those that changed, with the reason. The list stays above the calendar until it's dismissed, or a day or another range is opened. Enter in a date field does nothing, and Enter on a button presses it.
 - A range is refused, and saves nothing, if it ends before it begins, begins before today at the child's center, or ends more than 26 weeks ahead. The message says which. A range isn't remembered: each of its days is an ordinary given-up day.
 - A child has one request for each day. Asking again, or moving it to another center, replaces it.
 - A note goes with a moved request. When there's a note, the offer to move says so.

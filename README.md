@@ -57,7 +57,7 @@ These are rules about changes, so they don't vouch for what was already saved. L
 - A range is accepted exactly when it's from the child's parents, their director or an admin, and runs forward from today or later to at most 26 weeks ahead.
 - It changes nothing but that child's given-up days, from its first date through its last. The dates that the server reports as changed are exactly those that changed.
 - Giving up a range gives up each of the child's regular days in it on which their center is open.
-- Taking one back returns each regular day in it that was given up, with three exceptions: the room has no free place, the family has a request open for it, or the center is closed. The server reports the days that it kept for the first two reasons, but not the closed ones.
+- Taking one back returns each regular day in it that was given up, even a closed one, unless the room has no free place or the family has a request open for it. The server reports every day that it kept, with a reason that's true.
 
 **Who sees what**
 - A child's calendar is refused to all but their parents, their own director and admins.

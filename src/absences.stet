@@ -81,7 +81,9 @@ export mutation give_up_range(
   }
 
   child = access.child_to_plan_for(db, user, child_id)
-  open = opening.open_days(db, db.room(child.room_id).center_id, first, last, tx.now)
+  center_id = db.room(child.room_id).center_id
+  dates = opening.dates_in(db, center_id, first, last, tx.now)
+  open = dates.filter(day => not db.closures.has((center_id, day)))
   expected = open.filter(day => child.attends(day) and not db.absences.has((child_id, day)))
   for day in expected {
     db.absences.insert((child_id, day), Absence { reported_at: tx.now })
@@ -90,7 +92,7 @@ export mutation give_up_range(
   expected
 }
 
-// `changed` are theirs again. The others stay given up, as they would if they were tried alone:
+// `changed` are theirs again. The others stay given up, as an open day would if it were tried alone:
 // `needed` for another child, or `requested` as an extra day.
 pub data TakenBack { changed: List<Date>, needed: List<Date>, requested: List<Date> }
 
@@ -140,13 +142,12 @@ export mutation take_back_range(
   }
 
   child = access.child_to_plan_for(db, user, child_id)
-  open = opening.open_days(db, db.room(child.room_id).center_id, first, last, tx.now)
-  given_up = open.filter(day => child.attends(day) and db.absences.has((child_id, day)))
+
+  // A closed day is taken back too, since the center may open it again.
+  dates = opening.dates_in(db, db.room(child.room_id).center_id, first, last, tx.now)
+  given_up = dates.filter(day => child.attends(day) and db.absences.has((child_id, day)))
   prove every day: Date {
-    given_up.has(day)
-      == (first <= day <= last
-        and is_usual_day(db, child_id, day)
-        and db.absences.row((child_id, day)) is not none)
+    given_up.has(day) == (first <= day <= last and is_given_up(db, child_id, day))
   }
 
   outcome = sort_out(db, child_id, child, given_up)

@@ -22,8 +22,8 @@ pub fn check_open(db: State, center_id: Str, day: Date, now: Moment) {
   if refusal(db, center_id, day, now) is some(reason) { fail calls.invalid(reason) }
 }
 
-// The open days from `first` through `last`. Refuses a range that can't be planned.
-pub fn open_days(db: State, center_id: Str, first: Date, last: Date, now: Moment) -> List<Date> {
+// Every date from `first` through `last`, open or not. Refuses a range that can't be planned.
+pub fn dates_in(db: State, center_id: Str, first: Date, last: Date, now: Moment) -> List<Date> {
   claim if succeeds { result.all_distinct(day => day) }
   claim if db.centers.row(center_id) is some(center) {
     succeeds
@@ -32,12 +32,7 @@ pub fn open_days(db: State, center_id: Str, first: Date, last: Date, now: Moment
   }
 
   claim if succeeds {
-    every day: Date {
-      result.has(day)
-        == (first <= day <= last
-          and days.weekday(day) is not none
-          and db.closures.row((center_id, day)) is none)
-    }
+    every day: Date { result.has(day) == (first <= day <= last) }
   }
 
   today = db.center(center_id).today(now)
@@ -50,7 +45,7 @@ pub fn open_days(db: State, center_id: Str, first: Date, last: Date, now: Moment
     fail calls.invalid("The last date can't be more than {days.weeks_ahead} weeks ahead.")
   }
 
-  first.through(last).filter(day => refusal(db, center_id, day, now) is none)
+  first.through(last)
 }
 
 pub fn check_enrolled(child: Child, day: Date) {
