@@ -5,8 +5,8 @@ import ./fixtures { Maple, captions, in_chromium }
 import ./main { play }
 import ./ranges { with_full_twos }
 
-const give_up = "Give up these days"
-const take_back = "Take these days back"
+pub const give_up = "Give up these days"
+pub const take_back = "Take these days back"
 
 // The dates are like "03-08".
 fn fill_in(tab: BrowserTab, first: Str, last: Str) {
@@ -15,7 +15,7 @@ fn fill_in(tab: BrowserTab, first: Str, last: Str) {
   tab.type("Last date", "2027-{last}")
 }
 
-fn send(tab: BrowserTab, button: Str, first: Str, last: Str) {
+pub fn send(tab: BrowserTab, button: Str, first: Str, last: Str) {
   fill_in(tab, first, last)
   tab.click(button)
 }
