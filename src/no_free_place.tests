@@ -1,11 +1,15 @@
 // What a family is told of a day that they gave up, once its room has no free place.
-import calls { Seen }
+import calls { Edit, Seen }
 import test_tabs { css }
 import server/scenarios
 import ../share/days { Weekday, march }
-import ./fixtures { Maple, Site, captions }
+import ./calendar { Day }
+import ./fixtures { Maple, Site, captions, room_for_two }
 import ./main { play }
+import ./ranges { with_full_twos }
+import ./records { RoomDetails }
 import ./roll
+import ./rooms
 import ./several_days { send, take_back }
 
 const refusal = "The room has no free place that day, so it can't be taken back."
@@ -35,5 +39,75 @@ test "a child who is alone in their room isn't told that another child needs the
     set_teachers(ones, 1)
     tab.click("Take it back")
     expect captions(tab, [9]) == ["Regular day"]
+  })
+}
+
+type Cause = grant | enrollment | planned_move | teacher_out | higher_ratio | smaller_room
+
+// Takes the place that Ava has left in Twos on March 9.
+fn take_the_place(maple: Maple, cause: Cause) {
+  Maple { ones, twos, cal, .. } = maple
+  match cause {
+    :grant => {
+      cal.ask(9)
+      twos.grant(cal, 9)
+    }
+    :enrollment => _ = twos.enroll("Eli", [:tuesday])
+    :planned_move => ones.plan(ones.family("Dot"), [twos.from(9, [:tuesday])])
+    :teacher_out => set_teachers(twos, 0)
+    :higher_ratio => change_twos(twos, room => { room.per_teacher = 1 })
+    :smaller_room => change_twos(twos, room => { room.max_size = 1 })
+  }
+}
+
+fn change_twos(twos: Site, make_edit: fn(edit RoomDetails)) {
+  var changed = room_for_two("Twos")
+  make_edit(edit changed)
+  _ = twos.director.send(Server.rooms.update(twos.room_id, Edit.of(room_for_two("Twos"), changed)))
+}
+
+// Each text is compared whole, so that nothing beside the reason can give the cause away.
+test "whatever has taken the place, the family is told just that there's none"
+    with scenarios, test_tabs {
+  play(() => {
+    (maple, _) = with_full_twos()
+    ava = maple.ava
+    ava.give_up(9)
+    take_the_place(maple, each(Cause.all))
+    sent = ava.day(9)
+    expect sent == Day {
+      date: march(9),
+      plan: :given_away,
+      closed_for: none,
+      request: none,
+      fit: none,
+      sisters: sent.sisters,
+    }
+
+    expect ava.take_back(9) fails e and e.message == refusal
+
+    tab = ava.parent.open_tab("/")
+    send(tab, take_back, "03-08", "03-12")
+    expect tab.texts(css(".outcome"))
+      == ["Not taken back (the room has no free place): Tue, Mar 9. Nothing changed."]
+    expect captions(tab, [9]) == ["Room has no free place"]
+    tab.click("Tue, Mar 9")
+    lines: List<Text> = [
+      "Tue, Mar 9",
+      "You gave up this day. {refusal} You can still ask for it as an extra day.",
+      "Note for the director (optional) Ask for this day",
+      "River has space In Otters. 555-0100 Ask there",
+    ]
+
+    expect tab.texts(css("dialog")) == [lines.join(" ")]
+  })
+}
+
+test "the advice before giving up gives the same reason" with scenarios, test_tabs {
+  play(() => {
+    tab = Maple().ava.parent.open_tab("/")
+    tab.click(each("Tue, Mar 9", "Several days"))
+    expect tab.has_text(css("dialog"), "back unless the room has no free place that day.")
+    expect not tab.screen().contains("another child")
   })
 }
