@@ -1,11 +1,11 @@
 # Notes
 
 ## Open questions
-None.
+- **May a family see how their request fits, for a day that they gave up and can't take back?** They do. They aren't told why the room has no free place, so that day's dialog doesn't say how it would fit. But they can still ask for it as an extra day, and SPEC.md has every request say whether it "fits with one more teacher" or "can't fit", from which they might guess the cause. The other choice is to show that only to the director.
 
 ## Rules that always hold
 1. A grant never takes a room over its size or its limit per teacher, even when two are made at once.
-2. A day that was given up can't be taken back once it's needed for another child.
+2. No day is taken back into a room that has no free place, and the family isn't told why it has none.
 3. No later change to a room, its teachers or its children leaves a coming granted day over the limits.
 4. Of the requests for one room and day, the oldest is granted or declined first. One that's asked again, or moved to a sister center or back home, goes to the back of the line.
 5. Parents never see other families: no names, addresses, notes, absences or requests.
@@ -37,7 +37,7 @@ None.
 - Making someone a parent, or disabling them, ends their appointments. Only appointing them again gives a center back, also if an earlier release demoted or disabled them. An admin who is made a director keeps their appointments. Someone who is disabled can't be appointed.
 - A child's parents are whoever has an account with one of the two addresses that the director listed. An address with accented letters can't be listed. The director is shown whether a listed address has an account.
 - Oldest first is for each room and day, though the desk lists all of a center's requests in that order.
-- A day that was given up is needed for another child once its room has no free place left. A request that only waits doesn't stop it from being taken back.
+- SPEC.md's "needed for another child" means that the room has no free place that day, be it for a grant, an enrollment or a teacher who's out. The refusal, the calendar, the day's dialog, a range's list and the advice before giving up all give that one reason. The dialog still names a sister center that has space. A request that only waits doesn't stop a day from being taken back.
 - A director's record that overfills a day is refused if that day has a grant, and otherwise saved and flagged.
 - Whether a request fits is worked out as if the older ones for its room and day will be granted.
 - A family can ask for a day that's full, or one that they gave up and can't take back. They can't take a day back while they have a request open for it.

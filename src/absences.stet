@@ -30,7 +30,7 @@ export mutation take_back(user: User, edit db: State, edit tx: Tx, child_id: Tex
   }
 
   if not has_space(db, room_id, day) {
-    fail calls.invalid("That day is now needed for another child, so it can't be taken back.")
+    fail calls.invalid("The room has no free place that day, so it can't be taken back.")
   }
 
   bring_back(edit db, child_id, day)
@@ -93,7 +93,7 @@ export mutation give_up_range(
 }
 
 // `changed` are theirs again. The others stay given up, as an open day would if it were tried alone:
-// `needed` for another child, or `requested` as an extra day.
+// `needed` if the room has no free place, whatever the cause, or `requested` as an extra day.
 pub data TakenBack { changed: List<Date>, needed: List<Date>, requested: List<Date> }
 
 export mutation take_back_range(

@@ -26,7 +26,7 @@ test "no teacher is added if a place has opened since the director looked" with 
     cal.ask(2)
     ava.give_up(2)
     expect not maple.director.send(Server.answers.grant(maple.seen(cal, 2), 2))
-    expect ava.day(2).fit == :needs_teacher
+    expect (maple.count(2), maple.teachers(2), ava.day(2).plan) == (2, 1, :given_away)
   })
 }
 
@@ -61,7 +61,7 @@ test "a day can be taken back until it's granted to another child" with scenario
     kill()
     start([])
     expect ava.day(2).plan is :given_away
-    expect ava.take_back(2) fails e and e.message.contains("needed for another child")
+    expect ava.take_back(2) fails e and e.message.contains("no free place")
 
     cal.withdraw(2)
     ava.take_back(2)

@@ -16,7 +16,8 @@ import ./state { State }
 
 const weeks_shown = 4
 
-// A day that's `given_up` can still be taken back, and one that's `given_away` can't.
+// A day that's `given_up` can still be taken back. One that's `given_away` can't, since its room
+// has no free place. That may be for lack of a teacher, and not because another child has it.
 pub type Plan =
   | not_enrolled
   | unavailable
@@ -27,8 +28,9 @@ pub type Plan =
   | waiting
   | granted
 
-// `fit` is there for a day that can be asked for, or whose request is waiting. `sisters` are
-// named if it doesn't fit now.
+// `fit` is there for a day at home, or one whose request is waiting. A day that's `given_away` has
+// none, since that would say why its room has no place. `sisters` are named for any of these that
+// doesn't fit now.
 pub data Day {
   key date: Date,
   plan: Plan,
@@ -87,11 +89,11 @@ fn describe(db: State, user: User, now: Moment, child_id: Str, date: Date) -> Da
   plan = plan_for(db, now, child_id, child, date)
   fit: Fit? = match (plan, db.requests.get((child_id, date))) {
     (:waiting, some(request)) => line.fit(db, request.room_id, date, request.ticket)
-    (:at_home | :given_away, _) => line.fit(db, child.room_on(date), date, db.next_ticket)
+    (:at_home, _) => line.fit(db, child.room_on(date), date, db.next_ticket)
     else => none
   }
 
-  elsewhere: List<Sister> = if fit is none | some(:fits) {
+  elsewhere: List<Sister> = if plan is not :given_away and fit is none | some(:fits) {
     []
   } else {
     sisters.with_space(db, user, now, child_id, date)

@@ -100,7 +100,7 @@ test "a parent whose day is granted away as they take it back is told so"
     maple.grant(cal, 2)
     wait(10s)
     expect tab.screen().contains("so it can't be taken back")
-      and captions(tab, [2]) == ["Passed on"]
+      and captions(tab, [2]) == ["Room has no free place"]
   })
 }
 

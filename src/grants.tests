@@ -75,7 +75,8 @@ test "a child whose extra day becomes a regular one is counted once" with scenar
   play(() => {
     (maple, ava, cal) = with_grant()
     change_child(maple, cal, maple.room_id, [:tuesday])
-    expect cal.day(2).plan is :regular and ava.day(2).fit == :needs_teacher
+    expect (cal.day(2).plan, ava.day(2).plan) == (:regular, :given_away)
+    expect (maple.count(2), maple.teachers(2)) == (2, 1)
   })
 }
 

@@ -375,7 +375,8 @@ fn Game.compare_question(self, kid: Kid, proposed: Enrollment) {
 }
 
 fn Game.offered(self, kid: Kid, day: Int) -> List<Text> {
-  if @model.outlook(kid, day) is none | some(:fits) { return [] }
+  has_no_place = @model.plan(kid, day) is :given_away
+  if not has_no_place and @model.outlook(kid, day) is none | some(:fits) { return [] }
   home: Place? = if @model.may_move_home(kid, day) { @model.room(kid, day) } else { none }
   [home, @model.sister(kid, day)].filter_map(
     found => found.map(place => "{center_names[place.center]} {place.name}")

@@ -204,9 +204,9 @@ pub fn Chain.plan(self, kid: Kid, day: Int) -> Plan {
   if @fit(@room(kid, day), day, 1) is :fits { :given_up } else { :given_away }
 }
 
-// How a waiting request stands, or how a new one would.
+// How a waiting request stands, or how a new one for a day at home would.
 pub fn Chain.outlook(self, kid: Kid, day: Int) -> Fit? {
-  if @plan(kid, day) is not :waiting | :at_home | :given_away { return none }
+  if @plan(kid, day) is not :waiting | :at_home { return none }
   place = @request(kid, day)?.place else @room(kid, day)
   line = @line(place, day)
   @fit(place, day, (line.find(kid) else line.size) + 1)

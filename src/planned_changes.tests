@@ -44,7 +44,7 @@ test "a plan can't overfill a granted day, and a day that was given up stays so"
     dot.give_up(16)
     ones.plan(dot, [twos.from(15, [:tuesday])])
     expect (ones.count(16), dot.day(16).plan) == (0, :given_away)
-    expect dot.take_back(16) fails e and e.message.contains("needed for another child")
+    expect dot.take_back(16) fails e and e.message.contains("no free place")
     away =
       [ones, twos].map(it => it.director.send(Server.roll.of_room(it.room_id, march(16))).away.size)
     expect away == [0, 1]

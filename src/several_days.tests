@@ -58,7 +58,7 @@ test "the days that couldn't be taken back are named apart, with the reason"
     ava.ask(10)
     tab = ava.parent.open_tab("/")
     reasons: List<Text> = [
-      "Not taken back (now needed for another child): Tue, Mar 9.",
+      "Not taken back (the room has no free place): Tue, Mar 9.",
       "Not taken back (already asked for as an extra day): Wed, Mar 10.",
     ]
 

@@ -37,7 +37,7 @@ pub view DayDialog(child_id: Text, day: Day, on.close) {
         :regular => <GiveUp child_id={child_id} date={day.date} on.done={finish(value)}/>
         :given_up => <TakeBack child_id={child_id} date={day.date} on.done={finish(value)}/>
         :given_away => <p>
-          "You gave up this day, and it's now needed for another child. You can still ask for it as an extra day."
+          "You gave up this day. The room has no free place that day, so it can't be taken back. You can still ask for it as an extra day."
         </p>
         :at_home | :waiting | :granted => {}
       }
@@ -60,7 +60,7 @@ table outlook(fit: Fit) -> Str {
 
 view GiveUp(child_id: Text, date: Date, on.done: Text) {
   <p>
-    "If your child won't be coming, another family can use the place. You can take the day back until it's needed for another child."
+    "If your child won't be coming, another family can use the place. You can take the day back unless the room has no free place that day."
   </p>
   <button
     class="primary"

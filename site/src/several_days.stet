@@ -22,7 +22,7 @@ pub view SeveralDaysDialog(child_id: Text, on.done: Outcome, on.close) {
     // Enter in a date mustn't choose for the user, so there's no submit button for it to press.
     <form class="range" on.submit={}>
       <p class="muted">
-        "Both dates are included. You can take a day back until it's needed for another child."
+        "Both dates are included. You can take a day back unless the room has no free place that day."
       </p>
       <Field label="First date" name="first" type="date" required/>
       <Field label="Last date" name="last" type="date" required/>
@@ -42,7 +42,7 @@ pub view OutcomeCard(outcome: Outcome, on.dismiss) {
         :given_up(changed) => <Changed verb="Gave up" dates={changed}/>
         :taken_back(TakenBack { changed, needed, requested }) => {
           // These come first, or a family might bring their child on a day that isn't theirs.
-          <Kept reason="now needed for another child" dates={needed}/>
+          <Kept reason="the room has no free place" dates={needed}/>
           <Kept reason="already asked for as an extra day" dates={requested}/>
           <Changed verb="Took back" dates={changed}/>
         }
