@@ -5,7 +5,7 @@ import server/scenarios { checkpoint, wait }
 import ../share/days { march }
 import ./absences
 import ./children
-import ./fixtures { Maple, open_site, toddler }
+import ./fixtures { Maple, in_chromium, open_site, toddler }
 import ./plans { add_change, open_editor }
 import ./requests
 import ./main { play }
@@ -132,6 +132,25 @@ test "a last day only undoes later dates once the director says yes, and clearin
     tab.type("Last day (optional)", "")
     tab.click("Save")
     expect question(tab) == "" and (dot.day(22).plan, dot.day(16).plan) == (:regular, :at_home)
+  })
+}
+
+test "a last day that's confirmed is saved, and isn't said not to be" with scenarios, test_tabs {
+  play(() => {
+    Maple { twos, ava, .. } = Maple()
+    _ = ava.give_up_range(10, 12)
+    tab = in_chromium(twos.open("children"))
+    open_editor(tab, "Ava")
+    tab.type("Last day (optional)", "2027-03-11")
+    tab.click("Save")
+    tab.click("Go back")
+    expect tab.value("Last day (optional)") == "2027-03-11"
+    expect twos.listed(ava).details.last_day is none and ava.day(12).plan is :given_up
+
+    tab.click("Save")
+    tab.click("Yes, change their days")
+    expect tab.texts(css(".plans li")) == ["Last day: Thu, Mar 11, 2027"]
+    expect tab.texts(css("dialog, #notices")) == []
   })
 }
 
