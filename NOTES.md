@@ -65,7 +65,7 @@
 - A save withdraws the requests outside the first and last days, at any center. That includes a day that's over at the child's own center, and not yet at the one that was asked.
 - After any save of an enrollment, the director is told the first open date within 26 weeks, if any, on which that child is expected in a room that's over its limits, and which room.
 - A grant that follows its child to a new room may take the place that an older request there waits for.
-- Before a save of an enrollment ends a coming request, at any center, or forgets a coming day that was given up, the director is shown those dates and asked. Saying no saves nothing. If another such date has appeared by the time they say yes, they're asked again. Other changes need no question.
+- Before a save of an enrollment ends a coming request, at any center, or forgets a coming day that was given up, the director is shown those dates and asked. Saying no saves nothing. If another such date has appeared by the time they say yes, they're asked again. If all of those dates go away just as they press Save, nothing is saved, and they're told to try again. Other changes need no question.
 - A room's ages are only used to find sister centers, so a director can enroll a child of any age in it.
 - Parents who have an account are mailed when a request is granted, declined or canceled. A mail that's held up gives the latest answer, even if the room has been removed since.
 - Whenever an enrolled child's regular days, first day, last day or planned changes are edited, the parents who have an account get one mail. It gives the regular days, all of those dates and changes, and any dates that the director had to confirm, without the child's name. A mail that's held up past another change gives the latest too. It isn't sent to an address that's no longer listed.

@@ -82,7 +82,7 @@ These are rules about changes, so they don't vouch for what was already saved. L
 ## The code
 Start with src/records.stet and src/state.stet, which have the data and the list of rules, and share/occupancy.stet, which has the arithmetic. src/access.stet says who may see what. src/rights.stet and src/headcount.stet restate that and the counting for the proofs, and never run, and nor do src/rescheduling_proofs.stet and src/range_rules.stet. The other files in src/ serve the screens in site/src/, and the .tests files beside them play those screens against the server.
 
-The page uses Stet's look, data tables, dialogs, menus, tabs and toasts. The calendar and the boards of days aren't data tables, since there's nothing in them to sort or filter. The time zone is a plain select and not a combobox, since it starts at the device's own and seldom needs changing. The dots have a legend in place of tooltips, so that they can be read on a phone.
+The page uses Stet's look, data tables, dialogs, menus, tabs and toasts. The calendar and the boards of days aren't data tables, since there's nothing in them to sort or filter. The time zone is a plain select and not a combobox, since it starts at the device's own and seldom needs changing. The question before an enrollment is saved is an `AlertDialog` inside its form, and not `dialog.confirm`, so that the page knows that a yes has saved what was typed. The dots have a legend in place of tooltips, so that they can be read on a phone.
 
 ## Putting it online
 Stet's pages are experimental.

@@ -2,7 +2,7 @@
 import test_tabs { BrowserTab, css }
 import server/scenarios { wait }
 import ./account { signed_in }
-import ./fixtures { Maple }
+import ./fixtures { Maple, in_chromium }
 import ./main { play }
 import ./plans { add_change, open_editor }
 
@@ -158,5 +158,45 @@ test "an edit that has to be confirmed closes with no notice, however that goes"
     tab.click("Yes, change their days")
     expect_closed_quietly(tab)
     expect ava.day(12).plan is :not_enrolled | :at_home
+  })
+}
+
+test "a director is told to try again if the question goes away before it's asked"
+    with scenarios, test_tabs {
+  play(() => {
+    Maple { twos, ava, .. } = Maple()
+    ava.give_up(12)
+    tab = twos.open("children")
+    open_editor(tab, "Ava")
+    tab.type("Last day (optional)", "2027-03-11")
+    tab.set_network(:late_request(1s), only: "at_stake")
+    tab.click("Save")
+    ava.take_back(12)
+    wait(1m)
+    expect tab.is_visible("That wasn't saved, because their days changed just then. Try again.")
+    expect twos.listed(ava).details.last_day is none
+
+    tab.click("Save")
+    expect_closed_quietly(tab)
+    expect ava.day(12).plan is :not_enrolled
+  })
+}
+
+test "Enter, pressed again during a slow save, doesn't answer the question"
+    with scenarios, test_tabs {
+  play(() => {
+    Maple { twos, ava, .. } = Maple()
+    ava.give_up(12)
+    tab = in_chromium(twos.open("children"))
+    open_editor(tab, "Ava")
+    tab.type("Last day (optional)", "2027-03-11")
+    tab.set_network(:late_request(5s))
+    for _ in 0..3 {
+      tab.press_in("Last day (optional)", "enter")
+      wait(600ms)
+    }
+
+    wait(1m)
+    expect tab.is_focused("Go back") and ava.day(12).plan is :given_up
   })
 }

@@ -33,29 +33,47 @@ pub view NewChild(all_rooms: List<ListedRoom>, on.close) {
 
 pub view ChildEditor(child: ListedChild, all_rooms: List<ListedRoom>, on.close) {
   var draft = Draft.of(child.details)
+  var asking: AtStake? = none
 
   // The server refuses the change for as long as it would undo a date that isn't confirmed.
-  fn save(change: Edit<ChildDetails>) {
+  // `says_yes` comes from the question's button, so no other way of sending the form confirms one.
+  fn save(asked: AtStake?, change: Edit<ChildDetails>, says_yes: Bool?) {
     (id, details) = (child.id, @draft.value() else return)
-    var confirmed = List<Date>()
-    loop {
-      await Server.children.update(id, change, confirmed) catch refusal {
-        if refusal.code != "unconfirmed" { fail refusal }
-        at_stake = await Server.children.at_stake(id, details)
-        if not await confirm(child.details.name, at_stake) { return }
-        confirmed = at_stake.requested + at_stake.given_up
-        continue
+    confirmed: List<Date> = if says_yes == true and asked is some(it) {
+      it.requested + it.given_up
+    } else {
+      []
+    }
+
+    await Server.children.update(id, change, confirmed) catch refusal {
+      if refusal.code != "unconfirmed" { fail refusal }
+      at_stake = await Server.children.at_stake(id, details)
+      if at_stake.requested.is_empty() and at_stake.given_up.is_empty() {
+        fail calls.invalid("That wasn't saved, because their days changed just then. Try again.")
       }
 
-      warn_if_overfilled(id)
-      return on.close()
+      @asking = at_stake
+      return
     }
+
+    warn_if_overfilled(id)
+    on.close()
   }
 
   <FormDialog title="Edit enrollment" on.close={on.close()}>
-    <form edits={edit @draft} key={child.id} on.submit={await save(form)}>
+    <form
+      edits={edit @draft}
+      key={child.id}
+      on.submit={
+        asked = @asking.take()
+        await save(asked, form)
+      }
+    >
       <ChildFields child={edit @draft} all_rooms={all_rooms}/>
       <FormButtons on.cancel={on.close()}/>
+      if @asking is some(at_stake) {
+        <Question name={child.details.name} at_stake={at_stake} on.close={@asking = none}/>
+      }
     </form>
   </FormDialog>
 }
@@ -69,26 +87,40 @@ action warn_if_overfilled(child_id: Text) {
   toasts.show(message, kind: :warning, duration: 0s)
 }
 
-fn confirm(name: Str, at_stake: AtStake) -> Bool {
+// Saying yes sends the form that this is in, as a new press. Once a press has had a save refused,
+// the page takes its typing to be unsaved even if a second save works. So this can't await
+// `dialog.confirm` and save again.
+view Question(name: Text, at_stake: AtStake, on.close) {
+  live title = "Change {name}'s days?"
+  live detail = "This {effects(at_stake)}. Changing the days back won't undo that."
+
+  <dialog.AlertDialog
+    class="confirm"
+    aria-label={@title}
+    aria-description={@detail}
+    on.close={on.close()}
+  >
+    <h2>{@title}</h2>
+    <p>{@detail}</p>
+    <div class="confirm-buttons">
+      <button type="button" autofocus on.click={on.close()}>"Go back"</button>
+      <button class="danger" name="says_yes" value="true">"Yes, change their days"</button>
+    </div>
+  </dialog.AlertDialog>
+}
+
+fn effects(at_stake: AtStake) -> Text {
   AtStake { requested, given_up } = at_stake
-  var effects = List<Text>()
+  var parts = List<Text>()
   if not requested.is_empty() {
-    effects.push("ends their requests for {days.labels(requested)}")
+    parts.push("ends their requests for {days.labels(requested)}")
   }
 
   if not given_up.is_empty() {
-    effects.push("forgets that they gave up {days.labels(given_up)}")
+    parts.push("forgets that they gave up {days.labels(given_up)}")
   }
 
-  if effects.is_empty() { return true }
-
-  await dialog.confirm(
-    "Change {name}'s days?",
-    detail: "This {effects.join(", and ")}. Changing the days back won't undo that.",
-    accept: "Yes, change their days",
-    decline: "Go back",
-    is_destructive: true,
-  )
+  parts.join(", and ")
 }
 
 view ChildFields(edit child: Draft<ChildDetails>, all_rooms: List<ListedRoom>) {
