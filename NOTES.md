@@ -60,6 +60,7 @@
 - These dates may be beyond 26 weeks, or on a day when the center is closed. A save is refused if it leaves the last day before the first, a planned change outside them, or two changes on one date.
 - Every count, fit, roll, warning and offer uses the room and regular days that each child has on that date. A room's usual week has no date, so it counts the children who are enrolled in it today.
 - The list of children and the family's calendar show the first day if it's still to come, the last day, and each planned change. The list fits a window 1200 pixels wide, with no sideways scrolling.
+- From 360 pixels up, the page and its dialogs fit the screen, whatever a center's name. The name is only cut short at the top of the page, and the menu of centers has it in full. On a phone, that menu's button takes the place of the app's name.
 - A change to a child's present room or regular days applies at once, up to the next planned change. To change centers, a child is unenrolled and enrolled again.
 - A save of an enrollment acts only on coming dates. Requests at home follow the child to that date's room and keep their age in line, and one for a day that has become regular is withdrawn. If their own center is closed on that date, the request stays, and the date counts as given up. A day that was given up stays so in a new room, and is forgotten if it's no longer regular.
 - A save withdraws the requests outside the first and last days, at any center. That includes a day that's over at the child's own center, and not yet at the one that was asked.

@@ -9,13 +9,22 @@
   --leaf: light-dark(#23895a, #55c28d);
 }
 
+/* A name may be one word of 100 letters. */
+main, dialog, #notices, .center-list { overflow-wrap: anywhere }
+.visitor, .center-list [role=menuitem] { height: auto; white-space: normal }
+.center-list [role=menuitem] { padding-block: 0.35rem }
+
 .brand { white-space: nowrap }
 .brand svg { color: var(--sun) }
 .account { flex-wrap: nowrap; justify-content: space-between }
 .account a { display: flex; align-items: center; gap: 0.5rem; min-width: 0; color: inherit; text-decoration: none }
 .center-name { margin: 0; padding-inline: 0.6rem; font-weight: 600; color: var(--muted-foreground) }
-.center-picker { justify-content: space-between; min-width: 0 }
+.center-picker { flex-shrink: 1; justify-content: space-between; min-width: 0; max-width: 100% }
 .center-name, .center-picker span { overflow: hidden; text-overflow: ellipsis; white-space: nowrap }
+/* A phone has room for the app's name or for enough of the center's to tell which it is. */
+@media (width < 30rem) {
+  header:has(.center-picker) .brand span { display: none }
+}
 
 .side-by-side { display: grid; grid-auto-flow: column; grid-auto-columns: minmax(0, 1fr); gap: 0.75rem }
 .cards {

@@ -53,17 +53,17 @@ test "an admin's screens fit a phone when the open center has a long name"
   })
 }
 
-// A phone, each side of where the frame changes, and a desk.
-const widths = [360, 500, 767, 768, 1024, 1280]
+// These include the narrowest of each of the frame's forms.
+const widths = [360, 480, 768, 769, 1024, 1280]
 
 // At each width, nothing that's shown spills out of its box or is off the screen.
 fn expect_to_fit(tab: BrowserTab) {
   for width in widths {
     tab.resize(width, 640)
     expect not tab.overflows_horizontally(
-      css("html, main, dialog, .card, .day, .badge, .offer, [role^=menu]")
+      css("html, main, dialog, .card, .day, .badge, .offer, .visitor, [role^=menu], #notices")
     )
-    expect is_within(tab, css("header > *, .account > *, dialog, [role=menu]"), width)
+    expect is_within(tab, css("header > *, .account > *, dialog, [role=menu], #notices"), width)
   }
 }
 
@@ -114,6 +114,12 @@ test "each screen and dialog that names a center fits, for each kind of user"
     desk = admin.open_tab("/centers/{twos.id}/requests")
     expect desk.has_text(css(".sister"), sister)
     expect_to_fit(desk)
+    desk.visit("/centers/{river.id}/rooms")
+    desk.click("Remove Otters")
+    desk.click("Remove it")
+    expect desk.has_text(css("#notices"), sister)
+    expect_to_fit(desk)
+    desk.click("Dismiss")
     desk.click("Centers")
     expect_to_fit(desk)
     desk.click("Edit {home}")

@@ -30,7 +30,9 @@ pub view Shell(children: view()) in Layout {
 
   <div class="shell side">
     <header>
-      <a class="brand" href="/"><Icon name={icons.sun}/>"One Extra Day"</a>
+      <a class="brand" href="/" aria-label="One Extra Day">
+        <Icon name={icons.sun}/><span>"One Extra Day"</span>
+      </a>
       <Navigation me={@me}/>
       <div class="row account">
         <a href="/account" aria-label="Your account">

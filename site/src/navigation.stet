@@ -41,7 +41,7 @@ view CenterPicker(current: Link, centers: List<Link>) {
   if centers.size == 1 {
     <p class="center-name">{current.name}</p>
   } else {
-    <Menu class="center-picker" aria-label="Center: {current.name}">
+    <Menu class="center-picker" popup_class="center-list" aria-label="Center: {current.name}">
       view label() {
         <span>{current.name}</span> <Icon name={icons.chevrons_up_down}/>
       }

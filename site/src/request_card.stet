@@ -25,7 +25,9 @@ pub view RequestCard(request: Waiting) {
         "{days.age(request.months)} · {request.room} · asked "
         <RelativeTime at={request.asked.asked_at} is_past={true}/>
       </p>
-      if request.visiting_from is some(center) { <p><span class="badge">"From {center}"</span></p> }
+      if request.visiting_from is some(center) {
+        <p><span class="badge visitor">"From {center}"</span></p>
+      }
       if not request.note.is_blank() { <p class="note">"“{request.note}”"</p> }
     </div>
     <Verdict request={request}/>

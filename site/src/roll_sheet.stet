@@ -84,7 +84,7 @@ view ExtraRow(extra: Extra) {
   <li>
     <div>
       {extra.name}
-      if extra.visiting_from is some(center) { <small>"From {center}"</small> }
+      if extra.visiting_from is some(center) { <small class="visitor">"From {center}"</small> }
     </div>
     <button
       class="ghost small"
