@@ -77,7 +77,8 @@ These are rules about changes, so they don't vouch for what was already saved. L
 - That the rules above leave no gap between them. They're tried on generated edits that the app itself never makes.
 - That what someone is allowed to see doesn't give away another family, or show a sister center a visitor's calendar, dates, other notes or parents. Each test is played twice with a different secret: who is enrolled, away, asking, granted or declined, and each note and reply. A parent can tell that a day has gained or lost space, but not through whom. A sister center that offers a visitor the way home sees their room for that date.
 - Dates, mail (including that a range sends none), the wording of refusals, races, lost replies and restarts.
-- All that the screens show and send, such as the dates listed after a range, and which button was pressed. Most of those tests use a simulated browser, which can differ from a real one.
+- That a family is told the same thing about a day that they can't take back, whatever has taken its place. If they then ask for it as an extra day, they see how that request fits, as for any other.
+- All that the screens show and send, such as the dates listed after a range, which button was pressed, and that a form that's saved closes with no warning. Most of those tests use a simulated browser, which can differ from a real one. Those of Enter in "Several days", and of fitting a screen from 360 pixels up, use Chromium, and no other browser has been tried.
 
 ## The code
 Start with src/records.stet and src/state.stet, which have the data and the list of rules, and share/occupancy.stet, which has the arithmetic. src/access.stet says who may see what. src/rights.stet and src/headcount.stet restate that and the counting for the proofs, and never run, and nor do src/rescheduling_proofs.stet and src/range_rules.stet. The other files in src/ serve the screens in site/src/, and the .tests files beside them play those screens against the server.

@@ -92,9 +92,8 @@ export mutation give_up_range(
   expected
 }
 
-// `changed` are theirs again. The others stay given up, as an open day would if it were tried
-// alone: `needed` if the room has no free place, whatever the cause, or `requested` as an extra
-// day.
+// `changed` are theirs again. The others stay given up: `needed` if the room has no free place,
+// whatever the cause, or `requested` as an extra day.
 pub data TakenBack { changed: List<Date>, needed: List<Date>, requested: List<Date> }
 
 export mutation take_back_range(
