@@ -151,7 +151,9 @@ export mutation take_back_range(
   }
 
   outcome = sort_out(db, child_id, child, given_up)
+  prove every day in outcome.changed { has_space(db, child.room_on(day), day) }
   bring_back_on(edit db, child_id, child, outcome.changed)
+  prove every day in outcome.changed { attendance.is_within_limits(db, child.room_on(day), day) }
   outcome
 }
 
