@@ -7,7 +7,6 @@ import ./children { ChildDetails }
 import ./fixtures { Family, Maple, captions, open_site, toddler }
 import ./main { play }
 import ./requests
-import ./rooms
 
 test "a starter counts from their first day, which can't move onto a granted one"
     with scenarios, test_tabs {
@@ -110,8 +109,7 @@ test "a room's usual week counts the children who are enrolled today" with scena
     twos.change(ava, child => { child.last_day = march(1) })
     twos.change(ben, child => { child.first_day = march(2) })
     for expected in [[1, 1, 1, 1, 1], [0, 0, 0, 0, 1]] {
-      usual_week = twos.director.send(Server.rooms.list(twos.id))[1].usual_week
-      expect usual_week.map(day => day.children) == expected
+      expect twos.usual_children() == expected
       wait(24h)
     }
   })

@@ -5,6 +5,7 @@ import test_tabs { BrowserTab, css }
 import time { Date }
 import server/scenarios { TestClient }
 import ../share/days { Weekday, march }
+import ../share/occupancy { UsualTeachers }
 import ../share/teachers { Teachers }
 import ./account { joined, signed_in }
 import ./answers { Asked }
@@ -116,7 +117,40 @@ pub fn Site.plan(self, family: Family, changes: List<ChangeDetails>, confirmed: 
   @change(family, child => { child.changes = changes }, confirmed: confirmed)
 }
 
+// Saves an edit of a center, as the admin.
+pub fn change_center(name: Str, make_edit: fn(edit centers.Details)) {
+  admin = signed_in("admin")
+  saved = admin.send(Server.centers.list()).first_where(it => it.details.name == name)
+    else panic("there's no such center")
+  var changed = copy saved.details
+  make_edit(edit changed)
+  _ = admin.send(Server.centers.update(saved.id, Edit.of(saved.details, changed)))
+}
+
+fn Site.room(self) -> rooms.ListedRoom {
+  all_rooms = @director.send(Server.rooms.list(@id))
+  all_rooms.first_where(room => room.id == @room_id) else panic("that room has been removed")
+}
+
+pub fn Site.change_room(self, make_edit: fn(edit RoomDetails)) {
+  saved = @room().details
+  var changed = copy saved
+  make_edit(edit changed)
+  _ = @director.send(Server.rooms.update(@room_id, Edit.of(saved, changed)))
+}
+
+pub fn Site.remove_room(self) {
+  @director.send(Server.rooms.remove(@room_id, Seen.of(@room().details)))
+}
+
+// The room's regulars on each weekday of its usual week.
+pub fn Site.usual_children(self) -> List<Int> { @room().usual_week.map(day => day.children) }
+
 // These take a day of March.
+pub fn Site.set_teachers(self, day: Int, count: UsualTeachers) {
+  @director.send(Server.roll.set_teachers(@room_id, march(day), Seen.of(@teachers(day)), count))
+}
+
 pub fn Site.count(self, day: Int) -> Int {
   @director.send(Server.roll.of_room(@room_id, march(day))).cell.occupancy.children
 }

@@ -2,9 +2,7 @@ import calls { Edit, Seen }
 import server/scenarios { wait }
 import ../share/days { Weekday, march }
 import ../share/teachers { Teachers }
-import ./account { signed_in }
-import ./centers
-import ./fixtures { Family, Site, ducklings, full_on_tuesdays, open_site, toddler }
+import ./fixtures { Family, Site, change_center, ducklings, full_on_tuesdays, open_site, toddler }
 import ./main { play }
 import ./records { RoomDetails }
 import ./rooms
@@ -24,19 +22,6 @@ fn with_grant() -> (Site, Family, Family) {
   (maple, ava, cal)
 }
 
-fn change_room(site: Site, details: RoomDetails) {
-  _ = site.director.send(Server.rooms.update(site.room_id, Edit.of(ducklings, details)))
-}
-
-// The director says yes to whatever they're asked.
-fn change_child(site: Site, family: Family, room_id: Str, weekdays: List<Weekday>) {
-  listed = site.director.send(Server.children.list(site.id))
-  saved = (listed.first_where(child => child.id == family.id) else panic("not enrolled")).details
-  changed = toddler(saved.name, room_id, weekdays)
-  confirmed = site.director.send(Server.children.at_stake(family.id, changed)).dates()
-  _ = site.director.send(Server.children.update(family.id, Edit.of(saved, changed), confirmed))
-}
-
 test "a room can't shrink under a grant until that's canceled" with scenarios {
   play(() => {
     (maple, _, cal) = with_grant()
@@ -45,10 +30,10 @@ test "a room can't shrink under a grant until that's canceled" with scenarios {
       RoomDetails { ..ducklings, per_teacher: 1 },
       RoomDetails { ..ducklings, teachers: Teachers.every_day(0) },
     )
-    expect change_room(maple, smaller) fails e
+    expect maple.change_room(room => { room = smaller }) fails e
       and e.message.contains("Ducklings over its limits on Tue, Mar 2")
     maple.director.send(Server.answers.cancel(maple.seen(cal, 2), ""))
-    change_room(maple, smaller)
+    maple.change_room(room => { room = smaller })
   })
 }
 
@@ -65,8 +50,8 @@ test "a new regular can't take a granted place, until that day is over" with sce
 test "dropping a weekday and adding it again doesn't take back a day" with scenarios {
   play(() => {
     (maple, ava, _) = with_grant()
-    change_child(maple, ava, maple.room_id, [])
-    expect change_child(maple, ava, maple.room_id, [:tuesday]) fails e
+    maple.change(ava, child => { child.weekdays = [] }, confirmed: [2])
+    expect maple.change(ava, child => { child.weekdays = [:tuesday] }) fails e
       and e.message.contains("over its limits")
   })
 }
@@ -74,7 +59,7 @@ test "dropping a weekday and adding it again doesn't take back a day" with scena
 test "a child whose extra day becomes a regular one is counted once" with scenarios {
   play(() => {
     (maple, ava, cal) = with_grant()
-    change_child(maple, cal, maple.room_id, [:tuesday])
+    maple.change(cal, child => { child.weekdays = [:tuesday] }, confirmed: [2])
     expect (cal.day(2).plan, ava.day(2).plan) == (:regular, :given_away)
     expect (maple.count(2), maple.teachers(2)) == (2, 1)
   })
@@ -91,7 +76,7 @@ test "a new regular day doesn't end a visit on a date when the child's own cente
     }
 
     maple.director.send(Server.closures.close(maple.id, march(9), "Staff training"))
-    change_child(maple, cal, maple.room_id, [:tuesday])
+    maple.change(cal, child => { child.weekdays = [:tuesday] }, confirmed: [16])
     expect (cal.day(9).plan, cal.day(16).plan) == (:granted, :regular)
 
     // If Maple opens after all, they're still only expected at River.
@@ -106,12 +91,12 @@ test "a child who changes rooms takes their grant along, if it fits" with scenar
     (maple, ava, cal) = with_grant()
     unstaffed = RoomDetails { ..ducklings, name: "Attic", teachers: Teachers.every_day(0) }
     attic = maple.director.send(Server.rooms.add(maple.id, unstaffed))
-    expect change_child(maple, cal, attic, []) fails e
+    expect maple.change(cal, child => { child.room_id = attic }) fails e
       and e.message.contains("Attic over its limits")
 
     owls =
       maple.director.send(Server.rooms.add(maple.id, RoomDetails { ..ducklings, name: "Owls" }))
-    change_child(maple, cal, owls, [])
+    maple.change(cal, child => { child.room_id = owls })
     expect cal.request(2).room == "Owls" and cal.day(2).plan is :granted
     ava.take_back(2)
   })
@@ -131,16 +116,11 @@ test "a new time zone can't bring back a granted day that has since been overfil
     (maple, _, _) = with_grant()
     wait(40h)  // It's 01:00 on Wednesday at Maple, and still Tuesday in Chicago.
     _ = maple.enroll("Dot", [:tuesday])
-    expect change_zone(maple, "America/Chicago") fails e and e.message.contains("still Tue, Mar 2")
-    change_zone(maple, "Europe/Berlin")
+    expect change_center("Maple", center => { center.zone = "America/Chicago" }) fails e
+      and e.message.contains("still Tue, Mar 2")
+    change_center("Maple", center => { center.zone = "Europe/Berlin" })
 
     wait(24h)  // Nobody asked for Wednesday, so that may come back.
-    change_zone(maple, "America/Chicago")
+    change_center("Maple", center => { center.zone = "America/Chicago" })
   })
-}
-
-fn change_zone(site: Site, zone: Str) {
-  admin = signed_in("admin")
-  saved = admin.send(Server.centers.list())[0].details
-  _ = admin.send(Server.centers.update(site.id, Edit.of(saved, centers.Details { ..saved, zone })))
 }

@@ -253,6 +253,7 @@ fn in_march(listed: [Date]) -> List<Int> {
   listed.map(date => Int(date.day))
 }
 
+// This is refused unless the server has just the teachers that the model has.
 fn Game.send_teachers(self, place: Place, day: Int, count: FewTeachers) {
   (site, seen) = (@sites[Int(place)], Seen.of(@model.teachers(place, day)))
   site.director.send(Server.roll.set_teachers(site.room_id, march(day), seen, count))
@@ -311,6 +312,7 @@ fn Game.send_change(edit self, change: Change, kid: Kid, day: Int) fails calls.C
   }
 }
 
+// This is refused unless the server has just the room that the model has.
 fn Game.send_room(self, place: Place, make_edit: fn(edit RoomDetails)) {
   (site, saved) = (@sites[Int(place)], room_details(@model, place))
   var changed = copy saved

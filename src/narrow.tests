@@ -1,24 +1,14 @@
 // The page and its dialogs fit from 360 pixels up, whatever a center's name.
 import calls { Edit }
 import test_tabs { BrowserTab, css }
-import server/scenarios { TestClient }
+import server/scenarios
 import ./account { signed_in }
-import ./centers { Details }
-import ./fixtures { Maple }
+import ./fixtures { Maple, change_center }
 import ./main { play }
 import ./ranges { with_full_twos }
 import ./sample
 
 const long_name = "Little Sunshine Early Learning Center"
-
-fn rename(admin: TestClient, from: Str, to: Str) {
-  center = admin.send(Server.centers.list()).first_where(it => it.details.name == from)
-    else panic("there's no such center")
-  _ = admin.send(Server.centers.update(center.id, Edit.of(center.details, Details {
-    ..center.details,
-    name: to,
-  })))
-}
 
 fn is_within(tab: BrowserTab, target: Str, width: Int) -> Bool {
   tab.bounding_boxes(target).all(box => box.x >= 0.0 and box.x + box.width <= F64(width))
@@ -30,7 +20,7 @@ test "an admin's screens fit a phone when the open center has a long name"
   play(() => {
     (admin, name) = (signed_in("admin"), each(Text(long_name), "W".repeat(100)))
     admin.send(Server.sample.load("UTC"))
-    rename(admin, "Maple Street", name)
+    change_center("Maple Street", center => { center.name = name })
     tab = admin.open_tab("/")
     tab.resize(360, 640)
     for screen in ["Requests", "Week", "Rooms", "Children", "Centers", "People", "Chloe"] {
@@ -79,8 +69,8 @@ test "each screen and dialog that names a center fits, for each kind of user"
     (admin, kind) = (signed_in("admin"), each(0, 1))
     (home, sister) = (longest_names("M")[kind], longest_names("R")[kind])
     (Maple { twos, river, cal, .. }, _) = with_full_twos()
-    rename(admin, "Maple", home)
-    rename(admin, "River", sister)
+    change_center("Maple", center => { center.name = home })
+    change_center("River", center => { center.name = sister })
 
     // Cal waits at home on March 2, and at the sister center on the 3rd. He's granted the 4th
     // there.
@@ -133,7 +123,7 @@ test "a center's name can be read in full when choosing one, or removing the sam
   play(() => {
     (admin, name) = (signed_in("admin"), each(longest_names("M")))
     admin.send(Server.sample.load("UTC"))
-    rename(admin, "Maple Street", name)
+    change_center("Maple Street", center => { center.name = name })
     tab = admin.open_tab("/centers")
     tab.click("Center: {name}")
     expect tab.texts(css("[role=menuitem]")) == [name, "Riverside", "Hilltop"]

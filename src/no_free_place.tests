@@ -1,5 +1,4 @@
 // What a family is told of a day that they gave up, once its room has no free place.
-import calls { Edit, Seen }
 import test_tabs { css }
 import server/scenarios
 import ../share/days { Weekday, march }
@@ -7,18 +6,9 @@ import ./calendar { Day }
 import ./fixtures { Maple, Site, captions, room_for_two }
 import ./main { play }
 import ./ranges { with_full_twos }
-import ./records { RoomDetails }
-import ./roll
-import ./rooms
 import ./several_days { send, take_back }
 
 const refusal = "The room has no free place that day, so it can't be taken back."
-
-fn set_teachers(site: Site, count: Int) {
-  site.director.send(
-    Server.roll.set_teachers(site.room_id, march(9), Seen.of(site.teachers(9)), count)
-  )
-}
 
 test "a child who is alone in their room isn't told that another child needs the day"
     with scenarios, test_tabs {
@@ -26,7 +16,7 @@ test "a child who is alone in their room isn't told that another child needs the
     ones = Maple().ones
     dot = ones.family("Dot", Weekday.all)
     dot.give_up(9)
-    set_teachers(ones, 0)
+    ones.set_teachers(9, 0)
     expect dot.take_back(9) fails e and e.message == refusal
     tab = dot.parent.open_tab("/")
     send(tab, take_back, "03-08", "03-12")
@@ -36,7 +26,7 @@ test "a child who is alone in their room isn't told that another child needs the
     tab.click("Tue, Mar 9")
     expect tab.has_text(css("dialog"), refusal) and not tab.screen().contains("another child")
 
-    set_teachers(ones, 1)
+    ones.set_teachers(9, 1)
     tab.click("Take it back")
     expect captions(tab, [9]) == ["Regular day"]
   })
@@ -54,16 +44,10 @@ fn take_the_place(maple: Maple, cause: Cause) {
     }
     :enrollment => _ = twos.enroll("Eli", [:tuesday])
     :planned_move => ones.plan(ones.family("Dot"), [twos.from(9, [:tuesday])])
-    :teacher_out => set_teachers(twos, 0)
-    :higher_ratio => change_twos(twos, room => { room.per_teacher = 1 })
-    :smaller_room => change_twos(twos, room => { room.max_size = 1 })
+    :teacher_out => twos.set_teachers(9, 0)
+    :higher_ratio => twos.change_room(room => { room.per_teacher = 1 })
+    :smaller_room => twos.change_room(room => { room.max_size = 1 })
   }
-}
-
-fn change_twos(twos: Site, make_edit: fn(edit RoomDetails)) {
-  var changed = room_for_two("Twos")
-  make_edit(edit changed)
-  _ = twos.director.send(Server.rooms.update(twos.room_id, Edit.of(room_for_two("Twos"), changed)))
 }
 
 // Each text is compared whole, so that nothing beside the reason can give the cause away.

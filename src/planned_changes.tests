@@ -168,7 +168,7 @@ test "a change's date comes while the server is stopped, and it's simply the pre
     expect listed.changes == [twos.from(29, [:tuesday])]
     expect coming.map(day => (ones.count(day), twos.count(day))) == counts
 
-    remove_room(ones)
+    ones.remove_room()
     expect ones.listed(dot).details == listed and dot.request(18) == request
     expect coming.map(day => twos.count(day)) == counts.map(it => it.1)
     ones.change(dot, child => { child.name = "Dotty" })
@@ -176,21 +176,16 @@ test "a change's date comes while the server is stopped, and it's simply the pre
   })
 }
 
-fn remove_room(site: Site) {
-  listed = site.director.send(Server.rooms.list(site.id))
-  room = listed.first_where(it => it.id == site.room_id) else panic("it's still there")
-  site.director.send(Server.rooms.remove(room.id, Seen.of(room.details)))
-}
-
 test "a room can't be removed while a planned change names it" with scenarios {
   play(() => {
     Maple { ones, twos, cal, .. } = Maple()
     twos.plan(cal, [ones.from(2, []), twos.from(3, [])])
-    expect remove_room(ones) fails e and e.message.contains("planned for this room from Tue, Mar 2")
+    expect ones.remove_room() fails e
+      and e.message.contains("planned for this room from Tue, Mar 2")
     wait(24h)
-    expect remove_room(ones) fails e and e.message.contains("Move this room's children")
+    expect ones.remove_room() fails e and e.message.contains("Move this room's children")
     wait(24h)
-    remove_room(ones)
+    ones.remove_room()
   })
 }
 
@@ -207,18 +202,13 @@ test "a change comes at midnight at the center, and a form from before then can'
     ones.plan(dot, [twos.from(2, [:friday])])
     wait(20h)  // It's 05:00 on March 2 in UTC, and 23:00 the day before in Chicago.
     seen = ones.listed(dot).details
-    expect seen.room_id == ones.room_id and usual_children(ones) == [1, 0, 0, 0, 0]
+    expect seen.room_id == ones.room_id and ones.usual_children() == [1, 0, 0, 0, 0]
     wait(1h)
-    expect usual_children(ones) == [0, 0, 0, 0, 0] and usual_children(twos) == [0, 0, 0, 0, 1]
+    expect ones.usual_children() == [0, 0, 0, 0, 0] and twos.usual_children() == [0, 0, 0, 0, 1]
     stale = Edit.of(seen, ChildDetails { ..seen, changes: [] })
     expect ones.director.send(Server.children.update(dot.id, stale)) fails _
     expect dot.parent.send(Server.calendar.of_child(dot.id, none)).room == "Twos"
   })
-}
-
-fn usual_children(site: Site) -> List<Int> {
-  listed = site.director.send(Server.rooms.list(site.id)).filter(it => it.id == site.room_id)
-  listed.flat_map(room => room.usual_week.map(day => day.children))
 }
 
 test "a plan races a grant for the last place in its room, and exactly one is saved"
@@ -249,7 +239,7 @@ test "a room can be removed once a child has moved out, though they had extra da
     ones.grant(dot, 2)
     ones.plan(dot, [twos.from(4, [])])
     wait(72h)
-    remove_room(ones)
+    ones.remove_room()
     expect dot.day(2).request is none and dot.day(5).plan is :waiting
   })
 }

@@ -1,13 +1,10 @@
 import test_tabs { css }
 import server/scenarios { wait }
 import ../share/days { march }
-import ../share/occupancy { UsualTeachers }
-import ../share/teachers { Teachers }
 import ./account { joined }
 import ./closures
 import ./fixtures { Site, ducklings, open_site }
 import ./main { play }
-import ./roll
 
 test "a director adds a room, corrects it and removes it" with scenarios, test_tabs {
   play(() => {
@@ -56,17 +53,6 @@ test "a parent or another center's director can't see or change a room" with sce
   })
 }
 
-fn set_usual_tuesday(site: Site, tuesday: UsualTeachers) {
-  saved = site.director.send(Server.rooms.list(site.id))[0].details
-  changed = RoomDetails { ..saved, teachers: Teachers { ..saved.teachers, tuesday } }
-  _ = site.director.send(Server.rooms.update(site.room_id, Edit.of(saved, changed)))
-}
-
-fn set_teachers(site: Site, day: Int, count: UsualTeachers) {
-  seen = Seen.of(site.teachers(day))
-  site.director.send(Server.roll.set_teachers(site.room_id, march(day), seen, count))
-}
-
 test "a substitute who is hired for every week is counted once" with scenarios, test_tabs {
   play(() => {
     maple = open_site("Maple", room: RoomDetails { ..ducklings, name: "Twos", max_size: 8 })
@@ -75,10 +61,10 @@ test "a substitute who is hired for every week is counted once" with scenarios, 
     for family in families { family.ask(9) }
     maple.grant(families[0], 9, may_add_teacher: true)
 
-    set_usual_tuesday(maple, 2)
+    maple.change_room(room => { room.teachers.tuesday = 2 })
     expect maple.teachers(9) == 2
     expect maple.open("requests").texts(css(".fit")) == ["Fits now", "Fits with one more teacher"]
-    expect set_usual_tuesday(maple, 1) fails e
+    expect maple.change_room(room => { room.teachers.tuesday = 1 }) fails e
       and e.message.contains("Twos over its limits on Tue, Mar 9")
   })
 }
@@ -87,10 +73,10 @@ test "added teachers fill a rise in the usual number first, and other days follo
     with scenarios {
   play(() => {
     maple = open_site("Maple")
-    for (day, count) in [(9, 2), (10, 2), (16, 4), (23, 0)] { set_teachers(maple, day, count) }
-    set_usual_tuesday(maple, 3)
+    for (day, count) in [(9, 2), (10, 2), (16, 4), (23, 0)] { maple.set_teachers(day, count) }
+    maple.change_room(room => { room.teachers.tuesday = 3 })
     expect [9, 10, 16, 23].map(day => maple.teachers(day)) == [3, 2, 4, 2]
-    set_usual_tuesday(maple, 2)
+    maple.change_room(room => { room.teachers.tuesday = 2 })
     expect [9, 10, 16, 23].map(day => maple.teachers(day)) == [2, 2, 3, 1]
   })
 }
@@ -99,10 +85,10 @@ test "a substitute is counted once on a closed day too, and on what's still toda
     with scenarios {
   play(() => {
     maple = open_site("Maple", zone: "America/Chicago")
-    for day in [2, 9] { set_teachers(maple, day, 2) }
+    for day in [2, 9] { maple.set_teachers(day, 2) }
     maple.director.send(Server.closures.close(maple.id, march(9), "Snow"))
     wait(40h)  // It's Wednesday in UTC, and still Tuesday in Chicago.
-    set_usual_tuesday(maple, 2)
+    maple.change_room(room => { room.teachers.tuesday = 2 })
     maple.director.send(Server.closures.reopen(maple.id, march(9)))
     expect (maple.teachers(2), maple.teachers(9)) == (2, 2)
   })

@@ -14,14 +14,8 @@ pub fn mails(since: Checkpoint, name: Str) -> List<Text> {
   since.outgoing_calls("MAIL {name}@example.com").map(mail => mail.body)
 }
 
-// The site has only this child. The director confirms more dates than they need to.
-fn change(site: Site, family: Family, make_edit: fn(edit ChildDetails)) {
-  saved = site.director.send(Server.children.list(site.id))[0].details
-  var changed = copy saved
-  make_edit(edit changed)
-  confirmed = [9, 16].map(march)
-  _ = site.director.send(Server.children.update(family.id, Edit.of(saved, changed), confirmed))
-}
+// The director confirms more dates than they need to, and a mail only lists those that were undone.
+const too_many: List<Int> = [9, 16]
 
 test "each parent who is listed and has an account is mailed new regular days, once"
     with scenarios {
@@ -29,10 +23,10 @@ test "each parent who is listed and has an account is mailed new regular days, o
     maple = open_site("Maple")
     (kit, _) = (maple.family("Kit", [:monday]), joined("lee"))
     (second, since) = (each("kit", "lee", "stranger"), checkpoint())
-    change(maple, kit, child => {
+    maple.change(kit, child => {
       child.second_email = Email.read("{second}@example.com")
       child.weekdays = []
-    })
+    }, confirmed: too_many)
 
     [mail] = mails(since, "kit") else panic("one mail should have gone")
     expect mail.lines()[0] == "Your child's regular days at Maple were changed to: none."
@@ -50,8 +44,11 @@ test "nobody is mailed about an enrollment, a new room, or the same days in anot
     kit = Family { parent, id: maple.enroll("Kit", [:monday, :friday]) }
     kit.ask(9)
     room_id = maple.director.send(Server.rooms.add(maple.id, ducklings))
-    change(maple, kit, child => { child.room_id = room_id })
-    change(maple, kit, child => { child.weekdays = [:friday, :monday, :friday] })
+    maple.change(kit, child => { child.room_id = room_id }, confirmed: too_many)
+    maple.change(kit, child => {
+      child.weekdays = [:friday, :monday, :friday]
+    }, confirmed: too_many)
+
     expect mails(since, "kit").is_empty()
   })
 }
@@ -61,12 +58,15 @@ test "a mail that's held up keeps its dates, gives the latest days, and skips a 
   play(() => {
     maple = open_site("Maple")
     (kit, _) = (maple.family("Kit", [:monday]), joined("lee"))
-    change(maple, kit, child => { child.second_email = Email.read("lee@example.com") })
+    maple.change(kit, child => {
+      child.second_email = Email.read("lee@example.com")
+    }, confirmed: too_many)
+
     kit.ask(9)
     set_peer("smtp", :down)
-    change(maple, kit, child => { child.weekdays = [:monday, :tuesday] })
-    change(maple, kit, child => { child.weekdays = [:monday] })
-    change(maple, kit, child => { child.second_email = none })
+    maple.change(kit, child => { child.weekdays = [:monday, :tuesday] }, confirmed: too_many)
+    maple.change(kit, child => { child.weekdays = [:monday] }, confirmed: too_many)
+    maple.change(kit, child => { child.second_email = none }, confirmed: too_many)
     kill()
     start([])
     wait(1m)
