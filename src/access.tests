@@ -103,10 +103,10 @@ fn use_sister(site: Site, family: Family, name: Str, room: RoomDetails) {
     admin.send(Server.centers.list()).first_where(it => it.id == site.id) else panic("not listed")
   annex_id =
     admin.send(Server.centers.add(centers.Details { ..listed.details, name: "Annex of {name}" }))
-  room_id = site.director.send(Server.rooms.add(annex_id, room))
-  family.parent.send(Server.requests.ask(family.id, march(9), "A note from {name}", room_id))
+  annex = Site { ..site, id: annex_id }.add_room(room)
+  family.ask_at(annex, 9, note: "A note from {name}")
   for day in [10, 11] { family.ask(day) }
-  family.parent.send(Server.requests.move(family.id, march(10), room_id))
+  family.move_to(annex, 10)
 }
 
 fn use_requests(site: Site, family: Family, name: Str) {
@@ -119,7 +119,7 @@ fn use_requests(site: Site, family: Family, name: Str) {
   // The parent is only made to try a call that works once if they send nothing after it.
   on_desk = Family { ..family, parent: site.director }
   for day in [2, 3] { site.grant(on_desk, day) }
-  site.director.send(Server.answers.cancel(site.seen(on_desk, 3), "A reply to {name}"))
+  site.cancel(on_desk, 3, reply: "A reply to {name}")
   site.decline(on_desk, 4, reply: "A reply to {name}")
 }
 
@@ -206,7 +206,7 @@ test "a parent can't tell which family was granted or declined, or what the dire
     )
     for family in neighbors {
       family.ask(3)
-      family.parent.send(Server.requests.move(family.id, march(3), river.room_id))
+      family.move_to(river, 3)
       pry(family.parent, ava.id, toddler("Ava", maple.room_id, []), river.room_id)
     }
   })
@@ -256,9 +256,7 @@ test "a sister center's director can't tell a visitor's calendar, dates, other n
   two_worlds.run(play, worlds => {
     (maple, river) = (open_site("Maple"), open_site("River"))
     cal = maple.family("Cal")
-    for day in [9, 10, 11] {
-      cal.parent.send(Server.requests.ask(cal.id, march(day), "For River", river.room_id))
-    }
+    for day in [9, 10, 11] { cal.ask_at(river, day, note: "For River") }
 
     river.grant(cal, 10)
     cal.withdraw(11)

@@ -1,16 +1,11 @@
 import calls { Seen }
-import server/scenarios {
-  Checkpoint, TestClient, checkpoint, kill, last_as_reply, set_peer, start, wait,
-}
+import server/scenarios { Checkpoint, checkpoint, kill, last_as_reply, set_peer, start, wait }
 import ./account { signed_in }
 import ./answers
 import ./centers
-import ./closures
-import ./desk
-import ./fixtures { Site, ducklings, open_site }
+import ./fixtures { Site, open_site }
 import ./main { play }
 import ./requests
-import ./rooms
 
 test "a family is mailed each answer, with no name or note in it" with scenarios {
   play(() => {
@@ -33,7 +28,7 @@ test "an address that has no account isn't mailed" with scenarios {
   play(() => {
     maple = open_site("Maple")
     maple.director.send(Server.requests.ask(maple.enroll("Kit"), days.march(2), "They phoned"))
-    (waiting, since) = (maple.director.send(Server.desk.waiting(maple.id)), checkpoint())
+    (waiting, since) = (maple.waiting(), checkpoint())
     _ = maple.director.send(Server.answers.grant(Seen.of(waiting[0].asked), none))
     wait(1m)
     expect since.outgoing_calls("MAIL kit@example.com").is_empty()
@@ -44,13 +39,13 @@ test "a family hears of a canceled day, even if its room is removed before the m
     with scenarios {
   play(() => {
     (kit, river) = (open_site("Maple").family("Kit"), open_site("River"))
-    kit.parent.send(Server.requests.ask(kit.id, days.march(9), "", river.room_id))
+    kit.ask_at(river, 9)
     river.grant(kit, 9)
     wait(1m)
     set_peer("smtp", :down)
     since = checkpoint()
-    river.director.send(Server.answers.cancel(river.seen(kit, 9), "The room is flooded"))
-    river.director.send(Server.rooms.remove(river.room_id, Seen.of(ducklings)))
+    river.cancel(kit, 9, reply: "The room is flooded")
+    river.remove_room()
     wait(1m)
     set_peer("smtp", :ok)
     wait(1h)
@@ -66,16 +61,14 @@ test "whatever the center does while mail is held up, a family gets its last ans
   set_time_limit(3m)
   play(() => {
     (kit, river) = (open_site("Maple").family("Kit"), open_site("River"))
-    kit.parent.send(Server.requests.ask(kit.id, days.march(9), "", river.room_id))
+    kit.ask_at(river, 9)
     (answer, admin) = (Answer.all[each(0..3)], signed_in("admin"))
     set_peer("smtp", :down)
     since = checkpoint()
     if answer is :declined { river.decline(kit, 9) } else { river.grant(kit, 9) }
-    if answer is :canceled {
-      river.director.send(Server.answers.cancel(river.seen(kit, 9), ""))
-    }
+    if answer is :canceled { river.cancel(kit, 9) }
 
-    follow_with(Aftermath.all[each(0..5)], river, admin) catch refusal {
+    follow_with(Aftermath.all[each(0..5)], Site { ..river, director: admin }) catch refusal {
       expect answer is :granted and refusal.kind is :invalid
     }
 
@@ -87,17 +80,17 @@ test "whatever the center does while mail is held up, a family gets its last ans
   })
 }
 
-fn follow_with(aftermath: Aftermath, site: Site, admin: TestClient) {
+fn follow_with(aftermath: Aftermath, site: Site) {
   match aftermath {
     :nothing => {}
     :restart => {
       kill()
       start([])
     }
-    :close_day => admin.send(Server.closures.close(site.id, days.march(9), "Repairs"))
+    :close_day => site.close(9)
     :remove_room | :remove_center => {
-      admin.send(Server.rooms.remove(site.room_id, Seen.of(ducklings)))
-      if aftermath is :remove_center { admin.send(Server.centers.remove(site.id)) }
+      site.remove_room()
+      if aftermath is :remove_center { site.director.send(Server.centers.remove(site.id)) }
     }
   }
 }

@@ -1,10 +1,9 @@
 import test_tabs { css }
 import server/scenarios
 import ./account { signed_in }
-import ./fixtures { ducklings, open_site }
+import ./fixtures { open_site }
 import ./main { play }
 import ./people { invited }
-import ./rooms
 
 test "an admin adds a center, and later appoints its director" with scenarios, test_tabs {
   play(() => {
@@ -57,7 +56,7 @@ test "a center can only be removed once it has no rooms" with scenarios, test_ta
     (admin, maple) = (signed_in("admin"), open_site("Maple"))
     expect admin.send(Server.centers.remove(maple.id)) fails e
       and e.message == "Remove its rooms first."
-    maple.director.send(Server.rooms.remove(maple.room_id, calls.Seen.of(ducklings)))
+    maple.remove_room()
     admin.open_tab("/centers").click("Remove Maple")
     expect admin.send(Server.centers.list()).is_empty()
   })

@@ -3,7 +3,6 @@ import server/scenarios
 import ../share/days { march }
 import ./fixtures { captions, open_site }
 import ./main { play }
-import ./requests
 
 test "nobody can ask for a day while the center is closed on it" with scenarios, test_tabs {
   play(() => {
@@ -39,12 +38,11 @@ test "a closure affects only its own center" with scenarios {
   play(() => {
     (maple, river) = (open_site("Maple"), open_site("River"))
     cal = maple.family("Cal")
-    river.director.send(Server.closures.close(river.id, march(2), "Repairs"))
-    expect cal.parent.send(Server.requests.ask(cal.id, march(2), "", river.room_id)) fails e
-      and e.message.contains("no longer has space")
+    river.close(2)
+    expect cal.ask_at(river, 2) fails e and e.message.contains("no longer has space")
 
-    cal.parent.send(Server.requests.ask(cal.id, march(3), "", river.room_id))
-    maple.director.send(Server.closures.close(maple.id, march(3), "Snow"))
+    cal.ask_at(river, 3)
+    maple.close(3)
     river.grant(cal, 3)
     expect cal.day(3).plan is :granted
   })

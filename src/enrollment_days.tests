@@ -6,7 +6,6 @@ import ./account { joined }
 import ./children { ChildDetails }
 import ./fixtures { Family, Maple, captions, open_site, toddler }
 import ./main { play }
-import ./requests
 
 test "a starter counts from their first day, which can't move onto a granted one"
     with scenarios, test_tabs {
@@ -97,8 +96,7 @@ test "a last day ends a visit that's over at home, and not yet at the sister cen
 
     // Dot's request is over, so it stays, but it can't be taken to where the day isn't.
     maple.change(dot, child => { child.last_day = march(1) })
-    expect dot.parent.send(Server.requests.move(dot.id, march(2), river.room_id)) fails e
-      and e.message == "They aren't enrolled on that day."
+    expect dot.move_to(river, 2) fails e and e.message == "They aren't enrolled on that day."
   })
 }
 

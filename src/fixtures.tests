@@ -13,6 +13,7 @@ import ./calendar
 import ./centers
 import ./children { ChangeDetails, ChildDetails, ListedChild }
 import ./closures
+import ./desk
 import ./people { invited }
 import ./records { RoomDetails }
 import ./requests
@@ -83,11 +84,7 @@ pub fn room_for_two(name: Str) -> RoomDetails { RoomDetails { ..ducklings, name,
 
 pub fn Maple.new() -> Maple {
   ones = open_site("Maple", room: room_for_two("Ones"))
-  twos = Site {
-    ..ones,
-    room_id: ones.director.send(Server.rooms.add(ones.id, room_for_two("Twos"))),
-  }
-
+  twos = ones.add_room(room_for_two("Twos"))
   river = open_site("River", room: room_for_two("Otters"))
   Maple { ones, twos, river, ava: twos.family("Ava", Weekday.all), cal: twos.family("Cal") }
 }
@@ -127,6 +124,11 @@ pub fn change_center(name: Str, make_edit: fn(edit centers.Details)) {
   _ = admin.send(Server.centers.update(saved.id, Edit.of(saved.details, changed)))
 }
 
+// Returns the same center, with the new room as its room.
+pub fn Site.add_room(self, details: RoomDetails) -> Site {
+  Site { ..self, room_id: @director.send(Server.rooms.add(@id, details)) }
+}
+
 fn Site.room(self) -> rooms.ListedRoom {
   all_rooms = @director.send(Server.rooms.list(@id))
   all_rooms.first_where(room => room.id == @room_id) else panic("that room has been removed")
@@ -151,9 +153,11 @@ pub fn Site.set_teachers(self, day: Int, count: UsualTeachers) {
   @director.send(Server.roll.set_teachers(@room_id, march(day), Seen.of(@teachers(day)), count))
 }
 
-pub fn Site.count(self, day: Int) -> Int {
-  @director.send(Server.roll.of_room(@room_id, march(day))).cell.occupancy.children
+pub fn Site.roll(self, day: Int) -> roll.Roll {
+  @director.send(Server.roll.of_room(@room_id, march(day)))
 }
+
+pub fn Site.count(self, day: Int) -> Int { @roll(day).cell.occupancy.children }
 
 pub fn Site.close(self, day: Int) {
   @director.send(Server.closures.close(@id, march(day), "Training"))
@@ -161,8 +165,12 @@ pub fn Site.close(self, day: Int) {
 
 pub fn Site.reopen(self, day: Int) { @director.send(Server.closures.reopen(@id, march(day))) }
 
-pub fn Family.ask_at(self, site: Site, day: Int) {
-  @parent.send(Server.requests.ask(@id, march(day), "", site.room_id))
+pub fn Family.ask_at(self, site: Site, day: Int, note: Str = "") {
+  @parent.send(Server.requests.ask(@id, march(day), note, site.room_id))
+}
+
+pub fn Family.move_to(self, site: Site, day: Int) {
+  @parent.send(Server.requests.move(@id, march(day), site.room_id))
 }
 
 pub fn Family.give_up(self, day: Int) { @parent.send(Server.absences.give_up(@id, march(day))) }
@@ -203,13 +211,17 @@ pub fn Site.grant(self, family: Family, day: Int, may_add_teacher: Bool = false)
   _ = @director.send(Server.answers.grant(@seen(family, day), teachers))
 }
 
-pub fn Site.teachers(self, day: Int) -> Int {
-  @director.send(Server.roll.of_room(@room_id, march(day))).cell.occupancy.teachers
-}
+pub fn Site.teachers(self, day: Int) -> Int { @roll(day).cell.occupancy.teachers }
 
 pub fn Site.decline(self, family: Family, day: Int, reply: Str = "") {
   @director.send(Server.answers.decline(@seen(family, day), reply))
 }
+
+pub fn Site.cancel(self, family: Family, day: Int, reply: Str = "") {
+  @director.send(Server.answers.cancel(@seen(family, day), reply))
+}
+
+pub fn Site.waiting(self) -> List<desk.Waiting> { @director.send(Server.desk.waiting(@id)) }
 
 // What a child's calendar says on these days of March.
 pub fn captions(tab: BrowserTab, wanted: [Int]) -> List<Text> {

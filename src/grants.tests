@@ -1,16 +1,10 @@
-import calls { Edit, Seen }
+import calls { Seen }
 import server/scenarios { wait }
-import ../share/days { Weekday, march }
 import ../share/teachers { Teachers }
 import ./fixtures { Family, Site, change_center, ducklings, full_on_tuesdays, open_site, toddler }
 import ./main { play }
 import ./records { RoomDetails }
-import ./rooms
 import ./children
-import ./answers
-import ./closures
-import ./requests
-import ./roll
 
 // Cal has the place that Ava gave up on March 2. Returns Maple, and Ava's and Cal's families.
 fn with_grant() -> (Site, Family, Family) {
@@ -32,7 +26,7 @@ test "a room can't shrink under a grant until that's canceled" with scenarios {
     )
     expect maple.change_room(room => { room = smaller }) fails e
       and e.message.contains("Ducklings over its limits on Tue, Mar 2")
-    maple.director.send(Server.answers.cancel(maple.seen(cal, 2), ""))
+    maple.cancel(cal, 2)
     maple.change_room(room => { room = smaller })
   })
 }
@@ -71,18 +65,18 @@ test "a new regular day doesn't end a visit on a date when the child's own cente
     (maple, river) = (open_site("Maple"), open_site("River"))
     cal = maple.family("Cal")
     for day in [9, 16] {
-      cal.parent.send(Server.requests.ask(cal.id, march(day), "", river.room_id))
+      cal.ask_at(river, day)
       river.grant(cal, day)
     }
 
-    maple.director.send(Server.closures.close(maple.id, march(9), "Staff training"))
+    maple.close(9)
     maple.change(cal, child => { child.weekdays = [:tuesday] }, confirmed: [16])
     expect (cal.day(9).plan, cal.day(16).plan) == (:granted, :regular)
 
     // If Maple opens after all, they're still only expected at River.
-    maple.director.send(Server.closures.reopen(maple.id, march(9)))
+    maple.reopen(9)
     expect cal.day(9).plan is :granted
-    expect maple.director.send(Server.roll.of_room(maple.room_id, march(9))).regulars.is_empty()
+    expect maple.roll(9).regulars.is_empty()
   })
 }
 
@@ -90,13 +84,12 @@ test "a child who changes rooms takes their grant along, if it fits" with scenar
   play(() => {
     (maple, ava, cal) = with_grant()
     unstaffed = RoomDetails { ..ducklings, name: "Attic", teachers: Teachers.every_day(0) }
-    attic = maple.director.send(Server.rooms.add(maple.id, unstaffed))
-    expect maple.change(cal, child => { child.room_id = attic }) fails e
+    attic = maple.add_room(unstaffed)
+    expect maple.change(cal, child => { child.room_id = attic.room_id }) fails e
       and e.message.contains("Attic over its limits")
 
-    owls =
-      maple.director.send(Server.rooms.add(maple.id, RoomDetails { ..ducklings, name: "Owls" }))
-    maple.change(cal, child => { child.room_id = owls })
+    owls = maple.add_room(RoomDetails { ..ducklings, name: "Owls" })
+    maple.change(cal, child => { child.room_id = owls.room_id })
     expect cal.request(2).room == "Owls" and cal.day(2).plan is :granted
     ava.take_back(2)
   })

@@ -3,19 +3,15 @@
 import calls { Edit, Seen }
 import time { Date }
 import server/scenarios { wait }
-import ../share/days { Weekday, march }
+import ../share/days { march }
 import ../share/teachers { Teachers }
-import ./answers
 import ./children { ChildDetails }
-import ./closures
-import ./desk
 import ./fixtures { Family, Site, open_site, toddler }
 import ./main { play }
 import ./plain_chain {
   Chain, Change, Dating, Enrollment, FewTeachers, Kid, Listed, Move, Place, dates, weekday_of,
 }
 import ./records { RoomDetails }
-import ./requests
 import ./roll
 import ./rooms
 
@@ -105,9 +101,7 @@ test "ranges are given up and taken back as a plain model does" (rounds: [RangeR
 
     // These are the other Tuesdays and Wednesdays that a range can reach, which the model lacks.
     for site in [game.home(:ava), game.home(:eli)] {
-      for day in [3, 16, 17] {
-        site.director.send(Server.closures.close(site.id, march(day), "Snow"))
-      }
+      for day in [3, 16, 17] { site.close(day) }
     }
 
     for number, round in rounds {
@@ -130,7 +124,7 @@ fn Game.new() -> Game {
   model = Chain {}
   details = Place.all.map(place => room_details(model, place))
   maple = open_site("Maple", room: details[0])
-  owls = Site { ..maple, room_id: maple.director.send(Server.rooms.add(maple.id, details[1])) }
+  owls = maple.add_room(details[1])
   sites: List<Site> = [maple, owls, open_site("River", room: details[2])]
   child_ids = Kid.all.map(
     kid => sites[Int(model.home(kid))].enroll(kid.title, model.enrollment(kid).present.weekdays)
@@ -229,7 +223,7 @@ fn Game.send_move(self, move: Move, kid: Kid, day: Int) fails calls.CallError {
       site.grant(family, day, may_add_teacher: true)
     }
     :decline => site.decline(family, day)
-    :cancel => site.director.send(Server.answers.cancel(site.seen(family, day), ""))
+    :cancel => site.cancel(family, day)
     :set_teachers(count) => @send_teachers(@model.room(kid, day), day, count)
   }
 }
@@ -266,15 +260,15 @@ fn Game.send_change(edit self, change: Change, kid: Kid, day: Int) fails calls.C
 
   // If no sister center has space, this tries one that should refuse.
   sister = @model.sister(kid, day) else @model.abroad(kid)
-  sister_id = @sites[Int(sister)].room_id
+  sister_site = @sites[Int(sister)]
   match change {
     :ask_sister | :visit_and_grant => {
-      family.parent.send(Server.requests.ask(family.id, march(day), "", sister_id))
+      family.ask_at(sister_site, day)
       if change is :visit_and_grant { @send_move(:grant(true), kid, day) }
     }
     :ask_and_move | :move_request => {
       if change is :ask_and_move { family.ask(day) }
-      family.parent.send(Server.requests.move(family.id, march(day), sister_id))
+      family.move_to(sister_site, day)
     }
     :visit_and_lose_teachers => {
       @send_change(:ask_sister, kid, day)
@@ -282,7 +276,7 @@ fn Game.send_change(edit self, change: Change, kid: Kid, day: Int) fails calls.C
     }
     :move_home | :visit_and_move_home => {
       if change is :visit_and_move_home { @send_change(:ask_sister, kid, day) }
-      family.parent.send(Server.requests.move(family.id, march(day), home.room_id))
+      family.move_to(home, day)
     }
     :change_room => @send_enrollment(kid, @model.moved(kid), [])
     :toggle_weekday => {
@@ -305,9 +299,9 @@ fn Game.send_change(edit self, change: Change, kid: Kid, day: Int) fails calls.C
       })
     }
     :toggle_closure => if @model.closed.has((place.center, day)) {
-      home.director.send(Server.closures.reopen(home.id, march(day)))
+      home.reopen(day)
     } else {
-      home.director.send(Server.closures.close(home.id, march(day), "Snow"))
+      home.close(day)
     }
   }
 }
@@ -351,8 +345,7 @@ fn Game.compare(self, kid: Kid, wanted: [Int]) {
 }
 
 fn Game.compare_desk(self, place: Place) {
-  site = @sites[Int(place)]
-  shown = site.director.send(Server.desk.waiting(site.id))
+  shown = @sites[Int(place)].waiting()
   waiting = @model.requests.filter(it => it.place.center == place.center and not it.is_granted)
   expect shown.map(it => "{it.name} {it.asked.day.day} {it.room}")
     == waiting.map(it => "{it.kid.title} {it.day} {it.place.name}")
@@ -386,8 +379,7 @@ fn Game.offered(self, kid: Kid, day: Int) -> List<Text> {
 }
 
 fn Game.compare_roll(self, place: Place, day: Int) {
-  site = @sites[Int(place)]
-  shown = site.director.send(Server.roll.of_room(site.room_id, march(day)))
+  shown = @sites[Int(place)].roll(day)
   expect shown.cell.occupancy.children == @model.children(place, day)
   expect shown.cell.occupancy.teachers == @model.teachers(place, day)
   expect shown.regulars.map(it => it.name) == titles(@model.regulars(place, day))

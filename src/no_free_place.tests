@@ -3,7 +3,7 @@ import test_tabs { css }
 import server/scenarios
 import ../share/days { Weekday, march }
 import ./calendar { Day }
-import ./fixtures { Maple, Site, captions, room_for_two }
+import ./fixtures { Maple, captions }
 import ./main { play }
 import ./ranges { with_full_twos }
 import ./several_days { send, take_back }

@@ -1,5 +1,5 @@
 // Changes of room and regular days that are entered ahead of their dates.
-import calls { Edit, Seen }
+import calls { Edit }
 import tasks
 import time { Date }
 import server/scenarios { checkpoint, kill, start, wait }
@@ -8,11 +8,8 @@ import ./account { signed_in }
 import ./answers
 import ./calendar
 import ./children { ChangeDetails, ChildDetails }
-import ./fixtures { Maple, Site, open_site, room_for_two }
+import ./fixtures { Maple, open_site, room_for_two }
 import ./main { play }
-import ./requests
-import ./roll
-import ./rooms
 import ./schedule_mail { mails }
 
 test "a request at home goes to that date's room, and keeps its age in line" with scenarios {
@@ -45,8 +42,7 @@ test "a plan can't overfill a granted day, and a day that was given up stays so"
     ones.plan(dot, [twos.from(15, [:tuesday])])
     expect (ones.count(16), dot.day(16).plan) == (0, :given_away)
     expect dot.take_back(16) fails e and e.message.contains("no free place")
-    away =
-      [ones, twos].map(it => it.director.send(Server.roll.of_room(it.room_id, march(16))).away.size)
+    away = [ones, twos].map(it => it.roll(16).away.size)
     expect away == [0, 1]
 
     ones.plan(dot, [])
@@ -79,7 +75,7 @@ test "a visitor is offered the way home to that date's room" with scenarios {
     for name in ["Eli", "Fay"] { _ = river.enroll(name, [:tuesday]) }
     ones.plan(dot, [twos.from(15, [])])
     expect dot.day(16).sisters.map(it => it.room) == ["Twos"]
-    expect dot.parent.send(Server.requests.move(dot.id, march(16), ones.room_id)) fails _
+    expect dot.move_to(ones, 16) fails _
     cal.ask(16)
     expect dot.day(16).sisters.is_empty()
   })
@@ -193,10 +189,7 @@ test "a change comes at midnight at the center, and a form from before then can'
     with scenarios {
   play(() => {
     ones = open_site("Maple", zone: "America/Chicago")
-    twos = Site {
-      ..ones,
-      room_id: ones.director.send(Server.rooms.add(ones.id, room_for_two("Twos"))),
-    }
+    twos = ones.add_room(room_for_two("Twos"))
 
     dot = ones.family("Dot", [:monday])
     ones.plan(dot, [twos.from(2, [:friday])])

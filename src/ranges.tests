@@ -9,7 +9,6 @@ import ./calendar
 import ./children { ChildDetails }
 import ./fixtures { Family, Maple, open_site, toddler }
 import ./main { play }
-import ./roll
 import ./schedule_mail { mails }
 
 // Ava and Ben fill Twos every day. Returns Ben's family too.
@@ -179,7 +178,7 @@ test "a closed day with no free place stays given up, and is named" with scenari
     twos.close(12)
     expect ava.take_back_range(8, 12) == taken_back([8, 9, 10, 11], needed: [12])
     twos.reopen(12)
-    roll = twos.director.send(Server.roll.of_room(twos.room_id, march(12)))
+    roll = twos.roll(12)
     expect twos.count(12) == 2 and roll.regulars.map(it => it.name) == ["Ben", "Eli"]
   })
 }

@@ -1,9 +1,8 @@
 import test_tabs { css }
 import server/scenarios { wait }
-import ../share/days { march }
+import ../share/days
 import ./account { joined }
-import ./closures
-import ./fixtures { Site, ducklings, open_site }
+import ./fixtures { ducklings, open_site }
 import ./main { play }
 
 test "a director adds a room, corrects it and removes it" with scenarios, test_tabs {
@@ -86,10 +85,10 @@ test "a substitute is counted once on a closed day too, and on what's still toda
   play(() => {
     maple = open_site("Maple", zone: "America/Chicago")
     for day in [2, 9] { maple.set_teachers(day, 2) }
-    maple.director.send(Server.closures.close(maple.id, march(9), "Snow"))
+    maple.close(9)
     wait(40h)  // It's Wednesday in UTC, and still Tuesday in Chicago.
     maple.change_room(room => { room.teachers.tuesday = 2 })
-    maple.director.send(Server.closures.reopen(maple.id, march(9)))
+    maple.reopen(9)
     expect (maple.teachers(2), maple.teachers(9)) == (2, 2)
   })
 }

@@ -1,12 +1,11 @@
-import calls { Edit, Seen }
+import calls
 import email { Email }
 import server/scenarios { Checkpoint, checkpoint, kill, set_peer, start, wait }
 import ../share/days { march }
 import ./account { joined }
 import ./children { ChildDetails }
-import ./fixtures { Family, Maple, Site, ducklings, open_site, room_for_two, toddler }
+import ./fixtures { Family, Maple, ducklings, open_site, toddler }
 import ./main { play }
-import ./rooms
 
 // The text of each mail that has gone to this parent, once there has been time to send it.
 pub fn mails(since: Checkpoint, name: Str) -> List<Text> {
@@ -43,7 +42,7 @@ test "nobody is mailed about an enrollment, a new room, or the same days in anot
     since = checkpoint()
     kit = Family { parent, id: maple.enroll("Kit", [:monday, :friday]) }
     kit.ask(9)
-    room_id = maple.director.send(Server.rooms.add(maple.id, ducklings))
+    room_id = maple.add_room(ducklings).room_id
     maple.change(kit, child => { child.room_id = room_id }, confirmed: too_many)
     maple.change(kit, child => {
       child.weekdays = [:friday, :monday, :friday]
@@ -127,7 +126,7 @@ test "a mail that's held up gives the latest dates, even if its room has gone" w
     set_peer("smtp", :down)
     twos.plan(cal, [ones.from(15, [:monday])])
     twos.plan(cal, [])
-    ones.director.send(Server.rooms.remove(ones.room_id, Seen.of(room_for_two("Ones"))))
+    ones.remove_room()
     wait(1m)
     since = checkpoint()
     set_peer("smtp", :ok)

@@ -1,4 +1,4 @@
-import calls { Seen }
+import calls
 import test_tabs { css }
 import server/scenarios
 import ../share/days { Weekday, march }
@@ -7,10 +7,8 @@ import ./main { play }
 import ./records { RoomDetails }
 import ./requests
 import ./desk
-import ./rooms
 import ./calendar
 import ./answers
-import ./closures
 
 fn offered(family: Family, day: Int) -> List<Text> {
   family.day(day).sisters.map(sister => sister.center)
@@ -32,8 +30,7 @@ test "a sister center's own children and requests come first" with scenarios {
     _ = river.enroll("Eli", [:tuesday])
     river.family("Fay").ask(2)
     expect offered(cal, 2).is_empty() and offered(cal, 9) == ["River"]
-    expect cal.parent.send(Server.requests.ask(cal.id, march(2), "", river.room_id)) fails e
-      and e.message.contains("no longer has space")
+    expect cal.ask_at(river, 2) fails e and e.message.contains("no longer has space")
   })
 }
 
@@ -50,7 +47,7 @@ test "a parent moves a request to a sister center, whose director grants it"
     home.click("Tue, Mar 2")
     expect home.has_text(css(".offer"), "Your note goes with the request.")
     home.click("Move the request to River")
-    expect maple.director.send(Server.desk.waiting(maple.id)).is_empty()
+    expect maple.waiting().is_empty()
 
     tab = river.open("requests")
     expect tab.is_visible("From Maple") and tab.is_visible("“Jury duty”")
@@ -77,19 +74,17 @@ test "a request isn't moved by a stranger, or once it has been granted" with sce
     }
 
     maple.grant(cal, 2, may_add_teacher: true)
-    expect cal.parent.send(Server.requests.move(cal.id, march(2), river.room_id)) fails e
-      and e.message.contains("isn't waiting any more")
+    expect cal.move_to(river, 2) fails e and e.message.contains("isn't waiting any more")
   })
 }
 
 test "a room isn't removed from under a visitor" with scenarios {
   play(() => {
     (cal, river) = (open_site("Maple").family("Cal"), open_site("River"))
-    cal.parent.send(Server.requests.ask(cal.id, march(2), "", river.room_id))
-    removing = Server.rooms.remove(river.room_id, Seen.of(ducklings))
-    expect river.director.send(removing) fails e and e.message.contains("Decline or cancel")
+    cal.ask_at(river, 2)
+    expect river.remove_room() fails e and e.message.contains("Decline or cancel")
     river.decline(cal, 2)
-    river.director.send(removing)
+    river.remove_room()
     expect cal.day(2).request is none
   })
 }
@@ -114,7 +109,7 @@ fn stranded_visitor() -> (Site, Site, Family, Family) {
   maple = open_site("Maple", room: RoomDetails { ..ducklings, until_months: 18, max_size: 2 })
   (river, ava, cal) = (open_site("River"), maple.family("Ava", Weekday.all), maple.family("Cal"))
   _ = maple.enroll("Ben", Weekday.all)
-  cal.parent.send(Server.requests.ask(cal.id, march(9), "", river.room_id))
+  cal.ask_at(river, 9)
   for name in ["Eli", "Fay"] { _ = river.enroll(name, Weekday.all) }
   (maple, river, ava, cal)
 }
@@ -134,9 +129,8 @@ test "a visitor whose request doesn't fit is told of a place at home, and moves 
     home.click("Tue, Mar 9")
     expect not home.screen().contains("Your note")
     home.click("Move the request to Maple")
-    expect river.director.send(Server.desk.waiting(river.id)).is_empty()
-    expect maple.director.send(Server.desk.waiting(maple.id)).map(it => (it.name, it.fit))
-      == [("Cal", :fits)]
+    expect river.waiting().is_empty()
+    expect maple.waiting().map(it => (it.name, it.fit)) == [("Cal", :fits)]
   })
 }
 
@@ -157,12 +151,9 @@ test "a visitor isn't offered a place at home that's asked for, or on a day when
     is_closed = each(false, true)
     if not is_closed { maple.family("Dot").ask(9) }
     ava.give_up(9)
-    if is_closed {
-      maple.director.send(Server.closures.close(maple.id, march(9), "Snow"))
-    }
+    if is_closed { maple.close(9) }
 
     expect offered(cal, 9).is_empty()
-    expect cal.parent.send(Server.requests.move(cal.id, march(9), maple.room_id)) fails e
-      and e.message.contains("no longer has space")
+    expect cal.move_to(maple, 9) fails e and e.message.contains("no longer has space")
   })
 }

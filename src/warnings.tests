@@ -1,7 +1,6 @@
 import test_tabs { css }
 import server/scenarios { wait }
 import ../share/days { Weekday, march }
-import ./closures
 import ./fixtures { Family, Maple, Site, full_on_tuesdays }
 import ./main { play }
 import ./plans { add_change, open_editor }
@@ -69,7 +68,7 @@ test "the first day that's over is an open one within 26 weeks, on which that ch
     dot = twos.family("Dot", [:monday, :tuesday])
     expect first_day_over(twos, dot) == march(1) and first_day_over(twos, cal) is none
     dot.give_up(1)
-    twos.director.send(Server.closures.close(twos.id, march(2), "Snow"))
+    twos.close(2)
     _ = twos.enroll("Eli", [:monday])
     expect first_day_over(twos, dot) == march(8)
 
