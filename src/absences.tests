@@ -1,8 +1,9 @@
 import test_tabs { css }
 import server/scenarios { wait }
 import ../share/days { march }
-import ./fixtures { captions, open_site }
+import ./fixtures { open_site }
 import ./main { play }
+import ./page_steps { captions }
 import ./calendar
 
 test "a parent gives up a day, and takes it back" with scenarios, test_tabs {

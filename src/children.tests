@@ -3,6 +3,7 @@ import server/scenarios
 import ./account { signed_in }
 import ./fixtures { open_site, toddler }
 import ./main { play }
+import ./page_steps { open_editor }
 
 test "a director enrolls a child, changes their days and unenrolls them" with scenarios, test_tabs {
   play(() => {
@@ -20,8 +21,7 @@ test "a director enrolls a child, changes their days and unenrolls them" with sc
     expect tab.texts(css("tbody tr > *"))[..5]
       == ["Mia", "23 mo", "Ducklings", "Mon, Fri", "ann@example.com Not joined"]
 
-    tab.click("Change Mia")
-    tab.click("Edit")
+    open_editor(tab, "Mia")
     for day in ["Fri", "Wed"] { tab.click(day) }
     tab.click("Save")
     expect tab.is_visible("Mon, Wed")

@@ -1,8 +1,9 @@
 import test_tabs
 import server/scenarios
 import ../share/days { march }
-import ./fixtures { captions, open_site }
+import ./fixtures { open_site }
 import ./main { play }
+import ./page_steps { captions }
 
 test "nobody can ask for a day while the center is closed on it" with scenarios, test_tabs {
   play(() => {

@@ -3,8 +3,9 @@ import test_tabs { css }
 import server/scenarios { becomes_true, wait }
 import ../share/days { march }
 import ./account { signed_in }
-import ./fixtures { captions, ducklings, full_on_tuesdays, open_site }
+import ./fixtures { ducklings, full_on_tuesdays, open_site }
 import ./main { play }
+import ./page_steps { captions }
 import ./records { RoomDetails }
 import ./roll
 

@@ -4,8 +4,9 @@ import server/scenarios { wait }
 import ../share/days { Weekday, march }
 import ./account { joined }
 import ./children { ChildDetails }
-import ./fixtures { Family, Maple, captions, open_site, toddler }
+import ./fixtures { Family, Maple, open_site, toddler }
 import ./main { play }
+import ./page_steps { captions }
 
 test "a starter counts from their first day, which can't move onto a granted one"
     with scenarios, test_tabs {

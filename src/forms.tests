@@ -2,9 +2,9 @@
 import test_tabs { BrowserTab, css }
 import server/scenarios { wait }
 import ./account { signed_in }
-import ./fixtures { Maple, in_chromium }
+import ./fixtures { Maple }
 import ./main { play }
-import ./plans { add_change, open_editor }
+import ./page_steps { add_change, in_chromium, open_editor }
 
 type Form =
   | ask

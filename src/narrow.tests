@@ -3,9 +3,8 @@ import calls { Edit }
 import test_tabs { BrowserTab, css }
 import server/scenarios
 import ./account { signed_in }
-import ./fixtures { Maple, change_center }
+import ./fixtures { Maple, change_center, with_full_twos }
 import ./main { play }
-import ./ranges { with_full_twos }
 import ./sample
 
 const long_name = "Little Sunshine Early Learning Center"

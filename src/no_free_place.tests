@@ -3,10 +3,9 @@ import test_tabs { css }
 import server/scenarios
 import ../share/days { Weekday, march }
 import ./calendar { Day }
-import ./fixtures { Maple, captions }
+import ./fixtures { Maple, with_full_twos }
 import ./main { play }
-import ./ranges { with_full_twos }
-import ./several_days { send, take_back }
+import ./page_steps { captions, send_range, take_back_button }
 
 const refusal = "The room has no free place that day, so it can't be taken back."
 
@@ -19,7 +18,7 @@ test "a child who is alone in their room isn't told that another child needs the
     ones.set_teachers(9, 0)
     expect dot.take_back(9) fails e and e.message == refusal
     tab = dot.parent.open_tab("/")
-    send(tab, take_back, "03-08", "03-12")
+    send_range(tab, take_back_button, "03-08", "03-12")
     expect tab.is_visible("Nothing changed.")
     expect tab.texts(css(".alert")) == ["Not taken back (the room has no free place): Tue, Mar 9."]
     expect captions(tab, [9]) == ["Room has no free place"]
@@ -71,7 +70,7 @@ test "whatever has taken the place, the family is told just that there's none"
     expect ava.take_back(9) fails e and e.message == refusal
 
     tab = ava.parent.open_tab("/")
-    send(tab, take_back, "03-08", "03-12")
+    send_range(tab, take_back_button, "03-08", "03-12")
     expect tab.texts(css(".outcome"))
       == ["Not taken back (the room has no free place): Tue, Mar 9. Nothing changed."]
     expect captions(tab, [9]) == ["Room has no free place"]

@@ -8,9 +8,8 @@ import ./account { signed_in }
 import ./answers
 import ./calendar
 import ./children { ChangeDetails, ChildDetails }
-import ./fixtures { Maple, open_site, room_for_two }
+import ./fixtures { Maple, mails, open_site, room_for_two }
 import ./main { play }
-import ./schedule_mail { mails }
 
 test "a request at home goes to that date's room, and keeps its age in line" with scenarios {
   play(() => {

@@ -3,22 +3,9 @@ import test_tabs { BrowserTab, css }
 import server/scenarios { wait }
 import ../share/days { Weekday, march }
 import ./account { signed_in }
-import ./fixtures { Maple, captions, open_site, room_for_two }
+import ./fixtures { Maple, open_site, room_for_two }
 import ./main { play }
-
-pub fn open_editor(tab: BrowserTab, name: Str) {
-  tab.click("Change {name}")
-  tab.click("Edit")
-}
-
-// Adds a planned change to the form, and toggles these weekdays in it.
-pub fn add_change(tab: BrowserTab, date: Str, room: Str, toggled: [Weekday]) {
-  tab.click("Plan a change")
-  row = "[aria-label='Planned change {tab.count(css(".planned-change"))}']"
-  tab.type(css("{row} [type=date]"), date)
-  tab.type(css("{row} select"), room)
-  for weekday in toggled { tab.click(css("{row} [value={weekday.name}]")) }
-}
+import ./page_steps { add_change, captions, open_editor }
 
 fn shown(tab: BrowserTab) -> List<Text> { tab.texts(css(".plans li")) }
 

@@ -2,23 +2,15 @@
 import tasks
 import time { Date }
 import server/scenarios { checkpoint, wait }
-import ../share/days { Weekday, march }
+import ../share/days { march }
 import ./absences { TakenBack }
 import ./answers
 import ./calendar
 import ./children { ChildDetails }
-import ./fixtures { Family, Maple, open_site, toddler }
+import ./fixtures { Family, Maple, mails, open_site, toddler, with_full_twos }
 import ./main { play }
-import ./schedule_mail { mails }
 
-// Ava and Ben fill Twos every day. Returns Ben's family too.
-pub fn with_full_twos() -> (Maple, Family) {
-  maple = Maple()
-  ben = maple.twos.family("Ben", Weekday.all)
-  (maple, ben)
-}
-
-pub const two_weeks: List<Int> = [8, 9, 10, 11, 12, 15, 16, 17, 18, 19]
+const two_weeks: List<Int> = [8, 9, 10, 11, 12, 15, 16, 17, 18, 19]
 
 fn date(month: Int, day: Int) -> Date { Date.of(2027, month, day) else panic("no such date") }
 

@@ -1,8 +1,9 @@
 import test_tabs { css }
 import server/scenarios { wait }
 import ../share/days { march }
-import ./fixtures { captions, full_on_tuesdays, open_site }
+import ./fixtures { full_on_tuesdays, open_site }
 import ./main { play }
+import ./page_steps { captions }
 
 test "a parent asks for an extra day, and withdraws the request" with scenarios, test_tabs {
   play(() => {

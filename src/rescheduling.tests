@@ -5,11 +5,10 @@ import server/scenarios { checkpoint, wait }
 import ../share/days { march }
 import ./absences
 import ./children
-import ./fixtures { Maple, in_chromium, open_site, toddler }
-import ./plans { add_change, open_editor }
+import ./fixtures { Maple, mails, open_site, toddler }
 import ./requests
 import ./main { play }
-import ./schedule_mail { mails }
+import ./page_steps { add_change, in_chromium, open_editor }
 
 // Ticks or clears one of the child's regular days, and presses Save.
 fn toggle(tab: BrowserTab, name: Str, weekday: Str) {
@@ -71,8 +70,7 @@ test "a director is asked again if another day is given up before they say yes"
     [mail] = mails(since, "ava") else panic("one mail should have gone")
     expect mail.contains("changed to: Tuesday.") and mail.contains("Mon, Mar 15; Mon, Mar 22")
 
-    tab.click("Change Ava")
-    tab.click("Edit")
+    open_editor(tab, "Ava")
     tab.type("Name", "Avah")
     tab.click("Save")
     expect tab.is_visible("Avah") and question(tab) == "" and mails(since, "ava").size == 1

@@ -1,6 +1,5 @@
 import test_tabs { css }
 import server/scenarios { wait }
-import ../share/days
 import ./account { joined }
 import ./fixtures { ducklings, open_site }
 import ./main { play }

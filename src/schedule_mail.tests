@@ -1,17 +1,10 @@
-import calls
 import email { Email }
-import server/scenarios { Checkpoint, checkpoint, kill, set_peer, start, wait }
+import server/scenarios { checkpoint, kill, set_peer, start, wait }
 import ../share/days { march }
 import ./account { joined }
 import ./children { ChildDetails }
-import ./fixtures { Family, Maple, ducklings, open_site, toddler }
+import ./fixtures { Family, Maple, ducklings, mails, open_site, toddler }
 import ./main { play }
-
-// The text of each mail that has gone to this parent, once there has been time to send it.
-pub fn mails(since: Checkpoint, name: Str) -> List<Text> {
-  wait(1m)
-  since.outgoing_calls("MAIL {name}@example.com").map(mail => mail.body)
-}
 
 // The director confirms more dates than they need to, and a mail only lists those that were undone.
 const too_many: List<Int> = [9, 16]

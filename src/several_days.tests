@@ -1,23 +1,10 @@
 // The calendar's "Several days", and what it lists afterward.
 import test_tabs { BrowserTab, css }
 import server/scenarios { wait }
-import ./fixtures { Maple, captions, in_chromium }
+import ./fixtures { Maple, with_full_twos }
 import ./main { play }
-import ./ranges { with_full_twos }
-
-pub const give_up = "Give up these days"
-pub const take_back = "Take these days back"
-
-// The dates are like "03-08".
-fn fill_in(tab: BrowserTab, first: Str, last: Str) {
-  tab.click("Several days")
-  tab.type("First date", "2027-{first}")
-  tab.type("Last date", "2027-{last}")
-}
-
-pub fn send(tab: BrowserTab, button: Str, first: Str, last: Str) {
-  fill_in(tab, first, last)
-  tab.click(button)
+import ./page_steps {
+  captions, fill_in_range, give_up_button, in_chromium, send_range, take_back_button,
 }
 
 fn listed(tab: BrowserTab) -> List<Text> { tab.texts(css(".changed li")) }
@@ -30,15 +17,15 @@ test "a parent or their director gives up several days and takes some back"
       "/children/{ava.id}"
     )
     ava.give_up(10)
-    send(tab, give_up, "03-06", "03-11")
+    send_range(tab, give_up_button, "03-06", "03-11")
     expect tab.is_visible("Gave up 3 days:") and tab.count(css("dialog")) == 0
     expect listed(tab) == ["Mon, Mar 8", "Tue, Mar 9", "Thu, Mar 11"]
     expect captions(tab, [5, 8, 11, 12]) == ["Regular day", "Given up", "Given up", "Regular day"]
 
-    send(tab, give_up, "03-06", "03-11")
+    send_range(tab, give_up_button, "03-06", "03-11")
     expect tab.is_visible("Nothing changed.") and listed(tab).is_empty()
 
-    send(tab, take_back, "03-11", "03-11")
+    send_range(tab, take_back_button, "03-11", "03-11")
     expect tab.is_visible("Took back 1 day:") and listed(tab) == ["Thu, Mar 11"]
     expect captions(tab, [10, 11]) == ["Given up", "Regular day"] and tab.count(css(".alert")) == 0
 
@@ -62,9 +49,9 @@ test "the days that couldn't be taken back are named apart, with the reason"
       "Not taken back (already asked for as an extra day): Wed, Mar 10.",
     ]
 
-    send(tab, take_back, "03-08", "03-12")
+    send_range(tab, take_back_button, "03-08", "03-12")
     expect listed(tab) == ["Mon, Mar 8", "Thu, Mar 11"] and tab.texts(css(".alert")) == reasons
-    send(tab, take_back, "03-08", "03-12")
+    send_range(tab, take_back_button, "03-08", "03-12")
     expect tab.is_visible("Nothing changed.") and tab.texts(css(".alert")) == reasons
     tab.click("Dismiss these dates")
     expect tab.count(css(".outcome")) == 0
@@ -75,14 +62,14 @@ test "a range that's refused stays in its form, with the reason and no earlier l
     with scenarios, test_tabs {
   play(() => {
     tab = Maple().ava.parent.open_tab("/")
-    send(tab, give_up, "03-02", "03-02")
+    send_range(tab, give_up_button, "03-02", "03-02")
     (first, last, reason) = each(
       ("03-12", "03-08", "The last date can't be before the first."),
       ("02-26", "03-05", "The first date has already passed."),
       ("08-23", "08-31", "The last date can't be more than 26 weeks ahead."),
     )
 
-    send(tab, each(give_up, take_back), first, last)
+    send_range(tab, each(give_up_button, take_back_button), first, last)
     expect tab.is_visible(reason) and tab.value("Last date") == "2027-{last}"
     expect tab.count(css(".outcome")) == 0
   })
@@ -92,9 +79,9 @@ test "Enter doesn't choose between giving up and taking back" with scenarios, te
   play(() => {
     ava = Maple().ava
     tab = ava.parent.open_tab("/")
-    fill_in(tab, "03-08", "03-12")
+    fill_in_range(tab, "03-08", "03-12")
     tab.press_in("Last date", "enter")
-    expect tab.is_visible(give_up) and ava.day(8).plan is :regular
+    expect tab.is_visible(give_up_button) and ava.day(8).plan is :regular
   })
 }
 
@@ -104,14 +91,14 @@ test "Enter in a date saves nothing in Chromium, and Enter on a button presses i
     ava = Maple().ava
     for day in [8, 9, 11, 12] { ava.give_up(day) }
     tab = in_chromium(ava.parent.open_tab("/"))
-    fill_in(tab, "03-08", "03-12")
+    fill_in_range(tab, "03-08", "03-12")
     for field in ["Last date", "First date"] {
       tab.press_in(field, "enter")
       expect ava.day(10).plan is :regular
       expect (tab.value("First date"), tab.value("Last date")) == ("2027-03-08", "2027-03-12")
     }
 
-    tab.press_in(take_back, "enter")
+    tab.press_in(take_back_button, "enter")
     expect tab.is_visible("Took back 4 days:")
     expect listed(tab) == ["Mon, Mar 8", "Tue, Mar 9", "Thu, Mar 11", "Fri, Mar 12"]
   })
@@ -127,7 +114,7 @@ test "nothing changes until a button is pressed, and then just what it says"
     ava = Maple().ava
     ava.give_up(8)
     tab = in_chromium(ava.parent.open_tab("/"))
-    fill_in(tab, "03-08", "03-09")
+    fill_in_range(tab, "03-08", "03-09")
     for field in ["First date", "Last date"] {
       for held in ["", "shift+", "ctrl+", "alt+", "meta+"] {
         tab.press_in(field, "{held}enter")
@@ -137,7 +124,7 @@ test "nothing changes until a button is pressed, and then just what it says"
       }
     }
 
-    button = each(give_up, take_back)
+    button = each(give_up_button, take_back_button)
     match each(Press.all) {
       :click => tab.click(button)
       :enter => tab.press_in(button, "enter")
@@ -145,7 +132,7 @@ test "nothing changes until a button is pressed, and then just what it says"
     }
 
     expect [8, 9].all(
-      day => ava.day(day).plan == if button == give_up { :given_up } else { :regular }
+      day => ava.day(day).plan == if button == give_up_button { :given_up } else { :regular }
     )
   })
 }
@@ -153,8 +140,8 @@ test "nothing changes until a button is pressed, and then just what it says"
 test "the longest range is listed in full, even if its reply is lost" with scenarios, test_tabs {
   play(() => {
     tab = Maple().ava.parent.open_tab("/")
-    for button in [give_up, take_back] {
-      fill_in(tab, "03-01", "08-30")
+    for button in [give_up_button, take_back_button] {
+      fill_in_range(tab, "03-01", "08-30")
       tab.set_network(:lost_reply(1))
       tab.click(button)
       wait(1m)
@@ -168,9 +155,9 @@ test "the longest range is listed in full, even if its reply is lost" with scena
 test "Escape during a slow save doesn't lose the list of dates" with scenarios, test_tabs {
   play(() => {
     tab = Maple().ava.parent.open_tab("/")
-    fill_in(tab, "03-08", "03-09")
+    fill_in_range(tab, "03-08", "03-09")
     tab.set_network(:late_request(5s))
-    tab.click(give_up)
+    tab.click(give_up_button)
     tab.press("escape")
     expect tab.count(css("dialog")) == 1 and listed(tab).is_empty()
     wait(1m)
@@ -182,13 +169,13 @@ test "on a phone, the form fits the screen and its buttons fit a thumb" with sce
   play(() => {
     tab = Maple().ava.parent.open_tab("/")
     tab.resize(360, 640)
-    fill_in(tab, "03-01", "08-30")
-    for button in [give_up, take_back] {
+    fill_in_range(tab, "03-01", "08-30")
+    for button in [give_up_button, take_back_button] {
       box = tab.bounding_box(button)
       expect box.height >= 44.0 and box.x + box.width <= 360.0 and box.y + box.height <= 640.0
     }
 
-    tab.click(give_up)
+    tab.click(give_up_button)
     expect tab.bounding_box(css("strong", text: "Gave up 131 days:")).y < 320.0
     expect not tab.overflows_horizontally(css("html, .outcome, .changed li"))
   })

@@ -1,9 +1,9 @@
-import calls
 import test_tabs { css }
 import server/scenarios
 import ../share/days { Weekday, march }
-import ./fixtures { Family, Site, captions, ducklings, full_on_tuesdays, open_site }
+import ./fixtures { Family, Site, ducklings, full_on_tuesdays, open_site }
 import ./main { play }
+import ./page_steps { captions }
 import ./records { RoomDetails }
 import ./requests
 import ./desk

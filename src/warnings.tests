@@ -3,7 +3,7 @@ import server/scenarios { wait }
 import ../share/days { Weekday, march }
 import ./fixtures { Family, Maple, Site, full_on_tuesdays }
 import ./main { play }
-import ./plans { add_change, open_editor }
+import ./page_steps { add_change, open_editor }
 
 test "the desk warns of each day on which the regulars are too many" with scenarios, test_tabs {
   play(() => {
