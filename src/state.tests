@@ -9,6 +9,7 @@ import ./fixtures { ducklings }
 
 const tuesday = days.march(2)
 const wednesday = days.march(3)
+const last_second = time.parse("2027-03-02T23:59:59Z") else panic("that's a time")  // of Tuesday
 const absence = Absence { reported_at: Moment.epoch() }
 
 // Dee directs Maple. Its one room has two places, and Ann's and Bo's children come on Tuesdays.
@@ -294,7 +295,6 @@ test "a row can take in a change whose date has come, but not a day early" {
   var before = after_grant()
   enroll(edit before, "new", [])
   plan(edit before, "new", wednesday, "room", [:tuesday])
-  last_second = time.parse("2027-03-02T23:59:59Z") else panic("that's a time")
   expect broken_rule_in(before, "dee", :director, take_in_change, now: last_second + 1s) is none
   expect broken_rule_in(before, "dee", :director, take_in_change, now: last_second)
     == "no later change leaves a granted day over the limits"
@@ -326,7 +326,6 @@ test "a rise in the usual teachers never counts an added teacher on top of a new
   rule = "a rise in the usual teachers never counts an added teacher on top of a new one"
   var before = small_chain()
   before.extra_teachers.put(("room", tuesday), 2)
-  last_second = time.parse("2027-03-02T23:59:59Z") else panic("that's a time")
   expect broken_rule_in(before, "dee", :director, hire, now: last_second) == rule
   expect broken_rule_in(before, "dee", :director, hire, now: last_second + 1s) is none
   counted_once = broken_rule_in(before, "dee", :director, db => {
@@ -396,7 +395,6 @@ test "a child has no open request outside their first and last days" {
   visit(edit before, "cy")
   set_status(edit before, "cy", each(:waiting, :granted))
   (first, last): (Date?, Date?) = each((some(wednesday), none), (none, some(days.march(1))))
-  last_second = time.parse("2027-03-02T23:59:59Z") else panic("that's a time")
   expect broken_rule_in(before, "dee", :director, db => date_cy(edit db, tuesday, tuesday)) is none
   expect broken_rule_in(
     before,
@@ -427,7 +425,6 @@ fn date_cy(edit db: State, first_day: Date?, last_day: Date?) {
 test "a coming request that's waiting or granted is only deleted with its child" {
   var before = small_chain()
   set_status(edit before, "cy", each(:waiting, :granted))
-  last_second = time.parse("2027-03-02T23:59:59Z") else panic("that's a time")
   expect broken_rule_in(before, "zed", :admin, delete_request, now: last_second)
     == "a coming request that's waiting or granted is only deleted with its child"
   expect broken_rule_in(before, "zed", :admin, delete_request, now: last_second + 1s) is none
