@@ -48,3 +48,17 @@ test "a parent sees a child for just as long as their address is listed" with sc
     expect dad.send(Server.calendar.of_child(ava_id, none)) fails e and e.kind is :not_found
   })
 }
+
+test "a given-up day goes by its room's places once a request for it is over at a sister center"
+    with scenarios {
+  play(() => {
+    (maple, river) = (open_site("Maple", zone: "America/Chicago"), open_site("River"))
+    ava = maple.family("Ava", [:tuesday])
+    ava.give_up(2)
+    ava.ask_at(river, 2)
+    wait(40h)  // It's 01:00 on Wednesday at River, and still Tuesday at Maple.
+    expect ava.day(2).plan is :given_up
+    maple.set_teachers(2, 0)
+    expect ava.day(2).plan is :given_away
+  })
+}

@@ -3,7 +3,7 @@ import test_tabs { css }
 import server/scenarios { becomes_true, wait }
 import ../share/days { march }
 import ./account { signed_in }
-import ./fixtures { ducklings, full_on_tuesdays, open_site }
+import ./fixtures { Maple, ducklings, full_on_tuesdays, open_site }
 import ./main { play }
 import ./page_steps { captions }
 import ./records { RoomDetails }
@@ -129,5 +129,19 @@ test "a grant doesn't count a teacher whom the director never confirmed" with sc
     expect tab.is_visible("Ducklings will be counted as having 3 that day.")
     tab.click("Yes, grant the day")
     expect cal.day(2).plan is :granted
+  })
+}
+
+test "the history keeps a request for 90 days after its date" with scenarios {
+  play(() => {
+    Maple { twos, cal, .. } = Maple()
+    cal.ask(2)
+    twos.grant(cal, 2)
+    wait(91 * 24h)  // It's May 31.
+    history = Server.desk.history(twos.id)
+    expect signed_in("maple-director").send(history).map(it => (it.name, it.day, it.status))
+      == [("Cal", march(2), :granted)]
+    wait(24h)
+    expect signed_in("maple-director").send(history).is_empty()
   })
 }

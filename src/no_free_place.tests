@@ -94,3 +94,23 @@ test "the advice before giving up gives the same reason" with scenarios, test_ta
     expect not tab.screen().contains("another child")
   })
 }
+
+test "a request for a day that can't be taken back says how it fits, and the day itself doesn't"
+    with scenarios, test_tabs {
+  play(() => {
+    ones = Maple().ones
+    dot = ones.family("Dot", Weekday.all)
+    dot.give_up(9)
+    ones.set_teachers(9, 0)
+    tab = dot.parent.open_tab("/")
+    tab.click("Tue, Mar 9")
+    expect tab.has_text(css("dialog"), refusal) and tab.count(css("dialog .fit")) == 0
+    tab.click("Ask for this day")
+    expect tab.texts(css("aside .badge")) == ["Waiting", "Fits with one more teacher"]
+
+    tab.click("Tue, Mar 9")
+    expect tab.texts(css("dialog .badge")) == ["Waiting", "Fits with one more teacher"]
+    tab.click("Withdraw")
+    expect captions(tab, [9]) == ["Room has no free place"]
+  })
+}

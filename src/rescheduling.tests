@@ -152,6 +152,24 @@ test "a last day that's confirmed is saved, and isn't said not to be" with scena
   })
 }
 
+test "Escape closes the question and not its form, and saves nothing" with scenarios, test_tabs {
+  play(() => {
+    Maple { twos, ava, .. } = Maple()
+    ava.give_up(12)
+    tab = in_chromium(twos.open("children"))
+    open_editor(tab, "Ava")
+    tab.type("Last day (optional)", "2027-03-11")
+    tab.click("Save")
+    expect question(tab).contains("forgets that they gave up Fri, Mar 12.")
+    tab.press("escape")
+    expect question(tab) == "" and tab.value("Last day (optional)") == "2027-03-11"
+
+    tab.click("Save")
+    expect question(tab).contains("forgets that they gave up Fri, Mar 12.")
+    expect twos.listed(ava).details.last_day is none and ava.day(12).plan is :given_up
+  })
+}
+
 test "the director is asked about a planned change that ends a request, and not one that moves it"
     with scenarios, test_tabs {
   play(() => {

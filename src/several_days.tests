@@ -58,6 +58,41 @@ test "the days that couldn't be taken back are named apart, with the reason"
   })
 }
 
+test "a day that's both asked for and full is named once, and as asked for until that's withdrawn"
+    with scenarios, test_tabs {
+  play(() => {
+    (Maple { twos, ava, cal, .. }, _) = with_full_twos()
+    for day in [8, 9] { ava.give_up(day) }
+    cal.ask(9)
+    twos.grant(cal, 9)
+    ava.ask(9)
+    expect ava.take_back(9) fails e
+      and e.message == "You've asked for that day as an extra one. Withdraw the request first."
+    tab = ava.parent.open_tab("/")
+    send_range(tab, take_back_button, "03-08", "03-09")
+    expect listed(tab) == ["Mon, Mar 8"]
+    expect tab.texts(css(".alert"))
+      == ["Not taken back (already asked for as an extra day): Tue, Mar 9."]
+
+    ava.withdraw(9)
+    send_range(tab, take_back_button, "03-08", "03-09")
+    expect tab.texts(css(".alert")) == ["Not taken back (the room has no free place): Tue, Mar 9."]
+  })
+}
+
+test "neither button sends a range that has no last date" with scenarios, test_tabs {
+  play(() => {
+    ava = Maple().ava
+    ava.give_up(9)
+    tab = in_chromium(ava.parent.open_tab("/"))
+    tab.click("Several days")
+    tab.type("First date", "2027-03-08")
+    tab.click(each(give_up_button, take_back_button))
+    expect tab.is_visible("This is required.") and tab.value("First date") == "2027-03-08"
+    expect (ava.day(8).plan, ava.day(9).plan) == (:regular, :given_up)
+  })
+}
+
 test "a range that's refused stays in its form, with the reason and no earlier list"
     with scenarios, test_tabs {
   play(() => {

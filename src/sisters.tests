@@ -1,7 +1,7 @@
 import test_tabs { css }
 import server/scenarios
 import ../share/days { Weekday, march }
-import ./fixtures { Family, Site, ducklings, full_on_tuesdays, open_site }
+import ./fixtures { Family, Maple, Site, ducklings, full_on_tuesdays, open_site }
 import ./main { play }
 import ./page_steps { captions }
 import ./records { RoomDetails }
@@ -155,5 +155,21 @@ test "a visitor isn't offered a place at home that's asked for, or on a day when
 
     expect offered(cal, 9).is_empty()
     expect cal.move_to(maple, 9) fails e and e.message.contains("no longer has space")
+  })
+}
+
+test "a child who is planned for another room is still from the same center"
+    with scenarios, test_tabs {
+  play(() => {
+    Maple { ones, twos, river, cal, .. } = Maple()
+    twos.plan(cal, [ones.from(15, [])])
+    cal.ask_at(river, 16)
+    cal.ask(17)
+    expect river.open("requests").texts(css(".visitor")) == ["From Maple"]
+    home = ones.open("requests")
+    expect home.has_text(css(".who .muted"), "· Ones ·") and home.count(css(".visitor")) == 0
+
+    river.grant(cal, 16)
+    expect river.roll(16).extras.map(it => (it.name, it.visiting_from)) == [("Cal", some("Maple"))]
   })
 }

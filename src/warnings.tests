@@ -1,7 +1,7 @@
 import test_tabs { css }
 import server/scenarios { wait }
 import ../share/days { Weekday, march }
-import ./fixtures { Family, Maple, Site, full_on_tuesdays }
+import ./fixtures { Family, Maple, Site, full_on_tuesdays, with_full_twos }
 import ./main { play }
 import ./page_steps { add_change, open_editor }
 
@@ -12,6 +12,15 @@ test "the desk warns of each day on which the regulars are too many" with scenar
     ava.give_up(9)
     expect maple.open("requests").texts(css(".alert"))
       == ["Ducklings is over its limits on Mar 2, Mar 16, Mar 23."]
+  })
+}
+
+test "a warning names four dates, and counts the rest" with scenarios, test_tabs {
+  play(() => {
+    twos = with_full_twos().0.twos
+    _ = twos.enroll("Eli", [:monday, :tuesday])
+    expect twos.open("requests").texts(css(".alert"))
+      == ["Twos is over its limits on Mar 1, Mar 2, Mar 8, Mar 9 and 4 more."]
   })
 }
 
