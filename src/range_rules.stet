@@ -1,7 +1,6 @@
 // What the claims about a range mean. None of this runs, or uses opening.stet.
 part of absences
 
-import ../share/days
 import ./rights
 
 // Nothing differs but this child's absences on these dates, and each of those does.
