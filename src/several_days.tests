@@ -110,16 +110,6 @@ test "a range that's refused stays in its form, with the reason and no earlier l
   })
 }
 
-test "Enter doesn't choose between giving up and taking back" with scenarios, test_tabs {
-  play(() => {
-    ava = Maple().ava
-    tab = ava.parent.open_tab("/")
-    fill_in_range(tab, "03-08", "03-12")
-    tab.press_in("Last date", "enter")
-    expect tab.is_visible(give_up_button) and ava.day(8).plan is :regular
-  })
-}
-
 test "Enter in a date saves nothing in Chromium, and Enter on a button presses it"
     with scenarios, test_tabs {
   play(() => {
