@@ -2,6 +2,7 @@
 part range_rules
 
 import calls
+import json { Json }
 import time { Date }
 import server/backend { Tx, User }
 import ./access
@@ -92,9 +93,12 @@ export mutation give_up_range(
   expected
 }
 
-// `changed` are theirs again. The others stay given up: `needed` if the room has no free place,
-// whatever the cause, or `requested` as an extra day.
-pub data TakenBack { changed: List<Date>, needed: List<Date>, requested: List<Date> }
+// `changed` are theirs again. The others stay given up, since the room has `no_free_place`, whatever
+// the cause, or the day is `requested` as an extra one.
+pub data TakenBack { changed: List<Date>, no_free_place: List<Date>, requested: List<Date> }
+
+// A page that was left open across an upgrade reads the earlier name.
+pub TakenBack is Json { no_free_place as "needed" }
 
 export mutation take_back_range(
   user: User,
@@ -114,7 +118,7 @@ export mutation take_back_range(
 
   claim if succeeds {
     every day: Date {
-      (result.changed.has(day) or result.needed.has(day) or result.requested.has(day))
+      (result.changed.has(day) or result.no_free_place.has(day) or result.requested.has(day))
         == (first <= day <= last and is_given_up(old db, child_id, day))
     }
   }
@@ -123,7 +127,7 @@ export mutation take_back_range(
   claim if succeeds {
     every day: Date {
       if first <= day <= last and is_given_up(db, child_id, day) {
-        result.needed.has(day) or result.requested.has(day)
+        result.no_free_place.has(day) or result.requested.has(day)
       }
     }
   }
@@ -134,7 +138,7 @@ export mutation take_back_range(
   }
 
   claim if succeeds and db.children.row(child_id) is some(own) {
-    every day in result.needed { not has_space(old db, own.room_on(day), day) }
+    every day in result.no_free_place { not has_space(old db, own.room_on(day), day) }
   }
 
   claim if succeeds and db.children.row(child_id) is some(own) {
@@ -172,15 +176,15 @@ fn sort_out(db: State, child_id: Str, child: Child, given_up: [Date]) -> TakenBa
   }
 
   claim every day: Date {
-    result.needed.has(day)
+    result.no_free_place.has(day)
       == (given_up.has(day) and not result.requested.has(day) and not result.changed.has(day))
   }
 
   requested = given_up.filter(day => db.has_active_request(child_id, day))
   changed =
     given_up.filter(day => not requested.has(day) and has_space(db, child.room_on(day), day))
-  needed = given_up.filter(day => not requested.has(day) and not changed.has(day))
-  TakenBack { changed, needed, requested }
+  no_free_place = given_up.filter(day => not requested.has(day) and not changed.has(day))
+  TakenBack { changed, no_free_place, requested }
 }
 
 fn bring_back_on(edit db: State, child_id: Str, child: Child, dates: [Date]) {

@@ -26,7 +26,7 @@ test "no teacher is added if a place has opened since the director looked" with 
     cal.ask(2)
     ava.give_up(2)
     expect not maple.director.send(Server.answers.grant(maple.seen(cal, 2), 2))
-    expect (maple.count(2), maple.teachers(2), ava.day(2).plan) == (2, 1, :given_away)
+    expect (maple.count(2), maple.teachers(2), ava.day(2).plan) == (2, 1, :no_free_place)
   })
 }
 
@@ -60,7 +60,7 @@ test "a day can be taken back until it's granted to another child" with scenario
     maple.grant(cal, 2)
     kill()
     start([])
-    expect ava.day(2).plan is :given_away
+    expect ava.day(2).plan is :no_free_place
     expect ava.take_back(2) fails e and e.message.contains("no free place")
 
     cal.withdraw(2)
@@ -68,7 +68,7 @@ test "a day can be taken back until it's granted to another child" with scenario
   })
 }
 
-test "a day that was given away can be asked for, but not also taken back" with scenarios {
+test "a given-up day with no free place can be asked for, but not also taken back" with scenarios {
   play(() => {
     (maple, ava) = full_on_tuesdays()
     cal = maple.family("Cal")

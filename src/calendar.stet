@@ -1,4 +1,5 @@
 // One child's coming weeks, as their parents see them. Nothing here names or counts another child.
+import json { Json }
 import time { Date }
 import server/backend { Now, User }
 import ../share/days { Weekday }
@@ -16,19 +17,22 @@ import ./state { State }
 
 const weeks_shown = 4
 
-// A day that's `given_up` can still be taken back. One that's `given_away` can't, since its room
-// has no free place. That may be for lack of a teacher, and not because another child has it.
+// A day that's `given_up` can still be taken back. One with `no_free_place` was given up too, and
+// can't be. That may be for lack of a teacher, and not because another child has it.
 pub type Plan =
   | not_enrolled
   | unavailable
   | at_home
   | regular
   | given_up
-  | given_away
+  | no_free_place
   | waiting
   | granted
 
-// `fit` is there for a day at home, or one whose request is waiting. A day that's `given_away` has
+// A page that was left open across an upgrade reads the earlier name.
+pub Plan is Json { no_free_place as "given_away" }
+
+// `fit` is there for a day at home, or one whose request is waiting. A day with `no_free_place` has
 // none, since that would say why its room has no place. `sisters` are named for any of these that
 // doesn't fit now.
 pub data Day {
@@ -93,7 +97,7 @@ fn describe(db: State, user: User, now: Moment, child_id: Str, date: Date) -> Da
     else => none
   }
 
-  elsewhere: List<Sister> = if plan is not :given_away and fit is none | some(:fits) {
+  elsewhere: List<Sister> = if plan is not :no_free_place and fit is none | some(:fits) {
     []
   } else {
     sisters.with_space(db, user, now, child_id, date)
@@ -126,5 +130,5 @@ fn plan_for(db: State, now: Moment, child_id: Str, child: Child, day: Date) -> P
   if opening.refusal(db, room.center_id, day, now) is not none { return :unavailable }
   if not child.attends(day) { return :at_home }
   if attendance.is_expected(db, child_id, day) { return :regular }
-  if attendance.of_room(db, room_id, room, day).fit() is :fits { :given_up } else { :given_away }
+  if attendance.of_room(db, room_id, room, day).fit() is :fits { :given_up } else { :no_free_place }
 }

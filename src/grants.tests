@@ -54,7 +54,7 @@ test "a child whose extra day becomes a regular one is counted once" with scenar
   play(() => {
     (maple, ava, cal) = with_grant()
     maple.change(cal, child => { child.weekdays = [:tuesday] }, confirmed: [2])
-    expect (cal.day(2).plan, ava.day(2).plan) == (:regular, :given_away)
+    expect (cal.day(2).plan, ava.day(2).plan) == (:regular, :no_free_place)
     expect (maple.count(2), maple.teachers(2)) == (2, 1)
   })
 }

@@ -237,7 +237,7 @@ fn Game.send_range(self, move: Move, kid: Kid, first: Int, last: Int) -> Listed 
   outcome = family.take_back_range(first, last)
   Listed {
     changed: in_march(outcome.changed),
-    no_place: in_march(outcome.needed),
+    no_place: in_march(outcome.no_free_place),
     requested: in_march(outcome.requested),
   }
 }
@@ -370,7 +370,7 @@ fn Game.compare_question(self, kid: Kid, proposed: Enrollment) {
 }
 
 fn Game.offered(self, kid: Kid, day: Int) -> List<Text> {
-  has_no_place = @model.plan(kid, day) is :given_away
+  has_no_place = @model.plan(kid, day) is :no_free_place
   if not has_no_place and @model.outlook(kid, day) is none | some(:fits) { return [] }
   home: Place? = if @model.may_move_home(kid, day) { @model.room(kid, day) } else { none }
   [home, @model.sister(kid, day)].filter_map(

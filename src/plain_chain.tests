@@ -201,7 +201,7 @@ pub fn Chain.plan(self, kid: Kid, day: Int) -> Plan {
   if not @is_open(@home(kid), day) { return :unavailable }
   if not @is_regular(kid, day) { return :at_home }
   if @is_coming(kid, day) { return :regular }
-  if @fit(@room(kid, day), day, 1) is :fits { :given_up } else { :given_away }
+  if @fit(@room(kid, day), day, 1) is :fits { :given_up } else { :no_free_place }
 }
 
 // How a waiting request stands, or how a new one for a day at home would.
@@ -324,7 +324,7 @@ pub fn Chain.apply(edit self, move: Move, kid: Kid, day: Int) -> Bool {
   place = @request(kid, day)?.place else home
   match move {
     :ask => {
-      if plan is not :at_home | :given_up | :given_away { return false }
+      if plan is not :at_home | :given_up | :no_free_place { return false }
       @requests.push(Asking { kid, day, place })
     }
     :withdraw => {

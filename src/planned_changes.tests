@@ -39,7 +39,7 @@ test "a plan can't overfill a granted day, and a day that was given up stays so"
       and e.message.contains("Twos over its limits on Tue, Mar 16")
     dot.give_up(16)
     ones.plan(dot, [twos.from(15, [:tuesday])])
-    expect (ones.count(16), dot.day(16).plan) == (0, :given_away)
+    expect (ones.count(16), dot.day(16).plan) == (0, :no_free_place)
     expect dot.take_back(16) fails e and e.message.contains("no free place")
     away = [ones, twos].map(it => it.roll(16).away.size)
     expect away == [0, 1]

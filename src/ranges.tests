@@ -14,10 +14,10 @@ const two_weeks: List<Int> = [8, 9, 10, 11, 12, 15, 16, 17, 18, 19]
 
 fn date(month: Int, day: Int) -> Date { Date.of(2027, month, day) else panic("no such date") }
 
-fn taken_back(changed: [Int], needed: [Int] = [], requested: [Int] = []) -> TakenBack {
+fn taken_back(changed: [Int], no_free_place: [Int] = [], requested: [Int] = []) -> TakenBack {
   TakenBack {
     changed: changed.map(march),
-    needed: needed.map(march),
+    no_free_place: no_free_place.map(march),
     requested: requested.map(march),
   }
 }
@@ -168,7 +168,7 @@ test "a closed day with no free place stays given up, and is named" with scenari
     }))
 
     twos.close(12)
-    expect ava.take_back_range(8, 12) == taken_back([8, 9, 10, 11], needed: [12])
+    expect ava.take_back_range(8, 12) == taken_back([8, 9, 10, 11], no_free_place: [12])
     twos.reopen(12)
     roll = twos.roll(12)
     expect twos.count(12) == 2 and roll.regulars.map(it => it.name) == ["Ben", "Eli"]
@@ -198,15 +198,16 @@ test "closing a day and reopening it neither takes it back nor gives it up" with
   })
 }
 
-test "a day that's needed for another child stays given up, and one that's only asked for doesn't"
+test "a day with no free place stays given up, and one that's only asked for doesn't"
     with scenarios {
   play(() => {
     (Maple { twos, ava, cal, .. }, _) = with_full_twos()
     _ = ava.give_up_range(8, 12)
     for day in [9, 10] { cal.ask(day) }
     twos.grant(cal, 9)
-    expect ava.take_back_range(8, 12) == taken_back([8, 10, 11, 12], needed: [9])
-    expect (ava.day(9).plan, cal.day(9).plan, cal.day(10).plan) == (:given_away, :granted, :waiting)
+    expect ava.take_back_range(8, 12) == taken_back([8, 10, 11, 12], no_free_place: [9])
+    expect (ava.day(9).plan, cal.day(9).plan, cal.day(10).plan)
+      == (:no_free_place, :granted, :waiting)
     expect twos.count(9) == 2
   })
 }
@@ -230,7 +231,7 @@ test "a day is taken back into the room that the child has on that date" with sc
     dot = ones.family("Dot", [:monday])
     _ = dot.give_up_range(8, 22)
     ones.plan(dot, [twos.from(15, [:monday]), ones.from(22, [:monday])])
-    expect dot.take_back_range(8, 22) == taken_back([8, 22], needed: [15])
+    expect dot.take_back_range(8, 22) == taken_back([8, 22], no_free_place: [15])
   })
 }
 
@@ -247,7 +248,7 @@ test "a range that's taken back races a grant, and only one of them gets the pla
       )
 
       expect outcome
-        == if granted { taken_back([8, 10], needed: [9]) } else { taken_back([8, 9, 10]) }
+        == if granted { taken_back([8, 10], no_free_place: [9]) } else { taken_back([8, 9, 10]) }
       expect twos.count(9) == 2
     })
   })

@@ -155,7 +155,7 @@ pub State is saved_state.Stored {
     proved require kept_line
 
     kept_taking_back = tx.keeps_rule(
-      "a day isn't taken back once it's needed for another child",
+      "a day isn't taken back into a room that has no free place",
       safeguards.days_taken_back_fit(before, after),
     )
     proved require kept_taking_back

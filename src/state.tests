@@ -131,12 +131,12 @@ test "only a child's parents and director give up their days" {
   expect broken_rule("cy", :parent, db => db.absences.remove(("ann", tuesday))) == rule
 }
 
-test "a day isn't taken back once it's needed for another child" {
+test "a day isn't taken back into a room that has no free place" {
   expect broken_rule("ann", :parent, db => db.absences.remove(("ann", tuesday))) is none
   overfilled =
     broken_rule_in(after_grant(), "ann", :parent, db => db.absences.remove(("ann", tuesday)))
 
-  expect overfilled == "a day isn't taken back once it's needed for another child"
+  expect overfilled == "a day isn't taken back into a room that has no free place"
 }
 
 test "a family asks, and only the room's director answers" {
@@ -283,7 +283,7 @@ test "the rules cover a room that a child is only planned for" {
   before.absences.put(("new", tuesday), absence)
   plan(edit before, "new", tuesday, "room", [:tuesday])
   expect broken_rule_in(before, "dee", :director, db => db.absences.remove(("new", tuesday)))
-    == "a day isn't taken back once it's needed for another child"
+    == "a day isn't taken back into a room that has no free place"
 
   before.rooms.put("shed", Room { center_id: "maple", details: ducklings })
   plan(edit before, "new", tuesday, "shed", [])

@@ -32,8 +32,8 @@ aside li { --gap: 0.35rem; margin: 0; padding: 0.85rem 1rem }
 .plan-waiting { border: 2px dashed var(--sun) }
 .plan-waiting .caption { color: inherit; font-weight: 600 }
 .plan-granted { border-color: transparent; background: color-mix(in oklab, var(--leaf) 30%, var(--card)) }
-.plan-given_up, .plan-given_away { border: 1px dashed var(--primary-text) }
-:is(.plan-given_up, .plan-given_away) .date { text-decoration: line-through }
+.plan-given_up, .plan-no_free_place { border: 1px dashed var(--primary-text) }
+:is(.plan-given_up, .plan-no_free_place) .date { text-decoration: line-through }
 
 @media (width < 40rem) {
   .calendar { gap: 0.25rem }

@@ -105,7 +105,7 @@ table caption(plan: Plan, fit: Fit?) -> Str {
   :unavailable  | _                    => ""
   :regular      | _                    => "Regular day"
   :given_up     | _                    => "Given up"
-  :given_away   | _                    => "Room has no free place"
+  :no_free_place   | _                    => "Room has no free place"
   :waiting      | _                    => "Asked"
   :granted      | _                    => "Extra day"
   :at_home      | some(:fits)          => "Has space"

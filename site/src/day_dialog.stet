@@ -36,13 +36,13 @@ pub view DayDialog(child_id: Text, day: Day, on.close) {
         :unavailable => <p>"This day can't be planned any more."</p>
         :regular => <GiveUp child_id={child_id} date={day.date} on.done={finish(value)}/>
         :given_up => <TakeBack child_id={child_id} date={day.date} on.done={finish(value)}/>
-        :given_away => <p>
+        :no_free_place => <p>
           "You gave up this day. The room has no free place that day, so it can't be taken back. You can still ask for it as an extra day."
         </p>
         :at_home | :waiting | :granted => {}
       }
       if day.fit is some(fit) { <p><FitBadge fit={fit}/>" {outlook(fit)}"</p> }
-      if day.plan is :at_home | :given_away {
+      if day.plan is :at_home | :no_free_place {
         <Ask child_id={child_id} date={day.date} sisters={day.sisters} on.done={finish(value)}/>
       }
       if day.plan is :waiting {

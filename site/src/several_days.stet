@@ -40,9 +40,9 @@ pub view OutcomeCard(outcome: Outcome, on.dismiss) {
     <div class="stack">
       match outcome {
         :given_up(changed) => <Changed verb="Gave up" dates={changed}/>
-        :taken_back(TakenBack { changed, needed, requested }) => {
+        :taken_back(TakenBack { changed, no_free_place, requested }) => {
           // These come first, or a family might bring their child on a day that isn't theirs.
-          <Kept reason="the room has no free place" dates={needed}/>
+          <Kept reason="the room has no free place" dates={no_free_place}/>
           <Kept reason="already asked for as an extra day" dates={requested}/>
           <Changed verb="Took back" dates={changed}/>
         }
