@@ -93,8 +93,8 @@ export mutation give_up_range(
   expected
 }
 
-// `changed` are theirs again. The others stay given up, since the room has `no_free_place`, whatever
-// the cause, or the day is `requested` as an extra one.
+// `changed` are theirs again. The others stay given up, since the room has `no_free_place`,
+// whatever the cause, or the day is `requested` as an extra one.
 pub data TakenBack { changed: List<Date>, no_free_place: List<Date>, requested: List<Date> }
 
 // A page that was left open across an upgrade reads the earlier name.

@@ -12,7 +12,7 @@ import ./plans { Plans }
 import ./records { Child }
 import ./requests { OwnRequest }
 import ./rights
-import ./sisters { Sister }
+import ./sisters { Offer }
 import ./state { State }
 
 const weeks_shown = 4
@@ -33,7 +33,7 @@ pub type Plan =
 pub Plan is Json { no_free_place as "given_away" }
 
 // `fit` is there for a day at home, or one whose request is waiting. A day with `no_free_place` has
-// none, since that would say why its room has no place. `sisters` are named for any of these that
+// none, since that would say why its room has no place. `offers` are named for any of these that
 // doesn't fit now.
 pub data Day {
   key date: Date,
@@ -41,8 +41,10 @@ pub data Day {
   closed_for: Text?,
   request: OwnRequest?,
   fit: Fit?,
-  sisters: List<Sister>,
+  offers: List<Offer>,
 }
+
+pub Day is Json { offers as "sisters" }
 
 // `requested` has every coming day that has been asked for, even beyond the weeks that are shown.
 // `earlier` and `later` are what to pass as `from` for the weeks on either side.
@@ -97,10 +99,10 @@ fn describe(db: State, user: User, now: Moment, child_id: Str, date: Date) -> Da
     else => none
   }
 
-  elsewhere: List<Sister> = if plan is not :no_free_place and fit is none | some(:fits) {
+  elsewhere: List<Offer> = if plan is not :no_free_place and fit is none | some(:fits) {
     []
   } else {
-    sisters.with_space(db, user, now, child_id, date)
+    sisters.offers(db, user, now, child_id, date)
   }
 
   closed_for = db.closures.get((db.room(child.room_id).center_id, date))
@@ -110,7 +112,7 @@ fn describe(db: State, user: User, now: Moment, child_id: Str, date: Date) -> Da
     closed_for,
     request: requests.own(db, user, child_id, date),
     fit,
-    sisters: elsewhere,
+    offers: elsewhere,
   }
 }
 

@@ -1,4 +1,5 @@
 // The requests on a director's desk.
+import json { Json }
 import time { Date }
 import server/backend { Now, User }
 import ../share/days
@@ -10,7 +11,7 @@ import ./attendance
 import ./line
 import ./records { ChildDay, Request }
 import ./rights
-import ./sisters { Sister }
+import ./sisters { Offer }
 import ./state { State }
 
 // `occupancy` is the room as it stands, including `extras` who have been granted the day. `away`
@@ -27,8 +28,11 @@ pub data Waiting {
   away: List<Text>,
   ahead: Int,
   fit: Fit,
-  sisters: List<Sister>,
+  offers: List<Offer>,
 }
+
+// A page that was left open across an upgrade reads the earlier name.
+pub Waiting is Json { offers as "sisters" }
 
 // Lists the oldest first.
 export query waiting(user: User, db: State, now: Now, center_id: Text) -> List<Waiting> {
@@ -57,7 +61,7 @@ fn describe(db: State, user: User, now: Moment, key: ChildDay, request: Request)
     away: attendance.away_ids(db, room_id, day).map(id => access.profile(db, user, id).name),
     ahead: line.count_ahead(db, room_id, day, request.ticket),
     fit,
-    sisters: if fit is :fits { [] } else { sisters.with_space(db, user, now, child_id, day) },
+    offers: if fit is :fits { [] } else { sisters.offers(db, user, now, child_id, day) },
   }
 }
 

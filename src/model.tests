@@ -352,7 +352,7 @@ fn Game.compare_desk(self, place: Place) {
   for i, asking in waiting {
     expect shown[i].away.sorted() == titles(@model.missing(asking.place, asking.day))
     expect shown[i].fit == @model.outlook(asking.kid, asking.day)
-    expect shown[i].sisters.map(it => "{it.center} {it.room}") == @offered(asking.kid, asking.day)
+    expect shown[i].offers.map(it => "{it.center} {it.room}") == @offered(asking.kid, asking.day)
     expect (shown[i].visiting_from is none) == (@model.home(asking.kid).center == place.center)
   }
 }
@@ -360,7 +360,7 @@ fn Game.compare_desk(self, place: Place) {
 fn Game.compare_calendar(self, kid: Kid, day: Int) {
   shown = @family(kid).day(day)
   expect (shown.plan, shown.fit) == (@model.plan(kid, day), @model.outlook(kid, day))
-  expect shown.sisters.map(it => "{it.center} {it.room}") == @offered(kid, day)
+  expect shown.offers.map(it => "{it.center} {it.room}") == @offered(kid, day)
 }
 
 fn Game.compare_question(self, kid: Kid, proposed: Enrollment) {

@@ -64,7 +64,7 @@ test "whatever has taken the place, the family is told just that there's none"
       closed_for: none,
       request: none,
       fit: none,
-      sisters: sent.sisters,
+      offers: sent.offers,
     }
 
     expect ava.take_back(9) fails e and e.message == refusal

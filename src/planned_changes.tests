@@ -73,10 +73,10 @@ test "a visitor is offered the way home to that date's room" with scenarios {
     dot.ask_at(river, 16)
     for name in ["Eli", "Fay"] { _ = river.enroll(name, [:tuesday]) }
     ones.plan(dot, [twos.from(15, [])])
-    expect dot.day(16).sisters.map(it => it.room) == ["Twos"]
+    expect dot.day(16).offers.map(it => it.room) == ["Twos"]
     expect dot.move_to(ones, 16) fails _
     cal.ask(16)
-    expect dot.day(16).sisters.is_empty()
+    expect dot.day(16).offers.is_empty()
   })
 }
 

@@ -57,12 +57,13 @@ export mutation ask(
     fail calls.invalid("That day has already been asked for.")
   }
 
-  if sister_room_id is some(id) { check_sister(db, user, tx.now, child_id, day, id) }
+  if sister_room_id is some(id) { check_offered(db, user, tx.now, child_id, day, id) }
   join_line(edit db, tx.now, child_id, day, sister_room_id else child.room_on(day))
   db.notes.put((child_id, day), Private(child_id, Notes { from_parent: note }))
 }
 
-// Takes a waiting request to a sister center's desk, or a visitor's back to their own.
+// Takes a waiting request to a room that's on offer, which for a visitor may be their own. The last
+// parameter keeps its name, since a page that was left open across an upgrade sends it by that.
 export mutation move(
   user: User,
   edit db: State,
@@ -76,7 +77,7 @@ export mutation move(
   }
 
   opening.check_enrolled(access.child_to_plan_for(db, user, child_id), day)
-  check_sister(db, user, tx.now, child_id, day, sister_room_id)
+  check_offered(db, user, tx.now, child_id, day, sister_room_id)
   join_line(edit db, tx.now, child_id, day, sister_room_id)
 }
 
@@ -97,8 +98,8 @@ export mutation withdraw(
   db.requests.put((child_id, day), Request { ..request, status: :withdrawn })
 }
 
-fn check_sister(db: State, user: User, now: Moment, child_id: Str, day: Date, room_id: Str) {
-  if not sisters.with_space(db, user, now, child_id, day).any(it => it.room_id == room_id) {
+fn check_offered(db: State, user: User, now: Moment, child_id: Str, day: Date, room_id: Str) {
+  if not sisters.offers(db, user, now, child_id, day).any(it => it.room_id == room_id) {
     fail calls.invalid("That center no longer has space for their age that day.")
   }
 }

@@ -39,7 +39,7 @@ test "the sample's centers and real ones aren't each other's sisters" with scena
     admin.send(Server.sample.load("UTC"))
     made_up = admin.send(Server.centers.list())
     (cal, _) = (full_on_tuesdays().0.family("Cal"), open_site("River"))
-    expect cal.day(2).sisters.map(sister => sister.center) == ["River"]
+    expect cal.day(2).offers.map(offer => offer.center) == ["River"]
 
     for center in made_up {
       for room in admin.send(Server.rooms.list(center.id)) {
@@ -48,7 +48,7 @@ test "the sample's centers and real ones aren't each other's sisters" with scena
       }
 
       for request in admin.send(Server.desk.waiting(center.id)) {
-        expect not request.sisters.any(sister => sister.center is "Maple" | "River")
+        expect not request.offers.any(offer => offer.center is "Maple" | "River")
       }
     }
   })

@@ -1,4 +1,4 @@
-// Finding a place at another of the chain's centers.
+// Finding a child a place at another of the chain's centers, or a visitor one back at their own.
 import time { Date }
 import server/backend { User }
 import ./access
@@ -7,34 +7,35 @@ import ./opening
 import ./records { Center, Room }
 import ./state { State }
 
-// This is all that one center's people learn about another.
-pub data Sister { key room_id: Text, room: Text, center: Text, phone: Text }
+// A room that could take the child, which for a visitor may be their own. This is all that one
+// center's people learn about another.
+pub data Offer { key room_id: Text, room: Text, center: Text, phone: Text }
 
-fn Sister.new(room_id: Str, room: Room, center: Center) -> Sister {
-  Sister { room_id, room: room.details.name, center: center.name, phone: center.phone }
+fn Offer.new(room_id: Str, room: Room, center: Center) -> Offer {
+  Offer { room_id, room: room.details.name, center: center.name, phone: center.phone }
 }
 
 // The other centers that could take the child with the teachers that they have, even after
 // granting all of their own requests. Each is listed once, and a waiting visitor's own is first.
 // The sample is a chain of its own.
-pub fn with_space(db: State, user: User, now: Moment, child_id: Str, day: Date) -> List<Sister> {
+pub fn offers(db: State, user: User, now: Moment, child_id: Str, day: Date) -> List<Offer> {
   claim if succeeds {
-    every sister in result { is_open(db, sister.room_id, day) }
+    every offer in result { is_open(db, offer.room_id, day) }
   }
 
   // A real family is never sent to a made-up center, nor a made-up child to a real one.
   claim if succeeds {
-    every sister in result { is_same_chain(db, child_id, day, sister.room_id) }
+    every offer in result { is_same_chain(db, child_id, day, offer.room_id) }
   }
 
   months = access.profile(db, user, child_id).born.months_until(day)
   home_id = home_center_id(db, child_id, day)
   is_sample = db.center(home_id).is_sample
-  var found = List<Sister>()
-  if place_at_home(db, now, child_id, day) is some(home) { found.push(home) }
+  var found = List<Offer>()
+  if offer_at_home(db, now, child_id, day) is some(home) { found.push(home) }
   for (center_id, center) in db.centers.all().to_list() {
-    invariant every sister in found { is_open(db, sister.room_id, day) }
-    invariant every sister in found { is_same_chain(db, child_id, day, sister.room_id) }
+    invariant every offer in found { is_open(db, offer.room_id, day) }
+    invariant every offer in found { is_same_chain(db, child_id, day, offer.room_id) }
 
     if center_id == home_id or center.is_sample != is_sample { continue }
     if opening.refusal(db, center_id, day, now) is not none { continue }
@@ -43,7 +44,7 @@ pub fn with_space(db: State, user: User, now: Moment, child_id: Str, day: Date) 
       candidate.suits_age(months) and has_place(db, id, day)
     }) else continue
 
-    found.push(Sister(room_id, room, center))
+    found.push(Offer(room_id, room, center))
   }
 
   found
@@ -51,7 +52,7 @@ pub fn with_space(db: State, user: User, now: Moment, child_id: Str, day: Date) 
 
 // The child's own room on that day, whatever its ages, if they're waiting at another center and
 // could move back.
-fn place_at_home(db: State, now: Moment, child_id: Str, day: Date) -> Sister? {
+fn offer_at_home(db: State, now: Moment, child_id: Str, day: Date) -> Offer? {
   claim if result is some(home) {
     db.children.row(child_id) is some(own)
       and own.room_on(day) == home.room_id
@@ -64,7 +65,7 @@ fn place_at_home(db: State, now: Moment, child_id: Str, day: Date) -> Sister? {
   is_visiting = request.status is :waiting and db.room(request.room_id).center_id != room.center_id
   if not is_visiting or opening.refusal(db, room.center_id, day, now) is not none { return none }
   if not has_place(db, room_id, day) { return none }
-  Sister(room_id, room, db.center(room.center_id))
+  Offer(room_id, room, db.center(room.center_id))
 }
 
 fn has_place(db: State, room_id: Str, day: Date) -> Bool {

@@ -11,7 +11,7 @@ import ./calendar
 import ./answers
 
 fn offered(family: Family, day: Int) -> List<Text> {
-  family.day(day).sisters.map(sister => sister.center)
+  family.day(day).offers.map(offer => offer.center)
 }
 
 test "a sister center is named by the child's age on the day" with scenarios {

@@ -101,16 +101,16 @@ fn words_for(day: Day, home: Str) -> Text {
 }
 
 table caption(plan: Plan, fit: Fit?) -> Str {
-  :not_enrolled | _                    => "Not enrolled"
-  :unavailable  | _                    => ""
-  :regular      | _                    => "Regular day"
-  :given_up     | _                    => "Given up"
-  :no_free_place   | _                    => "Room has no free place"
-  :waiting      | _                    => "Asked"
-  :granted      | _                    => "Extra day"
-  :at_home      | some(:fits)          => "Has space"
-  :at_home      | some(:needs_teacher) => "Needs a teacher"
-  :at_home      | _                    => "Full"
+  :not_enrolled  | _                    => "Not enrolled"
+  :unavailable   | _                    => ""
+  :regular       | _                    => "Regular day"
+  :given_up      | _                    => "Given up"
+  :no_free_place | _                    => "Room has no free place"
+  :waiting       | _                    => "Asked"
+  :granted       | _                    => "Extra day"
+  :at_home       | some(:fits)          => "Has space"
+  :at_home       | some(:needs_teacher) => "Needs a teacher"
+  :at_home       | _                    => "Full"
 }
 
 view Requested(requested: List<Day>, on.choose: Date) {
@@ -137,8 +137,8 @@ view Requested(requested: List<Day>, on.choose: Date) {
           </div>
           <small class="muted">"{request.room} at {request.center}"</small>
           if day.plan is :waiting and day.fit is some(fit) { <p><FitBadge fit={fit}/></p> }
-          if day.sisters.first() is some(sister) {
-            <small>"{sister.center} has space that day."</small>
+          if day.offers.first() is some(offer) {
+            <small>"{offer.center} has space that day."</small>
           }
           if not request.reply.is_blank() {
             <p class="note">"“{request.reply}”"</p>

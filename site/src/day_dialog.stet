@@ -10,7 +10,7 @@ import ../../share/occupancy { Fit }
 import ../../src/absences
 import ../../src/calendar { Day }
 import ../../src/requests { OwnRequest }
-import ../../src/sisters { Sister }
+import ../../src/sisters { Offer }
 import ./badges { FitBadge, StatusBadge }
 import ./forms { Field }
 
@@ -43,7 +43,7 @@ pub view DayDialog(child_id: Text, day: Day, on.close) {
       }
       if day.fit is some(fit) { <p><FitBadge fit={fit}/>" {outlook(fit)}"</p> }
       if day.plan is :at_home | :no_free_place {
-        <Ask child_id={child_id} date={day.date} sisters={day.sisters} on.done={finish(value)}/>
+        <Ask child_id={child_id} date={day.date} offers={day.offers} on.done={finish(value)}/>
       }
       if day.plan is :waiting {
         <Move child_id={child_id} day={day} on.done={finish(value)}/>
@@ -86,7 +86,7 @@ view TakeBack(child_id: Text, date: Date, on.done: Text) {
   </button>
 }
 
-view Ask(child_id: Text, date: Date, sisters: List<Sister>, on.done: Text) {
+view Ask(child_id: Text, date: Date, offers: List<Offer>, on.done: Text) {
   <form
     on.submit={
       // allow(unchecked-edit): a sister's room is the value of a button, and replaces nothing.
@@ -96,16 +96,12 @@ view Ask(child_id: Text, date: Date, sisters: List<Sister>, on.done: Text) {
   >
     <Field label="Note for the director (optional)" name="note" autocomplete="off"/>
     <button class="primary">"Ask for this day"</button>
-    for sister in sisters {
-      <SisterOffer sister={sister}>
-        <button
-          name="sister_room_id"
-          value={sister.room_id}
-          aria-label="Ask {sister.center} instead"
-        >
+    for offer in offers {
+      <OfferRow offer={offer}>
+        <button name="sister_room_id" value={offer.room_id} aria-label="Ask {offer.center} instead">
           "Ask there"
         </button>
-      </SisterOffer>
+      </OfferRow>
     }
   </form>
 }
@@ -113,27 +109,27 @@ view Ask(child_id: Text, date: Date, sisters: List<Sister>, on.done: Text) {
 view Move(child_id: Text, day: Day, on.done: Text) {
   live has_note = day.request is some(request) and not request.note.is_blank()
 
-  for sister in day.sisters {
-    <SisterOffer sister={sister} takes_note={@has_note}>
+  for offer in day.offers {
+    <OfferRow offer={offer} takes_note={@has_note}>
       <button
-        aria-label="Move the request to {sister.center}"
+        aria-label="Move the request to {offer.center}"
         on.click={
-          await Server.requests.move(child_id, day.date, sister.room_id)
+          await Server.requests.move(child_id, day.date, offer.room_id)
           await on.done("Your request has been moved.")
         }
       >
         "Move request"
       </button>
-    </SisterOffer>
+    </OfferRow>
   }
 }
 
-view SisterOffer(sister: Sister, takes_note: Bool = false, children: view()) {
+view OfferRow(offer: Offer, takes_note: Bool = false, children: view()) {
   <div class="row offer">
     <Icon name={icons.map_pin}/>
     <div>
-      <strong>"{sister.center} has space"</strong>
-      <small class="muted">"In {sister.room}. {sister.phone}"</small>
+      <strong>"{offer.center} has space"</strong>
+      <small class="muted">"In {offer.room}. {offer.phone}"</small>
       if takes_note { <small>"Your note goes with the request."</small> }
     </div>
     children()

@@ -51,15 +51,15 @@ view Verdict(request: Waiting) {
         <Icon name={icons.house}/>"{locale.list(request.away)} gave up this day."
       </p>
     }
-    if request.fit is not :fits and request.sisters.is_empty() {
+    if request.fit is not :fits and request.offers.is_empty() {
       <p class="muted">"No sister center has space for that age."</p>
     }
-    for sister in request.sisters {
+    for offer in request.offers {
       <p class="hint sister">
         <Icon name={icons.map_pin}/>
         <span>
-          "{sister.center} has space in {sister.room}. "
-          <span class="muted phone">{sister.phone}</span>
+          "{offer.center} has space in {offer.room}. "
+          <span class="muted phone">{offer.phone}</span>
         </span>
       </p>
     }
