@@ -15,7 +15,7 @@ test "a grant needs a free place or one more teacher, and never passes the size"
     expect maple.director.send(Server.answers.grant(maple.seen(cal, 2), 2))
     expect maple.grant(dot, 2, may_add_teacher: true) fails e
       and e.message.contains("can't take another child")
-    expect (cal.day(2).plan, dot.day(2).plan) == (:granted, :waiting)
+    expect (cal.day(2).kind, dot.day(2).kind) == (:granted, :waiting)
   })
 }
 
@@ -26,7 +26,7 @@ test "no teacher is added if a place has opened since the director looked" with 
     cal.ask(2)
     ava.give_up(2)
     expect not maple.director.send(Server.answers.grant(maple.seen(cal, 2), 2))
-    expect (maple.count(2), maple.teachers(2), ava.day(2).plan) == (2, 1, :no_free_place)
+    expect (maple.count(2), maple.teachers(2), ava.day(2).kind) == (2, 1, :no_free_place)
   })
 }
 
@@ -60,7 +60,7 @@ test "a day can be taken back until it's granted to another child" with scenario
     maple.grant(cal, 2)
     kill()
     start([])
-    expect ava.day(2).plan is :no_free_place
+    expect ava.day(2).kind is :no_free_place
     expect ava.take_back(2) fails e and e.message.contains("no free place")
 
     cal.withdraw(2)
@@ -140,10 +140,10 @@ test "a grant and its teacher are saved together and once, whatever fails" with 
     granting = Server.answers.grant(maple.seen(cal, 2), 2)
     same_call = maple.director.with_header("idempotency-key", "the-grant")
     _ = simulate(() => same_call.post_call(granting))
-    expect same_call.send(granting) and cal.day(2).plan is :granted
+    expect same_call.send(granting) and cal.day(2).kind is :granted
 
     // Ava's place only stays free if the second teacher was saved too.
     ava.give_up(2)
-    expect ava.day(2).plan is :given_up
+    expect ava.day(2).kind is :given_up
   })
 }

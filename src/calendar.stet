@@ -17,9 +17,9 @@ import ./state { State }
 
 const weeks_shown = 4
 
-// A day that's `given_up` can still be taken back. One with `no_free_place` was given up too, and
-// can't be. That may be for lack of a teacher, and not because another child has it.
-pub type Plan =
+// How one day stands. One that's `given_up` can still be taken back. One with `no_free_place` was
+// given up too, and can't be, whether another child has the place or a teacher is out.
+pub type DayKind =
   | not_enrolled
   | unavailable
   | at_home
@@ -29,22 +29,17 @@ pub type Plan =
   | waiting
   | granted
 
-// A page that was left open across an upgrade reads the earlier name.
-pub Plan is Json { no_free_place as "given_away" }
-
 // `fit` is there for a day at home, or one whose request is waiting. A day with `no_free_place` has
 // none, since that would say why its room has no place. `offers` are named for any of these that
 // doesn't fit now.
 pub data Day {
   key date: Date,
-  plan: Plan,
+  kind: DayKind,
   closed_for: Text?,
   request: OwnRequest?,
   fit: Fit?,
   offers: List<Offer>,
 }
-
-pub Day is Json { offers as "sisters" }
 
 // `requested` has every coming day that has been asked for, even beyond the weeks that are shown.
 // `earlier` and `later` are what to pass as `from` for the weeks on either side.
@@ -60,6 +55,14 @@ pub data Calendar {
   requested: List<Day>,
   earlier: Date?,
   later: Date?,
+}
+
+// A page that was left open across an upgrade reads the earlier names.
+pub DayKind is Json { no_free_place as "given_away" }
+
+pub Day is Json {
+  kind as "plan"
+  offers as "sisters"
 }
 
 export query of_child(user: User, db: State, now: Now, child_id: Text, from: Date?) -> Calendar {
@@ -92,14 +95,14 @@ fn requested_dates(db: State, child_id: Str, today: Date) -> List<Date> {
 
 fn describe(db: State, user: User, now: Moment, child_id: Str, date: Date) -> Day {
   child = access.child_to_plan_for(db, user, child_id)
-  plan = plan_for(db, now, child_id, child, date)
-  fit: Fit? = match (plan, db.requests.get((child_id, date))) {
+  kind = kind_of(db, now, child_id, child, date)
+  fit: Fit? = match (kind, db.requests.get((child_id, date))) {
     (:waiting, some(request)) => line.fit(db, request.room_id, date, request.ticket)
     (:at_home, _) => line.fit(db, child.room_on(date), date, db.next_ticket)
     else => none
   }
 
-  elsewhere: List<Offer> = if plan is not :no_free_place and fit is none | some(:fits) {
+  elsewhere: List<Offer> = if kind is not :no_free_place and fit is none | some(:fits) {
     []
   } else {
     sisters.offers(db, user, now, child_id, date)
@@ -108,7 +111,7 @@ fn describe(db: State, user: User, now: Moment, child_id: Str, date: Date) -> Da
   closed_for = db.closures.get((db.room(child.room_id).center_id, date))
   Day {
     date,
-    plan,
+    kind,
     closed_for,
     request: requests.own(db, user, child_id, date),
     fit,
@@ -116,7 +119,7 @@ fn describe(db: State, user: User, now: Moment, child_id: Str, date: Date) -> Da
   }
 }
 
-fn plan_for(db: State, now: Moment, child_id: Str, child: Child, day: Date) -> Plan {
+fn kind_of(db: State, now: Moment, child_id: Str, child: Child, day: Date) -> DayKind {
   if not child.is_enrolled_on(day) { return :not_enrolled }
 
   room_id = child.room_on(day)

@@ -57,8 +57,8 @@ test "a given-up day goes by its room's places once a request for it is over at 
     ava.give_up(2)
     ava.ask_at(river, 2)
     wait(40h)  // It's 01:00 on Wednesday at River, and still Tuesday at Maple.
-    expect ava.day(2).plan is :given_up
+    expect ava.day(2).kind is :given_up
     maple.set_teachers(2, 0)
-    expect ava.day(2).plan is :no_free_place
+    expect ava.day(2).kind is :no_free_place
   })
 }

@@ -45,6 +45,6 @@ test "a closure affects only its own center" with scenarios {
     cal.ask_at(river, 3)
     maple.close(3)
     river.grant(cal, 3)
-    expect cal.day(3).plan is :granted
+    expect cal.day(3).kind is :granted
   })
 }

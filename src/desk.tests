@@ -123,12 +123,12 @@ test "a grant doesn't count a teacher whom the director never confirmed" with sc
     wait(10s)
     tab.click("Yes, grant the day")
     expect maple.teachers(2) == 2
-    expect cal.day(2).plan is :waiting and tab.screen().contains("teachers have changed")
+    expect cal.day(2).kind is :waiting and tab.screen().contains("teachers have changed")
 
     tab.click("Add a teacher and grant Cal on Tue, Mar 2")
     expect tab.is_visible("Ducklings will be counted as having 3 that day.")
     tab.click("Yes, grant the day")
-    expect cal.day(2).plan is :granted
+    expect cal.day(2).kind is :granted
   })
 }
 

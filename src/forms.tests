@@ -154,10 +154,10 @@ test "an edit that has to be confirmed closes with no notice, however that goes"
       :with_a_lost_reply => tab.set_network(:lost_reply(1))
     }
 
-    expect ava.day(12).plan is :given_up
+    expect ava.day(12).kind is :given_up
     tab.click("Yes, change their days")
     expect_closed_quietly(tab)
-    expect ava.day(12).plan is :not_enrolled | :at_home
+    expect ava.day(12).kind is :not_enrolled | :at_home
   })
 }
 
@@ -178,7 +178,7 @@ test "a director is told to try again if the question goes away before it's aske
 
     tab.click("Save")
     expect_closed_quietly(tab)
-    expect ava.day(12).plan is :not_enrolled
+    expect ava.day(12).kind is :not_enrolled
   })
 }
 
@@ -197,6 +197,6 @@ test "Enter, pressed again during a slow save, doesn't answer the question"
     }
 
     wait(1m)
-    expect tab.is_focused("Go back") and ava.day(12).plan is :given_up
+    expect tab.is_focused("Go back") and ava.day(12).kind is :given_up
   })
 }

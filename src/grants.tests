@@ -54,7 +54,7 @@ test "a child whose extra day becomes a regular one is counted once" with scenar
   play(() => {
     (maple, ava, cal) = with_grant()
     maple.change(cal, child => { child.weekdays = [:tuesday] }, confirmed: [2])
-    expect (cal.day(2).plan, ava.day(2).plan) == (:regular, :no_free_place)
+    expect (cal.day(2).kind, ava.day(2).kind) == (:regular, :no_free_place)
     expect (maple.count(2), maple.teachers(2)) == (2, 1)
   })
 }
@@ -71,11 +71,11 @@ test "a new regular day doesn't end a visit on a date when the child's own cente
 
     maple.close(9)
     maple.change(cal, child => { child.weekdays = [:tuesday] }, confirmed: [16])
-    expect (cal.day(9).plan, cal.day(16).plan) == (:granted, :regular)
+    expect (cal.day(9).kind, cal.day(16).kind) == (:granted, :regular)
 
     // If Maple opens after all, they're still only expected at River.
     maple.reopen(9)
-    expect cal.day(9).plan is :granted
+    expect cal.day(9).kind is :granted
     expect maple.roll(9).regulars.is_empty()
   })
 }
@@ -90,7 +90,7 @@ test "a child who changes rooms takes their grant along, if it fits" with scenar
 
     owls = maple.add_room(RoomDetails { ..ducklings, name: "Owls" })
     maple.change(cal, child => { child.room_id = owls.room_id })
-    expect cal.request(2).room == "Owls" and cal.day(2).plan is :granted
+    expect cal.request(2).room == "Owls" and cal.day(2).kind is :granted
     ava.take_back(2)
   })
 }

@@ -359,7 +359,7 @@ fn Game.compare_desk(self, place: Place) {
 
 fn Game.compare_calendar(self, kid: Kid, day: Int) {
   shown = @family(kid).day(day)
-  expect (shown.plan, shown.fit) == (@model.plan(kid, day), @model.outlook(kid, day))
+  expect (shown.kind, shown.fit) == (@model.kind(kid, day), @model.outlook(kid, day))
   expect shown.offers.map(it => "{it.center} {it.room}") == @offered(kid, day)
 }
 
@@ -370,7 +370,7 @@ fn Game.compare_question(self, kid: Kid, proposed: Enrollment) {
 }
 
 fn Game.offered(self, kid: Kid, day: Int) -> List<Text> {
-  has_no_place = @model.plan(kid, day) is :no_free_place
+  has_no_place = @model.kind(kid, day) is :no_free_place
   if not has_no_place and @model.outlook(kid, day) is none | some(:fits) { return [] }
   home: Place? = if @model.may_move_home(kid, day) { @model.room(kid, day) } else { none }
   [home, @model.sister(kid, day)].filter_map(

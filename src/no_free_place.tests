@@ -60,7 +60,7 @@ test "whatever has taken the place, the family is told just that there's none"
     sent = ava.day(9)
     expect sent == Day {
       date: march(9),
-      plan: :no_free_place,
+      kind: :no_free_place,
       closed_for: none,
       request: none,
       fit: none,

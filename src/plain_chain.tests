@@ -2,7 +2,7 @@
 // written from NOTES.md, and mustn't share any of the server's code.
 import ../share/days { Weekday }
 import ../share/occupancy { Fit }
-import ./calendar { Plan }
+import ./calendar { DayKind }
 
 // Two Tuesdays in March, and the Wednesday on which every child turns two.
 pub const dates = [2, 9, 10]
@@ -192,7 +192,7 @@ fn Chain.fit(self, place: Place, day: Int, more: Int) -> Fit {
   if short_by == 1 { :needs_teacher } else { :fits }
 }
 
-pub fn Chain.plan(self, kid: Kid, day: Int) -> Plan {
+pub fn Chain.kind(self, kid: Kid, day: Int) -> DayKind {
   if @request(kid, day) is some(asking) {
     return if asking.is_granted { :granted } else { :waiting }
   }
@@ -206,7 +206,7 @@ pub fn Chain.plan(self, kid: Kid, day: Int) -> Plan {
 
 // How a waiting request stands, or how a new one for a day at home would.
 pub fn Chain.outlook(self, kid: Kid, day: Int) -> Fit? {
-  if @plan(kid, day) is not :waiting | :at_home { return none }
+  if @kind(kid, day) is not :waiting | :at_home { return none }
   place = @request(kid, day)?.place else @room(kid, day)
   line = @line(place, day)
   @fit(place, day, (line.find(kid) else line.size) + 1)
@@ -320,15 +320,15 @@ fn Chain.with_enrollment(self, kid: Kid, proposed: Enrollment) -> Chain {
 // Each returns whether it's allowed.
 
 pub fn Chain.apply(edit self, move: Move, kid: Kid, day: Int) -> Bool {
-  (home, plan) = (@room(kid, day), @plan(kid, day))
+  (home, kind) = (@room(kid, day), @kind(kid, day))
   place = @request(kid, day)?.place else home
   match move {
     :ask => {
-      if plan is not :at_home | :given_up | :no_free_place { return false }
+      if kind is not :at_home | :given_up | :no_free_place { return false }
       @requests.push(Asking { kid, day, place })
     }
     :withdraw => {
-      if plan is not :waiting | :granted { return false }
+      if kind is not :waiting | :granted { return false }
       @end_request(kid, day)
     }
     :give_up => {
@@ -337,7 +337,7 @@ pub fn Chain.apply(edit self, move: Move, kid: Kid, day: Int) -> Bool {
     }
     :take_back => {
       if not @away.has((kid, day)) { return @is_open(home, day) }
-      if plan is not :given_up { return false }
+      if kind is not :given_up { return false }
       @away.retain(it => it != (kid, day))
     }
     :grant(may_add_teacher) => {
@@ -356,7 +356,7 @@ pub fn Chain.apply(edit self, move: Move, kid: Kid, day: Int) -> Bool {
       @end_request(kid, day)
     }
     :cancel => {
-      if plan is not :granted { return false }
+      if kind is not :granted { return false }
       @end_request(kid, day)
     }
     :set_teachers(count) => {
@@ -379,7 +379,7 @@ pub fn Chain.change(edit self, change: Change, kid: Kid, day: Int) -> Bool {
     :visit_and_grant => return @change(:ask_sister, kid, day) and @apply(:grant(true), kid, day)
     :ask_and_move => return @apply(:ask, kid, day) and @change(:move_request, kid, day)
     :move_request => {
-      if @plan(kid, day) is not :waiting { return false }
+      if @kind(kid, day) is not :waiting { return false }
       place = @sister(kid, day) else return false
       next.end_request(kid, day)
       next.requests.push(Asking { kid, day, place })

@@ -39,7 +39,7 @@ test "a plan can't overfill a granted day, and a day that was given up stays so"
       and e.message.contains("Twos over its limits on Tue, Mar 16")
     dot.give_up(16)
     ones.plan(dot, [twos.from(15, [:tuesday])])
-    expect (ones.count(16), dot.day(16).plan) == (0, :no_free_place)
+    expect (ones.count(16), dot.day(16).kind) == (0, :no_free_place)
     expect dot.take_back(16) fails e and e.message.contains("no free place")
     away = [ones, twos].map(it => it.roll(16).away.size)
     expect away == [0, 1]
@@ -60,8 +60,8 @@ test "a plan only undoes the dates that it affects, once they're confirmed" with
     expect ones.plan(dot, changes, confirmed: [each(15, 16)]) fails e
       and e.message.contains("plans for Tue, Mar 16; Mon, Mar 15, so")
     ones.plan(dot, changes, confirmed: [15, 16])
-    expect [8, 15, 22].map(day => dot.day(day).plan) == [:given_up, :at_home, :given_up]
-    expect [9, 16, 23].map(day => dot.day(day).plan) == [:waiting, :regular, :waiting]
+    expect [8, 15, 22].map(day => dot.day(day).kind) == [:given_up, :at_home, :given_up]
+    expect [9, 16, 23].map(day => dot.day(day).kind) == [:waiting, :regular, :waiting]
     expect ones.listed(dot).details.changes == changes.reversed()
   })
 }
@@ -232,6 +232,6 @@ test "a room can be removed once a child has moved out, though they had extra da
     ones.plan(dot, [twos.from(4, [])])
     wait(72h)
     ones.remove_room()
-    expect dot.day(2).request is none and dot.day(5).plan is :waiting
+    expect dot.day(2).request is none and dot.day(5).kind is :waiting
   })
 }

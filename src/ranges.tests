@@ -30,7 +30,7 @@ test "a vacation frees a place on each of its days, and sends no mail" with scen
     since = checkpoint()
     expect ava.give_up_range(8, 19) == two_weeks.map(march)
     expect two_weeks.all(day => twos.count(day) == 1) and [5, 22].all(day => twos.count(day) == 2)
-    expect cal.day(9).plan is :waiting and cal.day(9).fit == :fits
+    expect cal.day(9).kind is :waiting and cal.day(9).fit == :fits
     expect ["ava", "ben", "cal", "maple-director"].all(name => mails(since, name).is_empty())
   })
 }
@@ -44,7 +44,7 @@ test "giving up passes over weekends, closed days and days that are already give
     expect ava.give_up_range(6, 14) == [8, 9, 11].map(march)
     expect ava.give_up_range(6, 14).is_empty()
     twos.reopen(12)
-    expect ava.day(12).plan is :regular
+    expect ava.day(12).kind is :regular
   })
 }
 
@@ -149,10 +149,10 @@ test "a day that has since been closed is taken back with its range, though not 
     twos.close(12)
     expect ava.take_back(12) fails e and e.message == "The center is closed that day."
     expect ava.take_back_range(8, 12) == taken_back([8, 9, 10, 11, 12])
-    expect ava.day(12).plan is :unavailable and ava.day(12).closed_for == "Training"
+    expect ava.day(12).kind is :unavailable and ava.day(12).closed_for == "Training"
     twos.reopen(12)
     cal.ask(12)
-    expect (ava.day(12).plan, twos.count(12), cal.day(12).fit) == (:regular, 2, :no_space)
+    expect (ava.day(12).kind, twos.count(12), cal.day(12).fit) == (:regular, 2, :no_space)
   })
 }
 
@@ -183,7 +183,7 @@ test "a closed day that's asked for at a sister center stays given up, and is na
     ava.ask_at(river, 12)
     twos.close(12)
     expect ava.take_back_range(8, 14) == taken_back([11], requested: [12])
-    expect ava.day(12).plan is :waiting
+    expect ava.day(12).kind is :waiting
   })
 }
 
@@ -194,7 +194,7 @@ test "closing a day and reopening it neither takes it back nor gives it up" with
     twos.close(12)
     expect ben.give_up_range(11, 12) == [march(11)]
     twos.reopen(12)
-    expect (ava.day(12).plan, ben.day(12).plan) == (:given_up, :regular)
+    expect (ava.day(12).kind, ben.day(12).kind) == (:given_up, :regular)
   })
 }
 
@@ -206,7 +206,7 @@ test "a day with no free place stays given up, and one that's only asked for doe
     for day in [9, 10] { cal.ask(day) }
     twos.grant(cal, 9)
     expect ava.take_back_range(8, 12) == taken_back([8, 10, 11, 12], no_free_place: [9])
-    expect (ava.day(9).plan, cal.day(9).plan, cal.day(10).plan)
+    expect (ava.day(9).kind, cal.day(9).kind, cal.day(10).kind)
       == (:no_free_place, :granted, :waiting)
     expect twos.count(9) == 2
   })
@@ -221,7 +221,7 @@ test "a day stays given up while the family has a request open for it" with scen
     for day in [11, 12] { ava.ask(day) }
     ava.withdraw(12)
     expect ava.take_back_range(8, 12) == taken_back([8, 12], requested: [9, 10, 11])
-    expect [9, 10, 11].map(day => ava.day(day).plan) == [:waiting, :granted, :waiting]
+    expect [9, 10, 11].map(day => ava.day(day).kind) == [:waiting, :granted, :waiting]
   })
 }
 

@@ -29,10 +29,10 @@ test "a new regular day only ends requests once the director says yes, and the f
     wait(1m)
     (tab, since) = (maple.open("children"), checkpoint())
     toggle(tab, "Cal", "Tue")
-    expect (cal.day(9).plan, cal.day(16).plan) == (:granted, :waiting)
+    expect (cal.day(9).kind, cal.day(16).kind) == (:granted, :waiting)
     expect question(tab).contains("ends their requests for Tue, Mar 9; Tue, Mar 16.")
     tab.click("Go back")
-    expect (cal.day(9).plan, cal.day(16).plan, cal.day(23).plan) == (:granted, :waiting, :at_home)
+    expect (cal.day(9).kind, cal.day(16).kind, cal.day(23).kind) == (:granted, :waiting, :at_home)
     expect mails(since, "cal").is_empty()
 
     tab.click("Save")
@@ -44,7 +44,7 @@ test "a new regular day only ends requests once the director says yes, and the f
     expect first.contains("Tue, Mar 9; Tue, Mar 16") and not first.contains("Cal")
 
     toggle(tab, "Cal", "Tue")
-    expect question(tab) == "" and cal.day(9).plan is :at_home
+    expect question(tab) == "" and cal.day(9).kind is :at_home
     [_, second] = mails(since, "cal") else panic("one more mail should have gone")
     expect second.contains("regular days at Maple were changed to: Monday.")
     expect not second.contains("Tue")
@@ -59,14 +59,14 @@ test "a director is asked again if another day is given up before they say yes"
     ava.give_up(15)
     (tab, since) = (maple.open("children"), checkpoint())
     toggle(tab, "Ava", "Mon")
-    expect ava.day(15).plan is :given_up
+    expect ava.day(15).kind is :given_up
     expect question(tab).contains("forgets that they gave up Mon, Mar 15.")
     ava.give_up(22)
     tab.click("Yes, change their days")
-    expect (ava.day(15).plan, ava.day(22).plan) == (:given_up, :given_up)
+    expect (ava.day(15).kind, ava.day(22).kind) == (:given_up, :given_up)
     expect question(tab).contains("forgets that they gave up Mon, Mar 15; Mon, Mar 22.")
     tab.click("Yes, change their days")
-    expect (ava.day(15).plan, ava.day(22).plan) == (:at_home, :at_home)
+    expect (ava.day(15).kind, ava.day(22).kind) == (:at_home, :at_home)
     [mail] = mails(since, "ava") else panic("one mail should have gone")
     expect mail.contains("changed to: Tuesday.") and mail.contains("Mon, Mar 15; Mon, Mar 22")
 
@@ -129,7 +129,7 @@ test "a last day only undoes later dates once the director says yes, and clearin
     open_editor(tab, "Dot")
     tab.type("Last day (optional)", "")
     tab.click("Save")
-    expect question(tab) == "" and (dot.day(22).plan, dot.day(16).plan) == (:regular, :at_home)
+    expect question(tab) == "" and (dot.day(22).kind, dot.day(16).kind) == (:regular, :at_home)
   })
 }
 
@@ -143,7 +143,7 @@ test "a last day that's confirmed is saved, and isn't said not to be" with scena
     tab.click("Save")
     tab.click("Go back")
     expect tab.value("Last day (optional)") == "2027-03-11"
-    expect twos.listed(ava).details.last_day is none and ava.day(12).plan is :given_up
+    expect twos.listed(ava).details.last_day is none and ava.day(12).kind is :given_up
 
     tab.click("Save")
     tab.click("Yes, change their days")
@@ -166,7 +166,7 @@ test "Escape closes the question and not its form, and saves nothing" with scena
 
     tab.click("Save")
     expect question(tab).contains("forgets that they gave up Fri, Mar 12.")
-    expect twos.listed(ava).details.last_day is none and ava.day(12).plan is :given_up
+    expect twos.listed(ava).details.last_day is none and ava.day(12).kind is :given_up
   })
 }
 
@@ -187,6 +187,6 @@ test "the director is asked about a planned change that ends a request, and not 
     tab.click("Save")
     expect question(tab).contains("ends their requests for Tue, Mar 23.")
     tab.click("Yes, change their days")
-    expect [9, 16, 23].map(day => dot.day(day).plan) == [:waiting, :waiting, :regular]
+    expect [9, 16, 23].map(day => dot.day(day).kind) == [:waiting, :waiting, :regular]
   })
 }

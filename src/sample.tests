@@ -28,7 +28,7 @@ test "removing the sample leaves a real center alone" with scenarios {
     cal.ask(2)
     admin.send(Server.sample.clear())
     expect admin.send(Server.centers.list()).map(center => center.details.name) == ["Oak"]
-    expect cal.day(2).plan is :waiting
+    expect cal.day(2).kind is :waiting
     expect admin.send(Server.sample.load("UTC")) fails e and e.message.contains("no centers")
   })
 }

@@ -89,7 +89,7 @@ test "neither button sends a range that has no last date" with scenarios, test_t
     tab.type("First date", "2027-03-08")
     tab.click(each(give_up_button, take_back_button))
     expect tab.is_visible("This is required.") and tab.value("First date") == "2027-03-08"
-    expect (ava.day(8).plan, ava.day(9).plan) == (:regular, :given_up)
+    expect (ava.day(8).kind, ava.day(9).kind) == (:regular, :given_up)
   })
 }
 
@@ -119,7 +119,7 @@ test "Enter in a date saves nothing in Chromium, and Enter on a button presses i
     fill_in_range(tab, "03-08", "03-12")
     for field in ["Last date", "First date"] {
       tab.press_in(field, "enter")
-      expect ava.day(10).plan is :regular
+      expect ava.day(10).kind is :regular
       expect (tab.value("First date"), tab.value("Last date")) == ("2027-03-08", "2027-03-12")
     }
 
@@ -143,7 +143,7 @@ test "nothing changes until a button is pressed, and then just what it says"
     for field in ["First date", "Last date"] {
       for held in ["", "shift+", "ctrl+", "alt+", "meta+"] {
         tab.press_in(field, "{held}enter")
-        expect (ava.day(8).plan, ava.day(9).plan) == (:given_up, :regular)
+        expect (ava.day(8).kind, ava.day(9).kind) == (:given_up, :regular)
         expect (tab.value("First date"), tab.value("Last date")) == ("2027-03-08", "2027-03-09")
         expect tab.count(css(".field-error, .form-error")) == 0
       }
@@ -157,7 +157,7 @@ test "nothing changes until a button is pressed, and then just what it says"
     }
 
     expect [8, 9].all(
-      day => ava.day(day).plan == if button == give_up_button { :given_up } else { :regular }
+      day => ava.day(day).kind == if button == give_up_button { :given_up } else { :regular }
     )
   })
 }

@@ -25,15 +25,15 @@ aside li { --gap: 0.35rem; margin: 0; padding: 0.85rem 1rem }
 .date { font-weight: 600; white-space: nowrap }
 .caption { font-size: 0.85rem; line-height: 1.2; overflow-wrap: anywhere }
 
-.plan-not_enrolled, .plan-unavailable { border-color: transparent; background: var(--muted); color: var(--muted-foreground) }
-.plan-not_enrolled:disabled { opacity: 1 }
-.plan-regular { border-color: transparent; background: color-mix(in oklab, var(--primary) 18%, var(--card)) }
-.plan-at_home .caption:not(.success) { color: var(--muted-foreground) }
-.plan-waiting { border: 2px dashed var(--sun) }
-.plan-waiting .caption { color: inherit; font-weight: 600 }
-.plan-granted { border-color: transparent; background: color-mix(in oklab, var(--leaf) 30%, var(--card)) }
-.plan-given_up, .plan-no_free_place { border: 1px dashed var(--primary-text) }
-:is(.plan-given_up, .plan-no_free_place) .date { text-decoration: line-through }
+.kind-not_enrolled, .kind-unavailable { border-color: transparent; background: var(--muted); color: var(--muted-foreground) }
+.kind-not_enrolled:disabled { opacity: 1 }
+.kind-regular { border-color: transparent; background: color-mix(in oklab, var(--primary) 18%, var(--card)) }
+.kind-at_home .caption:not(.success) { color: var(--muted-foreground) }
+.kind-waiting { border: 2px dashed var(--sun) }
+.kind-waiting .caption { color: inherit; font-weight: 600 }
+.kind-granted { border-color: transparent; background: color-mix(in oklab, var(--leaf) 30%, var(--card)) }
+.kind-given_up, .kind-no_free_place { border: 1px dashed var(--primary-text) }
+:is(.kind-given_up, .kind-no_free_place) .date { text-decoration: line-through }
 
 @media (width < 40rem) {
   .calendar { gap: 0.25rem }

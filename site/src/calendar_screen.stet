@@ -3,7 +3,7 @@ import icons { Icon }
 import time { Date }
 import ../../share/days { Weekday }
 import ../../share/occupancy { Fit }
-import ../../src/calendar { Day, Plan }
+import ../../src/calendar { Day, DayKind }
 import ./badges { FitBadge, StatusBadge }
 import ./day_dialog { DayDialog }
 import ./layout { Shell }
@@ -77,11 +77,11 @@ view DayTile(day: Day, home: Text, is_today: Bool, ...button) {
   live words = words_for(day, home)
 
   <button
-    class="plain day plan-{day.plan.name}"
+    class="plain day kind-{day.kind.name}"
     aria-label={days.label(day.date)}
     aria-description={@words}
     aria-current={if is_today { "date" }}
-    disabled={day.plan is :not_enrolled | :unavailable}
+    disabled={day.kind is :not_enrolled | :unavailable}
     ...
   >
     <span class="date">{days.month_and_day(day.date)}</span>
@@ -91,16 +91,16 @@ view DayTile(day: Day, home: Text, is_today: Bool, ...button) {
 
 // A day at a sister center says so, or a family might go to the wrong one.
 fn words_for(day: Day, home: Str) -> Text {
-  if day.plan is :unavailable and day.closed_for is some(reason) { return "Closed: {reason}" }
-  words = caption(day.plan, day.fit)
-  if day.plan is :waiting | :granted and day.request is some(request) and request.center != home {
+  if day.kind is :unavailable and day.closed_for is some(reason) { return "Closed: {reason}" }
+  words = caption(day.kind, day.fit)
+  if day.kind is :waiting | :granted and day.request is some(request) and request.center != home {
     return "{words} at {request.center}"
   }
 
   words
 }
 
-table caption(plan: Plan, fit: Fit?) -> Str {
+table caption(kind: DayKind, fit: Fit?) -> Str {
   :not_enrolled  | _                    => "Not enrolled"
   :unavailable   | _                    => ""
   :regular       | _                    => "Regular day"
@@ -136,7 +136,7 @@ view Requested(requested: List<Day>, on.choose: Date) {
             <span class="end"><StatusBadge status={request.status}/></span>
           </div>
           <small class="muted">"{request.room} at {request.center}"</small>
-          if day.plan is :waiting and day.fit is some(fit) { <p><FitBadge fit={fit}/></p> }
+          if day.kind is :waiting and day.fit is some(fit) { <p><FitBadge fit={fit}/></p> }
           if day.offers.first() is some(offer) {
             <small>"{offer.center} has space that day."</small>
           }

@@ -31,7 +31,7 @@ pub view DayDialog(child_id: Text, day: Day, on.close) {
       if day.request is some(request) {
         <RequestPart child_id={child_id} date={day.date} request={request} on.done={finish(value)}/>
       }
-      match day.plan {
+      match day.kind {
         :not_enrolled => <p>"Your child isn't enrolled on this day."</p>
         :unavailable => <p>"This day can't be planned any more."</p>
         :regular => <GiveUp child_id={child_id} date={day.date} on.done={finish(value)}/>
@@ -42,10 +42,10 @@ pub view DayDialog(child_id: Text, day: Day, on.close) {
         :at_home | :waiting | :granted => {}
       }
       if day.fit is some(fit) { <p><FitBadge fit={fit}/>" {outlook(fit)}"</p> }
-      if day.plan is :at_home | :no_free_place {
+      if day.kind is :at_home | :no_free_place {
         <Ask child_id={child_id} date={day.date} offers={day.offers} on.done={finish(value)}/>
       }
-      if day.plan is :waiting {
+      if day.kind is :waiting {
         <Move child_id={child_id} day={day} on.done={finish(value)}/>
       }
     </div>
