@@ -37,9 +37,9 @@ main, dialog, #notices, .center-list { overflow-wrap: anywhere }
 .cards > li { margin: 0 }
 td .badge, th .badge { margin-inline-start: 0.35rem }
 .planned-change { --gap: 0.6rem; padding-top: 0.75rem; border-top: 1px solid var(--border) }
-.plans { margin: 0; padding: 0; list-style: none; white-space: normal }
-.plans li { margin: 0; padding-inline-start: 1em; text-indent: -1em }
-td .plans { min-width: 8rem; overflow-wrap: anywhere }
+.timeline { margin: 0; padding: 0; list-style: none; white-space: normal }
+.timeline li { margin: 0; padding-inline-start: 1em; text-indent: -1em }
+td .timeline { min-width: 8rem; overflow-wrap: anywhere }
 /* A data table's cells otherwise stay on one line, and push its last columns out of view. */
 @media (width >= 48rem) {
   tbody .wraps { max-width: 9rem; white-space: normal; overflow-wrap: break-word }

@@ -8,12 +8,12 @@ import ./access
 import ./attendance
 import ./line
 import ./opening
-import ./plans { Plans }
 import ./records { Child }
 import ./requests { OwnRequest }
 import ./rights
 import ./sisters { Offer }
 import ./state { State }
+import ./timeline { Timeline }
 
 const weeks_shown = 4
 
@@ -49,7 +49,7 @@ pub data Calendar {
   center: Text,
   phone: Text,
   weekdays: List<Weekday>,
-  plans: Plans,
+  timeline: Timeline,
   today: Date,
   shown: List<Day>,
   requested: List<Day>,
@@ -65,6 +65,8 @@ pub Day is Json {
   offers as "sisters"
 }
 
+pub Calendar is Json { timeline as "plans" }
+
 export query of_child(user: User, db: State, now: Now, child_id: Text, from: Date?) -> Calendar {
   claim if succeeds { rights.may_plan_for(db, user, child_id) }
 
@@ -78,7 +80,7 @@ export query of_child(user: User, db: State, now: Now, child_id: Text, from: Dat
     center: center.name,
     phone: center.phone,
     weekdays: child.weekdays,
-    plans: Plans(db, child, center.today(now)),
+    timeline: Timeline(db, child, center.today(now)),
     today: center.today(now),
     shown: span.dates.map(date => describe(db, user, now, child_id, date)),
     requested: requested_dates(db, child_id, center.today(now))

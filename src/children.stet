@@ -2,18 +2,19 @@
 // attendance.
 import calls { Edit, Seen }
 import email { Email }
+import json { Json }
 import time { Date }
 import server/backend { Tx, User }
 import server/private_rows { Private }
 import ../share/days { Weekday }
 import ./access
 import ./grants
-import ./plans { Plans }
 import ./records { Changes, Child, ChildDay, Name, PlannedChange, Profile }
 import ./rescheduling { AtStake }
 import ./rights
 import ./schedule_mail
 import ./state { State }
+import ./timeline { Timeline }
 
 // `id` only tells a form's rows apart, and isn't saved.
 pub data ChangeDetails { key id: Int, from: Date, room_id: Text, weekdays: List<Weekday> }
@@ -35,10 +36,13 @@ pub data ChildDetails {
 pub data ListedChild {
   key id: Text,
   details: ChildDetails,
-  plans: Plans,
+  timeline: Timeline,
   months: Int,
   has_account: Bool,
 }
+
+// A page that was left open across an upgrade reads the earlier name.
+pub ListedChild is Json { timeline as "plans" }
 
 export query list(user: User, db: State, now: backend.Now, center_id: Text) -> List<ListedChild> {
   claim if succeeds { rights.directs(db, user, center_id) }
@@ -49,7 +53,7 @@ export query list(user: User, db: State, now: backend.Now, center_id: Text) -> L
     ListedChild {
       id,
       details,
-      plans: Plans(db, child, today),
+      timeline: Timeline(db, child, today),
       months: details.born.months_until(today),
       has_account: child.emails().any(address => db.has_account(address)),
     }

@@ -147,7 +147,7 @@ test "a last day that's confirmed is saved, and isn't said not to be" with scena
 
     tab.click("Save")
     tab.click("Yes, change their days")
-    expect tab.texts(css(".plans li")) == ["Last day: Thu, Mar 11, 2027"]
+    expect tab.texts(css(".timeline li")) == ["Last day: Thu, Mar 11, 2027"]
     expect tab.texts(css("dialog, #notices")) == []
   })
 }

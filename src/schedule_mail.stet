@@ -5,10 +5,10 @@ import server/backend { Tx }
 import server/jobs
 import ../share/days { Weekday }
 import ./family_mail
-import ./plans
 import ./records { Child }
 import ./rescheduling { AtStake }
 import ./state { database, State }
+import ./timeline
 
 // `ended` has the dates of the requests that the change ended, and `forgotten` those given up.
 // `planned` is kept in words, since a room that it names may be removed before the mail has gone.
@@ -49,7 +49,7 @@ pub fn queue(db: State, edit tx: Tx, child_id: Str, was: Child, child: Child, un
       weekdays: copy child.weekdays,
       ended: copy undone.requested,
       forgotten: copy undone.given_up,
-      planned: plans.lines(db, child, today),
+      planned: timeline.lines(db, child, today),
       are_days_new,
     })
   }
@@ -84,13 +84,13 @@ fn send(db: State, notice: Notice) {
 
   // Mails that were held up go in any order, so an older one mustn't be taken for the last word.
   today = center.today(Clock.now())
-  (latest_days, latest_plans) = (child.as_of(today).weekdays, plans.lines(db, child, today))
+  (latest_days, latest_planned) = (child.as_of(today).weekdays, timeline.lines(db, child, today))
   if latest_days != weekdays {
     parts.push("The regular days have changed again since, and are now: {names(latest_days)}.")
   }
 
-  if latest_plans != planned {
-    parts.push("The dates have changed since. {describe(latest_plans)}")
+  if latest_planned != planned {
+    parts.push("The dates have changed since. {describe(latest_planned)}")
   }
 
   parts.push("Your calendar has each coming day:")

@@ -8,8 +8,8 @@ import ./badges { FitBadge, StatusBadge }
 import ./day_dialog { DayDialog }
 import ./layout { Shell }
 import ./pager { Pager }
-import ./plan_list { LeftBadge, PlanList }
 import ./several_days { Outcome, OutcomeCard, SeveralDaysDialog }
+import ./timeline_list { LeftBadge, TimelineList }
 
 view CalendarScreen(child_id: Text, edit from: Date? = none) at "/children/{child_id}" in Shell {
   live child = await Server.calendar.of_child(child_id, @from)
@@ -23,9 +23,9 @@ view CalendarScreen(child_id: Text, edit from: Date? = none) at "/children/{chil
 
   <title>{@child.name}</title>
   <hgroup>
-    <h1>{@child.name}<LeftBadge plans={@child.plans}/></h1>
+    <h1>{@child.name}<LeftBadge timeline={@child.timeline}/></h1>
     <p>"{@child.room} at {@child.center} · {days.schedule(@child.weekdays)}"</p>
-    <PlanList plans={@child.plans}/>
+    <TimelineList timeline={@child.timeline}/>
   </hgroup>
   <div class="planner">
     <div class="stack">

@@ -10,7 +10,7 @@ import ../../src/children { ListedChild }
 import ../../src/rooms { ListedRoom }
 import ./child_forms { ChildEditor, NewChild }
 import ./layout { Shell }
-import ./plan_list { LeftBadge, PlanList }
+import ./timeline_list { LeftBadge, TimelineList }
 
 data ChildRow {
   id: Text,
@@ -34,7 +34,7 @@ fn ChildRow.new(child: ListedChild, all_rooms: [ListedRoom]) -> ChildRow {
     room: all_rooms.first_where(room => room.id == details.room_id)?.details.name else "",
     schedule: days.schedule(details.weekdays),
     parents: emails.join(", "),
-    dates: child.plans.lines.join("; "),
+    dates: child.timeline.lines.join("; "),
   }
 }
 
@@ -74,14 +74,14 @@ view ChildrenScreen(center_id: Text) at "/centers/{center_id}/children" in Shell
         match field {
           "name" => {
             <a href="/children/{row.id}">{row.name}</a>
-            <LeftBadge plans={child.plans}/>
+            <LeftBadge timeline={child.timeline}/>
           }
           "months" => "{days.age(row.months)}"
           "parents" => {
             "{row.parents} "
             if not child.has_account { <span class="badge">"Not joined"</span> }
           }
-          "dates" => <PlanList plans={child.plans}/>
+          "dates" => <TimelineList timeline={child.timeline}/>
           "actions" => <ChildMenu child={child} on.open={@editing_id = row.id}/>
           else => "{@table.cell_text(row, field)}"
         }

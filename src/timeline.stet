@@ -19,11 +19,11 @@ pub fn lines(db: State, child: Child, today: Date) -> List<Text> {
 }
 
 // What a screen shows. Its `lines` leave out a first day that has come.
-pub data Plans { lines: List<Text>, has_left: Bool }
+pub data Timeline { lines: List<Text>, has_left: Bool }
 
-pub fn Plans.new(db: State, child: Child, today: Date) -> Plans {
+pub fn Timeline.new(db: State, child: Child, today: Date) -> Timeline {
   first_day: Date? = if child.first_day is some(day) and day > today { day } else { none }
-  Plans {
+  Timeline {
     lines: lines(db, Child { ..child, first_day }, today),
     has_left: child.last_day is some(day) and day < today,
   }

@@ -7,7 +7,7 @@ import ./fixtures { Maple, open_site, room_for_two }
 import ./main { play }
 import ./page_steps { add_change, captions, open_editor }
 
-fn shown(tab: BrowserTab) -> List<Text> { tab.texts(css(".plans li")) }
+fn shown(tab: BrowserTab) -> List<Text> { tab.texts(css(".timeline li")) }
 
 test "a director enters dates while enrolling, and then alters and removes them"
     with scenarios, test_tabs {
