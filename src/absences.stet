@@ -83,7 +83,7 @@ export mutation give_up_range(
 
   child = access.child_to_plan_for(db, user, child_id)
   center_id = db.room(child.room_id).center_id
-  dates = opening.dates_in(db, center_id, first, last, tx.now)
+  dates = opening.checked_range(db, center_id, first, last, tx.now)
   open = dates.filter(day => not db.closures.has((center_id, day)))
   expected = open.filter(day => child.attends(day) and not db.absences.has((child_id, day)))
   for day in expected {
@@ -148,7 +148,7 @@ export mutation take_back_range(
   child = access.child_to_plan_for(db, user, child_id)
 
   // A closed day is taken back too, since the center may open it again.
-  dates = opening.dates_in(db, db.room(child.room_id).center_id, first, last, tx.now)
+  dates = opening.checked_range(db, db.room(child.room_id).center_id, first, last, tx.now)
   given_up = dates.filter(day => child.attends(day) and db.absences.has((child_id, day)))
   prove every day: Date {
     given_up.has(day) == (first <= day <= last and is_given_up(db, child_id, day))

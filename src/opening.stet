@@ -22,8 +22,14 @@ pub fn check_open(db: State, center_id: Str, day: Date, now: Moment) {
   if refusal(db, center_id, day, now) is some(reason) { fail calls.invalid(reason) }
 }
 
-// Every date from `first` through `last`, open or not. Refuses a range that can't be planned.
-pub fn dates_in(db: State, center_id: Str, first: Date, last: Date, now: Moment) -> List<Date> {
+// Refuses a range that can't be planned, and otherwise returns all of its dates, open or not.
+pub fn checked_range(
+  db: State,
+  center_id: Str,
+  first: Date,
+  last: Date,
+  now: Moment,
+) -> List<Date> {
   claim if succeeds { result.all_distinct(day => day) }
   claim if db.centers.row(center_id) is some(center) {
     succeeds
