@@ -23,21 +23,28 @@ export mutation give_up(user: User, edit db: State, edit tx: Tx, child_id: Text,
 
 export mutation take_back(user: User, edit db: State, edit tx: Tx, child_id: Text, day: Date) {
   child = access.child_to_plan_for(db, user, child_id)
-  room_id = child.room_on(day)
-  opening.check_open(db, db.room(room_id).center_id, day, tx.now)
+  opening.check_open(db, db.room(child.room_on(day)).center_id, day, tx.now)
   if not db.absences.has((child_id, day)) { return }
-  if db.has_active_request(child_id, day) {
-    fail calls.invalid("You've asked for that day as an extra one. Withdraw the request first.")
+  match obstacle(db, child_id, child, day) {
+    none => bring_back(edit db, child_id, day)
+    some(:requested) =>
+      fail calls.invalid("You've asked for that day as an extra one. Withdraw the request first.")
+    some(:no_free_place) =>
+      fail calls.invalid("The room has no free place that day, so it can't be taken back.")
   }
-
-  if not has_space(db, room_id, day) {
-    fail calls.invalid("The room has no free place that day, so it can't be taken back.")
-  }
-
-  bring_back(edit db, child_id, day)
 }
 
-fn has_space(db: State, room_id: Str, day: Date) -> Bool {
+type Obstacle = requested | no_free_place
+
+// Why a day that was given up can't be taken back, or none if it can.
+fn obstacle(db: State, child_id: Str, child: Child, day: Date) -> Obstacle? {
+  if db.has_active_request(child_id, day) { return :requested }
+  if not has_free_place(db, child.room_on(day), day) { return :no_free_place }
+  none
+}
+
+// Whether the room could have a regular back. A request that only waits doesn't hold a place.
+pub fn has_free_place(db: State, room_id: Str, day: Date) -> Bool {
   attendance.of_room(db, room_id, db.room(room_id), day).fit() is :fits
 }
 
@@ -138,7 +145,7 @@ export mutation take_back_range(
   }
 
   claim if succeeds and db.children.row(child_id) is some(own) {
-    every day in result.no_free_place { not has_space(old db, own.room_on(day), day) }
+    every day in result.no_free_place { not has_free_place(old db, own.room_on(day), day) }
   }
 
   claim if succeeds and db.children.row(child_id) is some(own) {
@@ -150,12 +157,17 @@ export mutation take_back_range(
   // A closed day is taken back too, since the center may open it again.
   dates = opening.checked_range(db, db.room(child.room_id).center_id, first, last, tx.now)
   given_up = dates.filter(day => child.attends(day) and db.absences.has((child_id, day)))
+
+  // These are the dates that the claims mean, so each of those ends up in one of the three lists.
   prove every day: Date {
     given_up.has(day) == (first <= day <= last and is_given_up(db, child_id, day))
   }
 
   outcome = sort_out(db, child_id, child, given_up)
-  prove every day in outcome.changed { has_space(db, child.room_on(day), day) }
+
+  // Each day's room has a free place before, and gains one child at most, so it's then within its
+  // limits. The saved rule on taking back needs that, as the last claim does.
+  prove every day in outcome.changed { has_free_place(db, child.room_on(day), day) }
   bring_back_on(edit db, child_id, child, outcome.changed)
   prove every day in outcome.changed { attendance.is_within_limits(db, child.room_on(day), day) }
   outcome
@@ -172,7 +184,7 @@ fn sort_out(db: State, child_id: Str, child: Child, given_up: [Date]) -> TakenBa
     result.changed.has(day)
       == (given_up.has(day)
         and not db.has_active_request(child_id, day)
-        and has_space(db, child.room_on(day), day))
+        and has_free_place(db, child.room_on(day), day))
   }
 
   claim every day: Date {
@@ -180,11 +192,16 @@ fn sort_out(db: State, child_id: Str, child: Child, given_up: [Date]) -> TakenBa
       == (given_up.has(day) and not result.requested.has(day) and not result.changed.has(day))
   }
 
-  requested = given_up.filter(day => db.has_active_request(child_id, day))
-  changed =
-    given_up.filter(day => not requested.has(day) and has_space(db, child.room_on(day), day))
-  no_free_place = given_up.filter(day => not requested.has(day) and not changed.has(day))
-  TakenBack { changed, no_free_place, requested }
+  var outcome = TakenBack { changed: [], no_free_place: [], requested: [] }
+  for day in given_up {
+    match obstacle(db, child_id, child, day) {
+      none => outcome.changed.push(day)
+      some(:no_free_place) => outcome.no_free_place.push(day)
+      some(:requested) => outcome.requested.push(day)
+    }
+  }
+
+  outcome
 }
 
 fn bring_back_on(edit db: State, child_id: Str, child: Child, dates: [Date]) {

@@ -4,6 +4,7 @@ import time { Date }
 import server/backend { Now, User }
 import ../share/days { Weekday }
 import ../share/occupancy { Fit }
+import ./absences
 import ./access
 import ./attendance
 import ./line
@@ -104,12 +105,7 @@ fn describe(db: State, user: User, now: Moment, child_id: Str, date: Date) -> Da
     else => none
   }
 
-  elsewhere: List<Offer> = if kind is not :no_free_place and fit is none | some(:fits) {
-    []
-  } else {
-    sisters.offers(db, user, now, child_id, date)
-  }
-
+  needs_offers = kind is :no_free_place or fit is some(:needs_teacher | :no_space)
   closed_for = db.closures.get((db.room(child.room_id).center_id, date))
   Day {
     date,
@@ -117,7 +113,7 @@ fn describe(db: State, user: User, now: Moment, child_id: Str, date: Date) -> Da
     closed_for,
     request: requests.own(db, user, child_id, date),
     fit,
-    offers: elsewhere,
+    offers: if needs_offers { sisters.offers(db, user, now, child_id, date) } else { [] },
   }
 }
 
@@ -137,5 +133,8 @@ fn kind_of(db: State, now: Moment, child_id: Str, child: Child, day: Date) -> Da
   if opening.refusal(db, room.center_id, day, now) is not none { return :unavailable }
   if not child.attends(day) { return :at_home }
   if attendance.is_expected(db, child_id, day) { return :regular }
-  if attendance.of_room(db, room_id, room, day).fit() is :fits { :given_up } else { :no_free_place }
+
+  // Any request that's still open is for a day that's over at a sister center, so this goes by the
+  // room alone.
+  if absences.has_free_place(db, room_id, day) { :given_up } else { :no_free_place }
 }

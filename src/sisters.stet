@@ -41,7 +41,7 @@ pub fn offers(db: State, user: User, now: Moment, child_id: Str, day: Date) -> L
     if opening.refusal(db, center_id, day, now) is not none { continue }
     rooms = db.rooms.all_with_key(it => it.center, center_id).to_list()
     (room_id, room) = rooms.first_where(((id, candidate)) => {
-      candidate.suits_age(months) and has_place(db, id, day)
+      candidate.suits_age(months) and has_place_after_requests(db, id, day)
     }) else continue
 
     found.push(Offer(room_id, room, center))
@@ -64,11 +64,12 @@ fn offer_at_home(db: State, now: Moment, child_id: Str, day: Date) -> Offer? {
   room = db.room(room_id)
   is_visiting = request.status is :waiting and db.room(request.room_id).center_id != room.center_id
   if not is_visiting or opening.refusal(db, room.center_id, day, now) is not none { return none }
-  if not has_place(db, room_id, day) { return none }
+  if not has_place_after_requests(db, room_id, day) { return none }
   Offer(room_id, room, db.center(room.center_id))
 }
 
-fn has_place(db: State, room_id: Str, day: Date) -> Bool {
+// Whether a place would be left if all of the room's waiting requests were granted.
+fn has_place_after_requests(db: State, room_id: Str, day: Date) -> Bool {
   line.fit(db, room_id, day, db.next_ticket) is :fits
 }
 
