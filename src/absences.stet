@@ -13,7 +13,7 @@ import ./state { State }
 
 export mutation give_up(user: User, edit db: State, edit tx: Tx, child_id: Text, day: Date) {
   child = access.child_to_plan_for(db, user, child_id)
-  opening.check_open(db, db.room(child.room_id).center_id, day, tx.now)
+  opening.check_open(db, db.home_id(child), day, tx.now)
   opening.check_enrolled(child, day)
   if not child.attends(day) { fail calls.invalid("That isn't one of their regular days.") }
   if not db.absences.has((child_id, day)) {
@@ -23,7 +23,7 @@ export mutation give_up(user: User, edit db: State, edit tx: Tx, child_id: Text,
 
 export mutation take_back(user: User, edit db: State, edit tx: Tx, child_id: Text, day: Date) {
   child = access.child_to_plan_for(db, user, child_id)
-  opening.check_open(db, db.room(child.room_on(day)).center_id, day, tx.now)
+  opening.check_open(db, db.home_id(child), day, tx.now)
   if not db.absences.has((child_id, day)) { return }
   match obstacle(db, child_id, child, day) {
     none => bring_back(edit db, child_id, day)
@@ -89,7 +89,7 @@ export mutation give_up_range(
   }
 
   child = access.child_to_plan_for(db, user, child_id)
-  center_id = db.room(child.room_id).center_id
+  center_id = db.home_id(child)
   dates = opening.checked_range(db, center_id, first, last, tx.now)
   open = dates.filter(day => not db.closures.has((center_id, day)))
   expected = open.filter(day => child.attends(day) and not db.absences.has((child_id, day)))
@@ -155,7 +155,7 @@ export mutation take_back_range(
   child = access.child_to_plan_for(db, user, child_id)
 
   // A closed day is taken back too, since the center may open it again.
-  dates = opening.checked_range(db, db.room(child.room_id).center_id, first, last, tx.now)
+  dates = opening.checked_range(db, db.home_id(child), first, last, tx.now)
   given_up = dates.filter(day => child.attends(day) and db.absences.has((child_id, day)))
 
   // These are the dates that the claims mean, so each of those ends up in one of the three lists.

@@ -114,7 +114,7 @@ fn current(db: State, user: User, now: Moment, seen: Seen<Asked>, expected: Stat
     fail calls.invalid("Nothing was changed, since that request is now {request.status.name}.")
   }
 
-  opening.check_open(db, db.room(request.room_id).center_id, day, now)
+  opening.check_room_open(db, request.room_id, day, now)
   request
 }
 

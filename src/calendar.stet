@@ -72,7 +72,7 @@ export query of_child(user: User, db: State, now: Now, child_id: Text, from: Dat
   claim if succeeds { rights.may_plan_for(db, user, child_id) }
 
   saved = access.child_to_plan_for(db, user, child_id)
-  center = db.center(db.room(saved.room_id).center_id)
+  center = db.home(saved)
   child = saved.as_of(center.today(now))
   span = days.Span(center.today(now), from, weeks_shown)
   Calendar {
@@ -106,7 +106,7 @@ fn describe(db: State, user: User, now: Moment, child_id: Str, date: Date) -> Da
   }
 
   needs_offers = kind is :no_free_place or fit is some(:needs_teacher | :no_space)
-  closed_for = db.closures.get((db.room(child.room_id).center_id, date))
+  closed_for = db.closures.get((db.home_id(child), date))
   Day {
     date,
     kind,
@@ -120,21 +120,18 @@ fn describe(db: State, user: User, now: Moment, child_id: Str, date: Date) -> Da
 fn kind_of(db: State, now: Moment, child_id: Str, child: Child, day: Date) -> DayKind {
   if not child.is_enrolled_on(day) { return :not_enrolled }
 
-  room_id = child.room_on(day)
-  room = db.room(room_id)
-
   // A request may be at a sister center, whose holidays are its own.
   if db.requests.get((child_id, day)) is some(request)
       and request.status.is_active()
-      and opening.refusal(db, db.room(request.room_id).center_id, day, now) is none {
+      and opening.is_room_open(db, request.room_id, day, now) {
     return if request.status is :granted { :granted } else { :waiting }
   }
 
-  if opening.refusal(db, room.center_id, day, now) is not none { return :unavailable }
+  if opening.refusal(db, db.home_id(child), day, now) is not none { return :unavailable }
   if not child.attends(day) { return :at_home }
   if attendance.is_expected(db, child_id, day) { return :regular }
 
   // Any request that's still open is for a day that's over at a sister center, so this goes by the
   // room alone.
-  if absences.has_free_place(db, room_id, day) { :given_up } else { :no_free_place }
+  if absences.has_free_place(db, child.room_on(day), day) { :given_up } else { :no_free_place }
 }

@@ -103,7 +103,7 @@ export mutation update(
   today = db.today_for(was, tx.now)
   details = change.over(details_of(db, user, today, id))
   child = enrollment(db, user, tx.now, details)
-  check_center(db, was, db.room(child.room_id).center_id)
+  check_center(db, was, db.home_id(child))
 
   db.profiles.put(id, profile(id, details))
   undone = rescheduling.save(edit db, tx.now, id, was, child)

@@ -53,7 +53,7 @@ fn describe(db: State, user: User, now: Moment, key: ChildDay, request: Request)
     asked: Asked(child_id, day, request),
     name: profile.name,
     months: profile.born.months_until(day),
-    visiting_from: sisters.visiting_from(db, child_id, day, room.center_id),
+    visiting_from: sisters.visiting_from(db, child_id, room.center_id),
     note: access.notes(db, user, child_id, day).from_parent,
     room: room.details.name,
     occupancy: attendance.of_room(db, room_id, room, day),

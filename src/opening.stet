@@ -22,6 +22,15 @@ pub fn check_open(db: State, center_id: Str, day: Date, now: Moment) {
   if refusal(db, center_id, day, now) is some(reason) { fail calls.invalid(reason) }
 }
 
+// These two are for the room that a request is in, or would go to, which may be at any center.
+pub fn is_room_open(db: State, room_id: Str, day: Date, now: Moment) -> Bool {
+  refusal(db, db.room(room_id).center_id, day, now) is none
+}
+
+pub fn check_room_open(db: State, room_id: Str, day: Date, now: Moment) {
+  check_open(db, db.room(room_id).center_id, day, now)
+}
+
 // Refuses a range that can't be planned, and otherwise returns all of its dates, open or not.
 pub fn checked_range(
   db: State,

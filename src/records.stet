@@ -89,8 +89,8 @@ fn is_in_order(changes: [PlannedChange]) -> Bool {
 // The first and last days are both included.
 //
 // Nothing is saved when a change's date comes, so `room_id` and `weekdays` may be out of date. Read
-// them through `room_on`, `attends` or `as_of`. All of a child's rooms are at one center, so
-// `room_id` is enough to find that.
+// them through `room_on`, `attends` or `as_of`. All of a child's rooms are at one center, which
+// `State.home` finds.
 pub data Child {
   room_id: Text,
   weekdays: List<Weekday>,

@@ -47,7 +47,7 @@ export mutation ask(
   sister_room_id: Text? = none,
 ) {
   child = access.child_to_plan_for(db, user, child_id)
-  opening.check_open(db, db.room(child.room_on(day)).center_id, day, tx.now)
+  opening.check_room_open(db, child.room_on(day), day, tx.now)
   opening.check_enrolled(child, day)
   if attendance.is_expected(db, child_id, day) {
     fail calls.invalid("That's already one of their days.")
@@ -93,7 +93,7 @@ export mutation withdraw(
   shown = own(db, user, child_id, day) else fail calls.not_found("That request is gone.")
   seen.check_unchanged(shown)
   request = db.requests.get((child_id, day)) else panic("it has just been found")
-  opening.check_open(db, db.room(request.room_id).center_id, day, tx.now)
+  opening.check_room_open(db, request.room_id, day, tx.now)
   if not request.status.is_active() { fail calls.invalid("That request has already ended.") }
   db.requests.put((child_id, day), Request { ..request, status: :withdrawn })
 }

@@ -40,7 +40,7 @@ pub fn save(edit db: State, now: Moment, id: Str, was: Child, child: Child) -> A
   undone = at_stake(db, now, id, child)
   db.children.put(id, child)
   drop_stale_absences(edit db, db.today_for(child, now), id, child)
-  keep_holiday_visits(edit db, now, id, db.room(child.room_id).center_id)
+  keep_holiday_visits(edit db, now, id, db.home_id(child))
   carry_requests(edit db, now, id, was, child)
   undone
 }
@@ -93,7 +93,7 @@ fn is_replaced(db: State, id: Str, changed: Child, day: Date) -> Bool {
   db.has_active_request(id, day)
     and changed.attends(day)
     and not db.absences.has((id, day))
-    and not db.closures.has((db.room(changed.room_id).center_id, day))
+    and not db.closures.has((db.home_id(changed), day))
 }
 
 // Whether a coming request is outside the first and last days. It goes by the date at the center

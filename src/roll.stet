@@ -39,7 +39,7 @@ export query of_room(user: User, db: State, now: Now, room_id: Text, day: Date) 
     extras: granted.map((((child_id, _), request)) => Extra {
       asked: Asked(child_id, day, request),
       name: access.profile(db, user, child_id).name,
-      visiting_from: sisters.visiting_from(db, child_id, day, room.center_id),
+      visiting_from: sisters.visiting_from(db, child_id, room.center_id),
     }),
     away: links(db, user, attendance.away_ids(db, room_id, day)),
   }

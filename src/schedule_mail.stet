@@ -65,7 +65,7 @@ fn send(db: State, notice: Notice) {
   child = db.children.get(child_id) else return
   if not child.emails().has(address) { return }
 
-  center = db.center(db.room(child.room_id).center_id)
+  center = db.home(child)
   subject = "Your child's {if are_days_new { "regular days" } else { "dates" }} at {center.name}"
   var parts: List<Text> = if are_days_new {
     ["{subject} were changed to: {names(weekdays)}."]

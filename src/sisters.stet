@@ -29,7 +29,7 @@ pub fn offers(db: State, user: User, now: Moment, child_id: Str, day: Date) -> L
   }
 
   months = access.profile(db, user, child_id).born.months_until(day)
-  home_id = home_center_id(db, child_id, day)
+  home_id = db.home_id(db.child(child_id))
   is_sample = db.center(home_id).is_sample
   var found = List<Offer>()
   if offer_at_home(db, now, child_id, day) is some(home) { found.push(home) }
@@ -61,11 +61,11 @@ fn offer_at_home(db: State, now: Moment, child_id: Str, day: Date) -> Offer? {
 
   (request, child) = (try db.requests.get((child_id, day)), try db.children.get(child_id))
   room_id = child.room_on(day)
-  room = db.room(room_id)
-  is_visiting = request.status is :waiting and db.room(request.room_id).center_id != room.center_id
-  if not is_visiting or opening.refusal(db, room.center_id, day, now) is not none { return none }
+  is_visiting =
+    request.status is :waiting and db.room(request.room_id).center_id != db.home_id(child)
+  if not is_visiting or not opening.is_room_open(db, room_id, day, now) { return none }
   if not has_place_after_requests(db, room_id, day) { return none }
-  Offer(room_id, room, db.center(room.center_id))
+  Offer(room_id, db.room(room_id), db.home(child))
 }
 
 // Whether a place would be left if all of the room's waiting requests were granted.
@@ -77,9 +77,11 @@ spec fn is_open(db: State, room_id: Str, day: Date) -> Bool {
   db.rooms.row(room_id) is some(room) and db.closures.row((room.center_id, day)) is none
 }
 
+// The child's own room on that day is at their own center, as integrity.stet checks.
 spec fn is_same_chain(db: State, child_id: Str, day: Date, room_id: Str) -> Bool {
   db.children.row(child_id) is some(child)
-    and is_in_sample(db, child.room_on(day)) == is_in_sample(db, room_id)
+    and (room_id == child.room_on(day)
+      or is_in_sample(db, room_id) == is_in_sample(db, child.room_id))
 }
 
 spec fn is_in_sample(db: State, room_id: Str) -> Bool {
@@ -87,12 +89,7 @@ spec fn is_in_sample(db: State, room_id: Str) -> Bool {
 }
 
 // The name of the child's own center, if that isn't this one.
-pub fn visiting_from(db: State, child_id: Str, day: Date, center_id: Str) -> Text? {
-  home_id = home_center_id(db, child_id, day)
+pub fn visiting_from(db: State, child_id: Str, center_id: Str) -> Text? {
+  home_id = db.home_id(db.child(child_id))
   if home_id == center_id { none } else { db.center(home_id).name }
-}
-
-fn home_center_id(db: State, child_id: Str, day: Date) -> Text {
-  child = db.children.get(child_id) else panic("a child outlasts the rows that name them")
-  db.room(child.room_on(day)).center_id
 }

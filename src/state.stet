@@ -33,7 +33,7 @@ pub type State {
 
 pub State is store.Tables
 
-// These two are for an id that's in a saved row. An id from a caller goes through access.stet.
+// These three are for an id that's in a saved row. An id from a caller goes through access.stet.
 pub fn State.center(self, id: Str) -> Center {
   @centers.get(id) else panic("a center outlasts the rows that name it")
 }
@@ -41,6 +41,14 @@ pub fn State.center(self, id: Str) -> Center {
 pub fn State.room(self, id: Str) -> Room {
   @rooms.get(id) else panic("a room outlasts the rows that name it")
 }
+
+pub fn State.child(self, id: Str) -> Child {
+  @children.get(id) else panic("a child outlasts the rows that name them")
+}
+
+// A child's own center. All of their rooms are there, so it's the same on every date.
+pub fn State.home_id(self, child: Child) -> Text { @room(child.room_id).center_id }
+pub fn State.home(self, child: Child) -> Center { @center(@home_id(child)) }
 
 // The date at a room's center, or none if there's no such room.
 pub fn State.today_in(self, room_id: Str, now: Moment) -> Date? {
@@ -53,9 +61,7 @@ pub fn State.today_in(self, room_id: Str, now: Moment) -> Date? {
 }
 
 // The date at the child's own center.
-pub fn State.today_for(self, child: Child, now: Moment) -> Date {
-  @center(@room(child.room_id).center_id).today(now)
-}
+pub fn State.today_for(self, child: Child, now: Moment) -> Date { @home(child).today(now) }
 
 pub fn State.has_account(self, email: Str) -> Bool { @accounts.count_by(it => it.email, email) > 0 }
 

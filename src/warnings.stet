@@ -50,7 +50,7 @@ export query first_overfilled(user: User, db: State, now: Now, child_id: Text) -
   claim if succeeds { rights.directs_child(db, user, child_id) }
 
   child = access.enrolled_child(db, user, child_id)
-  center_id = db.room(child.room_id).center_id
+  center_id = db.home_id(child)
   today = db.center(center_id).today(now)
   coming = today.through(days.last_to_plan(today))
   day = try coming.first_where(date => {
