@@ -64,21 +64,23 @@ pub fn at_stake(db: State, now: Moment, id: Str, changed: Child) -> AtStake {
   }
 
   today = db.today_for(changed, now)
-  requested = days_in(db.requests.keys_in(:under(id)))
-  given_up = days_in(db.absences.keys_in(:under(id)))
+  request_days = days_in(db.requests.keys_in(:under(id)))
+  absence_days = days_in(db.absences.keys_in(:under(id)))
+
+  // The claims are about every date, so the proof needs to know that neither list misses a row.
   prove every day: Date {
-    if db.requests.row((id, day)) is not none { requested.has(day) }
+    if db.requests.row((id, day)) is not none { request_days.has(day) }
   }
 
   prove every day: Date {
-    if db.absences.row((id, day)) is not none { given_up.has(day) }
+    if db.absences.row((id, day)) is not none { absence_days.has(day) }
   }
 
   AtStake {
-    requested: requested.filter(day => {
+    requested: request_days.filter(day => {
       (day >= today and is_replaced(db, id, changed, day)) or is_stranded(db, now, id, changed, day)
     }),
-    given_up: given_up.filter(day => day >= today and is_dropped(db, id, changed, day)),
+    given_up: absence_days.filter(day => day >= today and is_dropped(db, id, changed, day)),
   }
 }
 
@@ -210,38 +212,4 @@ fn carry_requests(edit db: State, now: Moment, id: Str, was: Child, child: Child
 
     grants.check_day(db, child.room_on(day), day)
   }
-}
-
-// Whether a request is as it was, or is this child's and has only been withdrawn or moved.
-spec fn is_carried(
-  before: State,
-  after: State,
-  time: Moment,
-  key: ChildDay,
-  id: Str,
-  from: Child,
-  to: Child,
-) -> Bool {
-  match (before.requests.row(key), after.requests.row(key)) {
-    (some(was), some(now)) if key.0 == id => identical(now, was)
-      or was.status.is_active()
-        and if attendance.is_expected(before, id, key.1)
-            or is_stranded(before, time, id, to, key.1) {
-              identical(now, Request { ..was, status: :withdrawn })
-            } else {
-              to.is_enrolled_on(key.1)
-                and was.room_id == from.room_on(key.1)
-                and identical(now, Request { ..was, room_id: to.room_on(key.1) })
-            }
-    (was, now) => identical(was, now)
-  }
-}
-
-spec fn is_settled(db: State, id: Str, day: Date) -> Bool {
-  not (attendance.is_expected(db, id, day) and db.has_active_request(id, day))
-}
-
-spec fn is_moved_grant(before: State, after: State, key: ChildDay) -> Bool {
-  after.requests.row(key)?.status == :granted
-    and not identical(before.requests.row(key), after.requests.row(key))
 }

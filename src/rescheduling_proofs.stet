@@ -12,6 +12,41 @@ pub spec fn is_lost(before: State, after: State, key: ChildDay) -> Bool {
   is_ended or is_forgotten
 }
 
+// Whether a request is as it was, or is this child's and has only been withdrawn or moved.
+spec fn is_carried(
+  before: State,
+  after: State,
+  now: Moment,
+  key: ChildDay,
+  id: Str,
+  from: Child,
+  to: Child,
+) -> Bool {
+  match (before.requests.row(key), after.requests.row(key)) {
+    (some(previous), some(request)) if key.0 == id => identical(request, previous)
+      or previous.status.is_active()
+        and if attendance.is_expected(before, id, key.1)
+            or is_stranded(before, now, id, to, key.1) {
+              identical(request, Request { ..previous, status: :withdrawn })
+            } else {
+              to.is_enrolled_on(key.1)
+                and previous.room_id == from.room_on(key.1)
+                and identical(request, Request { ..previous, room_id: to.room_on(key.1) })
+            }
+    (previous, request) => identical(previous, request)
+  }
+}
+
+// Whether the child has at most one place on the day: their regular one, or a request.
+spec fn is_settled(db: State, id: Str, day: Date) -> Bool {
+  not (attendance.is_expected(db, id, day) and db.has_active_request(id, day))
+}
+
+spec fn is_moved_grant(before: State, after: State, key: ChildDay) -> Bool {
+  after.requests.row(key)?.status == :granted
+    and not identical(before.requests.row(key), after.requests.row(key))
+}
+
 pub spec fn is_at_center(db: State, child: Child, center_id: Text?) -> Bool {
   db.rooms.row(child.room_id)?.center_id == center_id
     and every day: Date { db.rooms.row(child.room_on(day))?.center_id == center_id }
