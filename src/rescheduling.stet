@@ -39,9 +39,12 @@ pub fn save(edit db: State, now: Moment, id: Str, was: Child, child: Child) -> A
 
   undone = at_stake(db, now, id, child)
   db.children.put(id, child)
-  drop_stale_absences(edit db, db.today_for(child, now), id, child)
+  today = db.today_for(child, now)
+  drop_stale_absences(edit db, today, id, child)
   keep_holiday_visits(edit db, now, id, db.home_id(child))
-  carry_requests(edit db, now, id, was, child)
+  withdraw_requests(edit db, now, today, id, child)
+  granted_days = move_requests(edit db, today, id, was, child)
+  check_moved_grants(db, child, granted_days)
   undone
 }
 
@@ -152,64 +155,54 @@ fn keep_holiday_visits(edit db: State, now: Moment, id: Str, center_id: Str) {
   }
 }
 
-// A child's coming requests at home follow them to each day's room, where each grant has to fit.
-// One for a day that has become regular is withdrawn, or the child would be counted twice. So is
-// one that's outside their first and last days.
-fn carry_requests(edit db: State, now: Moment, id: Str, was: Child, child: Child) {
+// A request for a day that has become regular is withdrawn, or the child would be counted twice. So
+// is one that's outside their first and last days.
+fn withdraw_requests(edit db: State, now: Moment, today: Date, id: Str, child: Child) {
   claim identical(db, State { ..old db, requests: db.requests })
-  claim every key: ChildDay { is_carried(old db, db, now, key, id, was, child) }
-  claim if db.today_in(child.room_id, now) is some(first) {
-    every key: ChildDay {
-      identical(db.requests.row(key), (old db).requests.row(key))
-        or key.1 >= first
-        or is_stranded(old db, now, id, child, key.1)
-    }
-  }
-
-  claim every day: Date { not is_stranded(db, now, id, child, day) }
-  claim if succeeds {
-    every key: ChildDay {
-      if is_moved_grant(old db, db, key) {
-        attendance.is_within_limits(db, child.room_on(key.1), key.1)
-      }
-    }
-  }
-
+  claim every key: ChildDay { is_kept_or_withdrawn(old db, db, now, today, key, id, child) }
   claim every day: Date {
-    if db.today_in(child.room_id, now) is some(first) and day >= first { is_settled(db, id, day) }
+    not is_stranded(db, now, id, child, day) and (day < today or is_settled(db, id, day))
   }
 
-  today = db.today_for(child, now)
   keys = db.requests.keys_in(:under(id))
-  var granted_days = List<Date>()
   for done, (_, day) in keys {
-    invariant every i in 0..done { keys[i].1 < today or is_settled(db, id, keys[i].1) }
     invariant every i in 0..done { not is_stranded(db, now, id, child, keys[i].1) }
-    invariant every i in done..keys.size {
-      identical(db.requests.row(keys[i]), (old db).requests.row(keys[i]))
-    }
-
-    invariant every key: ChildDay { is_carried(old db, db, now, key, id, was, child) }
-    invariant every key: ChildDay {
-      if is_moved_grant(old db, db, key) { granted_days.has(key.1) }
-    }
+    invariant every i in 0..done { keys[i].1 < today or is_settled(db, id, keys[i].1) }
 
     request = db.requests.get((id, day)) else continue
     if not request.status.is_active() { continue }
     if is_stranded(db, now, id, child, day)
         or (day >= today and attendance.is_expected(db, id, day)) {
       db.requests.put((id, day), Request { ..request, status: :withdrawn })
-    } else if day >= today and child.is_enrolled_on(day) and request.room_id == was.room_on(day) {
+    }
+  }
+}
+
+// A child's coming requests at home follow them to each day's room. Returns the dates of those that
+// are granted.
+fn move_requests(edit db: State, today: Date, id: Str, was: Child, child: Child) -> List<Date> {
+  claim identical(db, State { ..old db, requests: db.requests })
+  claim every key: ChildDay { is_kept_or_moved(old db, db, today, key, id, was, child) }
+  claim every key: ChildDay {
+    if is_moved_grant(old db, db, key) { result.has(key.1) }
+  }
+
+  var granted_days = List<Date>()
+  for (_, day) in db.requests.keys_in(:under(id)) {
+    if day < today or not child.is_enrolled_on(day) { continue }
+    request = db.requests.get((id, day)) else continue
+    if request.status.is_active() and request.room_id == was.room_on(day) {
       db.requests.put((id, day), Request { ..request, room_id: child.room_on(day) })
       if request.status is :granted { granted_days.push(day) }
     }
   }
 
-  for done, day in granted_days {
-    invariant every i in 0..done {
-      attendance.is_within_limits(db, child.room_on(granted_days[i]), granted_days[i])
-    }
+  granted_days
+}
 
-    grants.check_day(db, child.room_on(day), day)
-  }
+// A grant that has followed its child has to fit in its new room.
+fn check_moved_grants(db: State, child: Child, dates: [Date]) {
+  claim succeeds == every day in dates { attendance.is_within_limits(db, child.room_on(day), day) }
+
+  for day in dates { grants.check_day(db, child.room_on(day), day) }
 }

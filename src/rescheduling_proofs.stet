@@ -12,29 +12,50 @@ pub spec fn is_lost(before: State, after: State, key: ChildDay) -> Bool {
   is_ended or is_forgotten
 }
 
-// Whether a request is as it was, or is this child's and has only been withdrawn or moved.
-spec fn is_carried(
+// Whether a request is as it was, or is an open one of this child's that has been withdrawn, for a
+// coming day that's now regular or for one outside their first and last days.
+spec fn is_kept_or_withdrawn(
   before: State,
   after: State,
   now: Moment,
+  today: Date,
   key: ChildDay,
   id: Str,
-  from: Child,
-  to: Child,
+  child: Child,
 ) -> Bool {
-  match (before.requests.row(key), after.requests.row(key)) {
-    (some(previous), some(request)) if key.0 == id => identical(request, previous)
-      or previous.status.is_active()
-        and if attendance.is_expected(before, id, key.1)
-            or is_stranded(before, now, id, to, key.1) {
-              identical(request, Request { ..previous, status: :withdrawn })
-            } else {
-              to.is_enrolled_on(key.1)
-                and previous.room_id == from.room_on(key.1)
-                and identical(request, Request { ..previous, room_id: to.room_on(key.1) })
-            }
-    (previous, request) => identical(previous, request)
-  }
+  if identical(after.requests.row(key), before.requests.row(key)) { return true }
+
+  previous = before.requests.row(key) else return false
+  is_regular = key.1 >= today and attendance.is_expected(before, id, key.1)
+  key.0 == id
+    and previous.status.is_active()
+    and (is_regular or is_stranded(before, now, id, child, key.1))
+    and identical(after.requests.row(key), some(Request { ..previous, status: :withdrawn }))
+}
+
+// Whether a request is as it was, or is an open and coming one of this child's that has gone from
+// their old room for that day to their new one.
+spec fn is_kept_or_moved(
+  before: State,
+  after: State,
+  today: Date,
+  key: ChildDay,
+  id: Str,
+  was: Child,
+  child: Child,
+) -> Bool {
+  if identical(after.requests.row(key), before.requests.row(key)) { return true }
+
+  previous = before.requests.row(key) else return false
+  key.0 == id
+    and key.1 >= today
+    and previous.status.is_active()
+    and child.is_enrolled_on(key.1)
+    and previous.room_id == was.room_on(key.1)
+    and identical(
+      after.requests.row(key),
+      some(Request { ..previous, room_id: child.room_on(key.1) }),
+    )
 }
 
 // Whether the child has at most one place on the day: their regular one, or a request.
