@@ -1,0 +1,1 @@
+.password { max-width: 28rem }
