@@ -1,28 +1,44 @@
 # One Extra Day, Please
 
-A daycare chain's desk for extra-day requests, written in Stet. It finds room in other families' absences, and shows when one more child would need another teacher.
+This is a web app for a chain of daycare centers, written in Stet. Families ask for extra days of care, and give up days that they won't use. The app finds room for one family in another's absences, and shows the director when one more child would need another teacher.
 
 - **Parents** have a calendar for each child. They ask for an extra day, give up one that they won't use, or move a request to a sister center that has space, or back home. With **Several days** they give up a whole vacation, or take it back.
 - **Directors** answer requests oldest first, each with a drawing of its room. They also have a board of the week, and keep the center's rooms, children, teachers and holidays. They can give a child a first day, a last day, and planned changes of room and regular days.
 - **Admins** add centers, and invite and appoint directors. Any admin can demote or disable another.
 
-## Two limits on substitutes
-- A day's teachers are saved as one number, so a day with one teacher out and one substitute added reads "As usual". If that substitute is then hired, the day rises with the usual number, and is one too high until the director lowers it.
-- Days on which an earlier release counted a hired substitute twice aren't corrected, since they look just like days with a real one. A director who raised a room's usual teachers in that release should look over its coming days.
-
 ## Starting it
+You need Stet, and Node 22.15 or later. Run this in the project's folder:
+
     ADMIN_EMAIL=you@example.com ADMIN_PASSWORD=choose-a-password stet run --watch
 
-That needs Node 22.15 or later. Open http://127.0.0.1:8081, sign in, and press **Load a sample chain**. It makes you the director of three centers and the parent of one child. With no mail settings, mail is printed in the terminal, including the code that a parent needs to join.
+Open http://127.0.0.1:8081, and sign in with that address and password. With no mail settings, mail is printed in the terminal, including the code that a parent needs to join.
 
-`stet prove --thorough` and `stet test --thorough --scripts` run all the checks, and the tests of layout need Chromium. Run `stet accept` after changing a saved type.
+## An example
+In this example one child gives up a day, another is granted it, and the first then can't take it back.
+
+1. Press **Load a sample chain**. You're now the director of three centers, and the parent of Chloe Patel. Her room at Maple Street is full on Wednesdays.
+2. Press **Chloe** in the menu, choose next week's Wednesday, and press **Give up this day**. The day reads "Given up".
+3. Press **Children**, and then **Amara Okafor**, who is in the same room. A director can ask on a family's behalf. The same Wednesday reads "Has space", so choose it and press **Ask for this day**.
+4. Press **Requests**. Amara's request is last, since it's the newest. It reads "Fits now" and "Chloe Patel gave up this day." Press its **Grant**.
+5. Press **Chloe** again. That Wednesday now reads "Room has no free place". Choose it, and you're told "The room has no free place that day, so it can't be taken back."
+
+When you've finished, press **Centers** and then **Remove the sample**.
+
+## Limits
+- A day's teachers are saved as one number, so a day with one teacher out and one substitute added reads "As usual". If that substitute is then hired, the day rises with the usual number, and is one too high until the director lowers it.
+- Days on which an earlier release counted a hired substitute twice aren't corrected, since they look just like days with a real one. A director who raised a room's usual teachers in that release should look over its coming days.
+- Raising the usual teachers and putting them back can forget a substitute.
+- The desk's warnings cover four weeks, and saving a room doesn't warn of a day that it overfills beyond those.
+- A last day that's already past is saved with no question, unless a request or a given-up day is at stake.
+- A disabled account is still mailed about a child, until the director takes its address off the list.
+- Stet's pages are experimental, and no browser but Chromium has been tried.
 
 ## What's proved, and what's only tested
-NOTES.md has the rules. The proofs are all about the server, and share these gaps:
+NOTES.md has the rules. `stet prove --thorough` proves the claims about them, and `stet test --thorough --scripts` runs the tests, some of which need Chromium. The proofs are all about the server, and share these gaps:
 - They trust Stet's store and sign-in, and say nothing of a call that panics, which saves nothing.
 - A parent is any account that has one of the child's two addresses, whatever its role. That an account's saved address is the one that its owner confirmed is only tested.
 - A coming day is today or later at the center. Working out the center's date is only tested, and a day that's over isn't protected from later changes.
-- The limits go by the teachers who are recorded, which can be too many (see "Two limits on substitutes").
+- A room's limits go by the teachers who are recorded, which can be too many, as "Limits" says.
 
 ### Proved, and also checked before each change is saved
 These are rules about changes, so they don't vouch for what was already saved. Loading the sample is only checked, since it calls `skip_proof`.
@@ -48,7 +64,7 @@ These are rules about changes, so they don't vouch for what was already saved. L
 - When a planned change's date comes, no child's room or regular days change on any coming date. Nothing is saved then, so no request changes either.
 - Given a room's numbers, "fits now", "fits with one more teacher" and "can't fit" are each said exactly when they're true. The desk and the calendar first add the older requests to those numbers, and that step is only tested.
 - A grant isn't refused for lack of space if the child fits. No teacher is added needlessly, or beyond the number that the director confirmed.
-- A real child is never offered one of the sample's centers, nor a sample child a real one.
+- A real child is never offered one of the sample's centers, nor a sample child a real one. A visitor may also be offered their own room for that date, and that it's at their own center is only checked, as below.
 
 **Editing an enrollment**
 - An edit ends no request, and forgets no day that was given up, unless the page sent that date as confirmed. That the page asks the director about just those dates, and waits for a yes, is only tested.
@@ -71,23 +87,22 @@ These are rules about changes, so they don't vouch for what was already saved. L
 - A planned change names a room at the child's own center.
 
 ### Only tested
-- That the server accepts what it should, and that the desk, the calendar and the rolls show the right children, fits and sister centers. Generated steps are compared with a plain model of two centers, with visitors, starters, leavers, planned changes, changes of room, regular days and usual teachers, closures and ranges.
-- That a request at home goes to that date's room and follows the child, which dates a save refuses, and the day over the limits that the director is told of afterward.
-- That only an admin gives roles, invites people and disables them, and that a center only gets a director by an appointment. Generated steps try each way of demoting and restoring someone, with what earlier releases saved.
-- That the rules above leave no gap between them. They're tried on generated edits that the app itself never makes.
-- That what someone is allowed to see doesn't give away another family, or show a sister center a visitor's calendar, dates, other notes or parents. Each test is played twice with a different secret: who is enrolled, away, asking, granted or declined, and each note and reply. A parent can tell that a day has gained or lost space, but not through whom. A sister center that offers a visitor the way home sees their room for that date.
-- Dates, mail (including that a range sends none), the wording of refusals, races, lost replies and restarts.
-- That a family is told the same thing about a day that they can't take back, whatever has taken its place. If they then ask for it as an extra day, they see how that request fits, as for any other.
-- All that the screens show and send, such as the dates listed after a range, which button was pressed, and that a form that's saved closes with no warning. Most of those tests use a simulated browser, which can differ from a real one. Those of Enter in "Several days", and of fitting a screen from 360 pixels up, use Chromium, and no other browser has been tried.
+- The server accepts what it should, and the desk, the calendar and the rolls show the right children, fits and sister centers. Generated steps are compared with a plain model of two centers, with visitors, starters, leavers, planned changes, changes of room, regular days and usual teachers, closures and ranges.
+- A request at home goes to that date's room and follows the child. A save refuses dates that make no sense, and the director is told afterward of a day that's over the limits.
+- Only an admin gives roles, invites people and disables them, and a center only gets a director by an appointment. Generated steps try each way of demoting and restoring someone, with what earlier releases saved.
+- The rules above leave no gap between them. They're tried on generated edits that the app itself never makes.
+- What someone is allowed to see doesn't give away another family, or show a sister center a visitor's calendar, dates, other notes or parents. Each test is played twice with a different secret: who is enrolled, away, asking, granted or declined, and each note and reply. A parent can tell that a day has gained or lost space, but not through whom. A sister center that offers a visitor the way home sees their room for that date.
+- A family is told the same thing about a day that they can't take back, whatever has taken its place. If they then ask for it as an extra day, they see how that request fits, as for any other.
+- The right mail goes to the right parents, and a range sends none.
+- Dates and refusals are worded as they should be, and the rules hold through races, lost replies and restarts.
+- The screens show and send what they should, such as the dates listed after a range and which button was pressed. A form that's saved closes with no warning, and the example above runs as shown. Most of those tests use a simulated browser, which can differ from a real one. Those of Enter in "Several days", and of fitting a screen from 360 pixels up, use Chromium.
 
 ## The code
-Start with src/records.stet and src/state.stet, which have the data and the list of rules, and share/occupancy.stet, which has the arithmetic. src/access.stet says who may see what. src/rights.stet and src/headcount.stet restate that and the counting for the proofs, and never run, and nor do src/rescheduling_proofs.stet and src/range_rules.stet. The other files in src/ serve the screens in site/src/, and the .tests files beside them play those screens against the server.
+Start with src/records.stet and src/state.stet, which have the data and the list of rules, and share/occupancy.stet, which has the arithmetic. src/access.stet says who may see what. src/rights.stet, src/headcount.stet, src/rescheduling_proofs.stet and src/range_rules.stet never run. They restate who may see what, the counting, saving an enrollment and ranges for the proofs. The other files in src/ serve the screens in site/src/, and the .tests files beside them play those screens against the server. Run `stet accept` after changing a saved type.
 
 The page uses Stet's look, data tables, dialogs, menus, tabs and toasts. The calendar and the boards of days aren't data tables, since there's nothing in them to sort or filter. The time zone is a plain select and not a combobox, since it starts at the device's own and seldom needs changing. The question before an enrollment is saved is an `AlertDialog` inside its form, and not `dialog.confirm`, so that the page knows that a yes has saved what was typed. The dots have a legend in place of tooltips, so that they can be read on a phone.
 
 ## Putting it online
-Stet's pages are experimental.
-
 For a hosting service, run `stet release --verify --target x86_64-linux-gnu` and then `stet deploy docker`, which adds a Dockerfile and out/backup. Ship everything in out/, and give it these settings. `stet doc DEPLOY BACKUPS` has the rest.
 - HOST=0.0.0.0 serves other machines, and PORT is 8080 by default. HOSTS lists the names that people call it by, separated by commas, such as notes.example.com or a router's nas.lan or nas.fritz.box. The server refuses any other, apart from an address or a local name such as localhost.
 - STET_BEHIND_PROXY=https says that a proxy in front of it handles TLS. With no proxy, as on a local network, set it to `none`. Passwords and cookies then travel unencrypted.

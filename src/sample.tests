@@ -5,6 +5,7 @@ import ./account { signed_in }
 import ./desk
 import ./fixtures { ducklings, full_on_tuesdays, open_site }
 import ./main { play }
+import ./page_steps { captions }
 import ./records { Child, Request, Room }
 import ./requests
 import ./rooms
@@ -17,6 +18,42 @@ test "the sample has each kind of answer, whichever day it's loaded on" with sce
     tab.click("Requests")
     expect tab.texts(css(".stats dd")) == ["2", "2", "1"]
     expect tab.count(css(".away")) > 0 and tab.count(css(".sister")) > 0
+  })
+}
+
+test "README.md's example runs as shown, whichever day it's tried on" with scenarios, test_tabs {
+  play(() => {
+    wait(each(0, 2, 6) * 24h)
+    tab = signed_in("admin").open_tab("/")
+    tab.click("Load a sample chain")
+    tab.click("Chloe")
+    tab.click("Wed, Mar 10")
+    tab.click("Give up this day")
+    expect captions(tab, [10]) == ["Given up"]
+
+    tab.click("Children")
+    tab.click("Amara Okafor")
+    expect captions(tab, [10, 17]) == ["Has space", "Full"]
+    tab.click("Wed, Mar 10")
+    tab.click("Ask for this day")
+
+    tab.click("Requests")
+    expect tab.texts(css(".request h2")).last() == "Amara Okafor"
+    expect tab.texts(css(".request .fit")).last() == "Fits now"
+    expect tab.texts(css(".request .away")).last() == "Chloe Patel gave up this day."
+    tab.click("Grant Amara Okafor on Wed, Mar 10")
+
+    tab.click("Chloe")
+    expect captions(tab, [10]) == ["Room has no free place"]
+    tab.click("Wed, Mar 10")
+    expect tab.screen().contains("The room has no free place that day, so it can't be taken back.")
+    expect not tab.is_visible("Take it back")
+    tab.click("Close")
+
+    tab.click("Centers")
+    tab.click("Remove the sample")
+    tab.click("Remove it")
+    expect tab.is_visible("Load a sample chain")
   })
 }
 
