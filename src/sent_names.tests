@@ -1,5 +1,5 @@
 // A page that was left open across an upgrade goes on using the names of its own release. These are
-// the ones that the code now calls something else, or would.
+// the ones that the code now calls something else, and a parameter that would be if it could.
 import json
 import server/scenarios
 import ../share/days { march }
